@@ -1,0 +1,18 @@
+# Notes
+
+## Open questions
+- SPEC.md doesn't say which way priorities run, or how ties end. The larger number wins, and between equals, the signature that was given first.
+- SPEC.md doesn't say what an expected bit outside its mask means. It's ignored, as in shared-mime-info. In libmagic such a test could never pass.
+- "The bytes that proved it" are taken to be those that the winning signature tests, and not those that ruled out its rivals.
+
+## Rules that must always hold
+1. I get the same answer as I would by trying every signature in priority order, whatever size limit I chose.
+2. A byte beyond the end of my file never satisfies a test, even one that would accept any byte.
+3. My graph is never larger than the limit that I gave.
+4. My build is refused only if even a plain list won't fit, and I'm told how much room that needs.
+5. The bytes that I'm shown as proof are really in my file, and are all that the winning signature tests.
+6. No file, and no damaged saved graph, can crash or hang my program.
+
+## Other rules
+- A signature with no tests matches every file, even an empty one.
+- A signature may test one offset several times, and all of those tests have to pass. If they contradict each other it matches nothing, and takes no room in the graph.
