@@ -4,3 +4,56 @@ test "a run of bytes becomes a test for each" {
   expect masked_bytes_at(1, [0xff, 0xe0], [0xff, 0xf0])
     == [ByteTest { offset: 1, value: 0xff }, ByteTest { offset: 2, value: 0xe0, mask: 0xf0 }]
 }
+
+const plenty = 1 << 20
+
+fn archives() -> List<Signature> {
+  [
+    Signature { type_name: "zip", priority: 40, tests: bytes_at(0, "PK") },
+    Signature { type_name: "epub", priority: 70, tests: bytes_at(0, "PK") + bytes_at(10, "epub") },
+    Signature { type_name: "jar", priority: 40, tests: bytes_at(0, "PK") + bytes_at(10, "META") },
+    Signature { type_name: "zlib", priority: 10, tests: masked_bytes_at(0, [0x08], [0x0f]) },
+  ]
+}
+
+test "the largest priority wins, and between equals, the earliest" {
+  graph = build(archives(), plenty)
+  expect graph.type_of("PK........epub") == "epub"
+  expect graph.type_of("PK........META") == "zip"
+  expect graph.type_of("x") == "zlib"
+  expect graph.type_of("plain") is none
+}
+
+test "a file that's cut short falls to the signature that it still satisfies" {
+  graph = build(archives(), plenty)
+  expect graph.type_of("PK........epu") == "zip"
+  expect graph.type_of("P") is none and graph.type_of("") is none
+}
+
+test "a missing byte is neither a zero nor a wildcard" {
+  last = ByteTest { offset: each(1..20), value: 0, mask: each(u8(0), 0xff) }
+  graph = build([Signature { type_name: "zeros", tests: bytes_at(0, [0]) + [last] }], plenty)
+  for size in 0..30 {
+    expect (graph.type_of(List.filled(size, u8(0))) is not none) == (size > last.offset)
+  }
+}
+
+test "no signatures match nothing, and no tests match everything" {
+  expect build([], plenty).type_of("abc") is none
+  expect build([Signature { type_name: "data", tests: [] }], plenty).type_of("") == "data"
+}
+
+test "a large offset isn't confused with a small one" {
+  offset = each(1 << 32, (1 << 56) - 1)
+  graph = build([Signature { type_name: "far", tests: bytes_at(offset, "a") }], 1 << 56)
+  expect graph.type_of("aaaaaaaaaaaaaaaa") is none
+}
+
+test "a refusal says how much room a plain list needs" {
+  // It has a header, four names, four records with six words among them, and a list of four.
+  needed = 8 + 14 + (4 * 16 + 6 * 24) + (4 + 4 * 4)
+  expect build(archives(), needed - 1) fails TooLarge { needed: 250, limit: 249 }
+  expect build(archives(), needed).bytes.size == needed
+  expect "{TooLarge { needed: 9, limit: 5 }}"
+    == "even a plain list of these signatures needs 9 bytes, and the limit is 5"
+}

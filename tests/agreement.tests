@@ -1,0 +1,41 @@
+import filetypes { Graph, Signature, TooLarge }
+import random
+import ./plain
+import ./samples { random_file, random_signatures, smallest_limit }
+
+fn expect_plain_answer(graph: Graph, signatures: [Signature], file: [u8]) {
+  index = plain.best_signature(signatures, file) else {
+    expect graph.type_of(file) is none
+    return
+  }
+
+  expect graph.type_of(file) == signatures[index].type_name
+}
+
+test "at any limit, the graph fits and agrees with trying every signature" (seed: u64, count: u8) {
+  var rng = random.new(seed)
+  signatures = random_signatures(edit rng, count)
+  needed = smallest_limit(signatures)
+  for spare in [0, rng.below(300), rng.below(3000), 100_000] {
+    graph = filetypes.build(signatures, needed + spare)
+    expect graph.bytes.size <= needed + spare
+    for _ in 0..60 {
+      expect_plain_answer(graph, signatures, random_file(edit rng, signatures))
+    }
+  }
+}
+
+test "it agrees on extreme offsets, priorities and names" (
+  signatures: List<Signature>,
+  file: List<u8>,
+) {
+  expect_plain_answer(filetypes.build(signatures, 1 << 20), signatures, file)
+}
+
+test "the room that a refusal asks for is exactly enough" (seed: u64, count: u8) {
+  var rng = random.new(seed)
+  signatures = random_signatures(edit rng, count)
+  needed = smallest_limit(signatures)
+  expect filetypes.build(signatures, needed).bytes.size == needed
+  expect filetypes.build(signatures, needed - 1) fails TooLarge { .. }
+}
