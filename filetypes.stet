@@ -53,8 +53,31 @@ pub fn build(signatures: [Signature], max_bytes: Size) -> Graph fails TooLarge {
   Graph { bytes: pack.pack(candidates) }
 }
 
-// Returns the type of the best signature that the file matches.
+// The signature that won, with its position in the list that the graph was built from. The evidence
+// has each byte that it tests, once, in the order of their offsets.
+pub data Match { type_name: Str, signature_index: Size, evidence: List<Evidence> }
+
+// A byte of the file, and the bits of it that mattered.
+pub data Evidence { offset: Offset, byte: u8, mask: u8 }
+
+// Returns the best signature that the file matches, and the bytes that prove it.
+pub fn Graph.identify(self, file: [u8]) -> Match? {
+  record = try walk.find_record(@bytes, word => walk.word_passes(word, file))
+  @describe(record, offset => file[offset])
+}
+
+// Returns just the type that identify would, and allocates nothing.
 pub fn Graph.type_of(self, file: [u8]) -> Str? {
   record = try walk.find_record(@bytes, word => walk.word_passes(word, file))
   walk.type_name(@bytes, record)
+}
+
+fn Graph.describe(self, record: u32, byte_at: fn(Offset) -> u8) -> Match {
+  Match {
+    type_name: walk.type_name(@bytes, record),
+    signature_index: walk.signature_index(@bytes, record),
+    evidence: walk.map_tests(@bytes, record, passed => {
+      Evidence { offset: passed.offset, byte: byte_at(passed.offset), mask: passed.mask }
+    }),
+  }
 }

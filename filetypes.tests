@@ -24,6 +24,12 @@ test "the largest priority wins, and between equals, the earliest" {
   expect graph.type_of("plain") is none
 }
 
+test "a match shows the file's own bytes, and which bits mattered" {
+  evidence: List<Evidence> = [Evidence { offset: 0, byte: 0x78, mask: 0x0f }]
+  graph = build(archives(), plenty)
+  expect graph.identify("xyz") == Match { type_name: "zlib", signature_index: 3, evidence }
+}
+
 test "a file that's cut short falls to the signature that it still satisfies" {
   graph = build(archives(), plenty)
   expect graph.type_of("PK........epu") == "zip"

@@ -74,3 +74,15 @@ pub inline fn Word.load(packed: [u8], at: Int) -> Word {
     value: bytes.load_le64(16),
   }
 }
+
+// Returns the test on one of the word's eight bytes, if it has one.
+pub fn Word.test_in(self, lane: Int) -> ByteTest? {
+  require 0 <= lane < 8
+
+  if (@tested >> lane) & 1 == 0 { return none }
+  ByteTest {
+    offset: @offset + lane,
+    value: u8.wrap(@value >> (8 * lane)),
+    mask: u8.wrap(@mask >> (8 * lane)),
+  }
+}

@@ -1,15 +1,23 @@
-import filetypes { Graph, Signature, TooLarge }
+import filetypes { Graph, Match, Signature, TooLarge }
 import random
 import ./plain
 import ./samples { random_file, random_signatures, smallest_limit }
 
 fn expect_plain_answer(graph: Graph, signatures: [Signature], file: [u8]) {
   index = plain.best_signature(signatures, file) else {
-    expect graph.type_of(file) is none
+    expect graph.type_of(file) is none and graph.identify(file) is none
     return
   }
 
-  expect graph.type_of(file) == signatures[index].type_name
+  winner = signatures[index]
+  expected = Match {
+    type_name: winner.type_name,
+    signature_index: index,
+    evidence: plain.evidence(winner, file),
+  }
+
+  expect graph.type_of(file) == winner.type_name
+  expect graph.identify(file) == expected
 }
 
 test "at any limit, the graph fits and agrees with trying every signature" (seed: u64, count: u8) {
