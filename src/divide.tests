@@ -1,0 +1,50 @@
+import ../filetypes { bytes_at, masked_bytes_at }
+import ./signature { ByteTest }
+
+fn splits_of(patterns: [List<ByteTest>], is_root: Bool = false) -> List<Split> {
+  candidates = patterns.map(tests => Candidate { signature_index: 0, type_name: "", tests })
+  divide(candidates, List.filled_by(candidates.size, rank => Rank(rank)), is_root)
+}
+
+fn words_at(offset: Offset, words: Str) -> List<List<ByteTest>> {
+  words.words().map(word => bytes_at(offset, word))
+}
+
+test "it picks the offset that tells the most candidates apart" {
+  expect splits_of(words_at(0, "Raax Rabx Rbcx Rbdy")).map(split => split.offset) == [2]
+}
+
+test "between equally good offsets, it picks the lowest" {
+  expect splits_of(words_at(5, "aa bb cc")).map(split => split.offset) == [5]
+}
+
+test "the candidates that an offset says nothing about choose again" {
+  splits = splits_of(words_at(0, "a b c") + words_at(9, "a b c d") + words_at(20, "a b"))
+  expect splits.map(split => split.offset) == [9, 0]
+  expect splits[0].ranks == [3, 4, 5, 6] and splits[1].ranks == [0, 1, 2]
+}
+
+test "an offset gets no credit for candidates that are already taken" {
+  // Offset 1 starts in second place, but most of its candidates go to offset 0.
+  patterns = words_at(0, "aa bb cc dd e f g h") + words_at(1, "x y z") + words_at(2, "a b c d")
+  expect splits_of(patterns).map(split => split.offset) == [0, 2, 1]
+}
+
+test "a byte that the whole group agrees on is only used at the root" {
+  expect splits_of(words_at(0, "a a a")).is_empty()
+  expect splits_of(words_at(0, "a a a"), is_root: true).size == 1
+}
+
+test "a byte's arm has exactly the candidates that it passes" (values: [u8; 5], masks: [u8; 5]) {
+  patterns = List.filled_by(5, i => masked_bytes_at(0, [values[i] & masks[i]], [masks[i]]))
+  for split in splits_of(patterns, is_root: true) {
+    expect split.arms.map(arm => arm.key).is_sorted()
+    for number in 0..256 {
+      byte = u8(number)
+      arms = split.arms.filter(arm => arm.key == byte & split.mask)
+      expect arms.size <= 1
+      expect arms.flat_map(arm => arm.ranks)
+        == split.ranks.filter(rank => (byte ^ values[rank]) & masks[rank] == 0)
+    }
+  }
+}
