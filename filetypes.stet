@@ -5,6 +5,7 @@ pub module
 
 import ./src/layout
 import ./src/pack
+import ./src/plan
 import ./src/signature
 import ./src/walk
 
@@ -47,10 +48,10 @@ pub type Graph { pub readonly bytes: List<u8> }
 pub fn build(signatures: [Signature], max_bytes: Size) -> Graph fails TooLarge {
   limit = min(max_bytes, layout.max_graph_size)
   candidates = signature.rank_candidates(signatures)
-  list_size = if candidates.is_empty() { 0 } else { layout.list_size(candidates.size) }
-  needed = pack.size_without_nodes(candidates) + list_size
+  fixed_size = pack.size_without_nodes(candidates)
+  needed = fixed_size + plan.smallest_size(candidates.size)
   if needed > limit { fail TooLarge { needed, limit } }
-  Graph { bytes: pack.pack(candidates) }
+  Graph { bytes: pack.pack(candidates, plan.grow(candidates, limit - fixed_size)) }
 }
 
 // The signature that won, with its position in the list that the graph was built from. The evidence
@@ -62,13 +63,13 @@ pub data Evidence { offset: Offset, byte: u8, mask: u8 }
 
 // Returns the best signature that the file matches, and the bytes that prove it.
 pub fn Graph.identify(self, file: [u8]) -> Match? {
-  record = try walk.find_record(@bytes, word => walk.word_passes(word, file))
+  record = try walk.find_in_memory(@bytes, file)
   @describe(record, offset => file[offset])
 }
 
 // Returns just the type that identify would, and allocates nothing.
 pub fn Graph.type_of(self, file: [u8]) -> Str? {
-  record = try walk.find_record(@bytes, word => walk.word_passes(word, file))
+  record = try walk.find_in_memory(@bytes, file)
   walk.type_name(@bytes, record)
 }
 

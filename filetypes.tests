@@ -57,9 +57,16 @@ test "a large offset isn't confused with a small one" {
 
 test "a refusal says how much room a plain list needs" {
   // It has a header, four names, four records with six words among them, and a list of four.
-  needed = 8 + 14 + (4 * 16 + 6 * 24) + (4 + 4 * 4)
-  expect build(archives(), needed - 1) fails TooLarge { needed: 250, limit: 249 }
+  needed = 8 + 14 + (4 * 16 + 6 * 24) + (12 + 4 * 4)
+  expect build(archives(), needed - 1) fails TooLarge { needed: 258, limit: 257 }
   expect build(archives(), needed).bytes.size == needed
   expect "{TooLarge { needed: 9, limit: 5 }}"
     == "even a plain list of these signatures needs 9 bytes, and the limit is 5"
+}
+
+test "a branch can have an arm for every byte" {
+  signatures = List.filled_by(256, i => Signature { type_name: "{i}", tests: bytes_at(1, [u8(i)]) })
+  graph = build(signatures, plenty)
+  for i in 0..256 { expect graph.type_of([0, u8(i)]) == "{i}" }
+  expect graph.type_of([0]) is none
 }

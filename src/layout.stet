@@ -4,7 +4,7 @@
 //   header    the magic, and the address of the first node to visit
 //   names     each different type name, in UTF-8
 //   records   one for each candidate, best first, so the lower of two addresses outranks the other
-//   nodes     a list of the records to try
+//   nodes     lists and branches, which only link to lower addresses, so that every walk ends
 
 import ./signature { ByteTest, Offset }
 
@@ -14,6 +14,7 @@ pub const no_node: u32 = 0
 // As the address of a record, this is outranked by every real one.
 pub const no_record: u32 = 0xffff_ffff
 
+pub const address_size = 4
 pub const max_graph_size = 0xffff_ffff
 
 // The header.
@@ -29,12 +30,31 @@ pub const record_name_size = 12
 pub const record_words = 16
 pub const word_size = 24
 
-// A list has a u32 count, and then the addresses of its records, best first.
-pub const node_list_count = 0
-pub const list_entries = 4
+// Every node starts with three u32s: the best record that can be reached from it, the next node,
+// and the number of entries in its list, which is 0 for a branch.
+pub const node_best = 0
+pub const node_next = 4
+pub const node_list_count = 8
+pub const node_head_size = 12
+
+// A list goes on with the addresses of its records, best first.
+pub const list_entries = node_head_size
+
+// A branch has a bitmap of four u64s, with a bit for each key, and a target's address for each bit
+// that's set. Each of the four counts is a byte that says how many bits are set in the earlier
+// u64s.
+pub const branch_counts = 12
+pub const branch_place = 16
+pub const branch_bitmap = 24
+pub const branch_targets = 56
 
 pub fn record_size(word_count: Size) -> Int { record_words + word_count * word_size }
-pub fn list_size(entry_count: Size) -> Int { list_entries + entry_count * 4 }
+pub fn list_size(entry_count: Size) -> Int { list_entries + entry_count * address_size }
+pub fn branch_size(key_count: Size) -> Int { branch_targets + key_count * address_size }
+
+// A place is a u64 with an offset above one byte, which is a branch's mask or a word's tested bits.
+pub fn to_place(offset: Offset, low_byte: u8) -> u64 { (u64(offset) << 8) | u64(low_byte) }
+pub inline fn from_place(place: u64) -> (Offset, u8) { (Int(place >> 8), u8.wrap(place)) }
 
 // The tests on eight neighboring bytes, which one comparison settles. Bit i of tested is set if the
 // byte at offset + i has a test. The mask can't say that, since a test's own mask may be 0.
@@ -59,20 +79,15 @@ pub fn to_words(tests: [ByteTest]) -> List<Word> {
 }
 
 pub fn Word.write(self, edit packed: List<u8>) {
-  packed.put_le64((u64(@offset) << 8) | u64(@tested))
+  packed.put_le64(to_place(@offset, @tested))
   packed.put_le64(@mask)
   packed.put_le64(@value)
 }
 
 pub inline fn Word.load(packed: [u8], at: Int) -> Word {
   bytes = packed[at..at + word_size]
-  place = bytes.load_le64(0)
-  Word {
-    offset: Int(place >> 8),
-    tested: u8.wrap(place),
-    mask: bytes.load_le64(8),
-    value: bytes.load_le64(16),
-  }
+  (offset, tested) = from_place(bytes.load_le64(0))
+  Word { offset, tested, mask: bytes.load_le64(8), value: bytes.load_le64(16) }
 }
 
 // Returns the test on one of the word's eight bytes, if it has one.

@@ -1,18 +1,66 @@
 // Follows a packed graph to the best record that a file matches.
 
 import ./layout { Word }
-import ./signature { ByteTest }
+import ./signature { ByteTest, Offset }
 
-// Returns the address of the best record whose words all pass.
-pub inline fn find_record(packed: [u8], passes: fn(Word) -> Bool) -> u32? {
-  node = Int(packed.load_le32(layout.header_root))
-  if node == layout.no_node { return none }
-  for i in 0..Int(packed.load_le32(node + layout.node_list_count)) {
-    record = packed.load_le32(node + layout.list_entries + 4 * i)
+// Returns the address of the best record that a file in memory matches.
+pub fn find_in_memory(packed: [u8], file: [u8]) -> u32? {
+  find_record(packed, offset => file.get(offset), word => word_passes(word, file))
+}
+
+// Returns the address of the best record whose words all pass. byte_at returns none beyond the end
+// of the file.
+pub inline fn find_record(
+  packed: [u8],
+  byte_at: fn(Offset) -> u8?,
+  passes: fn(Word) -> Bool,
+) -> u32? {
+  var best = layout.no_record, node: Size = packed.load_le32(layout.header_root)
+  while node != layout.no_node {
+    head = packed[node..node + layout.node_head_size]
+    if best <= head.load_le32(layout.node_best) { break }
+
+    next = head.load_le32(layout.node_next)
+    list_count = head.load_le32(layout.node_list_count)
+    if list_count == 0 {
+      node = branch_target(packed, node, byte_at) else next
+    } else {
+      best = best_in_list(packed, node, list_count, best, passes)
+      node = next
+    }
+  }
+
+  if best == layout.no_record { none } else { best }
+}
+
+// Returns the arm that the file's byte selects, or none if it fails all the branch's candidates.
+inline fn branch_target(packed: [u8], node: Size, byte_at: fn(Offset) -> u8?) -> u32? {
+  branch = packed[node..node + layout.branch_targets]
+  (offset, mask) = layout.from_place(branch.load_le64(layout.branch_place))
+  key = Int((try byte_at(offset)) & mask)
+
+  // This moves the key's bit to the top, and drops the bits of higher keys.
+  bits = branch.load_le64(layout.branch_bitmap + 8 * (key / 64)) <<% (63 - key % 64)
+  if bits >> 63 == 0 { return none }
+  arm = Int(branch[layout.branch_counts + key / 64]) + bits.count_ones() - 1
+  packed.load_le32(node + layout.branch_targets + layout.address_size * arm)
+}
+
+// Returns the first of a list's records that outranks the rival and matches, or else the rival.
+inline fn best_in_list(
+  packed: [u8],
+  node: Size,
+  count: Size,
+  rival: u32,
+  passes: fn(Word) -> Bool,
+) -> u32 {
+  for i in 0..count {
+    record = packed.load_le32(node + layout.list_entries + layout.address_size * i)
+    if record >= rival { break }
     if all_words(packed, record, passes) { return record }
   }
 
-  none
+  rival
 }
 
 inline fn all_words(packed: [u8], record: Size, passes: fn(Word) -> Bool) -> Bool {
@@ -32,7 +80,7 @@ inline fn word_at(packed: [u8], record: Size, index: Size) -> Word {
 }
 
 // Whether the file has every byte that the word tests, and they all pass.
-pub inline fn word_passes(word: Word, file: [u8]) -> Bool {
+inline fn word_passes(word: Word, file: [u8]) -> Bool {
   if word.offset + 8 <= file.size { return file.load_le64(word.offset) & word.mask == word.value }
   if word.offset >= file.size { return false }
 

@@ -1,0 +1,66 @@
+import random
+import ../filetypes { bytes_at, masked_bytes_at }
+import ../tests/samples
+import ./signature { ByteTest }
+
+fn plan_of(patterns: [List<ByteTest>], spare: Int = 1 << 20) -> Plan {
+  candidates = patterns.map(tests => Candidate { signature_index: 0, type_name: "", tests })
+  grow(candidates, smallest_size(candidates.size) + spare)
+}
+
+fn Plan.used(self) -> List<Node> { @leaves_first().map(id => @nodes[id]) }
+fn Plan.branch_count(self) -> Int { @used().count(node => node.branch is not none) }
+
+fn Plan.longest_list(self) -> Int? {
+  @used().filter(node => node.branch is none).map(node => Int(node.ranks.size)).max()
+}
+
+fn three_digit_numbers() -> List<List<ByteTest>> {
+  List.filled_by(1000, number => bytes_at(0, number.zero_pad(3)))
+}
+
+test "lists get shorter as the room grows" {
+  patterns = three_digit_numbers()
+  longest = [0, 300, 3000, 30_000].filter_map(spare => plan_of(patterns, spare).longest_list())
+  expect longest == [1000, 100, 10, 1]
+}
+
+test "candidates at unrelated offsets add to the graph, and don't multiply it" {
+  plan = plan_of(List.filled_by(200, i => bytes_at(i / 10, [u8(i)])))
+  expect plan.branch_count() == 20 and plan.used().size == 220
+}
+
+test "arms that leave the same candidates lead to one branch" {
+  // The first three ignore case, so the root has arms for both a and A.
+  any_case = ["A1", "A2", "A3"].map(word => masked_bytes_at(0, word, [0xdf, 0xff]))
+  plan = plan_of(any_case + ["w", "x", "y", "z"].map(word => bytes_at(0, word)))
+  branch = plan.nodes[plan.resolve(root)].branch else panic("the root is a list")
+  expect branch.keys == "Aawxyz".bytes and branch.targets[0] == branch.targets[1]
+  expect plan.branch_count() == 2
+}
+
+test "a plan knows its size, stays in its room and has no two nodes alike" (
+  seed: u64,
+  count: u8,
+  spare: u16,
+) {
+  var rng = random.new(seed)
+  candidates = signature.rank_candidates(samples.random_signatures(edit rng, count))
+  room = smallest_size(candidates.size) + spare
+  plan = grow(candidates, room)
+
+  var size = 0, jobs = Set<Job>()
+  for node in plan.used() {
+    size += if node.branch is some(branch) {
+      layout.branch_size(branch.keys.size)
+    } else {
+      layout.list_size(node.ranks.size)
+    }
+
+    next = node.next.map(link => plan.resolve(link))
+    is_new = jobs.add(Job { ranks: node.ranks, next, branch_offset: node.branch?.offset })
+    expect is_new
+  }
+
+  expect size == plan.size and size <= room
+}
