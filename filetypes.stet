@@ -63,14 +63,30 @@ pub data Evidence { offset: Offset, byte: u8, mask: u8 }
 
 // Returns the best signature that the file matches, and the bytes that prove it.
 pub fn Graph.identify(self, file: [u8]) -> Match? {
-  record = try walk.find_in_memory(@bytes, file)
+  record = try @find_in_memory(file)
   @describe(record, offset => file[offset])
 }
 
 // Returns just the type that identify would, and allocates nothing.
 pub fn Graph.type_of(self, file: [u8]) -> Str? {
-  record = try walk.find_in_memory(@bytes, file)
+  record = try @find_in_memory(file)
   walk.type_name(@bytes, record)
+}
+
+// Like identify, for a file that isn't in memory. byte_at returns the byte at an offset, or none if
+// that's beyond the end. It's asked about each offset at most once, and its failure is passed on.
+pub fn Graph.identify_with<E>(self, byte_at: fn(Offset) -> u8? fails E) -> Match? fails E {
+  var seen = Map<Offset, u8?>()
+  record =
+    try walk.find_record(@bytes, [], offset => seen.get_or_insert_by(offset, () => byte_at(offset)))
+  @describe(record, offset => {
+    some(some(byte)) = seen.get(offset) else panic("a record only matches bytes that were read")
+    byte
+  })
+}
+
+fn Graph.find_in_memory(self, file: [u8]) -> u32? {
+  walk.find_record(@bytes, file, offset => file.get(offset))
 }
 
 fn Graph.describe(self, record: u32, byte_at: fn(Offset) -> u8) -> Match {

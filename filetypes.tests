@@ -70,3 +70,51 @@ test "a branch can have an arm for every byte" {
   for i in 0..256 { expect graph.type_of([0, u8(i)]) == "{i}" }
   expect graph.type_of([0]) is none
 }
+
+fn offsets_read(graph: Graph, file: [u8]) -> List<Int> {
+  var offsets = List<Int>()
+  _ = graph.identify_with(offset => {
+    offsets.push(offset)
+    file.get(offset)
+  })
+
+  offsets
+}
+
+test "of 3000 signatures, only the winner's bytes are read" {
+  // Each starts with an offset of its own, so trying them in turn would read thousands of bytes.
+  signatures = List.filled_by(3000, i => {
+    Signature { type_name: "{i}", tests: bytes_at(i, "!") + bytes_at(5000, u16(i).be_bytes()) }
+  })
+
+  graph = build(signatures, plenty)
+  var file = List.filled(5000, u8(0)) + u16(2999).be_bytes()
+  file[2999] = '!'
+  expect graph.type_of(file) == "2999"
+  expect offsets_read(graph, file) == [5001, 5000, 2999]
+  expect offsets_read(graph, "short") == [5001]
+}
+
+test "it stops reading once nothing better can match" {
+  signatures = List.filled_by(7, i => {
+    Signature {
+      type_name: "{i}",
+      priority: -i,
+      tests: bytes_at(if i < 4 { 0 } else { 9 }, [u8(i)]),
+    }
+  })
+
+  graph = build(signatures, plenty)
+  expect offsets_read(graph, [2]) == [0] and offsets_read(graph, [99]) == [0, 9]
+}
+
+data Unreadable {}
+
+test "a failed read isn't taken for the end of the file" {
+  graph = build(archives(), plenty)
+  expect graph.identify_with(offset => if offset < 2 {
+    "PK".get(offset)
+  } else {
+    fail Unreadable {}
+  }) fails Unreadable {}
+}

@@ -4,6 +4,14 @@ import ./plain
 import ./samples { random_file, random_signatures, smallest_limit }
 
 fn expect_plain_answer(graph: Graph, signatures: [Signature], file: [u8]) {
+  var asked = List<Int>()
+  by_reading = graph.identify_with(offset => {
+    asked.push(offset)
+    file.get(offset)
+  })
+
+  expect by_reading == graph.identify(file) and Set.of(asked).size == asked.size
+
   index = plain.best_signature(signatures, file) else {
     expect graph.type_of(file) is none and graph.identify(file) is none
     return
