@@ -7,11 +7,13 @@ import ./src/layout
 import ./src/pack
 import ./src/plan
 import ./src/signature
+import ./src/validate
 import ./src/walk
 
 pub type Offset = signature.Offset
 pub type ByteTest = signature.ByteTest
 pub type Signature = signature.Signature
+pub type Damaged = validate.Damaged
 
 // Returns the tests for exactly these bytes, starting at an offset.
 pub fn bytes_at(offset: Offset, values: [u8]) -> List<ByteTest> {
@@ -52,6 +54,12 @@ pub fn build(signatures: [Signature], max_bytes: Size) -> Graph fails TooLarge {
   needed = fixed_size + plan.smallest_size(candidates.size)
   if needed > limit { fail TooLarge { needed, limit } }
   Graph { bytes: pack.pack(candidates, plan.grow(candidates, limit - fixed_size)) }
+}
+
+// Turns a graph's saved bytes back into the graph.
+pub fn Graph.load(take bytes: List<u8>) -> Graph fails Damaged {
+  validate.validate(bytes)
+  Graph { bytes }
 }
 
 // The signature that won, with its position in the list that the graph was built from. The evidence

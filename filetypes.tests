@@ -57,8 +57,8 @@ test "a large offset isn't confused with a small one" {
 
 test "a refusal says how much room a plain list needs" {
   // It has a header, four names, four records with six words among them, and a list of four.
-  needed = 8 + 14 + (4 * 16 + 6 * 24) + (12 + 4 * 4)
-  expect build(archives(), needed - 1) fails TooLarge { needed: 258, limit: 257 }
+  needed = 20 + 14 + (4 * 16 + 6 * 24) + (12 + 4 * 4)
+  expect build(archives(), needed - 1) fails TooLarge { needed: 270, limit: 269 }
   expect build(archives(), needed).bytes.size == needed
   expect "{TooLarge { needed: 9, limit: 5 }}"
     == "even a plain list of these signatures needs 9 bytes, and the limit is 5"

@@ -1,11 +1,12 @@
 // The packed graph's format. Numbers are little-endian, and an address is a u32 that counts bytes
 // from the start of the graph.
 //
-//   header    the magic, and the address of the first node to visit
+//   header    the magic, a checksum, and the addresses of the records, the nodes and the root
 //   names     each different type name, in UTF-8
 //   records   one for each candidate, best first, so the lower of two addresses outranks the other
 //   nodes     lists and branches, which only link to lower addresses, so that every walk ends
 
+import crc
 import ./signature { ByteTest, Offset }
 
 // As the address of a node, this says that the walk is over.
@@ -19,8 +20,18 @@ pub const max_graph_size = 0xffff_ffff
 
 // The header.
 pub const magic: [u8] = "FTG1"
-pub const header_root = 4
-pub const header_size = 8
+pub const header_checksum = 4
+pub const header_records = 8
+pub const header_nodes = 12
+pub const header_root = 16
+pub const header_size = 20
+
+// The checksum is the CRC-32 of everything after it.
+pub fn checksum(packed: [u8]) -> u32 {
+  require packed.size >= header_size
+
+  crc.crc32(0, packed[header_records..])
+}
 
 // A record has four u32s, and then its words.
 pub const record_word_count = 0

@@ -19,12 +19,16 @@ pub fn pack(candidates: [Candidate], graph: Plan) -> List<u8> {
   var packed = copy layout.magic
   packed.grow_to(layout.header_size, 0)
   names = write_names(candidates, edit packed)
+
+  packed.store_le32(layout.header_records, u32(packed.size))
   records = List.filled_by(
     candidates.size,
     rank => write_record(candidates[rank], names[rank], edit packed),
   )
+  packed.store_le32(layout.header_nodes, u32(packed.size))
   root = write_nodes(graph, records, edit packed)
   packed.store_le32(layout.header_root, root)
+  packed.store_le32(layout.header_checksum, layout.checksum(packed))
   packed
 }
 
