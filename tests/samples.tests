@@ -2,6 +2,7 @@
 
 import filetypes { ByteTest, Signature }
 import random { Rng }
+import ./catalogs
 
 // Each set has its own spread of offsets, values and masks, so some are crowded and some sparse.
 pub fn random_signatures(edit rng: Rng, count: Size) -> List<Signature> {
@@ -24,9 +25,7 @@ pub fn random_signatures(edit rng: Rng, count: Size) -> List<Signature> {
 pub fn random_file(edit rng: Rng, signatures: [Signature]) -> List<u8> {
   var file = rng.bytes(32)
   for _ in 0..min(rng.below(4), signatures.size) {
-    for wanted in signatures[rng.below(signatures.size)].tests {
-      file[wanted.offset] = (file[wanted.offset] & ~wanted.mask) | (wanted.value & wanted.mask)
-    }
+    catalogs.stamp(signatures[rng.below(signatures.size)], edit file)
   }
 
   if rng.chance(0.3) { file[rng.below(24)] ^= u8(1) << rng.below(8) }
