@@ -87,19 +87,25 @@ fn has_conflict(column: [Probe]) -> Bool {
 }
 
 fn set_gains(edit column: [Probe], group_size: Size) {
-  file_count = group_size + 1
+  // A loose mask passes up to 128 bytes, so each different test is only worked out once.
+  var counts = Map<(u8, u8), Int>()
+  for probe in column { counts.increment((probe.value, probe.mask)) }
 
   // How many of the files have each byte here, in 256ths.
+  file_count = group_size + 1
   var files_with = [file_count - column.size; 256]
-  for probe in column {
-    share = 1 << probe.mask.count_ones()
-    each_variant(probe.value, ~probe.mask, byte => { files_with[byte] += share })
+  for (value, mask), count in counts {
+    share = count << mask.count_ones()
+    each_variant(value, ~mask, byte => { files_with[byte] += share })
   }
 
+  var gains = Map<(u8, u8), Int>()
   for edit probe in column {
-    var passing = 0
-    each_variant(probe.value, ~probe.mask, byte => { passing += files_with[byte] })
-    probe.gain = 256 * file_count - passing
+    probe.gain = gains.get_or_insert_by((probe.value, probe.mask), () => {
+      var failing = 256 * file_count
+      each_variant(probe.value, ~probe.mask, byte => { failing -= files_with[byte] })
+      failing
+    })
   }
 }
 
