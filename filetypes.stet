@@ -48,16 +48,24 @@ pub type Graph { pub readonly bytes: List<u8> }
 // Compiles the signatures into a graph of at most max_bytes. The format's own limit, one byte short
 // of 4 GiB, applies if that's lower.
 pub fn build(signatures: [Signature], max_bytes: Size) -> Graph fails TooLarge {
+  claim if succeeds { result.bytes.size <= max_bytes }
+
   limit = min(max_bytes, layout.max_graph_size)
   candidates = signature.rank_candidates(signatures)
   fixed_size = pack.size_without_nodes(candidates)
   needed = fixed_size + plan.smallest_size(candidates.size)
   if needed > limit { fail TooLarge { needed, limit } }
-  Graph { bytes: pack.pack(candidates, plan.grow(candidates, limit - fixed_size)) }
+
+  bytes = pack.pack(candidates, plan.grow(candidates, limit - fixed_size))
+  if bytes.size > limit { panic("the plan counted its bytes wrongly") }
+  Graph { bytes }
 }
 
 // Turns a graph's saved bytes back into the graph.
 pub fn Graph.load(take bytes: List<u8>) -> Graph fails Damaged {
+  claim never panics
+  claim terminates
+
   validate.validate(bytes)
   Graph { bytes }
 }
@@ -71,6 +79,10 @@ pub data Evidence { offset: Offset, byte: u8, mask: u8 }
 
 // Returns the best signature that the file matches, and the bytes that prove it.
 pub fn Graph.identify(self, file: [u8]) -> Match? {
+  claim if result is some(found) {
+    every shown in found.evidence { file.get(shown.offset) == shown.byte }
+  }
+
   record = try @find_in_memory(file)
   @describe(record, offset => file[offset])
 }

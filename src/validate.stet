@@ -18,6 +18,9 @@ Damaged is Shown {
 }
 
 pub fn validate(packed: [u8]) fails Damaged {
+  claim never panics
+  claim terminates
+
   if not layout.header_size <= packed.size <= layout.max_graph_size { fail :not_a_graph }
   if not packed.starts_with(layout.magic) { fail :not_a_graph }
   if packed.load_le32(layout.header_checksum) != layout.checksum(packed) { fail :wrong_checksum }
@@ -88,5 +91,9 @@ fn valid_branch_size(bytes: [u8], nodes: BitSet) -> Size? {
 }
 
 fn all_are_in(addresses: [u8], known: BitSet) -> Bool {
-  addresses.chunks(layout.address_size).all(address => known.has(address.load_le32(0)))
+  for i in 0..addresses.size / layout.address_size {
+    if not known.has(addresses.load_le32(layout.address_size * i)) { return false }
+  }
+
+  true
 }

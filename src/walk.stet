@@ -60,7 +60,7 @@ inline fn record_matches<E>(
 }
 
 // Whether the file has every byte that the word tests, and they all pass.
-inline fn word_passes<E>(word: Word, prefix: [u8], byte_at: fn(Offset) -> u8? fails E) -> Bool
+pub inline fn word_passes<E>(word: Word, prefix: [u8], byte_at: fn(Offset) -> u8? fails E) -> Bool
     fails E {
   if word.offset + 8 <= prefix.size {
     return prefix.load_le64(word.offset) & word.mask == word.value
