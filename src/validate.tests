@@ -1,5 +1,6 @@
 import random
 import ../filetypes { Graph, Signature, bytes_at }
+import ../tests/catalogs
 import ../tests/samples
 
 const sample_files: List<Text> = ["", "ax", "ay", "az.........", "b", "c", "...!", "unknown file"]
@@ -24,7 +25,7 @@ fn with_right_checksum(take packed: List<u8>) -> List<u8> {
 test "whatever is built can be loaded" (seed: u64, count: u8, spare: u16) {
   var rng = random.new(seed)
   signatures = samples.random_signatures(edit rng, count)
-  graph = filetypes.build(signatures, samples.smallest_limit(signatures) + spare)
+  graph = filetypes.build(signatures, catalogs.smallest_limit(signatures) + spare)
   expect Graph.load(graph.bytes).bytes == graph.bytes
 }
 

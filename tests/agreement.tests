@@ -1,7 +1,8 @@
 import filetypes { Graph, Match, Signature, TooLarge }
 import random
+import ./catalogs { smallest_limit }
 import ./plain
-import ./samples { random_file, random_signatures, smallest_limit }
+import ./samples { random_file, random_signatures }
 
 fn expect_plain_answer(graph: Graph, signatures: [Signature], file: [u8]) {
   var asked = List<Int>()

@@ -63,3 +63,9 @@ pub fn stamp(signature: Signature, edit bytes: [u8]) {
     bytes[wanted.offset] = (bytes[wanted.offset] & ~wanted.mask) | (wanted.value & wanted.mask)
   }
 }
+
+// The room that a build says it needs.
+pub fn smallest_limit(signatures: [Signature]) -> Size {
+  _ = filetypes.build(signatures, 0) catch refusal { return refusal.needed }
+  panic("no graph fits in 0 bytes")
+}

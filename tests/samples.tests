@@ -32,9 +32,3 @@ pub fn random_file(edit rng: Rng, signatures: [Signature]) -> List<u8> {
   if rng.chance(0.4) { file.truncate(rng.below(25)) }
   file
 }
-
-// The room that a build says it needs.
-pub fn smallest_limit(signatures: [Signature]) -> Size {
-  _ = filetypes.build(signatures, 0) catch refusal { return refusal.needed }
-  panic("no graph fits in 0 bytes")
-}

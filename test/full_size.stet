@@ -1,0 +1,34 @@
+// Builds thousands of signatures at several limits, and compares the answers with the plain way's.
+
+import filetypes { Graph, Signature }
+import random
+import ../tests/catalogs { Shape }
+import ../tests/plain
+
+fn main() {
+  var rng = random.new(2)
+  for shape in Shape.all {
+    signatures = catalogs.signatures(edit rng, shape, if shape is :typical { 20_000 } else { 3000 })
+    files = List.filled_by(300, index => {
+      var file = catalogs.file(edit rng, signatures)
+      if index % 3 == 0 { file.truncate(rng.below(70)) }
+      file
+    })
+
+    for spare in [0, 20_000, 1 << 20] {
+      check_graph(signatures, files, catalogs.smallest_limit(signatures) + spare)
+    }
+
+    Console.print("{signatures.size} {shape.name} signatures agree")
+  }
+}
+
+fn check_graph(signatures: [Signature], files: [List<u8>], max_bytes: Size) {
+  graph = Graph.load(filetypes.build(signatures, max_bytes).bytes)
+  if graph.bytes.size > max_bytes { panic("a graph is over its limit") }
+  for file in files {
+    if graph.identify(file)?.signature_index != plain.best_signature(signatures, file) {
+      panic("a graph disagrees with trying every signature")
+    }
+  }
+}
