@@ -45,9 +45,15 @@ TooLarge is Shown {
 // A compiled set of signatures. Its packed bytes are all that it holds, names included.
 pub type Graph { pub readonly bytes: List<u8> }
 
+pub type Growth = Int where it >= 1
+
 // Compiles the signatures into a graph of at most max_bytes. The format's own limit, one byte short
 // of 4 GiB, applies if that's lower.
-pub fn build(signatures: [Signature], max_bytes: Size) -> Graph fails TooLarge {
+//
+// Signatures with loose masks can be divided almost without end, for ever less gain. So however
+// much room is left, the graph falls back to lists at max_growth times the size of a plain list.
+pub fn build(signatures: [Signature], max_bytes: Size, max_growth: Growth = 32) -> Graph
+    fails TooLarge {
   claim if succeeds { result.bytes.size <= max_bytes }
 
   limit = min(max_bytes, layout.max_graph_size)
@@ -56,7 +62,8 @@ pub fn build(signatures: [Signature], max_bytes: Size) -> Graph fails TooLarge {
   needed = fixed_size + plan.smallest_size(candidates.size)
   if needed > limit { fail TooLarge { needed, limit } }
 
-  bytes = pack.pack(candidates, plan.grow(candidates, limit - fixed_size))
+  budget = if max_growth > limit / needed { limit } else { max_growth * needed }
+  bytes = pack.pack(candidates, plan.grow(candidates, budget - fixed_size))
   if bytes.size > limit { panic("the plan counted its bytes wrongly") }
   Graph { bytes }
 }

@@ -56,3 +56,12 @@ test "the room that a refusal asks for is exactly enough" (seed: u64, count: u8)
   expect filetypes.build(signatures, needed).bytes.size == needed
   expect filetypes.build(signatures, needed - 1) fails TooLarge { .. }
 }
+
+test "loose masks don't fill a generous limit, unless the caller asks" {
+  var rng = random.new(1)
+  signatures = catalogs.signatures(edit rng, :loose, 100)
+  needed = smallest_limit(signatures)
+  expect filetypes.build(signatures, 1 << 40).bytes.size <= 32 * needed
+  expect filetypes.build(signatures, 1 << 40, max_growth: 1).bytes.size == needed
+  expect filetypes.build(signatures, 40 * needed, Int.max_value()).bytes.size > 32 * needed
+}
