@@ -4,6 +4,7 @@
 - SPEC.md doesn't say which way priorities run, or how ties end. The larger number wins, and between equals, the signature that was given first.
 - SPEC.md doesn't say what an expected bit outside its mask means. It's ignored, as in shared-mime-info. In libmagic such a test could never pass.
 - "The bytes that proved it" are taken to be those that the winning signature tests, and not those that ruled out its rivals.
+- SPEC.md doesn't say when a graph is "too large". It falls back to lists at the caller's limit, or at 32 times the size of a plain list if that comes first. The caller can change the 32, and it never causes a refusal.
 
 ## Rules that must always hold
 1. I get the same answer as I would by trying every signature in priority order, whatever size limit I chose.

@@ -1,2 +1,63 @@
 # filetypes
-Compiles thousands of file signatures into one decision graph, which identifies a file by looking at only a few of its bytes.
+Compiles thousands of file signatures into one decision graph, which identifies a file by looking at only a few of its bytes. Add it to a Stet program with `stet add DIR local/filetypes`, where DIR is this folder.
+
+```stet
+import local/filetypes { Signature, bytes_at, masked_bytes_at }
+
+fn main() {
+  riff = bytes_at(0, "RIFF")
+  signatures = [
+    Signature { type_name: "riff", priority: 10, tests: riff },
+    Signature { type_name: "wav", priority: 50, tests: riff + bytes_at(8, "WAVE") },
+    Signature { type_name: "mp3", tests: masked_bytes_at(0, [0xff, 0xe2], [0xff, 0xe6]) },
+  ]
+
+  graph = filetypes.build(signatures, max_bytes: 64_000)
+  if graph.identify("RIFF....WAVEfmt ") is some(found) {
+    // This prints: wav, by the bytes at [0, 1, 2, 3, 8, 9, 10, 11]
+    Console.print("{found.type_name}, by the bytes at {found.evidence.map(shown => shown.offset)}")
+  }
+}
+```
+
+A file matches a signature if it passes all its tests. The largest priority wins, and between equals, the signature that comes first.
+
+| Call | What it does |
+|-|-|
+| `build(signatures, max_bytes)` | Returns a `Graph` of at most that size. If even a plain list won't fit, it fails with `TooLarge`, which says how much is needed. |
+| `graph.identify(file)` | Returns the type, the signature's position and the bytes that proved it, or none. |
+| `graph.type_of(file)` | Returns just the type. |
+| `graph.identify_with(byte_at)` | Like `identify`, for a file that isn't in memory. It asks your function for each byte that it needs, once. |
+| `graph.bytes` and `Graph.load(bytes)` | Save a graph, and use it again without the signatures. Loading fails with `Damaged` if the checksum or the structure is wrong. |
+
+The demo is a small `file` command: `stet build demo/main.stet -o tmp/demo`, and then `tmp/demo /bin/sh README.md`.
+
+## How it works
+The builder starts with one list of all the signatures. For as long as there's room, it takes the longest list and replaces it with branches, on the offsets that rule out the most candidates (src/divide.stet). Candidates that don't test a branch's offset wait in one node that all its arms lead on to, and nodes with the same job are shared (src/plan.stet). A lookup remembers its best match, and stops when nothing ahead can beat it (src/walk.stet). src/layout.stet has the packed format, which holds up to 4 GiB.
+
+With ordinary masks, the whole graph is usually under twice the size of a plain list. Very loose masks could fill any limit, so growth also stops at 32 times that size. Pass `max_growth:` to `build` to change that.
+
+## Speed
+These are from `stet build bench/main.stet -o tmp/bench`, on made-up signatures and one core.
+
+| Signatures | Build | Graph | Bytes needed | `identify` | Trying each in turn |
+|-|-:|-:|-:|-:|-:|
+| 5,000, mostly near the start of the file | 6 ms | 0.5 MB | 35 | 0.15 µs | 7 µs |
+| 100,000 of the same kind | 0.2 s | 10 MB | 50 | 0.7 µs | 200 µs |
+| 5,000, scattered over 4,000 offsets | 4 ms | 0.5 MB | 757 | 2.5 µs | 6 µs |
+| 5,000, with one-bit masks | 0.8 s | 3.1 MB | 21 | 3.2 µs | 60 µs |
+
+## What's proved, and what isn't
+Proved:
+- The comparison that checks up to eight of a signature's bytes never passes if one of them is beyond the end of the file, whatever its mask. That all of a winner's tests go through that comparison is only tested.
+- Each byte that `identify` shows as evidence is in the file, at the offset shown. That they're exactly the winner's bytes is only tested.
+- Merging two tests on one offset doesn't change which bytes pass both.
+- `Graph.load` ends, and doesn't panic, on any bytes.
+
+Checked on every build: the graph is no larger than `max_bytes`.
+
+Only tested:
+- The answer is the same as from trying every signature (tests/plain.stet), on random signatures, files and limits, and on up to 20,000 signatures.
+- A build fails only if a plain list won't fit, and the size that it asks for is exactly enough.
+- Builds and lookups end, and don't panic.
+- What's built can be loaded, and a damaged graph is refused. One that's forged with a right checksum may load, and then be slow or give any answer.

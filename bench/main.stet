@@ -22,7 +22,7 @@ fn main() {
   }
 }
 
-pub fn measure(signatures: [Signature], files: [List<u8>], max_bytes: Size) {
+fn measure(signatures: [Signature], files: [List<u8>], max_bytes: Size) {
   start = Clock.monotonic()
   graph = filetypes.build(signatures, max_bytes)
   elapsed = Clock.monotonic() - start
