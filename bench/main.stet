@@ -9,7 +9,8 @@ import ../tests/plain
 fn main() {
   var rng = random.new(1)
   for (shape, count) in [
-    (Shape.typical, 5000),
+    (Shape.typical, 5),
+    (:typical, 5000),
     (:typical, 100_000),
     (:scattered, 5000),
     (:loose, 5000),
@@ -26,7 +27,7 @@ fn measure(signatures: [Signature], files: [List<u8>], max_bytes: Size) {
   start = Clock.monotonic()
   graph = filetypes.build(signatures, max_bytes)
   elapsed = Clock.monotonic() - start
-  Console.print("built {graph.bytes.size} of {max_bytes} bytes in {elapsed.ms()} ms")
+  Console.print("built {graph.bytes.size} of {max_bytes} bytes in {elapsed}")
   Console.print(
     "a lookup needs {files.sum(file => bytes_needed(graph, file)) / files.size} bytes of a file"
   )
@@ -36,6 +37,9 @@ fn measure(signatures: [Signature], files: [List<u8>], max_bytes: Size) {
     bench.time("in turn", inputs, file => plain.best_signature(signatures, file))
     bench.time("identify", inputs, file => graph.identify(file)?.signature_index)
     bench.time("type_of", inputs, file => graph.type_of(file)?.size)
+    bench.time("identify_with", inputs, file => {
+      graph.identify_with(offset => file.get(offset))?.signature_index
+    })
   })
 
   Console.print(report.comparison_text("in turn"))

@@ -3,6 +3,7 @@
 import filetypes { Graph, Signature }
 import random
 import ../tests/catalogs { Shape }
+import ../tests/disk
 import ../tests/plain
 
 fn main() {
@@ -15,20 +16,32 @@ fn main() {
       file
     })
 
-    for spare in [0, 20_000, 1 << 20] {
-      check_graph(signatures, files, catalogs.smallest_limit(signatures) + spare)
-    }
-
-    Console.print("{signatures.size} {shape.name} signatures agree")
+    check_catalog(shape.name, signatures, files)
   }
+
+  signatures = disk.signatures(edit rng, 6000)
+  check_catalog("disk", signatures, List.filled_by(2000, _ => disk.file(edit rng, signatures)))
+}
+
+fn check_catalog(name: Str, signatures: [Signature], files: [List<u8>]) {
+  for spare in [0, 20_000, 1 << 20] {
+    check_graph(signatures, files, catalogs.smallest_limit(signatures) + spare)
+  }
+
+  Console.print("{signatures.size} {name} signatures agree")
 }
 
 fn check_graph(signatures: [Signature], files: [List<u8>], max_bytes: Size) {
   graph = Graph.load(filetypes.build(signatures, max_bytes).bytes)
   if graph.bytes.size > max_bytes { panic("a graph is over its limit") }
   for file in files {
-    if graph.identify(file)?.signature_index != plain.best_signature(signatures, file) {
+    found = graph.identify(file)
+    if found?.signature_index != plain.best_signature(signatures, file) {
       panic("a graph disagrees with trying every signature")
+    }
+
+    if graph.identify_with(offset => file.get(offset)) != found {
+      panic("a file has another type when it's read on demand")
     }
   }
 }
