@@ -17,3 +17,4 @@
 ## Other rules
 - A signature with no tests matches every file, even an empty one.
 - A signature may test one offset several times, and all of those tests have to pass. If they contradict each other it matches nothing, and takes no room in the graph.
+- Once my function has told `identify_with` that an offset is beyond the end, it isn't asked about any higher one.

@@ -6,6 +6,7 @@ pub module
 import ./src/layout
 import ./src/pack
 import ./src/plan
+import ./src/reader { Reader }
 import ./src/signature
 import ./src/validate
 import ./src/walk
@@ -103,12 +104,10 @@ pub fn Graph.type_of(self, file: [u8]) -> Str? {
 // Like identify, for a file that isn't in memory. byte_at returns the byte at an offset, or none if
 // that's beyond the end. It's asked about each offset at most once, and its failure is passed on.
 pub fn Graph.identify_with<E>(self, byte_at: fn(Offset) -> u8? fails E) -> Match? fails E {
-  var seen = Map<Offset, u8?>()
-  record =
-    try walk.find_record(@bytes, [], offset => seen.get_or_insert_by(offset, () => byte_at(offset)))
+  var seen = Reader.new()
+  record = try walk.find_record(@bytes, [], offset => seen.get(offset, byte_at))
   @describe(record, offset => {
-    some(some(byte)) = seen.get(offset) else panic("a record only matches bytes that were read")
-    byte
+    seen.recall(offset) else panic("a record only matches bytes that were read")
   })
 }
 

@@ -1,0 +1,49 @@
+// Remembers what has been read of a file that isn't in memory, so that nothing is asked for twice.
+
+import ./signature { Offset }
+
+// Nearly all tests are in a file's first page, which is remembered without hashing or allocating.
+const near_size = 4096
+
+pub type Reader {
+  near: [u8; near_size] = [0; near_size],
+
+  // This has a bit for each near byte that has been read.
+  is_known: [u64; near_size / 64] = [0; near_size / 64],
+  far: Map<Offset, u8> = Map(),
+
+  // The file is known to have no byte here, or anywhere after.
+  pub readonly end: Size = 1 << 56,
+}
+
+pub inline fn Reader.new() -> Reader { Reader {} }
+
+// Returns the byte at an offset, or none beyond the end. It calls byte_at only if it has to.
+pub inline fn Reader.get<E>(edit self, offset: Offset, byte_at: fn(Offset) -> u8? fails E) -> u8?
+    fails E {
+  if offset >= @end { return none }
+  if @recall(offset) is some(known) { return known }
+
+  byte = byte_at(offset) else {
+    @end = offset
+    return none
+  }
+
+  @remember(offset, byte)
+  byte
+}
+
+// Returns a byte that has already been read.
+pub inline fn Reader.recall(self, offset: Offset) -> u8? {
+  if offset >= near_size { return @far.get(offset) }
+  if (@is_known[offset / 64] >> (offset % 64)) & 1 == 1 { @near[offset] } else { none }
+}
+
+inline fn Reader.remember(edit self, offset: Offset, byte: u8) {
+  if offset < near_size {
+    @near[offset] = byte
+    @is_known[offset / 64] |= u64(1) << (offset % 64)
+  } else {
+    @far[offset] = byte
+  }
+}
