@@ -3,6 +3,7 @@
 
 pub module
 
+import ./src/candidates { Candidates }
 import ./src/layout
 import ./src/pack
 import ./src/plan
@@ -58,9 +59,9 @@ pub fn build(signatures: [Signature], max_bytes: Size, max_growth: Growth = 32) 
   claim if succeeds { result.bytes.size <= max_bytes }
 
   limit = min(max_bytes, layout.max_graph_size)
-  candidates = signature.rank_candidates(signatures)
+  candidates = Candidates.of(signatures)
   fixed_size = pack.size_without_nodes(candidates)
-  needed = fixed_size + plan.smallest_size(candidates.size)
+  needed = fixed_size + plan.smallest_size(candidates.ranked.size)
   if needed > limit { fail TooLarge { needed, limit } }
 
   budget = if max_growth > limit / needed { limit } else { max_growth * needed }

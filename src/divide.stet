@@ -4,7 +4,9 @@
 // more that's all noise. The best offset is the one whose byte rules out the most candidates,
 // summed over those files. It takes the candidates that test it, and the rest choose again.
 
-import ./signature { Candidate, Offset, Rank }
+import ./candidates { Candidates, Rank }
+import ./columns { Column, Columns, Probe }
+import ./signature { Offset }
 
 // A list this short is as quick to try as a branch, and much smaller.
 pub const short_list_size = 2
@@ -15,103 +17,99 @@ pub const short_list_size = 2
 pub data Split { offset: Offset, ranks: List<Rank>, mask: u8, arms: List<Arm> }
 pub data Arm { key: u8, ranks: List<Rank> }
 
-// One candidate's test at one offset. Its gain is how many of the files fail it, in 256ths.
-data Probe { offset: Offset, rank: Rank, value: u8, mask: u8, gain: Int = 0 }
+// A column's total gain when it was last counted.
+data Bid { gain: Int, column: Column }
 
-// An offset's total gain when it was last counted. A column is all the probes at one offset.
-data Bid { gain: Int, column: Size }
+// This only holds working space, which is kept from one group to the next.
+pub type Divider { columns: Columns, is_taken: List<Bool>, with_value: [u32; 256] = [0; 256] }
+
+pub fn Divider.new(candidates: Candidates) -> Divider {
+  Divider { columns: Columns.new(candidates), is_taken: List.filled(candidates.ranked.size, false) }
+}
 
 // Returns splits of the group, best first. A candidate is in at most one of them.
 //
 // An offset where one byte satisfies the whole group can only turn other files away. That's worth
 // a branch at the root, which every file visits, but not in a group that a file has been sent to.
-pub fn divide(candidates: [Candidate], group: [Rank], is_root: Bool) -> List<Split> {
-  var columns = columns_of(candidates, group)
-  columns.retain(column => is_root or column.size < group.size or has_conflict(column))
-  for edit column in columns { set_gains(edit column, group.size) }
+pub fn Divider.divide(
+  edit self,
+  candidates: Candidates,
+  group: [Rank],
+  is_root: Bool,
+) -> List<Split> {
+  var bids = List<Bid>()
+  for column in @columns.gather(candidates, group) {
+    edit probes = @columns.probes[column.start..column.end]
+    if probes.size <= short_list_size { continue }
+    if probes.size == group.size and not column.has_conflict and not is_root { continue }
+    set_gains(edit probes, group.size, edit @with_value)
+    bids.push(Bid { gain: total_gain(probes), column })
+  }
 
-  bids = List.filled_by(columns.size, column => Bid { gain: total_gain(columns[column]), column })
-  var queue = Heap.of(bids, outbids), taken = Set<Rank>(), splits = List<Split>()
-  while queue.pop(outbids) is some(bid) {
-    edit column = columns[bid.column]
-    column.retain(probe => not taken.has(probe.rank))
-    if column.size <= short_list_size { continue }
+  for rank in group { @is_taken[rank] = false }
+  var queue = Heap.of(bids, outbids), splits = List<Split>(), left = group.size
+  while left > short_list_size and queue.pop(outbids) is some(bid) {
+    column = @without_taken(bid.column)
+    probes = @columns.probes[column.start..column.end]
+    if probes.size <= short_list_size { continue }
 
     // Gains only fall as candidates are taken, so a top bid that still stands is the best.
-    gain = total_gain(column)
+    gain = total_gain(probes)
     if gain < bid.gain {
-      queue.push(Bid { ..bid, gain }, outbids)
-    } else {
-      for probe in column { taken.add(probe.rank) }
-      splits.push(to_split(column))
+      queue.push(Bid { gain, column }, outbids)
+      continue
     }
+
+    split = to_split(column.offset, probes)
+    for rank in split.ranks { @is_taken[rank] = true }
+    left -= split.ranks.size
+    splits.push(split)
   }
 
   splits
 }
 
+fn Divider.without_taken(edit self, column: Column) -> Column {
+  var end = column.start
+  for at in column.start..column.end {
+    probe = @columns.probes[at]
+    @columns.probes[end] = probe
+    end += Int(not @is_taken[probe.rank])
+  }
+
+  Column { ..column, end }
+}
+
 // Between equals the lower offset wins, since the start of a file is the cheapest part to read.
-fn outbids(a: Bid, b: Bid) -> Bool { (a.gain, b.column) > (b.gain, a.column) }
+fn outbids(a: Bid, b: Bid) -> Bool { (a.gain, b.column.offset) > (b.gain, a.column.offset) }
 
-fn total_gain(column: [Probe]) -> Int { column.sum(probe => probe.gain) }
+fn total_gain(column: [Probe]) -> Int { column.sum(probe => Int(probe.gain)) }
 
-// Returns the columns that are longer than a short list, in the order of their offsets. A test with
-// an empty mask is left out, since its candidate would only be copied into every arm.
-fn columns_of(candidates: [Candidate], group: [Rank]) -> List<List<Probe>> {
-  var probes = List<Probe>()
-  for rank in group {
-    for next in candidates[rank].tests {
-      if next.mask == 0 { continue }
-      probes.push(Probe { offset: next.offset, rank, value: next.value, mask: next.mask })
-    }
-  }
+// The gain of a probe that every file fails.
+const full_gain = 0xffff
 
-  probes.sort_by_int(probe => probe.offset)
-  var columns = List<List<Probe>>()
-  for column in probes.chunks_by(probe => probe.offset) {
-    if column.size > short_list_size { columns.push(column) }
-  }
-
-  columns
-}
-
-// Whether no byte passes all the probes, which is so if they want some bit both set and clear.
-fn has_conflict(column: [Probe]) -> Bool {
-  var ones = u8(0), zeros = u8(0)
-  for probe in column {
-    ones |= probe.value
-    zeros |= probe.mask & ~probe.value
-  }
-
-  ones & zeros != 0
-}
-
-fn set_gains(edit column: [Probe], group_size: Size) {
-  // A loose mask passes up to 128 bytes, so each different test is only worked out once.
-  var counts = Map<(u8, u8), Int>()
-  for probe in column { counts.increment((probe.value, probe.mask)) }
-
-  // How many of the files have each byte here, in 256ths.
+// A probe's gain is about the share of the files that fail it. with_value is all zeros, before and
+// after.
+fn set_gains(edit column: [Probe], group_size: Size, edit with_value: [u32; 256]) {
   file_count = group_size + 1
-  var files_with = [file_count - column.size; 256]
-  for (value, mask), count in counts {
-    share = count << mask.count_ones()
-    each_variant(value, ~mask, byte => { files_with[byte] += share })
+  gain_per_file = (full_gain << 32) / file_count
+  for probe in column { with_value[probe.value] += 1 }
+  for edit probe in column {
+    // A file with another value here is sure to fail an exact test, but may pass a masked one.
+    others = file_count - with_value[probe.value]
+    passing_by_chance = if probe.mask == 0xff {
+      ((file_count - column.size) * gain_per_file) >> 8
+    } else {
+      (others * gain_per_file) >> probe.mask.count_ones()
+    }
+
+    probe.gain = u16((others * gain_per_file - passing_by_chance) >> 32)
   }
 
-  var gains = Map<(u8, u8), Int>()
-  for edit probe in column {
-    probe.gain = gains.get_or_insert_by((probe.value, probe.mask), () => {
-      var failing = 256 * file_count
-      each_variant(probe.value, ~probe.mask, byte => { failing -= files_with[byte] })
-      failing
-    })
-  }
+  for probe in column { with_value[probe.value] = 0 }
 }
 
-fn to_split(column: [Probe]) -> Split {
-  require column.size > 0
-
+fn to_split(offset: Offset, column: [Probe]) -> Split {
   var mask = u8(0)
   for probe in column { mask |= probe.mask }
 
@@ -125,7 +123,7 @@ fn to_split(column: [Probe]) -> Split {
   arms = keyed
     .chunks_by(((key, _)) => key)
     .map(run => Arm { key: run[0].0, ranks: run.map(((_, rank)) => rank) })
-  Split { offset: column[0].offset, ranks: column.map(probe => probe.rank), mask, arms }
+  Split { offset, ranks: column.map(probe => probe.rank), mask, arms }
 }
 
 // Visits each byte that can be made by setting some of the free bits in value.

@@ -1,9 +1,10 @@
 import ../filetypes { bytes_at, masked_bytes_at }
-import ./signature { ByteTest }
+import ./signature { ByteTest, Signature }
 
 fn splits_of(patterns: [List<ByteTest>], is_root: Bool = false) -> List<Split> {
-  candidates = patterns.map(tests => Candidate { signature_index: 0, type_name: "", tests })
-  divide(candidates, List.filled_by(candidates.size, rank => Rank(rank)), is_root)
+  candidates = Candidates.of(patterns.map(tests => Signature { type_name: "", tests }))
+  var divider = Divider.new(candidates)
+  divider.divide(candidates, List.filled_by(patterns.size, rank => Rank(rank)), is_root)
 }
 
 fn words_at(offset: Offset, words: Str) -> List<List<ByteTest>> {

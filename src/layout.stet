@@ -69,25 +69,28 @@ pub inline fn from_place(place: u64) -> (Offset, u8) { (Int(place >> 8), u8.wrap
 
 // The tests on eight neighboring bytes, which one comparison settles. Bit i of tested is set if the
 // byte at offset + i has a test. The mask can't say that, since a test's own mask may be 0.
-pub data Word { offset: Offset, tested: u8, mask: u64, value: u64 }
+pub data Word { offset: Offset, tested: u8 = 0, mask: u64 = 0, value: u64 = 0 }
 
-// Groups a candidate's tests into as few words as will hold them.
-pub fn to_words(tests: [ByteTest]) -> List<Word> {
-  var words = List<Word>()
+// Groups tests with rising offsets into as few words as will hold them.
+pub fn add_words(tests: [ByteTest], edit words: List<Word>) {
+  first = tests.first() else return
+  var word = Word { offset: first.offset }
   for next in tests {
-    if not (words.last() is some(last) and next.offset < last.offset + 8) {
-      words.push(Word { offset: next.offset, tested: 0, mask: 0, value: 0 })
+    if next.offset >= word.offset + 8 {
+      words.push(replace(edit word, Word { offset: next.offset }))
     }
 
-    edit word = words[words.size - 1]
     lane = next.offset - word.offset
     word.tested |= u8(1) << lane
     word.mask |= u64(next.mask) << (8 * lane)
-    word.value |= u64(next.value) << (8 * lane)
+    word.value |= u64(next.value & next.mask) << (8 * lane)
   }
 
-  words
+  words.push(word)
 }
+
+// The offset after the last byte that it tests.
+pub inline fn Word.end(self) -> Int { @offset + u64(@tested).bit_width() }
 
 pub fn Word.write(self, edit packed: List<u8>) {
   packed.put_le64(to_place(@offset, @tested))

@@ -1,29 +1,28 @@
 // Writes a graph in the format that layout.stet describes.
 
+import ./candidates { Candidates, Rank }
 import ./layout
 import ./plan { Branch, Plan }
-import ./signature { Candidate }
 
 // The size of everything but the nodes, which is the same whatever shape the graph has.
-pub fn size_without_nodes(candidates: [Candidate]) -> Int {
-  var size = layout.header_size, names = Set<Str>()
-  for candidate in candidates {
-    if names.add(candidate.type_name) { size += candidate.type_name.size }
-    size += layout.record_size(layout.to_words(candidate.tests).size)
-  }
-
-  size
+pub fn size_without_nodes(candidates: Candidates) -> Int {
+  layout.header_size
+    + candidates.names.size
+    + candidates.ranked.size * layout.record_size(0)
+    + candidates.words.size * layout.word_size
 }
 
-pub fn pack(candidates: [Candidate], graph: Plan) -> List<u8> {
-  var packed = copy layout.magic
+pub fn pack(candidates: Candidates, graph: Plan) -> List<u8> {
+  var packed = List<u8>()
+  packed.reserve_exact(size_without_nodes(candidates) + graph.size)
+  packed.extend(layout.magic)
   packed.grow_to(layout.header_size, 0)
-  names = write_names(candidates, edit packed)
+  packed.extend(candidates.names)
 
   packed.store_le32(layout.header_records, u32(packed.size))
   records = List.filled_by(
-    candidates.size,
-    rank => write_record(candidates[rank], names[rank], edit packed),
+    candidates.ranked.size,
+    rank => write_record(candidates, Rank(rank), edit packed),
   )
   packed.store_le32(layout.header_nodes, u32(packed.size))
   root = write_nodes(graph, records, edit packed)
@@ -32,23 +31,14 @@ pub fn pack(candidates: [Candidate], graph: Plan) -> List<u8> {
   packed
 }
 
-// Writes each different name once, and returns the address of each candidate's.
-fn write_names(candidates: [Candidate], edit packed: List<u8>) -> List<u32> {
-  var addresses = Map<Text, u32>()
-  candidates.map(candidate => addresses.get_or_insert_by(candidate.type_name, () => {
-    address = u32(packed.size)
-    packed.extend(candidate.type_name)
-    address
-  }))
-}
-
-fn write_record(candidate: Candidate, name: u32, edit packed: List<u8>) -> u32 {
+fn write_record(candidates: Candidates, rank: Rank, edit packed: List<u8>) -> u32 {
   address = u32(packed.size)
-  words = layout.to_words(candidate.tests)
+  candidate = candidates.ranked[rank]
+  words = candidates.words_of(rank)
   packed.put_le32(u32(words.size))
   packed.put_le32(u32(candidate.signature_index))
-  packed.put_le32(name)
-  packed.put_le32(u32(candidate.type_name.size))
+  packed.put_le32(u32(layout.header_size + candidate.name_start))
+  packed.put_le32(u32(candidate.name_size))
   for word in words { word.write(edit packed) }
   address
 }

@@ -4,9 +4,10 @@
 // the best match so far. So the candidates that don't test a branch's offset aren't copied into
 // each of its arms. They wait in its next node, where all the arms meet again.
 
-import ./divide { Split }
+import ./candidates { Candidates, Rank }
+import ./divide { Divider, Split }
 import ./layout
-import ./signature { Candidate, Offset, Rank }
+import ./signature { Offset }
 
 // A position in a plan's nodes.
 pub type NodeId = Size
@@ -42,15 +43,20 @@ pub fn smallest_size(candidate_count: Size) -> Int {
   if candidate_count == 0 { 0 } else { layout.list_size(candidate_count) }
 }
 
-pub fn grow(candidates: [Candidate], room: Int) -> Plan {
-  require smallest_size(candidates.size) <= room
+pub fn grow(candidates: Candidates, room: Int) -> Plan {
+  require smallest_size(candidates.ranked.size) <= room
 
   var plan = Plan {}
-  if candidates.is_empty() { return plan }
+  if candidates.ranked.is_empty() { return plan }
 
   // The root isn't shared, or an arm that keeps every candidate would lead back to it.
-  _ = plan.add_list(List.filled_by(candidates.size, rank => Rank(rank)), none)
-  while plan.undivided.pop(is_longer) is some(list) { plan.divide_list(list.id, candidates, room) }
+  _ = plan.add_list(List.filled_by(candidates.ranked.size, rank => Rank(rank)), none)
+  var divider = Divider.new(candidates)
+  while plan.undivided.pop(is_longer) is some(list) {
+    splits = divider.divide(candidates, plan.nodes[list.id].ranks, list.id == root)
+    plan.replace_list(list.id, affordable(splits, room - plan.size))
+  }
+
   plan
 }
 
@@ -59,12 +65,11 @@ fn is_longer(a: LongList, b: LongList) -> Bool { (a.size, b.id) > (b.size, a.id)
 // Returns the node that a link leads to now.
 pub fn Plan.resolve(self, id: NodeId) -> NodeId { @replacements.get(id) else id }
 
-// Replaces a list with a branch for each split that fits, followed by a list of what's left.
-fn Plan.divide_list(edit self, id: NodeId, candidates: [Candidate], room: Int) {
-  ranks = @nodes[id].ranks
-  splits = affordable(divide.divide(candidates, ranks, id == root), room - @size)
+// Replaces a list with a branch for each split, followed by a list of what's left.
+fn Plan.replace_list(edit self, id: NodeId, splits: [Split]) {
   if splits.is_empty() { return }
 
+  ranks = @nodes[id].ranks
   taken = Set.of(splits.flat_map(split => split.ranks))
   rest = ranks.filter(rank => not taken.has(rank))
   @size -= layout.list_size(ranks.size)

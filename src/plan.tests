@@ -1,11 +1,11 @@
 import random
 import ../filetypes { bytes_at, masked_bytes_at }
 import ../tests/samples
-import ./signature { ByteTest }
+import ./signature { ByteTest, Signature }
 
 fn plan_of(patterns: [List<ByteTest>], spare: Int = 1 << 20) -> Plan {
-  candidates = patterns.map(tests => Candidate { signature_index: 0, type_name: "", tests })
-  grow(candidates, smallest_size(candidates.size) + spare)
+  candidates = Candidates.of(patterns.map(tests => Signature { type_name: "", tests }))
+  grow(candidates, smallest_size(candidates.ranked.size) + spare)
 }
 
 fn Plan.used(self) -> List<Node> { @leaves_first().map(id => @nodes[id]) }
@@ -45,8 +45,8 @@ test "a plan knows its size, stays in its room and has no two nodes alike" (
   spare: u16,
 ) {
   var rng = random.new(seed)
-  candidates = signature.rank_candidates(samples.random_signatures(edit rng, count))
-  room = smallest_size(candidates.size) + spare
+  candidates = Candidates.of(samples.random_signatures(edit rng, count))
+  room = smallest_size(candidates.ranked.size) + spare
   plan = grow(candidates, room)
 
   var size = 0, jobs = Set<Job>()

@@ -1,0 +1,61 @@
+// The signatures that some file can match, in the tidy form that the compiler works on.
+
+import ./layout { Word }
+import ./signature { ByteTest, Signature }
+
+// A position in Candidates.ranked. The lowest rank that matches is the answer.
+pub type Rank = u32
+
+// Its name and its words are parts of the lists in Candidates.
+pub data Candidate {
+  priority: Int,
+  signature_index: Size,
+  name_start: Size,
+  name_size: Size,
+  words_start: Size,
+  words_end: Size,
+}
+
+// Each different name is here once. A candidate's words have rising offsets, and don't overlap.
+pub data Candidates { ranked: List<Candidate>, names: Text, words: List<Word> }
+
+pub fn Candidates.of(signatures: [Signature]) -> Candidates {
+  var ranked = List<Candidate>(), names = "", words = List<Word>(), name_starts = Map<Str, Size>()
+  ranked.reserve_exact(signatures.size)
+  name_starts.reserve(signatures.size)
+  for signature_index, given in signatures {
+    words_start = words.size
+    if has_rising_offsets(given.tests) {
+      layout.add_words(given.tests, edit words)
+    } else {
+      layout.add_words(signature.merge_tests(given.tests) else continue, edit words)
+    }
+
+    name_start = name_starts.get_or_insert(given.type_name, names.size)
+    if name_start == names.size { names.add(given.type_name) }
+    ranked.push(Candidate {
+      priority: given.priority,
+      signature_index,
+      name_start,
+      name_size: given.type_name.size,
+      words_start,
+      words_end: words.size,
+    })
+  }
+
+  // The sort is stable, so the earlier of two equals stays ahead.
+  ranked.sort_by_int(candidate => -1 - candidate.priority)
+  Candidates { ranked, names, words }
+}
+
+fn has_rising_offsets(tests: [ByteTest]) -> Bool {
+  for i in 1..tests.size {
+    if tests[i].offset <= tests[i - 1].offset { return false }
+  }
+
+  true
+}
+
+pub inline fn Candidates.words_of(self, rank: Rank) -> [Word] {
+  @words[@ranked[rank].words_start..@ranked[rank].words_end]
+}
