@@ -6,16 +6,10 @@
 
 import ./candidates { Candidates, Rank }
 import ./columns { Column, Columns, Probe }
-import ./signature { Offset }
+import ./split { Split }
 
 // A list this short is as quick to try as a branch, and much smaller.
 pub const short_list_size = 2
-
-// The candidates that one byte sorts out. If the byte's bits under the mask equal an arm's key,
-// only that arm's candidates can still match, and if there's no such arm, none can. Ranks and keys
-// rise.
-pub data Split { offset: Offset, ranks: List<Rank>, mask: u8, arms: List<Arm> }
-pub data Arm { key: u8, ranks: List<Rank> }
 
 // A column's total gain when it was last counted.
 data Bid { gain: Int, column: Column }
@@ -60,9 +54,10 @@ pub fn Divider.divide(
       continue
     }
 
-    split = to_split(column.offset, probes)
+    split = Split.of(candidates, column.offset, probes, is_root)
     for rank in split.ranks { @is_taken[rank] = true }
     left -= split.ranks.size
+    if split.ranks.size < probes.size { queue.push(Bid { gain, column }, outbids) }
     splits.push(split)
   }
 
@@ -107,32 +102,4 @@ fn set_gains(edit column: [Probe], group_size: Size, edit with_value: [u32; 256]
   }
 
   for probe in column { with_value[probe.value] = 0 }
-}
-
-fn to_split(offset: Offset, column: [Probe]) -> Split {
-  var mask = u8(0)
-  for probe in column { mask |= probe.mask }
-
-  // A candidate that ignores some bits of the mask goes in an arm for each setting of them.
-  var keyed = List<(u8, Rank)>()
-  for probe in column {
-    each_variant(probe.value, mask & ~probe.mask, key => keyed.push((key, probe.rank)))
-  }
-
-  keyed.sort_by_int(((key, _)) => key)
-  arms = keyed
-    .chunks_by(((key, _)) => key)
-    .map(run => Arm { key: run[0].0, ranks: run.map(((_, rank)) => rank) })
-  Split { offset, ranks: column.map(probe => probe.rank), mask, arms }
-}
-
-// Visits each byte that can be made by setting some of the free bits in value.
-inline fn each_variant(value: u8, free_bits: u8, visit: fn(u8)) {
-  var bits = free_bits
-  while bits > 0 {
-    visit(value | bits)
-    bits = (bits - 1) & free_bits
-  }
-
-  visit(value)
 }

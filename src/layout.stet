@@ -19,12 +19,15 @@ pub const address_size = 4
 pub const max_graph_size = 0xffff_ffff
 
 // The header.
-pub const magic: [u8] = "FTG1"
+pub const magic: [u8] = "FTG2"
 pub const header_checksum = 4
 pub const header_records = 8
 pub const header_nodes = 12
 pub const header_root = 16
 pub const header_size = 20
+
+// A graph in the first format is read in the same way. It just has fewer kinds of node.
+pub const first_magic: [u8] = "FTG1"
 
 // The checksum is the CRC-32 of everything after it.
 pub fn checksum(packed: [u8]) -> u32 {
@@ -42,30 +45,86 @@ pub const record_words = 16
 pub const word_size = 24
 
 // Every node starts with three u32s: the best record that can be reached from it, the next node,
-// and the number of entries in its list, which is 0 for a branch.
+// and its kind.
 pub const node_best = 0
 pub const node_next = 4
-pub const node_list_count = 8
+pub const node_kind = 8
 pub const node_head_size = 12
+
+// Any other kind is a list with that many entries.
+pub const kind_byte_branch: u32 = 0
+pub const kind_branch: u32 = 0xffff_ffff
 
 // A list goes on with the addresses of its records, best first.
 pub const list_entries = node_head_size
 
-// A branch has a bitmap of four u64s, with a bit for each key, and a target's address for each bit
-// that's set. Each of the four counts is a byte that says how many bits are set in the earlier
-// u64s.
-pub const branch_counts = 12
-pub const branch_place = 16
-pub const branch_bitmap = 24
-pub const branch_targets = 56
+// A branch has its selector, a cell for each 32 of its slots, and a target for each slot that's in
+// use. A cell is two u32s: a bit for each such slot, and how far into the branch its first target
+// is. A target is a node, or else a record to try before the branch's next node.
+const branch_lead = 12
+const branch_place = 16
+const branch_mask = 24
+const branch_multiplier = 32
+const branch_sieve = 40
+pub const branch_cells = 48
+pub const cell_size = 8
+pub const slots_per_cell = 32
 
 pub fn record_size(word_count: Size) -> Int { record_words + word_count * word_size }
 pub fn list_size(entry_count: Size) -> Int { list_entries + entry_count * address_size }
-pub fn branch_size(key_count: Size) -> Int { branch_targets + key_count * address_size }
 
-// A place is a u64 with an offset above one byte, which is a branch's mask or a word's tested bits.
+pub fn branch_size(selector: Selector, target_count: Size) -> Int {
+  branch_cells + selector.cell_count() * cell_size + target_count * address_size
+}
+
+// A place is a u64 with an offset above one byte, such as a word's tested bits.
 pub fn to_place(offset: Offset, low_byte: u8) -> u64 { (u64(offset) << 8) | u64(low_byte) }
 pub inline fn from_place(place: u64) -> (Offset, u8) { (Int(place >> 8), u8.wrap(place)) }
+
+// One of eight neighboring bytes.
+pub type Lane = Int where 0 <= it < 8
+type Shift = Int where 0 <= it < 64
+
+// How a branch hashes the eight bytes at an offset to one of its slots. The lead and the sieve are
+// for a file that's read on demand. If the lead byte isn't in the sieve, no more has to be read.
+pub data Selector {
+  offset: Offset,
+  mask: u64,
+  multiplier: u64,
+  shift: Shift,
+  lead: Lane,
+  sieve: u64,
+}
+
+pub inline fn Selector.slot_of(self, bytes: u64) -> u64 {
+  ((bytes & @mask) *% @multiplier) >> @shift
+}
+
+pub fn Selector.cell_count(self) -> Int { Int((u64.max_value() >> @shift) / slots_per_cell) + 1 }
+pub inline fn sieve_bit(byte: u8) -> u64 { u64(1) << (byte % 64) }
+
+// Writes what comes between a branch's head and its cells.
+pub fn Selector.write(self, edit packed: List<u8>) {
+  packed.put_le32(u32(@lead))
+  packed.put_le64(to_place(@offset, u8(@shift)))
+  packed.put_le64(@mask)
+  packed.put_le64(@multiplier)
+  packed.put_le64(@sieve)
+}
+
+// The shift is the low six bits of its place, and the lead is the low three of its u32.
+pub inline fn Selector.load(packed: [u8], node: Size) -> Selector {
+  bytes = packed[node..node + branch_cells]
+  (offset, low_byte) = from_place(bytes.load_le64(branch_place))
+  Selector {
+    offset,
+    mask: bytes.load_le64(branch_mask),
+    multiplier: bytes.load_le64(branch_multiplier),
+    shift: low_byte % 64,
+    lead: bytes[branch_lead] % 8,
+    sieve: bytes.load_le64(branch_sieve),
+  }
+}
 
 // The tests on eight neighboring bytes, which one comparison settles. Bit i of tested is set if the
 // byte at offset + i has a test. The mask can't say that, since a test's own mask may be 0.

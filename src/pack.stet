@@ -2,7 +2,7 @@
 
 import ./candidates { Candidates, Rank }
 import ./layout
-import ./plan { Branch, Plan }
+import ./plan { Fork, Plan }
 
 // The size of everything but the nodes, which is the same whatever shape the graph has.
 pub fn size_without_nodes(candidates: Candidates) -> Int {
@@ -58,10 +58,14 @@ fn write_nodes(graph: Plan, records: [u32], edit packed: List<u8>) -> u32 {
     addresses[id] = last
     packed.put_le32(best)
     packed.put_le32(next)
-    if node.branch is some(branch) {
-      packed.put_le32(0)
-      write_branch_keys(branch, edit packed)
-      for target in branch.targets { packed.put_le32(addresses[graph.resolve(target)]) }
+    if node.fork is some(fork) {
+      packed.put_le32(layout.kind_branch)
+      fork.selector.write(edit packed)
+      write_cells(fork, edit packed)
+      packed.put_le32s(fork.targets, target => match target {
+        :record(rank) => records[rank]
+        :node(link) => addresses[graph.resolve(link)]
+      })
     } else {
       packed.put_le32(u32(node.ranks.size))
       for rank in node.ranks { packed.put_le32(records[rank]) }
@@ -71,14 +75,12 @@ fn write_nodes(graph: Plan, records: [u32], edit packed: List<u8>) -> u32 {
   last
 }
 
-fn write_branch_keys(branch: Branch, edit packed: List<u8>) {
-  var bitmap = [u64(0); 4], earlier = 0
-  for key in branch.keys { bitmap[key / 64] |= u64(1) << (key % 64) }
-  for bits in bitmap {
-    packed.push(u8(earlier))
-    earlier += bits.count_ones()
+fn write_cells(fork: Fork, edit packed: List<u8>) {
+  start = packed.size
+  packed.grow_by(fork.selector.cell_count() * layout.cell_size, 0)
+  for index, slot in reverse fork.slots {
+    cell = start + layout.cell_size * Int(slot / layout.slots_per_cell)
+    packed.store_le32(cell, packed.load_le32(cell) | (u32(1) << Int(slot % layout.slots_per_cell)))
+    packed.store_le32(cell + 4, u32(layout.branch_size(fork.selector, index)))
   }
-
-  packed.put_le64(layout.to_place(branch.offset, branch.mask))
-  for bits in bitmap { packed.put_le64(bits) }
 }

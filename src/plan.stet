@@ -4,22 +4,26 @@
 // the best match so far. So the candidates that don't test a branch's offset aren't copied into
 // each of its arms. They wait in its next node, where all the arms meet again.
 
+import ./branch { Branch }
 import ./candidates { Candidates, Rank }
-import ./divide { Divider, Split }
-import ./layout
-import ./signature { Offset }
+import ./divide { Divider }
+import ./layout { Selector }
+import ./split { Split }
 
 // A position in a plan's nodes.
 pub type NodeId = Size
 
-// A node without a branch is a list. Its ranks rise, and there's at least one.
-pub data Node { ranks: List<Rank>, next: NodeId?, branch: Branch? = none }
+// A node without a fork is a list. Its ranks rise, and there's at least one.
+pub data Node { ranks: List<Rank>, next: NodeId?, fork: Fork? = none }
 
-// It has a target for each key.
-pub data Branch { offset: Offset, mask: u8, keys: List<u8>, targets: List<NodeId> }
+// What a branch becomes in the graph. It has a target for each of its slots.
+pub data Fork { selector: Selector, slots: List<u64>, targets: List<Target> }
+
+// An arm with one candidate needs no node.
+pub type Target = record(Rank) | node(NodeId)
 
 // Two nodes with the same job would be identical, so only one is made.
-data Job { ranks: List<Rank>, next: NodeId?, branch_offset: Offset? = none }
+data Job { ranks: List<Rank>, next: NodeId?, selector: Selector? = none }
 
 pub type Plan {
   pub readonly nodes: List<Node> = [],
@@ -54,7 +58,7 @@ pub fn grow(candidates: Candidates, room: Int) -> Plan {
   var divider = Divider.new(candidates)
   while plan.undivided.pop(is_longer) is some(list) {
     splits = divider.divide(candidates, plan.nodes[list.id].ranks, list.id == root)
-    plan.replace_list(list.id, affordable(splits, room - plan.size))
+    plan.replace_list(list.id, splits, room)
   }
 
   plan
@@ -65,57 +69,77 @@ fn is_longer(a: LongList, b: LongList) -> Bool { (a.size, b.id) > (b.size, a.id)
 // Returns the node that a link leads to now.
 pub fn Plan.resolve(self, id: NodeId) -> NodeId { @replacements.get(id) else id }
 
-// Replaces a list with a branch for each split, followed by a list of what's left.
-fn Plan.replace_list(edit self, id: NodeId, splits: [Split]) {
-  if splits.is_empty() { return }
+// A branch, and all the candidates in its arms.
+data Choice { ranks: List<Rank>, branch: Branch }
+
+// Replaces a list with a branch for each split that fits, followed by a list of what's left.
+fn Plan.replace_list(edit self, id: NodeId, take splits: List<Split>, room: Int) {
+  choices = @affordable(id, splits, room - @size)
+  if choices.is_empty() { return }
 
   ranks = @nodes[id].ranks
-  taken = Set.of(splits.flat_map(split => split.ranks))
+  taken = Set.of(choices.flat_map(choice => choice.ranks))
   rest = ranks.filter(rank => not taken.has(rank))
   @size -= layout.list_size(ranks.size)
 
   var next = @nodes[id].next
   if not rest.is_empty() { next = @shared_list(rest, next) }
-  for split in reverse splits[1..] { next = @shared_branch(split, next) }
-  @replacements[id] = @shared_branch(splits[0], next)
+  for choice in reverse choices[1..] { next = @shared_branch(choice, next) }
+  @replacements[id] = @shared_branch(choices[0], next)
 }
 
-// Takes the splits in order, and passes over any that there's no longer room for.
-fn affordable(take splits: List<Split>, room: Int) -> List<Split> {
-  var chosen = List<Split>(), left = room
+// Takes a list's splits in order, and passes over any that there's no longer room for.
+fn Plan.affordable(self, id: NodeId, take splits: List<Split>, room: Int) -> List<Choice> {
+  var chosen = List<Choice>(), left = room
   for split in take splits {
-    cost = most_growth(split)
+    choice = Choice { ranks: split.ranks, branch: Branch.of(split) }
+
+    // If keys collide so that one arm keeps the whole list, that arm would lead back to it.
+    if id != root and choice.branch.arms.any(arm => arm.ranks.size == @nodes[id].ranks.size) {
+      continue
+    }
+
+    cost = most_growth(choice)
     if cost > left { continue }
     left -= cost
-    chosen.push(split)
+    chosen.push(choice)
   }
 
   chosen
 }
 
-// What a split adds to the graph, if it shares nothing with the nodes that are already there.
-fn most_growth(split: Split) -> Int {
-  var growth = layout.branch_size(split.arms.size) - layout.address_size * split.ranks.size
-  var lists = Set<List<Rank>>()
-  for arm in split.arms {
-    if lists.add(arm.ranks) { growth += layout.list_size(arm.ranks.size) }
-  }
-
-  growth
+// What a branch adds to the graph, if it shares nothing with the nodes that are already there.
+fn most_growth(choice: Choice) -> Int {
+  arms = choice.branch.arms
+  layout.branch_size(choice.branch.selector, arms.size)
+    - layout.address_size * choice.ranks.size
+    + arms.sum(arm => target_size(arm.ranks))
 }
 
-fn Plan.shared_branch(edit self, split: Split, next: NodeId?) -> NodeId {
-  job = Job { ranks: split.ranks, next, branch_offset: split.offset }
+fn target_size(ranks: [Rank]) -> Int {
+  if ranks.size == 1 { 0 } else { layout.list_size(ranks.size) }
+}
+
+fn Plan.shared_branch(edit self, choice: Choice, next: NodeId?) -> NodeId {
+  Branch { selector, arms } = choice.branch
+  job = Job { ranks: choice.ranks, next, selector }
   if @by_job.get(job) is some(existing) { return existing }
 
-  keys = split.arms.map(arm => arm.key)
-  targets = split.arms.map(arm => @shared_list(arm.ranks, next))
-  branch = Branch { offset: split.offset, mask: split.mask, keys, targets }
+  targets = arms.map(arm => @shared_target(arm.ranks, next))
   id = @nodes.size
-  @nodes.push(Node { ranks: split.ranks, next, branch })
-  @size += layout.branch_size(split.arms.size)
+  @nodes.push(Node {
+    ranks: choice.ranks,
+    next,
+    fork: Fork { selector, slots: arms.map(arm => arm.key), targets },
+  })
+
+  @size += layout.branch_size(selector, arms.size)
   @by_job[job] = id
   id
+}
+
+fn Plan.shared_target(edit self, ranks: [Rank], next: NodeId?) -> Target {
+  if ranks is [only] { :record(only) } else { :node(@shared_list(ranks, next)) }
 }
 
 fn Plan.shared_list(edit self, ranks: [Rank], next: NodeId?) -> NodeId {
@@ -152,8 +176,10 @@ pub fn Plan.leaves_first(self) -> List<NodeId> {
         if is_seen[id] { continue }
         is_seen[id] = true
         steps.push(:leave(id))
-        if @nodes[id].branch is some(branch) {
-          for target in branch.targets { steps.push(:enter(target)) }
+        if @nodes[id].fork is some(fork) {
+          for target in fork.targets {
+            if target is :node(arm) { steps.push(:enter(arm)) }
+          }
         }
 
         if @nodes[id].next is some(next) { steps.push(:enter(next)) }

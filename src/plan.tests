@@ -9,33 +9,41 @@ fn plan_of(patterns: [List<ByteTest>], spare: Int = 1 << 20) -> Plan {
 }
 
 fn Plan.used(self) -> List<Node> { @leaves_first().map(id => @nodes[id]) }
-fn Plan.branch_count(self) -> Int { @used().count(node => node.branch is not none) }
+fn Plan.branch_count(self) -> Int { @used().count(node => node.fork is not none) }
 
 fn Plan.longest_list(self) -> Int? {
-  @used().filter(node => node.branch is none).map(node => Int(node.ranks.size)).max()
+  @used().filter(node => node.fork is none).map(node => Int(node.ranks.size)).max()
 }
 
-fn three_digit_numbers() -> List<List<ByteTest>> {
-  List.filled_by(1000, number => bytes_at(0, number.zero_pad(3)))
+fn three_digit_numbers(spacing: Size) -> List<List<ByteTest>> {
+  List.filled_by(1000, number => {
+    List.filled_by(3, i => ByteTest { offset: i * spacing, value: number.zero_pad(3)[i] })
+  })
+}
+
+test "neighboring bytes need only one branch" {
+  plan = plan_of(three_digit_numbers(1))
+  expect plan.branch_count() == 1 and (plan.longest_list() else 0) <= divide.short_list_size
 }
 
 test "lists get shorter as the room grows" {
-  patterns = three_digit_numbers()
-  longest = [0, 300, 3000, 30_000].filter_map(spare => plan_of(patterns, spare).longest_list())
-  expect longest == [1000, 100, 10, 1]
+  patterns = three_digit_numbers(10)
+  longest = [0, 300, 3000, 30_000].map(spare => plan_of(patterns, spare).longest_list() else 0)
+  expect longest == [1000, 100, 10, 0]
 }
 
 test "candidates at unrelated offsets add to the graph, and don't multiply it" {
   plan = plan_of(List.filled_by(200, i => bytes_at(i / 10, [u8(i)])))
-  expect plan.branch_count() == 20 and plan.used().size == 220
+  expect plan.branch_count() == 20 and plan.used().size == 20
 }
 
 test "arms that leave the same candidates lead to one branch" {
   // The first three ignore case, so the root has arms for both a and A.
   any_case = ["A1", "A2", "A3"].map(word => masked_bytes_at(0, word, [0xdf, 0xff]))
   plan = plan_of(any_case + ["w", "x", "y", "z"].map(word => bytes_at(0, word)))
-  branch = plan.nodes[plan.resolve(root)].branch else panic("the root is a list")
-  expect branch.keys == "Aawxyz".bytes and branch.targets[0] == branch.targets[1]
+  fork = plan.nodes[plan.resolve(root)].fork else panic("the root is a list")
+  shared = fork.targets.filter(target => target is :node(_))
+  expect fork.targets.size == 6 and shared.size == 2 and shared[0] == shared[1]
   expect plan.branch_count() == 2
 }
 
@@ -51,14 +59,14 @@ test "a plan knows its size, stays in its room and has no two nodes alike" (
 
   var size = 0, jobs = Set<Job>()
   for node in plan.used() {
-    size += if node.branch is some(branch) {
-      layout.branch_size(branch.keys.size)
+    size += if node.fork is some(fork) {
+      layout.branch_size(fork.selector, fork.targets.size)
     } else {
       layout.list_size(node.ranks.size)
     }
 
     next = node.next.map(link => plan.resolve(link))
-    is_new = jobs.add(Job { ranks: node.ranks, next, branch_offset: node.branch?.offset })
+    is_new = jobs.add(Job { ranks: node.ranks, next, selector: node.fork?.selector })
     expect is_new
   }
 

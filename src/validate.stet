@@ -1,7 +1,8 @@
 // Checks bytes from outside, so that a walk over them can't go out of range or run for ever.
 
 import bitset { BitSet }
-import ./layout { Word }
+import ./byte_branch
+import ./layout { Selector, Word }
 import ./signature { Offset }
 
 // malformed has the address of the header, record or node that's at fault.
@@ -22,7 +23,10 @@ pub fn validate(packed: [u8]) fails Damaged {
   claim terminates
 
   if not layout.header_size <= packed.size <= layout.max_graph_size { fail :not_a_graph }
-  if not packed.starts_with(layout.magic) { fail :not_a_graph }
+  if not (packed.starts_with(layout.magic) or packed.starts_with(layout.first_magic)) {
+    fail :not_a_graph
+  }
+
   if packed.load_le32(layout.header_checksum) != layout.checksum(packed) { fail :wrong_checksum }
 
   records_start = Int(packed.load_le32(layout.header_records))
@@ -68,32 +72,47 @@ fn valid_record_size(bytes: [u8], names: Str) -> Size? {
 
 // Returns the size of the node that the bytes start with, or none if it's malformed.
 fn valid_node_size(bytes: [u8], records: BitSet, nodes: BitSet) -> Size? {
-  list_count = try bytes.le32(layout.node_list_count)
+  kind = try bytes.le32(layout.node_kind)
   next = bytes.load_le32(layout.node_next)
   if next != layout.no_node and not nodes.has(next) { return none }
-  if list_count == 0 { return valid_branch_size(bytes, nodes) }
-
-  size = layout.list_size(list_count)
-  if all_are_in(try bytes.slice(layout.list_entries, size), records) { size } else { none }
-}
-
-fn valid_branch_size(bytes: [u8], nodes: BitSet) -> Size? {
-  if bytes.size < layout.branch_targets { return none }
-
-  var key_count = 0
-  for i in 0..4 {
-    if bytes[layout.branch_counts + i] != key_count { return none }
-    key_count += bytes.load_le64(layout.branch_bitmap + 8 * i).count_ones()
+  if kind == layout.kind_branch { return valid_branch_size(bytes, records, nodes) }
+  if kind == layout.kind_byte_branch {
+    return valid_links_end(
+      bytes,
+      byte_branch.targets,
+      try byte_branch.valid_size(bytes),
+      link => nodes.has(link),
+    )
   }
 
-  size = layout.branch_size(key_count)
-  if all_are_in(try bytes.slice(layout.branch_targets, size), nodes) { size } else { none }
+  valid_links_end(bytes, layout.list_entries, layout.list_size(kind), link => records.has(link))
 }
 
-fn all_are_in(addresses: [u8], known: BitSet) -> Bool {
+fn valid_branch_size(bytes: [u8], records: BitSet, nodes: BitSet) -> Size? {
+  if bytes.size < layout.branch_cells { return none }
+  selector = Selector.load(bytes, 0)
+  last_lane = max(selector.lead, (selector.mask.bit_width() - 1) / 8)
+  if Offset.of(selector.offset + last_lane) is none { return none }
+
+  targets_start = layout.branch_size(selector, 0)
+  cells = try bytes.slice(layout.branch_cells, targets_start)
+  var size = targets_start
+  for i in 0..cells.size / layout.cell_size {
+    cell = cells.load_le64(layout.cell_size * i)
+    if cell == 0 { continue }
+    if Int(cell >> 32) != size { return none }
+    size += layout.address_size * u32.wrap(cell).count_ones()
+  }
+
+  valid_links_end(bytes, targets_start, size, link => records.has(link) or nodes.has(link))
+}
+
+// Returns end, if the bytes go that far, and each address from start to there is known.
+fn valid_links_end(bytes: [u8], start: Int, end: Int, is_known: fn(u32) -> Bool) -> Size? {
+  addresses = try bytes.slice(start, end)
   for i in 0..addresses.size / layout.address_size {
-    if not known.has(addresses.load_le32(layout.address_size * i)) { return false }
+    if not is_known(addresses.load_le32(layout.address_size * i)) { return none }
   }
 
-  true
+  end
 }

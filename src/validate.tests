@@ -1,9 +1,12 @@
 import random
 import ../filetypes { Graph, Signature, bytes_at }
 import ../tests/catalogs
+import ../tests/real
 import ../tests/samples
 
-const sample_files: List<Text> = ["", "ax", "ay", "az.........", "b", "c", "...!", "unknown file"]
+const sample_files: List<Text> = [
+  "", "ax", "ay", "az.........", "b", "c", "...!", "unknown file", "RIFF....WAVE", "....ftypheic",
+]
 
 // It has nested branches, a list after them, a name that isn't ASCII and the largest offset.
 fn sample_graph() -> List<u8> {
@@ -35,7 +38,7 @@ test "a loaded graph answers without the signatures" {
 }
 
 test "a graph that's cut short or changed anywhere is refused" {
-  packed = sample_graph()
+  packed = each(sample_graph(), copy real.first_format)
   for at in 0..packed.size {
     expect validate(packed[..at]) fails :not_a_graph | :wrong_checksum
     var changed = copy packed
@@ -45,14 +48,16 @@ test "a graph that's cut short or changed anywhere is refused" {
 }
 
 test "a node that links to itself is refused" {
-  var packed = sample_graph()
+  var packed = each(sample_graph(), copy real.first_format)
   root = packed.load_le32(layout.header_root)
-  packed.store_le32(Int(root) + each(layout.node_next, layout.branch_targets), root)
+
+  // The root comes last, and ends with a target.
+  packed.store_le32(each(Int(root) + layout.node_next, packed.size - layout.address_size), root)
   expect validate(with_right_checksum(packed)) fails :malformed(_)
 }
 
 test "a forged graph is refused, or else is safe to walk" {
-  packed = sample_graph()
+  packed = each(sample_graph(), copy real.first_format)
   var accepted = 0
   for bit in 8 * layout.header_records..8 * packed.size {
     var forged = copy packed

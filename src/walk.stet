@@ -1,6 +1,7 @@
 // Follows a packed graph to the best record that a file matches.
 
-import ./layout { Word }
+import ./byte_branch
+import ./layout { Selector, Word }
 import ./signature { ByteTest, Offset }
 
 // Returns the address of the best record that a file matches. byte_at returns any of the file's
@@ -8,22 +9,32 @@ import ./signature { ByteTest, Offset }
 // quicker way to the same bytes.
 pub inline fn find_record<E>(packed: [u8], prefix: [u8], byte_at: fn(Offset) -> u8? fails E) -> u32?
     fails E {
+  nodes_start = packed.load_le32(layout.header_nodes)
   var best = layout.no_record, node: Size = packed.load_le32(layout.header_root)
   while node != layout.no_node {
     head = packed[node..node + layout.node_head_size]
     if best <= head.load_le32(layout.node_best) { break }
 
     next = head.load_le32(layout.node_next)
-    list_count = Int(head.load_le32(layout.node_list_count))
-    if list_count == 0 {
-      node = branch_target(packed, node, byte_at) else next
-      continue
-    }
+    kind = head.load_le32(layout.node_kind)
+    if kind == layout.kind_branch {
+      if branch_target(packed, node, prefix, byte_at) is some(target) {
+        if target >= nodes_start {
+          node = target
+          continue
+        }
 
-    for i in 0..list_count {
-      record = packed.load_le32(node + layout.list_entries + layout.address_size * i)
-      if record >= best { break }
-      if record_matches(packed, record, prefix, byte_at) { best = record }
+        if target < best and record_matches(packed, target, prefix, byte_at) { best = target }
+      }
+    } else if kind == layout.kind_byte_branch {
+      node = byte_branch.target(packed, node, byte_at) else next
+      continue
+    } else {
+      for i in 0..Int(kind) {
+        record = packed.load_le32(node + layout.list_entries + layout.address_size * i)
+        if record >= best { break }
+        if record_matches(packed, record, prefix, byte_at) { best = record }
+      }
     }
 
     node = next
@@ -32,18 +43,48 @@ pub inline fn find_record<E>(packed: [u8], prefix: [u8], byte_at: fn(Offset) -> 
   if best == layout.no_record { none } else { best }
 }
 
-// Returns the arm that the file's byte selects, or none if it fails all the branch's candidates.
-inline fn branch_target<E>(packed: [u8], node: Size, byte_at: fn(Offset) -> u8? fails E) -> u32?
-    fails E {
-  branch = packed[node..node + layout.branch_targets]
-  (offset, mask) = layout.from_place(branch.load_le64(layout.branch_place))
-  key = Int((try byte_at(offset)) & mask)
+// Returns the arm that the file's bytes select, or none if they fail all the branch's candidates.
+inline fn branch_target<E>(
+  packed: [u8],
+  node: Size,
+  prefix: [u8],
+  byte_at: fn(Offset) -> u8? fails E,
+) -> u32? fails E {
+  selector = Selector.load(packed, node)
+  slot = selector.slot_of(try selected_bytes(selector, prefix, byte_at))
+  cell = packed.load_le64(
+    node + layout.branch_cells + layout.cell_size * Int(slot / layout.slots_per_cell)
+  )
 
-  // This moves the key's bit to the top, and drops the bits of higher keys.
-  bits = branch.load_le64(layout.branch_bitmap + 8 * (key / 64)) <<% (63 - key % 64)
-  if bits >> 63 == 0 { return none }
-  arm = Int(branch[layout.branch_counts + key / 64]) + bits.count_ones() - 1
-  packed.load_le32(node + layout.branch_targets + layout.address_size * arm)
+  bit = u32(1) << Int(slot % layout.slots_per_cell)
+  if u32.wrap(cell) & bit == 0 { return none }
+  earlier = (u32.wrap(cell) & (bit - 1)).count_ones()
+  packed.load_le32(node + Int(cell >> 32) + layout.address_size * earlier)
+}
+
+// Returns none if a byte under the mask is missing, or if the lead byte is enough to miss every
+// arm.
+inline fn selected_bytes<E>(
+  selector: Selector,
+  prefix: [u8],
+  byte_at: fn(Offset) -> u8? fails E,
+) -> u64? fails E {
+  if selector.offset + 8 <= prefix.size { return prefix.load_le64(selector.offset) }
+
+  lead = try byte_at(selector.offset + selector.lead)
+  if selector.sieve & layout.sieve_bit(lead & u8.wrap(selector.mask >> (8 * selector.lead))) == 0 {
+    return none
+  }
+
+  var bytes = u64(lead) << (8 * selector.lead)
+  var unread = selector.mask & ~(u64(0xff) << (8 * selector.lead))
+  while unread != 0 {
+    lane = unread.trailing_zeros() / 8
+    bytes |= u64(try byte_at(selector.offset + lane)) << (8 * lane)
+    unread &= ~(u64(0xff) << (8 * lane))
+  }
+
+  bytes
 }
 
 inline fn record_matches<E>(

@@ -3,7 +3,7 @@ import filetypes { Graph }
 import ./plain
 
 // The package's first version saved this graph of the same signatures, in the format FTG1.
-const first_format: [u8] = embed "real.ftg1"
+pub const first_format: [u8] = embed "real.ftg1"
 
 fn from_hex(digits: Str) -> List<u8> { codec.from_hex(digits) else panic("that isn't hex") }
 fn after_zeros(count: Size, bytes: [u8]) -> List<u8> { List.filled(count, u8(0)) + bytes }

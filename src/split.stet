@@ -1,0 +1,137 @@
+// Turns the column that was chosen into a split, which looks at nearby bytes too if that's free.
+//
+// One load fetches eight bytes as quickly as one. So where nearly all of a column's candidates test
+// a neighboring byte, the branch takes that in too, and does the work of several levels at once.
+
+import ./candidates { Candidates, Rank }
+import ./columns { Probe }
+import ./layout { Lane, Word }
+import ./signature { Offset }
+
+// The candidates that a few bytes sort out. If the eight bytes at the offset equal an arm's key
+// under the mask, only that arm's candidates can still match, and if there's no such arm, none can.
+// The lead is the byte that was chosen first. Ranks and keys rise.
+pub data Split { offset: Offset, mask: u64, lead: Lane, ranks: List<Rank>, arms: List<Arm> }
+pub data Arm { key: u64, ranks: List<Rank> }
+
+// Few keys are still alike after this many bytes, and each one more may have to be read on demand.
+const max_width = 4
+
+// A candidate's tests on the eight bytes around the lead. Each byte of exact is 1 if the candidate
+// tests all the bits of that byte, and otherwise 0.
+data Member { rank: Rank, lead_mask: u8, value: u64, exact: u64 }
+
+// With keeps_agreed, it also takes in bytes that all the candidates agree on.
+pub fn Split.of(
+  candidates: Candidates,
+  lead_offset: Offset,
+  column: [Probe],
+  keeps_agreed: Bool,
+) -> Split {
+  lead = min(lead_offset, 3)
+  start = lead_offset - lead
+  var members = column.map(probe => Member.of(probe, candidates.words_of(probe.rank), start))
+  neighbors = widen(edit members, lead, keeps_agreed)
+
+  var lead_mask = u8(0)
+  for member in members { lead_mask |= member.lead_mask }
+  mask = neighbors | (u64(lead_mask) << (8 * lead))
+  unused = mask.trailing_zeros() / 8
+
+  // A candidate that ignores some bits of the lead goes in an arm for each setting of them.
+  var keyed = List<(u64, Rank)>()
+  keyed.reserve(members.size)
+  for member in members {
+    each_subset(lead_mask & ~member.lead_mask, bits => {
+      key = (member.value & mask) | (u64(bits) << (8 * lead))
+      keyed.push((key >> (8 * unused), member.rank))
+    })
+  }
+
+  Split {
+    offset: start + unused,
+    mask: mask >> (8 * unused),
+    lead: lead - unused,
+    ranks: members.map(member => member.rank),
+    arms: to_arms(keyed),
+  }
+}
+
+fn to_arms(take keyed: List<(u64, Rank)>) -> List<Arm> {
+  keyed.sort_by_int(((key, _)) => Int.wrap(key ^ (1 << 63)))
+  keyed
+    .chunks_by(((key, _)) => key)
+    .map(run => Arm { key: run[0].0, ranks: run.map(((_, rank)) => rank) })
+}
+
+const low_bits: u64 = 0x0101_0101_0101_0101
+
+inline fn Member.of(probe: Probe, words: [Word], start: Offset) -> Member {
+  var value = u64(0), mask = u64(0)
+  for word in words {
+    distance = word.offset - start
+    if distance >= 8 { break }
+    if distance >= 0 {
+      value |= word.value <<% (8 * distance)
+      mask |= word.mask <<% (8 * distance)
+    } else if distance > -8 {
+      value |= word.value >> (-8 * distance)
+      mask |= word.mask >> (-8 * distance)
+    }
+  }
+
+  for shift in [4, 2, 1] { mask &= mask >> shift }
+  Member { rank: probe.rank, lead_mask: probe.mask, value, exact: mask & low_bits }
+}
+
+// Returns the mask of the neighbors to take in, and drops the members that don't test them all.
+fn widen(edit members: List<Member>, lead: Lane, keeps_agreed: Bool) -> u64 {
+  var neighbors = u64(0)
+  for width in 1..max_width {
+    (lane, count) = best_neighbor(members, neighbors | (u64(0xff) << (8 * lead)), keeps_agreed)
+    if count < members.size - members.size / (if width == 1 and keeps_agreed { 2 } else { 8 }) {
+      break
+    }
+
+    lane_mask = u64(0xff) << (8 * lane)
+    if count < members.size { members.retain(member => member.exact & lane_mask != 0) }
+    neighbors |= lane_mask
+  }
+
+  neighbors
+}
+
+// Returns the lane outside the mask that the most members test exactly, and how many do.
+fn best_neighbor(members: [Member], mask: u64, keeps_agreed: Bool) -> (Lane, Int) {
+  var counts = [0; 8], ones = u64(0), zeros = u64(0)
+  for chunk in members.chunks(255) {
+    // Each of its bytes counts one lane.
+    var sums = u64(0)
+    for member in chunk {
+      sums += member.exact
+      ones |= (member.exact * 0xff) & member.value
+      zeros |= (member.exact * 0xff) & ~member.value
+    }
+
+    for lane, sum in sums.le_bytes() { counts[lane] += sum }
+  }
+
+  useful = (if keeps_agreed { ones | zeros } else { ones & zeros }) & ~mask
+  var best: (Lane, Int) = (0, 0)
+  for lane, bits in useful.le_bytes() {
+    if bits != 0 and counts[lane] > best.1 { best = (lane, counts[lane]) }
+  }
+
+  best
+}
+
+// Visits each byte that has some, all or none of these bits.
+inline fn each_subset(free_bits: u8, visit: fn(u8)) {
+  var bits = free_bits
+  while bits > 0 {
+    visit(bits)
+    bits = (bits - 1) & free_bits
+  }
+
+  visit(0)
+}
