@@ -5,6 +5,7 @@ pub module
 
 import ./src/candidates { Candidates }
 import ./src/layout
+import ./src/lookup
 import ./src/pack
 import ./src/plan
 import ./src/reader { Reader }
@@ -92,13 +93,13 @@ pub fn Graph.identify(self, file: [u8]) -> Match? {
     every shown in found.evidence { file.get(shown.offset) == shown.byte }
   }
 
-  record = try @find_in_memory(file)
+  record = try lookup.in_memory(@bytes, file)
   @describe(record, offset => file[offset])
 }
 
 // Returns just the type that identify would, and allocates nothing.
 pub fn Graph.type_of(self, file: [u8]) -> Str? {
-  record = try @find_in_memory(file)
+  record = try lookup.in_memory(@bytes, file)
   walk.type_name(@bytes, record)
 }
 
@@ -106,14 +107,10 @@ pub fn Graph.type_of(self, file: [u8]) -> Str? {
 // that's beyond the end. It's asked about each offset at most once, and its failure is passed on.
 pub fn Graph.identify_with<E>(self, byte_at: fn(Offset) -> u8? fails E) -> Match? fails E {
   var seen = Reader.new()
-  record = try walk.find_record(@bytes, [], offset => seen.get(offset, byte_at))
+  record = try lookup.on_demand(@bytes, offset => seen.get(offset, byte_at))
   @describe(record, offset => {
     seen.recall(offset) else panic("a record only matches bytes that were read")
   })
-}
-
-fn Graph.find_in_memory(self, file: [u8]) -> u32? {
-  walk.find_record(@bytes, file, offset => file.get(offset))
 }
 
 fn Graph.describe(self, record: u32, byte_at: fn(Offset) -> u8) -> Match {

@@ -53,6 +53,7 @@ pub const node_head_size = 12
 
 // Any other kind is a list with that many entries.
 pub const kind_byte_branch: u32 = 0
+pub const kind_screen: u32 = 0xffff_fffe
 pub const kind_branch: u32 = 0xffff_ffff
 
 // A list goes on with the addresses of its records, best first.
@@ -69,6 +70,23 @@ const branch_sieve = 40
 pub const branch_cells = 48
 pub const cell_size = 8
 pub const slots_per_cell = 32
+
+// Only the root can be a screen, which sends a file down any number of ways, and then to its next
+// node. It has some offsets to prefetch, as u16s, the addresses of branches, and then gates.
+// Branches and gates are each in the order of their offsets. A gate has a word, a
+// target for the files that pass it, and the best record that can be reached from there.
+pub const screen_branch_count = 12
+pub const screen_gate_count = 16
+pub const screen_prefetches = 20
+pub const prefetch_count = 24
+pub const screen_branches = screen_prefetches + 2 * prefetch_count
+pub const gate_target = word_size
+pub const gate_best = word_size + address_size
+pub const gate_size = word_size + 2 * address_size
+
+pub fn screen_size(branch_count: Size, gate_count: Size) -> Int {
+  screen_branches + branch_count * address_size + gate_count * gate_size
+}
 
 pub fn record_size(word_count: Size) -> Int { record_words + word_count * word_size }
 pub fn list_size(entry_count: Size) -> Int { list_entries + entry_count * address_size }
@@ -102,6 +120,10 @@ pub inline fn Selector.slot_of(self, bytes: u64) -> u64 {
 
 pub fn Selector.cell_count(self) -> Int { Int((u64.max_value() >> @shift) / slots_per_cell) + 1 }
 pub inline fn sieve_bit(byte: u8) -> u64 { u64(1) << (byte % 64) }
+
+pub inline fn Selector.admits(self, lead_byte: u8) -> Bool {
+  @sieve & sieve_bit(lead_byte & u8.wrap(@mask >> (8 * @lead))) != 0
+}
 
 // Writes what comes between a branch's head and its cells.
 pub fn Selector.write(self, edit packed: List<u8>) {

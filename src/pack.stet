@@ -2,7 +2,8 @@
 
 import ./candidates { Candidates, Rank }
 import ./layout
-import ./plan { Fork, Plan }
+import ./plan { Fork, Node, NodeId, Plan, Target }
+import ./screen
 
 // The size of everything but the nodes, which is the same whatever shape the graph has.
 pub fn size_without_nodes(candidates: Candidates) -> Int {
@@ -43,36 +44,69 @@ fn write_record(candidates: Candidates, rank: Rank, edit packed: List<u8>) -> u3
   address
 }
 
+// Where each record and each node has been written.
+data Addresses { records: [u32], nodes: List<u32> }
+
+fn Addresses.of_link(self, graph: Plan, link: NodeId?) -> u32 {
+  if link is some(id) { @nodes[graph.resolve(id)] } else { layout.no_node }
+}
+
+fn Addresses.of_target(self, graph: Plan, target: Target) -> u32 {
+  match target {
+    :record(rank) => @records[rank]
+    :node(id) => @of_link(graph, id)
+  }
+}
+
 // Returns the address of the root, which is the last node to be written.
 fn write_nodes(graph: Plan, records: [u32], edit packed: List<u8>) -> u32 {
-  var addresses = List.filled(graph.nodes.size, layout.no_node), last = layout.no_node
+  var addresses = Addresses { records, nodes: List.filled(graph.nodes.size, layout.no_node) }
   for id in graph.leaves_first() {
-    node = graph.nodes[id]
-    var best = records[node.ranks[0]], next = layout.no_node
-    if node.next is some(link) {
-      next = addresses[graph.resolve(link)]
-      best = min(best, packed.load_le32(next + layout.node_best))
-    }
-
-    last = u32(packed.size)
-    addresses[id] = last
-    packed.put_le32(best)
-    packed.put_le32(next)
-    if node.fork is some(fork) {
-      packed.put_le32(layout.kind_branch)
-      fork.selector.write(edit packed)
-      write_cells(fork, edit packed)
-      packed.put_le32s(fork.targets, target => match target {
-        :record(rank) => records[rank]
-        :node(link) => addresses[graph.resolve(link)]
-      })
-    } else {
-      packed.put_le32(u32(node.ranks.size))
-      for rank in node.ranks { packed.put_le32(records[rank]) }
-    }
+    addresses.nodes[id] = u32(packed.size)
+    write_node(graph, graph.nodes[id], addresses, edit packed)
   }
 
-  last
+  if not graph.has_screen() { return addresses.of_link(graph, graph.rest) }
+  root = u32(packed.size)
+  write_screen(graph, addresses, edit packed)
+  root
+}
+
+fn write_node(graph: Plan, node: Node, addresses: Addresses, edit packed: List<u8>) {
+  next = addresses.of_link(graph, node.next)
+  var best = addresses.records[node.ranks[0]]
+  if next != layout.no_node { best = min(best, packed.load_le32(next + layout.node_best)) }
+
+  packed.put_le32(best)
+  packed.put_le32(next)
+  if node.fork is some(fork) {
+    packed.put_le32(layout.kind_branch)
+    fork.selector.write(edit packed)
+    write_cells(fork, edit packed)
+    packed.put_le32s(fork.targets, target => addresses.of_target(graph, target))
+  } else {
+    packed.put_le32(u32(node.ranks.size))
+    packed.put_le32s(node.ranks, rank => addresses.records[rank])
+  }
+}
+
+fn write_screen(graph: Plan, addresses: Addresses, edit packed: List<u8>) {
+  packed.put_le32(addresses.records[0])
+  packed.put_le32(addresses.of_link(graph, graph.rest))
+  packed.put_le32(layout.kind_screen)
+  packed.put_le32(u32(graph.branches.size))
+  packed.put_le32(u32(graph.gates.size))
+  for offset in screen.prefetch_offsets(graph.offsets_always_read()) { packed.put_le16(offset) }
+  packed.put_le32s(graph.branches, id => addresses.nodes[id])
+
+  for gate in graph.gates.sorted_by(gate => gate.word.offset) {
+    target = addresses.of_target(graph, gate.target)
+    gate.word.write(edit packed)
+    packed.put_le32(target)
+    packed.put_le32(
+      if gate.target is :node(_) { packed.load_le32(target + layout.node_best) } else { target }
+    )
+  }
 }
 
 fn write_cells(fork: Fork, edit packed: List<u8>) {

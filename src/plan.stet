@@ -4,10 +4,12 @@
 // the best match so far. So the candidates that don't test a branch's offset aren't copied into
 // each of its arms. They wait in its next node, where all the arms meet again.
 
+import bitset { BitSet }
 import ./branch { Branch }
 import ./candidates { Candidates, Rank }
 import ./divide { Divider }
-import ./layout { Selector }
+import ./layout { Selector, Word }
+import ./screen
 import ./split { Split }
 
 // A position in a plan's nodes.
@@ -22,11 +24,19 @@ pub data Fork { selector: Selector, slots: List<u64>, targets: List<Target> }
 // An arm with one candidate needs no node.
 pub type Target = record(Rank) | node(NodeId)
 
+// Only a file that passes the word can match the target's candidates.
+pub data Gate { word: Word, target: Target }
+
 // Two nodes with the same job would be identical, so only one is made.
 data Job { ranks: List<Rank>, next: NodeId?, selector: Selector? = none }
 
 pub type Plan {
   pub readonly nodes: List<Node> = [],
+
+  // A lookup tries each of the screen's branches and gates, and then a list of the rest.
+  pub readonly branches: List<NodeId> = [],
+  pub readonly gates: List<Gate> = [],
+  pub readonly rest: NodeId? = none,
 
   // The bytes that the nodes take when they're packed, apart from those that were replaced.
   pub readonly size: Int = 0,
@@ -54,11 +64,15 @@ pub fn grow(candidates: Candidates, room: Int) -> Plan {
   if candidates.ranked.is_empty() { return plan }
 
   // The root isn't shared, or an arm that keeps every candidate would lead back to it.
-  _ = plan.add_list(List.filled_by(candidates.ranked.size, rank => Rank(rank)), none)
+  plan.rest = plan.add_list(List.filled_by(candidates.ranked.size, rank => Rank(rank)), none)
   var divider = Divider.new(candidates)
   while plan.undivided.pop(is_longer) is some(list) {
     splits = divider.divide(candidates, plan.nodes[list.id].ranks, list.id == root)
-    plan.replace_list(list.id, splits, room)
+    if list.id == root {
+      plan.replace_root(candidates, splits, room)
+    } else {
+      plan.replace_list(list.id, splits, room)
+    }
   }
 
   plan
@@ -77,15 +91,60 @@ fn Plan.replace_list(edit self, id: NodeId, take splits: List<Split>, room: Int)
   choices = @affordable(id, splits, room - @size)
   if choices.is_empty() { return }
 
-  ranks = @nodes[id].ranks
-  taken = Set.of(choices.flat_map(choice => choice.ranks))
-  rest = ranks.filter(rank => not taken.has(rank))
-  @size -= layout.list_size(ranks.size)
+  @size -= layout.list_size(@nodes[id].ranks.size)
+  first = @add_chain(choices, without_chosen(@nodes[id].ranks, choices), @nodes[id].next)
+  @replacements[id] = first else panic("a chain with a branch isn't empty")
+}
 
-  var next = @nodes[id].next
+// Like replace_list, but the splits with few arms and the candidates that are left get gates.
+fn Plan.replace_root(edit self, candidates: Candidates, take splits: List<Split>, room: Int) {
+  narrow = splits.filter(split => split.arms.size <= screen.most_gates_per_split)
+  splits.retain(split => split.arms.size > screen.most_gates_per_split)
+  var choices = @affordable(root, splits, room - @size - layout.screen_size(splits.size, 0))
+  var rest = without_chosen(@nodes[root].ranks, choices)
+
+  var left = room - @size - choices.sum(most_growth) - layout.screen_size(choices.size, 0)
+  var gated = BitSet.new()
+  for split in narrow {
+    cost = split.arms.sum(arm => layout.gate_size + target_size(arm.ranks))
+    if cost > left { continue }
+    left -= cost
+    for arm in split.arms { @add_gate(screen.key_word(split, arm.key), arm.ranks) }
+    for rank in split.ranks { gated.add(rank) }
+  }
+
+  for rank in rest {
+    if gated.has(rank) or layout.gate_size > left { continue }
+    @add_gate(screen.rarest_word(candidates.words_of(rank)) else continue, [rank])
+    left -= layout.gate_size
+    gated.add(rank)
+  }
+
+  rest.retain(rank => not gated.has(rank))
+  if rest.size == candidates.ranked.size { return }
+  choices.sort_by(choice => choice.branch.selector.offset)
+  @branches = choices.map(choice => @shared_branch(choice, none))
+  @rest = @add_chain([], rest, none)
+  @size += layout.screen_size(@branches.size, @gates.size)
+    - layout.list_size(candidates.ranked.size)
+}
+
+fn Plan.add_gate(edit self, word: Word, ranks: [Rank]) {
+  target = @shared_target(ranks, none)
+  @gates.push(Gate { word, target })
+}
+
+fn without_chosen(ranks: [Rank], choices: [Choice]) -> List<Rank> {
+  taken = Set.of(choices.flat_map(choice => choice.ranks))
+  ranks.filter(rank => not taken.has(rank))
+}
+
+// Links the branches, a list of the rest and the node after them, and returns the first of those.
+fn Plan.add_chain(edit self, choices: [Choice], rest: [Rank], after: NodeId?) -> NodeId? {
+  var next = after
   if not rest.is_empty() { next = @shared_list(rest, next) }
-  for choice in reverse choices[1..] { next = @shared_branch(choice, next) }
-  @replacements[id] = @shared_branch(choices[0], next)
+  for choice in reverse choices { next = @shared_branch(choice, next) }
+  next
 }
 
 // Takes a list's splits in order, and passes over any that there's no longer room for.
@@ -162,12 +221,22 @@ fn Plan.add_list(edit self, ranks: [Rank], next: NodeId?) -> NodeId {
   id
 }
 
+pub fn Plan.has_screen(self) -> Bool { not (@branches.is_empty() and @gates.is_empty()) }
+
+pub fn Plan.offsets_always_read(self) -> List<Int> {
+  @gates.map(gate => Int(gate.word.offset))
+    + @branches.filter_map(id => @nodes[id].fork.map(fork => Int(fork.selector.offset)))
+}
+
 // Returns the nodes that are in use, each after all those that it links to.
 pub fn Plan.leaves_first(self) -> List<NodeId> {
   var order = List<NodeId>(), is_seen = List.filled(@nodes.size, false)
-  if @nodes.is_empty() { return order }
+  var steps = @branches.map(id => SearchStep.enter(id))
+  if @rest is some(id) { steps.push(:enter(id)) }
+  for gate in @gates {
+    if gate.target is :node(id) { steps.push(:enter(id)) }
+  }
 
-  var steps: List<SearchStep> = [:enter(root)]
   while steps.pop() is some(step) {
     match step {
       :leave(id) => order.push(id)

@@ -28,7 +28,7 @@ test "neighboring bytes need only one branch" {
 
 test "lists get shorter as the room grows" {
   patterns = three_digit_numbers(10)
-  longest = [0, 300, 3000, 30_000].map(spare => plan_of(patterns, spare).longest_list() else 0)
+  longest = [0, 400, 3000, 30_000].map(spare => plan_of(patterns, spare).longest_list() else 0)
   expect longest == [1000, 100, 10, 0]
 }
 
@@ -37,11 +37,18 @@ test "candidates at unrelated offsets add to the graph, and don't multiply it" {
   expect plan.branch_count() == 20 and plan.used().size == 20
 }
 
+test "a lone candidate gets a gate, and a family shares one" {
+  family = ["a", "b", "c"].map(kind => bytes_at(100, "RIFF") + bytes_at(200 + kind[0], kind))
+  plan = plan_of(family + [bytes_at(0, [0]) + bytes_at(50, "!")])
+  expect plan.gates.map(gate => (gate.word.offset, gate.word.tested)) == [(100, 0b1111), (50, 1)]
+  expect plan.branches.is_empty() and plan.rest is none
+}
+
 test "arms that leave the same candidates lead to one branch" {
   // The first three ignore case, so the root has arms for both a and A.
   any_case = ["A1", "A2", "A3"].map(word => masked_bytes_at(0, word, [0xdf, 0xff]))
   plan = plan_of(any_case + ["w", "x", "y", "z"].map(word => bytes_at(0, word)))
-  fork = plan.nodes[plan.resolve(root)].fork else panic("the root is a list")
+  fork = plan.nodes[plan.branches[0]].fork else panic("the screen links to a list")
   shared = fork.targets.filter(target => target is :node(_))
   expect fork.targets.size == 6 and shared.size == 2 and shared[0] == shared[1]
   expect plan.branch_count() == 2
@@ -68,6 +75,10 @@ test "a plan knows its size, stays in its room and has no two nodes alike" (
     next = node.next.map(link => plan.resolve(link))
     is_new = jobs.add(Job { ranks: node.ranks, next, selector: node.fork?.selector })
     expect is_new
+  }
+
+  if plan.has_screen() {
+    size += layout.screen_size(plan.branches.size, plan.gates.size)
   }
 
   expect size == plan.size and size <= room

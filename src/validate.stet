@@ -41,16 +41,50 @@ pub fn validate(packed: [u8]) fails Damaged {
     at += size
   }
 
+  // A screen is the root, and takes up the end of the graph.
+  root = Int(packed.load_le32(layout.header_root))
+  has_screen = root >= nodes_start and packed.le32(root + layout.node_kind) == layout.kind_screen
+  nodes_end = if has_screen { root } else { packed.size }
+
   // A node is only added once it has been checked, so it can't link to itself or to a later one.
-  while at < packed.size {
-    size = valid_node_size(packed[at..], records, nodes) else fail :malformed(at)
+  while at < nodes_end {
+    size = valid_node_size(packed[at..nodes_end], records, nodes) else fail :malformed(at)
     nodes.add(at)
     at += size
   }
 
-  root = packed.load_le32(layout.header_root)
-  if root != layout.no_node and not nodes.has(root) { fail :malformed(0) }
+  if has_screen {
+    if not is_valid_screen(packed, packed[root..], records, nodes) { fail :malformed(root) }
+  } else if root != layout.no_node and not nodes.has(root) {
+    fail :malformed(0)
+  }
 }
+
+fn is_valid_screen(packed: [u8], bytes: [u8], records: BitSet, nodes: BitSet) -> Bool {
+  gate_count = bytes.le32(layout.screen_gate_count) else return false
+  branch_count = bytes.load_le32(layout.screen_branch_count)
+  if bytes.size != layout.screen_size(branch_count, gate_count) { return false }
+
+  gates_start = layout.screen_size(branch_count, 0)
+  branches_end = valid_links_end(bytes, layout.screen_branches, gates_start, link => {
+    nodes.has(link) and packed.le32(Int(link) + layout.node_kind) == layout.kind_branch
+  })
+
+  if branches_end is none { return false }
+  next = bytes.load_le32(layout.node_next)
+  if next != layout.no_node and not nodes.has(next) { return false }
+
+  for at in gates_start..bytes.size by layout.gate_size {
+    target = bytes.load_le32(at + layout.gate_target)
+    if not (is_valid_word(Word.load(bytes, at)) and (records.has(target) or nodes.has(target))) {
+      return false
+    }
+  }
+
+  true
+}
+
+fn is_valid_word(word: Word) -> Bool { Offset.of(word.end() - 1) is not none }
 
 // Returns the size of the record that the bytes start with, or none if it's malformed.
 fn valid_record_size(bytes: [u8], names: Str) -> Size? {
@@ -62,9 +96,7 @@ fn valid_record_size(bytes: [u8], names: Str) -> Size? {
   if names.slice(name_start, name_end) is none { return none }
 
   for at in layout.record_words..size by layout.word_size {
-    word = Word.load(bytes, at)
-    last_offset = word.offset + u64(word.tested).bit_width() - 1
-    if Offset.of(last_offset) is none { return none }
+    if not is_valid_word(Word.load(bytes, at)) { return none }
   }
 
   size

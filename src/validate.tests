@@ -8,7 +8,7 @@ const sample_files: List<Text> = [
   "", "ax", "ay", "az.........", "b", "c", "...!", "unknown file", "RIFF....WAVE", "....ftypheic",
 ]
 
-// It has nested branches, a list after them, a name that isn't ASCII and the largest offset.
+// It has nested branches, gates after them, a name that isn't ASCII and the largest offset.
 fn sample_graph() -> List<u8> {
   var signatures = ["ax", "ay", "az", "b", "c"].map(word => Signature {
     type_name: word,
@@ -51,8 +51,15 @@ test "a node that links to itself is refused" {
   var packed = each(sample_graph(), copy real.first_format)
   root = packed.load_le32(layout.header_root)
 
-  // The root comes last, and ends with a target.
-  packed.store_le32(each(Int(root) + layout.node_next, packed.size - layout.address_size), root)
+  // The root comes last, and ends with a gate.
+  packed.store_le32(
+    each(
+      Int(root) + layout.node_next,
+      Int(root) + layout.screen_branches,
+      packed.size - layout.gate_size + layout.gate_target,
+    ),
+    root,
+  )
   expect validate(with_right_checksum(packed)) fails :malformed(_)
 }
 

@@ -4,28 +4,33 @@ import ./byte_branch
 import ./layout { Selector, Word }
 import ./signature { ByteTest, Offset }
 
-// Returns the address of the best record that a file matches. byte_at returns any of the file's
-// bytes, or none beyond its end. The prefix is as much of the file as is in memory, and is only a
-// quicker way to the same bytes.
-pub inline fn find_record<E>(packed: [u8], prefix: [u8], byte_at: fn(Offset) -> u8? fails E) -> u32?
-    fails E {
+// Returns the best record that a file matches, of best_so_far and those that start leads to. That
+// can be a node or a record. byte_at returns any of the file's bytes, or none beyond its end. The
+// prefix is as much of the file as is in memory, and is only a quicker way to the same bytes.
+pub inline fn follow<E>(
+  packed: [u8],
+  start: u32,
+  best_so_far: u32,
+  prefix: [u8],
+  byte_at: fn(Offset) -> u8? fails E,
+) -> u32 fails E {
   nodes_start = packed.load_le32(layout.header_nodes)
-  var best = layout.no_record, node: Size = packed.load_le32(layout.header_root)
+  var best = best_so_far, node: Size = start, next = layout.no_node
   while node != layout.no_node {
+    if node < nodes_start {
+      if node < best and record_matches(packed, node, prefix, byte_at) { best = u32(node) }
+      node = next
+      continue
+    }
+
     head = packed[node..node + layout.node_head_size]
     if best <= head.load_le32(layout.node_best) { break }
 
     next = head.load_le32(layout.node_next)
     kind = head.load_le32(layout.node_kind)
     if kind == layout.kind_branch {
-      if branch_target(packed, node, prefix, byte_at) is some(target) {
-        if target >= nodes_start {
-          node = target
-          continue
-        }
-
-        if target < best and record_matches(packed, target, prefix, byte_at) { best = target }
-      }
+      node = branch_target(packed, node, prefix, byte_at) else next
+      continue
     } else if kind == layout.kind_byte_branch {
       node = byte_branch.target(packed, node, byte_at) else next
       continue
@@ -40,7 +45,7 @@ pub inline fn find_record<E>(packed: [u8], prefix: [u8], byte_at: fn(Offset) -> 
     node = next
   }
 
-  if best == layout.no_record { none } else { best }
+  best
 }
 
 // Returns the arm that the file's bytes select, or none if they fail all the branch's candidates.
@@ -51,7 +56,11 @@ inline fn branch_target<E>(
   byte_at: fn(Offset) -> u8? fails E,
 ) -> u32? fails E {
   selector = Selector.load(packed, node)
-  slot = selector.slot_of(try selected_bytes(selector, prefix, byte_at))
+  slot_target(packed, node, selector.slot_of(try selected_bytes(selector, prefix, byte_at)))
+}
+
+// Returns a branch's target for a slot, if it has one.
+pub inline fn slot_target(packed: [u8], node: Size, slot: u64) -> u32? {
   cell = packed.load_le64(
     node + layout.branch_cells + layout.cell_size * Int(slot / layout.slots_per_cell)
   )
@@ -72,9 +81,7 @@ inline fn selected_bytes<E>(
   if selector.offset + 8 <= prefix.size { return prefix.load_le64(selector.offset) }
 
   lead = try byte_at(selector.offset + selector.lead)
-  if selector.sieve & layout.sieve_bit(lead & u8.wrap(selector.mask >> (8 * selector.lead))) == 0 {
-    return none
-  }
+  if not selector.admits(lead) { return none }
 
   var bytes = u64(lead) << (8 * selector.lead)
   var unread = selector.mask & ~(u64(0xff) << (8 * selector.lead))

@@ -1,0 +1,105 @@
+// Passes a file through a graph's screen, and walks on from each branch and gate that lets it in.
+//
+// Most of a lookup's time goes here, so there's a version for each way of reading a file.
+
+import hint
+import ./layout { Selector, Word }
+import ./signature { Offset }
+import ./walk
+
+// The parts of a graph's root. If that isn't a screen, it has only a next node.
+data Screen { prefetches: [u8] = [], branches: [u8] = [], gates: [u8] = [], next: u32 }
+
+inline fn Screen.of(packed: [u8]) -> Screen {
+  root = packed.load_le32(layout.header_root)
+  bytes = packed[root..]
+  if root == layout.no_node or bytes.load_le32(layout.node_kind) != layout.kind_screen {
+    return Screen { next: root }
+  }
+
+  gates_start = layout.screen_size(bytes.load_le32(layout.screen_branch_count), 0)
+  Screen {
+    prefetches: bytes[layout.screen_prefetches..layout.screen_branches],
+    branches: bytes[layout.screen_branches..gates_start],
+    gates: bytes[gates_start..],
+    next: bytes.load_le32(layout.node_next),
+  }
+}
+
+// Returns the address of the best record that a file matches.
+pub simd fn in_memory(packed: [u8], file: [u8]) -> u32? {
+  screen = Screen.of(packed)
+  for i in 0..screen.prefetches.size / 2 { file.prefetch(screen.prefetches.load_le16(2 * i)) }
+
+  var best = layout.no_record
+  for i in 0..screen.branches.size / layout.address_size {
+    branch = screen.branches.load_le32(layout.address_size * i)
+    selector = Selector.load(packed, branch)
+    slot = selector.slot_of(padded_bytes(file, selector.offset) else break)
+    if walk.slot_target(packed, branch, slot) is some(target) {
+      best = follow(packed, target, best, file)
+    }
+  }
+
+  for i in 0..screen.gates.size / layout.gate_size {
+    gate = screen.gates.chunk(i, layout.gate_size)
+    word = Word.load(gate, 0)
+    if (padded_bytes(file, word.offset) else break) & word.mask == word.value {
+      hint.cold_path()
+      best = follow(packed, gate.load_le32(layout.gate_target), best, file)
+    }
+  }
+
+  if screen.next != layout.no_node { best = follow(packed, screen.next, best, file) }
+  if best == layout.no_record { none } else { best }
+}
+
+// Returns eight bytes of the file, or none if the first is missing. Any other that's missing is 0,
+// which may let the file through the screen, but never past a record's own tests.
+inline fn padded_bytes(file: [u8], offset: Offset) -> u64? {
+  if offset <= file.size - 8 { return file.load_le64(offset) }
+
+  hint.cold_path()
+  if offset < file.size { file[offset..].load_le64_padded() } else { none }
+}
+
+simd fn follow(packed: [u8], start: u32, best: u32, file: [u8]) -> u32 {
+  hint.no_inline()
+  walk.follow(packed, start, best, file, offset => file.get(offset))
+}
+
+// Like in_memory. byte_at returns any of the file's bytes, or none beyond its end.
+pub inline fn on_demand<E>(packed: [u8], byte_at: fn(Offset) -> u8? fails E) -> u32? fails E {
+  screen = Screen.of(packed)
+  var best = layout.no_record
+  for i in 0..screen.branches.size / layout.address_size {
+    branch = screen.branches.load_le32(layout.address_size * i)
+    if best <= packed.load_le32(branch + layout.node_best) { continue }
+    selector = Selector.load(packed, branch)
+    if selector.admits(byte_at(selector.offset + selector.lead) else continue) {
+      best = follow_on_demand(packed, branch, best, byte_at)
+    }
+  }
+
+  for i in 0..screen.gates.size / layout.gate_size {
+    gate = screen.gates.chunk(i, layout.gate_size)
+    if best <= gate.load_le32(layout.gate_best) { continue }
+    word = Word.load(gate, 0)
+    if (byte_at(word.offset) else break) & u8.wrap(word.mask) == u8.wrap(word.value)
+        and walk.word_passes(word, [], byte_at) {
+      best = follow_on_demand(packed, gate.load_le32(layout.gate_target), best, byte_at)
+    }
+  }
+
+  best = follow_on_demand(packed, screen.next, best, byte_at)
+  if best == layout.no_record { none } else { best }
+}
+
+fn follow_on_demand<E>(
+  packed: [u8],
+  start: u32,
+  best: u32,
+  byte_at: fn(Offset) -> u8? fails E,
+) -> u32 fails E {
+  walk.follow(packed, start, best, [], byte_at)
+}

@@ -1,0 +1,12 @@
+test "the prefetches touch every cache line that's read" (steps: [u8; 6], alignment: u8) {
+  var offset = 0
+  offsets = steps.map(step => {
+    offset += step
+    offset
+  })
+
+  fetched = prefetch_offsets(offsets).map(at => (Int(at) + alignment) / line_size)
+  for start in offsets {
+    for at in start..start + 8 { expect fetched.has((at + alignment) / line_size) }
+  }
+}
