@@ -1,6 +1,7 @@
 // Finds a hash function for a split's keys, so that a lookup reaches its arm in one step.
 
 import bitset { BitSet }
+import ./candidates { Rank }
 import ./layout { Selector }
 import ./split { Arm, Split }
 
@@ -14,7 +15,7 @@ const golden_ratio: u64 = 0x9e37_79b9_7f4a_7c15
 
 // Each arm's key is a slot of the selector's, and they rise. Keys that collide share an arm, which
 // only costs time, since a record is always tested in full.
-pub data Branch { selector: Selector, arms: List<Arm> }
+pub data Branch { ranks: List<Rank>, selector: Selector, arms: List<Arm> }
 
 pub fn Branch.of(take split: Split) -> Branch {
   selector = choose_selector(split)
@@ -34,7 +35,18 @@ pub fn Branch.of(take split: Split) -> Branch {
     }
   }
 
-  Branch { selector, arms: merged }
+  Branch { ranks: take split.ranks, selector, arms: merged }
+}
+
+// What a branch adds to the graph, if it shares nothing with the nodes that are already there.
+pub fn Branch.most_growth(self) -> Int {
+  layout.branch_size(@selector, @arms.size)
+    + @arms.sum(arm => target_size(arm.ranks))
+    - layout.address_size * @ranks.size
+}
+
+pub fn target_size(ranks: [Rank]) -> Int {
+  if ranks.size == 1 { 0 } else { layout.list_size(ranks.size) }
 }
 
 fn choose_selector(split: Split) -> Selector {
@@ -44,12 +56,6 @@ fn choose_selector(split: Split) -> Selector {
     mask: split.mask,
     multiplier: golden_ratio,
     shift: 64 - slot_bits,
-    lead: split.lead,
-    sieve: 0,
-  }
-
-  for arm in split.arms {
-    selector.sieve |= layout.sieve_bit(arm.key.le_bytes()[split.lead])
   }
 
   // A single byte can be its own slot.

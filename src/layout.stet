@@ -62,30 +62,39 @@ pub const list_entries = node_head_size
 // A branch has its selector, a cell for each 32 of its slots, and a target for each slot that's in
 // use. A cell is two u32s: a bit for each such slot, and how far into the branch its first target
 // is. A target is a node, or else a record to try before the branch's next node.
-const branch_lead = 12
-const branch_place = 16
-const branch_mask = 24
-const branch_multiplier = 32
-const branch_sieve = 40
-pub const branch_cells = 48
+const branch_place = 12
+const branch_mask = 20
+const branch_multiplier = 28
+pub const branch_cells = 36
 pub const cell_size = 8
 pub const slots_per_cell = 32
 
 // Only the root can be a screen, which sends a file down any number of ways, and then to its next
-// node. It has some offsets to prefetch, as u16s, the addresses of branches, and then gates.
-// Branches and gates are each in the order of their offsets. A gate has a word, a
-// target for the files that pass it, and the best record that can be reached from there.
+// node. For a file that's in memory, it has some offsets to prefetch, as u16s, and then the ways.
+// The addresses of branches come first and the gates second, each in the order of their offsets.
+// For a file that's read on demand, it has the same ways again, as questions.
 pub const screen_branch_count = 12
 pub const screen_gate_count = 16
 pub const screen_prefetches = 20
 pub const prefetch_count = 24
 pub const screen_branches = screen_prefetches + 2 * prefetch_count
-pub const gate_target = word_size
-pub const gate_best = word_size + address_size
-pub const gate_size = word_size + 2 * address_size
 
-pub fn screen_size(branch_count: Size, gate_count: Size) -> Int {
-  screen_branches + branch_count * address_size + gate_count * gate_size
+// A gate has a word, and a target for the files that pass it.
+pub const gate_target = word_size
+pub const gate_size = word_size + address_size
+
+// A question has the best record that its target leads to, that target, the place of one byte, and
+// a bit for each value of the byte that may lead to a match.
+pub const question_best = 0
+pub const question_target = 4
+pub const question_place = 8
+pub const question_answers = 16
+pub const question_size = 48
+
+pub inline fn screen_size(branch_count: Size, gate_count: Size) -> Int {
+  screen_branches
+    + branch_count * (address_size + question_size)
+    + gate_count * (gate_size + question_size)
 }
 
 pub fn record_size(word_count: Size) -> Int { record_words + word_count * word_size }
@@ -103,38 +112,23 @@ pub inline fn from_place(place: u64) -> (Offset, u8) { (Int(place >> 8), u8.wrap
 pub type Lane = Int where 0 <= it < 8
 type Shift = Int where 0 <= it < 64
 
-// How a branch hashes the eight bytes at an offset to one of its slots. The lead and the sieve are
-// for a file that's read on demand. If the lead byte isn't in the sieve, no more has to be read.
-pub data Selector {
-  offset: Offset,
-  mask: u64,
-  multiplier: u64,
-  shift: Shift,
-  lead: Lane,
-  sieve: u64,
-}
+// How a branch hashes the eight bytes at an offset to one of its slots.
+pub data Selector { offset: Offset, mask: u64, multiplier: u64, shift: Shift }
 
 pub inline fn Selector.slot_of(self, bytes: u64) -> u64 {
   ((bytes & @mask) *% @multiplier) >> @shift
 }
 
 pub fn Selector.cell_count(self) -> Int { Int((u64.max_value() >> @shift) / slots_per_cell) + 1 }
-pub inline fn sieve_bit(byte: u8) -> u64 { u64(1) << (byte % 64) }
-
-pub inline fn Selector.admits(self, lead_byte: u8) -> Bool {
-  @sieve & sieve_bit(lead_byte & u8.wrap(@mask >> (8 * @lead))) != 0
-}
 
 // Writes what comes between a branch's head and its cells.
 pub fn Selector.write(self, edit packed: List<u8>) {
-  packed.put_le32(u32(@lead))
   packed.put_le64(to_place(@offset, u8(@shift)))
   packed.put_le64(@mask)
   packed.put_le64(@multiplier)
-  packed.put_le64(@sieve)
 }
 
-// The shift is the low six bits of its place, and the lead is the low three of its u32.
+// The shift is the low six bits of its place.
 pub inline fn Selector.load(packed: [u8], node: Size) -> Selector {
   bytes = packed[node..node + branch_cells]
   (offset, low_byte) = from_place(bytes.load_le64(branch_place))
@@ -143,8 +137,6 @@ pub inline fn Selector.load(packed: [u8], node: Size) -> Selector {
     mask: bytes.load_le64(branch_mask),
     multiplier: bytes.load_le64(branch_multiplier),
     shift: low_byte % 64,
-    lead: bytes[branch_lead] % 8,
-    sieve: bytes.load_le64(branch_sieve),
   }
 }
 

@@ -8,7 +8,13 @@ import ./signature { Offset }
 import ./walk
 
 // The parts of a graph's root. If that isn't a screen, it has only a next node.
-data Screen { prefetches: [u8] = [], branches: [u8] = [], gates: [u8] = [], next: u32 }
+data Screen {
+  prefetches: [u8] = [],
+  branches: [u8] = [],
+  gates: [u8] = [],
+  questions: [u8] = [],
+  next: u32,
+}
 
 inline fn Screen.of(packed: [u8]) -> Screen {
   root = packed.load_le32(layout.header_root)
@@ -17,11 +23,14 @@ inline fn Screen.of(packed: [u8]) -> Screen {
     return Screen { next: root }
   }
 
-  gates_start = layout.screen_size(bytes.load_le32(layout.screen_branch_count), 0)
+  gates_start =
+    layout.screen_branches + layout.address_size * Int(bytes.load_le32(layout.screen_branch_count))
+  gates_end = gates_start + layout.gate_size * Int(bytes.load_le32(layout.screen_gate_count))
   Screen {
     prefetches: bytes[layout.screen_prefetches..layout.screen_branches],
     branches: bytes[layout.screen_branches..gates_start],
-    gates: bytes[gates_start..],
+    gates: bytes[gates_start..gates_end],
+    questions: bytes[gates_end..],
     next: bytes.load_le32(layout.node_next),
   }
 }
@@ -72,22 +81,14 @@ simd fn follow(packed: [u8], start: u32, best: u32, file: [u8]) -> u32 {
 pub inline fn on_demand<E>(packed: [u8], byte_at: fn(Offset) -> u8? fails E) -> u32? fails E {
   screen = Screen.of(packed)
   var best = layout.no_record
-  for i in 0..screen.branches.size / layout.address_size {
-    branch = screen.branches.load_le32(layout.address_size * i)
-    if best <= packed.load_le32(branch + layout.node_best) { continue }
-    selector = Selector.load(packed, branch)
-    if selector.admits(byte_at(selector.offset + selector.lead) else continue) {
-      best = follow_on_demand(packed, branch, best, byte_at)
-    }
-  }
-
-  for i in 0..screen.gates.size / layout.gate_size {
-    gate = screen.gates.chunk(i, layout.gate_size)
-    if best <= gate.load_le32(layout.gate_best) { continue }
-    word = Word.load(gate, 0)
-    if (byte_at(word.offset) else break) & u8.wrap(word.mask) == u8.wrap(word.value)
-        and walk.word_passes(word, [], byte_at) {
-      best = follow_on_demand(packed, gate.load_le32(layout.gate_target), best, byte_at)
+  for i in 0..screen.questions.size / layout.question_size {
+    question = screen.questions.chunk(i, layout.question_size)
+    if best <= question.load_le32(layout.question_best) { continue }
+    (offset, _) = layout.from_place(question.load_le64(layout.question_place))
+    byte = Int(byte_at(offset) else continue)
+    if (question.load_le64(layout.question_answers + 8 * (byte / 64)) >> (byte % 64)) & 1 == 1 {
+      hint.cold_path()
+      best = follow_on_demand(packed, question.load_le32(layout.question_target), best, byte_at)
     }
   }
 

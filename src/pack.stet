@@ -66,7 +66,7 @@ fn write_nodes(graph: Plan, records: [u32], edit packed: List<u8>) -> u32 {
     write_node(graph, graph.nodes[id], addresses, edit packed)
   }
 
-  if not graph.has_screen() { return addresses.of_link(graph, graph.rest) }
+  if graph.ways.is_empty() { return addresses.of_link(graph, graph.rest) }
   root = u32(packed.size)
   write_screen(graph, addresses, edit packed)
   root
@@ -91,21 +91,32 @@ fn write_node(graph: Plan, node: Node, addresses: Addresses, edit packed: List<u
 }
 
 fn write_screen(graph: Plan, addresses: Addresses, edit packed: List<u8>) {
+  ways = graph.ways
+  targets = graph.way_targets.map(target => addresses.of_target(graph, target))
+  by_offset = ways.sorted_indexes((a, b) => a.filter.offset() < b.filter.offset())
+  branches = by_offset.filter(index => ways[index].filter is :branch(_))
+
   packed.put_le32(addresses.records[0])
   packed.put_le32(addresses.of_link(graph, graph.rest))
   packed.put_le32(layout.kind_screen)
-  packed.put_le32(u32(graph.branches.size))
-  packed.put_le32(u32(graph.gates.size))
-  for offset in screen.prefetch_offsets(graph.offsets_always_read()) { packed.put_le16(offset) }
-  packed.put_le32s(graph.branches, id => addresses.nodes[id])
+  packed.put_le32(u32(branches.size))
+  packed.put_le32(u32(ways.size - branches.size))
+  for offset in screen.prefetch_offsets(ways.map(way => Int(way.filter.offset()))) {
+    packed.put_le16(offset)
+  }
 
-  for gate in graph.gates.sorted_by(gate => gate.word.offset) {
-    target = addresses.of_target(graph, gate.target)
-    gate.word.write(edit packed)
-    packed.put_le32(target)
-    packed.put_le32(
-      if gate.target is :node(_) { packed.load_le32(target + layout.node_best) } else { target }
-    )
+  packed.put_le32s(branches, index => targets[index])
+  for index in by_offset {
+    :gate(word) = ways[index].filter else continue
+    word.write(edit packed)
+    packed.put_le32(targets[index])
+  }
+
+  for index in screen.asking_order(ways) {
+    packed.put_le32(addresses.records[ways[index].ranks[0]])
+    packed.put_le32(targets[index])
+    packed.put_le64(layout.to_place(ways[index].question.offset, 0))
+    for bits in ways[index].question.answers { packed.put_le64(bits) }
   }
 }
 

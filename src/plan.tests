@@ -40,15 +40,16 @@ test "candidates at unrelated offsets add to the graph, and don't multiply it" {
 test "a lone candidate gets a gate, and a family shares one" {
   family = ["a", "b", "c"].map(kind => bytes_at(100, "RIFF") + bytes_at(200 + kind[0], kind))
   plan = plan_of(family + [bytes_at(0, [0]) + bytes_at(50, "!")])
-  expect plan.gates.map(gate => (gate.word.offset, gate.word.tested)) == [(100, 0b1111), (50, 1)]
-  expect plan.branches.is_empty() and plan.rest is none
+  expect plan.ways.map(way => (way.filter.offset(), way.ranks.size)) == [(100, 3), (50, 1)]
+  expect plan.branch_count() == 0 and plan.rest is none
 }
 
 test "arms that leave the same candidates lead to one branch" {
   // The first three ignore case, so the root has arms for both a and A.
   any_case = ["A1", "A2", "A3"].map(word => masked_bytes_at(0, word, [0xdf, 0xff]))
   plan = plan_of(any_case + ["w", "x", "y", "z"].map(word => bytes_at(0, word)))
-  fork = plan.nodes[plan.branches[0]].fork else panic("the screen links to a list")
+  :node(first) = plan.way_targets[0] else panic("the screen links to a record")
+  fork = plan.nodes[first].fork else panic("the screen links to a list")
   shared = fork.targets.filter(target => target is :node(_))
   expect fork.targets.size == 6 and shared.size == 2 and shared[0] == shared[1]
   expect plan.branch_count() == 2
@@ -77,8 +78,9 @@ test "a plan knows its size, stays in its room and has no two nodes alike" (
     expect is_new
   }
 
-  if plan.has_screen() {
-    size += layout.screen_size(plan.branches.size, plan.gates.size)
+  gate_count = plan.ways.count(way => way.filter is :gate(_))
+  if not plan.ways.is_empty() {
+    size += layout.screen_size(plan.ways.size - gate_count, gate_count)
   }
 
   expect size == plan.size and size <= room

@@ -126,7 +126,7 @@ fn best_neighbor(members: [Member], mask: u64, keeps_agreed: Bool) -> (Lane, Int
 }
 
 // Visits each byte that has some, all or none of these bits.
-inline fn each_subset(free_bits: u8, visit: fn(u8)) {
+pub inline fn each_subset(free_bits: u8, visit: fn(u8)) {
   var bits = free_bits
   while bits > 0 {
     visit(bits)

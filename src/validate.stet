@@ -65,26 +65,34 @@ fn is_valid_screen(packed: [u8], bytes: [u8], records: BitSet, nodes: BitSet) ->
   branch_count = bytes.load_le32(layout.screen_branch_count)
   if bytes.size != layout.screen_size(branch_count, gate_count) { return false }
 
-  gates_start = layout.screen_size(branch_count, 0)
-  branches_end = valid_links_end(bytes, layout.screen_branches, gates_start, link => {
-    nodes.has(link) and packed.le32(Int(link) + layout.node_kind) == layout.kind_branch
-  })
-
-  if branches_end is none { return false }
   next = bytes.load_le32(layout.node_next)
   if next != layout.no_node and not nodes.has(next) { return false }
 
-  for at in gates_start..bytes.size by layout.gate_size {
-    target = bytes.load_le32(at + layout.gate_target)
-    if not (is_valid_word(Word.load(bytes, at)) and (records.has(target) or nodes.has(target))) {
+  for i in 0..Int(branch_count) {
+    link = Int(bytes.load_le32(layout.screen_branches + layout.address_size * i))
+    if not nodes.has(link) or packed.le32(link + layout.node_kind) != layout.kind_branch {
       return false
     }
+  }
+
+  gates = bytes[layout.screen_branches + layout.address_size * Int(branch_count)..]
+  for i in 0..Int(gate_count) {
+    target = gates.load_le32(layout.gate_size * i + layout.gate_target)
+    if not is_target(target, records, nodes) { return false }
+  }
+
+  questions = gates[layout.gate_size * Int(gate_count)..]
+  for i in 0..questions.size / layout.question_size {
+    target = questions.load_le32(layout.question_size * i + layout.question_target)
+    if not is_target(target, records, nodes) { return false }
   }
 
   true
 }
 
-fn is_valid_word(word: Word) -> Bool { Offset.of(word.end() - 1) is not none }
+fn is_target(link: u32, records: BitSet, nodes: BitSet) -> Bool {
+  records.has(link) or nodes.has(link)
+}
 
 // Returns the size of the record that the bytes start with, or none if it's malformed.
 fn valid_record_size(bytes: [u8], names: Str) -> Size? {
@@ -96,7 +104,7 @@ fn valid_record_size(bytes: [u8], names: Str) -> Size? {
   if names.slice(name_start, name_end) is none { return none }
 
   for at in layout.record_words..size by layout.word_size {
-    if not is_valid_word(Word.load(bytes, at)) { return none }
+    if Offset.of(Word.load(bytes, at).end() - 1) is none { return none }
   }
 
   size
@@ -123,7 +131,7 @@ fn valid_node_size(bytes: [u8], records: BitSet, nodes: BitSet) -> Size? {
 fn valid_branch_size(bytes: [u8], records: BitSet, nodes: BitSet) -> Size? {
   if bytes.size < layout.branch_cells { return none }
   selector = Selector.load(bytes, 0)
-  last_lane = max(selector.lead, (selector.mask.bit_width() - 1) / 8)
+  last_lane = (selector.mask.bit_width() - 1) / 8
   if Offset.of(selector.offset + last_lane) is none { return none }
 
   targets_start = layout.branch_size(selector, 0)
@@ -136,7 +144,7 @@ fn valid_branch_size(bytes: [u8], records: BitSet, nodes: BitSet) -> Size? {
     size += layout.address_size * u32.wrap(cell).count_ones()
   }
 
-  valid_links_end(bytes, targets_start, size, link => records.has(link) or nodes.has(link))
+  valid_links_end(bytes, targets_start, size, link => is_target(link, records, nodes))
 }
 
 // Returns end, if the bytes go that far, and each address from start to there is known.

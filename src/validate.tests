@@ -51,12 +51,12 @@ test "a node that links to itself is refused" {
   var packed = each(sample_graph(), copy real.first_format)
   root = packed.load_le32(layout.header_root)
 
-  // The root comes last, and ends with a gate.
+  // The root comes last, and ends with a question.
   packed.store_le32(
     each(
       Int(root) + layout.node_next,
       Int(root) + layout.screen_branches,
-      packed.size - layout.gate_size + layout.gate_target,
+      packed.size - layout.question_size + layout.question_target,
     ),
     root,
   )

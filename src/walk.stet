@@ -71,8 +71,7 @@ pub inline fn slot_target(packed: [u8], node: Size, slot: u64) -> u32? {
   packed.load_le32(node + Int(cell >> 32) + layout.address_size * earlier)
 }
 
-// Returns none if a byte under the mask is missing, or if the lead byte is enough to miss every
-// arm.
+// Returns none if a byte under the mask is missing.
 inline fn selected_bytes<E>(
   selector: Selector,
   prefix: [u8],
@@ -80,11 +79,7 @@ inline fn selected_bytes<E>(
 ) -> u64? fails E {
   if selector.offset + 8 <= prefix.size { return prefix.load_le64(selector.offset) }
 
-  lead = try byte_at(selector.offset + selector.lead)
-  if not selector.admits(lead) { return none }
-
-  var bytes = u64(lead) << (8 * selector.lead)
-  var unread = selector.mask & ~(u64(0xff) << (8 * selector.lead))
+  var bytes = u64(0), unread = selector.mask
   while unread != 0 {
     lane = unread.trailing_zeros() / 8
     bytes |= u64(try byte_at(selector.offset + lane)) << (8 * lane)

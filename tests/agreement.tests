@@ -42,6 +42,19 @@ test "at any limit, the graph fits and agrees with trying every signature" (seed
   }
 }
 
+test "a candidate in both arms of a split is found, wherever the room runs out" {
+  signatures = [("a", u8(0xff)), ("A", 0xff), ("a", 0xdf)].map(((word, mask)) => Signature {
+    type_name: word,
+    priority: -Int(mask),
+    tests: filetypes.masked_bytes_at(0, word, [mask]),
+  })
+
+  for spare in 0..400 by 4 {
+    graph = filetypes.build(signatures, smallest_limit(signatures) + spare)
+    for file in ["a", "A", "b"] { expect_plain_answer(graph, signatures, file) }
+  }
+}
+
 test "it agrees on extreme offsets, priorities and names" (
   signatures: List<Signature>,
   file: List<u8>,
