@@ -73,6 +73,18 @@ pub fn Columns.gather(edit self, candidates: Candidates, group: [Rank]) -> List<
   columns
 }
 
+// Drops a column's unwanted probes, and returns what's left of it.
+pub fn Columns.narrow(edit self, column: Column, is_wanted: fn(Probe) -> Bool) -> Column {
+  var end = column.start
+  for at in column.start..column.end {
+    probe = @probes[at]
+    @probes[end] = probe
+    end += Int(is_wanted(probe))
+  }
+
+  Column { ..column, end }
+}
+
 // A test with an empty mask is left out, since its candidate would only be copied into every arm.
 inline fn each_probe(
   candidates: Candidates,

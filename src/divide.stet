@@ -32,7 +32,15 @@ pub fn Divider.divide(
   is_root: Bool,
 ) -> List<Split> {
   var bids = List<Bid>()
-  for column in @columns.gather(candidates, group) {
+  for whole in @columns.gather(candidates, group) {
+    // Files are full of zeros, and would get into many of the root's branches by them. So unless
+    // one branch would do, a candidate that expects a zero here is left to choose another offset.
+    column = if is_root and whole.end - whole.start < group.size {
+      @columns.narrow(whole, probe => probe.value != 0 or probe.mask != 0xff)
+    } else {
+      whole
+    }
+
     edit probes = @columns.probes[column.start..column.end]
     if probes.size <= short_list_size { continue }
     if probes.size == group.size and not column.has_conflict and not is_root { continue }
@@ -43,7 +51,7 @@ pub fn Divider.divide(
   for rank in group { @is_taken[rank] = false }
   var queue = Heap.of(bids, outbids), splits = List<Split>(), left = group.size
   while left > short_list_size and queue.pop(outbids) is some(bid) {
-    column = @without_taken(bid.column)
+    column = @columns.narrow(bid.column, probe => not @is_taken[probe.rank])
     probes = @columns.probes[column.start..column.end]
     if probes.size <= short_list_size { continue }
 
@@ -54,6 +62,7 @@ pub fn Divider.divide(
       continue
     }
 
+    if is_too_loose(probes) { continue }
     split = Split.of(candidates, column.offset, probes, is_root)
     for rank in split.ranks { @is_taken[rank] = true }
     left -= split.ranks.size
@@ -64,15 +73,14 @@ pub fn Divider.divide(
   splits
 }
 
-fn Divider.without_taken(edit self, column: Column) -> Column {
-  var end = column.start
-  for at in column.start..column.end {
-    probe = @columns.probes[at]
-    @columns.probes[end] = probe
-    end += Int(not @is_taken[probe.rank])
-  }
-
-  Column { ..column, end }
+// Whether the column's masks would copy each candidate into more arms than a split is worth. A few
+// flags in one byte would need an arm for each combination, and each arm would keep half of them.
+// The longer the list, the more it's worth, so a column of 45 or more is never too loose.
+fn is_too_loose(column: [Probe]) -> Bool {
+  var mask = u8(0)
+  for probe in column { mask |= probe.mask }
+  copies = column.sum(probe => 1 << (mask & ~probe.mask).count_ones())
+  copies / column.size > 2 + column.size * column.size / 16
 }
 
 // Between equals the lower offset wins, since the start of a file is the cheapest part to read.

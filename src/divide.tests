@@ -38,6 +38,17 @@ test "a byte that the whole group agrees on is only used at the root" {
   expect splits_of(words_at(0, "a a a"), is_root: true).size == 1
 }
 
+test "at the root, a candidate isn't found by a zero if there are several branches anyway" {
+  zeros = words_at(20, "x y z").map(tests => bytes_at(0, [0]) + tests)
+  splits = splits_of(zeros + words_at(0, "a b c d") + words_at(40, "a"), is_root: true)
+  expect splits.map(lead_offset) == [0, 20] and splits[1].ranks == [0, 1, 2]
+}
+
+test "a few flags in one byte stay in a list" {
+  flags = List.filled_by(8, bit => masked_bytes_at(3, [0xff], [u8(1) << bit]))
+  expect splits_of(flags).is_empty()
+}
+
 test "a split takes in the neighbors that tell its candidates apart" {
   [split] = splits_of(words_at(9, "a-x a-y b-x b-z")) else panic("there should be one split")
   expect (split.offset, split.mask, split.lead) == (9, 0xff00ff, 2)
@@ -51,7 +62,10 @@ test "the few candidates that don't test a neighbor choose again" {
 }
 
 test "a byte's arm has exactly the candidates that it passes" (values: [u8; 5], masks: [u8; 5]) {
-  patterns = List.filled_by(5, i => masked_bytes_at(0, [values[i] & masks[i]], [masks[i]]))
+  // With ten of each, there are enough to be split however loose the masks are.
+  patterns = List
+    .filled_by(5, i => masked_bytes_at(0, [values[i] & masks[i]], [masks[i]]))
+    .repeat(each(1, 10))
   for split in splits_of(patterns, is_root: true) {
     expect split.arms.map(arm => arm.key).is_sorted()
     for number in 0..256 {
@@ -59,7 +73,7 @@ test "a byte's arm has exactly the candidates that it passes" (values: [u8; 5], 
       arms = split.arms.filter(arm => arm.key == u64(byte) & split.mask)
       expect arms.size <= 1
       expect arms.flat_map(arm => arm.ranks)
-        == split.ranks.filter(rank => (byte ^ values[rank]) & masks[rank] == 0)
+        == split.ranks.filter(rank => (byte ^ values[rank % 5]) & masks[rank % 5] == 0)
     }
   }
 }

@@ -50,17 +50,37 @@ pub simd fn in_memory(packed: [u8], file: [u8]) -> u32? {
     }
   }
 
-  for i in 0..screen.gates.size / layout.gate_size {
-    gate = screen.gates.chunk(i, layout.gate_size)
-    word = Word.load(gate, 0)
+  var gates = screen.gates
+  loop {
+    gates = skip_closed_gates(gates, file)
+    if gates.size < layout.gate_size { break }
+    word = Word.load(gates, 0)
     if (padded_bytes(file, word.offset) else break) & word.mask == word.value {
-      hint.cold_path()
-      best = follow(packed, gate.load_le32(layout.gate_target), best, file)
+      best = follow(packed, gates.load_le32(layout.gate_target), best, file)
     }
+
+    gates = gates[layout.gate_size..]
   }
 
   if screen.next != layout.no_node { best = follow(packed, screen.next, best, file) }
   if best == layout.no_record { none } else { best }
+}
+
+// Passes over gates, eight at a time, until one is open or is too near the end of the file.
+inline fn skip_closed_gates(gates: [u8], file: [u8]) -> [u8] {
+  var rest = gates
+  while rest.size >= 8 * layout.gate_size {
+    for i in 0..8 {
+      word = Word.load(rest, i * layout.gate_size)
+      if word.offset > file.size - 8 or file.load_le64(word.offset) & word.mask == word.value {
+        return rest[i * layout.gate_size..]
+      }
+    }
+
+    rest = rest[8 * layout.gate_size..]
+  }
+
+  rest
 }
 
 // Returns eight bytes of the file, or none if the first is missing. Any other that's missing is 0,

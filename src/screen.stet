@@ -19,7 +19,7 @@ pub type Filter = branch(Branch) | gate(Word)
 // It has a bit for each value of the byte at the offset.
 pub data Question { offset: Offset, answers: [u64; 4] }
 
-const most_gates_per_split = 2
+const most_gates_per_split = 4
 
 // Returns the ways that fit in the room, most useful first. A candidate is in at most one.
 pub fn choose_ways(candidates: Candidates, take splits: List<Split>, room: Int) -> List<Way> {

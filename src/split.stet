@@ -21,17 +21,17 @@ const max_width = 4
 // tests all the bits of that byte, and otherwise 0.
 data Member { rank: Rank, lead_mask: u8, value: u64, exact: u64 }
 
-// With keeps_agreed, it also takes in bytes that all the candidates agree on.
+// At the root it also takes in bytes that all the candidates agree on, to turn other files away.
 pub fn Split.of(
   candidates: Candidates,
   lead_offset: Offset,
   column: [Probe],
-  keeps_agreed: Bool,
+  is_root: Bool,
 ) -> Split {
   lead = min(lead_offset, 3)
   start = lead_offset - lead
   var members = column.map(probe => Member.of(probe, candidates.words_of(probe.rank), start))
-  neighbors = widen(edit members, lead, keeps_agreed)
+  neighbors = widen(edit members, lead, is_root)
 
   var lead_mask = u8(0)
   for member in members { lead_mask |= member.lead_mask }
@@ -85,13 +85,11 @@ inline fn Member.of(probe: Probe, words: [Word], start: Offset) -> Member {
 }
 
 // Returns the mask of the neighbors to take in, and drops the members that don't test them all.
-fn widen(edit members: List<Member>, lead: Lane, keeps_agreed: Bool) -> u64 {
+fn widen(edit members: List<Member>, lead: Lane, is_root: Bool) -> u64 {
   var neighbors = u64(0)
   for width in 1..max_width {
-    (lane, count) = best_neighbor(members, neighbors | (u64(0xff) << (8 * lead)), keeps_agreed)
-    if count < members.size - members.size / (if width == 1 and keeps_agreed { 2 } else { 8 }) {
-      break
-    }
+    (lane, count) = best_neighbor(members, neighbors | (u64(0xff) << (8 * lead)), is_root)
+    if members.size - count > most_dropped(members.size, width, is_root) { break }
 
     lane_mask = u64(0xff) << (8 * lane)
     if count < members.size { members.retain(member => member.exact & lane_mask != 0) }
@@ -101,8 +99,15 @@ fn widen(edit members: List<Member>, lead: Lane, keeps_agreed: Bool) -> u64 {
   neighbors
 }
 
+// Those that are dropped cost about one more branch, which is little beside a level of a large
+// group. And at the root, a branch on a single byte would let in many other files.
+fn most_dropped(member_count: Size, width: Int, is_root: Bool) -> Int {
+  if is_root and width == 1 { return member_count / 2 }
+  if member_count > 200 { member_count / 3 } else { member_count / 8 }
+}
+
 // Returns the lane outside the mask that the most members test exactly, and how many do.
-fn best_neighbor(members: [Member], mask: u64, keeps_agreed: Bool) -> (Lane, Int) {
+fn best_neighbor(members: [Member], mask: u64, is_root: Bool) -> (Lane, Int) {
   var counts = [0; 8], ones = u64(0), zeros = u64(0)
   for chunk in members.chunks(255) {
     // Each of its bytes counts one lane.
@@ -116,7 +121,7 @@ fn best_neighbor(members: [Member], mask: u64, keeps_agreed: Bool) -> (Lane, Int
     for lane, sum in sums.le_bytes() { counts[lane] += sum }
   }
 
-  useful = (if keeps_agreed { ones | zeros } else { ones & zeros }) & ~mask
+  useful = (if is_root { ones | zeros } else { ones & zeros }) & ~mask
   var best: (Lane, Int) = (0, 0)
   for lane, bits in useful.le_bytes() {
     if bits != 0 and counts[lane] > best.1 { best = (lane, counts[lane]) }

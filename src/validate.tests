@@ -10,7 +10,7 @@ const sample_files: List<Text> = [
 
 // It has nested branches, gates after them, a name that isn't ASCII and the largest offset.
 fn sample_graph() -> List<u8> {
-  var signatures = ["ax", "ay", "az", "b", "c"].map(word => Signature {
+  var signatures = ["ax", "ay", "az", "b", "c", "d", "e"].map(word => Signature {
     type_name: word,
     tests: bytes_at(0, word),
   })
