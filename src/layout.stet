@@ -70,14 +70,15 @@ pub const cell_size = 8
 pub const slots_per_cell = 32
 
 // Only the root can be a screen, which sends a file down any number of ways, and then to its next
-// node. For a file that's in memory, it has some offsets to prefetch, as u16s, and then the ways.
+// node. For a file that's in memory, it has room for u16 offsets to prefetch, and then the ways.
 // The addresses of branches come first and the gates second, each in the order of their offsets.
 // For a file that's read on demand, it has the same ways again, as questions.
 pub const screen_branch_count = 12
 pub const screen_gate_count = 16
-pub const screen_prefetches = 20
-pub const prefetch_count = 24
-pub const screen_branches = screen_prefetches + 2 * prefetch_count
+pub const screen_prefetch_count = 20
+pub const screen_prefetches = 21
+pub const max_prefetches = 24
+pub const screen_branches = screen_prefetches + 2 * max_prefetches
 
 // A gate has a word, and a target for the files that pass it.
 pub const gate_target = word_size
@@ -177,11 +178,8 @@ pub inline fn Word.load(packed: [u8], at: Int) -> Word {
   Word { offset, tested, mask: bytes.load_le64(8), value: bytes.load_le64(16) }
 }
 
-// Returns the test on one of the word's eight bytes, if it has one.
-pub fn Word.test_in(self, lane: Int) -> ByteTest? {
-  require 0 <= lane < 8
-
-  if (@tested >> lane) & 1 == 0 { return none }
+// Returns the test on one of the bytes that the word tests.
+pub inline fn Word.test_at(self, lane: Lane) -> ByteTest {
   ByteTest {
     offset: @offset + lane,
     value: u8.wrap(@value >> (8 * lane)),

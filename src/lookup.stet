@@ -23,11 +23,12 @@ inline fn Screen.of(packed: [u8]) -> Screen {
     return Screen { next: root }
   }
 
+  prefetch_count = Int(bytes[layout.screen_prefetch_count])
   gates_start =
     layout.screen_branches + layout.address_size * Int(bytes.load_le32(layout.screen_branch_count))
   gates_end = gates_start + layout.gate_size * Int(bytes.load_le32(layout.screen_gate_count))
   Screen {
-    prefetches: bytes[layout.screen_prefetches..layout.screen_branches],
+    prefetches: bytes[layout.screen_prefetches..layout.screen_branches][..2 * prefetch_count],
     branches: bytes[layout.screen_branches..gates_start],
     gates: bytes[gates_start..gates_end],
     questions: bytes[gates_end..],

@@ -95,15 +95,16 @@ fn write_screen(graph: Plan, addresses: Addresses, edit packed: List<u8>) {
   targets = graph.way_targets.map(target => addresses.of_target(graph, target))
   by_offset = ways.sorted_indexes((a, b) => a.filter.offset() < b.filter.offset())
   branches = by_offset.filter(index => ways[index].filter is :branch(_))
+  prefetches = screen.prefetch_offsets(ways.map(way => Int(way.filter.offset())))
 
   packed.put_le32(addresses.records[0])
   packed.put_le32(addresses.of_link(graph, graph.rest))
   packed.put_le32(layout.kind_screen)
   packed.put_le32(u32(branches.size))
   packed.put_le32(u32(ways.size - branches.size))
-  for offset in screen.prefetch_offsets(ways.map(way => Int(way.filter.offset()))) {
-    packed.put_le16(offset)
-  }
+  packed.push(u8(prefetches.size))
+  packed.put_le16s(prefetches, offset => offset)
+  packed.grow_by(2 * (layout.max_prefetches - prefetches.size), 0)
 
   packed.put_le32s(branches, index => targets[index])
   for index in by_offset {

@@ -129,7 +129,7 @@ pub fn asking_order(ways: [Way]) -> List<Int> {
 
 // Returns offsets that together touch each cache line of the words at these offsets, however the
 // file is aligned. If there are too many, it keeps the lowest.
-pub fn prefetch_offsets(take word_offsets: List<Int>) -> [u16; layout.prefetch_count] {
+pub fn prefetch_offsets(take word_offsets: List<Int>) -> List<u16> {
   word_offsets.sort()
 
   // A line that has any of the bytes between two offsets has one of those, if they're close enough.
@@ -146,10 +146,5 @@ pub fn prefetch_offsets(take word_offsets: List<Int>) -> [u16; layout.prefetch_c
   }
 
   chosen.push(last)
-  var offsets = [u16(0); layout.prefetch_count]
-  for i, offset in chosen.first_items(layout.prefetch_count) {
-    offsets[i] = u16.of(offset) else break
-  }
-
-  offsets
+  chosen.first_items(layout.max_prefetches).filter_map(offset => u16.of(offset))
 }

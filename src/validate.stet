@@ -64,6 +64,7 @@ fn is_valid_screen(packed: [u8], bytes: [u8], records: BitSet, nodes: BitSet) ->
   gate_count = bytes.le32(layout.screen_gate_count) else return false
   branch_count = bytes.load_le32(layout.screen_branch_count)
   if bytes.size != layout.screen_size(branch_count, gate_count) { return false }
+  if bytes[layout.screen_prefetch_count] > layout.max_prefetches { return false }
 
   next = bytes.load_le32(layout.node_next)
   if next != layout.no_node and not nodes.has(next) { return false }

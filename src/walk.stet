@@ -109,10 +109,12 @@ pub inline fn word_passes<E>(word: Word, prefix: [u8], byte_at: fn(Offset) -> u8
     return prefix.load_le64(word.offset) & word.mask == word.value
   }
 
-  for lane in 0..8 {
-    wanted = word.test_in(lane) else continue
+  var lanes = word.tested
+  while lanes != 0 {
+    wanted = word.test_at(lanes.trailing_zeros())
     byte = byte_at(wanted.offset) else return false
     if byte & wanted.mask != wanted.value { return false }
+    lanes &= lanes - 1
   }
 
   true
@@ -142,8 +144,10 @@ pub fn map_tests<T: Owned>(packed: [u8], record: Size, describe: fn(ByteTest) ->
   described.reserve(8 * word_count(packed, record))
   for i in 0..word_count(packed, record) {
     word = word_at(packed, record, i)
-    for lane in 0..8 {
-      if word.test_in(lane) is some(byte_test) { described.push(describe(byte_test)) }
+    var lanes = word.tested
+    while lanes != 0 {
+      described.push(describe(word.test_at(lanes.trailing_zeros())))
+      lanes &= lanes - 1
     }
   }
 
