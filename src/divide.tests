@@ -61,6 +61,12 @@ test "the few candidates that don't test a neighbor choose again" {
   expect splits.map(split => (split.mask, split.ranks.size)) == [(0xffff, 40), (0xff, 3)]
 }
 
+test "a loose mask on the lead byte doesn't multiply a wide split's keys" {
+  loose = masked_bytes_at(0, [1, 1], [0x01, 0xff])
+  splits = splits_of([loose] + List.filled_by(40, i => bytes_at(0, [u8(i), u8(i % 2)])))
+  expect splits.map(split => split.arms.size) == [40]
+}
+
 test "a byte's arm has exactly the candidates that it passes" (values: [u8; 5], masks: [u8; 5]) {
   // With ten of each, there are enough to be split however loose the masks are.
   patterns = List

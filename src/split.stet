@@ -32,6 +32,7 @@ pub fn Split.of(
   start = lead_offset - lead
   var members = column.map(probe => Member.of(probe, candidates.words_of(probe.rank), start))
   neighbors = widen(edit members, lead, is_root)
+  if neighbors != 0 { drop_loose_leads(edit members) }
 
   var lead_mask = u8(0)
   for member in members { lead_mask |= member.lead_mask }
@@ -105,6 +106,14 @@ fn most_dropped(member_count: Size, width: Int, is_root: Bool) -> Int {
   if is_root and width == 1 { return member_count / 2 }
   if member_count > 200 { member_count / 3 } else { member_count / 8 }
 }
+
+// A member that ignores much of the lead byte would multiply the keys. If most don't, it's better
+// left to choose one of the neighbors.
+fn drop_loose_leads(edit members: List<Member>) {
+  if 2 * members.count(has_tight_lead) > members.size { members.retain(has_tight_lead) }
+}
+
+fn has_tight_lead(member: Member) -> Bool { member.lead_mask.count_ones() >= 6 }
 
 // Returns the lane outside the mask that the most members test exactly, and how many do.
 fn best_neighbor(members: [Member], mask: u64, is_root: Bool) -> (Lane, Int) {
