@@ -14,6 +14,7 @@ pub data Candidate {
   name_size: Size,
   words_start: Size,
   words_end: Size,
+  expects_a_one: Bool,
 }
 
 // Each different name is here once. A candidate's words have rising offsets, and don't overlap.
@@ -40,6 +41,7 @@ pub fn Candidates.of(signatures: [Signature]) -> Candidates {
       name_size: given.type_name.size,
       words_start,
       words_end: words.size,
+      expects_a_one: words[words_start..].any(word => word.value != 0),
     })
   }
 

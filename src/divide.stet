@@ -30,24 +30,9 @@ pub fn Divider.divide(
   candidates: Candidates,
   group: [Rank],
   is_root: Bool,
+  width_limit: Int = split.max_width,
 ) -> List<Split> {
-  var bids = List<Bid>()
-  for whole in @columns.gather(candidates, group) {
-    // Files are full of zeros, and would get into many of the root's branches by them. So unless
-    // one branch would do, a candidate that expects a zero here is left to choose another offset.
-    column = if is_root and whole.end - whole.start < group.size {
-      @columns.narrow(whole, probe => probe.value != 0 or probe.mask != 0xff)
-    } else {
-      whole
-    }
-
-    edit probes = @columns.probes[column.start..column.end]
-    if probes.size <= short_list_size { continue }
-    if probes.size == group.size and not column.has_conflict and not is_root { continue }
-    set_gains(edit probes, group.size, edit @with_value)
-    bids.push(Bid { gain: total_gain(probes), column })
-  }
-
+  bids = @first_bids(candidates, group, is_root)
   for rank in group { @is_taken[rank] = false }
   var queue = Heap.of(bids, outbids), splits = List<Split>(), left = group.size
   while left > short_list_size and queue.pop(outbids) is some(bid) {
@@ -63,14 +48,47 @@ pub fn Divider.divide(
     }
 
     if is_too_loose(probes) { continue }
-    split = Split.of(candidates, column.offset, probes, is_root)
+    split = Split.of(candidates, column.offset, probes, is_root, width_limit)
     for rank in split.ranks { @is_taken[rank] = true }
     left -= split.ranks.size
+
+    // A split may leave out some of the column, and those can still make another.
     if split.ranks.size < probes.size { queue.push(Bid { gain, column }, outbids) }
     splits.push(split)
   }
 
   splits
+}
+
+fn Divider.first_bids(
+  edit self,
+  candidates: Candidates,
+  group: [Rank],
+  is_root: Bool,
+) -> List<Bid> {
+  var bids = List<Bid>()
+  for whole in @columns.gather(candidates, group) {
+    // Files are full of zeros, and would get into many of the root's branches by them. That's no
+    // loss if one branch takes every candidate.
+    column = if is_root and whole.end - whole.start < group.size {
+      @columns.narrow(whole, probe => not is_needless_zero(probe, candidates))
+    } else {
+      whole
+    }
+
+    edit probes = @columns.probes[column.start..column.end]
+    if probes.size <= short_list_size { continue }
+    if probes.size == group.size and not column.has_conflict and not is_root { continue }
+    set_gains(edit probes, group.size, edit @with_value)
+    bids.push(Bid { gain: total_gain(probes), column })
+  }
+
+  bids
+}
+
+// Whether the probe expects a zero, and its candidate could be found by something else.
+inline fn is_needless_zero(probe: Probe, candidates: Candidates) -> Bool {
+  probe.value == 0 and probe.mask == 0xff and candidates.ranked[probe.rank].expects_a_one
 }
 
 // Whether the column's masks would copy each candidate into more arms than a split is worth. A few

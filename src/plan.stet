@@ -67,7 +67,8 @@ pub fn grow(candidates: Candidates, room: Int) -> Plan {
   plan.rest = plan.add_list(List.filled_by(candidates.ranked.size, rank => Rank(rank)), none)
   var divider = Divider.new(candidates)
   while plan.undivided.pop(is_longer) is some(list) {
-    splits = divider.divide(candidates, plan.nodes[list.id].ranks, list.id == root)
+    width_limit = split.affordable_width(list.size, room - plan.size)
+    splits = divider.divide(candidates, plan.nodes[list.id].ranks, list.id == root, width_limit)
     if list.id == root {
       plan.replace_root(screen.choose_ways(candidates, splits, room - plan.size))
     } else {

@@ -26,6 +26,15 @@ test "neighboring bytes need only one branch" {
   expect plan.branch_count() == 1 and (plan.longest_list() else 0) <= divide.short_list_size
 }
 
+test "where there's no room for a wide branch, a narrow one is made" {
+  expect plan_of(three_digit_numbers(1), 400).longest_list() == 100
+}
+
+test "candidates that only expect zeros still share a way" {
+  zeros = List.filled_by(20, i => bytes_at(i % 2, [0]) + bytes_at(100 + i, [0]))
+  expect plan_of(zeros).ways.size == 2
+}
+
 test "lists get shorter as the room grows" {
   patterns = three_digit_numbers(10)
   longest = [0, 400, 3000, 30_000].map(spare => plan_of(patterns, spare).longest_list() else 0)

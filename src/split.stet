@@ -15,7 +15,15 @@ pub data Split { offset: Offset, mask: u64, lead: Lane, ranks: List<Rank>, arms:
 pub data Arm { key: u64, ranks: List<Rank> }
 
 // Few keys are still alike after this many bytes, and each one more may have to be read on demand.
-const max_width = 4
+pub const max_width = 4
+
+// A wide branch can have a key for each candidate, and a key takes up to this many bytes.
+const most_bytes_per_key = 20
+
+// Where a wide branch might not fit, one on a single byte does the most with the room.
+pub fn affordable_width(group_size: Size, room: Int) -> Int {
+  if group_size * most_bytes_per_key <= room { max_width } else { 1 }
+}
 
 // A candidate's tests on the eight bytes around the lead. Each byte of exact is 1 if the candidate
 // tests all the bits of that byte, and otherwise 0.
@@ -27,11 +35,12 @@ pub fn Split.of(
   lead_offset: Offset,
   column: [Probe],
   is_root: Bool,
+  width_limit: Int,
 ) -> Split {
   lead = min(lead_offset, 3)
   start = lead_offset - lead
   var members = column.map(probe => Member.of(probe, candidates.words_of(probe.rank), start))
-  neighbors = widen(edit members, lead, is_root)
+  neighbors = widen(edit members, lead, is_root, width_limit)
   if neighbors != 0 { drop_loose_leads(edit members) }
 
   var lead_mask = u8(0)
@@ -86,9 +95,9 @@ inline fn Member.of(probe: Probe, words: [Word], start: Offset) -> Member {
 }
 
 // Returns the mask of the neighbors to take in, and drops the members that don't test them all.
-fn widen(edit members: List<Member>, lead: Lane, is_root: Bool) -> u64 {
+fn widen(edit members: List<Member>, lead: Lane, is_root: Bool, width_limit: Int) -> u64 {
   var neighbors = u64(0)
-  for width in 1..max_width {
+  for width in 1..width_limit {
     (lane, count) = best_neighbor(members, neighbors | (u64(0xff) << (8 * lead)), is_root)
     if members.size - count > most_dropped(members.size, width, is_root) { break }
 
