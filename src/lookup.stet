@@ -36,7 +36,8 @@ inline fn Screen.of(packed: [u8]) -> Screen {
   }
 }
 
-// Returns the address of the best record that a file matches.
+// Returns the address of the best record that a file matches. It has no vector loop, and is simd
+// for the newer instructions that shift and count bits.
 pub simd fn in_memory(packed: [u8], file: [u8]) -> u32? {
   screen = Screen.of(packed)
   for i in 0..screen.prefetches.size / 2 { file.prefetch(screen.prefetches.load_le16(2 * i)) }
@@ -93,6 +94,7 @@ inline fn padded_bytes(file: [u8], offset: Offset) -> u64? {
   if offset < file.size { file[offset..].load_le64_padded() } else { none }
 }
 
+// This is kept apart, so that the screen's loops have the registers to themselves.
 simd fn follow(packed: [u8], start: u32, best: u32, file: [u8]) -> u32 {
   hint.no_inline()
   walk.follow(packed, start, best, file, offset => file.get(offset))

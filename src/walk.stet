@@ -30,19 +30,17 @@ pub inline fn follow<E>(
     kind = head.load_le32(layout.node_kind)
     if kind == layout.kind_branch {
       node = branch_target(packed, node, prefix, byte_at) else next
-      continue
     } else if kind == layout.kind_byte_branch {
       node = byte_branch.target(packed, node, byte_at) else next
-      continue
     } else {
       for i in 0..Int(kind) {
         record = packed.load_le32(node + layout.list_entries + layout.address_size * i)
         if record >= best { break }
         if record_matches(packed, record, prefix, byte_at) { best = record }
       }
-    }
 
-    node = next
+      node = next
+    }
   }
 
   best
@@ -95,8 +93,10 @@ inline fn record_matches<E>(
   prefix: [u8],
   byte_at: fn(Offset) -> u8? fails E,
 ) -> Bool fails E {
-  for i in 0..word_count(packed, record) {
-    if not word_passes(word_at(packed, record, i), prefix, byte_at) { return false }
+  var words = words_of(packed, record)
+  while words.size >= layout.word_size {
+    if not word_passes(Word.load(words, 0), prefix, byte_at) { return false }
+    words = words[layout.word_size..]
   }
 
   true
@@ -120,12 +120,9 @@ pub inline fn word_passes<E>(word: Word, prefix: [u8], byte_at: fn(Offset) -> u8
   true
 }
 
-inline fn word_count(packed: [u8], record: Size) -> Size {
-  packed.load_le32(record + layout.record_word_count)
-}
-
-inline fn word_at(packed: [u8], record: Size, index: Size) -> Word {
-  Word.load(packed, record + layout.record_words + index * layout.word_size)
+inline fn words_of(packed: [u8], record: Size) -> [u8] {
+  size = layout.record_size(packed.load_le32(record + layout.record_word_count))
+  packed[record + layout.record_words..record + size]
 }
 
 pub fn type_name(packed: [u8], record: Size) -> Str {
@@ -140,10 +137,11 @@ pub fn signature_index(packed: [u8], record: Size) -> Size {
 
 // Returns what describe makes of each of a record's tests, in the order of their offsets.
 pub fn map_tests<T: Owned>(packed: [u8], record: Size, describe: fn(ByteTest) -> T) -> List<T> {
+  words = words_of(packed, record)
   var described = List<T>()
-  described.reserve(8 * word_count(packed, record))
-  for i in 0..word_count(packed, record) {
-    word = word_at(packed, record, i)
+  described.reserve(8 * (words.size / layout.word_size))
+  for at in 0..words.size by layout.word_size {
+    word = Word.load(words, at)
     var lanes = word.tested
     while lanes != 0 {
       described.push(describe(word.test_at(lanes.trailing_zeros())))

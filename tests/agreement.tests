@@ -1,6 +1,7 @@
 import filetypes { Graph, Match, Signature, TooLarge }
 import random
 import ./catalogs { smallest_limit }
+import ./disk
 import ./plain
 import ./samples { random_file, random_signatures }
 
@@ -38,6 +39,24 @@ test "at any limit, the graph fits and agrees with trying every signature" (seed
     expect graph.bytes.size <= needed + spare
     for _ in 0..60 {
       expect_plain_answer(graph, signatures, random_file(edit rng, signatures))
+    }
+  }
+}
+
+test "it agrees on a catalog like libmagic's, with files that end inside a signature" (
+  seed: u64,
+  count: u8,
+) {
+  var rng = random.new(seed)
+  signatures = disk.signatures(edit rng, 1 + Int(count))
+  for spare in [rng.below(3000), 100_000] {
+    graph = Graph.load(filetypes.build(signatures, smallest_limit(signatures) + spare).bytes)
+    for _ in 0..20 {
+      wanted = signatures[rng.below(signatures.size)]
+      end = 1 + wanted.tests[wanted.tests.size - 1].offset
+      var file = List.filled(end + 10, u8(rng.below(2)))
+      catalogs.stamp(wanted, edit file)
+      expect_plain_answer(graph, signatures, file[..end - 2 + rng.below(12)])
     }
   }
 }
