@@ -5,6 +5,7 @@
 //   names     each different type name, in UTF-8
 //   records   one for each candidate, best first, so the lower of two addresses outranks the other
 //   nodes     lists and branches, which only link to lower addresses, so that every walk ends
+//   screen    the root, unless the graph is just a plain list
 
 import crc
 import ./signature { ByteTest, Offset }

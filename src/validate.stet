@@ -150,6 +150,8 @@ fn valid_branch_size(bytes: [u8], records: BitSet, nodes: BitSet) -> Size? {
 
 // Returns end, if the bytes go that far, and each address from start to there is known.
 fn valid_links_end(bytes: [u8], start: Int, end: Int, is_known: fn(u32) -> Bool) -> Size? {
+  claim if result is some(size) { start <= size <= bytes.size }
+
   addresses = try bytes.slice(start, end)
   for i in 0..addresses.size / layout.address_size {
     if not is_known(addresses.load_le32(layout.address_size * i)) { return none }
