@@ -141,8 +141,8 @@ pub fn prefetch_offsets(take word_offsets: List<Int>) -> List<u16> {
     }
 
     last = offset + 7
-    latest = chosen[chosen.size - 1]
-    if last >= latest + line_size { chosen.push(latest + line_size) }
+    next_line = chosen[chosen.size - 1] + line_size
+    for at in next_line..last + 1 by line_size { chosen.push(at) }
   }
 
   chosen.push(last)

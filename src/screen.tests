@@ -10,3 +10,8 @@ test "the prefetches touch every cache line that's read" (steps: [u8; 6], alignm
     for at in start..start + 8 { expect fetched.has((at + alignment) / line_size) }
   }
 }
+
+test "a word that reaches two lines past the last prefetch gets both" {
+  expect prefetch_offsets([179, 247, 492, 548, 616, 680])
+    == [179, 243, 254, 492, 556, 620, 684, 687]
+}
