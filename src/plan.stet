@@ -38,10 +38,11 @@ pub type Plan {
   // The bytes that the nodes take when they're packed, apart from those that were replaced.
   pub readonly size: Int = 0,
 
-  // The first of the branches that replaced each list that has been divided.
+  // The first of the branches that replaced each list that has been divided, or a node's twin.
   replacements: Map<NodeId, NodeId> = Map(),
   by_job: Map<Job, NodeId> = Map(),
   undivided: Heap<LongList> = Heap(),
+  has_reused_a_branch: Bool = false,
 
   // This is working space for shorten_list, which leaves it empty.
   is_taken: BitSet = BitSet.new(),
@@ -76,13 +77,18 @@ pub fn grow(candidates: Candidates, room: Int) -> Plan {
     }
   }
 
+  if plan.has_reused_a_branch { plan.merge_twins() }
   plan
 }
 
 fn is_longer(a: LongList, b: LongList) -> Bool { (a.size, b.id) > (b.size, a.id) }
 
 // Returns the node that a link leads to now.
-pub fn Plan.resolve(self, id: NodeId) -> NodeId { @replacements.get(id) else id }
+pub fn Plan.resolve(self, id: NodeId) -> NodeId {
+  var current = id
+  while @replacements.get(current) is some(newer) { current = newer }
+  current
+}
 
 // Replaces the first list with a screen, followed by a list of what's left.
 fn Plan.replace_root(edit self, take ways: List<Way>) {
@@ -141,7 +147,10 @@ fn affordable(take splits: List<Split>, list_size: Size, room: Int) -> List<Bran
 fn Plan.shared_branch(edit self, branch: Branch, next: NodeId?) -> NodeId {
   Branch { ranks, selector, arms } = branch
   job = Job { ranks, next, selector }
-  if @by_job.get(job) is some(existing) { return existing }
+  if @by_job.get(job) is some(existing) {
+    @has_reused_a_branch = true
+    return existing
+  }
 
   targets = arms.map(arm => @shared_target(arm.ranks, next))
   fork = Fork { selector, slots: arms.map(arm => arm.key), targets }
@@ -174,6 +183,28 @@ fn Plan.add_list(edit self, ranks: [Rank], next: NodeId?) -> NodeId {
   }
 
   id
+}
+
+// If a list is replaced by a branch that has another use, two different links lead to that branch.
+// The nodes that end in those links may then have the same job, and this keeps one of each.
+fn Plan.merge_twins(edit self) {
+  @size -= @size_in_use()
+  var kept = Map<Job, NodeId>()
+  for id in @leaves_first() {
+    node = @nodes[id]
+    next = node.next.map(link => @resolve(link))
+    twin = kept.get_or_insert(Job { ranks: node.ranks, next, selector: node.fork?.selector }, id)
+    if twin != id { @replacements[id] = twin }
+  }
+
+  @size += @size_in_use()
+}
+
+fn Plan.size_in_use(self) -> Int {
+  @leaves_first().sum(id => match @nodes[id].fork {
+    some(fork) => layout.branch_size(fork.selector, fork.targets.size)
+    none => layout.list_size(@nodes[id].ranks.size)
+  })
 }
 
 // Returns the nodes that are in use, each after all those that it links to.

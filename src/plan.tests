@@ -64,11 +64,7 @@ test "arms that leave the same candidates lead to one branch" {
   expect plan.branch_count() == 2
 }
 
-test "a plan knows its size, stays in its room and has no two nodes alike" (
-  seed: u64,
-  count: u8,
-  spare: u16,
-) {
+fn expect_sound_plan(seed: u64, count: u8, spare: u16) {
   var rng = random.new(seed)
   candidates = Candidates.of(samples.random_signatures(edit rng, count))
   room = smallest_size(candidates.ranked.size) + spare
@@ -93,4 +89,16 @@ test "a plan knows its size, stays in its room and has no two nodes alike" (
   }
 
   expect size == plan.size and size <= room
+}
+
+test "a plan knows its size, stays in its room and has no two nodes alike" (
+  seed: u64,
+  count: u8,
+  spare: u16,
+) {
+  expect_sound_plan(seed, count, spare)
+}
+
+test "nodes that only become alike when their next lists are divided are shared too" {
+  expect_sound_plan(12_652_732_959_416_370_801, 218, 7921)
 }
