@@ -13,6 +13,7 @@
 4. My build is refused only if even a plain list won't fit, and I'm told how much room that needs.
 5. The bytes that I'm shown as proof are really in my file, and are all that the winning signature tests.
 6. No file, and no damaged saved graph, can crash or hang my program.
+7. A graph that I saved with an earlier version still loads, and gives the same answers.
 
 ## Other rules
 - A signature with no tests matches every file, even an empty one.

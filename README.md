@@ -33,23 +33,37 @@ A file matches a signature if it passes all its tests. The largest priority wins
 The demo is a small `file` command: `stet build demo/main.stet -o tmp/demo`, and then `tmp/demo /bin/sh README.md`.
 
 ## How it works
-The builder starts with one list of all the signatures. For as long as there's room, it takes the longest list and replaces it with branches, on the offsets that rule out the most candidates (src/divide.stet). Candidates that don't test a branch's offset wait in one node that all its arms lead on to, and nodes with the same job are shared (src/plan.stet). A lookup remembers its best match, and stops when nothing ahead can beat it (src/walk.stet). src/layout.stet has the packed format, which holds up to 4 GiB.
+The builder starts with one list of all the signatures. For as long as there's room, it takes the longest list and replaces it with branches, on the offsets that rule out the most candidates (src/divide.stet). A branch takes in up to three neighboring bytes if most of its candidates test them (src/split.stet), and finds its arm by a hash (src/branch.stet). Candidates that don't test a branch's bytes wait in one node that all its arms lead on to, and nodes with the same job are shared (src/plan.stet).
+
+The root is a screen (src/screen.stet), which tries each of its branches, and one comparison for each format at a rare offset. It first prefetches the parts of the file that those will read. For a file that's read on demand, it asks about one byte for each (src/lookup.stet). A lookup remembers its best match, and doesn't walk where nothing can beat it (src/walk.stet). src/layout.stet has the packed format, FTG2, which holds up to 4 GiB. A graph that was saved in FTG1 still loads, but has to be built again to get a screen.
 
 With ordinary masks, the whole graph is usually under twice the size of a plain list. Very loose masks could fill any limit, so growth also stops at 32 times that size. Pass `max_growth:` to `build` to change that.
 
 ## Speed
-These are from `stet build bench/main.stet -o tmp/bench`, on made-up signatures and one core.
+`stet build bench/scan.stet -o tmp/scan` and `tmp/scan tmp/graph` time the scan of a disk on one core. It has 6,000 signatures and the first 4 KiB of 100,000 files, and reads one file in ten on demand. bench/from_libmagic.py makes it a catalog from a magic.mgc.
+
+| Catalog | Build | Graph | Load | Scan | Scan, with the files in the cache |
+|-|-:|-:|-:|-:|-:|
+| Made up, and shaped like libmagic's | 2.7 ms | 629 KB | 0.2 ms | 29 ms | 14 ms |
+| libmagic's fixed-offset signatures | 3.4 ms | 660 KB | 0.2 ms | 32 ms | 15 ms |
+
+About half of a scan is waiting for the files' memory, so their order matters. If they're visited at random, the 32 ms becomes 40.
+
+These are from `stet build bench/main.stet -o tmp/bench`, on other made-up signatures.
 
 | Signatures | Build | Graph | Bytes needed | `identify` | Trying each in turn |
 |-|-:|-:|-:|-:|-:|
-| 5,000, mostly near the start of the file | 6 ms | 0.5 MB | 35 | 0.15 µs | 7 µs |
-| 100,000 of the same kind | 0.2 s | 10 MB | 50 | 0.7 µs | 200 µs |
-| 5,000, scattered over 4,000 offsets | 4 ms | 0.5 MB | 757 | 2.5 µs | 6 µs |
-| 5,000, with one-bit masks | 0.8 s | 3.1 MB | 21 | 3.2 µs | 60 µs |
+| 5 | 0.04 ms | 0.8 KB | 7 | 0.03 µs | 0.01 µs |
+| 5,000, mostly near the start of the file | 2 ms | 0.5 MB | 41 | 0.13 µs | 7 µs |
+| 100,000 of the same kind | 70 ms | 9 MB | 94 | 0.23 µs | 250 µs |
+| 5,000, scattered over 4,000 offsets | 2 ms | 0.6 MB | 837 | 1.7 µs | 7 µs |
+| 5,000, with one-bit masks | 0.6 s | 3.1 MB | 21 | 3 µs | 64 µs |
+
+package.counts has the branch counts that builds are optimized by. After a change to the busy code, take them again with `stet build bench/scan.stet -o tmp/scan --profile --for-package -- tmp/scan tmp/graph`.
 
 ## What's proved, and what isn't
 Proved:
-- The comparison that checks up to eight of a signature's bytes never passes if one of them is beyond the end of the file, whatever its mask. That all of a winner's tests go through that comparison is only tested.
+- The comparison that confirms a match, up to eight bytes at a time, never passes if one of them is beyond the end of the file, whatever its mask. That all of a winner's tests go through that comparison is only tested.
 - Each byte that `identify` shows as evidence is in the file, at the offset shown. That they're exactly the winner's bytes is only tested.
 - Merging two tests on one offset doesn't change which bytes pass both.
 - `Graph.load` ends, and doesn't panic, on any bytes.
@@ -57,7 +71,7 @@ Proved:
 Checked on every build: the graph is no larger than `max_bytes`.
 
 Only tested:
-- The answer is the same as from trying every signature (tests/plain.stet), on random signatures, files and limits, and on up to 20,000 signatures.
+- The answer is the same as from trying every signature (tests/plain.stet), on real formats, on random signatures, files and limits, and on up to 20,000 signatures.
 - A build fails only if a plain list won't fit, and the size that it asks for is exactly enough.
 - Builds and lookups end, and don't panic.
-- What's built can be loaded, and a damaged graph is refused. One that's forged with a right checksum may load, and then be slow or give any answer.
+- What's built can be loaded, and so can a graph in FTG1. A damaged graph is refused. One that's forged with a right checksum may load, and then be slow or give any answer.
