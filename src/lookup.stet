@@ -2,7 +2,6 @@
 //
 // Most of a lookup's time goes here, so there's a version for each way of reading a file.
 
-import hint
 import ./layout { Selector, Word }
 import ./signature { Offset }
 import ./walk
@@ -90,13 +89,11 @@ inline fn skip_closed_gates(gates: [u8], file: [u8]) -> [u8] {
 inline fn padded_bytes(file: [u8], offset: Offset) -> u64? {
   if offset <= file.size - 8 { return file.load_le64(offset) }
 
-  hint.cold_path()
   if offset < file.size { file[offset..].load_le64_padded() } else { none }
 }
 
 // This is kept apart, so that the screen's loops have the registers to themselves.
 simd fn follow(packed: [u8], start: u32, best: u32, file: [u8]) -> u32 {
-  hint.no_inline()
   walk.follow(packed, start, best, file, offset => file.get(offset))
 }
 
@@ -110,7 +107,6 @@ pub inline fn on_demand<E>(packed: [u8], byte_at: fn(Offset) -> u8? fails E) -> 
     (offset, _) = layout.from_place(question.load_le64(layout.question_place))
     byte = Int(byte_at(offset) else continue)
     if (question.load_le64(layout.question_answers + 8 * (byte / 64)) >> (byte % 64)) & 1 == 1 {
-      hint.cold_path()
       best = follow_on_demand(packed, question.load_le32(layout.question_target), best, byte_at)
     }
   }
