@@ -5,6 +5,9 @@ import ./plain
 // The package's first version saved this graph of the same signatures, in the format FTG1.
 pub const first_format: [u8] = embed "real.ftg1"
 
+// The tuned version saved this one, in the format FTG2.
+pub const second_format: [u8] = embed "real.ftg2"
+
 fn from_hex(digits: Str) -> List<u8> { codec.from_hex(digits) else panic("that isn't hex") }
 fn after_zeros(count: Size, bytes: [u8]) -> List<u8> { List.filled(count, u8(0)) + bytes }
 
@@ -28,8 +31,12 @@ fn files() -> List<(Str, List<u8>)> {
   ]
 }
 
-test "real files get their types, from a new graph and from one in the first format" {
-  graph = each(filetypes.build(signatures(), 1 << 20), Graph.load(first_format))
+test "real files get their types, from a new graph and from one saved in each format" {
+  graph = each(
+    filetypes.build(signatures(), 1 << 20),
+    Graph.load(first_format),
+    Graph.load(second_format),
+  )
   for (type_name, whole) in files() {
     expect graph.type_of(whole) == type_name
     for size in max(whole.size - 24, 0)..=whole.size {

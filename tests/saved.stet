@@ -1,0 +1,31 @@
+// The signatures of the graphs in saved/. Those can't be built again, so these must never change.
+
+import filetypes { ByteTest, Signature, bytes_at }
+import random
+
+const starts = [0, 0, 0, 0, 4, 60, 5000]
+const masks: [u8] = [0xff, 0xff, 0xff, 0xff, 0xdf, 0xf0, 0]
+
+// They come in families, with ties, masks and far offsets, so that every kind of node is needed.
+pub fn signatures() -> List<Signature> {
+  var rng = random.new(7), catalog = List<Signature>()
+  for family in 0..20 {
+    start = starts[family % starts.size]
+    magic = bytes_at(start, rng.bytes(2 + family % 9))
+    for member in 0..1 + family % 4 * 3 {
+      fields = List.filled_by(member % 3, i => ByteTest {
+        offset: start + 12 + 9 * i,
+        value: u8(rng.below(256)),
+        mask: masks[rng.below(masks.size)],
+      })
+
+      catalog.push(Signature {
+        type_name: "é{family}.{member % 5}",
+        priority: 2 * fields.size + rng.below(2),
+        tests: magic + fields,
+      })
+    }
+  }
+
+  catalog + [Signature { type_name: "data", priority: -1, tests: [] }]
+}

@@ -1,0 +1,37 @@
+import filetypes { Graph, Match }
+import random
+import ./catalogs
+import ./plain
+
+// Each version that wrote a format saved these three: a plain list, a graph with 900 bytes more
+// than that, and one with plenty of room. Add to them when the format changes, and replace none.
+pub const graphs = embed "saved/"
+
+test "a saved graph gives the plain way's answers, in either format and at any limit" {
+  expect graphs.size == 6
+  graph = Graph.load(graphs[each(0..6)].1)
+  catalog = signatures()
+  var rng = random.new(1)
+  for wanted in catalog {
+    end = (wanted.tests.last()?.offset else 0) + 1
+    var whole = rng.bytes(end + 8)
+    catalogs.stamp(wanted, edit whole)
+    for file in [whole[..], whole[..end], whole[..end - 1]] {
+      index = plain.best_signature(catalog, file) else panic("the last signature matches any file")
+      expected = Match {
+        type_name: catalog[index].type_name,
+        signature_index: index,
+        evidence: plain.evidence(catalog[index], file),
+      }
+
+      expect graph.identify(file) == expected
+      expect graph.identify_with(offset => file.get(offset)) == expected
+    }
+  }
+}
+
+const plain_list: [u8] = embed "saved/list.ftg2"
+
+test "a plain list is still written byte for byte as it was saved" {
+  expect filetypes.build(signatures(), plain_list.size).bytes == plain_list
+}
