@@ -1,8 +1,9 @@
-import random
+import random { Rng }
 import ../filetypes { Graph, Signature, bytes_at }
 import ../tests/catalogs
 import ../tests/real
 import ../tests/samples
+import ../tests/saved
 
 const sample_files: List<Text> = [
   "", "ax", "ay", "az.........", "b", "c", "...!", "unknown file", "RIFF....WAVE", "....ftypheic",
@@ -47,20 +48,115 @@ test "a graph that's cut short or changed anywhere is refused" {
   }
 }
 
-test "a node that links to itself is refused" {
-  var packed = each(sample_graph(), copy real.first_format)
-  root = packed.load_le32(layout.header_root)
+// A node's address, and where one of its links is stored.
+data Link { node: Int, at: Int }
 
-  // The root comes last, and ends with a question.
-  packed.store_le32(
-    each(
-      Int(root) + layout.node_next,
-      Int(root) + layout.screen_branches,
-      packed.size - layout.question_size + layout.question_target,
-    ),
-    root,
-  )
-  expect validate(with_right_checksum(packed)) fails :malformed(_)
+// Finds every link in a sound graph. It spells out both formats, and shares nothing with the code.
+fn links_of(packed: [u8]) -> List<Link> {
+  var links = List<Link>(), node = Int(packed.load_le32(12))
+  while node < packed.size {
+    (places, size) = links_after_head(packed[node..])
+    for place in places + [4] { links.push(Link { node, at: node + place }) }
+    node += size
+  }
+
+  links
+}
+
+// Returns where the links are in the node that the bytes start with, and that node's size.
+fn links_after_head(bytes: [u8]) -> (List<Int>, Int) {
+  match bytes.load_le32(8) {
+    0 => run_of_links(56, bytes[24..56].sum(byte => byte.count_ones()))
+    0xffff_ffff => {
+      cells = List.filled_by((1 << (64 - Int(bytes[12]))) / 32, i => bytes.load_le32(36 + 8 * i))
+      run_of_links(36 + 8 * cells.size, cells.sum(bits => bits.count_ones()))
+    }
+    0xffff_fffe => {
+      (branches, gates_start) = run_of_links(69, bytes.load_le32(12))
+      gates = List.filled_by(bytes.load_le32(16), i => gates_start + 28 * i + 24)
+      questions_start = gates_start + 28 * gates.size
+      questions = List.filled_by(branches.size + gates.size, i => questions_start + 48 * i + 4)
+      (branches + gates + questions, bytes.size)
+    }
+    else => run_of_links(12, bytes.load_le32(8))
+  }
+}
+
+fn run_of_links(start: Int, count: Int) -> (List<Int>, Int) {
+  (List.filled_by(count, i => start + 4 * i), start + 4 * count)
+}
+
+fn sound_graphs() -> List<List<u8>> {
+  var graphs: List<List<u8>> = [sample_graph(), copy real.first_format, copy real.second_format]
+  for (_, packed) in saved.graphs { graphs.push(packed) }
+  graphs
+}
+
+test "any link to its own node, to the root, into a record or out of the graph is refused" {
+  for packed in sound_graphs() {
+    links = links_of(packed)
+    expect links.size > 10
+    root = Int(packed.load_le32(layout.header_root))
+    inside_a_record = Int(packed.load_le32(layout.header_records)) + 4
+    for link in links {
+      for address in [link.node, root, inside_a_record, packed.size] {
+        var forged = copy packed
+        forged.store_le32(link.at, u32(address))
+        expect validate(with_right_checksum(forged)) fails :malformed(link.node)
+      }
+    }
+  }
+}
+
+// Makes one change, of a kind that's likely to get past the checks.
+fn forge(edit rng: Rng, edit packed: List<u8>, links: [Link]) {
+  link = links[rng.below(links.size)]
+  other = links[rng.below(links.size)]
+  anywhere = layout.header_records + rng.below(packed.size - layout.header_records)
+  at = if rng.chance(0.5) { anywhere } else { min(link.node + rng.below(72), packed.size - 1) }
+  end = min(at + 1 + rng.below(8), packed.size)
+  match rng.below(5) {
+    0 => packed.store_le32(link.at, packed.load_le32(other.at))
+    1 => packed.store_le32(link.at, u32(other.node))
+    2 => packed[at..end].fill(0)
+    3 => packed[at..end].fill(0xff)
+    else => packed[at] = u8(rng.below(256))
+  }
+}
+
+fn files_for_forgeries(edit rng: Rng) -> List<List<u8>> {
+  var files = sample_files.map(text => copy text.bytes)
+  for wanted in real.signatures() + saved.signatures() {
+    if rng.chance(0.8) { continue }
+    var file = List.filled((wanted.tests.last()?.offset else 0) + 10, u8(rng.below(2)))
+    catalogs.stamp(wanted, edit file)
+    file.truncate(file.size - rng.below(11))
+    files.push(file)
+  }
+
+  files
+}
+
+test "a graph with several forged parts is refused, or shows only real bytes" (seed: u64) {
+  var rng = random.new(seed), accepted = 0
+  files = files_for_forgeries(edit rng)
+  for packed in sound_graphs() {
+    links = links_of(packed)
+    for _ in 0..12 {
+      var forged = copy packed
+      for _ in 0..=rng.below(4) { forge(edit rng, edit forged, links) }
+      graph = Graph.load(with_right_checksum(forged)) catch _ { continue }
+      accepted += 1
+      for file in files {
+        for answer in [graph.identify(file), graph.identify_with(offset => file.get(offset))] {
+          found = answer else continue
+          expect found.evidence.all(shown => file.get(shown.offset) == shown.byte)
+        }
+      }
+    }
+  }
+
+  expect accepted > 0
 }
 
 test "a forged graph is refused, or else is safe to walk" {
@@ -71,7 +167,11 @@ test "a forged graph is refused, or else is safe to walk" {
     forged[bit / 8] ^= u8(1) << (bit % 8)
     graph = Graph.load(with_right_checksum(forged)) catch _ { continue }
     accepted += 1
-    for file in sample_files { _ = graph.identify(file) }
+    for file in sample_files {
+      _ = graph.identify(file)
+      _ = graph.identify_with(offset => file.get(offset))
+    }
+
     _ = graph.identify_with(_ => '!')
   }
 

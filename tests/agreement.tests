@@ -97,3 +97,22 @@ test "loose masks don't fill a generous limit, unless the caller asks" {
   expect filetypes.build(signatures, 1 << 40, max_growth: 1).bytes.size == needed
   expect filetypes.build(signatures, 40 * needed, Int.max_value()).bytes.size > 32 * needed
 }
+
+test "a file that changes size as it's read is only shown bytes that it gave" (seed: u64) {
+  var rng = random.new(seed)
+  signatures = random_signatures(edit rng, 60)
+  graph = filetypes.build(signatures, 1 << 20)
+  for _ in 0..40 {
+    file = random_file(edit rng, signatures)
+    var given = Map<Int, u8>(), end = Int.max_value()
+    answer = graph.identify_with(offset => {
+      expect offset < end and not given.has(offset)
+      byte = if rng.chance(0.15) { none } else { file.get(offset) }
+      if byte is some(value) { given[offset] = value } else { end = offset }
+      byte
+    })
+
+    found = answer else continue
+    expect found.evidence.all(shown => given.get(shown.offset) == shown.byte)
+  }
+}
