@@ -20,11 +20,49 @@ pub data Candidate {
 // Each different name is here once. A candidate's words have rising offsets, and don't overlap.
 pub data Candidates { ranked: List<Candidate>, names: Text, words: List<Word> }
 
+// Whether the candidate has the name and the tests of the signature that it points to.
+pub spec fn Candidate.is_copy(self, names: [u8], words: [Word], signatures: [Signature]) -> Bool {
+  given = signatures.get(@signature_index) else return false
+  @priority == given.priority
+    and @name_size == given.type_name.size
+    and appears_at(names, given.type_name, @name_start)
+    and @words_start <= @words_end <= words.size
+    and layout.encode(words[@words_start..@words_end], given.tests)
+}
+
+// Whether these are copies of the signatures, best first, and none is missing that a file can
+// match.
+pub spec fn Candidates.stand_for(self, signatures: [Signature]) -> Bool {
+  (every candidate in @ranked { candidate.is_copy(@names, @words, signatures) })
+    and (every j in 0..@ranked.size {
+      every i in 0..j {
+        signature.outranks(signatures, @ranked[i].signature_index, @ranked[j].signature_index)
+      }
+    })
+    and every index, given in signatures {
+      given.is_impossible() or any candidate in @ranked { candidate.signature_index == index }
+    }
+}
+
 pub fn Candidates.of(signatures: [Signature]) -> Candidates {
+  claim result.stand_for(signatures)
+
   var ranked = List<Candidate>(), names = "", words = List<Word>(), name_starts = Map<Str, Size>()
   ranked.reserve_exact(signatures.size)
   name_starts.reserve(signatures.size)
   for signature_index, given in signatures {
+    invariant every name, start in name_starts { appears_at(names, name, start) }
+    invariant every candidate in ranked { candidate.is_copy(names, words, signatures) }
+    invariant every j in 0..ranked.size {
+      ranked[j].signature_index < signature_index
+        and every i in 0..j { ranked[i].signature_index < ranked[j].signature_index }
+    }
+
+    invariant every index in 0..signature_index {
+      signatures[index].is_impossible()
+        or any candidate in ranked { candidate.signature_index == index }
+    }
+
     words_start = words.size
     if has_rising_offsets(given.tests) {
       layout.add_words(given.tests, edit words)
@@ -51,6 +89,8 @@ pub fn Candidates.of(signatures: [Signature]) -> Candidates {
 }
 
 fn has_rising_offsets(tests: [ByteTest]) -> Bool {
+  claim if result { signature.are_rising(tests) }
+
   for i in 1..tests.size {
     if tests[i].offset <= tests[i - 1].offset { return false }
   }

@@ -146,22 +146,100 @@ pub inline fn Selector.load(packed: [u8], node: Size) -> Selector {
 // byte at offset + i has a test. The mask can't say that, since a test's own mask may be 0.
 pub data Word { offset: Offset, tested: u8 = 0, mask: u64 = 0, value: u64 = 0 }
 
+pub spec fn lane_of(bytes: u64, lane: Lane) -> u8 { u8.wrap(bytes >> (8 * lane)) }
+pub spec fn Word.tests(self, lane: Lane) -> Bool { (@tested >> lane) & 1 == 1 }
+
+// Whether a file that has this byte in the lane, or none there, passes any test on that lane.
+pub spec fn Word.allows(self, lane: Lane, byte: u8?) -> Bool {
+  not @tests(lane)
+    or (byte is some(value) and value & lane_of(@mask, lane) == lane_of(@value, lane))
+}
+
+pub spec fn Word.passes(self, file: [u8]) -> Bool {
+  every lane in 0..8 { @allows(lane, file.get(@offset + lane)) }
+}
+
+// Whether it has no bits in a lane that it doesn't test. Only a forged word does.
+pub spec fn Word.is_tidy(self) -> Bool {
+  every lane in 0..8 {
+    @tests(lane) or (lane_of(@mask, lane) == 0 and lane_of(@value, lane) == 0)
+  }
+}
+
+pub spec fn words_allow(words: [Word], offset: Int, byte: u8?) -> Bool {
+  every word in words {
+    if word.offset <= offset < word.offset + 8 { word.allows(offset - word.offset, byte) }
+  }
+}
+
+// Whether the words are in order, and ask just what the tests do of each byte.
+pub spec fn encode(words: [Word], tests: [ByteTest]) -> Bool {
+  opaque
+  (every word in words { word.is_tidy() })
+    and (every j in 0..words.size {
+      every i in 0..j { words[i].offset + 8 <= words[j].offset }
+    })
+    and every offset: Offset {
+      every byte: u8? {
+        words_allow(words, offset, byte) == signature.allow(tests, offset, byte)
+      }
+    }
+}
+
 // Groups tests with rising offsets into as few words as will hold them.
 pub fn add_words(tests: [ByteTest], edit words: List<Word>) {
+  proved require signature.are_rising(tests)
+  claim (old words).is_prefix_of(words) and encode(words[old words.size..], tests)
+
   first = tests.first() else return
   var word = Word { offset: first.offset }
-  for next in tests {
+  for done, next in tests {
+    spec added = words[old words.size..]
+
+    invariant (old words).is_prefix_of(words)
+    invariant word.is_tidy()
+      and every earlier in added { earlier.is_tidy() and earlier.offset + 8 <= word.offset }
+    invariant every j in 0..added.size {
+      every i in 0..j { added[i].offset + 8 <= added[j].offset }
+    }
+
+    invariant done == tests.size or word.offset <= tests[done].offset
+    invariant every lane in 0..8 {
+      if word.tests(lane) { done > 0 and word.offset + lane <= tests[done - 1].offset }
+    }
+
+    invariant every offset: Offset {
+      every byte: u8? {
+        words_allow(added + [word], offset, byte) == signature.allow(tests[..done], offset, byte)
+      }
+    }
+
     if next.offset >= word.offset + 8 {
       words.push(replace(edit word, Word { offset: next.offset }))
     }
 
-    lane = next.offset - word.offset
-    word.tested |= u8(1) << lane
-    word.mask |= u64(next.mask) << (8 * lane)
-    word.value |= u64(next.value & next.mask) << (8 * lane)
+    word.add(next.offset - word.offset, next)
   }
 
   words.push(word)
+}
+
+inline fn Word.add(edit self, lane: Lane, wanted: ByteTest) {
+  proved require @is_tidy() and not @tests(lane)
+  claim @offset == old @offset and @is_tidy()
+  claim every other in 0..8 { @tests(other) == (other == lane or (old self).tests(other)) }
+  claim every other in 0..8 {
+    lane_of(@mask, other) == if other == lane { wanted.mask } else { lane_of(old @mask, other) }
+  }
+
+  claim every other in 0..8 {
+    lane_of(@value, other)
+      == if other == lane { wanted.value & wanted.mask } else { lane_of(old @value, other) }
+  }
+
+  @tested |= u8(1) << lane
+  @mask |= u64(wanted.mask) << (8 * lane)
+  @value |= u64(wanted.value & wanted.mask) << (8 * lane)
 }
 
 // The offset after the last byte that it tests.

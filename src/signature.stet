@@ -12,10 +12,62 @@ pub spec fn ByteTest.accepts(self, byte: u8) -> Bool { byte & @mask == @value & 
 // priority wins, and between equals, the earliest.
 pub data Signature { type_name: Text, priority: Int = 0, tests: List<ByteTest> }
 
+// The words that the main rule is stated in.
+pub spec fn Signature.matches(self, file: [u8]) -> Bool {
+  every wanted in @tests {
+    wanted.offset < file.size and wanted.accepts(file[wanted.offset])
+  }
+}
+
+pub spec fn Signature.is_impossible(self) -> Bool {
+  every file: List<u8> { not @matches(file) }
+}
+
+pub spec fn outranks(signatures: [Signature], a: Int, b: Int) -> Bool {
+  first = signatures.get(a) else return false
+  second = signatures.get(b) else return false
+  first.priority > second.priority or (first.priority == second.priority and a < b)
+}
+
+// Whether a file that has this byte at the offset, or none there, passes the tests on that offset.
+pub spec fn allow(tests: [ByteTest], offset: Int, byte: u8?) -> Bool {
+  every wanted in tests {
+    if wanted.offset == offset { byte is some(value) and wanted.accepts(value) }
+  }
+}
+
+pub spec fn are_rising(tests: [ByteTest]) -> Bool {
+  every j in 0..tests.size {
+    every i in 0..j { tests[i].offset < tests[j].offset }
+  }
+}
+
 // Returns one test for each offset, in order, or none if two tests contradict each other.
 pub fn merge_tests(tests: [ByteTest]) -> List<ByteTest>? {
+  claim if result is some(merged) { are_rising(merged) }
+  claim if result is some(merged) {
+    every offset: Offset {
+      every byte: u8? { allow(merged, offset, byte) == allow(tests, offset, byte) }
+    }
+  }
+
+  claim if result is none {
+    any wanted in tests {
+      every byte: u8 { not allow(tests, wanted.offset, byte) }
+    }
+  }
+
   var merged = List<ByteTest>()
-  for next in tests.sorted_by(byte_test => byte_test.offset) {
+  sorted = tests.sorted_by(byte_test => byte_test.offset)
+  for done, next in sorted {
+    invariant are_rising(merged)
+    invariant every kept in merged { done > 0 and kept.offset <= sorted[done - 1].offset }
+    invariant every offset: Offset {
+      every byte: u8? {
+        allow(merged, offset, byte) == allow(sorted[..done], offset, byte)
+      }
+    }
+
     if merged.last() is some(last) and last.offset == next.offset {
       merged[merged.size - 1] = try combine(last, next)
     } else {
