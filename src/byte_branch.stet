@@ -6,12 +6,22 @@
 // says how many bits are set in the earlier u64s.
 
 import ./layout
+import ./shape
 import ./signature { Offset }
 
 const counts = 12
 const place = 16
 const bitmap = 24
 pub const targets = 56
+
+// Where the branch keeps its arm for a key, if it has one.
+pub spec fn key_link(packed: [u8], node: Int, key: u8) -> Int? {
+  opaque
+  bits = shape.u64_at(packed, node + bitmap + 8 * (Int(key) / 64)) <<% (63 - Int(key) % 64)
+  if bits >> 63 == 0 { return none }
+  earlier = packed.get(node + counts + Int(key) / 64) else 0
+  node + targets + layout.address_size * (Int(earlier) + bits.count_ones() - 1)
+}
 
 // Returns the arm that the file's byte selects, or none if it fails all the branch's candidates.
 pub inline fn target<E>(packed: [u8], node: Size, byte_at: fn(Offset) -> u8? fails E) -> u32?
@@ -27,15 +37,43 @@ pub inline fn target<E>(packed: [u8], node: Size, byte_at: fn(Offset) -> u8? fai
   packed.load_le32(node + targets + layout.address_size * arm)
 }
 
-// Returns the size of the branch that the bytes start with, or none if its counts are wrong.
-pub fn valid_size(bytes: [u8]) -> Int? {
-  if bytes.size < targets { return none }
-
-  var key_count = 0
-  for i in 0..4 {
-    if bytes[counts + i] != key_count { return none }
-    key_count += bytes.load_le64(bitmap + 8 * i).count_ones()
+// Returns the number of arms that a branch has, or none if its counts are wrong.
+pub fn valid_arm_count(packed: [u8], node: Size) -> Size? {
+  claim if result is some(count) { node + targets <= packed.size and count <= 256 }
+  claim if result is some(count) {
+    every key: u8 {
+      if key_link(packed, node, key) is some(at) { shape.is_among(at, node + targets, count) }
+    }
   }
 
-  targets + key_count * layout.address_size
+  if node + targets > packed.size { return none }
+
+  var key_count: Size = 0
+  for i in 0..4 {
+    invariant key_count <= 64 * i
+    invariant every key: u8 {
+      if Int(key) / 64 < i and key_link(packed, node, key) is some(at) {
+        shape.is_among(at, node + targets, key_count)
+      }
+    }
+
+    if packed[node + counts + i] != key_count { return none }
+    bits = packed.load_le64(node + bitmap + 8 * i)
+    prove every key: u8 {
+      if Int(key) / 64 == i and key_link(packed, node, key) is some(at) {
+        shape.is_among(at, node + targets, key_count + bits.count_ones())
+      }
+    } by {
+      shifting_adds_no_ones(bits, 63 - Int(key) % 64)
+    }
+
+    key_count += bits.count_ones()
+  }
+
+  key_count
+}
+
+proof fn shifting_adds_no_ones(bits: u64, shift: Int) {
+  require 0 <= shift < 64
+  claim if (bits <<% shift) >> 63 != 0 { 1 <= (bits <<% shift).count_ones() <= bits.count_ones() }
 }

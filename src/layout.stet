@@ -8,6 +8,7 @@
 //   screen    the root, unless the graph is just a plain list
 
 import crc
+import ./shape
 import ./signature { ByteTest, Offset }
 
 // As the address of a node, this says that the walk is over.
@@ -63,9 +64,9 @@ pub const list_entries = node_head_size
 // A branch has its selector, a cell for each 32 of its slots, and a target for each slot that's in
 // use. A cell is two u32s: a bit for each such slot, and how far into the branch its first target
 // is. A target is a node, or else a record to try before the branch's next node.
-const branch_place = 12
-const branch_mask = 20
-const branch_multiplier = 28
+pub const branch_place = 12
+pub const branch_mask = 20
+pub const branch_multiplier = 28
 pub const branch_cells = 36
 pub const cell_size = 8
 pub const slots_per_cell = 32
@@ -118,10 +119,21 @@ type Shift = Int where 0 <= it < 64
 pub data Selector { offset: Offset, mask: u64, multiplier: u64, shift: Shift }
 
 pub inline fn Selector.slot_of(self, bytes: u64) -> u64 {
+  claim result < @slot_count()
+
   ((bytes & @mask) *% @multiplier) >> @shift
 }
 
 pub fn Selector.cell_count(self) -> Int { Int((u64.max_value() >> @shift) / slots_per_cell) + 1 }
+
+pub spec fn Selector.slot_count(self) -> Int { slots_per_cell * @cell_count() }
+
+// Whether each byte that it looks at has an offset that a file could have.
+pub spec fn Selector.is_in_range(self) -> Bool {
+  every lane in 0..8 {
+    if lane_of(@mask, lane) != 0 { @offset + lane < 1 << 56 }
+  }
+}
 
 // Writes what comes between a branch's head and its cells.
 pub fn Selector.write(self, edit packed: List<u8>) {
@@ -132,6 +144,8 @@ pub fn Selector.write(self, edit packed: List<u8>) {
 
 // The shift is the low six bits of its place.
 pub inline fn Selector.load(packed: [u8], node: Size) -> Selector {
+  claim result == shape.selector(packed, node)
+
   bytes = packed[node..node + branch_cells]
   (offset, low_byte) = from_place(bytes.load_le64(branch_place))
   Selector {
@@ -157,6 +171,12 @@ pub spec fn Word.allows(self, lane: Lane, byte: u8?) -> Bool {
 
 pub spec fn Word.passes(self, file: [u8]) -> Bool {
   every lane in 0..8 { @allows(lane, file.get(@offset + lane)) }
+}
+
+pub spec fn Word.is_in_range(self) -> Bool {
+  every lane in 0..8 {
+    if @tests(lane) { @offset + lane < 1 << 56 }
+  }
 }
 
 // Whether it has no bits in a lane that it doesn't test. Only a forged word does.

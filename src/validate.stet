@@ -3,6 +3,7 @@
 import bitset { BitSet }
 import ./byte_branch
 import ./layout { Selector, Word }
+import ./shape
 import ./signature { Offset }
 
 // malformed has the address of the header, record or node that's at fault.
@@ -18,9 +19,30 @@ Damaged is Shown {
   }
 }
 
+// The addresses of the records and the nodes that have passed so far.
+data Checked { records: BitSet, nodes: BitSet }
+
+spec fn are_records(packed: [u8], records: BitSet) -> Bool {
+  every at: Int {
+    if records.has(at) { shape.is_record(packed, at) }
+  }
+}
+
+spec fn Checked.are_below(self, packed: [u8], end: Int) -> Bool {
+  shape.has_header(packed)
+    and shape.nodes_start(packed) <= end <= packed.size
+    and are_records(packed, @records)
+    and every at: Int {
+      if @nodes.has(at) { at < end and shape.is_node(packed, at) }
+    }
+}
+
+fn Checked.has_target(self, link: u32) -> Bool { @records.has(link) or @nodes.has(link) }
+
 pub fn validate(packed: [u8]) fails Damaged {
   claim never panics
   claim terminates
+  claim if succeeds { shape.is_well_formed(packed) }
 
   if not layout.header_size <= packed.size <= layout.max_graph_size { fail :not_a_graph }
   if not (packed.starts_with(layout.magic) or packed.starts_with(layout.first_magic)) {
@@ -32,13 +54,9 @@ pub fn validate(packed: [u8]) fails Damaged {
   records_start = Int(packed.load_le32(layout.header_records))
   nodes_start = Int(packed.load_le32(layout.header_nodes))
   if not layout.header_size <= records_start <= nodes_start <= packed.size { fail :malformed(0) }
-  names = packed[layout.header_size..records_start].utf8() else fail :malformed(layout.header_size)
-
-  var records = BitSet.new(), nodes = BitSet.new(), at: Size = records_start
-  while at < nodes_start {
-    size = valid_record_size(packed[at..nodes_start], names) else fail :malformed(at)
-    records.add(at)
-    at += size
+  var checked = Checked {
+    records: valid_records(packed, records_start, nodes_start),
+    nodes: BitSet.new(),
   }
 
   // A screen is the root, and takes up the end of the graph.
@@ -47,115 +65,217 @@ pub fn validate(packed: [u8]) fails Damaged {
   nodes_end = if has_screen { root } else { packed.size }
 
   // A node is only added once it has been checked, so it can't link to itself or to a later one.
+  var at: Size = nodes_start
   while at < nodes_end {
-    size = valid_node_size(packed[at..nodes_end], records, nodes) else fail :malformed(at)
-    nodes.add(at)
-    at += size
+    invariant checked.are_below(packed, at)
+
+    end = valid_node_end(packed, at, checked) else fail :malformed(at)
+    if end > nodes_end { fail :malformed(at) }
+    checked.nodes.add(at)
+    at = end
   }
 
   if has_screen {
-    if not is_valid_screen(packed, packed[root..], records, nodes) { fail :malformed(root) }
-  } else if root != layout.no_node and not nodes.has(root) {
+    if not is_valid_screen(packed, root, checked) { fail :malformed(root) }
+  } else if root != layout.no_node and not checked.nodes.has(root) {
     fail :malformed(0)
   }
 }
 
-fn is_valid_screen(packed: [u8], bytes: [u8], records: BitSet, nodes: BitSet) -> Bool {
-  gate_count = bytes.le32(layout.screen_gate_count) else return false
-  branch_count = bytes.load_le32(layout.screen_branch_count)
-  if bytes.size != layout.screen_size(branch_count, gate_count) { return false }
-  if bytes[layout.screen_prefetch_count] > layout.max_prefetches { return false }
+fn valid_records(packed: [u8], start: Size, end: Size) -> BitSet fails Damaged {
+  proved require shape.has_header(packed)
+  proved require start == shape.records_start(packed), end == shape.nodes_start(packed)
+  claim never panics
+  claim if succeeds { are_records(packed, result) }
 
-  next = bytes.load_le32(layout.node_next)
-  if next != layout.no_node and not nodes.has(next) { return false }
-
-  for i in 0..Int(branch_count) {
-    link = Int(bytes.load_le32(layout.screen_branches + layout.address_size * i))
-    if not nodes.has(link) or packed.le32(link + layout.node_kind) != layout.kind_branch {
-      return false
+  names = packed[layout.header_size..start].utf8() else fail :malformed(layout.header_size)
+  var records = BitSet.new(), at = start
+  while at < end {
+    invariant start <= at and are_records(packed, records)
+    invariant every later: Int {
+      if shape.follows(packed, at, later) { shape.follows(packed, start, later) }
     }
+
+    size = valid_record_size(packed, at, names) else fail :malformed(at)
+    prove shape.follows(packed, at, at)
+    records.add(at)
+    at += size
   }
 
-  gates = bytes[layout.screen_branches + layout.address_size * Int(branch_count)..]
-  for i in 0..Int(gate_count) {
-    target = gates.load_le32(layout.gate_size * i + layout.gate_target)
-    if not is_target(target, records, nodes) { return false }
-  }
-
-  questions = gates[layout.gate_size * Int(gate_count)..]
-  for i in 0..questions.size / layout.question_size {
-    target = questions.load_le32(layout.question_size * i + layout.question_target)
-    if not is_target(target, records, nodes) { return false }
-  }
-
-  true
+  records
 }
 
-fn is_target(link: u32, records: BitSet, nodes: BitSet) -> Bool {
-  records.has(link) or nodes.has(link)
-}
+// Returns the size of a record, or none if it's malformed.
+fn valid_record_size(packed: [u8], record: Size, names: Str) -> Size? {
+  proved require shape.has_header(packed), shape.records_start(packed) <= record <= packed.size
+  proved require names.bytes == packed[layout.header_size..shape.records_start(packed)]
+  claim never panics
+  claim if result is some(size) {
+    shape.has_record_shape(packed, record) and record + size == shape.record_end(packed, record)
+  }
 
-// Returns the size of the record that the bytes start with, or none if it's malformed.
-fn valid_record_size(bytes: [u8], names: Str) -> Size? {
-  size = layout.record_size(try bytes.le32(layout.record_word_count))
-  if size > bytes.size { return none }
+  word_count = try packed.le32(record + layout.record_word_count)
+  size = layout.record_size(word_count)
+  if record + size > packed.load_le32(layout.header_nodes) { return none }
 
-  name_start = Int(bytes.load_le32(layout.record_name)) - layout.header_size
-  name_end = name_start + bytes.load_le32(layout.record_name_size)
-  if names.slice(name_start, name_end) is none { return none }
+  name_start = Int(packed.load_le32(record + layout.record_name)) - layout.header_size
+  name_end = name_start + packed.load_le32(record + layout.record_name_size)
+  _name = try names.slice(name_start, name_end)
+  prove shape.name(packed, record) == _name.bytes
 
-  for at in layout.record_words..size by layout.word_size {
-    if Offset.of(Word.load(bytes, at).end() - 1) is none { return none }
+  for i in 0..Int(word_count) {
+    invariant every k in 0..i { shape.word(packed, record, k).is_in_range() }
+
+    word = Word.load(packed, record + layout.record_words + layout.word_size * i)
+    prove word == shape.word(packed, record, i)
+    if Offset.of(word.end() - 1) is none { return none }
   }
 
   size
 }
 
-// Returns the size of the node that the bytes start with, or none if it's malformed.
-fn valid_node_size(bytes: [u8], records: BitSet, nodes: BitSet) -> Size? {
-  kind = try bytes.le32(layout.node_kind)
-  next = bytes.load_le32(layout.node_next)
-  if next != layout.no_node and not nodes.has(next) { return none }
-  if kind == layout.kind_branch { return valid_branch_size(bytes, records, nodes) }
+// Returns the address after a node, or none if it's malformed.
+fn valid_node_end(packed: [u8], node: Size, checked: Checked) -> Size? {
+  proved require checked.are_below(packed, node)
+  claim never panics
+  claim if result is some(end) { node < end and shape.is_node(packed, node) }
+
+  kind = try packed.le32(node + layout.node_kind)
+  next = packed.load_le32(node + layout.node_next)
+  if next != layout.no_node and not checked.nodes.has(next) { return none }
+  if kind == layout.kind_branch {
+    (start, count) = try valid_branch_links(packed, node)
+    return valid_links_end(packed, start, count, link => checked.has_target(link))
+  }
+
   if kind == layout.kind_byte_branch {
+    count = try byte_branch.valid_arm_count(packed, node)
     return valid_links_end(
-      bytes,
-      byte_branch.targets,
-      try byte_branch.valid_size(bytes),
-      link => nodes.has(link),
+      packed,
+      node + byte_branch.targets,
+      count,
+      link => checked.nodes.has(link),
     )
   }
 
-  valid_links_end(bytes, layout.list_entries, layout.list_size(kind), link => records.has(link))
+  valid_links_end(packed, node + layout.list_entries, kind, link => checked.records.has(link))
 }
 
-fn valid_branch_size(bytes: [u8], records: BitSet, nodes: BitSet) -> Size? {
-  if bytes.size < layout.branch_cells { return none }
-  selector = Selector.load(bytes, 0)
+// Returns where a branch's targets start and how many it has, or none if it's malformed.
+fn valid_branch_links(packed: [u8], node: Size) -> (Size, Size)? {
+  claim never panics
+  claim if result is some((start, count)) {
+    selector = shape.selector(packed, node)
+    selector.is_in_range()
+      and start == node + layout.branch_cells + layout.cell_size * selector.cell_count()
+      and every slot in 0..selector.slot_count() {
+        if shape.slot_link(packed, node, slot) is some(at) { shape.is_among(at, start, count) }
+      }
+  }
+
+  if node + layout.branch_cells > packed.size { return none }
+  selector = Selector.load(packed, node)
   last_lane = (selector.mask.bit_width() - 1) / 8
   if Offset.of(selector.offset + last_lane) is none { return none }
 
-  targets_start = layout.branch_size(selector, 0)
-  cells = try bytes.slice(layout.branch_cells, targets_start)
-  var size = targets_start
-  for i in 0..cells.size / layout.cell_size {
-    cell = cells.load_le64(layout.cell_size * i)
+  start = node + layout.branch_size(selector, 0)
+  if start > packed.size { return none }
+  var count: Size = 0
+  for i in 0..selector.cell_count() {
+    invariant count <= 64 * i
+    invariant every slot in 0..layout.slots_per_cell * i {
+      if shape.slot_link(packed, node, slot) is some(at) { shape.is_among(at, start, count) }
+    }
+
+    cell = packed.load_le64(node + layout.branch_cells + layout.cell_size * i)
     if cell == 0 { continue }
-    if Int(cell >> 32) != size { return none }
-    size += layout.address_size * u32.wrap(cell).count_ones()
+    if node + Int(cell >> 32) != start + layout.address_size * count { return none }
+    prove every slot in layout.slots_per_cell * i..layout.slots_per_cell * (i + 1) {
+      if shape.slot_link(packed, node, slot) is some(at) {
+        shape.is_among(at, start, count + u32.wrap(cell).count_ones())
+      }
+    } by {
+      lower_bits_are_fewer(u32.wrap(cell), slot.floor_mod(32))
+    }
+
+    count += u32.wrap(cell).count_ones()
   }
 
-  valid_links_end(bytes, targets_start, size, link => is_target(link, records, nodes))
+  (start, count)
 }
 
-// Returns end, if the bytes go that far, and each address from start to there is known.
-fn valid_links_end(bytes: [u8], start: Int, end: Int, is_known: fn(u32) -> Bool) -> Size? {
-  claim if result is some(size) { start <= size <= bytes.size }
+proof fn lower_bits_are_fewer(bits: u32, position: Int) {
+  require 0 <= position < 32
 
-  addresses = try bytes.slice(start, end)
-  for i in 0..addresses.size / layout.address_size {
-    if not is_known(addresses.load_le32(layout.address_size * i)) { return none }
+  spec bit = u32(1) << position
+  claim if bits & bit != 0 { (bits & (bit - 1)).count_ones() < bits.count_ones() }
+}
+
+// Returns the address after a run of links, if the graph goes that far, and each of them is known.
+fn valid_links_end(packed: [u8], start: Size, count: Size, is_known: fn(u32) -> Bool) -> Size? {
+  claim if result is some(end) {
+    end == start + layout.address_size * count and end <= packed.size
+  }
+
+  claim if result is not none {
+    every at: Int {
+      if shape.is_among(at, start, count) { is_known(shape.u32_at(packed, at)) }
+    }
+  }
+
+  end = start + layout.address_size * count
+  if end > packed.size { return none }
+  for i in 0..count {
+    invariant every at: Int {
+      if shape.is_among(at, start, i) { is_known(shape.u32_at(packed, at)) }
+    }
+
+    if not is_known(packed.load_le32(start + layout.address_size * i)) { return none }
   }
 
   end
+}
+
+fn is_valid_screen(packed: [u8], root: Size, checked: Checked) -> Bool {
+  proved require checked.are_below(packed, root),
+    root == shape.root(packed),
+    shape.has_screen(packed)
+  claim never panics
+  claim if result { shape.is_well_formed(packed) }
+
+  gate_count = Int(packed.le32(root + layout.screen_gate_count) else return false)
+  branch_count = Int(packed.load_le32(root + layout.screen_branch_count))
+  if packed.size != root + layout.screen_size(branch_count, gate_count) { return false }
+  if packed[root + layout.screen_prefetch_count] > layout.max_prefetches { return false }
+
+  next = packed.load_le32(root + layout.node_next)
+  if next != layout.no_node and not checked.nodes.has(next) { return false }
+
+  branches = root + layout.screen_branches
+  for i in 0..branch_count {
+    invariant every k in 0..i { shape.is_branch(packed, shape.branch(packed, k)) }
+
+    link = Int(packed.load_le32(branches + layout.address_size * i))
+    if not checked.nodes.has(link) or packed.le32(link + layout.node_kind) != layout.kind_branch {
+      return false
+    }
+  }
+
+  gates = branches + layout.address_size * branch_count
+  for i in 0..gate_count {
+    invariant every k in 0..i { shape.is_target(packed, shape.gate_target(packed, k)) }
+
+    target = packed.load_le32(gates + layout.gate_size * i + layout.gate_target)
+    if not checked.has_target(target) { return false }
+  }
+
+  questions = gates + layout.gate_size * gate_count
+  for i in 0..branch_count + gate_count {
+    invariant every k in 0..i { shape.is_target(packed, shape.question_target(packed, k)) }
+
+    target = packed.load_le32(questions + layout.question_size * i + layout.question_target)
+    if not checked.has_target(target) { return false }
+  }
+
+  true
 }
