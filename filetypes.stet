@@ -9,9 +9,11 @@ import ./src/lookup
 import ./src/pack
 import ./src/plan
 import ./src/reader { Reader }
+import ./src/record
+import ./src/shape
 import ./src/signature
+import ./src/source { Source, WholeFile, answers_came_from }
 import ./src/validate
-import ./src/walk
 
 pub type Offset = signature.Offset
 pub type ByteTest = signature.ByteTest
@@ -47,6 +49,7 @@ TooLarge is Shown {
 
 // A compiled set of signatures. Its packed bytes are all that it holds, names included.
 pub type Graph { pub readonly bytes: List<u8> }
+  claim shape.is_well_formed(@bytes)
 
 pub type Growth = Int where it >= 1
 
@@ -68,6 +71,7 @@ pub fn build(signatures: [Signature], max_bytes: Size, max_growth: Growth = 32) 
   budget = if max_growth > limit / needed { limit } else { max_growth * needed }
   bytes = pack.pack(candidates, plan.grow(candidates, budget - fixed_size))
   if bytes.size > limit { panic("the plan counted its bytes wrongly") }
+  validate.validate(bytes) catch problem { panic("a new graph isn't valid: {problem}") }
   Graph { bytes }
 }
 
@@ -84,41 +88,50 @@ pub fn Graph.load(take bytes: List<u8>) -> Graph fails Damaged {
 // has each byte that it tests, once, in the order of their offsets.
 pub data Match { type_name: Str, signature_index: Size, evidence: List<Evidence> }
 
-// A byte of the file, and the bits of it that mattered.
-pub data Evidence { offset: Offset, byte: u8, mask: u8 }
+// An offset, the file's byte there, and a mask of the bits that mattered.
+pub type Evidence = record.Evidence
 
 // Returns the best signature that the file matches, and the bytes that prove it.
 pub fn Graph.identify(self, file: [u8]) -> Match? {
+  claim never panics
+  claim terminates
   claim if result is some(found) {
     every shown in found.evidence { file.get(shown.offset) == shown.byte }
   }
 
-  record = try lookup.in_memory(@bytes, file)
-  @describe(record, offset => file[offset])
+  @describe(try lookup.in_memory(@bytes, file), WholeFile { bytes: file })
 }
 
 // Returns just the type that identify would, and allocates nothing.
 pub fn Graph.type_of(self, file: [u8]) -> Str? {
-  record = try lookup.in_memory(@bytes, file)
-  walk.type_name(@bytes, record)
+  claim never panics
+  claim terminates
+  claim never allocates
+
+  record.type_name(@bytes, try lookup.in_memory(@bytes, file))
 }
 
 // Like identify, for a file that isn't in memory. byte_at returns the byte at an offset, or none if
 // that's beyond the end. It's asked about each offset at most once, and its failure is passed on.
 pub fn Graph.identify_with<E>(self, byte_at: fn(Offset) -> u8? fails E) -> Match? fails E {
+  claim every file: List<u8> {
+    if succeeds and answers_came_from(file) and result is some(found) {
+      every shown in found.evidence { file.get(shown.offset) == shown.byte }
+    }
+  }
+
   var seen = Reader.new()
-  record = try lookup.on_demand(@bytes, offset => seen.get(offset, byte_at))
-  @describe(record, offset => {
-    seen.recall(offset) else panic("a record only matches bytes that were read")
-  })
+  winner = try lookup.on_demand(@bytes, edit seen, byte_at)
+  @describe(winner, seen)
 }
 
-fn Graph.describe(self, record: u32, byte_at: fn(Offset) -> u8) -> Match {
+fn Graph.describe<S: Source>(self, winner: u32, input: S) -> Match {
+  from self
+  proved require record.is_confirmed(@bytes, winner, input)
+
   Match {
-    type_name: walk.type_name(@bytes, record),
-    signature_index: walk.signature_index(@bytes, record),
-    evidence: walk.map_tests(@bytes, record, passed => {
-      Evidence { offset: passed.offset, byte: byte_at(passed.offset), mask: passed.mask }
-    }),
+    type_name: record.type_name(@bytes, winner),
+    signature_index: record.signature_index(@bytes, winner),
+    evidence: record.evidence(@bytes, winner, input),
   }
 }

@@ -8,6 +8,7 @@
 import ./layout
 import ./shape
 import ./signature { Offset }
+import ./source { Source, has_read_on }
 
 const counts = 12
 const place = 16
@@ -24,11 +25,20 @@ pub spec fn key_link(packed: [u8], node: Int, key: u8) -> Int? {
 }
 
 // Returns the arm that the file's byte selects, or none if it fails all the branch's candidates.
-pub inline fn target<E>(packed: [u8], node: Size, byte_at: fn(Offset) -> u8? fails E) -> u32?
-    fails E {
+pub inline fn target<S: Source, E>(
+  packed: [u8],
+  node: Size,
+  edit input: S,
+  byte_at: fn(Offset) -> u8? fails E,
+) -> u32? fails E {
+  proved require shape.is_node(packed, node), shape.kind(packed, node) == layout.kind_byte_branch
+  claim if succeeds { has_read_on(old input, input) }
+  claim if succeeds and result is some(link) { shape.is_arm(packed, node, link) }
+
   branch = packed[node..node + targets]
   (offset, mask) = layout.from_place(branch.load_le64(place))
-  key = Int((try byte_at(offset)) & mask)
+  key = Int((try input.get(offset, byte_at)) & mask)
+  proof unfold key_link(packed, node, u8(key))
 
   // This moves the key's bit to the top, and drops the bits of higher keys.
   bits = branch.load_le64(bitmap + 8 * (key / 64)) <<% (63 - key % 64)

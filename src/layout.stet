@@ -161,7 +161,8 @@ pub inline fn Selector.load(packed: [u8], node: Size) -> Selector {
 pub data Word { offset: Offset, tested: u8 = 0, mask: u64 = 0, value: u64 = 0 }
 
 pub spec fn lane_of(bytes: u64, lane: Lane) -> u8 { u8.wrap(bytes >> (8 * lane)) }
-pub spec fn Word.tests(self, lane: Lane) -> Bool { (@tested >> lane) & 1 == 1 }
+pub spec fn has_lane(lanes: u8, lane: Lane) -> Bool { (lanes >> lane) & 1 == 1 }
+pub spec fn Word.tests(self, lane: Lane) -> Bool { has_lane(@tested, lane) }
 
 // Whether a file that has this byte in the lane, or none there, passes any test on that lane.
 pub spec fn Word.allows(self, lane: Lane, byte: u8?) -> Bool {
@@ -284,4 +285,30 @@ pub inline fn Word.test_at(self, lane: Lane) -> ByteTest {
     value: u8.wrap(@value >> (8 * lane)),
     mask: u8.wrap(@mask >> (8 * lane)),
   }
+}
+
+// Whether eight bytes pass all its tests.
+pub inline fn Word.accepts(self, bytes: u64) -> Bool {
+  spec each_passes = every lane in 0..8 { @allows(lane, lane_of(bytes, lane)) }
+
+  claim if result { each_passes }
+  claim if each_passes and @is_tidy() { result }
+
+  bytes & @mask == @value
+}
+
+// Removes the lowest of a set of lanes, and returns it.
+pub inline fn pop_lane(edit lanes: u8) -> Lane {
+  proved require lanes != 0
+  claim never panics
+  claim has_lane(old lanes, result) and lanes < old lanes and lanes & ~(old lanes) == 0
+  claim every lane in 0..8 {
+    has_lane(lanes, lane) == (has_lane(old lanes, lane) and lane != result)
+  }
+
+  claim every lane in 0..result { not has_lane(old lanes, lane) }
+
+  lowest = lanes.trailing_zeros()
+  lanes &= lanes - 1
+  lowest
 }

@@ -1,6 +1,7 @@
 // Remembers what has been read of a file that isn't in memory, so that nothing is asked for twice.
 
 import ./signature { Offset }
+import ./source { Source }
 
 // Nearly all tests are in a file's first page, which is remembered without hashing or allocating.
 const near_size = 4096
@@ -18,28 +19,39 @@ pub type Reader {
 
 pub inline fn Reader.new() -> Reader { Reader {} }
 
-// Returns the byte at an offset, or none beyond the end. It calls byte_at only if it has to.
-pub inline fn Reader.get<E>(edit self, offset: Offset, byte_at: fn(Offset) -> u8? fails E) -> u8?
-    fails E {
-  if offset >= @end { return none }
-  if @recall(offset) is some(known) { return known }
-
-  byte = byte_at(offset) else {
-    @end = offset
-    return none
+pub Reader is Source {
+  spec fn known(self, offset: Int) -> u8? {
+    if 0 <= offset < 1 << 56 { @find(offset) } else { none }
   }
 
-  @remember(offset, byte)
-  byte
+  spec fn max_size(self) -> Int { @end }
+
+  inline fn get<E>(edit self, offset: Offset, byte_at: fn(Offset) -> u8? fails E) -> u8? fails E {
+    if offset >= @end { return none }
+    if @find(offset) is some(known) { return known }
+
+    byte = source.ask(offset, byte_at) else {
+      @end = offset
+      return none
+    }
+
+    @remember(offset, byte)
+    byte
+  }
+
+  inline fn recall(self, offset: Offset) -> u8? { @find(offset) }
+  inline fn eight_at(self, _offset: Offset) -> u64? { none }
 }
 
-// Returns a byte that has already been read.
-pub inline fn Reader.recall(self, offset: Offset) -> u8? {
+inline fn Reader.find(self, offset: Offset) -> u8? {
   if offset >= near_size { return @far.get(offset) }
   if (@is_known[offset / 64] >> (offset % 64)) & 1 == 1 { @near[offset] } else { none }
 }
 
 inline fn Reader.remember(edit self, offset: Offset, byte: u8) {
+  claim @end == old @end and @find(offset) == byte
+  claim every other: Offset { other == offset or @find(other) == (old self).find(other) }
+
   if offset < near_size {
     @near[offset] = byte
     @is_known[offset / 64] |= u64(1) << (offset % 64)

@@ -33,9 +33,13 @@ pub spec fn word_count(packed: [u8], record: Int) -> Int {
   u32_at(packed, record + layout.record_word_count)
 }
 
+pub spec fn word_start(record: Int, index: Int) -> Int {
+  record + layout.record_words + layout.word_size * index
+}
+
 pub spec fn word(packed: [u8], record: Int, index: Int) -> Word {
   opaque
-  word_at(packed, record + layout.record_words + layout.word_size * index)
+  word_at(packed, word_start(record, index))
 }
 
 pub spec fn signature_index(packed: [u8], record: Int) -> Int {
@@ -49,7 +53,7 @@ pub spec fn name(packed: [u8], record: Int) -> [u8]? {
 }
 
 pub spec fn record_end(packed: [u8], record: Int) -> Int {
-  record + layout.record_words + layout.word_size * word_count(packed, record)
+  word_start(record, word_count(packed, record))
 }
 
 // Whether stepping from one record to the next leads from start to this address.
@@ -69,9 +73,17 @@ pub spec fn has_record_shape(packed: [u8], record: Int) -> Bool {
 pub spec fn is_record(packed: [u8], record: Int) -> Bool {
   opaque
 
-  claim if result { records_start(packed) <= record < nodes_start(packed) }
+  claim if result {
+    records_start(packed) <= record and record_end(packed, record) <= nodes_start(packed)
+  }
 
   follows(packed, records_start(packed), record) and has_record_shape(packed, record)
+}
+
+pub spec fn matches(packed: [u8], record: Int, file: [u8]) -> Bool {
+  is_record(packed, record) and every i in 0..word_count(packed, record) {
+    word(packed, record, i).is_tidy() and word(packed, record, i).passes(file)
+  }
 }
 
 // Nodes.
@@ -86,6 +98,11 @@ pub spec fn is_among(at: Int, start: Int, count: Int) -> Bool {
 
 pub spec fn entry(packed: [u8], list: Int, index: Int) -> Int {
   u32_at(packed, list + layout.list_entries + layout.address_size * index)
+}
+
+pub spec fn has_entries(packed: [u8], node: Int) -> Bool {
+  node + layout.list_entries + layout.address_size * kind(packed, node) <= packed.size
+    and every i in 0..kind(packed, node) { is_record(packed, entry(packed, node, i)) }
 }
 
 pub spec fn selector(packed: [u8], branch: Int) -> Selector {
@@ -142,13 +159,16 @@ pub spec fn is_node(packed: [u8], node: Int) -> Bool {
       }
     }
   } else {
-    node + layout.list_entries + layout.address_size * kind(packed, node) <= packed.size
-      and every i in 0..kind(packed, node) { is_record(packed, entry(packed, node, i)) }
+    has_entries(packed, node)
   }
 }
 
 pub spec fn is_target(packed: [u8], link: Int) -> Bool {
   is_record(packed, link) or is_node(packed, link)
+}
+
+pub spec fn is_arm(packed: [u8], branch: Int, arm: Int) -> Bool {
+  is_record(packed, arm) or (arm < branch and is_node(packed, arm))
 }
 
 // The screen.

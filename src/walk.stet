@@ -1,24 +1,42 @@
 // Follows a packed graph to the best record that a file matches.
 
 import ./byte_branch
-import ./layout { Selector, Word }
-import ./signature { ByteTest, Offset }
+import ./layout { Selector, lane_of }
+import ./record as records { is_confirmed }
+import ./shape
+import ./signature { Offset }
+import ./source { Source, has_read_on }
+
+// Whether this is no record at all, or one that the file has been seen to match.
+pub spec fn is_sound<S: Source>(packed: [u8], best: Int, input: S) -> Bool {
+  best == layout.no_record or is_confirmed(packed, best, input)
+}
 
 // Returns the best record that a file matches, of best_so_far and those that start leads to. That
-// can be a node or a record. byte_at returns any of the file's bytes, or none beyond its end. The
-// prefix is as much of the file as is in memory, and is only a quicker way to the same bytes.
-pub inline fn follow<E>(
+// can be a node or a record.
+pub inline fn follow<S: Source, E>(
   packed: [u8],
   start: u32,
   best_so_far: u32,
-  prefix: [u8],
+  edit input: S,
   byte_at: fn(Offset) -> u8? fails E,
 ) -> u32 fails E {
+  proved require shape.has_header(packed), is_sound(packed, best_so_far, input)
+  proved require start == layout.no_node or shape.is_target(packed, start)
+  claim if succeeds {
+    has_read_on(old input, input) and is_sound(packed, result, input)
+  }
+
   nodes_start = packed.load_le32(layout.header_nodes)
   var best = best_so_far, node: Size = start, next = layout.no_node
   while node != layout.no_node {
+    invariant node == layout.no_node or shape.is_target(packed, node)
+    invariant next == layout.no_node or shape.is_node(packed, next)
+    invariant has_read_on(old input, input) and is_sound(packed, best, input)
+    decreases if layout.no_node < node < nodes_start { 2 * Int(next) + 1 } else { 2 * node }
+
     if node < nodes_start {
-      if node < best and record_matches(packed, node, prefix, byte_at) { best = u32(node) }
+      if node < best and records.matches(packed, node, edit input, byte_at) { best = u32(node) }
       node = next
       continue
     }
@@ -28,17 +46,13 @@ pub inline fn follow<E>(
 
     next = head.load_le32(layout.node_next)
     kind = head.load_le32(layout.node_kind)
+    prove next == shape.next(packed, node) and kind == shape.kind(packed, node)
     if kind == layout.kind_branch {
-      node = branch_target(packed, node, prefix, byte_at) else next
+      node = branch_target(packed, node, edit input, byte_at) else next
     } else if kind == layout.kind_byte_branch {
-      node = byte_branch.target(packed, node, byte_at) else next
+      node = byte_branch.target(packed, node, edit input, byte_at) else next
     } else {
-      for i in 0..Int(kind) {
-        record = packed.load_le32(node + layout.list_entries + layout.address_size * i)
-        if record >= best { break }
-        if record_matches(packed, record, prefix, byte_at) { best = record }
-      }
-
+      best = best_in_list(packed, node, kind, best, edit input, byte_at)
       node = next
     }
   }
@@ -46,19 +60,55 @@ pub inline fn follow<E>(
   best
 }
 
-// Returns the arm that the file's bytes select, or none if they fail all the branch's candidates.
-inline fn branch_target<E>(
+inline fn best_in_list<S: Source, E>(
   packed: [u8],
   node: Size,
-  prefix: [u8],
+  size: Size,
+  best_so_far: u32,
+  edit input: S,
+  byte_at: fn(Offset) -> u8? fails E,
+) -> u32 fails E {
+  proved require shape.has_header(packed), is_sound(packed, best_so_far, input)
+  proved require shape.has_entries(packed, node), size == shape.kind(packed, node)
+  claim if succeeds {
+    has_read_on(old input, input) and is_sound(packed, result, input)
+  }
+
+  var best = best_so_far
+  for i in 0..size {
+    invariant has_read_on(old input, input) and is_sound(packed, best, input)
+
+    record = packed.load_le32(node + layout.list_entries + layout.address_size * i)
+    prove record == shape.entry(packed, node, i)
+    if record >= best { break }
+    if records.matches(packed, record, edit input, byte_at) { best = record }
+  }
+
+  best
+}
+
+// Returns the arm that the file's bytes select, or none if they fail all the branch's candidates.
+inline fn branch_target<S: Source, E>(
+  packed: [u8],
+  node: Size,
+  edit input: S,
   byte_at: fn(Offset) -> u8? fails E,
 ) -> u32? fails E {
+  proved require shape.is_branch(packed, node)
+  claim if succeeds { has_read_on(old input, input) }
+  claim if succeeds and result is some(arm) { shape.is_arm(packed, node, arm) }
+
   selector = Selector.load(packed, node)
-  slot_target(packed, node, selector.slot_of(try selected_bytes(selector, prefix, byte_at)))
+  slot_target(packed, node, selector.slot_of(try selected_bytes(selector, edit input, byte_at)))
 }
 
 // Returns a branch's target for a slot, if it has one.
 pub inline fn slot_target(packed: [u8], node: Size, slot: u64) -> u32? {
+  proved require shape.is_branch(packed, node), slot < shape.selector(packed, node).slot_count()
+  claim never panics
+  claim if result is some(arm) { shape.is_arm(packed, node, arm) }
+
+  proof unfold shape.slot_link(packed, node, Int(slot))
   cell = packed.load_le64(
     node + layout.branch_cells + layout.cell_size * Int(slot / layout.slots_per_cell)
   )
@@ -70,84 +120,26 @@ pub inline fn slot_target(packed: [u8], node: Size, slot: u64) -> u32? {
 }
 
 // Returns none if a byte under the mask is missing.
-inline fn selected_bytes<E>(
+inline fn selected_bytes<S: Source, E>(
   selector: Selector,
-  prefix: [u8],
+  edit input: S,
   byte_at: fn(Offset) -> u8? fails E,
 ) -> u64? fails E {
-  if selector.offset + 8 <= prefix.size { return prefix.load_le64(selector.offset) }
+  proved require selector.is_in_range()
+  claim if succeeds { has_read_on(old input, input) }
+
+  if input.eight_at(selector.offset) is some(all) { return all }
 
   var bytes = u64(0), unread = selector.mask
   while unread != 0 {
+    invariant unread & ~selector.mask == 0 and has_read_on(old input, input)
+    decreases unread
+
     lane = unread.trailing_zeros() / 8
-    bytes |= u64(try byte_at(selector.offset + lane)) << (8 * lane)
+    prove lane < 8 and lane_of(selector.mask, lane) != 0
+    bytes |= u64(try input.get(selector.offset + lane, byte_at)) << (8 * lane)
     unread &= ~(u64(0xff) << (8 * lane))
   }
 
   bytes
-}
-
-inline fn record_matches<E>(
-  packed: [u8],
-  record: Size,
-  prefix: [u8],
-  byte_at: fn(Offset) -> u8? fails E,
-) -> Bool fails E {
-  var words = words_of(packed, record)
-  while words.size >= layout.word_size {
-    if not word_passes(Word.load(words, 0), prefix, byte_at) { return false }
-    words = words[layout.word_size..]
-  }
-
-  true
-}
-
-// Whether the file has every byte that the word tests, and they all pass.
-pub inline fn word_passes<E>(word: Word, prefix: [u8], byte_at: fn(Offset) -> u8? fails E) -> Bool
-    fails E {
-  if word.offset + 8 <= prefix.size {
-    return prefix.load_le64(word.offset) & word.mask == word.value
-  }
-
-  var lanes = word.tested
-  while lanes != 0 {
-    wanted = word.test_at(lanes.trailing_zeros())
-    byte = byte_at(wanted.offset) else return false
-    if byte & wanted.mask != wanted.value { return false }
-    lanes &= lanes - 1
-  }
-
-  true
-}
-
-inline fn words_of(packed: [u8], record: Size) -> [u8] {
-  size = layout.record_size(packed.load_le32(record + layout.record_word_count))
-  packed[record + layout.record_words..record + size]
-}
-
-pub fn type_name(packed: [u8], record: Size) -> Str {
-  start = Int(packed.load_le32(record + layout.record_name))
-  size = Int(packed.load_le32(record + layout.record_name_size))
-  packed[start..start + size].utf8() else panic("a graph's names are UTF-8")
-}
-
-pub fn signature_index(packed: [u8], record: Size) -> Size {
-  packed.load_le32(record + layout.record_signature_index)
-}
-
-// Returns what describe makes of each of a record's tests, in the order of their offsets.
-pub fn map_tests<T: Owned>(packed: [u8], record: Size, describe: fn(ByteTest) -> T) -> List<T> {
-  words = words_of(packed, record)
-  var described = List<T>()
-  described.reserve(8 * (words.size / layout.word_size))
-  for at in 0..words.size by layout.word_size {
-    word = Word.load(words, at)
-    var lanes = word.tested
-    while lanes != 0 {
-      described.push(describe(word.test_at(lanes.trailing_zeros())))
-      lanes &= lanes - 1
-    }
-  }
-
-  described
 }

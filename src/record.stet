@@ -1,0 +1,149 @@
+// Tries one of a packed graph's records on a file, and reads what it has for an answer.
+
+import ./layout { Word }
+import ./shape
+import ./signature { Offset }
+import ./source { Source, has_read_on, reads }
+
+// Whether the source has every byte that the word tests, and they all pass.
+pub spec fn has_passed<S: Source>(word: Word, input: S) -> Bool {
+  every lane in 0..8 { word.allows(lane, input.known(word.offset + lane)) }
+}
+
+pub spec fn is_confirmed<S: Source>(packed: [u8], record: Int, input: S) -> Bool {
+  shape.is_record(packed, record) and every i in 0..shape.word_count(packed, record) {
+    has_passed(shape.word(packed, record, i), input)
+  }
+}
+
+pub inline fn matches<S: Source, E>(
+  packed: [u8],
+  record: Size,
+  edit input: S,
+  byte_at: fn(Offset) -> u8? fails E,
+) -> Bool fails E {
+  proved require shape.has_header(packed), shape.is_record(packed, record)
+  claim if succeeds { has_read_on(old input, input) }
+  claim if succeeds and result { is_confirmed(packed, record, input) }
+  claim every file: List<u8> {
+    if succeeds and reads(old input, file) and shape.matches(packed, record, file) { result }
+  }
+
+  var words = words_of(packed, record)
+  spec var done = 0
+  while words.size >= layout.word_size {
+    invariant 0 <= done <= shape.word_count(packed, record)
+    invariant words == packed[shape.word_start(record, done)..shape.record_end(packed, record)]
+    invariant has_read_on(old input, input)
+    invariant every i in 0..done { has_passed(shape.word(packed, record, i), input) }
+
+    word = Word.load(words, 0)
+    prove word == shape.word(packed, record, done)
+    prove every file: List<u8> {
+      if shape.matches(packed, record, file) { word.is_tidy() and word.passes(file) }
+    }
+
+    if not word_passes(word, edit input, byte_at) { return false }
+    words = words[layout.word_size..]
+    spec done += 1
+  }
+
+  true
+}
+
+// Whether the file has every byte that the word tests, and they all pass.
+pub inline fn word_passes<S: Source, E>(
+  word: Word,
+  edit input: S,
+  byte_at: fn(Offset) -> u8? fails E,
+) -> Bool fails E {
+  proved require word.is_in_range()
+  claim if succeeds { has_read_on(old input, input) }
+  claim if succeeds and result { has_passed(word, input) }
+  claim every file: List<u8> {
+    if succeeds and reads(old input, file) and word.is_tidy() and word.passes(file) { result }
+  }
+
+  if input.eight_at(word.offset) is some(bytes) { return word.accepts(bytes) }
+
+  var lanes = word.tested
+  while lanes != 0 {
+    invariant lanes & ~word.tested == 0 and has_read_on(old input, input)
+    invariant every lane in 0..8 {
+      layout.has_lane(lanes, lane) or word.allows(lane, input.known(word.offset + lane))
+    }
+
+    decreases lanes
+
+    wanted = word.test_at(layout.pop_lane(edit lanes))
+    byte = input.get(wanted.offset, byte_at) else return false
+    if byte & wanted.mask != wanted.value { return false }
+  }
+
+  true
+}
+
+pub inline fn words_of(packed: [u8], record: Size) -> [u8] {
+  proved require shape.has_header(packed), shape.is_record(packed, record)
+  claim never panics
+  claim result == packed[shape.word_start(record, 0)..shape.record_end(packed, record)]
+
+  size = layout.record_size(packed.load_le32(record + layout.record_word_count))
+  packed[record + layout.record_words..record + size]
+}
+
+pub fn type_name(packed: [u8], record: Size) -> Str {
+  proved require shape.has_header(packed), shape.is_record(packed, record)
+  claim never panics
+  claim shape.name(packed, record) == result.bytes
+
+  start = Int(packed.load_le32(record + layout.record_name))
+  size = Int(packed.load_le32(record + layout.record_name_size))
+  packed[start..start + size].utf8() else panic("a graph's names are UTF-8")
+}
+
+pub fn signature_index(packed: [u8], record: Size) -> Size {
+  packed.load_le32(record + layout.record_signature_index)
+}
+
+// A byte of the file, and the bits of it that mattered.
+pub data Evidence { offset: Offset, byte: u8, mask: u8 }
+
+// Returns the bytes that passed a record's tests, in the order of their offsets.
+pub fn evidence<S: Source>(packed: [u8], record: Size, input: S) -> List<Evidence> {
+  proved require shape.has_header(packed), is_confirmed(packed, record, input)
+  claim never panics
+  claim terminates
+  claim every shown in result { input.known(shown.offset) == shown.byte }
+
+  words = words_of(packed, record)
+  var found = List<Evidence>()
+  found.reserve(8 * (words.size / layout.word_size))
+  for i in 0..words.size / layout.word_size {
+    invariant every shown in found { input.known(shown.offset) == shown.byte }
+
+    word = Word.load(words, layout.word_size * i)
+    prove word == shape.word(packed, record, i)
+    add_evidence(word, input, edit found)
+  }
+
+  found
+}
+
+inline fn add_evidence<S: Source>(word: Word, input: S, edit found: List<Evidence>) {
+  proved require word.is_in_range(), has_passed(word, input)
+  proved require every shown in found { input.known(shown.offset) == shown.byte }
+  claim never panics
+  claim terminates
+  claim every shown in found { input.known(shown.offset) == shown.byte }
+
+  var lanes = word.tested
+  while lanes != 0 {
+    invariant lanes & ~word.tested == 0
+    decreases lanes
+
+    passed = word.test_at(layout.pop_lane(edit lanes))
+    byte = input.recall(passed.offset) else panic("a record only matches bytes that were read")
+    found.push(Evidence { offset: passed.offset, byte, mask: passed.mask })
+  }
+}
