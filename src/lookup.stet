@@ -3,68 +3,14 @@
 // Most of a lookup's time goes here, so there's a version for each way of reading a file.
 
 import ./layout { Selector, Word }
+import ./paths { is_missed }
 import ./reader { Reader }
 import ./record { is_confirmed }
+import ./root { Screen, are_branches, are_gates_from, gates_done }
 import ./shape
 import ./signature { Offset }
-import ./source { WholeFile, has_read_on }
+import ./source { WholeFile, agrees, has_read_on }
 import ./walk { is_sound }
-
-// The parts of a graph's root. If that isn't a screen, it has only a next node.
-data Screen {
-  prefetches: [u8] = [],
-  branches: [u8] = [],
-  gates: [u8] = [],
-  questions: [u8] = [],
-  next: u32,
-}
-
-spec fn is_part(part: [u8], packed: [u8], start: Int, end: Int) -> Bool {
-  part.size == end - start
-    and (start == end or (0 <= start and end <= packed.size and part == packed[start..end]))
-}
-
-spec fn are_gates_from(gates: [u8], packed: [u8], first: Int) -> Bool {
-  0 <= first
-    and is_part(gates, packed, shape.gate_start(packed, first), shape.question_start(packed, 0))
-}
-
-// The number of gates that come before these.
-spec fn gates_done(gates: [u8], packed: [u8]) -> Int {
-  shape.gate_count(packed) - gates.size / layout.gate_size
-}
-
-inline fn Screen.of(packed: [u8]) -> Screen {
-  proved require shape.is_well_formed(packed)
-  claim never panics
-  claim result.next == shape.rest(packed)
-  claim is_part(result.branches, packed, shape.branch_start(packed, 0), shape.gate_start(packed, 0))
-  claim are_gates_from(result.gates, packed, 0)
-  claim is_part(
-    result.questions,
-    packed,
-    shape.question_start(packed, 0),
-    shape.question_start(packed, shape.question_count(packed)),
-  )
-
-  root = packed.load_le32(layout.header_root)
-  bytes = packed[root..]
-  if root == layout.no_node or bytes.load_le32(layout.node_kind) != layout.kind_screen {
-    return Screen { next: root }
-  }
-
-  prefetch_count = Int(bytes[layout.screen_prefetch_count])
-  gates_start =
-    layout.screen_branches + layout.address_size * Int(bytes.load_le32(layout.screen_branch_count))
-  gates_end = gates_start + layout.gate_size * Int(bytes.load_le32(layout.screen_gate_count))
-  Screen {
-    prefetches: bytes[layout.screen_prefetches..layout.screen_branches][..2 * prefetch_count],
-    branches: bytes[layout.screen_branches..gates_start],
-    gates: bytes[gates_start..gates_end],
-    questions: bytes[gates_end..],
-    next: bytes.load_le32(layout.node_next),
-  }
-}
 
 // Returns the address of the best record that a file matches. It has no vector loop, and is simd
 // for the newer instructions that shift and count bits.
@@ -73,61 +19,111 @@ pub simd fn in_memory(packed: [u8], file: [u8]) -> u32? {
   claim never panics
   claim terminates
   claim if result is some(found) { is_confirmed(packed, found, WholeFile { bytes: file }) }
+  claim if paths.is_complete(packed) {
+    paths.is_unbeaten(packed, result else layout.no_record, file)
+  }
 
   screen = Screen.of(packed)
   for i in 0..screen.prefetches.size / 2 { file.prefetch(screen.prefetches.load_le16(2 * i)) }
 
-  var best = layout.no_record
-  for i in 0..screen.branches.size / layout.address_size {
-    invariant is_sound(packed, best, WholeFile { bytes: file })
+  var best = best_by_branches(packed, screen.branches, file)
+  best = best_by_gates(packed, screen.gates, best, file)
+  if screen.next != layout.no_node { best = follow(packed, screen.next, best, file) }
+  if best == layout.no_record { none } else { best }
+}
 
-    branch = screen.branches.load_le32(layout.address_size * i)
+inline fn best_by_branches(packed: [u8], branches: [u8], file: [u8]) -> u32 {
+  proved require shape.is_well_formed(packed)
+  proved require are_branches(branches, packed)
+  claim never panics
+  claim is_sound(packed, result, WholeFile { bytes: file })
+  claim branches_miss_nothing(packed, shape.branch_count(packed), file, result)
+
+  var best = layout.no_record
+  for i in 0..branches.size / layout.address_size {
+    invariant is_sound(packed, best, WholeFile { bytes: file })
+    invariant branches_miss_nothing(packed, i, file, best)
+
+    branch = branches.load_le32(layout.address_size * i)
     prove branch == shape.branch(packed, i)
     selector = Selector.load(packed, branch)
+    prove selector.offset == paths.branch_offset(packed, i)
     slot = selector.slot_of(padded_bytes(file, selector.offset) else break)
     if walk.slot_target(packed, branch, slot) is some(target) {
       best = follow(packed, target, best, file)
     }
   }
 
-  var gates = screen.gates
+  best
+}
+
+// Whether none of the first few branches leads the file to a better match than this.
+spec fn branches_miss_nothing(packed: [u8], count: Int, file: [u8], best: Int) -> Bool {
+  not paths.are_branches_in_order(packed, shape.branch_count(packed)) or every i in 0..count {
+    every wanted: Int {
+      if is_missed(packed, wanted, file, best) { not paths.branch_reaches(packed, i, wanted, file) }
+    }
+  }
+}
+
+inline fn best_by_gates(packed: [u8], all_gates: [u8], best_so_far: u32, file: [u8]) -> u32 {
+  proved require shape.is_well_formed(packed), are_gates_from(all_gates, packed, 0)
+  proved require is_sound(packed, best_so_far, WholeFile { bytes: file })
+  claim never panics
+  claim terminates
+  claim result <= best_so_far and is_sound(packed, result, WholeFile { bytes: file })
+  claim gates_miss_nothing(packed, shape.gate_count(packed), file, result)
+
+  var best = best_so_far, gates = all_gates
   loop {
-    invariant is_sound(packed, best, WholeFile { bytes: file })
+    invariant best <= best_so_far and is_sound(packed, best, WholeFile { bytes: file })
     invariant are_gates_from(gates, packed, gates_done(gates, packed))
+    invariant gates_miss_nothing(packed, gates_done(gates, packed), file, best)
     decreases gates.size
 
-    gates = skip_closed_gates(gates, file)
+    gates = skip_closed_gates(gates, file, proof_only(packed))
     if gates.size < layout.gate_size { break }
     word = Word.load(gates, 0)
+    prove word == paths.gate(packed, gates_done(gates, packed))
     if (padded_bytes(file, word.offset) else break) & word.mask == word.value {
-      prove gates.load_le32(layout.gate_target)
-        == shape.gate_target(packed, gates_done(gates, packed))
-      best = follow(packed, gates.load_le32(layout.gate_target), best, file)
+      target = gates.load_le32(layout.gate_target)
+      prove target == shape.gate_target(packed, gates_done(gates, packed))
+      best = follow(packed, target, best, file)
     }
 
     gates = gates[layout.gate_size..]
   }
 
-  if screen.next != layout.no_node { best = follow(packed, screen.next, best, file) }
-  if best == layout.no_record { none } else { best }
+  best
 }
 
-spec fn is_tail(rest: [u8], gates: [u8]) -> Bool {
-  skipped = gates.size - rest.size
-  skipped >= 0 and skipped % layout.gate_size == 0 and rest == gates[skipped..]
+spec fn gates_miss_nothing(packed: [u8], count: Int, file: [u8], best: Int) -> Bool {
+  not paths.are_gates_in_order(packed, shape.gate_count(packed)) or every i in 0..count {
+    every wanted: Int {
+      if is_missed(packed, wanted, file, best) { not paths.gate_reaches(packed, i, wanted, file) }
+    }
+  }
 }
 
 // Passes over gates, eight at a time, until one is open or is too near the end of the file.
-inline fn skip_closed_gates(gates: [u8], file: [u8]) -> [u8] {
-  claim is_tail(result, gates)
+inline fn skip_closed_gates(gates: [u8], file: [u8], packed: ProofOnly<List<u8>>) -> [u8] {
+  spec first = gates_done(gates, packed)
+
+  proved require are_gates_from(gates, packed, first)
+  claim result.size <= gates.size and are_gates_from(result, packed, gates_done(result, packed))
+  claim are_closed(packed, first, gates_done(result, packed), file)
 
   var rest = gates
   while rest.size >= 8 * layout.gate_size {
-    invariant is_tail(rest, gates)
+    invariant rest.size <= gates.size and are_gates_from(rest, packed, gates_done(rest, packed))
+    invariant are_closed(packed, first, gates_done(rest, packed), file)
 
     for i in 0..8 {
+      invariant are_closed(packed, first, gates_done(rest, packed) + i, file)
+
       word = Word.load(rest, i * layout.gate_size)
-      if word.offset > file.size - 8 or file.load_le64(word.offset) & word.mask == word.value {
+      prove word == paths.gate(packed, gates_done(rest, packed) + i)
+      if word.offset > file.size - 8 or eight_bytes(file, word.offset) & word.mask == word.value {
         return rest[i * layout.gate_size..]
       }
     }
@@ -138,22 +134,44 @@ inline fn skip_closed_gates(gates: [u8], file: [u8]) -> [u8] {
   rest
 }
 
+spec fn are_closed(packed: [u8], first: Int, end: Int, file: [u8]) -> Bool {
+  every i in first..end { not paths.opens(file, paths.gate(packed, i)) }
+}
+
 // Returns eight bytes of the file, or none if the first is missing. Any other that's missing is 0,
 // which may let the file through the screen, but never past a record's own tests.
 inline fn padded_bytes(file: [u8], offset: Offset) -> u64? {
-  if offset <= file.size - 8 { return file.load_le64(offset) }
+  claim result == if offset < file.size { paths.window(file, offset) } else { none }
 
-  if offset < file.size { file[offset..].load_le64_padded() } else { none }
+  if offset <= file.size - 8 { return eight_bytes(file, offset) }
+  if offset >= file.size { return none }
+
+  bytes = file[offset..].load_le64_padded()
+  proof paths.same_lanes_are_equal(bytes, paths.window(file, offset), u64.max_value())
+  bytes
+}
+
+inline fn eight_bytes(file: [u8], offset: Offset) -> u64 {
+  claim result == paths.window(file, offset)
+
+  bytes = file.load_le64(offset)
+  proof paths.same_lanes_are_equal(bytes, paths.window(file, offset), u64.max_value())
+  bytes
 }
 
 // This is kept apart, so that the screen's loops have the registers to themselves.
 simd fn follow(packed: [u8], start: u32, best: u32, file: [u8]) -> u32 {
   proved require shape.has_header(packed), shape.is_target(packed, start)
   proved require is_sound(packed, best, WholeFile { bytes: file })
-  claim is_sound(packed, result, WholeFile { bytes: file })
+  claim never panics
+  claim terminates
+  claim result <= best and is_sound(packed, result, WholeFile { bytes: file })
+  claim every wanted: Int {
+    if is_missed(packed, wanted, file, result) { not paths.reaches(packed, start, wanted, file) }
+  }
 
   var whole = WholeFile { bytes: file }
-  prove source.agrees(whole, file)
+  prove agrees(whole, file)
   walk.follow(packed, start, best, edit whole, _ => none)
 }
 
@@ -164,28 +182,42 @@ pub inline fn on_demand<E>(
   byte_at: fn(Offset) -> u8? fails E,
 ) -> u32? fails E {
   proved require shape.is_well_formed(packed)
-  claim if succeeds { has_read_on(old seen, seen) }
+  claim if succeeds { source.is_faithful(old seen, seen) }
   claim if succeeds and result is some(found) { is_confirmed(packed, found, seen) }
+  claim every file: List<u8> {
+    if succeeds and agrees(seen, file) and paths.is_complete(packed) {
+      paths.is_unbeaten(packed, result else layout.no_record, file)
+    }
+  }
 
   screen = Screen.of(packed)
   var best = layout.no_record
   for i in 0..screen.questions.size / layout.question_size {
-    invariant has_read_on(old seen, seen) and is_sound(packed, best, seen)
+    invariant source.is_faithful(old seen, seen)
+    invariant is_sound(packed, best, seen)
+    invariant every file: List<u8> {
+      if agrees(seen, file) { questions_miss_nothing(packed, i, file, best) }
+    }
 
-    question = screen.questions.chunk(i, layout.question_size)
-    prove question == packed[shape.question_start(packed, i)..shape.question_start(packed, i + 1)]
-    if best <= question.load_le32(layout.question_best) { continue }
-    (offset, _) = layout.from_place(question.load_le64(layout.question_place))
-    byte = Int(seen.get(offset, byte_at) else continue)
-    if (question.load_le64(layout.question_answers + 8 * (byte / 64)) >> (byte % 64)) & 1 == 1 {
-      target = question.load_le32(layout.question_target)
-      prove target == shape.question_target(packed, i)
-      best = follow_on_demand(packed, target, best, edit seen, byte_at)
+    question = screen.question(i, proof_only(packed))
+    if best <= question.best() { continue }
+    if question.has_answer(seen.get(question.offset(), byte_at) else continue) {
+      best = follow_on_demand(packed, question.target(), best, edit seen, byte_at)
     }
   }
 
   best = follow_on_demand(packed, screen.next, best, edit seen, byte_at)
   if best == layout.no_record { none } else { best }
+}
+
+spec fn questions_miss_nothing(packed: [u8], count: Int, file: [u8], best: Int) -> Bool {
+  every i in 0..count {
+    every wanted: Int {
+      if is_missed(packed, wanted, file, best) {
+        not paths.question_reaches(packed, i, wanted, file)
+      }
+    }
+  }
 }
 
 fn follow_on_demand<E>(

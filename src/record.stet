@@ -3,7 +3,7 @@
 import ./layout { Word }
 import ./shape
 import ./signature { Offset }
-import ./source { Source, has_read_on, reads }
+import ./source { Source, agrees, has_read_on }
 
 // Whether the source has every byte that the word tests, and they all pass.
 pub spec fn has_passed<S: Source>(word: Word, input: S) -> Bool {
@@ -26,7 +26,7 @@ pub inline fn matches<S: Source, E>(
   claim if succeeds { has_read_on(old input, input) }
   claim if succeeds and result { is_confirmed(packed, record, input) }
   claim every file: List<u8> {
-    if succeeds and reads(old input, file) and shape.matches(packed, record, file) { result }
+    if succeeds and agrees(input, file) and shape.matches(packed, record, file) { result }
   }
 
   var words = words_of(packed, record)
@@ -61,7 +61,7 @@ pub inline fn word_passes<S: Source, E>(
   claim if succeeds { has_read_on(old input, input) }
   claim if succeeds and result { has_passed(word, input) }
   claim every file: List<u8> {
-    if succeeds and reads(old input, file) and word.is_tidy() and word.passes(file) { result }
+    if succeeds and agrees(input, file) and word.is_tidy() and word.passes(file) { result }
   }
 
   if input.eight_at(word.offset) is some(bytes) { return word.accepts(bytes) }

@@ -81,6 +81,10 @@ pub spec fn is_record(packed: [u8], record: Int) -> Bool {
 }
 
 pub spec fn matches(packed: [u8], record: Int, file: [u8]) -> Bool {
+  opaque
+
+  claim if result { is_record(packed, record) }
+
   is_record(packed, record) and every i in 0..word_count(packed, record) {
     word(packed, record, i).is_tidy() and word(packed, record, i).passes(file)
   }
@@ -136,6 +140,8 @@ pub spec fn has_branch_shape(packed: [u8], branch: Int) -> Bool {
 
 // Whether there's a whole node here, which only links to records, and to such nodes below it.
 pub spec fn is_node(packed: [u8], node: Int) -> Bool {
+  opaque
+
   decreases max(node, 0)
   claim if result {
     nodes_start(packed) <= node <= packed.size - layout.node_head_size

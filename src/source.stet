@@ -11,10 +11,9 @@ pub trait Source {
   // Returns the byte at an offset, or none beyond the end. It may have to ask byte_at.
   get<E>(edit self, offset: Offset, byte_at: fn(Offset) -> u8? fails E) -> u8? fails E
     claim if succeeds { has_read_on(old self, self) }
+    claim if succeeds { is_faithful(old self, self) }
     claim if succeeds and result is some(byte) { @known(offset) == byte }
-    claim every file: List<u8> {
-      if succeeds and reads(old self, file) { result == file.get(offset) }
-    }
+    claim if succeeds and result is none { @max_size() <= offset }
 
   // Returns a byte that's at hand.
   recall(self, offset: Offset) -> u8?
@@ -37,25 +36,29 @@ pub spec fn answers_came_from(file: [u8]) -> Bool {
   every ask(offset, _) returned byte { byte == file.get(offset) }
 }
 
+// Whether this file fits all that the source knows.
 pub spec fn agrees<S: Source>(source: S, file: [u8]) -> Bool {
   file.size <= source.max_size() and every offset: Int {
     if source.known(offset) is some(byte) { file.get(offset) == byte }
   }
 }
 
-// Whether this file fits what the source knew, and all the answers since.
-pub spec fn reads<S: Source>(source: S, file: [u8]) -> Bool {
-  agrees(source, file) and answers_came_from(file)
+// Whether a source has forgotten nothing.
+pub spec fn has_read_on<S: Source>(before: S, after: S) -> Bool {
+  claim every file: List<u8> {
+    if result and agrees(after, file) { agrees(before, file) }
+  }
+
+  after.max_size() <= before.max_size() and every offset: Int {
+    if before.known(offset) is some(byte) { after.known(offset) == byte }
+  }
 }
 
-// Whether a source has forgotten nothing, and has only learned what it was told.
-pub spec fn has_read_on<S: Source>(before: S, after: S) -> Bool {
-  (every offset: Int {
-    if before.known(offset) is some(byte) { after.known(offset) == byte }
-  })
-    and every file: List<u8> {
-      if reads(before, file) { agrees(after, file) }
-    }
+// Whether a source has only learned what the caller's function told it.
+pub spec fn is_faithful<S: Source>(before: S, after: S) -> Bool {
+  every file: List<u8> {
+    if agrees(before, file) and answers_came_from(file) { agrees(after, file) }
+  }
 }
 
 // A file that's all in memory, and so never asks.

@@ -1,11 +1,12 @@
 // Follows a packed graph to the best record that a file matches.
 
 import ./byte_branch
-import ./layout { Selector, lane_of }
+import ./layout { Lane, Selector, lane_of }
+import ./paths { is_missed, reaches }
 import ./record as records { is_confirmed }
 import ./shape
 import ./signature { Offset }
-import ./source { Source, has_read_on }
+import ./source { Source, agrees, has_read_on }
 
 // Whether this is no record at all, or one that the file has been seen to match.
 pub spec fn is_sound<S: Source>(packed: [u8], best: Int, input: S) -> Bool {
@@ -27,13 +28,36 @@ pub inline fn follow<S: Source, E>(
     has_read_on(old input, input) and is_sound(packed, result, input)
   }
 
+  claim if succeeds { result <= best_so_far }
+  claim every file: List<u8> {
+    every wanted: Int {
+      if succeeds and agrees(input, file) and is_missed(packed, wanted, file, result) {
+        not reaches(packed, start, wanted, file)
+      }
+    }
+  }
+
   nodes_start = packed.load_le32(layout.header_nodes)
   var best = best_so_far, node: Size = start, next = layout.no_node
   while node != layout.no_node {
+    spec is_at_record = layout.no_node < node < nodes_start
+
     invariant node == layout.no_node or shape.is_target(packed, node)
     invariant next == layout.no_node or shape.is_node(packed, next)
     invariant has_read_on(old input, input) and is_sound(packed, best, input)
-    decreases if layout.no_node < node < nodes_start { 2 * Int(next) + 1 } else { 2 * node }
+    invariant best <= best_so_far
+    invariant every file: List<u8> {
+      every wanted: Int {
+        if agrees(input, file)
+            and is_missed(packed, wanted, file, best)
+            and reaches(packed, start, wanted, file) {
+          reaches(packed, node, wanted, file)
+            or (is_at_record and reaches(packed, next, wanted, file))
+        }
+      }
+    }
+
+    decreases if is_at_record { 2 * Int(next) + 1 } else { 2 * node }
 
     if node < nodes_start {
       if node < best and records.matches(packed, node, edit input, byte_at) { best = u32(node) }
@@ -74,9 +98,26 @@ inline fn best_in_list<S: Source, E>(
     has_read_on(old input, input) and is_sound(packed, result, input)
   }
 
+  claim if succeeds { result <= best_so_far }
+  claim every file: List<u8> {
+    every wanted: Int {
+      if succeeds and agrees(input, file) and is_missed(packed, wanted, file, result) {
+        not paths.lists(packed, node, wanted)
+      }
+    }
+  }
+
   var best = best_so_far
   for i in 0..size {
     invariant has_read_on(old input, input) and is_sound(packed, best, input)
+    invariant best <= best_so_far
+    invariant every file: List<u8> {
+      every k in 0..i {
+        if agrees(input, file) {
+          not is_missed(packed, shape.entry(packed, node, k), file, best)
+        }
+      }
+    }
 
     record = packed.load_le32(node + layout.list_entries + layout.address_size * i)
     prove record == shape.entry(packed, node, i)
@@ -97,9 +138,21 @@ inline fn branch_target<S: Source, E>(
   proved require shape.is_branch(packed, node)
   claim if succeeds { has_read_on(old input, input) }
   claim if succeeds and result is some(arm) { shape.is_arm(packed, node, arm) }
+  claim every file: List<u8> {
+    if succeeds and agrees(input, file) { result == paths.arm(packed, node, file) }
+  }
 
   selector = Selector.load(packed, node)
-  slot_target(packed, node, selector.slot_of(try selected_bytes(selector, edit input, byte_at)))
+  bytes = try selected_bytes(selector, edit input, byte_at)
+  prove every file: List<u8> {
+    if agrees(input, file) {
+      bytes & selector.mask == paths.window(file, selector.offset) & selector.mask
+    }
+  } by {
+    paths.same_lanes_are_equal(bytes, paths.window(file, selector.offset), selector.mask)
+  }
+
+  slot_target(packed, node, selector.slot_of(bytes))
 }
 
 // Returns a branch's target for a slot, if it has one.
@@ -107,6 +160,7 @@ pub inline fn slot_target(packed: [u8], node: Size, slot: u64) -> u32? {
   proved require shape.is_branch(packed, node), slot < shape.selector(packed, node).slot_count()
   claim never panics
   claim if result is some(arm) { shape.is_arm(packed, node, arm) }
+  claim result == paths.slot_arm(packed, node, Int(slot))
 
   proof unfold shape.slot_link(packed, node, Int(slot))
   cell = packed.load_le64(
@@ -127,19 +181,60 @@ inline fn selected_bytes<S: Source, E>(
 ) -> u64? fails E {
   proved require selector.is_in_range()
   claim if succeeds { has_read_on(old input, input) }
+  claim every file: List<u8> {
+    if succeeds and agrees(input, file) {
+      (result is not none) == paths.has_bytes_for(file, selector)
+    }
+  }
+
+  claim if succeeds and result is some(found) {
+    every lane in 0..8 {
+      lane_of(selector.mask, lane) == 0
+        or input.known(selector.offset + lane) == lane_of(found, lane)
+    }
+  }
 
   if input.eight_at(selector.offset) is some(all) { return all }
 
   var bytes = u64(0), unread = selector.mask
   while unread != 0 {
-    invariant unread & ~selector.mask == 0 and has_read_on(old input, input)
+    invariant has_read_on(old input, input)
+    invariant every k in 0..8 {
+      if lane_of(unread, k) != 0 {
+        lane_of(selector.mask, k) != 0 and lane_of(bytes, k) == 0
+      } else {
+        lane_of(selector.mask, k) == 0 or input.known(selector.offset + k) == lane_of(bytes, k)
+      }
+    }
+
     decreases unread
 
-    lane = unread.trailing_zeros() / 8
-    prove lane < 8 and lane_of(selector.mask, lane) != 0
-    bytes |= u64(try input.get(selector.offset + lane, byte_at)) << (8 * lane)
-    unread &= ~(u64(0xff) << (8 * lane))
+    lane = clear_first_lane(edit unread)
+    bytes = with_lane(bytes, lane, try input.get(selector.offset + lane, byte_at))
   }
 
   bytes
+}
+
+// Clears the lowest lane that has any bits, and returns it.
+inline fn clear_first_lane(edit mask: u64) -> Lane {
+  proved require mask != 0
+  claim never panics
+  claim lane_of(old mask, result) != 0 and mask < old mask
+  claim every k in 0..8 {
+    lane_of(mask, k) == if k == result { 0 } else { lane_of(old mask, k) }
+  }
+
+  lane = mask.trailing_zeros() / 8
+  mask &= ~(u64(0xff) << (8 * lane))
+  lane
+}
+
+inline fn with_lane(bytes: u64, lane: Lane, byte: u8) -> u64 {
+  proved require lane_of(bytes, lane) == 0
+  claim every k in 0..8 {
+    lane_of(result, k) == if k == lane { byte } else { lane_of(bytes, k) }
+  }
+
+  bytes | (u64(byte) << (8 * lane))
 }
