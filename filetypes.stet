@@ -4,6 +4,7 @@
 pub module
 
 import ./src/candidates { Candidates }
+import ./src/evidence
 import ./src/layout
 import ./src/lookup
 import ./src/pack
@@ -89,7 +90,7 @@ pub fn Graph.load(take bytes: List<u8>) -> Graph fails Damaged {
 pub data Match { type_name: Str, signature_index: Size, evidence: List<Evidence> }
 
 // An offset, the file's byte there, and a mask of the bits that mattered.
-pub type Evidence = record.Evidence
+pub type Evidence = evidence.Evidence
 
 // Returns the best signature that the file matches, and the bytes that prove it.
 pub fn Graph.identify(self, file: [u8]) -> Match? {
@@ -132,6 +133,6 @@ fn Graph.describe<S: Source>(self, winner: u32, input: S) -> Match {
   Match {
     type_name: record.type_name(@bytes, winner),
     signature_index: record.signature_index(@bytes, winner),
-    evidence: record.evidence(@bytes, winner, input),
+    evidence: evidence.gather(@bytes, winner, input),
   }
 }

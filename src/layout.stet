@@ -193,13 +193,17 @@ pub spec fn words_allow(words: [Word], offset: Int, byte: u8?) -> Bool {
   }
 }
 
+pub spec fn are_in_order(words: [Word]) -> Bool {
+  every j in 0..words.size {
+    every i in 0..j { words[i].offset + 8 <= words[j].offset }
+  }
+}
+
 // Whether the words are in order, and ask just what the tests do of each byte.
 pub spec fn encode(words: [Word], tests: [ByteTest]) -> Bool {
   opaque
-  (every word in words { word.is_tidy() })
-    and (every j in 0..words.size {
-      every i in 0..j { words[i].offset + 8 <= words[j].offset }
-    })
+  (every word in words { word.is_tidy() and word.is_in_range() })
+    and are_in_order(words)
     and every offset: Offset {
       every byte: u8? {
         words_allow(words, offset, byte) == signature.allow(tests, offset, byte)
@@ -218,10 +222,9 @@ pub fn add_words(tests: [ByteTest], edit words: List<Word>) {
     spec added = words[old words.size..]
 
     invariant (old words).is_prefix_of(words)
-    invariant word.is_tidy()
-      and every earlier in added { earlier.is_tidy() and earlier.offset + 8 <= word.offset }
-    invariant every j in 0..added.size {
-      every i in 0..j { added[i].offset + 8 <= added[j].offset }
+    invariant word.is_tidy() and are_in_order(added)
+    invariant every earlier in added {
+      earlier.is_tidy() and earlier.is_in_range() and earlier.offset + 8 <= word.offset
     }
 
     invariant done == tests.size or word.offset <= tests[done].offset

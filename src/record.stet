@@ -105,45 +105,3 @@ pub fn type_name(packed: [u8], record: Size) -> Str {
 pub fn signature_index(packed: [u8], record: Size) -> Size {
   packed.load_le32(record + layout.record_signature_index)
 }
-
-// A byte of the file, and the bits of it that mattered.
-pub data Evidence { offset: Offset, byte: u8, mask: u8 }
-
-// Returns the bytes that passed a record's tests, in the order of their offsets.
-pub fn evidence<S: Source>(packed: [u8], record: Size, input: S) -> List<Evidence> {
-  proved require shape.has_header(packed), is_confirmed(packed, record, input)
-  claim never panics
-  claim terminates
-  claim every shown in result { input.known(shown.offset) == shown.byte }
-
-  words = words_of(packed, record)
-  var found = List<Evidence>()
-  found.reserve(8 * (words.size / layout.word_size))
-  for i in 0..words.size / layout.word_size {
-    invariant every shown in found { input.known(shown.offset) == shown.byte }
-
-    word = Word.load(words, layout.word_size * i)
-    prove word == shape.word(packed, record, i)
-    add_evidence(word, input, edit found)
-  }
-
-  found
-}
-
-inline fn add_evidence<S: Source>(word: Word, input: S, edit found: List<Evidence>) {
-  proved require word.is_in_range(), has_passed(word, input)
-  proved require every shown in found { input.known(shown.offset) == shown.byte }
-  claim never panics
-  claim terminates
-  claim every shown in found { input.known(shown.offset) == shown.byte }
-
-  var lanes = word.tested
-  while lanes != 0 {
-    invariant lanes & ~word.tested == 0
-    decreases lanes
-
-    passed = word.test_at(layout.pop_lane(edit lanes))
-    byte = input.recall(passed.offset) else panic("a record only matches bytes that were read")
-    found.push(Evidence { offset: passed.offset, byte, mask: passed.mask })
-  }
-}

@@ -42,6 +42,15 @@ pub spec fn word(packed: [u8], record: Int, index: Int) -> Word {
   word_at(packed, word_start(record, index))
 }
 
+pub spec fn words(packed: [u8], record: Int) -> [Word] {
+  opaque
+
+  claim result.size == word_count(packed, record)
+  claim every i in 0..result.size { result[i] == word(packed, record, i) }
+
+  range_list(0, word_count(packed, record)).map(i => word(packed, record, i))
+}
+
 pub spec fn signature_index(packed: [u8], record: Int) -> Int {
   u32_at(packed, record + layout.record_signature_index)
 }

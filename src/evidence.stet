@@ -1,0 +1,143 @@
+// The bytes that proved a match.
+
+import ./layout { Word, lane_of }
+import ./record as records { has_passed, is_confirmed }
+import ./shape
+import ./signature { ByteTest, Offset }
+import ./source { Source }
+
+// A byte of the file, and the bits of it that mattered.
+pub data Evidence { offset: Offset, byte: u8, mask: u8 }
+
+spec fn is_in_order(found: [Evidence]) -> Bool {
+  every j in 0..found.size {
+    every i in 0..j { found[i].offset < found[j].offset }
+  }
+}
+
+// Whether the evidence has each tested offset once, in order, and no other. Each mask has just the
+// bits that another byte would have to share with the one that's shown, to pass in its place.
+pub spec fn covers(found: [Evidence], tests: [ByteTest]) -> Bool {
+  is_in_order(found)
+    and (every wanted in tests {
+      any shown in found { shown.offset == wanted.offset }
+    })
+    and (every shown in found {
+      any wanted in tests { shown.offset == wanted.offset }
+    })
+    and every shown in found {
+      every other: u8 {
+        signature.allow(tests, shown.offset, other)
+          == (other & shown.mask == shown.byte & shown.mask)
+      }
+    }
+}
+
+// Whether this is a byte that passes one of the word's tests.
+spec fn Evidence.is_for(self, word: Word) -> Bool {
+  lane = @offset - word.offset
+  0 <= lane < 8
+    and word.tests(lane)
+    and word.allows(lane, @byte)
+    and @mask == lane_of(word.mask, lane)
+}
+
+spec fn has_offset(found: [Evidence], offset: Int) -> Bool {
+  any shown in found { shown.offset == offset }
+}
+
+spec fn has_all_of(found: [Evidence], word: Word) -> Bool {
+  every lane in 0..8 {
+    if word.tests(lane) { has_offset(found, word.offset + lane) }
+  }
+}
+
+// Like covers, for tests that have been packed into words.
+pub spec fn covers_words(found: [Evidence], words: [Word]) -> Bool {
+  (is_in_order(found) or not layout.are_in_order(words))
+    and (every word in words { has_all_of(found, word) })
+    and every shown in found {
+      any word in words { shown.is_for(word) }
+    }
+}
+
+// Returns the bytes that passed a record's tests, in the order of their offsets.
+pub fn gather<S: Source>(packed: [u8], record: Size, input: S) -> List<Evidence> {
+  proved require shape.has_header(packed), is_confirmed(packed, record, input)
+  claim never panics
+  claim terminates
+  claim every shown in result { input.known(shown.offset) == shown.byte }
+  claim covers_words(result, shape.words(packed, record))
+
+  words = records.words_of(packed, record)
+  var found = List<Evidence>()
+  found.reserve(8 * (words.size / layout.word_size))
+  for i in 0..words.size / layout.word_size {
+    invariant every shown in found { input.known(shown.offset) == shown.byte }
+    invariant covers_words(found, shape.words(packed, record)[..i])
+
+    word = Word.load(words, layout.word_size * i)
+    prove word == shape.word(packed, record, i)
+    add_bytes(word, input, edit found)
+  }
+
+  found
+}
+
+inline fn add_bytes<S: Source>(word: Word, input: S, edit found: List<Evidence>) {
+  proved require word.is_in_range(), has_passed(word, input)
+  claim never panics
+  claim terminates
+  claim are_added(old found, found, word, input) and has_all_of(found, word)
+
+  var lanes = word.tested
+  while lanes != 0 {
+    invariant lanes & ~word.tested == 0 and are_added(old found, found, word, input)
+    invariant every lane in 0..8 {
+      if layout.has_lane(lanes, lane) {
+        every i in old found.size..found.size { found[i].offset < word.offset + lane }
+      } else if word.tests(lane) {
+        has_offset(found, word.offset + lane)
+      }
+    }
+
+    decreases lanes
+
+    passed = word.test_at(layout.pop_lane(edit lanes))
+    byte = input.recall(passed.offset) else panic("a record only matches bytes that were read")
+    found.push(Evidence { offset: passed.offset, byte, mask: passed.mask })
+  }
+}
+
+// Whether a list has only grown, by bytes that passed the word's tests, in order.
+spec fn are_added<S: Source>(before: [Evidence], after: [Evidence], word: Word, input: S) -> Bool {
+  before.is_prefix_of(after) and every j in before.size..after.size {
+    after[j].is_for(word)
+      and input.known(after[j].offset) == after[j].byte
+      and every i in before.size..j { after[i].offset < after[j].offset }
+  }
+}
+
+pub proof fn covers_what_words_encode(found: [Evidence], words: [Word], tests: [ByteTest]) {
+  require covers_words(found, words), layout.encode(words, tests)
+  claim covers(found, tests)
+
+  unfold layout.encode(words, tests)
+
+  // An offset is tested just if a missing byte there isn't allowed.
+  prove every wanted in tests { has_offset(found, wanted.offset) } by {
+    prove not signature.allow(tests, wanted.offset, none)
+    prove not layout.words_allow(words, wanted.offset, none)
+  }
+
+  prove every shown in found { not signature.allow(tests, shown.offset, none) } by {
+    prove not layout.words_allow(words, shown.offset, none)
+  }
+
+  prove every shown in found {
+    every other: u8 {
+      layout.words_allow(words, shown.offset, other)
+        == (other & shown.mask == shown.byte & shown.mask)
+    }
+  }
+}
