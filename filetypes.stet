@@ -4,6 +4,7 @@
 pub module
 
 import ./src/candidates { Candidates }
+import ./src/contents
 import ./src/evidence
 import ./src/layout
 import ./src/lookup
@@ -62,6 +63,7 @@ pub type Growth = Int where it >= 1
 pub fn build(signatures: [Signature], max_bytes: Size, max_growth: Growth = 32) -> Graph
     fails TooLarge {
   claim if succeeds { result.bytes.size <= max_bytes }
+  claim if succeeds { contents.stand_for(result.bytes, signatures) }
 
   limit = min(max_bytes, layout.max_graph_size)
   candidates = Candidates.of(signatures)
@@ -70,7 +72,9 @@ pub fn build(signatures: [Signature], max_bytes: Size, max_growth: Growth = 32) 
   if needed > limit { fail TooLarge { needed, limit } }
 
   budget = if max_growth > limit / needed { limit } else { max_growth * needed }
-  bytes = pack.pack(candidates, plan.grow(candidates, budget - fixed_size))
+  packed = pack.pack(candidates, plan.grow(candidates, budget - fixed_size))
+  proof contents.candidates_carry_over(packed.bytes, candidates, packed.records, signatures)
+  bytes = take packed.bytes
   if bytes.size > limit { panic("the plan counted its bytes wrongly") }
   validate.validate(bytes) catch problem { panic("a new graph isn't valid: {problem}") }
   Graph { bytes }

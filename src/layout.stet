@@ -270,6 +270,9 @@ inline fn Word.add(edit self, lane: Lane, wanted: ByteTest) {
 pub inline fn Word.end(self) -> Int { @offset + u64(@tested).bit_width() }
 
 pub fn Word.write(self, edit packed: List<u8>) {
+  claim (old packed).is_prefix_of(packed) and packed.size == old packed.size + word_size
+  claim shape.word_at(packed, old packed.size) == self
+
   packed.put_le64(to_place(@offset, @tested))
   packed.put_le64(@mask)
   packed.put_le64(@value)

@@ -1,9 +1,11 @@
 // Writes a graph in the format that layout.stet describes.
 
 import ./candidates { Candidates, Rank }
+import ./contents
 import ./layout
 import ./plan { Fork, Node, NodeId, Plan, Target }
 import ./screen
+import ./shape
 
 // The size of everything but the nodes, which is the same whatever shape the graph has.
 pub fn size_without_nodes(candidates: Candidates) -> Int {
@@ -13,26 +15,63 @@ pub fn size_without_nodes(candidates: Candidates) -> Int {
     + candidates.words.size * layout.word_size
 }
 
-pub fn pack(candidates: Candidates, graph: Plan) -> List<u8> {
+// A graph's bytes, with the address of each candidate's record.
+pub data Packed { bytes: List<u8>, records: List<u32> }
+
+pub fn pack(candidates: Candidates, graph: Plan) -> Packed {
+  claim contents.has_all(result.bytes, candidates, result.records)
+
   var packed = List<u8>()
   packed.reserve_exact(size_without_nodes(candidates) + graph.size)
   packed.extend(layout.magic)
   packed.grow_to(layout.header_size, 0)
-  packed.extend(candidates.names)
+  records = write_records(candidates, edit packed)
 
-  packed.store_le32(layout.header_records, u32(packed.size))
-  records = List.filled_by(
-    candidates.ranked.size,
-    rank => write_record(candidates, Rank(rank), edit packed),
-  )
-  packed.store_le32(layout.header_nodes, u32(packed.size))
+  nodes_start = u32(packed.size)
+  spec without_nodes = packed
   root = write_nodes(graph, records, edit packed)
+  finish_header(u32(layout.header_size + candidates.names.size), nodes_start, root, edit packed)
+  proof contents.records_are_kept(without_nodes, packed, candidates, records, nodes_start)
+  Packed { bytes: packed, records }
+}
+
+fn finish_header(records_start: u32, nodes_start: u32, root: u32, edit packed: List<u8>) {
+  claim contents.is_kept(old packed, packed, packed.size) and packed.size == old packed.size
+  claim shape.records_start(packed) == records_start and shape.nodes_start(packed) == nodes_start
+
+  packed.store_le32(layout.header_records, records_start)
+  packed.store_le32(layout.header_nodes, nodes_start)
   packed.store_le32(layout.header_root, root)
   packed.store_le32(layout.header_checksum, layout.checksum(packed))
-  packed
+}
+
+// Writes the names and the records, and returns the records' addresses.
+fn write_records(candidates: Candidates, edit packed: List<u8>) -> List<u32> {
+  proved require packed.size == layout.header_size
+  claim result.size == candidates.ranked.size
+  claim contents.has_records(packed, candidates, result, packed.size)
+
+  packed.extend(candidates.names)
+  var records = List<u32>()
+  records.reserve_exact(candidates.ranked.size)
+  for rank in 0..candidates.ranked.size {
+    invariant records.size == rank
+      and contents.has_records(packed, candidates, records, packed.size)
+
+    spec before = packed
+    address = write_record(candidates, Rank(rank), edit packed)
+    proof contents.records_are_kept(before, packed, candidates, records, address)
+    records.push(address)
+  }
+
+  records
 }
 
 fn write_record(candidates: Candidates, rank: Rank, edit packed: List<u8>) -> u32 {
+  claim (old packed).is_prefix_of(packed) and result == old packed.size
+  claim shape.record_end(packed, result) == packed.size
+  claim contents.has_record(packed, result, candidates, rank)
+
   address = u32(packed.size)
   candidate = candidates.ranked[rank]
   words = candidates.words_of(rank)
@@ -40,7 +79,15 @@ fn write_record(candidates: Candidates, rank: Rank, edit packed: List<u8>) -> u3
   packed.put_le32(u32(candidate.signature_index))
   packed.put_le32(u32(layout.header_size + candidate.name_start))
   packed.put_le32(u32(candidate.name_size))
-  for word in words { word.write(edit packed) }
+  spec head = packed
+  for done, word in words {
+    invariant head.is_prefix_of(packed) and packed.size == shape.word_start(address, done)
+    invariant every i in 0..done { shape.word(packed, address, i) == words[i] }
+
+    word.write(edit packed)
+  }
+
+  prove shape.words(packed, address) == words
   address
 }
 
@@ -60,6 +107,8 @@ fn Addresses.of_target(self, graph: Plan, target: Target) -> u32 {
 
 // Returns the address of the root, which is the last node to be written.
 fn write_nodes(graph: Plan, records: [u32], edit packed: List<u8>) -> u32 {
+  claim (old packed).is_prefix_of(packed)
+
   var addresses = Addresses { records, nodes: List.filled(graph.nodes.size, layout.no_node) }
   for id in graph.leaves_first() {
     addresses.nodes[id] = u32(packed.size)
@@ -73,6 +122,8 @@ fn write_nodes(graph: Plan, records: [u32], edit packed: List<u8>) -> u32 {
 }
 
 fn write_node(graph: Plan, node: Node, addresses: Addresses, edit packed: List<u8>) {
+  claim (old packed).is_prefix_of(packed)
+
   next = addresses.of_link(graph, node.next)
   var best = addresses.records[node.ranks[0]]
   if next != layout.no_node { best = min(best, packed.load_le32(next + layout.node_best)) }
@@ -91,6 +142,8 @@ fn write_node(graph: Plan, node: Node, addresses: Addresses, edit packed: List<u
 }
 
 fn write_screen(graph: Plan, addresses: Addresses, edit packed: List<u8>) {
+  claim (old packed).is_prefix_of(packed)
+
   ways = graph.ways
   targets = graph.way_targets.map(target => addresses.of_target(graph, target))
   by_offset = ways.sorted_indexes((a, b) => a.filter.offset() < b.filter.offset())
@@ -122,6 +175,8 @@ fn write_screen(graph: Plan, addresses: Addresses, edit packed: List<u8>) {
 }
 
 fn write_cells(fork: Fork, edit packed: List<u8>) {
+  claim (old packed).is_prefix_of(packed)
+
   start = packed.size
   packed.grow_by(fork.selector.cell_count() * layout.cell_size, 0)
   for index, slot in reverse fork.slots {
