@@ -8,10 +8,12 @@ import ./src/contents
 import ./src/evidence
 import ./src/layout
 import ./src/lookup
-import ./src/pack
+import ./src/pack { Packed }
+import ./src/paths
 import ./src/plan
 import ./src/reader { Reader }
 import ./src/record
+import ./src/screen_audit
 import ./src/shape
 import ./src/signature
 import ./src/source { Source, WholeFile, answers_came_from }
@@ -63,7 +65,9 @@ pub type Growth = Int where it >= 1
 pub fn build(signatures: [Signature], max_bytes: Size, max_growth: Growth = 32) -> Graph
     fails TooLarge {
   claim if succeeds { result.bytes.size <= max_bytes }
-  claim if succeeds { contents.stand_for(result.bytes, signatures) }
+  claim if succeeds {
+    contents.stand_for(result.bytes, signatures) and paths.is_complete(result.bytes)
+  }
 
   limit = min(max_bytes, layout.max_graph_size)
   candidates = Candidates.of(signatures)
@@ -72,11 +76,16 @@ pub fn build(signatures: [Signature], max_bytes: Size, max_growth: Growth = 32) 
   if needed > limit { fail TooLarge { needed, limit } }
 
   budget = if max_growth > limit / needed { limit } else { max_growth * needed }
-  packed = pack.pack(candidates, plan.grow(candidates, budget - fixed_size))
-  proof contents.candidates_carry_over(packed.bytes, candidates, packed.records, signatures)
-  bytes = take packed.bytes
+  grown = plan.grow(candidates, budget - fixed_size)
+  Packed { bytes, records, promises } = pack.pack(candidates, grown)
+  proof contents.candidates_carry_over(bytes, candidates, records, signatures)
+  proof contents.no_other_records(bytes, candidates, records)
   if bytes.size > limit { panic("the plan counted its bytes wrongly") }
   validate.validate(bytes) catch problem { panic("a new graph isn't valid: {problem}") }
+  if not screen_audit.is_complete(bytes, records, promises) {
+    panic("a new graph could miss a match")
+  }
+
   Graph { bytes }
 }
 

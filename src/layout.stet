@@ -126,6 +126,15 @@ pub inline fn Selector.slot_of(self, bytes: u64) -> u64 {
 
 pub fn Selector.cell_count(self) -> Int { Int((u64.max_value() >> @shift) / slots_per_cell) + 1 }
 
+// The offset after the last byte that it looks at.
+pub inline fn Selector.end(self) -> Int {
+  claim every lane in 0..8 {
+    if lane_of(@mask, lane) != 0 { @offset + lane < result }
+  }
+
+  @offset + (@mask.bit_width() + 7) / 8
+}
+
 pub spec fn Selector.slot_count(self) -> Int { slots_per_cell * @cell_count() }
 
 // Whether each byte that it looks at has an offset that a file could have.

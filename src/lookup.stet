@@ -48,8 +48,8 @@ inline fn best_by_branches(packed: [u8], branches: [u8], file: [u8]) -> u32 {
     prove branch == shape.branch(packed, i)
     selector = Selector.load(packed, branch)
     prove selector.offset == paths.branch_offset(packed, i)
-    slot = selector.slot_of(padded_bytes(file, selector.offset) else break)
-    if walk.slot_target(packed, branch, slot) is some(target) {
+    bytes = padded_bytes(file, selector.offset) else break
+    if walk.arm_for(packed, branch, selector, bytes) is some(target) {
       best = follow(packed, target, best, file)
     }
   }

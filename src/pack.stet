@@ -1,5 +1,6 @@
 // Writes a graph in the format that layout.stet describes.
 
+import ./audit { Promise }
 import ./candidates { Candidates, Rank }
 import ./contents
 import ./layout
@@ -15,10 +16,11 @@ pub fn size_without_nodes(candidates: Candidates) -> Int {
     + candidates.words.size * layout.word_size
 }
 
-// A graph's bytes, with the address of each candidate's record.
-pub data Packed { bytes: List<u8>, records: List<u32> }
+// A graph's bytes, with the address of each candidate's record, and each node's promise.
+pub data Packed { bytes: List<u8>, records: List<u32>, promises: List<Promise> }
 
 pub fn pack(candidates: Candidates, graph: Plan) -> Packed {
+  from graph
   claim contents.has_all(result.bytes, candidates, result.records)
 
   var packed = List<u8>()
@@ -29,10 +31,10 @@ pub fn pack(candidates: Candidates, graph: Plan) -> Packed {
 
   nodes_start = u32(packed.size)
   spec without_nodes = packed
-  root = write_nodes(graph, records, edit packed)
+  (root, promises) = write_nodes(graph, records, edit packed)
   finish_header(u32(layout.header_size + candidates.names.size), nodes_start, root, edit packed)
   proof contents.records_are_kept(without_nodes, packed, candidates, records, nodes_start)
-  Packed { bytes: packed, records }
+  Packed { bytes: packed, records, promises }
 }
 
 fn finish_header(records_start: u32, nodes_start: u32, root: u32, edit packed: List<u8>) {
@@ -105,20 +107,23 @@ fn Addresses.of_target(self, graph: Plan, target: Target) -> u32 {
   }
 }
 
-// Returns the address of the root, which is the last node to be written.
-fn write_nodes(graph: Plan, records: [u32], edit packed: List<u8>) -> u32 {
+// Returns the address of the root, which is the last node to be written, and the promises.
+fn write_nodes(graph: Plan, records: [u32], edit packed: List<u8>) -> (u32, List<Promise>) {
+  from graph
   claim (old packed).is_prefix_of(packed)
 
   var addresses = Addresses { records, nodes: List.filled(graph.nodes.size, layout.no_node) }
+  var promises = List<Promise>()
   for id in graph.leaves_first() {
     addresses.nodes[id] = u32(packed.size)
+    promises.push(Promise { node: addresses.nodes[id], ranks: graph.nodes[id].ranks })
     write_node(graph, graph.nodes[id], addresses, edit packed)
   }
 
-  if graph.ways.is_empty() { return addresses.of_link(graph, graph.rest) }
+  if graph.ways.is_empty() { return (addresses.of_link(graph, graph.rest), promises) }
   root = u32(packed.size)
   write_screen(graph, addresses, edit packed)
-  root
+  (root, promises)
 }
 
 fn write_node(graph: Plan, node: Node, addresses: Addresses, edit packed: List<u8>) {

@@ -25,11 +25,15 @@ pub spec fn slot_arm(packed: [u8], branch: Int, slot: Int) -> u32? {
   shape.u32_at(packed, try shape.slot_link(packed, branch, slot))
 }
 
+pub spec fn key_arm(packed: [u8], branch: Int, key: u64) -> u32? {
+  slot_arm(packed, branch, Int(shape.selector(packed, branch).slot_of(key)))
+}
+
 // The arm that a branch sends a file down.
 pub spec fn arm(packed: [u8], branch: Int, file: [u8]) -> u32? {
   selector = shape.selector(packed, branch)
   if not has_bytes_for(file, selector) { return none }
-  slot_arm(packed, branch, Int(selector.slot_of(window(file, selector.offset))))
+  key_arm(packed, branch, window(file, selector.offset) & selector.mask)
 }
 
 // Whether a list has the record, with no worse one ahead of it.

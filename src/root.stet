@@ -65,11 +65,10 @@ pub inline fn Screen.of(packed: [u8]) -> Screen {
   }
 }
 
-pub data Question { bytes: [u8] }
+pub data Question { bytes: [u8] } where bytes.size == layout.question_size
 
 pub inline fn Screen.question(self, index: Size, packed: ProofOnly<List<u8>>) -> Question {
   proved require are_questions(@questions, packed), index < shape.question_count(packed)
-  claim result.bytes.size == layout.question_size
   claim result.best() == paths.question_best(packed, index)
   claim result.target() == shape.question_target(packed, index)
   claim result.offset() == paths.question_offset(packed, index)

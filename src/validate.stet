@@ -162,7 +162,7 @@ fn valid_node_end(packed: [u8], node: Size, checked: Checked) -> Size? {
 }
 
 // Returns where a branch's targets start and how many it has, or none if it's malformed.
-fn valid_branch_links(packed: [u8], node: Size) -> (Size, Size)? {
+pub fn valid_branch_links(packed: [u8], node: Size) -> (Size, Size)? {
   claim never panics
   claim if result is some((start, count)) {
     selector = shape.selector(packed, node)

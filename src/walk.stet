@@ -152,14 +152,24 @@ inline fn branch_target<S: Source, E>(
     paths.same_lanes_are_equal(bytes, paths.window(file, selector.offset), selector.mask)
   }
 
-  slot_target(packed, node, selector.slot_of(bytes))
+  arm_for(packed, node, selector, bytes)
 }
 
-// Returns a branch's target for a slot, if it has one.
-pub inline fn slot_target(packed: [u8], node: Size, slot: u64) -> u32? {
-  proved require shape.is_branch(packed, node), slot < shape.selector(packed, node).slot_count()
+// Returns a branch's target for these eight bytes, if it has one.
+pub inline fn arm_for(packed: [u8], node: Size, selector: Selector, bytes: u64) -> u32? {
+  proved require shape.is_branch(packed, node), selector == shape.selector(packed, node)
   claim never panics
   claim if result is some(arm) { shape.is_arm(packed, node, arm) }
+  claim result == paths.key_arm(packed, node, bytes & selector.mask)
+
+  slot = selector.slot_of(bytes)
+  prove (bytes & selector.mask) & selector.mask == bytes & selector.mask
+  prove slot == selector.slot_of(bytes & selector.mask)
+  proof unfold shape.slot_link(packed, node, Int(slot))
+  slot_target(packed, node, slot)
+}
+
+pub inline fn slot_target(packed: [u8], node: Size, slot: u64) -> u32? {
   claim result == paths.slot_arm(packed, node, Int(slot))
 
   proof unfold shape.slot_link(packed, node, Int(slot))
