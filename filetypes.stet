@@ -3,6 +3,7 @@
 
 pub module
 
+import ./src/answer { is_right, is_right_type }
 import ./src/candidates { Candidates }
 import ./src/contents
 import ./src/evidence
@@ -16,7 +17,7 @@ import ./src/record
 import ./src/screen_audit
 import ./src/shape
 import ./src/signature
-import ./src/source { Source, WholeFile, answers_came_from }
+import ./src/source { WholeFile, answers_came_from }
 import ./src/validate
 
 pub type Offset = signature.Offset
@@ -55,6 +56,12 @@ TooLarge is Shown {
 pub type Graph { pub readonly bytes: List<u8> }
   claim shape.is_well_formed(@bytes)
 
+// What build guarantees of its graph, and what the lookups' claims rest on. It depends only on the
+// bytes, so it's still true after they've been saved and loaded.
+pub spec fn Graph.stands_for(self, signatures: [Signature]) -> Bool {
+  contents.stand_for(@bytes, signatures) and paths.is_complete(@bytes)
+}
+
 pub type Growth = Int where it >= 1
 
 // Compiles the signatures into a graph of at most max_bytes. The format's own limit, one byte short
@@ -65,9 +72,7 @@ pub type Growth = Int where it >= 1
 pub fn build(signatures: [Signature], max_bytes: Size, max_growth: Growth = 32) -> Graph
     fails TooLarge {
   claim if succeeds { result.bytes.size <= max_bytes }
-  claim if succeeds {
-    contents.stand_for(result.bytes, signatures) and paths.is_complete(result.bytes)
-  }
+  claim if succeeds { result.stands_for(signatures) }
 
   limit = min(max_bytes, layout.max_graph_size)
   candidates = Candidates.of(signatures)
@@ -93,14 +98,15 @@ pub fn build(signatures: [Signature], max_bytes: Size, max_growth: Growth = 32) 
 pub fn Graph.load(take bytes: List<u8>) -> Graph fails Damaged {
   claim never panics
   claim terminates
+  claim if succeeds { result.bytes == bytes }
 
   validate.validate(bytes)
   Graph { bytes }
 }
 
-// The signature that won, with its position in the list that the graph was built from. The evidence
-// has each byte that it tests, once, in the order of their offsets.
-pub data Match { type_name: Str, signature_index: Size, evidence: List<Evidence> }
+// The type_name and signature_index of the signature that won. Its evidence has each byte that it
+// tests, once, in the order of their offsets.
+pub type Match = answer.Match
 
 // An offset, the file's byte there, and a mask of the bits that mattered.
 pub type Evidence = evidence.Evidence
@@ -109,11 +115,23 @@ pub type Evidence = evidence.Evidence
 pub fn Graph.identify(self, file: [u8]) -> Match? {
   claim never panics
   claim terminates
-  claim if result is some(found) {
-    every shown in found.evidence { file.get(shown.offset) == shown.byte }
+  claim every signatures: List<Signature> {
+    if @stands_for(signatures) { is_right(result, signatures, file) }
   }
 
-  @describe(try lookup.in_memory(@bytes, file), WholeFile { bytes: file })
+  // This much is true even of a forged graph.
+  claim if result is some(shown) { evidence.is_in(shown.evidence, file) }
+
+  best = lookup.in_memory(@bytes, file)
+  found = best.map(winner => answer.describe(@bytes, winner, WholeFile { bytes: file }))
+  prove source.agrees(WholeFile { bytes: file }, file)
+  prove every signatures: List<Signature> {
+    if @stands_for(signatures) { is_right(found, signatures, file) }
+  } by {
+    answer.best_record_is_right(@bytes, best, found, signatures, file)
+  }
+
+  found
 }
 
 // Returns just the type that identify would, and allocates nothing.
@@ -121,31 +139,48 @@ pub fn Graph.type_of(self, file: [u8]) -> Str? {
   claim never panics
   claim terminates
   claim never allocates
+  claim every signatures: List<Signature> {
+    if @stands_for(signatures) { is_right_type(result, signatures, file) }
+  }
 
-  record.type_name(@bytes, try lookup.in_memory(@bytes, file))
+  best = lookup.in_memory(@bytes, file)
+  found = best.map(winner => record.type_name(@bytes, winner))
+  prove every signatures: List<Signature> {
+    if @stands_for(signatures) { is_right_type(found, signatures, file) }
+  } by {
+    answer.best_record_wins(@bytes, best, signatures, file)
+  }
+
+  found
 }
 
 // Like identify, for a file that isn't in memory. byte_at returns the byte at an offset, or none if
 // that's beyond the end. It's asked about each offset at most once, and its failure is passed on.
 pub fn Graph.identify_with<E>(self, byte_at: fn(Offset) -> u8? fails E) -> Match? fails E {
   claim every file: List<u8> {
-    if succeeds and answers_came_from(file) and result is some(found) {
-      every shown in found.evidence { file.get(shown.offset) == shown.byte }
+    every signatures: List<Signature> {
+      if succeeds and answers_came_from(file) and @stands_for(signatures) {
+        is_right(result, signatures, file)
+      }
+    }
+  }
+
+  claim every file: List<u8> {
+    if succeeds and answers_came_from(file) and result is some(shown) {
+      evidence.is_in(shown.evidence, file)
     }
   }
 
   var seen = Reader.new()
-  winner = try lookup.on_demand(@bytes, edit seen, byte_at)
-  @describe(winner, seen)
-}
-
-fn Graph.describe<S: Source>(self, winner: u32, input: S) -> Match {
-  from self
-  proved require record.is_confirmed(@bytes, winner, input)
-
-  Match {
-    type_name: record.type_name(@bytes, winner),
-    signature_index: record.signature_index(@bytes, winner),
-    evidence: evidence.gather(@bytes, winner, input),
+  best = lookup.on_demand(@bytes, edit seen, byte_at)
+  found = best.map(winner => answer.describe(@bytes, winner, seen))
+  prove every file: List<u8> {
+    every signatures: List<Signature> {
+      if source.agrees(seen, file) and @stands_for(signatures) { is_right(found, signatures, file) }
+    }
+  } by {
+    answer.best_record_is_right(@bytes, best, found, signatures, file)
   }
+
+  found
 }

@@ -9,6 +9,10 @@ import ./source { Source }
 // A byte of the file, and the bits of it that mattered.
 pub data Evidence { offset: Offset, byte: u8, mask: u8 }
 
+pub spec fn is_in(found: [Evidence], file: [u8]) -> Bool {
+  every shown in found { file.get(shown.offset) == shown.byte }
+}
+
 spec fn is_in_order(found: [Evidence]) -> Bool {
   every j in 0..found.size {
     every i in 0..j { found[i].offset < found[j].offset }

@@ -133,6 +133,7 @@ pub spec fn is_found_on_demand(packed: [u8], wanted: Int, file: [u8]) -> Bool {
 
 // Whether every file is led to every record that it matches, whichever way it's read.
 pub spec fn is_complete(packed: [u8]) -> Bool {
+  opaque
   are_branches_in_order(packed, shape.branch_count(packed))
     and are_gates_in_order(packed, shape.gate_count(packed))
     and every file: List<u8> {

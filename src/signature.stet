@@ -29,6 +29,14 @@ pub spec fn outranks(signatures: [Signature], a: Int, b: Int) -> Bool {
   first.priority > second.priority or (first.priority == second.priority and a < b)
 }
 
+// Whether trying every signature in priority order would stop at this one.
+pub spec fn wins(signatures: [Signature], index: Int, file: [u8]) -> Bool {
+  winner = signatures.get(index) else return false
+  winner.matches(file) and every other, rival in signatures {
+    if other != index and rival.matches(file) { outranks(signatures, index, other) }
+  }
+}
+
 // Whether a file that has this byte at the offset, or none there, passes the tests on that offset.
 pub spec fn allow(tests: [ByteTest], offset: Int, byte: u8?) -> Bool {
   every wanted in tests {
