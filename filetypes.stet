@@ -5,16 +5,13 @@ pub module
 
 import ./src/answer { is_right, is_right_type }
 import ./src/candidates { Candidates }
-import ./src/contents
+import ./src/compile
 import ./src/evidence
 import ./src/layout
 import ./src/lookup
-import ./src/pack { Packed }
-import ./src/paths
-import ./src/plan
+import ./src/pack
 import ./src/reader { Reader }
 import ./src/record
-import ./src/screen_audit
 import ./src/shape
 import ./src/signature
 import ./src/source { WholeFile, answers_came_from }
@@ -59,7 +56,7 @@ pub type Graph { pub readonly bytes: List<u8> }
 // What build guarantees of its graph, and what the lookups' claims rest on. It depends only on the
 // bytes, so it's still true after they've been saved and loaded.
 pub spec fn Graph.stands_for(self, signatures: [Signature]) -> Bool {
-  contents.stand_for(@bytes, signatures) and paths.is_complete(@bytes)
+  compile.is_graph_of(@bytes, signatures)
 }
 
 pub type Growth = Int where it >= 1
@@ -71,27 +68,32 @@ pub type Growth = Int where it >= 1
 // much room is left, the graph falls back to lists at max_growth times the size of a plain list.
 pub fn build(signatures: [Signature], max_bytes: Size, max_growth: Growth = 32) -> Graph
     fails TooLarge {
-  claim if succeeds { result.bytes.size <= max_bytes }
-  claim if succeeds { result.stands_for(signatures) }
+  claim if succeeds {
+    result.bytes.size <= max_bytes and result.stands_for(signatures)
+  }
+
+  // It only refuses what a plain list can't hold, and says how large that list would be.
+  claim fails == (pack.plain_size(Candidates.of(signatures)) > min(max_bytes, 0xffff_ffff))
+  claim if fails TooLarge { needed: room, .. } {
+    room == pack.plain_size(Candidates.of(signatures)) and room <= ample_room(signatures)
+  }
 
   limit = min(max_bytes, layout.max_graph_size)
   candidates = Candidates.of(signatures)
-  fixed_size = pack.size_without_nodes(candidates)
-  needed = fixed_size + plan.smallest_size(candidates.ranked.size)
+  needed = pack.plain_size(candidates)
   if needed > limit { fail TooLarge { needed, limit } }
 
   budget = if max_growth > limit / needed { limit } else { max_growth * needed }
-  grown = plan.grow(candidates, budget - fixed_size)
-  Packed { bytes, records, promises } = pack.pack(candidates, grown)
-  proof contents.candidates_carry_over(bytes, candidates, records, signatures)
-  proof contents.no_other_records(bytes, candidates, records)
-  if bytes.size > limit { panic("the plan counted its bytes wrongly") }
-  validate.validate(bytes) catch problem { panic("a new graph isn't valid: {problem}") }
-  if not screen_audit.is_complete(bytes, records, promises) {
-    panic("a new graph could miss a match")
-  }
+  audited = compile.audited_graph(candidates, budget, signatures)
+  Graph { bytes: audited else compile.plain_list(candidates, signatures) }
+}
 
-  Graph { bytes }
+// This is enough even if no two signatures share a name, and no two tests share a word.
+spec fn ample_room(signatures: [Signature]) -> Int {
+  32
+    + 20 * signatures.size
+    + signatures.sum(given => given.type_name.size)
+    + 24 * signatures.sum(given => given.tests.size)
 }
 
 // Turns a graph's saved bytes back into the graph.

@@ -44,13 +44,28 @@ pub spec fn Candidates.stand_for(self, signatures: [Signature]) -> Bool {
     }
 }
 
+pub spec fn Candidate.word_count(self) -> Int { @words_end - @words_start }
+
+pub spec fn word_total(ranked: [Candidate]) -> Int {
+  ranked.sum(candidate => candidate.word_count())
+}
+
+pub spec fn Candidates.uses_all_words(self) -> Bool { word_total(@ranked) == @words.size }
+
 pub fn Candidates.of(signatures: [Signature]) -> Candidates {
   claim result.stand_for(signatures)
+  claim result.uses_all_words()
+  claim result.ranked.size <= signatures.size
+  claim result.names.size <= signatures.sum(given => given.type_name.size)
+  claim result.words.size <= signatures.sum(given => given.tests.size)
 
   var ranked = List<Candidate>(), names = "", words = List<Word>(), name_starts = Map<Str, Size>()
   ranked.reserve_exact(signatures.size)
   name_starts.reserve(signatures.size)
   for signature_index, given in signatures {
+    invariant word_total(ranked) == words.size and ranked.size <= signature_index
+    invariant names.size <= signatures[..signature_index].sum(earlier => earlier.type_name.size)
+    invariant words.size <= signatures[..signature_index].sum(earlier => earlier.tests.size)
     invariant every name, start in name_starts { appears_at(names, name, start) }
     invariant every candidate in ranked { candidate.is_copy(names, words, signatures) }
     invariant every j in 0..ranked.size {

@@ -123,10 +123,20 @@ proof fn record_is_kept(
   prove shape.words(after, record) == shape.words(before, record)
 }
 
-// The graph has no records but those that were written.
+// Whether the graph has no records but these.
+pub spec fn has_only(packed: [u8], records: [u32]) -> Bool {
+  every record: Int {
+    if shape.is_record(packed, record) {
+      any written in records { written == record }
+    }
+  }
+}
+
 pub proof fn no_other_records(packed: [u8], candidates: Candidates, records: [u32]) {
   require has_all(packed, candidates, records)
-  claim every record: Int {
+  claim has_only(packed, records)
+
+  prove every record: Int {
     if shape.is_record(packed, record) {
       any written in records { written == record }
     }
@@ -196,6 +206,7 @@ pub proof fn candidates_carry_over(
 ) {
   require has_all(packed, candidates, records), candidates.stand_for(signatures)
   claim stand_for(packed, signatures)
+  claim every record in records { shape.is_record(packed, record) }
 
   no_other_records(packed, candidates, records)
   prove every rank, record in records {

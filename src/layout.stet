@@ -224,6 +224,7 @@ pub spec fn encode(words: [Word], tests: [ByteTest]) -> Bool {
 pub fn add_words(tests: [ByteTest], edit words: List<Word>) {
   proved require signature.are_rising(tests)
   claim (old words).is_prefix_of(words) and encode(words[old words.size..], tests)
+  claim words.size <= old words.size + tests.size
 
   first = tests.first() else return
   var word = Word { offset: first.offset }
@@ -231,6 +232,7 @@ pub fn add_words(tests: [ByteTest], edit words: List<Word>) {
     spec added = words[old words.size..]
 
     invariant (old words).is_prefix_of(words)
+    invariant added.size < done or (added.size == 0 and word.offset == first.offset)
     invariant word.is_tidy() and are_in_order(added)
     invariant every earlier in added {
       earlier.is_tidy() and earlier.is_in_range() and earlier.offset + 8 <= word.offset

@@ -1,7 +1,7 @@
 // Writes a graph in the format that layout.stet describes.
 
 import ./audit { Promise }
-import ./candidates { Candidates, Rank }
+import ./candidates { Candidates, Rank, word_total }
 import ./contents
 import ./layout
 import ./plan { Fork, Node, NodeId, Plan, Target }
@@ -16,6 +16,11 @@ pub fn size_without_nodes(candidates: Candidates) -> Int {
     + candidates.words.size * layout.word_size
 }
 
+// The size of the smallest graph, which is one plain list.
+pub fn plain_size(candidates: Candidates) -> Int {
+  size_without_nodes(candidates) + plan.smallest_size(candidates.ranked.size)
+}
+
 // A graph's bytes, with the address of each candidate's record, and each node's promise.
 pub data Packed { bytes: List<u8>, records: List<u32>, promises: List<Promise> }
 
@@ -25,8 +30,6 @@ pub fn pack(candidates: Candidates, graph: Plan) -> Packed {
 
   var packed = List<u8>()
   packed.reserve_exact(size_without_nodes(candidates) + graph.size)
-  packed.extend(layout.magic)
-  packed.grow_to(layout.header_size, 0)
   records = write_records(candidates, edit packed)
 
   nodes_start = u32(packed.size)
@@ -37,9 +40,58 @@ pub fn pack(candidates: Candidates, graph: Plan) -> Packed {
   Packed { bytes: packed, records, promises }
 }
 
+// Returns a graph that's one list of all the candidates, and the addresses of its records.
+pub fn pack_plain(candidates: Candidates) -> (List<u8>, List<u32>) {
+  proved require candidates.uses_all_words(), plain_size(candidates) <= layout.max_graph_size
+  claim result.0.size == plain_size(candidates) and shape.has_header(result.0)
+  claim contents.has_all(result.0, candidates, result.1)
+  claim has_plain_root(result.0, result.1)
+
+  var packed = List<u8>()
+  records = write_records(candidates, edit packed)
+
+  nodes_start = u32(packed.size)
+  spec without_nodes = packed
+  if not records.is_empty() { write_plain_list(records, edit packed) }
+
+  root = if records.is_empty() { layout.no_node } else { nodes_start }
+  spec without_header = packed
+  finish_header(u32(layout.header_size + candidates.names.size), nodes_start, root, edit packed)
+  proof contents.records_are_kept(without_nodes, packed, candidates, records, nodes_start)
+  prove every at in layout.header_size..packed.size - 3 {
+    shape.u32_at(packed, at) == shape.u32_at(without_header, at)
+  }
+
+  (packed, records)
+}
+
+pub spec fn has_plain_root(packed: [u8], records: [u32]) -> Bool {
+  if records.is_empty() { return shape.root(packed) == layout.no_node }
+  shape.root(packed) == shape.nodes_start(packed)
+    and ends_in_list(packed, shape.root(packed), records)
+}
+
+spec fn ends_in_list(packed: [u8], list: Int, records: [u32]) -> Bool {
+  packed.size == list + layout.list_entries + layout.address_size * records.size
+    and records.first() == shape.u32_at(packed, list + layout.node_best)
+    and shape.next(packed, list) == layout.no_node
+    and shape.kind(packed, list) == records.size
+    and every i, record in records { shape.entry(packed, list, i) == record }
+}
+
+fn write_plain_list(records: [u32], edit packed: List<u8>) {
+  claim (old packed).is_prefix_of(packed) and ends_in_list(packed, old packed.size, records)
+
+  packed.put_le32(records[0])
+  packed.put_le32(layout.no_node)
+  packed.put_le32(u32(records.size))
+  packed.put_le32s(records, record => record)
+}
+
 fn finish_header(records_start: u32, nodes_start: u32, root: u32, edit packed: List<u8>) {
   claim contents.is_kept(old packed, packed, packed.size) and packed.size == old packed.size
   claim shape.records_start(packed) == records_start and shape.nodes_start(packed) == nodes_start
+  claim shape.root(packed) == root
 
   packed.store_le32(layout.header_records, records_start)
   packed.store_le32(layout.header_nodes, nodes_start)
@@ -47,18 +99,26 @@ fn finish_header(records_start: u32, nodes_start: u32, root: u32, edit packed: L
   packed.store_le32(layout.header_checksum, layout.checksum(packed))
 }
 
-// Writes the names and the records, and returns the records' addresses.
+// Writes a blank header, the names and the records, and returns the records' addresses.
 fn write_records(candidates: Candidates, edit packed: List<u8>) -> List<u32> {
-  proved require packed.size == layout.header_size
+  proved require packed.is_empty()
+  claim if candidates.uses_all_words() { packed.size == size_without_nodes(candidates) }
   claim result.size == candidates.ranked.size
   claim contents.has_records(packed, candidates, result, packed.size)
 
+  packed.extend(layout.magic)
+  packed.grow_to(layout.header_size, 0)
   packed.extend(candidates.names)
   var records = List<u32>()
   records.reserve_exact(candidates.ranked.size)
   for rank in 0..candidates.ranked.size {
     invariant records.size == rank
       and contents.has_records(packed, candidates, records, packed.size)
+    invariant packed.size
+      == layout.header_size
+        + candidates.names.size
+        + layout.record_words * rank
+        + layout.word_size * word_total(candidates.ranked[..rank])
 
     spec before = packed
     address = write_record(candidates, Rank(rank), edit packed)
@@ -72,6 +132,7 @@ fn write_records(candidates: Candidates, edit packed: List<u8>) -> List<u32> {
 fn write_record(candidates: Candidates, rank: Rank, edit packed: List<u8>) -> u32 {
   claim (old packed).is_prefix_of(packed) and result == old packed.size
   claim shape.record_end(packed, result) == packed.size
+  claim packed.size == shape.word_start(result, candidates.ranked[rank].word_count())
   claim contents.has_record(packed, result, candidates, rank)
 
   address = u32(packed.size)

@@ -1,6 +1,7 @@
 // Finishes an audit at the root, by checking that the screen lets every candidate's files through.
 
 import ./audit { Audit, Promise }
+import ./contents
 import ./implied { Implied }
 import ./layout { Selector, Word }
 import ./paths
@@ -9,13 +10,7 @@ import ./shape
 
 // Whether every file is led to every record that it matches.
 pub fn is_complete(packed: [u8], records: [u32], promises: [Promise]) -> Bool {
-  proved require shape.is_well_formed(packed)
-  proved require every record: Int {
-    if shape.is_record(packed, record) {
-      any written in records { written == record }
-    }
-  }
-
+  proved require shape.is_well_formed(packed), contents.has_only(packed, records)
   claim if result { paths.is_complete(packed) }
 
   if not audit.keeps_promises(packed, records, promises) { return false }

@@ -2,6 +2,8 @@
 
 import filetypes { Graph, Signature }
 import random
+import ../src/candidates { Candidates }
+import ../src/compile
 import ../tests/catalogs { Shape }
 import ../tests/disk
 import ../tests/plain
@@ -34,6 +36,10 @@ fn check_catalog(name: Str, signatures: [Signature], files: [List<u8>]) {
 fn check_graph(signatures: [Signature], files: [List<u8>], max_bytes: Size) {
   graph = Graph.load(filetypes.build(signatures, max_bytes).bytes)
   if graph.bytes.size > max_bytes { panic("a graph is over its limit") }
+  if compile.audited_graph(Candidates.of(signatures), max_bytes, signatures) != graph.bytes {
+    panic("a graph failed its audit, and fell back to a plain list")
+  }
+
   for file in files {
     found = graph.identify(file)
     if found?.signature_index != plain.best_signature(signatures, file) {
