@@ -89,6 +89,25 @@ test "the room that a refusal asks for is exactly enough" (seed: u64, count: u8)
   expect filetypes.build(signatures, needed - 1) fails TooLarge { .. }
 }
 
+fn expect_refusal_only_below_a_plain_list(signatures: [Signature]) {
+  size = plain.list_size(signatures)
+  expect filetypes.build(signatures, size).bytes.size == size
+  expect filetypes.build(signatures, size - 1) fails TooLarge { needed: size, limit: size - 1 }
+}
+
+test "a build is refused just below a plain list's size, counted another way" (
+  seed: u64,
+  count: u8,
+) {
+  var rng = random.new(seed)
+  expect_refusal_only_below_a_plain_list(random_signatures(edit rng, count))
+  expect_refusal_only_below_a_plain_list(disk.signatures(edit rng, count))
+}
+
+test "that size is right for extreme offsets and names too" (signatures: List<Signature>) {
+  expect_refusal_only_below_a_plain_list(signatures)
+}
+
 test "loose masks don't fill a generous limit, unless the caller asks" {
   var rng = random.new(1)
   signatures = catalogs.signatures(edit rng, :loose, 100)

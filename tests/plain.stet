@@ -31,3 +31,32 @@ pub fn evidence(signature: Signature, file: [u8]) -> List<Evidence> {
 
   found
 }
+
+// Returns the size of a plain list, worked out from the format's description.
+pub fn list_size(signatures: [Signature]) -> Int {
+  possible = signatures.filter(can_match)
+  if possible.is_empty() { return 20 }
+
+  names = Set.of(possible.map(signature => signature.type_name)).keys()
+  records = possible.sum(signature => 16 + 24 * word_count(signature))
+  20 + names.sum(name => name.size) + records + (12 + 4 * possible.size)
+}
+
+fn can_match(signature: Signature) -> Bool {
+  signature.tests.all(first => {
+    rivals = signature.tests.filter(other => other.offset == first.offset)
+    any byte in 0..256 {
+      rivals.all(rival => u8(byte) & rival.mask == rival.value & rival.mask)
+    }
+  })
+}
+
+// Returns the fewest runs of eight bytes that cover all the tests.
+fn word_count(signature: Signature) -> Int {
+  var count = 0, covered = 0
+  for offset in signature.tests.map(byte_test => byte_test.offset).sorted() {
+    if offset >= covered { (count, covered) = (count + 1, offset + 8) }
+  }
+
+  count
+}
