@@ -25,6 +25,10 @@ pub type Damaged = validate.Damaged
 // Returns the tests for exactly these bytes, starting at an offset.
 pub fn bytes_at(offset: Offset, values: [u8]) -> List<ByteTest> {
   require offset + values.size <= 1 << 56
+  claim result.size == values.size
+  claim every i, made in result {
+    (made.offset, made.value, made.mask) == (offset + i, values[i], 0xff)
+  }
 
   List.filled_by(values.size, i => ByteTest { offset: offset + i, value: values[i] })
 }
@@ -32,6 +36,10 @@ pub fn bytes_at(offset: Offset, values: [u8]) -> List<ByteTest> {
 // Like bytes_at, but each byte is compared only in the bits of its mask.
 pub fn masked_bytes_at(offset: Offset, values: [u8], masks: [u8]) -> List<ByteTest> {
   require offset + values.size <= 1 << 56, masks.size == values.size
+  claim result.size == values.size
+  claim every i, made in result {
+    (made.offset, made.value, made.mask) == (offset + i, values[i], masks[i])
+  }
 
   List.filled_by(values.size, i => ByteTest {
     offset: offset + i,

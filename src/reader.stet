@@ -27,6 +27,13 @@ pub Reader is Source {
   spec fn max_size(self) -> Int { @end }
 
   inline fn get<E>(edit self, offset: Offset, byte_at: fn(Offset) -> u8? fails E) -> u8? fails E {
+    // It only asks about a byte that it doesn't have, and that the file may have.
+    claim before source.ask(asked, _) {
+      asked == offset and offset < old @end and (old self).find(offset) is none
+    }
+
+    claim source.ask.calls.size <= 1
+
     if offset >= @end { return none }
     if @find(offset) is some(known) { return known }
 
