@@ -41,7 +41,6 @@ pub fn missing_bytes_never_pass(word: Word, file: [u8]) -> Bool {
   }
 
   var whole = WholeFile { bytes: file }
-  prove source.agrees(whole, file)
   record.word_passes(word, edit whole, _ => none)
 }
 

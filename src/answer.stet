@@ -77,8 +77,6 @@ pub proof fn best_record_wins(packed: [u8], best: u32?, signatures: [Signature],
   } by {
     copies_match_alike(packed, record, signatures, file)
   }
-
-  if best is some(record) { copies_match_alike(packed, record, signatures, file) }
 }
 
 pub proof fn best_record_is_right(
@@ -123,20 +121,11 @@ proof fn encoded_tests_pass_alike(words: [Word], given: Signature, file: [u8]) {
   claim every word in words { word.is_tidy() }
   claim given.matches(file) == every word in words { word.passes(file) }
 
-  unfold layout.encode(words, given.tests)
   if given.matches(file) {
     prove every word in words {
       every lane in 0..8 { word.allows(lane, file.get(word.offset + lane)) }
     } by {
       prove signature.allow(given.tests, word.offset + lane, file.get(word.offset + lane))
-    }
-  }
-
-  if every word in words { word.passes(file) } {
-    prove every wanted in given.tests {
-      signature.allow(given.tests, wanted.offset, file.get(wanted.offset))
-    } by {
-      prove layout.words_allow(words, wanted.offset, file.get(wanted.offset))
     }
   }
 }

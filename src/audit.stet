@@ -57,8 +57,8 @@ pub fn keeps_promises(packed: [u8], records: [u32], promises: [Promise]) -> Bool
 
   var starts = copy records, detours = List<Detour>()
   for done, promise in promises {
+    // Only the promises that have already been checked are relied on.
     invariant every earlier in promises[..done] { earlier.is_kept(packed, records) }
-    invariant are_starts(packed, records, starts)
 
     audit = Audit { packed, records, kept: promises[..done] }
     if not audit.keeps(promise, edit starts, edit detours) { return false }
@@ -118,7 +118,6 @@ fn Audit.is_list_of(self, list: Size, ranks: [Rank]) -> Bool {
     }
 
     entry = @packed.load_le32(list + layout.list_entries + layout.address_size * done)
-    prove entry == shape.entry(@packed, list, done)
     if entry != @records[rank] or entry < last { return false }
     last = entry
   }
@@ -140,10 +139,6 @@ fn Audit.arms_meet_again(self, branch: Size, next: u32) -> Bool {
   nodes_start = @packed.load_le32(layout.header_nodes)
   (start, count) = validate.valid_branch_links(@packed, branch) else return false
   for i in 0..count {
-    invariant every at: Int {
-      if shape.is_among(at, start, i) { rejoins(@packed, branch, shape.u32_at(@packed, at), next) }
-    }
-
     arm = @packed.load_le32(start + layout.address_size * i)
     if arm >= nodes_start and not (arm < branch and @goes_on_to(arm, next)) { return false }
   }
@@ -241,11 +236,7 @@ fn Audit.arms_lead_to(
     }
 
     if starts[detour.rank] != detour.arm {
-      for rank in @ranks_from(detour.arm, next) {
-        invariant are_starts(@packed, @records, starts)
-
-        starts[rank] = detour.arm
-      }
+      for rank in @ranks_from(detour.arm, next) { starts[rank] = detour.arm }
     }
 
     if starts[detour.rank] != detour.arm or detour.arm >= branch { return false }
@@ -284,7 +275,6 @@ inline fn Audit.add_detours(
 
   var key = implied.last_key(selector.mask)
   loop {
-    invariant (old detours).is_prefix_of(detours) and implied.allows(selector.mask, key)
     invariant every other: u64 {
       if other > key and implied.allows(selector.mask, other) {
         @is_noted(paths.key_arm(@packed, branch, other), rank, detours)
@@ -292,7 +282,6 @@ inline fn Audit.add_detours(
     }
 
     arm = walk.slot_target(@packed, branch, selector.slot_of(key)) else return false
-    prove paths.key_arm(@packed, branch, key) == arm
     if arm != record { detours.push(Detour { arm, rank }) }
     key = implied.key_before(selector.mask, key) else break
   }

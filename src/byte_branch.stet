@@ -61,11 +61,6 @@ pub fn valid_arm_count(packed: [u8], node: Size) -> Size? {
   var key_count: Size = 0
   for i in 0..4 {
     invariant key_count <= 64 * i
-    invariant every key: u8 {
-      if Int(key) / 64 < i and key_link(packed, node, key) is some(at) {
-        shape.is_among(at, node + targets, key_count)
-      }
-    }
 
     if packed[node + counts + i] != key_count { return none }
     bits = packed.load_le64(node + bitmap + 8 * i)

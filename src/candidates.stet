@@ -117,7 +117,7 @@ pub inline fn Candidates.words_of(self, rank: Rank) -> [Word] {
   @words[@ranked[rank].words_start..@ranked[rank].words_end]
 }
 
-// Like words_of, with none for a rank that doesn't exist.
+// Like words_of, but empty for a rank that doesn't exist.
 pub spec fn Candidates.words_for(self, rank: Int) -> [Word] {
   candidate = @ranked.get(rank) else return []
   if not candidate.words_start <= candidate.words_end <= @words.size { return [] }

@@ -55,9 +55,4 @@ proof fn one_list_misses_nothing(packed: [u8], records: [u32]) {
   require contents.has_only(packed, records)
   claim shape.is_well_formed(packed)
   claim paths.is_complete(packed)
-
-  unfold shape.is_node(packed, shape.root(packed))
-  prove every rank, record in records { paths.lists(packed, shape.root(packed), record) } by {
-    prove shape.entry(packed, shape.root(packed), rank) == record
-  }
 }

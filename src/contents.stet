@@ -108,19 +108,9 @@ proof fn record_is_kept(
   claim shape.word_count(after, record) == shape.word_count(before, record)
   claim has_record(after, record, candidates, rank)
 
-  prove every at in layout.header_size..end - 3 {
-    shape.u32_at(after, at) == shape.u32_at(before, at)
-  }
-
   prove every at in layout.header_size..end - 7 {
     shape.u64_at(after, at) == shape.u64_at(before, at)
   }
-
-  prove every i in 0..shape.word_count(before, record) {
-    shape.word(after, record, i) == shape.word(before, record, i)
-  }
-
-  prove shape.words(after, record) == shape.words(before, record)
 }
 
 // Whether the graph has no records but these.
@@ -192,10 +182,7 @@ proof fn record_is_copy(
   claim is_copy(packed, records[rank], signatures)
   claim shape.is_record(packed, records[rank])
 
-  unfold has_record(packed, records[rank], candidates, rank)
   records_follow(packed, candidates, records, 0, rank)
-  prove is_copy(packed, records[rank], signatures)
-  prove every word in shape.words(packed, records[rank]) { word.is_in_range() }
 }
 
 pub proof fn candidates_carry_over(
@@ -215,11 +202,5 @@ pub proof fn candidates_carry_over(
       and shape.signature_index(packed, record) == candidates.ranked[rank].signature_index
   } by {
     record_is_copy(packed, candidates, records, signatures, rank)
-  }
-
-  prove every rank, candidate in candidates.ranked {
-    has_record_for(packed, candidate.signature_index)
-  } by {
-    prove shape.is_record(packed, records[rank])
   }
 }

@@ -77,7 +77,6 @@ pub fn gather<S: Source>(packed: [u8], record: Size, input: S) -> List<Evidence>
   var found = List<Evidence>()
   found.reserve(8 * (words.size / layout.word_size))
   for i in 0..words.size / layout.word_size {
-    invariant every shown in found { input.known(shown.offset) == shown.byte }
     invariant covers_words(found, shape.words(packed, record)[..i])
 
     word = Word.load(words, layout.word_size * i)
@@ -126,22 +125,8 @@ pub proof fn covers_what_words_encode(found: [Evidence], words: [Word], tests: [
   require covers_words(found, words), layout.encode(words, tests)
   claim covers(found, tests)
 
-  unfold layout.encode(words, tests)
-
   // An offset is tested just if a missing byte there isn't allowed.
   prove every wanted in tests { has_offset(found, wanted.offset) } by {
     prove not signature.allow(tests, wanted.offset, none)
-    prove not layout.words_allow(words, wanted.offset, none)
-  }
-
-  prove every shown in found { not signature.allow(tests, shown.offset, none) } by {
-    prove not layout.words_allow(words, shown.offset, none)
-  }
-
-  prove every shown in found {
-    every other: u8 {
-      layout.words_allow(words, shown.offset, other)
-        == (other & shown.mask == shown.byte & shown.mask)
-    }
   }
 }

@@ -19,15 +19,8 @@ pub inline fn Implied.by_record(packed: [u8], record: Size, offset: Size) -> Imp
 
   var implied = Implied {}
   for i in 0..Int(packed.load_le32(record + layout.record_word_count)) {
-    invariant every file: List<u8> {
-      if shape.matches(packed, record, file) { implied.holds(file, offset) }
-    }
-
     word = Word.load(packed, record + layout.record_words + layout.word_size * i)
     prove word == shape.word(packed, record, i)
-    prove every file: List<u8> {
-      if shape.matches(packed, record, file) { word.is_tidy() and word.passes(file) }
-    }
 
     if word.offset >= offset + 8 { break }
     if word.offset > offset - 8 { implied = implied.joined(Implied.by_word(word, offset)) }

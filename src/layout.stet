@@ -238,7 +238,6 @@ pub fn add_words(tests: [ByteTest], edit words: List<Word>) {
       earlier.is_tidy() and earlier.is_in_range() and earlier.offset + 8 <= word.offset
     }
 
-    invariant done == tests.size or word.offset <= tests[done].offset
     invariant every lane in 0..8 {
       if word.tests(lane) { done > 0 and word.offset + lane <= tests[done - 1].offset }
     }

@@ -41,7 +41,6 @@ inline fn best_by_branches(packed: [u8], branches: [u8], file: [u8]) -> u32 {
 
   var best = layout.no_record
   for i in 0..branches.size / layout.address_size {
-    invariant is_sound(packed, best, WholeFile { bytes: file })
     invariant branches_miss_nothing(packed, i, file, best)
 
     branch = branches.load_le32(layout.address_size * i)
@@ -76,8 +75,6 @@ inline fn best_by_gates(packed: [u8], all_gates: [u8], best_so_far: u32, file: [
 
   var best = best_so_far, gates = all_gates
   loop {
-    invariant best <= best_so_far and is_sound(packed, best, WholeFile { bytes: file })
-    invariant are_gates_from(gates, packed, gates_done(gates, packed))
     invariant gates_miss_nothing(packed, gates_done(gates, packed), file, best)
     decreases gates.size
 
@@ -116,13 +113,11 @@ inline fn skip_closed_gates(gates: [u8], file: [u8], packed: ProofOnly<List<u8>>
   var rest = gates
   while rest.size >= 8 * layout.gate_size {
     invariant rest.size <= gates.size and are_gates_from(rest, packed, gates_done(rest, packed))
-    invariant are_closed(packed, first, gates_done(rest, packed), file)
 
     for i in 0..8 {
       invariant are_closed(packed, first, gates_done(rest, packed) + i, file)
 
       word = Word.load(rest, i * layout.gate_size)
-      prove word == paths.gate(packed, gates_done(rest, packed) + i)
       if word.offset > file.size - 8 or eight_bytes(file, word.offset) & word.mask == word.value {
         return rest[i * layout.gate_size..]
       }
@@ -144,19 +139,14 @@ inline fn padded_bytes(file: [u8], offset: Offset) -> u64? {
   claim result == if offset < file.size { paths.window(file, offset) } else { none }
 
   if offset <= file.size - 8 { return eight_bytes(file, offset) }
-  if offset >= file.size { return none }
 
-  bytes = file[offset..].load_le64_padded()
-  proof paths.same_lanes_are_equal(bytes, paths.window(file, offset), u64.max_value())
-  bytes
+  if offset < file.size { file[offset..].load_le64_padded() } else { none }
 }
 
 inline fn eight_bytes(file: [u8], offset: Offset) -> u64 {
   claim result == paths.window(file, offset)
 
-  bytes = file.load_le64(offset)
-  proof paths.same_lanes_are_equal(bytes, paths.window(file, offset), u64.max_value())
-  bytes
+  file.load_le64(offset)
 }
 
 // This is kept apart, so that the screen's loops have the registers to themselves.
@@ -171,11 +161,11 @@ simd fn follow(packed: [u8], start: u32, best: u32, file: [u8]) -> u32 {
   }
 
   var whole = WholeFile { bytes: file }
-  prove agrees(whole, file)
   walk.follow(packed, start, best, edit whole, _ => none)
 }
 
-// Like in_memory. byte_at returns any of the file's bytes, or none beyond its end.
+// Like in_memory. byte_at returns any of the file's bytes, or none beyond its end, and seen keeps
+// what it has returned.
 pub inline fn on_demand<E>(
   packed: [u8],
   edit seen: Reader,
@@ -229,6 +219,7 @@ fn follow_on_demand<E>(
 ) -> u32 fails E {
   proved require shape.has_header(packed), is_sound(packed, best, seen)
   proved require start == layout.no_node or shape.is_target(packed, start)
+  claim if succeeds { source.is_faithful(old seen, seen) }
 
   walk.follow(packed, start, best, edit seen, byte_at)
 }

@@ -112,8 +112,6 @@ fn write_records(candidates: Candidates, edit packed: List<u8>) -> List<u32> {
   var records = List<u32>()
   records.reserve_exact(candidates.ranked.size)
   for rank in 0..candidates.ranked.size {
-    invariant records.size == rank
-      and contents.has_records(packed, candidates, records, packed.size)
     invariant packed.size
       == layout.header_size
         + candidates.names.size
@@ -150,7 +148,6 @@ fn write_record(candidates: Candidates, rank: Rank, edit packed: List<u8>) -> u3
     word.write(edit packed)
   }
 
-  prove shape.words(packed, address) == words
   address
 }
 

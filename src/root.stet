@@ -77,8 +77,6 @@ pub inline fn Screen.question(self, index: Size, packed: ProofOnly<List<u8>>) ->
   }
 
   bytes = @questions.chunk(index, layout.question_size)
-  prove bytes
-    == packed[shape.question_start(packed, index)..shape.question_start(packed, index + 1)]
   Question { bytes }
 }
 

@@ -18,14 +18,7 @@ pub fn is_complete(packed: [u8], records: [u32], promises: [Promise]) -> Bool {
   screen = Screen.of(packed)
 
   var in_memory = List.filled(records.size, false)
-  for rank in nodes.ranks_from(screen.next) {
-    invariant in_memory.size == records.size
-    invariant every i, record in records {
-      if in_memory[i] { audit.leads(packed, screen.next, record) }
-    }
-
-    in_memory[rank] = true
-  }
+  for rank in nodes.ranks_from(screen.next) { in_memory[rank] = true }
 
   var on_demand = copy in_memory
   mark_questions(nodes, screen, edit on_demand)
@@ -67,7 +60,6 @@ fn mark_branches(nodes: Audit, branches: [u8], edit marks: List<Bool>) -> Bool {
 
   var last_offset = 0
   for i in 0..branches.size / layout.address_size {
-    invariant are_found_in_memory(nodes, marks) and paths.are_branches_in_order(nodes.packed, i)
     invariant every k in 0..i { paths.branch_offset(nodes.packed, k) <= last_offset }
 
     branch = branches.load_le32(layout.address_size * i)
@@ -80,11 +72,7 @@ fn mark_branches(nodes: Audit, branches: [u8], edit marks: List<Bool>) -> Bool {
     if nodes.packed.load_le32(Int(branch) + layout.node_next) != layout.no_node { return false }
 
     proof screen_takes_arm(nodes.packed, i)
-    for rank in nodes.ranks_from(branch) {
-      invariant are_found_in_memory(nodes, marks)
-
-      marks[rank] = true
-    }
+    for rank in nodes.ranks_from(branch) { marks[rank] = true }
   }
 
   true
@@ -117,7 +105,6 @@ fn mark_gates(nodes: Audit, gates: [u8], edit marks: List<Bool>) -> Bool {
 
   var last_offset = 0
   for i in 0..gates.size / layout.gate_size {
-    invariant are_found_in_memory(nodes, marks) and paths.are_gates_in_order(nodes.packed, i)
     invariant every k in 0..i { paths.gate(nodes.packed, k).offset <= last_offset }
 
     gate = Word.load(gates, layout.gate_size * i)
@@ -126,15 +113,8 @@ fn mark_gates(nodes: Audit, gates: [u8], edit marks: List<Bool>) -> Bool {
     if gate.offset < replace(edit last_offset, gate.offset) { return false }
 
     for rank in nodes.ranks_from(target) {
-      invariant are_found_in_memory(nodes, marks)
-
       record = nodes.records[rank]
       if not always_opens(gate, nodes.packed, record) { continue }
-      prove every file: List<u8> {
-        if shape.matches(nodes.packed, record, file) {
-          paths.gate_reaches(nodes.packed, i, record, file)
-        }
-      }
 
       marks[rank] = true
     }
@@ -161,19 +141,10 @@ fn mark_questions(nodes: Audit, screen: Screen, edit marks: List<Bool>) {
   claim are_found_on_demand(nodes, marks)
 
   for i in 0..screen.questions.size / layout.question_size {
-    invariant are_found_on_demand(nodes, marks)
-
     question = screen.question(i, proof_only(nodes.packed))
     for rank in nodes.ranks_from(question.target()) {
-      invariant are_found_on_demand(nodes, marks)
-
       record = nodes.records[rank]
       if record < question.best() or not always_answers(question, nodes.packed, record) { continue }
-      prove every file: List<u8> {
-        if shape.matches(nodes.packed, record, file) {
-          paths.question_reaches(nodes.packed, i, record, file)
-        }
-      }
 
       marks[rank] = true
     }
@@ -193,7 +164,6 @@ inline fn always_answers(question: Question, packed: [u8], record: u32) -> Bool 
 
   var key = implied.last_key(0xff)
   loop {
-    invariant implied.allows(0xff, key)
     invariant every other: u64 {
       if other > key and implied.allows(0xff, other) { question.has_answer(u8.wrap(other)) }
     }

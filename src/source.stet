@@ -3,6 +3,8 @@
 import ./layout
 import ./signature { Offset }
 
+// This is a trait, and not a closure that hides its own state, so that claims can say what has been
+// read. A closure can't be stored, so the caller's function is passed along beside it.
 pub trait Source {
   // The byte at an offset, if it's at hand, and the most bytes that the file may have.
   spec known(self, offset: Int) -> u8?

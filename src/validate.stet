@@ -67,6 +67,7 @@ pub fn validate(packed: [u8]) fails Damaged {
   // A node is only added once it has been checked, so it can't link to itself or to a later one.
   var at: Size = nodes_start
   while at < nodes_end {
+    // This is why every walk ends: all that a node may link to is well formed, and below it.
     invariant checked.are_below(packed, at)
 
     end = valid_node_end(packed, at, checked) else fail :malformed(at)
@@ -91,13 +92,11 @@ fn valid_records(packed: [u8], start: Size, end: Size) -> BitSet fails Damaged {
   names = packed[layout.header_size..start].utf8() else fail :malformed(layout.header_size)
   var records = BitSet.new(), at = start
   while at < end {
-    invariant start <= at and are_records(packed, records)
     invariant every later: Int {
       if shape.follows(packed, at, later) { shape.follows(packed, start, later) }
     }
 
     size = valid_record_size(packed, at, names) else fail :malformed(at)
-    prove shape.follows(packed, at, at)
     records.add(at)
     at += size
   }
@@ -124,10 +123,7 @@ fn valid_record_size(packed: [u8], record: Size, names: Str) -> Size? {
   prove shape.name(packed, record) == _name.bytes
 
   for i in 0..Int(word_count) {
-    invariant every k in 0..i { shape.word(packed, record, k).is_in_range() }
-
     word = Word.load(packed, record + layout.record_words + layout.word_size * i)
-    prove word == shape.word(packed, record, i)
     if Offset.of(word.end() - 1) is none { return none }
   }
 
@@ -226,10 +222,6 @@ fn valid_links_end(packed: [u8], start: Size, count: Size, is_known: fn(u32) -> 
   end = start + layout.address_size * count
   if end > packed.size { return none }
   for i in 0..count {
-    invariant every at: Int {
-      if shape.is_among(at, start, i) { is_known(shape.u32_at(packed, at)) }
-    }
-
     if not is_known(packed.load_le32(start + layout.address_size * i)) { return none }
   }
 

@@ -172,7 +172,6 @@ pub inline fn arm_for(packed: [u8], node: Size, selector: Selector, bytes: u64) 
 pub inline fn slot_target(packed: [u8], node: Size, slot: u64) -> u32? {
   claim result == paths.slot_arm(packed, node, Int(slot))
 
-  proof unfold shape.slot_link(packed, node, Int(slot))
   cell = packed.load_le64(
     node + layout.branch_cells + layout.cell_size * Int(slot / layout.slots_per_cell)
   )
