@@ -5,6 +5,7 @@
 - SPEC.md doesn't say what an expected bit outside its mask means. It's ignored, as in shared-mime-info. In libmagic such a test could never pass.
 - "The bytes that proved it" are taken to be those that the winning signature tests, and not those that ruled out its rivals.
 - SPEC.md doesn't say when a graph is "too large". It falls back to lists at the caller's limit, or at 32 times the size of a plain list if that comes first. The caller can change the 32, and it never causes a refusal.
+- SPEC.md doesn't say whether a saved graph may come from an attacker. "Damaged" is taken to mean by accident. One that's forged with a right checksum can't crash a lookup or make it endless, but can make it take time up to the cube of its size.
 
 ## Rules that must always hold
 1. I get the same answer as I would by trying every signature in priority order, whatever size limit I chose.
@@ -16,6 +17,7 @@
 7. A graph that I saved with an earlier version still loads, and gives the same answers.
 
 ## Other rules
+- If a bug in the builder makes a graph that's wrong or too large, I get a plain list in its place. The answers are the same but slower, and I'm not told.
 - A signature with no tests matches every file, even an empty one.
 - A signature may test one offset several times, and all of those tests have to pass. If they contradict each other it matches nothing, and takes no room in the graph.
 - Once my function has told `identify_with` that an offset is beyond the end, it isn't asked about any higher one.

@@ -37,10 +37,14 @@ The builder starts with one list of all the signatures. For as long as there's r
 
 The root is a screen (src/screen.stet), which tries each of its branches, and one comparison for each format at a rare offset. It first prefetches the parts of the file that those will read. For a file that's read on demand, it asks about one byte for each (src/lookup.stet). A lookup remembers its best match, and doesn't walk where nothing can beat it (src/walk.stet). src/layout.stet has the packed format, FTG2, which holds up to 4 GiB. A graph that was saved in FTG1 still loads, but has to be built again to get a screen.
 
+Each new graph is then audited (src/audit.stet and src/screen_audit.stet). From each signature's own tests, the audit works out that every file which matches it will be led to it. A graph that failed, or was over its limit, would give way to a plain list (src/compile.stet), so a bug in the builder can cost speed but can't change an answer. The audit is about a seventh of a build's time, or nearly a third at 100,000 signatures.
+
 With ordinary masks, the whole graph is usually under twice the size of a plain list. Very loose masks could fill any limit, so growth also stops at 32 times that size. Pass `max_growth:` to `build` to change that.
 
 ## Speed
 `stet build bench/scan.stet -o tmp/scan` and `tmp/scan tmp/graph` time the scan of a disk on one core. It has 6,000 signatures and the first 4 KiB of 100,000 files, and reads one file in ten on demand. bench/from_libmagic.py makes it a catalog from a magic.mgc.
+
+The builds in both tables were timed before the audit was added. It adds 0.4 ms to the first one.
 
 | Catalog | Build | Graph | Load | Scan | Scan, with the files in the cache |
 |-|-:|-:|-:|-:|-:|
@@ -62,16 +66,24 @@ These are from `stet build bench/main.stet -o tmp/bench`, on other made-up signa
 package.counts has the branch counts that builds are optimized by. After a change to the busy code, take them again with `stet build bench/scan.stet -o tmp/scan --profile --for-package -- tmp/scan tmp/graph`.
 
 ## What's proved, and what isn't
-Proved:
-- The comparison that confirms a match, up to eight bytes at a time, never passes if one of them is beyond the end of the file, whatever its mask. That all of a winner's tests go through that comparison is only tested.
-- Each byte that `identify` shows as evidence is in the file, at the offset shown. That they're exactly the winner's bytes is only tested.
-- Merging two tests on one offset doesn't change which bytes pass both.
-- `Graph.load` ends, and doesn't panic, on any bytes.
+Proved, for all signatures, limits and files:
+- `identify`, `type_of` and `identify_with` give the answer that trying every signature in priority order would, on any graph that `build` returns, and on that graph once it's been saved and loaded. A byte beyond the end of the file never satisfies a test. `is_right` in src/answer.stet states the rule.
+- The evidence has each offset that the winner tests, once and in order, and no other. Each comes with the file's own byte, and a mask of just the bits that mattered.
+- A graph is never larger than `max_bytes`.
+- A build is refused just when a plain list won't fit, and it asks for exactly that list's size. That's at most 32 bytes, plus the names, 20 for each signature and 24 for each test.
+- `Graph.load` ends, and doesn't panic, on any bytes. So does every lookup, in any graph that was built or loaded. Even a forged graph only shows bytes that are in the file.
 
-Checked on every build: the graph is no larger than `max_bytes`.
+Where those proofs stop:
+- Nothing is proved of how the builder chooses its branches, or counts their bytes. Its work is checked on every build, and what's proved is that check, and the plain list that would take its place. That the check passes, so that you get a fast graph, is only tested.
+- They cover the builds that return. That a build ends, and doesn't panic, is only tested.
+- What's proved of the answer from `identify_with` supposes that your function's answers all fit one file. That it ends and doesn't panic is proved for a function that has no effects, and does the same itself. Files that change size as they're read are only tested.
+- A graph that's forged with a right checksum may load, and then give any type. A lookup in it ends, but there's no useful bound on how long it takes.
 
 Only tested:
-- The answer is the same as from trying every signature (tests/plain.stet), on real formats, on random signatures, files and limits, and on up to 20,000 signatures.
-- A build fails only if a plain list won't fit, and the size that it asks for is exactly enough.
-- Builds and lookups end, and don't panic.
-- What's built can be loaded, and so can a graph in FTG1. A damaged graph is refused. One that's forged with a right checksum may load, and then be slow or give any answer.
+- What's built can be loaded, and a graph that's been cut short or changed is refused.
+- Graphs that earlier versions saved still load, and give the right answers. tests/ keeps four in FTG1 and four in FTG2.
+- A plain list keeps each name once, leaves out signatures that can't match, and puts neighboring tests together. Its size is compared with a separate count (tests/plain.stet).
+- A lookup reads few bytes. `identify_with` asks about no offset twice, or above one that's missing, though each single read is proved to respect what's known by then.
+- Growth stops at `max_growth`.
+
+The answers are also compared with a plain version's (tests/plain.stet), on real formats, on random signatures, files and limits, and on up to 20,000 signatures.
