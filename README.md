@@ -44,7 +44,7 @@ With ordinary masks, the whole graph is usually under twice the size of a plain 
 ## Speed
 `stet build bench/scan.stet -o tmp/scan` and `tmp/scan tmp/graph` time the scan of a disk on one core. It has 6,000 signatures and the first 4 KiB of 100,000 files, and reads one file in ten on demand. bench/from_libmagic.py makes it a catalog from a magic.mgc.
 
-The builds in both tables were timed before the audit was added. It adds 0.4 ms to the first one.
+The builds in both tables were timed before the audit was added. It adds about 0.4 ms for 6,000 signatures.
 
 | Catalog | Build | Graph | Load | Scan | Scan, with the files in the cache |
 |-|-:|-:|-:|-:|-:|
@@ -70,7 +70,7 @@ Proved, for all signatures, limits and files:
 - `identify`, `type_of` and `identify_with` give the answer that trying every signature in priority order would, on any graph that `build` returns, and on that graph once it's been saved and loaded. A byte beyond the end of the file never satisfies a test. `is_right` in src/answer.stet states the rule.
 - The evidence has each offset that the winner tests, once and in order, and no other. Each comes with the file's own byte, and a mask of just the bits that mattered.
 - A graph is never larger than `max_bytes`.
-- A build is refused just when a plain list won't fit, and it asks for exactly that list's size. That's at most 32 bytes, plus the names, 20 for each signature and 24 for each test.
+- A build is refused just when a plain list won't fit in the limit, or in the format's 4 GiB, and it asks for exactly that list's size. That's at most 32 bytes, plus the names, 20 for each signature and 24 for each test.
 - `Graph.load` ends, and doesn't panic, on any bytes. So does every lookup, in any graph that was built or loaded. Even a forged graph only shows bytes that are in the file.
 
 Where those proofs stop:
@@ -87,3 +87,5 @@ Only tested:
 - Growth stops at `max_growth`.
 
 The answers are also compared with a plain version's (tests/plain.stet), on real formats, on random signatures, files and limits, and on up to 20,000 signatures.
+
+A program that imports the package checks a few of its proofs again, which adds about 20 seconds to its first `stet prove`.
