@@ -1,7 +1,7 @@
 // Builds thousands of signatures at several limits, and compares the answers with the plain way's.
 
 import filetypes { Graph, Signature }
-import random
+import random { Rng }
 import ../src/candidates { Candidates }
 import ../src/compile
 import ../tests/catalogs { Shape }
@@ -23,6 +23,21 @@ fn main() {
 
   signatures = disk.signatures(edit rng, 6000)
   check_catalog("disk", signatures, List.filled_by(2000, _ => disk.file(edit rng, signatures)))
+  check_generous_limit(edit rng)
+}
+
+// Loose masks fill all the room that max_growth allows, and leave a great many long lists. This
+// build takes about a fiftieth of the time that it's given.
+fn check_generous_limit(edit rng: Rng) {
+  signatures = List.filled_by(300, index => Signature {
+    type_name: "{index}",
+    tests: catalogs.loose_tests(edit rng, 800),
+  })
+
+  start = Clock.monotonic()
+  _ = filetypes.build(signatures, 1 << 30)
+  elapsed = Clock.monotonic() - start
+  if elapsed > 15s { panic("a build with a generous limit took {elapsed}") }
 }
 
 fn check_catalog(name: Str, signatures: [Signature], files: [List<u8>]) {

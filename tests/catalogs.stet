@@ -16,11 +16,7 @@ pub fn signatures(edit rng: Rng, shape: Shape, count: Size) -> List<Signature> {
     tests = match shape {
       :typical => typical_tests(edit rng)
       :scattered => random_run(edit rng, rng.below(file_size - 16))
-      :loose => List.filled_by(24, offset => ByteTest {
-        offset,
-        value: u8(rng.below(256)),
-        mask: u8(1) << rng.below(8),
-      })
+      :loose => loose_tests(edit rng, 24)
       :one_hot => bytes_at(0, List.filled_by(64, at => if at == index % 64 {
         u8(1 + rng.below(255))
       } else {
@@ -44,6 +40,14 @@ fn typical_tests(edit rng: Rng) -> List<ByteTest> {
       random_run(edit rng, offset)
     }
   }
+}
+
+pub fn loose_tests(edit rng: Rng, count: Size) -> List<ByteTest> {
+  List.filled_by(count, offset => ByteTest {
+    offset,
+    value: u8(rng.below(256)),
+    mask: u8(1) << rng.below(8),
+  })
 }
 
 fn random_run(edit rng: Rng, offset: Int) -> List<ByteTest> {
