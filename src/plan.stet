@@ -38,6 +38,9 @@ pub type Plan {
   // The bytes that the nodes take when they're packed, apart from those that were replaced.
   pub readonly size: Int = 0,
 
+  // The entries in all the lists that it has looked for splits of, which is where its time goes.
+  effort: Int = 0,
+
   // The first of the branches that replaced each list that has been divided, or a node's twin.
   replacements: Map<NodeId, NodeId> = Map(),
   by_job: Map<Job, NodeId> = Map(),
@@ -68,6 +71,7 @@ pub fn grow(candidates: Candidates, room: Int) -> Plan {
   plan.rest = plan.add_list(List.filled_by(candidates.ranked.size, rank => Rank(rank)), none)
   var divider = Divider.new(candidates)
   while plan.undivided.pop(is_longer) is some(list) {
+    plan.effort += list.size
     width_limit = split.affordable_width(list.size, room - plan.size)
     splits = divider.divide(candidates, plan.nodes[list.id].ranks, list.id == root, width_limit)
     if list.id == root {

@@ -1,5 +1,6 @@
 import random
 import ../filetypes { bytes_at, masked_bytes_at }
+import ../tests/catalogs
 import ../tests/samples
 import ./signature { ByteTest, Signature }
 
@@ -101,4 +102,36 @@ test "a plan knows its size, stays in its room and has no two nodes alike" (
 
 test "nodes that only become alike when their next lists are divided are shared too" {
   expect_sound_plan(12_652_732_959_416_370_801, 218, 7921)
+}
+
+// The effort that went on lists which could have been divided, and weren't.
+fn Plan.wasted_effort(self, candidates: Candidates) -> Int {
+  var divider = Divider.new(candidates), wasted = @effort
+  for id, node in @nodes {
+    if node.fork is not none or node.ranks.size <= divide.short_list_size { continue }
+    if id == root
+        or @replacements.has(id)
+        or divider.divide(candidates, node.ranks, false).is_empty() {
+      wasted -= node.ranks.size
+    }
+  }
+
+  wasted
+}
+
+test "however often masks copy the candidates, running out of room wastes little effort" (
+  seed: u64,
+  count: u8,
+) {
+  var rng = random.new(seed)
+  shape = catalogs.Shape.all[rng.below(catalogs.Shape.all.size)]
+  for signatures in [
+    samples.random_signatures(edit rng, count),
+    catalogs.signatures(edit rng, shape, count),
+  ] {
+    candidates = Candidates.of(signatures)
+    plan =
+      grow(candidates, smallest_size(candidates.ranked.size) + rng.below(1 << (8 + rng.below(11))))
+    expect plan.wasted_effort(candidates) <= 2 * signatures.size
+  }
 }
