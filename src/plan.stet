@@ -47,6 +47,9 @@ pub type Plan {
   undivided: Heap<LongList> = Heap(),
   has_reused_a_branch: Bool = false,
 
+  // The candidates that have been in a list which there was no room to divide.
+  lacked_room: BitSet = BitSet.new(),
+
   // This is working space for shorten_list, which leaves it empty.
   is_taken: BitSet = BitSet.new(),
 }
@@ -71,6 +74,8 @@ pub fn grow(candidates: Candidates, room: Int) -> Plan {
   plan.rest = plan.add_list(List.filled_by(candidates.ranked.size, rank => Rank(rank)), none)
   var divider = Divider.new(candidates)
   while plan.undivided.pop(is_longer) is some(list) {
+    if plan.is_unlikely_to_fit(list.id) { continue }
+
     plan.effort += list.size
     width_limit = split.affordable_width(list.size, room - plan.size)
     splits = divider.divide(candidates, plan.nodes[list.id].ranks, list.id == root, width_limit)
@@ -86,6 +91,14 @@ pub fn grow(candidates: Candidates, room: Int) -> Plan {
 }
 
 fn is_longer(a: LongList, b: LongList) -> Bool { (a.size, b.id) > (b.size, a.id) }
+
+// Loose masks copy a candidate into thousands of lists, and when the room runs out, looking at each
+// of those in vain would take most of a build's time. So a list is passed over if most of its
+// candidates have lacked room before.
+fn Plan.is_unlikely_to_fit(self, id: NodeId) -> Bool {
+  ranks = @nodes[id].ranks
+  2 * ranks.count(rank => @lacked_room.has(rank)) > ranks.size
+}
 
 // Returns the node that a link leads to now.
 pub fn Plan.resolve(self, id: NodeId) -> NodeId {
@@ -111,8 +124,13 @@ fn Plan.replace_root(edit self, take ways: List<Way>) {
 
 // Replaces a list with a branch for each split that fits, followed by a list of what's left.
 fn Plan.replace_list(edit self, id: NodeId, take splits: List<Split>, room: Int) {
+  if splits.is_empty() { return }
+
   branches = affordable(splits, @nodes[id].ranks.size, room - @size)
-  if branches.is_empty() { return }
+  if branches.is_empty() {
+    for rank in @nodes[id].ranks { @lacked_room.add(rank) }
+    return
+  }
 
   var next = @shorten_list(id, branches.map(branch => branch.ranks[..]))
   for branch in reverse branches[1..] { next = @shared_branch(branch, next) }

@@ -135,3 +135,13 @@ test "however often masks copy the candidates, running out of room wastes little
     expect plan.wasted_effort(candidates) <= 2 * signatures.size
   }
 }
+
+test "an ordinary family is still divided after loose masks have run out of room" {
+  var rng = random.new(1)
+  loose = List.filled_by(100, _ => catalogs.loose_tests(edit rng, 24))
+  family = List.filled_by(10, i => bytes_at(100, "RIFF") + bytes_at(200, [u8(i)]))
+  plan = plan_of(loose + family, 100_000)
+  lists = plan.used().filter(node => node.fork is none)
+  expect not plan.lacked_room.is_empty()
+  expect lists.all(list => list.ranks.all(rank => rank < loose.size))
+}

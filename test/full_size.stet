@@ -27,7 +27,7 @@ fn main() {
 }
 
 // Loose masks fill all the room that max_growth allows, and leave a great many long lists. This
-// build takes about a fiftieth of the time that it's given.
+// build takes about a thirtieth of the time that it's given.
 fn check_generous_limit(edit rng: Rng) {
   signatures = List.filled_by(300, index => Signature {
     type_name: "{index}",
