@@ -108,6 +108,26 @@ test "any link to its own node, to the root, into a record or out of the graph i
   }
 }
 
+// Its best record is most of the graph, and a file of zeros only fails that record's last test.
+fn graph_with_a_long_record(spare: Int) -> List<u8> {
+  long = Signature { type_name: "long", tests: bytes_at(0, List.filled(4000, u8(0)) + [1]) }
+  signatures =
+    [long] + List.filled_by(40, i => Signature { type_name: "", tests: bytes_at(i, "!") })
+  filetypes.build(signatures, catalogs.smallest_limit(signatures) + spare).bytes
+}
+
+test "a list or a screen that leads to one long record again and again is refused" {
+  var forged = graph_with_a_long_record(each(0, 10_000))
+  root = Int(forged.load_le32(layout.header_root))
+  for link in links_of(forged) {
+    if forged.load_le32(link.at) != layout.no_node {
+      forged.store_le32(link.at, forged.load_le32(layout.header_records))
+    }
+  }
+
+  expect validate(with_right_checksum(forged)) fails :malformed(root)
+}
+
 // Makes one change, of a kind that's likely to get past the checks.
 fn forge(edit rng: Rng, edit packed: List<u8>, links: [Link]) {
   link = links[rng.below(links.size)]
