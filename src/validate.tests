@@ -179,6 +179,45 @@ test "a graph with several forged parts is refused, or shows only real bytes" (s
   expect accepted > 0
 }
 
+// Returns the bytes of the graph that a lookup reads from here on, if it matches nothing, takes any
+// arm or none, and only fails each record's last test. It counts just the head of a node.
+fn bytes_read(edit rng: Rng, packed: [u8], start: Int) -> Int {
+  if start == 0 { return 0 }
+  if start < packed.load_le32(12) { return 16 + 24 * Int(packed.load_le32(start)) }
+
+  next = Int(packed.load_le32(start + 4))
+  links = links_after_head(packed[start..]).0.map(place => Int(packed.load_le32(start + place)))
+  taken = match packed.load_le32(start + 8) {
+    0 | 0xffff_ffff => {
+      arm = links.get(rng.below(links.size + 1)) else 0
+      if arm >= packed.load_le32(12) { return 12 + bytes_read(edit rng, packed, arm) }
+      [arm]
+    }
+    0xffff_fffe => if rng.chance(0.5) { links[..links.size / 2] } else { links[links.size / 2..] }
+    else => links
+  }
+
+  12 + (taken + [next]).sum(link => bytes_read(edit rng, packed, link))
+}
+
+test "however its links are forged, no lookup reads more than the graph's size" (seed: u64) {
+  var rng = random.new(seed)
+  for sound in sound_graphs() + [graph_with_a_long_record(rng.below(4000))] {
+    // Each forgery that loads is kept, so that the work piles up on a few records and nodes.
+    var packed = copy sound
+    links = links_of(sound)
+    busy = List.filled_by(4, _ => sound.load_le32(links[rng.below(links.size)].at))
+    for _ in 0..100 {
+      var forged = copy packed
+      forged.store_le32(links[rng.below(links.size)].at, busy[rng.below(busy.size)])
+      packed = Graph.load(with_right_checksum(forged)).bytes catch _ { continue }
+    }
+
+    root = Int(packed.load_le32(layout.header_root))
+    for _ in 0..10 { expect bytes_read(edit rng, packed, root) <= packed.size }
+  }
+}
+
 test "a forged graph is refused, or else is safe to walk" {
   packed = each(sample_graph(), copy real.first_format)
   var accepted = 0
