@@ -28,7 +28,7 @@ A file matches a signature if it passes all its tests. The largest priority wins
 | `graph.identify(file)` | Returns the type, the signature's position and the bytes that proved it, or none. |
 | `graph.type_of(file)` | Returns just the type. |
 | `graph.identify_with(byte_at)` | Like `identify`, for a file that isn't in memory. It asks your function for each byte that it needs, once. |
-| `graph.bytes` and `Graph.load(bytes)` | Save a graph, and use it again without the signatures. Loading fails with `Damaged` if the checksum or the structure is wrong. |
+| `graph.bytes` and `Graph.load(bytes)` | Save a graph, and use it again without the signatures. Loading fails with `Damaged` if the checksum or the structure is wrong, or if one lookup could read more of the graph than its whole size. |
 
 The demo is a small `file` command: `stet build demo/main.stet -o tmp/demo`, and then `tmp/demo /bin/sh README.md`.
 
@@ -77,10 +77,11 @@ Where those proofs stop:
 - Nothing is proved of how the builder chooses its branches, or counts their bytes. Its work is checked on every build, and what's proved is that check, and the plain list that would take its place. That the check passes, so that you get a fast graph, is only tested.
 - They cover the builds that return. That a build ends, and doesn't panic, is only tested.
 - What's proved of the answer from `identify_with` supposes that your function's answers all fit one file. That it ends and doesn't panic is proved for a function that has no effects, and does the same itself. Files that change size as they're read are only tested.
-- A graph that's forged with a right checksum may load, and then give any type. A lookup in it ends, but there's no useful bound on how long it takes.
+- A graph that's forged with a right checksum may load, and then give any type.
 
 Only tested:
 - What's built can be loaded, and a graph that's been cut short or changed is refused.
+- In any graph that loads, even a forged one, a lookup's work is at most in proportion to the graph's size (src/cost.stet).
 - Graphs that earlier versions saved still load, and give the right answers. tests/ keeps four in FTG1 and four in FTG2.
 - A plain list keeps each name once, leaves out signatures that can't match, and puts neighboring tests together. Its size is compared with a separate count (tests/plain.stet).
 - A lookup reads few bytes. `identify_with` asks about no offset twice, or above one that's missing, though each single read is proved to respect what's known by then.

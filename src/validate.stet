@@ -1,8 +1,10 @@
-// Checks bytes from outside, so that a walk over them can't go out of range or run for ever.
+// Checks bytes from outside, so that a walk over them can't go out of range or run for long.
 
 import bitset { BitSet }
 import ./byte_branch
+import ./cost { Costs }
 import ./layout { Selector, Word }
+import ./root as roots { Screen }
 import ./shape
 import ./signature { Offset }
 
@@ -65,13 +67,13 @@ pub fn validate(packed: [u8]) fails Damaged {
   nodes_end = if has_screen { root } else { packed.size }
 
   // A node is only added once it has been checked, so it can't link to itself or to a later one.
-  var at: Size = nodes_start
+  var at: Size = nodes_start, costs = Costs.new(packed, nodes_start)
   while at < nodes_end {
     // This is why every walk ends: all that a node may link to is well formed, and below it.
     invariant checked.are_below(packed, at)
 
     end = valid_node_end(packed, at, checked) else fail :malformed(at)
-    if end > nodes_end { fail :malformed(at) }
+    if end > nodes_end or not costs.add(at, end) { fail :malformed(at) }
     checked.nodes.add(at)
     at = end
   }
@@ -81,6 +83,8 @@ pub fn validate(packed: [u8]) fails Damaged {
   } else if root != layout.no_node and not checked.nodes.has(root) {
     fail :malformed(0)
   }
+
+  if not costs.allow(Screen.of(packed)) { fail :malformed(root) }
 }
 
 fn valid_records(packed: [u8], start: Size, end: Size) -> BitSet fails Damaged {
