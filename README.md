@@ -66,7 +66,7 @@ These are from `stet build bench/main.stet -o tmp/bench`, on other made-up signa
 package.counts has the branch counts that builds are optimized by. After a change to the busy code, take them again with `stet build bench/scan.stet -o tmp/scan --profile --for-package -- tmp/scan tmp/graph`.
 
 ## What's proved, and what isn't
-Proved, for all signatures, limits and files:
+Proved, for all signatures and limits, and for files of up to 256 TiB:
 - `identify`, `type_of` and `identify_with` give the answer that trying every signature in priority order would, on any graph that `build` returns, and on that graph once it's been saved and loaded. A byte beyond the end of the file never satisfies a test. `is_right` in src/answer.stet states the rule.
 - The evidence has each offset that the winner tests, once and in order, and no other. Each comes with the file's own byte, and a mask of just the bits that mattered.
 - A graph is never larger than `max_bytes`.
@@ -76,7 +76,7 @@ Proved, for all signatures, limits and files:
 Where those proofs stop:
 - Nothing is proved of how the builder chooses its branches, or counts their bytes. Its work is checked on every build, and what's proved is that check, and the plain list that would take its place. That the check passes, so that you get a fast graph, is only tested.
 - They cover the builds that return. That a build ends, and doesn't panic, is only tested.
-- What's proved of the answer from `identify_with` supposes that your function's answers all fit one file. That it ends and doesn't panic is proved for a function that has no effects, and does the same itself. Files that change size as they're read are only tested.
+- What's proved of the answer from `identify_with` supposes that your function's answers all fit one file. That it ends and doesn't panic is proved for a function that has no effects, and does the same itself. Files that change size as they're read, or are over 256 TiB, are only tested.
 - A graph that's forged with a right checksum may load, and then give any type.
 
 Only tested:

@@ -1,4 +1,4 @@
-import filetypes { Graph, Match, Signature, TooLarge }
+import filetypes { ByteTest, Evidence, Graph, Match, Signature, TooLarge }
 import random
 import ./catalogs { smallest_limit }
 import ./disk
@@ -79,6 +79,29 @@ test "it agrees on extreme offsets, priorities and names" (
   file: List<u8>,
 ) {
   expect_plain_answer(filetypes.build(signatures, 1 << 20), signatures, file)
+}
+
+// The proofs speak of a file as a List, which has at most 1 << 48 bytes.
+test "it agrees on demand, in a file that's too large for the proofs" (seed: u64, count: u8) {
+  var rng = random.new(seed)
+  signatures = random_signatures(edit rng, count)
+  start = each((1 << 48) - 12, (1 << 56) - 24)
+  moved = signatures.map(given => Signature {
+    ..given,
+    tests: given.tests.map(wanted => ByteTest { ..wanted, offset: start + wanted.offset }),
+  })
+
+  graph = filetypes.build(moved, 1 << 20)
+  for _ in 0..30 {
+    ending = random_file(edit rng, signatures)
+    found =
+      graph.identify_with(offset => if offset < start { 0 } else { ending.get(offset - start) })
+    expect found?.signature_index == plain.best_signature(signatures, ending)
+    if found is some(winner) {
+      expect winner.evidence.map(shown => Evidence { ..shown, offset: shown.offset - start })
+        == plain.evidence(signatures[winner.signature_index], ending)
+    }
+  }
 }
 
 test "the room that a refusal asks for is exactly enough" (seed: u64, count: u8) {
