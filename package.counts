@@ -29,6 +29,12 @@
 =Columns_narrow#1c449ff7 62dc216d 32768 0001801b748c210c8c000080
 =Columns_narrow#f0d99ee7 d246c8e5 32768 0001801b748c9e658c10dd8640398600018ccedf8c000080
 =Columns_new#24e6c884 3e538a79 32 0001801b749b57259b585b801b749b6def9bca029bcb1093cd0093000001bb349b000080
+@./src/cost
+=Costs_add#04ea450e 415cc9ff 65536 abc380d15a801b7480cb1080cb108000018000010110dd80c93b8000010110dd80000080000001000001000001
+=Costs_dearest_arm#a5dc351b ba165e16 32768 eb41801b7487a42687000101909d87aef0811b7481000181000101000181e1268770f68700018700010110dd87aef087cb108700018700010110dd87c93b8700010100018700010110dd87528387f36787000001000080
+=Costs_of_new_node#7d38961a 71d986de 65536 cb1080cb1080cb108000018000010110dd80cb108070f68000018000010110dd8010dd8000017e909d7eaef07e1b747e00017e00010100017ee1260170f60100010100010110dd01aef001cb100100010100010110dd01c93b0100010100010100010110dd8010dd801b747e00000194ff7ecb107ecb107e00017e00010110dd7eabc37e00017e00000100000110dd7ecb1001cb1001cb100100010100010110dd01abc301000101000001000001514c7e27897e00017ef9e580000001000001000001000001
+=Costs_position#8e6c9030 d73ac0fc 131072 dd1b80
+=Costs_total#31f62b9f 99f07639 32768 000180cb1084163d83000101909d83aef07a1b747a00017a00010100017ae1268370f68300018300010110dd83aef083cb108300018300010110dd83c93b8300010100018300010110dd839e688300010100018310dd83000183000001000001000080
 @./src/divide
 =Divider_divide#a86f27c7 f8919406 16384 585b801b7489ccc089585b801b7483abc383ea4782121681585b7d3e8080585b801b7488ccc08854c880585b76000180000182000080
 =Divider_first_bids#44a20c90 c685dbfb 16384 585b801b748700028754c881585b8100018713ca8710dd8600028600028643af82bb3487000080
@@ -52,7 +58,7 @@
 =follow#4330b1a4 3a35bbed 4194304 258680a3b883af2082af207f419f7fcb1081bfd280346d80000173a3b8773d34766c7176fc477600016f00017000000100017100028000017f00017c00017e00027fc93b7ec93b7f09838010dd7f13437e00017e000176a3b877d5b077001177d9487400017500000100017310dd7ee3f27e00017b2abb7c00017e00017510dd7ec93b7cc93b7c00017e10dd7d113b01a0020100010123250100010110dd01c93b01c93b01000101c93b7d1b747f358e7f88597ecb1080bfd280346d80000177a3b87a3d347a6c717afc477900017100017500000100017300028000017e00017d00017b00027ebb347ec93b7d00017d00017f000181000080
 =follow_on_demand#00094284 3a35bbed 8192 258680a3b882af2080af207b419f7bcb107dbfd27c346d0100017ca3b8803d347f6c717ffc477f00017a00016b00000100017a00027c00017a00017a00017900027bc93b79c93b7b09837f10dd7f13437f00010100017fa3b883d5b082001182d9488200017100000100017f10dd7fe3f27f00017e2abb7b00017f00017110dd7fc93b7bc93b7e00017f10dd78113b01a0020100010123250100010110dd01c93b01c93b01000101c93b781b747b358e7a885979cb107cbfd27b346d0100017ba3b87f3d347f6c717ffc477f00017800017000000100017a00027b00017a000178000176000279bb3479c93b7800017800017f000180000080
 =follow_on_demand#2c147e23 3a35bbed 2097152 258680a3b882af2080af207c419f7ccb107dbfd27c346d0100017ca3b8803d347f6c717ffc477f00017a00016900000100017a00027c00017a00017a00017900027cc93b79c93b7c09838010dd7f13437f00010100017fa3b883d5b082001182d9488200017100000100017f10dd7fe3f27f00017e2abb7b00017f00017110dd7fc93b7bc93b7e00017f10dd78113b01a0020100010123250100010110dd01c93b01c93b01000101c93b781b747b358e7b88597acb107cbfd27b346d0100017ba3b87f3d347f6c717ffc477f00017900016f00000100017a00027b00017a00017900017600027abb347ac93b7800017800017f000180000080
-=in_memory#d028b4e9 6c8fce8b 8388608 5d4880bab7800001018c4e803a2f801b7489feb5893a2f801b7488928588000188cb107c000179585b7b10dd88947a880001882abb7f10dd88585b7fbb3488000180585b82cb10871b748d10878d035a8d95b882bb348d0001870001011b7482d2a882000173cb1082000180585b8010dd82035a80585b73000180a3b880585b0110dd8000007e00007e
+=in_memory#d028b4e9 62fbb1aa 8388608 5d4880bab7800001018c4e803a2f801b7489feb5893a2f801b74889285880001881b747c585b7b00017910dd88947a880001882abb7f10dd88585b7fbb3488000180585b82cb10871b748d10878d035a8d95b882bb348d0001870001011b7482d2a8820001731b7482585b8000018010dd82035a80585b73000180a3b880585b0110dd8000007e00007e
 @./src/pack
 =Addresses_of_link#95794b7e b5a030d4 65536 10dd8054dc7f00007c
 =Addresses_of_target#631957e9 b84110ff 131072 0003803211802a327a000001
@@ -64,16 +70,17 @@
 =write_screen#770daa8c 6273c3b0 32 0001801b748fc6418f585b801b748f10dd8f000188bb348f0001801b748fc6418fc31d801b748f10dd8fb2328ebb348f585b801b748fb9788f1b7493c64193bb348f000080
 @./src/plan
 =Plan_add_list#0fbed112 1890bc00 32768 047880585b7f000080
+=Plan_is_unlikely_to_fit#196fe501 36137cb6 16384 988c801b74892b33891b7489d4c501000189000289bb3401bb3489a5ed80
 =Plan_leaves_first#7782eb7a 4980f56f 32 10dd800001010001801b748f10dd8f00018abb348f1b7496f0809600018010dd960003960001943c3b9410dd940001921b749910dd98000192bb349810dd94000192000194000196000196000001000080
-=Plan_replace_list#6d790288 ca58bf21 16384 e7a98000007e00017e1b7481bb347f585b7e1b747f77b47c30fd7e
+=Plan_replace_list#6d790288 d891cea4 16384 10dd8000007ee7a97e0001011b74012b3301ad10019d730100000100017e1b7481bb347f585b7e1b747f77b47c30fd7e
 =Plan_replace_root#ca7f94db b2e22a19 32 10dd800000010001801b748fbb348f585b801b748f00038f585b88585b8ebb348f0000010001801b748f10dd8fbb348ebb348f597b80
 =Plan_resolve#193d2c0a 0c0d5a9e 65536 000180abc38100017c000080
 =Plan_shared_branch#869bd20f d963f2b7 16384 abc3800000010001801b7487c641870001801b7487bb3487bd5080
 =Plan_shared_list#385e3092 84bf86a6 32768 abc38000000130fd80
 =Plan_shared_target#f6f5d983 d289a101 131072 10dd800000802a327a
 =Plan_shorten_list#fe7f5c18 36b6c7eb 8192 0001801b74830001821b748a2b338aad107d9d738abb3482988c801b748a2b338a1b748a72cc8a0001018e528a000182bb348ac42e800000752a3280
-=affordable#bb8859a0 d20c6b59 16384 dbd3801b748122737b0001801b748277b47f1b748410dd84000101bb348400017f00027f00010112167f0001011b5f7fbb347f000080
-=grow#b40fbe88 2f579a86 32 9a28800000010001801b749957259943af80abc392bd6492839280585b92000192000280585b01000080
+=affordable#bb8859a0 d20c6b59 8192 dbd3801b748122737d0001801b748377b4811b748610dd86000101bb34860001810002810001011216810001011b5f81bb3481000080
+=grow#b40fbe88 f0b72aed 32 15dc800000010001801b749957259943af80abc3923e8092b44492839280585b92000192000192000280585b01000080
 =is_longer#e1a73ec1 6644bc24 131072 1b748010dd7f7d977e00017f000080
 @./src/record
 =signature_index#a6c8bed1 7f3eb404 4194304 f8d880
@@ -121,7 +128,7 @@
 =valid_node_end#e0169b55 6e0d1a1f 65536 93a28070f68000018000010110dd80ea11802b337e1b747ed4c57e00010100027e00000110dd80abc37e2a327e00000110dd7eabc301b68401000001daa97e000001
 =valid_record_size#5125b831 08a2ef59 524288 93a28070f68000018000010110dd80105280000001f64080c93b801b74831e3f8200018200010110dd82000001bb3482000080000001000001
 =valid_records#43a618e6 6c9b7bee 64 b06a80585b801b7499abc399a52699ad1099eebf99cdcb99000001000001000080000001
-=validate#5c9ee7ed 3ea0a42a 64 cb1080cb1080cb1080000180000280cb1001000101000101000280cd4980000001d8a380cb1080cb1080abc380c5498093a28070f68000018000010110dd80253e800001800002800001010001801b7494abc3941b7494000001a52694ad10932d52940000010002803e8080000001a3b801a526011b7401d4c501000101000201000001000080000001000001000001000001
+=validate#5c9ee7ed 23458795 64 cb1080cb1080cb1080000180000280cb1001000101000101000280cd4980000001d8a380cb1080cb1080abc380c5498093a28070f68000018000010110dd80253e80000180000280000101585b801b7494abc3941b74943e8094a52694ad10932d52940000010000010002803e8080000001a3b801a526011b7401d4c50100010100020100000157d680bab7800001018c4e803e8080000080000001000001000001000001000001
 @./tests/catalogs
 =stamp#eb4c8a7e 6d8773d2 32768 0001801b74868af386000080
 @./tests/disk
