@@ -44,7 +44,7 @@ With ordinary masks, the whole graph is usually under twice the size of a plain 
 ## Speed
 `stet build bench/scan.stet -o tmp/scan` and `tmp/scan tmp/graph` time the scan of a disk on one core. It has 6,000 signatures and the first 4 KiB of 100,000 files, and reads one file in ten on demand. bench/from_libmagic.py makes it a catalog from a magic.mgc.
 
-The builds in both tables were timed before the audit was added. It adds about 0.4 ms for 6,000 signatures.
+Apart from the last, the builds in both tables were timed before the audit was added. It adds about 0.4 ms for 6,000 signatures.
 
 | Catalog | Build | Graph | Load | Scan | Scan, with the files in the cache |
 |-|-:|-:|-:|-:|-:|
@@ -61,7 +61,11 @@ These are from `stet build bench/main.stet -o tmp/bench`, on other made-up signa
 | 5,000, mostly near the start of the file | 2 ms | 0.5 MB | 41 | 0.13 µs | 7 µs |
 | 100,000 of the same kind | 70 ms | 9 MB | 94 | 0.23 µs | 250 µs |
 | 5,000, scattered over 4,000 offsets | 2 ms | 0.6 MB | 837 | 1.7 µs | 7 µs |
-| 5,000, with one-bit masks | 0.6 s | 3.1 MB | 21 | 3 µs | 64 µs |
+| 5,000, with one-bit masks | 40 ms | 3.1 MB | 21 | 3 µs | 64 µs |
+
+The last column tries every signature, even after a match. A plain list stops at the first, and with one-bit masks it takes only 5 µs.
+
+A build can take time in proportion to the square of the signatures' length, if they're nearly alike or their masks are loose. 5,000 signatures of 512 bytes that each differ in one byte take 1.5 s, and 2,000 of 2,048 bytes take 9 s. With loose masks, a lower `max_growth` makes it quicker.
 
 package.counts has the branch counts that builds are optimized by. After a change to the busy code, take them again with `stet build bench/scan.stet -o tmp/scan --profile --for-package -- tmp/scan tmp/graph`.
 
@@ -80,12 +84,12 @@ Where those proofs stop:
 - A graph that's forged with a right checksum may load, and then give any type.
 
 Only tested:
-- What's built can be loaded, and a graph that's been cut short or changed is refused.
+- What's built can be loaded, and a graph that's been cut short or changed is refused. The exception is a change between the labels FTG1 and FTG2, which alters no answer.
 - In any graph that loads, even a forged one, a lookup's work is at most in proportion to the graph's size (src/cost.stet).
 - Graphs that earlier versions saved still load, and give the right answers. tests/ keeps four in FTG1 and four in FTG2.
 - A plain list keeps each name once, leaves out signatures that can't match, and puts neighboring tests together. Its size is compared with a separate count (tests/plain.stet).
 - A lookup reads few bytes. `identify_with` asks about no offset twice, or above one that's missing, though each single read is proved to respect what's known by then.
-- Growth stops at `max_growth`.
+- Growth stops at `max_growth`, and a build that runs out of room wastes little time.
 
 The answers are also compared with a plain version's (tests/plain.stet), on real formats, on random signatures, files and limits, and on up to 20,000 signatures.
 
