@@ -1,25 +1,31 @@
 # Notes
 
 ## Open questions
-- SPEC.md doesn't say which way priorities run, or how ties end. The larger number wins, and between equals, the signature that was given first.
-- SPEC.md doesn't say what an expected bit outside its mask means. It's ignored, as in shared-mime-info. In libmagic such a test could never pass.
-- "The bytes that proved it" are taken to be those that the winning signature tests, and not those that ruled out its rivals.
-- SPEC.md doesn't say when a graph is "too large". It falls back to lists at the caller's limit, or at 32 times the size of a plain list if that comes first. The caller can change the 32, and it never causes a refusal.
-- SPEC.md speaks of falling back to "short lists", but doesn't say how short. A list is only divided if a whole branch fits, so a tight limit can leave thousands in one. With 16 KB more than a plain list, libmagic's signatures take 5 µs a lookup, and with 48 KB more, 0.3. The alternative is a smaller branch on just some of a byte's bits.
-- SPEC.md doesn't say how long a build may take. It has no limit on its work, so signatures that are thousands of bytes long, and nearly alike or loosely masked, can take minutes. The alternative is to stop early and leave longer lists.
-- SPEC.md doesn't say what a bug in the builder should do. If one makes a graph that's wrong or too large, I get a plain list in its place, and I'm not told. The answers are the same, but about 25 times slower for 6,000 signatures. The alternative is a panic.
-- SPEC.md doesn't say whether a saved graph may come from an attacker. One that's forged with a right checksum can't crash or hang a lookup, but can give any type. Only a signed graph would stop that.
+- The ticket for searches says that programs which use none compile as they are. `Signature` has a new field with a default, so one kind doesn't: a program that takes a `Signature` apart by a pattern of just its three old fields has to add `..`. The alternative is a second type of signature, and a second `build`.
+- That ticket doesn't say how alike searches have to be to share their work. They do if their ranges overlap and begin within 255 bytes of each other, and their masks are alike over a few bytes, apart from letter case. The others are right, but are searched one at a time.
 
 ## Rules that must always hold
-1. I get the same answer as I would by trying every signature in priority order, whatever size limit I chose.
-2. A byte beyond the end of my file never satisfies a test, even one that would accept any byte.
-3. My graph is never larger than the limit that I gave.
+1. I get the same answer as I would by trying every signature in priority order, and each search at every start, whatever size limit I chose and however I read the file.
+2. A byte beyond the end of my file never satisfies a test or a pattern, even one that would accept any byte.
+3. My graph is never larger than the limit that I gave, and has all that its searches need.
 4. My build is refused only if even a plain list won't fit, and I'm told how much room that needs.
-5. The bytes that I'm shown as proof are really in my file, and are all that the winning signature tests.
-6. No file, and no damaged or forged saved graph, can crash or hang my program.
+5. The bytes that I'm shown as proof are really in my file, and are all that the winning signature tests. Those for a search are its earliest match.
+6. No file, and no damaged or forged saved graph, can crash or hang my program, with searches or without.
 7. A graph that I saved with an earlier version still loads, and gives the same answers.
 
 ## Other rules
-- A signature with no tests matches every file, even an empty one.
-- A signature may test one offset several times, and all of those tests have to pass. If they contradict each other it matches nothing, and takes no room in the graph.
+- An expected bit outside its mask is ignored, in a pattern as in a fixed test.
+- The bytes that I'm shown don't include those that ruled out the winner's rivals.
+- A signature with no tests and no searches matches every file, even an empty one.
+- A signature may test one offset several times, and all of those tests have to pass. If its fixed tests contradict each other it matches nothing, and takes no room in the graph.
 - Once my function has told `identify_with` that an offset is beyond the end, it isn't asked about any higher one.
+- `max_growth` never causes a refusal.
+- A list is only divided if a whole branch fits, so a tight limit may leave long lists.
+- A build has no limit on its work.
+- A bug in the builder gives me a right plain list and no panic, and I'm not told.
+- A pattern has 1 to 256 bytes, and a range 1 to 65,536 starts. Every offset that a search could test must be one that a fixed test could have. Anything else is my mistake, and panics.
+- A pattern may run past the last offset of its range, and a range past the end of my file.
+- A signature's searches are independent of each other and of its fixed tests. Where a pattern was found never affects who wins.
+- No byte is read for a search whose signature fails its fixed tests, or is outranked by a matching signature that has no search. Scanning stops once no unfinished search could change the answer.
+- The room that a plain list needs doesn't grow with a range's width.
+- A version from before searches refuses a graph that has any.
