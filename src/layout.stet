@@ -94,6 +94,14 @@ pub const question_place = 8
 pub const question_answers = 16
 pub const question_size = 48
 
+// A pattern has the place of its first start, a u16 for how much later its last is, its values, and
+// a mask for each of those. The place's low byte is one less than the number of values.
+pub const pattern_place = 0
+pub const pattern_spread = 8
+pub const pattern_values = 10
+
+pub inline fn pattern_size(value_count: Size) -> Int { pattern_values + 2 * value_count }
+
 pub inline fn screen_size(branch_count: Size, gate_count: Size) -> Int {
   screen_branches
     + branch_count * (address_size + question_size)

@@ -1,5 +1,7 @@
 // Signatures as callers write them.
 
+import ./pattern { Pattern }
+
 // The limit is the packed format's, which keeps an offset in seven bytes.
 pub type Offset = Int where 0 <= it < 1 << 56
 
@@ -7,6 +9,21 @@ pub type Offset = Int where 0 <= it < 1 << 56
 pub data ByteTest { offset: Offset, value: u8, mask: u8 = 0xff }
 
 pub spec fn ByteTest.accepts(self, byte: u8) -> Bool { byte & @mask == @value & @mask }
+
+pub const max_pattern_size = 256
+pub const max_starts = 65_536
+
+// Expects the file to have these values, each in the bits of its mask, from some start that's
+// between first and last. Both of those are included.
+pub data Search { first: Offset, last: Offset, values: List<u8>, masks: List<u8> }
+  where 1 <= values.size <= max_pattern_size
+    and masks.size == values.size
+    and first <= last < first + max_starts
+    and last + values.size <= 1 << 56
+
+pub spec fn Search.pattern(self) -> Pattern {
+  Pattern { first: @first, last: @last, values: @values, masks: @masks }
+}
 
 // A file matches if it passes all the tests. Of the signatures that match, the one with the largest
 // priority wins, and between equals, the earliest.
