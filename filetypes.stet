@@ -4,21 +4,20 @@
 pub module
 
 import ./src/answer { is_right, is_right_type }
-import ./src/candidates { Candidates }
-import ./src/compile
+import ./src/catalog { Catalog }
 import ./src/evidence
 import ./src/layout
 import ./src/lookup
-import ./src/pack
 import ./src/reader { Reader }
-import ./src/record
-import ./src/shape
-import ./src/signature
+import ./src/search
+import ./src/sections
+import ./src/signature { is_search }
 import ./src/source { WholeFile, answers_came_from }
 import ./src/validate
 
 pub type Offset = signature.Offset
 pub type ByteTest = signature.ByteTest
+pub type Search = signature.Search
 pub type Signature = signature.Signature
 pub type Damaged = validate.Damaged
 
@@ -48,6 +47,25 @@ pub fn masked_bytes_at(offset: Offset, values: [u8], masks: [u8]) -> List<ByteTe
   })
 }
 
+// Returns a search for exactly these bytes, starting anywhere from first to last, both included.
+// It can have 1 to 256 bytes and 1 to 65,536 starts, and each byte has to be at an Offset.
+pub fn search_in(first: Offset, last: Offset, values: [u8]) -> Search {
+  require is_search(first, last, values.size)
+  claim result.first == first and result.last == last and result.values == values
+  claim every mask in result.masks { mask == 0xff }
+
+  masked_search_in(first, last, values, List.filled(values.size, u8(0xff)))
+}
+
+// Like search_in, but each byte is compared only in the bits of its mask.
+pub fn masked_search_in(first: Offset, last: Offset, values: [u8], masks: [u8]) -> Search {
+  require is_search(first, last, values.size), masks.size == values.size
+  claim result.first == first and result.last == last
+  claim result.values == values and result.masks == masks
+
+  Search { first, last, values, masks }
+}
+
 // Even a plain list of the signatures takes more bytes than the limit allows.
 pub data TooLarge { needed: Int, limit: Size }
 
@@ -59,12 +77,12 @@ TooLarge is Shown {
 
 // A compiled set of signatures. Its packed bytes are all that it holds, names included.
 pub type Graph { pub readonly bytes: List<u8> }
-  claim shape.is_well_formed(@bytes)
+  claim sections.is_well_formed(@bytes)
 
 // What build guarantees of its graph, and what the lookups' claims rest on. It depends only on the
 // bytes, so it's still true after they've been saved and loaded.
 pub spec fn Graph.stands_for(self, signatures: [Signature]) -> Bool {
-  compile.is_graph_of(@bytes, signatures)
+  catalog.is_graph_of(@bytes, signatures)
 }
 
 pub type Growth = Int where it >= 1
@@ -81,19 +99,18 @@ pub fn build(signatures: [Signature], max_bytes: Size, max_growth: Growth = 32) 
   }
 
   // It only refuses what a plain list can't hold, and says how large that list would be.
-  claim fails == (pack.plain_size(Candidates.of(signatures)) > min(max_bytes, 0xffff_ffff))
+  claim fails == (Catalog.of(signatures).plain_size() > min(max_bytes, 0xffff_ffff))
   claim if fails TooLarge { needed: room, .. } {
-    room == pack.plain_size(Candidates.of(signatures)) and room <= ample_room(signatures)
+    room == Catalog.of(signatures).plain_size() and room <= ample_room(signatures)
   }
 
   limit = min(max_bytes, layout.max_graph_size)
-  candidates = Candidates.of(signatures)
-  needed = pack.plain_size(candidates)
+  candidates = Catalog.of(signatures)
+  needed = candidates.plain_size()
   if needed > limit { fail TooLarge { needed, limit } }
 
   budget = if max_growth > limit / needed { limit } else { max_growth * needed }
-  audited = compile.audited_graph(candidates, budget, signatures)
-  Graph { bytes: audited else compile.plain_list(candidates, signatures) }
+  Graph { bytes: candidates.compile(budget) }
 }
 
 // This is enough even if no two signatures share a name, and no two tests share a word.
@@ -115,7 +132,7 @@ pub fn Graph.load(take bytes: List<u8>) -> Graph fails Damaged {
 }
 
 // The type_name and signature_index of the signature that won. Its evidence has each byte that it
-// tests, once, in the order of their offsets.
+// tests, once, in the order of their offsets. For a search, those are its earliest match.
 pub type Match = answer.Match
 
 // An offset, the file's byte there, and a mask of the bits that mattered.
@@ -132,8 +149,9 @@ pub fn Graph.identify(self, file: [u8]) -> Match? {
   // This much is true even of a forged graph.
   claim if result is some(shown) { evidence.is_in(shown.evidence, file) }
 
-  best = lookup.in_memory(@bytes, file)
-  found = best.map(winner => answer.describe(@bytes, winner, WholeFile { bytes: file }))
+  best = lookup.in_memory(sections.load_fixed(@bytes), file)
+  searcher = search.in_memory(@bytes, best, file)
+  found = answer.describe_winner(@bytes, best, searcher, WholeFile { bytes: file })
   prove source.agrees(WholeFile { bytes: file }, file)
   prove every signatures: List<Signature> {
     if @stands_for(signatures) { is_right(found, signatures, file) }
@@ -153,8 +171,9 @@ pub fn Graph.type_of(self, file: [u8]) -> Str? {
     if @stands_for(signatures) { is_right_type(result, signatures, file) }
   }
 
-  best = lookup.in_memory(@bytes, file)
-  found = best.map(winner => record.type_name(@bytes, winner))
+  best = lookup.in_memory(sections.load_fixed(@bytes), file)
+  searcher = search.in_memory(@bytes, best, file)
+  found = answer.name_winner(@bytes, best, searcher)
   prove every signatures: List<Signature> {
     if @stands_for(signatures) { is_right_type(found, signatures, file) }
   } by {
@@ -182,8 +201,9 @@ pub fn Graph.identify_with<E>(self, byte_at: fn(Offset) -> u8? fails E) -> Match
   }
 
   var seen = Reader.new()
-  best = lookup.on_demand(@bytes, edit seen, byte_at)
-  found = best.map(winner => answer.describe(@bytes, winner, seen))
+  best = lookup.on_demand(sections.load_fixed(@bytes), edit seen, byte_at)
+  searcher = search.on_demand(@bytes, best, edit seen, byte_at)
+  found = answer.describe_winner(@bytes, best, searcher, seen)
   prove every file: List<u8> {
     every signatures: List<Signature> {
       if source.agrees(seen, file) and @stands_for(signatures) { is_right(found, signatures, file) }

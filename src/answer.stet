@@ -5,6 +5,9 @@ import ./evidence { Evidence }
 import ./layout { Word }
 import ./paths
 import ./record as records
+import ./search
+import ./search_evidence
+import ./sections
 import ./shape
 import ./signature { Signature }
 import ./source { Source }
@@ -51,6 +54,37 @@ pub fn describe<S: Source>(packed: [u8], record: u32, input: S) -> Match {
   }
 }
 
+// The winner is the searcher with this rank if there is one, or else the best fixed record.
+pub inline fn describe_winner<S: Source>(
+  packed: [u8],
+  best: u32?,
+  rank: Size?,
+  input: S,
+) -> Match? {
+  from packed
+
+  if rank is some(found) { return describe_searcher(packed, found, input) }
+  best.map(record => describe(sections.load_fixed(packed), record, input))
+}
+
+fn describe_searcher<S: Source>(packed: [u8], rank: Size, input: S) -> Match {
+  from packed
+  proved require sections.is_well_formed(packed), search.is_sound(packed, rank, input)
+
+  searcher = sections.load_searchers(packed).load(rank)
+  fixed = describe(searcher.list, searcher.record, input)
+  Match { ..fixed, evidence: search_evidence.join(fixed.evidence, searcher, input) }
+}
+
+pub inline fn name_winner(packed: [u8], best: u32?, rank: Size?) -> Str? {
+  if rank is some(found) {
+    searcher = sections.load_searchers(packed).load(found)
+    return records.type_name(searcher.list, searcher.record)
+  }
+
+  best.map(record => records.type_name(sections.load_fixed(packed), record))
+}
+
 // Whether this is the lowest record that the file matches, or none if there isn't any.
 pub spec fn is_best(packed: [u8], best: u32?, file: [u8]) -> Bool {
   record = best else return paths.is_unbeaten(packed, layout.no_record, file)
@@ -60,7 +94,9 @@ pub spec fn is_best(packed: [u8], best: u32?, file: [u8]) -> Bool {
 }
 
 pub proof fn best_record_wins(packed: [u8], best: u32?, signatures: [Signature], file: List<u8>) {
-  require contents.stand_for(packed, signatures), is_best(packed, best, file), file.size <= 1 << 48
+  require contents.stand_for(packed, signatures, false),
+    is_best(packed, best, file),
+    file.size <= 1 << 48
   claim if best is none {
     every given in signatures { not given.matches(file) }
   }
@@ -86,7 +122,9 @@ pub proof fn best_record_is_right(
   signatures: [Signature],
   file: List<u8>,
 ) {
-  require contents.stand_for(packed, signatures), is_best(packed, best, file), file.size <= 1 << 48
+  require contents.stand_for(packed, signatures, false),
+    is_best(packed, best, file),
+    file.size <= 1 << 48
   require (best is none) == (answer is none)
   require if best is some(record) and answer is some(found) {
     found.describes(packed, record) and evidence.is_in(found.evidence, file)
@@ -108,7 +146,7 @@ proof fn copies_match_alike(packed: [u8], record: Int, signatures: [Signature], 
   spec words = shape.words(packed, record)
   spec given = signatures[shape.signature_index(packed, record)]
 
-  require shape.is_record(packed, record), contents.is_copy(packed, record, signatures)
+  require shape.is_record(packed, record), contents.is_copy(packed, record, signatures, false)
 
   claim given.matches(file) == every word in words { word.passes(file) }
   claim given.matches(file) == shape.matches(packed, record, file)

@@ -18,29 +18,44 @@ pub data Candidate {
 }
 
 // Each different name is here once. A candidate's words have rising offsets, and don't overlap.
-pub data Candidates { ranked: List<Candidate>, names: Text, words: List<Word> }
+// If they have searches, entry_bytes is the size of all their entries.
+pub data Candidates {
+  ranked: List<Candidate>,
+  names: Text,
+  words: List<Word>,
+  entry_bytes: Int = 0,
+}
 
 // Whether the candidate has the name and the tests of the signature that it points to.
-pub spec fn Candidate.is_copy(self, names: [u8], words: [Word], signatures: [Signature]) -> Bool {
+pub spec fn Candidate.is_copy(
+  self,
+  names: [u8],
+  words: [Word],
+  signatures: [Signature],
+  with_searches: Bool,
+) -> Bool {
   given = signatures.get(@signature_index) else return false
   @priority == given.priority
+    and given.has_searches() == with_searches
     and @name_size == given.type_name.size
     and appears_at(names, given.type_name, @name_start)
     and @words_start <= @words_end <= words.size
     and layout.encode(words[@words_start..@words_end], given.tests)
 }
 
-// Whether these are copies of the signatures, best first, and none is missing that a file can
-// match.
-pub spec fn Candidates.stand_for(self, signatures: [Signature]) -> Bool {
-  (every candidate in @ranked { candidate.is_copy(@names, @words, signatures) })
+// Whether these are copies of the signatures with searches, or of those without, best first, and
+// none is missing that a file can match.
+pub spec fn Candidates.stand_for(self, signatures: [Signature], with_searches: Bool) -> Bool {
+  (every candidate in @ranked { candidate.is_copy(@names, @words, signatures, with_searches) })
     and (every j in 0..@ranked.size {
       every i in 0..j {
         signature.outranks(signatures, @ranked[i].signature_index, @ranked[j].signature_index)
       }
     })
     and every index, given in signatures {
-      given.is_impossible() or any candidate in @ranked { candidate.signature_index == index }
+      given.is_impossible()
+        or given.has_searches() != with_searches
+        or any candidate in @ranked { candidate.signature_index == index }
     }
 }
 
@@ -52,22 +67,27 @@ pub spec fn word_total(ranked: [Candidate]) -> Int {
 
 pub spec fn Candidates.uses_all_words(self) -> Bool { word_total(@ranked) == @words.size }
 
-pub fn Candidates.of(signatures: [Signature]) -> Candidates {
-  claim result.stand_for(signatures)
+pub fn Candidates.of(signatures: [Signature], with_searches: Bool = false) -> Candidates {
+  claim result.stand_for(signatures, with_searches)
   claim result.uses_all_words()
   claim result.ranked.size <= signatures.size
   claim result.names.size <= signatures.sum(given => given.type_name.size)
   claim result.words.size <= signatures.sum(given => given.tests.size)
 
   var ranked = List<Candidate>(), names = "", words = List<Word>(), name_starts = Map<Str, Size>()
-  ranked.reserve_exact(signatures.size)
-  name_starts.reserve(signatures.size)
+  var entry_bytes = 0
+  count = signatures.count(given => given.has_searches() == with_searches)
+  ranked.reserve_exact(count)
+  name_starts.reserve(count)
   for signature_index, given in signatures {
     invariant word_total(ranked) == words.size and ranked.size <= signature_index
     invariant names.size <= signatures[..signature_index].sum(earlier => earlier.type_name.size)
     invariant words.size <= signatures[..signature_index].sum(earlier => earlier.tests.size)
     invariant every name, start in name_starts { appears_at(names, name, start) }
-    invariant every candidate in ranked { candidate.is_copy(names, words, signatures) }
+    invariant every candidate in ranked {
+      candidate.is_copy(names, words, signatures, with_searches)
+    }
+
     invariant every j in 0..ranked.size {
       ranked[j].signature_index < signature_index
         and every i in 0..j { ranked[i].signature_index < ranked[j].signature_index }
@@ -75,8 +95,11 @@ pub fn Candidates.of(signatures: [Signature]) -> Candidates {
 
     invariant every index in 0..signature_index {
       signatures[index].is_impossible()
+        or signatures[index].has_searches() != with_searches
         or any candidate in ranked { candidate.signature_index == index }
     }
+
+    if given.has_searches() != with_searches { continue }
 
     words_start = words.size
     if has_rising_offsets(given.tests) {
@@ -85,6 +108,7 @@ pub fn Candidates.of(signatures: [Signature]) -> Candidates {
       layout.add_words(signature.merge_tests(given.tests) else continue, edit words)
     }
 
+    if with_searches { entry_bytes += layout.entry_size(given) }
     name_start = name_starts.get_or_insert(given.type_name, names.size)
     if name_start == names.size { names.add(given.type_name) }
     ranked.push(Candidate {
@@ -100,7 +124,7 @@ pub fn Candidates.of(signatures: [Signature]) -> Candidates {
 
   // The sort is stable, so the earlier of two equals stays ahead.
   ranked.sort_by_int(candidate => -1 - candidate.priority)
-  Candidates { ranked, names, words }
+  Candidates { ranked, names, words, entry_bytes }
 }
 
 fn has_rising_offsets(tests: [ByteTest]) -> Bool {

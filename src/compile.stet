@@ -7,42 +7,66 @@ import ./pack { Packed }
 import ./paths
 import ./plan
 import ./screen_audit
+import ./sections
 import ./shape
 import ./signature { Signature }
 import ./validate
 
-pub spec fn is_graph_of(packed: [u8], signatures: [Signature]) -> Bool {
+pub spec fn is_graph_of(packed: [u8], signatures: [Signature], with_searches: Bool) -> Bool {
   shape.is_well_formed(packed)
-    and contents.stand_for(packed, signatures)
+    and contents.stand_for(packed, signatures, with_searches)
     and paths.is_complete(packed)
 }
 
+// A graph's bytes, with the address of each candidate's record.
+pub data Compiled { bytes: List<u8>, records: List<u32> }
+
+pub spec fn Compiled.is_of(
+  self,
+  candidates: Candidates,
+  signatures: [Signature],
+  with_searches: Bool,
+) -> Bool {
+  is_graph_of(@bytes, signatures, with_searches)
+    and not sections.has_searches(@bytes)
+    and contents.has_all(@bytes, candidates, @records)
+    and candidates.stand_for(signatures, with_searches)
+}
+
 // Returns a decision graph that has passed its audit. Only a bug in the builder makes this none.
-pub fn audited_graph(candidates: Candidates, budget: Int, _signatures: [Signature]) -> List<u8>? {
-  proved require candidates.stand_for(_signatures)
-  claim if result is some(packed) { packed.size <= budget and is_graph_of(packed, _signatures) }
+pub fn audited_graph(candidates: Candidates, budget: Int, _signatures: [Signature]) -> Compiled? {
+  proved require candidates.stand_for(_signatures, false)
+  claim if result is some(made) {
+    made.bytes.size <= budget and made.is_of(candidates, _signatures, false)
+  }
 
   grown = plan.grow(candidates, budget - pack.size_without_nodes(candidates))
   Packed { bytes, records, promises } = pack.pack(candidates, grown)
-  proof contents.candidates_carry_over(bytes, candidates, records, _signatures)
+  proof contents.candidates_carry_over(bytes, candidates, records, _signatures, false)
   proof contents.no_other_records(bytes, candidates, records)
 
   if bytes.size > budget { return none }
   validate.validate(bytes) catch _ { return none }
-  if screen_audit.is_complete(bytes, records, promises) { bytes } else { none }
+  if not screen_audit.is_complete(bytes, records, promises) { return none }
+  Compiled { bytes, records }
 }
 
 // Returns the smallest graph, which tries each candidate in turn. It needs no audit.
-pub fn plain_list(candidates: Candidates, _signatures: [Signature]) -> List<u8> {
-  proved require candidates.stand_for(_signatures), candidates.uses_all_words()
+pub fn plain_list(
+  candidates: Candidates,
+  _signatures: [Signature],
+  _with_searches: Bool = false,
+) -> Compiled {
+  proved require candidates.stand_for(_signatures, _with_searches), candidates.uses_all_words()
   proved require pack.plain_size(candidates) <= layout.max_graph_size
-  claim result.size == pack.plain_size(candidates) and is_graph_of(result, _signatures)
+  claim result.bytes.size == pack.plain_size(candidates)
+  claim result.is_of(candidates, _signatures, _with_searches)
 
   (bytes, records) = pack.pack_plain(candidates)
-  proof contents.candidates_carry_over(bytes, candidates, records, _signatures)
+  proof contents.candidates_carry_over(bytes, candidates, records, _signatures, _with_searches)
   proof contents.no_other_records(bytes, candidates, records)
   proof one_list_misses_nothing(bytes, records)
-  bytes
+  Compiled { bytes, records }
 }
 
 proof fn one_list_misses_nothing(packed: [u8], records: [u32]) {

@@ -6,17 +6,23 @@ import ./shape
 import ./signature { Signature }
 
 // Whether the record has the name and the tests of the signature that it points to.
-pub spec fn is_copy(packed: [u8], record: Int, signatures: [Signature]) -> Bool {
+pub spec fn is_copy(
+  packed: [u8],
+  record: Int,
+  signatures: [Signature],
+  with_searches: Bool,
+) -> Bool {
   given = signatures.get(shape.signature_index(packed, record)) else return false
   shape.name(packed, record) == given.type_name.bytes
+    and given.has_searches() == with_searches
     and layout.encode(shape.words(packed, record), given.tests)
 }
 
-// Whether the records are copies of the signatures, best first, and none is missing that a file can
-// match.
-pub spec fn stand_for(packed: [u8], signatures: [Signature]) -> Bool {
+// Whether the records are copies of the signatures with searches, or of those without, best first,
+// and none is missing that a file can match.
+pub spec fn stand_for(packed: [u8], signatures: [Signature], with_searches: Bool) -> Bool {
   (every record: Int {
-    if shape.is_record(packed, record) { is_copy(packed, record, signatures) }
+    if shape.is_record(packed, record) { is_copy(packed, record, signatures, with_searches) }
   })
     and (every first: Int {
       every second: Int {
@@ -29,7 +35,11 @@ pub spec fn stand_for(packed: [u8], signatures: [Signature]) -> Bool {
         }
       }
     })
-    and every index, given in signatures { given.is_impossible() or has_record_for(packed, index) }
+    and every index, given in signatures {
+      given.is_impossible()
+        or given.has_searches() != with_searches
+        or has_record_for(packed, index)
+    }
 }
 
 spec fn has_record_for(packed: [u8], index: Int) -> Bool {
@@ -174,12 +184,15 @@ proof fn record_is_copy(
   candidates: Candidates,
   records: [u32],
   signatures: [Signature],
+  with_searches: Bool,
   rank: Int,
 ) {
   require has_all(packed, candidates, records), 0 <= rank < records.size
-  require candidates.ranked[rank].is_copy(candidates.names, candidates.words, signatures)
+  require candidates.ranked[rank].is_copy(
+    candidates.names, candidates.words, signatures, with_searches,
+  )
   claim shape.signature_index(packed, records[rank]) == candidates.ranked[rank].signature_index
-  claim is_copy(packed, records[rank], signatures)
+  claim is_copy(packed, records[rank], signatures, with_searches)
   claim shape.is_record(packed, records[rank])
 
   records_follow(packed, candidates, records, 0, rank)
@@ -190,17 +203,18 @@ pub proof fn candidates_carry_over(
   candidates: Candidates,
   records: [u32],
   signatures: [Signature],
+  with_searches: Bool,
 ) {
-  require has_all(packed, candidates, records), candidates.stand_for(signatures)
-  claim stand_for(packed, signatures)
+  require has_all(packed, candidates, records), candidates.stand_for(signatures, with_searches)
+  claim stand_for(packed, signatures, with_searches)
   claim every record in records { shape.is_record(packed, record) }
 
   no_other_records(packed, candidates, records)
   prove every rank, record in records {
     shape.is_record(packed, record)
-      and is_copy(packed, record, signatures)
+      and is_copy(packed, record, signatures, with_searches)
       and shape.signature_index(packed, record) == candidates.ranked[rank].signature_index
   } by {
-    record_is_copy(packed, candidates, records, signatures, rank)
+    record_is_copy(packed, candidates, records, signatures, with_searches, rank)
   }
 }

@@ -6,10 +6,18 @@
 //   records   one for each candidate, best first, so the lower of two addresses outranks the other
 //   nodes     lists and branches, which only link to lower addresses, so that every walk ends
 //   screen    the root, unless the graph is just a plain list
+//
+// That's all of a graph that has no searches. One that has any is a magic of its own, a checksum
+// and a bundle (bundle.stet) of these sections. An address counts from the start of its section.
+//
+//   fixed     a graph, as above, of the signatures that have no searches
+//   list      a plain list of the others, which are called searchers, with just their fixed tests
+//   entries   a bundle with the rest of each searcher, best first
 
 import crc
+import ./bundle
 import ./shape
-import ./signature { ByteTest, Offset }
+import ./signature { ByteTest, Offset, Signature }
 
 // As the address of a node, this says that the walk is over.
 pub const no_node: u32 = 0
@@ -30,6 +38,14 @@ pub const header_size = 20
 
 // A graph in the first format is read in the same way. It just has fewer kinds of node.
 pub const first_magic: [u8] = "FTG1"
+
+// A graph with searches. Its magic is "FTG3".
+pub const search_magic: u32 = 0x3347_5446
+pub const header_sections = 8
+pub const section_fixed = 0
+pub const section_list = 1
+pub const section_entries = 2
+pub const section_count = 3
 
 // The checksum is the CRC-32 of everything after it.
 pub fn checksum(packed: [u8]) -> u32 {
@@ -93,6 +109,17 @@ pub const question_target = 4
 pub const question_place = 8
 pub const question_answers = 16
 pub const question_size = 48
+
+// An entry has the address of its record in the list, the address of the best fixed record that it
+// outranks, and a bundle of its patterns.
+pub const entry_record = 0
+pub const entry_rival = 4
+pub const entry_patterns = 8
+
+pub fn entry_size(given: Signature) -> Int {
+  content = given.searches.sum(search => pattern_size(search.values.size))
+  entry_patterns + bundle.size(given.searches.size, content)
+}
 
 // A pattern has the place of its first start, a u16 for how much later its last is, its values, and
 // a mask for each of those. The place's low byte is one less than the number of values.

@@ -16,28 +16,41 @@ pub const max_starts = 65_536
 // Expects the file to have these values, each in the bits of its mask, from some start that's
 // between first and last. Both of those are included.
 pub data Search { first: Offset, last: Offset, values: List<u8>, masks: List<u8> }
-  where 1 <= values.size <= max_pattern_size
-    and masks.size == values.size
-    and first <= last < first + max_starts
-    and last + values.size <= 1 << 56
+  where is_search(first, last, values.size) and masks.size == values.size
 
-pub spec fn Search.pattern(self) -> Pattern {
+// Whether a search may have this range, and a pattern of this size.
+pub fn is_search(first: Offset, last: Offset, size: Size) -> Bool {
+  1 <= size <= max_pattern_size and first <= last < first + max_starts and last + size <= 1 << 56
+}
+
+internal spec fn Search.pattern(self) -> Pattern {
   Pattern { first: @first, last: @last, values: @values, masks: @masks }
 }
 
-// A file matches if it passes all the tests. Of the signatures that match, the one with the largest
-// priority wins, and between equals, the earliest.
-pub data Signature { type_name: Text, priority: Int = 0, tests: List<ByteTest> }
+// A file matches if it passes all the tests and all the searches. Of the signatures that match, the
+// one with the largest priority wins, and between equals, the earliest.
+pub data Signature {
+  type_name: Text,
+  priority: Int = 0,
+  tests: List<ByteTest> = [],
+  searches: List<Search> = [],
+}
+
+internal inline fn Signature.has_searches(self) -> Bool { not @searches.is_empty() }
 
 // The words that the main rule is stated in.
 pub spec fn Signature.matches(self, file: [u8]) -> Bool {
+  @passes_tests(file) and every search in @searches { search.pattern().is_in(file) }
+}
+
+pub spec fn Signature.passes_tests(self, file: [u8]) -> Bool {
   every wanted in @tests {
     wanted.offset < file.size and wanted.accepts(file[wanted.offset])
   }
 }
 
 pub spec fn Signature.is_impossible(self) -> Bool {
-  every file: List<u8> { not @matches(file) }
+  every file: List<u8> { not @passes_tests(file) }
 }
 
 pub spec fn outranks(signatures: [Signature], a: Int, b: Int) -> Bool {

@@ -3,7 +3,7 @@ import random
 import ./catalogs { smallest_limit }
 import ./disk
 import ./plain
-import ./samples { random_file, random_signatures }
+import ./samples { random_file, random_searchers, random_signatures, random_text }
 
 fn expect_plain_answer(graph: Graph, signatures: [Signature], file: [u8]) {
   var asked = List<Int>()
@@ -39,6 +39,19 @@ test "at any limit, the graph fits and agrees with trying every signature" (seed
     expect graph.bytes.size <= needed + spare
     for _ in 0..60 {
       expect_plain_answer(graph, signatures, random_file(edit rng, signatures))
+    }
+  }
+}
+
+test "with searches too, it fits and agrees with trying every start" (seed: u64, count: u8) {
+  var rng = random.new(seed)
+  signatures = random_searchers(edit rng, count)
+  needed = smallest_limit(signatures)
+  for spare in [0, rng.below(needed), 100_000] {
+    graph = filetypes.build(signatures, needed + spare)
+    expect graph.bytes.size <= needed + spare
+    for _ in 0..30 {
+      expect_plain_answer(graph, signatures, random_text(edit rng, signatures))
     }
   }
 }
@@ -125,6 +138,7 @@ test "a build is refused just below a plain list's size, counted another way" (
   var rng = random.new(seed)
   expect_refusal_only_below_a_plain_list(random_signatures(edit rng, count))
   expect_refusal_only_below_a_plain_list(disk.signatures(edit rng, count))
+  expect_refusal_only_below_a_plain_list(random_searchers(edit rng, count))
 }
 
 test "that size is right for extreme offsets and names too" (signatures: List<Signature>) {

@@ -1,6 +1,6 @@
 // Made-up sets of signatures at full size, for the benchmark and test/full_size.stet.
 
-import filetypes { ByteTest, Signature, bytes_at, masked_bytes_at }
+import filetypes { ByteTest, Search, Signature, bytes_at, masked_bytes_at }
 import random { Rng }
 
 // Only typical resembles a real catalog. The others are hard cases:
@@ -66,6 +66,11 @@ pub fn stamp(signature: Signature, edit bytes: [u8]) {
   for wanted in signature.tests {
     bytes[wanted.offset] = (bytes[wanted.offset] & ~wanted.mask) | (wanted.value & wanted.mask)
   }
+}
+
+pub fn stamp_pattern(search: Search, start: Size, edit bytes: [u8]) {
+  tests = masked_bytes_at(start, search.values, search.masks)
+  stamp(Signature { type_name: "", tests }, edit bytes)
 }
 
 // The room that a build says it needs.

@@ -1,0 +1,140 @@
+// Compiles all of a caller's signatures into a whole graph, with searches or without.
+
+import ./bundle
+import ./candidates { Candidates }
+import ./compile { Compiled }
+import ./layout
+import ./pack
+import ./pattern
+import ./searchers { Searchers }
+import ./sections
+import ./shape
+import ./signature { Signature }
+
+// The signatures that some file can match: those with only fixed tests, and those with searches.
+pub data Catalog { signatures: [Signature], fixed: Candidates, searching: Candidates }
+
+pub spec fn Catalog.is_sound(self) -> Bool {
+  @fixed.stand_for(@signatures, false)
+    and @fixed.uses_all_words()
+    and @searching.stand_for(@signatures, true)
+    and @searching.uses_all_words()
+}
+
+pub fn Catalog.of(signatures: [Signature]) -> Catalog {
+  claim result.signatures == signatures and result.is_sound()
+
+  Catalog {
+    signatures,
+    fixed: Candidates.of(signatures),
+    searching: Candidates.of(signatures, with_searches: true),
+  }
+}
+
+// The size of the smallest graph, which tries each signature in turn.
+pub fn Catalog.plain_size(self) -> Int {
+  if @searching.ranked.is_empty() { return pack.plain_size(@fixed) }
+
+  entries = bundle.size(@searching.ranked.size, @searching.entry_bytes)
+  content = pack.plain_size(@fixed) + pack.plain_size(@searching) + entries
+  layout.header_sections + bundle.size(layout.section_count, content)
+}
+
+pub spec fn is_graph_of(packed: [u8], signatures: [Signature]) -> Bool {
+  sections.is_well_formed(packed)
+    and compile.is_graph_of(sections.fixed(packed), signatures, false)
+    and if sections.has_searches(packed) {
+      sections.searchers(packed).stand_for(signatures)
+        and know_their_rivals(sections.searchers(packed), sections.fixed(packed), signatures)
+    } else {
+      every given in signatures { given.is_impossible() or not given.has_searches() }
+    }
+}
+
+pub spec fn know_their_rivals(all: Searchers, fixed: [u8], signatures: [Signature]) -> Bool {
+  all.have_rising_rivals() and every rank in 0..all.count() {
+    is_rival(all.at(rank).rival, all.at(rank).signature_index(), fixed, signatures)
+  }
+}
+
+pub spec fn is_rival(rival: Int, index: Int, fixed: [u8], signatures: [Signature]) -> Bool {
+  (rival == layout.no_record or shape.is_record(fixed, rival)) and every record: Int {
+    if shape.is_record(fixed, record) {
+      signature.outranks(signatures, index, shape.signature_index(fixed, record))
+        == (rival <= record)
+    }
+  }
+}
+
+pub fn Catalog.compile(self, budget: Int) -> List<u8> {
+  proved require @is_sound(), @plain_size() <= budget <= layout.max_graph_size
+  claim result.size <= budget and is_graph_of(result, @signatures)
+
+  spare = budget - @plain_size()
+  audited = compile.audited_graph(@fixed, pack.plain_size(@fixed) + spare, @signatures)
+  fixed = audited else compile.plain_list(@fixed, @signatures)
+  if @searching.ranked.is_empty() { return take fixed.bytes }
+
+  list = compile.plain_list(@searching, @signatures, true)
+  entries = @pack_entries(list, fixed)
+  with_header(bundle.join([take fixed.bytes, take list.bytes, entries]))
+}
+
+fn with_header(body: [u8]) -> List<u8> {
+  claim sections.has_searches(result) and sections.body(result) == body
+  claim result.size == layout.header_sections + body.size
+
+  var packed = List<u8>()
+  packed.put_le32(layout.search_magic)
+  packed.put_le32(0)
+  packed.extend(body)
+  packed.store_le32(layout.header_checksum, layout.checksum(packed))
+  packed
+}
+
+fn Catalog.pack_entries(self, list: Compiled, fixed: Compiled) -> List<u8> {
+  spec all = Searchers { list: list.bytes, entries: result }
+
+  proved require @searching.stand_for(@signatures, true)
+  proved require list.is_of(@searching, @signatures, true), fixed.is_of(@fixed, @signatures, false)
+  claim all.is_well_formed() and all.stand_for(@signatures)
+  claim know_their_rivals(all, fixed.bytes, @signatures)
+  claim result.size == bundle.table_size(@searching.ranked.size) + @searching.entry_bytes
+
+  var entries = List<List<u8>>()
+  for rank, candidate in @searching.ranked {
+    rival = @rival_of(candidate.signature_index, fixed)
+    entries.push(pack_entry(@signatures[candidate.signature_index], list.records[rank], rival))
+  }
+
+  bundle.join(entries)
+}
+
+// Returns the best of the fixed records that a signature with searches outranks.
+fn Catalog.rival_of(self, index: Size, fixed: Compiled) -> u32 {
+  proved require fixed.is_of(@fixed, @signatures, false)
+  claim is_rival(result, index, fixed.bytes, @signatures)
+
+  priority = @signatures[index].priority
+  ahead = @fixed.ranked.partition_point(other => {
+    other.priority > priority or (other.priority == priority and other.signature_index <= index)
+  })
+
+  fixed.records.get(ahead) else layout.no_record
+}
+
+fn pack_entry(given: Signature, record: u32, rival: u32) -> List<u8> {
+  spec made = searchers.unpacked([], result)
+
+  claim made.record == record and made.rival == rival and result.size == layout.entry_size(given)
+  claim bundle.is_bundle(made.patterns) and made.pattern_count() == given.searches.size
+  claim every i, search in given.searches {
+    made.pattern(i) == search.pattern() and made.pattern(i).is_valid()
+  }
+
+  var entry = List<u8>()
+  entry.put_le32(record)
+  entry.put_le32(rival)
+  entry.extend(bundle.join(given.searches.map(search => pattern.pack(search))))
+  entry
+}
