@@ -14,6 +14,7 @@ import ./src/sections
 import ./src/signature { is_search }
 import ./src/source { WholeFile, answers_came_from }
 import ./src/validate
+import ./src/validate_sections
 
 pub type Offset = signature.Offset
 pub type ByteTest = signature.ByteTest
@@ -127,7 +128,7 @@ pub fn Graph.load(take bytes: List<u8>) -> Graph fails Damaged {
   claim terminates
   claim if succeeds { result.bytes == bytes }
 
-  validate.validate(bytes)
+  validate_sections.validate(bytes)
   Graph { bytes }
 }
 

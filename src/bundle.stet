@@ -62,12 +62,17 @@ pub inline fn load_count(bundle: [u8]) -> Size {
   Int(bundle.load_le32(0)) / address_size - 1
 }
 
+// Returns where a part starts.
+pub inline fn load_start(bundle: [u8], index: Size) -> Size {
+  bundle.load_le32(address_size * index)
+}
+
 pub inline fn load_part(bundle: [u8], index: Size) -> [u8] {
   proved require is_bundle(bundle), index < count(bundle)
   claim never panics
   claim result == part(bundle, index)
 
-  bundle[bundle.load_le32(address_size * index)..bundle.load_le32(address_size * (index + 1))]
+  bundle[load_start(bundle, index)..load_start(bundle, index + 1)]
 }
 
 pub fn join(parts: [List<u8>]) -> List<u8> {

@@ -8,7 +8,8 @@ import ./root as roots { Screen }
 import ./shape
 import ./signature { Offset }
 
-// malformed has the address of the header, record or node that's at fault.
+// malformed has the address of the header, record or node that's at fault. In a graph with
+// searches, it has that of the section.
 pub type Damaged = not_a_graph | wrong_checksum | malformed(Size)
 
 Damaged is Shown {
@@ -87,7 +88,7 @@ pub fn validate(packed: [u8]) fails Damaged {
   if not costs.allow(Screen.of(packed)) { fail :malformed(root) }
 }
 
-fn valid_records(packed: [u8], start: Size, end: Size) -> BitSet fails Damaged {
+pub fn valid_records(packed: [u8], start: Size, end: Size) -> BitSet fails Damaged {
   proved require shape.has_header(packed)
   proved require start == shape.records_start(packed), end == shape.nodes_start(packed)
   claim never panics

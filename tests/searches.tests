@@ -100,5 +100,5 @@ test "a plain list needs the same room however wide a range is, and that's exact
   needed = smallest_limit(pdf(1024))
   expect filetypes.build(pdf(65_535), 0) fails TooLarge { needed: needed, limit: 0 }
   expect filetypes.build(pdf(1024), needed - 1) fails TooLarge { .. }
-  expect_pdf_answers(filetypes.build(pdf(1024), needed))
+  expect_pdf_answers(Graph.load(filetypes.build(pdf(1024), needed).bytes))
 }

@@ -1,0 +1,120 @@
+import random
+import ../filetypes { Graph, Signature, bytes_at, search_in }
+import ../tests/catalogs
+import ../tests/samples
+
+const sample_files: List<Text> = ["", "<?xml", "<?xml <rss <svg", "<sv", "BOX LID TOP", "BAG ZIP"]
+
+// It has searches that are alike, fixed tests beside some, and one that ends at the last offset.
+fn sample_graph() -> List<u8> {
+  last = (1 << 56) - 4
+  signatures = [
+    Signature { type_name: "xml", priority: -1, tests: bytes_at(0, "<?xml") },
+    Signature { type_name: "svg", searches: [search_in(0, 16, "<svg")] },
+    Signature { type_name: "rss", searches: [search_in(1, 20, "<rss")] },
+    Signature {
+      type_name: "box",
+      tests: bytes_at(0, "BOX"),
+      searches: [search_in(3, 9, "LID"), search_in(3, 9, "TOP")],
+    },
+    Signature { type_name: "bag", tests: bytes_at(0, "BAG"), searches: [search_in(3, 9, "ZIP")] },
+    Signature { type_name: "far", searches: [search_in(last - 9, last, "away")] },
+    Signature { type_name: "end", searches: [search_in(last - 5, last, "!!!!")] },
+  ]
+
+  filetypes.build(signatures, 10_000).bytes
+}
+
+fn with_right_checksum(take packed: List<u8>) -> List<u8> {
+  packed.store_le32(layout.header_checksum, layout.checksum(packed))
+  packed
+}
+
+// Returns a copy of a graph that has other bytes for one of its sections.
+fn with_section(packed: [u8], index: Size, bytes: [u8]) -> List<u8> {
+  var parts = List.filled_by(layout.section_count, i => copy sections.load(packed, i))
+  parts[index] = bytes
+  with_right_checksum(packed[..layout.header_sections] + bundle.join(parts))
+}
+
+test "whatever is built with searches can be loaded" (seed: u64, count: u8, spare: u16) {
+  var rng = random.new(seed)
+  signatures = samples.random_searchers(edit rng, count)
+  graph = filetypes.build(signatures, catalogs.smallest_limit(signatures) + spare)
+  expect Graph.load(graph.bytes).bytes == graph.bytes
+}
+
+test "the check that earlier versions made refuses it, even under one of their labels" {
+  packed = sample_graph()
+  expect packed.starts_with("FTG3")
+  expect graphs.validate(packed) fails :not_a_graph
+  expect graphs.validate(each("FTG1", "FTG2").bytes + packed[4..]) fails :malformed(_)
+}
+
+test "a graph with searches that's cut short or changed anywhere is refused" {
+  packed = sample_graph()
+  for at in 0..packed.size {
+    expect validate(packed[..at]) fails :not_a_graph | :wrong_checksum
+    var changed = copy packed
+    changed[at] ^= 0x80
+    expect validate(changed) fails :not_a_graph | :wrong_checksum
+  }
+
+  for size in layout.header_size..packed.size {
+    expect validate(with_right_checksum(packed[..size])) fails :malformed(0)
+  }
+}
+
+test "two searchers can't share a record" {
+  packed = sample_graph()
+  entries = sections.load(packed, layout.section_entries)
+  entry = copy bundle.load_part(entries, 0)
+  start = packed.find_bytes(entries) else panic("a section is in its graph")
+  expect validate(with_section(packed, layout.section_entries, bundle.join([
+    entry,
+    entry,
+  ]))) fails :malformed(start)
+}
+
+fn expect_only_real_bytes(graph: Graph, file: [u8]) {
+  for answer in [graph.identify(file), graph.identify_with(offset => file.get(offset))] {
+    found = answer else continue
+    expect found.evidence.all(shown => file.get(shown.offset) == shown.byte)
+  }
+}
+
+test "a graph with any one bit forged is refused, or else is safe to search" {
+  packed = sample_graph()
+  var accepted = 0
+  for bit in 8 * layout.header_sections..8 * packed.size {
+    var forged = copy packed
+    forged[bit / 8] ^= u8(1) << (bit % 8)
+    graph = Graph.load(with_right_checksum(forged)) catch _ { continue }
+    accepted += 1
+    for file in sample_files { expect_only_real_bytes(graph, file) }
+    _ = graph.identify_with(_ => '!')
+  }
+
+  expect accepted > 0
+}
+
+test "so is one with several runs of bytes forged" (seed: u64) {
+  var rng = random.new(seed), accepted = 0
+  signatures = samples.random_searchers(edit rng, 30)
+  files = List.filled_by(4, _ => samples.random_text(edit rng, signatures))
+
+  // Each forgery that loads is kept, so that they pile up.
+  var packed = filetypes.build(signatures, 1 << 20).bytes
+  for _ in 0..60 {
+    var forged = copy packed
+    at = layout.header_sections + rng.below(packed.size - layout.header_sections)
+    end = min(at + 1 + rng.below(4), packed.size)
+    forged[at..end].fill([0, 1, 0xff, u8(rng.below(256))][rng.below(4)])
+    graph = Graph.load(with_right_checksum(forged)) catch _ { continue }
+    accepted += 1
+    for file in files { expect_only_real_bytes(graph, file) }
+    packed = graph.bytes
+  }
+
+  expect accepted > 0
+}
