@@ -129,6 +129,25 @@ pub const pattern_values = 10
 
 pub inline fn pattern_size(value_count: Size) -> Int { pattern_values + 2 * value_count }
 
+// Searchers are sifted this many at a time, so that a lookup's marks fit on the stack.
+pub const batch_size = 8192
+
+// A sieve is a bundle of its head, its slots and its keys. The head has the place of its start,
+// whose low byte is the hash's shift, and then a u64 mask and a flag. Each slot is a u16 for the
+// position of its first key, and there's one more for the end. A key is a u64, and a u16 for its
+// member.
+pub const sieve_head = 0
+pub const sieve_slots = 1
+pub const sieve_keys = 2
+pub const sieve_part_count = 3
+pub const sieve_place = 0
+pub const sieve_mask = 8
+pub const sieve_is_for_tests = 16
+pub const sieve_head_size = 17
+pub const slot_size = 2
+pub const key_member = 8
+pub const key_size = 10
+
 pub inline fn screen_size(branch_count: Size, gate_count: Size) -> Int {
   screen_branches
     + branch_count * (address_size + question_size)
@@ -148,7 +167,7 @@ pub inline fn from_place(place: u64) -> (Offset, u8) { (Int(place >> 8), u8.wrap
 
 // One of eight neighboring bytes.
 pub type Lane = Int where 0 <= it < 8
-type Shift = Int where 0 <= it < 64
+pub type Shift = Int where 0 <= it < 64
 
 // How a branch hashes the eight bytes at an offset to one of its slots.
 pub data Selector { offset: Offset, mask: u64, multiplier: u64, shift: Shift }

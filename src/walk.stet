@@ -183,7 +183,7 @@ pub inline fn slot_target(packed: [u8], node: Size, slot: u64) -> u32? {
 }
 
 // Returns none if a byte under the mask is missing.
-inline fn selected_bytes<S: Source, E>(
+pub inline fn selected_bytes<S: Source, E>(
   selector: Selector,
   edit input: S,
   byte_at: fn(Offset) -> u8? fails E,
