@@ -1,0 +1,116 @@
+// Chooses the few bytes by which a sieve will look for each searcher. They should be rare, in files
+// and among the other searchers, and have a mask that many others have too.
+
+import ./candidates { Candidates, Rank }
+import ./layout { Word }
+import ./signature { Offset, Search, Signature }
+
+// Any file that the searcher matches has the key under the mask, at some offset in first..end.
+pub data Anchor { origin: Origin, key: u64, mask: u64, first: Offset, end: Size }
+
+// A key is from the fixed tests, or from some search, and starts some way into its pattern.
+pub type Origin = tests | search(Size, Size)
+
+// Every key from a pattern ignores letter case, so that searches which do can share a sieve with
+// those which don't.
+const caseless: u8 = 0xdf
+
+// A key with this many bits is seldom in a file by chance.
+const ample_bits = 21
+
+// Returns an anchor for each searcher, in the order of their ranks.
+pub fn choose(
+  searching: Candidates,
+  signatures: [Signature],
+  first: Size,
+  end: Size,
+) -> List<Anchor> {
+  var family_sizes = Map<List<Word>, Int>()
+  for rank in first..end { family_sizes.increment(searching.words_of(Rank(rank))) }
+
+  choices = List.filled_by(end - first, member => {
+    words = searching.words_of(Rank(first + member))
+    by_tests = words.flat_map(anchors_in_word)
+    if not by_tests.is_empty() and is_small(family_sizes[words], end - first) { return by_tests }
+
+    var by_searches = List<Anchor>()
+    for index, search in signatures[searching.ranked[first + member].signature_index].searches {
+      by_searches.append(anchors_in_search(search, index))
+    }
+
+    by_searches
+  })
+
+  var users = Map<(u64, u64), Int>()
+  for anchors in choices {
+    for anchor in anchors { users.increment((anchor.mask, anchor.key)) }
+  }
+
+  choices.map(anchors => {
+    anchors.min_by(anchor => anchor.cost(users[(anchor.mask, anchor.key)]))
+      else panic("every pattern has an anchor")
+  })
+}
+
+// A family is the searchers with the same fixed tests. If it's found by those, a file that passes
+// them is searched for each of its members in turn. Otherwise they share a pass, but every file has
+// to try the family's tests, which is some 16 times cheaper than a search.
+fn is_small(family_size: Int, searcher_count: Int) -> Bool {
+  family_size == 1 or 16 * family_size <= searcher_count / family_size
+}
+
+// A key is marked in vain more often if many searchers have it, or if it's short. One with gaps in
+// its mask is less likely to find others to share a sieve with.
+fn Anchor.cost(self, user_count: Int) -> (Int, Int) {
+  bits = @mask.count_ones()
+  has_gaps = @origin is :search(_, _) and @mask != caseless_mask(@mask.bit_width().ceil_div(8))
+  (user_count << (max(ample_bits - bits, 0) / 2 + (if has_gaps { 2 } else { 0 })), -bits)
+}
+
+fn caseless_mask(width: Size) -> u64 { [caseless; 8][..width].load_le64_padded() }
+
+// Half a word is enough to tell formats apart, and has fewer different masks than a whole one. A
+// few flags would let too many files through.
+fn anchors_in_word(word: Word) -> List<Anchor> {
+  [0, 4].filter_map(lane => {
+    mask = u64(u32.wrap(word.mask >> (8 * lane)))
+    if mask.count_ones() < caseless.count_ones() { return none }
+
+    first = word.offset + lane
+    Anchor { origin: :tests, key: (word.value >> (8 * lane)) & mask, mask, first, end: first + 1 }
+  })
+}
+
+fn anchors_in_search(search: Search, index: Size) -> List<Anchor> {
+  var anchors = List<Anchor>(), start = 0
+  runs = search.masks.split_where(mask => mask & caseless != caseless)
+  for run in runs {
+    add_anchors(search, index, start, run.size, edit anchors)
+    start += run.size + 1
+  }
+
+  // Its loose bytes may leave no run that's long enough.
+  if runs.size > 1 {
+    add_anchors(search, index, 0, search.values.size, edit anchors)
+  }
+
+  anchors
+}
+
+// Adds an anchor for each place in a run of the pattern's bytes. Each width takes a pass of its
+// own, so there are few of those.
+fn add_anchors(search: Search, index: Size, start: Size, size: Size, edit anchors: List<Anchor>) {
+  if size == 0 { return }
+
+  width = if size >= 8 { 8 } else { min(size, 4) }
+  for at in start..=start + size - width {
+    mask = search.masks[at..].load_le64_padded() & caseless_mask(width)
+    anchors.push(Anchor {
+      origin: :search(index, at),
+      key: search.values[at..].load_le64_padded() & mask,
+      mask,
+      first: search.first,
+      end: search.last + at + 1,
+    })
+  }
+}
