@@ -132,6 +132,14 @@ pub inline fn pattern_size(value_count: Size) -> Int { pattern_values + 2 * valu
 // Searchers are sifted this many at a time, so that a lookup's marks fit on the stack.
 pub const batch_size = 8192
 
+// A batch is a bundle of its members, which are a u64 each, and then its sieves. A member names its
+// sieve by that position.
+pub const batch_members = 0
+pub const member_size = 8
+pub const no_sieve: u8 = 0
+pub const first_sieve = 1
+pub const max_sieves = 255
+
 // A sieve is a bundle of its head, its slots and its keys. The head has the place of its start,
 // whose low byte is the hash's shift, and then a u64 mask and a flag. Each slot is a u16 for the
 // position of its first key, and there's one more for the end. A key is a u64, and a u16 for its

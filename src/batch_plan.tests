@@ -1,0 +1,42 @@
+import random
+import ../filetypes { bytes_at, search_in }
+import ../tests/samples
+
+fn planned(signatures: [Signature], room: Int) -> Planned {
+  plan(Candidates.of(signatures, with_searches: true), signatures, room)
+}
+
+fn searcher(magic: Str, first: Int, last: Int, word: Str) -> Signature {
+  Signature { type_name: "", tests: bytes_at(0, magic), searches: [search_in(first, last, word)] }
+}
+
+test "a plan stays within its room" (seed: u64, count: u8) {
+  var rng = random.new(seed)
+  signatures = samples.random_searchers(edit rng, count)
+  for room in [0, rng.below(1000), rng.below(20_000)] {
+    expect planned(signatures, room).bytes.size <= bundle.size(0, 0) + room
+  }
+}
+
+test "searches with nothing to share take no more room" {
+  apart = [
+    searcher("", 0, 9, "near"),
+    searcher("", 10, 900, "next"),
+    searcher("", 266, 900, "late"),
+  ]
+  expect planned(apart, 1 << 20).bytes == bundle.join([])
+}
+
+test "a member follows one that's swept as far, whenever it would be" {
+  signatures = [
+    searcher("xml", 0, 99, "<svg"),
+    searcher("xml", 5, 50, "<rss"),
+    searcher("", 0, 50, "<nzb"),
+    searcher("zip", 0, 50, "word"),
+    searcher("zip", 0, 51, "epub"),
+    searcher("", 0, 9, "!"),
+  ]
+
+  expect planned(signatures, 1 << 20).hints.map(hint => hint.cover)
+    == [none, 0, none, 2, none, none]
+}
