@@ -77,6 +77,14 @@ pub inline fn Batch.load_member(self, index: Size) -> Member {
   Member.from_bits(members.load_le64(layout.member_size * index))
 }
 
+pub inline fn Batch.load_searcher(self, index: Size) -> Searcher {
+  proved require @all.is_well_formed(), index < @size()
+  claim never panics
+  claim result == @searcher(index) and result.is_well_formed()
+
+  @all.load(@first + index)
+}
+
 pub inline fn Batch.load_sieve(self, member: Member) -> Sieve {
   proved require @has_members(), @can_sweep(member), member.sieve != layout.no_sieve
   claim never panics

@@ -230,6 +230,10 @@ pub fn Sieve.sweep<S: Source, E>(
   end
 }
 
+pub inline fn Sieve.selector(self, offset: Offset) -> Selector {
+  Selector { offset, mask: @head.mask, multiplier, shift: @shift }
+}
+
 // Returns none if the file ends too soon.
 inline fn Sieve.key_at<S: Source, E>(
   self,
@@ -249,8 +253,7 @@ inline fn Sieve.key_at<S: Source, E>(
     }
   }
 
-  selector = Selector { offset, mask: @head.mask, multiplier, shift: @shift }
-  bytes = try walk.selected_bytes(selector, edit input, byte_at)
+  bytes = try walk.selected_bytes(@selector(offset), edit input, byte_at)
   prove every file: List<u8> {
     if agrees(input, file) {
       bytes & @head.mask == paths.window(file, offset) & @head.mask
@@ -280,6 +283,20 @@ inline fn Sieve.mark(self, key: u64, edit marks: [u8]) {
     at = layout.key_size * i
     if @keys.load_le64(at) == key { marks[@keys.load_le16(at + layout.key_member)] = marked }
   }
+}
+
+pub fn Sieve.has(self, key: u64, member: Size) -> Bool {
+  claim if result { @lists(key, member) }
+
+  (first, end) = @keys_like(key)
+  for i in first..end {
+    at = layout.key_size * i
+    if @keys.load_le64(at) == key and @keys.load_le16(at + layout.key_member) == member {
+      return true
+    }
+  }
+
+  false
 }
 
 // Returns the range of the keys that share this one's slot.
