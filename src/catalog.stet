@@ -1,5 +1,8 @@
 // Compiles all of a caller's signatures into a whole graph, with searches or without.
 
+import ./batch
+import ./batch_audit
+import ./batch_plan { Planned }
 import ./bundle
 import ./candidates { Candidates }
 import ./compile { Compiled }
@@ -36,7 +39,7 @@ pub fn Catalog.plain_size(self) -> Int {
   if @searching.ranked.is_empty() { return pack.plain_size(@fixed) }
 
   entries = bundle.size(@searching.ranked.size, @searching.entry_bytes)
-  content = pack.plain_size(@fixed) + pack.plain_size(@searching) + entries
+  content = pack.plain_size(@fixed) + pack.plain_size(@searching) + entries + bundle.size(0, 0)
   layout.header_sections + bundle.size(layout.section_count, content)
 }
 
@@ -46,6 +49,7 @@ pub spec fn is_graph_of(packed: [u8], signatures: [Signature]) -> Bool {
     and if sections.has_searches(packed) {
       sections.searchers(packed).stand_for(signatures)
         and know_their_rivals(sections.searchers(packed), sections.fixed(packed), signatures)
+        and batch_audit.are_complete(sections.searchers(packed), sections.batches(packed))
     } else {
       every given in signatures { given.is_impossible() or not given.has_searches() }
     }
@@ -70,14 +74,55 @@ pub fn Catalog.compile(self, budget: Int) -> List<u8> {
   proved require @is_sound(), @plain_size() <= budget <= layout.max_graph_size
   claim result.size <= budget and is_graph_of(result, @signatures)
 
-  spare = budget - @plain_size()
-  audited = compile.audited_graph(@fixed, pack.plain_size(@fixed) + spare, @signatures)
-  fixed = audited else compile.plain_list(@fixed, @signatures)
-  if @searching.ranked.is_empty() { return take fixed.bytes }
+  if @searching.ranked.is_empty() { return @fixed_graph(budget).bytes }
 
+  // Sieves have the first call on the room, since a search costs far more than a fixed test.
+  spare = budget - @plain_size()
+  planned = batch_plan.plan(@searching, @signatures, spare)
+  left = spare - (planned.bytes.size - bundle.size(0, 0))
+  does_fit = 0 <= left <= spare
+
+  fixed = @fixed_graph(pack.plain_size(@fixed) + (if does_fit { left } else { 0 }))
   list = compile.plain_list(@searching, @signatures, true)
   entries = @pack_entries(list, fixed)
-  with_header(bundle.join([take fixed.bytes, take list.bytes, entries]))
+
+  // Only a bug in the builder makes it do without the sieves.
+  is_usable = does_fit and passes_audit(Searchers { list: list.bytes, entries }, planned)
+  batches = if is_usable { take planned.bytes } else { bundle.join([]) }
+  join_sections(take fixed.bytes, take list.bytes, entries, batches)
+}
+
+fn Catalog.fixed_graph(self, budget: Int) -> Compiled {
+  proved require @is_sound(), pack.plain_size(@fixed) <= budget <= layout.max_graph_size
+  claim result.bytes.size <= budget and result.is_of(@fixed, @signatures, false)
+
+  compile.audited_graph(@fixed, budget, @signatures) else compile.plain_list(@fixed, @signatures)
+}
+
+fn passes_audit(all: Searchers, planned: Planned) -> Bool {
+  proved require all.is_well_formed()
+  claim if result {
+    batch.are_well_formed(all, planned.bytes) and batch_audit.are_complete(all, planned.bytes)
+  }
+
+  batch.are_valid(all, planned.bytes) and batch_audit.passes(all, planned.bytes, planned.hints)
+}
+
+fn join_sections(
+  take fixed: List<u8>,
+  take list: List<u8>,
+  take entries: List<u8>,
+  take batches: List<u8>,
+) -> List<u8> {
+  spec content = old fixed.size + old list.size + old entries.size + old batches.size
+
+  claim sections.has_searches(result) and bundle.is_bundle(sections.body(result))
+  claim bundle.count(sections.body(result)) == layout.section_count
+  claim sections.fixed(result) == old fixed and sections.batches(result) == old batches
+  claim sections.searchers(result) == Searchers { list: old list, entries: old entries }
+  claim result.size == layout.header_sections + bundle.table_size(layout.section_count) + content
+
+  with_header(bundle.join([fixed, list, entries, batches]))
 }
 
 fn with_header(body: [u8]) -> List<u8> {

@@ -13,6 +13,7 @@
 //   fixed     a graph, as above, of the signatures that have no searches
 //   list      a plain list of the others, which are called searchers, with just their fixed tests
 //   entries   a bundle with the rest of each searcher, best first
+//   batches   a bundle of the sieves by which searchers share their work, if there was room
 
 import crc
 import ./bundle
@@ -45,7 +46,8 @@ pub const header_sections = 8
 pub const section_fixed = 0
 pub const section_list = 1
 pub const section_entries = 2
-pub const section_count = 3
+pub const section_batches = 3
+pub const section_count = 4
 
 // The checksum is the CRC-32 of everything after it.
 pub fn checksum(packed: [u8]) -> u32 {

@@ -1,8 +1,13 @@
 // The second half of a lookup, which tries the searchers that outrank the best fixed match.
 
+import ./batch
+import ./batch_audit
+import ./bundle
 import ./layout
 import ./reader { Reader }
+import ./searchers { Searchers }
 import ./sections
+import ./sift
 import ./signature { Offset }
 import ./source { Source, WholeFile, agrees, has_read_on }
 
@@ -19,6 +24,7 @@ pub spec fn is_unbeaten(packed: [u8], best: u32?, found: Size?, file: [u8]) -> B
 
   all = sections.searchers(packed)
   if not (sections.has_searches(packed) and all.have_rising_rivals()) { return true }
+  if not batch_audit.are_complete(all, sections.batches(packed)) { return true }
 
   record = best else layout.no_record
   (if found is some(rank) { all.at(rank).rival <= record })
@@ -78,5 +84,41 @@ fn best_searcher<S: Source, E>(
   }
 
   all = sections.load_searchers(packed)
-  all.first_in_turn(0, all.count_ahead_of(best else layout.no_record), edit input, byte_at)
+  count = all.count_ahead_of(best else layout.no_record)
+  first_match(all, sections.load(packed, layout.section_batches), count, edit input, byte_at)
+}
+
+// Returns the best of the first few searchers that the file matches.
+inline fn first_match<S: Source, E>(
+  all: Searchers,
+  batches: [u8],
+  count: Size,
+  edit input: S,
+  byte_at: fn(Offset) -> u8? fails E,
+) -> Size? fails E {
+  proved require all.is_well_formed(), batch.are_well_formed(all, batches), count <= all.count()
+  claim if succeeds { has_read_on(old input, input) }
+  claim if succeeds and result is some(rank) { rank < count and all.at(rank).is_confirmed(input) }
+  claim every file: List<u8> {
+    if succeeds and agrees(input, file) and batch_audit.are_complete(all, batches) {
+      all.all_fail(0, result else count, file)
+    }
+  }
+
+  var done: Size = 0
+  for number in 0..min(bundle.load_count(batches), count.ceil_div(layout.batch_size)) {
+    invariant done == min(layout.batch_size * number, count) and has_read_on(old input, input)
+    invariant every file: List<u8> {
+      if agrees(input, file) and batch_audit.are_complete(all, batches) {
+        all.all_fail(0, done, file)
+      }
+    }
+
+    size = min(count - done, layout.batch_size)
+    next = batch.load(all, batches, u32(number))
+    if sift.first_match(next, size, edit input, byte_at) is some(rank) { return rank }
+    done += size
+  }
+
+  all.first_in_turn(done, count, edit input, byte_at)
 }

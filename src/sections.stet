@@ -1,5 +1,6 @@
 // Finds the sections of a whole graph. One that has no searches is nothing but its fixed section.
 
+import ./batch
 import ./bundle
 import ./layout
 import ./searchers { Searchers }
@@ -27,12 +28,15 @@ pub spec fn searchers(packed: [u8]) -> Searchers {
   }
 }
 
+pub spec fn batches(packed: [u8]) -> [u8] { section(packed, layout.section_batches) }
+
 pub spec fn is_well_formed(packed: [u8]) -> Bool {
   shape.is_well_formed(fixed(packed))
     and if has_searches(packed) {
       bundle.is_bundle(body(packed))
         and bundle.count(body(packed)) == layout.section_count
         and searchers(packed).is_well_formed()
+        and batch.are_well_formed(searchers(packed), batches(packed))
     }
 }
 

@@ -1,5 +1,6 @@
 // Checks a whole graph from outside, which may have searches.
 
+import ./batch
 import ./bundle
 import ./layout
 import ./pattern
@@ -46,7 +47,9 @@ fn faulty_section(packed: [u8]) -> Size? {
 
   all = Searchers { list, entries: sections.load(packed, layout.section_entries) }
   if not are_valid(all) { return layout.section_entries }
-  none
+
+  batches = sections.load(packed, layout.section_batches)
+  if batch.are_valid(all, batches) { none } else { layout.section_batches }
 }
 
 // The records have to rise, or a forged graph could have one long record tried again and again.

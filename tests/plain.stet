@@ -61,7 +61,7 @@ pub fn list_size(signatures: [Signature]) -> Int {
 
   searches = searchers.flat_map(signature => signature.searches)
   entries = 4 + 16 * searchers.size + searches.sum(search => 14 + 2 * search.values.size)
-  24 + fixed + records_size(searchers) + entries
+  32 + fixed + records_size(searchers) + entries
 }
 
 // Returns the size of a list of just the names and the fixed tests.

@@ -6,9 +6,11 @@ import filetypes {
 }
 import ./catalogs { smallest_limit }
 
-// A test that calls this runs with the smallest graph, and again with plenty of room.
+// A test that calls this runs with the smallest graph, and with plenty of room. It also runs with a
+// second copy of each signature, which can never win, but gives every search a sieve to share.
 fn graph_of(signatures: [Signature]) -> Graph {
-  filetypes.build(signatures, each(smallest_limit(signatures), 1 << 24))
+  given = if each(false, true) { signatures + signatures } else { copy signatures }
+  filetypes.build(given, each(smallest_limit(given), 1 << 24))
 }
 
 fn searcher(type_name: Str, priority: Int, take search: Search) -> Signature {

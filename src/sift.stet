@@ -1,0 +1,227 @@
+// Finds the best member of a batch that a file matches.
+//
+// The members take their turns in the order of their ranks, as in a plain list. Each one only
+// sweeps what its sieve hasn't yet swept of its span, and is only tried if that has marked it. So
+// nothing is read for a member until all the better ones have failed, and most have nothing left to
+// do.
+
+import ./batch as batches { Batch, Span }
+import ./batch_audit as audit
+import ./layout
+import ./record as records
+import ./sieve as sieves { Sieve, marked }
+import ./signature { Offset }
+import ./source { Source, agrees, has_read_on }
+
+data Progress {
+  marks: [u8; layout.batch_size] = [0; layout.batch_size],
+  swept: [Span; layout.max_sieves + 1] = [Span {}; layout.max_sieves + 1],
+
+  // Whether a sweep has stopped short at a mark, so that followers may have some left to do.
+  is_behind: Bool = false,
+}
+
+spec fn has_marked(sieve: Sieve, span: Span, marks: [u8], file: [u8]) -> Bool {
+  sieve.has_marked(marks, file, sieve.head.start - span.lead, sieve.head.start + span.reach)
+}
+
+spec fn Progress.is_true(self, batch: Batch, file: [u8]) -> Bool {
+  every number in 0..=layout.max_sieves {
+    has_marked(batch.sieve(number), @swept[number], @marks, file)
+  }
+}
+
+// Whether a member has swept all that its followers count on, as far as they still count on it.
+spec fn Progress.has_swept(self, batch: Batch, index: Int, file: [u8]) -> Bool {
+  member = batch.member(index)
+  @is_behind
+    or member.sieve == layout.no_sieve
+    or not audit.is_due(batch, index, file)
+    or @swept[member.sieve].covers(member.span)
+}
+
+spec fn Progress.is_after(self, before: Progress) -> Bool {
+  (@is_behind or not before.is_behind)
+    and every number in 0..=layout.max_sieves { @swept[number].covers(before.swept[number]) }
+}
+
+// Whether the first few members have all done their sweeping, and failed.
+spec fn Progress.has_settled(self, batch: Batch, count: Int, file: [u8]) -> Bool {
+  @is_true(batch, file)
+    and if audit.is_complete(batch) {
+      batch.all.all_fail(batch.first, batch.first + count, file)
+        and every index in 0..count { @has_swept(batch, index, file) }
+    }
+}
+
+// Returns the rank of the best of the first few members that the file matches.
+pub fn first_match<S: Source, E>(
+  batch: Batch,
+  count: Size,
+  edit input: S,
+  byte_at: fn(Offset) -> u8? fails E,
+) -> Size? fails E {
+  proved require batch.is_well_formed(), count <= batch.size()
+  claim if succeeds { has_read_on(old input, input) }
+  claim if succeeds and result is some(rank) {
+    rank < batch.first + count and batch.all.at(rank).is_confirmed(input)
+  }
+
+  claim every file: List<u8> {
+    if succeeds and agrees(input, file) and audit.is_complete(batch) {
+      batch.all.all_fail(batch.first, result else (batch.first + count), file)
+    }
+  }
+
+  var progress = Progress {}, index: Size = 0, next_leader: Size = 0
+  spec var leader = -1
+  while index < count {
+    invariant leader < index <= next_leader <= count and has_read_on(old input, input)
+    invariant index == next_leader or is_led(batch, leader, next_leader)
+    invariant every file: List<u8> {
+      if agrees(input, file) { progress.has_settled(batch, index, file) }
+    }
+
+    decreases count - index
+
+    if index == next_leader {
+      spec leader = index
+      next_leader = min(index + 1 + batch.load_member(index).followers, count)
+    }
+
+    if progress.take_turn(batch, index, edit input, byte_at) { return batch.first + index }
+    index = progress.next_turn(index + 1, next_leader, batch, proof_only(leader))
+  }
+
+  none
+}
+
+spec fn is_led(batch: Batch, leader: Int, end: Int) -> Bool {
+  0 <= leader and end <= min(leader + 1 + batch.member(leader).followers, batch.size())
+}
+
+// Passes over the followers that have no mark.
+inline fn Progress.next_turn(
+  self,
+  first: Size,
+  end: Size,
+  _batch: Batch,
+  leader: ProofOnly<Int>,
+) -> Size {
+  proved require leader < first <= end, is_led(_batch, leader, end)
+  claim never panics
+  claim first <= result <= end
+  claim every file: List<u8> {
+    if @has_settled(_batch, first, file) { @has_settled(_batch, result, file) }
+  }
+
+  if @is_behind { first } else { first + @marks[first..end].find_or_end(marked) }
+}
+
+// Returns whether the file matches the member.
+inline fn Progress.take_turn<S: Source, E>(
+  edit self,
+  batch: Batch,
+  index: Size,
+  edit input: S,
+  byte_at: fn(Offset) -> u8? fails E,
+) -> Bool fails E {
+  proved require batch.is_well_formed(), index < batch.size()
+  claim if succeeds { has_read_on(old input, input) }
+  claim if succeeds and result { batch.searcher(index).is_confirmed(input) }
+  claim every file: List<u8> {
+    if succeeds
+        and not result
+        and agrees(input, file)
+        and (old self).has_settled(batch, index, file) {
+      @has_settled(batch, index + 1, file)
+    }
+  }
+
+  @may_match(batch, index, edit input, byte_at)
+    and batch.load_searcher(index).passes(edit input, byte_at)
+}
+
+// Returns false if the member's sieve or its fixed tests rule it out.
+inline fn Progress.may_match<S: Source, E>(
+  edit self,
+  batch: Batch,
+  index: Size,
+  edit input: S,
+  byte_at: fn(Offset) -> u8? fails E,
+) -> Bool fails E {
+  proved require batch.is_well_formed(), index < batch.size()
+  claim if succeeds { has_read_on(old input, input) and @is_after(old self) }
+  claim every file: List<u8> {
+    if succeeds and agrees(input, file) and (old self).is_true(batch, file) {
+      @is_true(batch, file)
+        and @has_swept(batch, index, file)
+        and if audit.has_key(batch, index) and batch.searcher(index).matches(file) { result }
+    }
+  }
+
+  member = batch.load_member(index)
+  if member.sieve == layout.no_sieve { return true }
+
+  if not @swept[member.sieve].covers(member.span) {
+    (searcher, sieve) = (batch.load_searcher(index), batch.load_sieve(member))
+    if not (sieve.head.is_for_tests
+        or records.matches(searcher.list, searcher.record, edit input, byte_at)) {
+      return false
+    }
+
+    swept = widen(sieve, @swept[member.sieve], member.span, index, edit @marks, edit input, byte_at)
+    @swept[member.sieve] = swept
+    if not swept.covers(member.span) { @is_behind = true }
+  }
+
+  @marks[index] == marked
+}
+
+// Sweeps the rest of a member's span, or until it's marked, and returns all that has been swept.
+inline fn widen<S: Source, E>(
+  sieve: Sieve,
+  swept: Span,
+  wanted: Span,
+  member: Size,
+  edit marks: [u8],
+  edit input: S,
+  byte_at: fn(Offset) -> u8? fails E,
+) -> Span fails E {
+  proved require sieve.is_well_formed(), member < marks.size, marks.size == layout.batch_size
+  proved require wanted.lead <= sieve.head.start, sieve.is_in_range(sieve.head.start + wanted.reach)
+  claim if succeeds {
+    has_read_on(old input, input) and sieves.are_kept(old marks, marks)
+  }
+
+  claim if succeeds {
+    result.covers(swept) and (result.covers(wanted) or marks[member] == marked)
+  }
+
+  claim every file: List<u8> {
+    if succeeds and agrees(input, file) and has_marked(sieve, swept, old marks, file) {
+      has_marked(sieve, result, marks, file)
+    }
+  }
+
+  start = sieve.head.start
+  var wider = swept
+  if swept.lead < wanted.lead {
+    // Stopping short leaves a gap, so those offsets will be swept again. That can only happen once
+    // for each of them, since it takes a new mark.
+    end = start - swept.lead
+    if sieve.sweep(start - wanted.lead, end, member, edit marks, edit input, byte_at) < end {
+      return swept
+    }
+
+    wider.lead = wanted.lead
+  }
+
+  if swept.reach < wanted.reach {
+    end = start + wanted.reach
+    reached = sieve.sweep(start + swept.reach, end, member, edit marks, edit input, byte_at)
+    wider.reach = u32(reached - start)
+  }
+
+  wider
+}
