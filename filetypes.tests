@@ -1,3 +1,6 @@
+import sim
+import tasks
+
 test "a run of bytes becomes a test for each" {
   expect bytes_at(4, "ab")
     == [ByteTest { offset: 4, value: 'a' }, ByteTest { offset: 5, value: 'b' }]
@@ -117,4 +120,19 @@ test "a failed read isn't taken for the end of the file" {
   } else {
     fail Unreadable {}
   }) fails Unreadable {}
+}
+
+test "a search has 1 to 256 bytes and 1 to 65,536 starts, and stays within the offsets" {
+  longest = List.filled(256, u8('a'))
+  last = (1 << 56) - 256
+  expect search_in(7, 7, "a") == Search { first: 7, last: 7, values: ['a'], masks: [0xff] }
+  expect search_in(last - 65_535, last, longest).values == longest
+
+  sim.allow_panics(6)
+  expect tasks.isolated(() => search_in(0, 9, "")) fails tasks.StopReport { .. }
+  expect tasks.isolated(() => search_in(0, 9, longest + [0])) fails tasks.StopReport { .. }
+  expect tasks.isolated(() => search_in(8, 7, "a")) fails tasks.StopReport { .. }
+  expect tasks.isolated(() => search_in(1, 65_537, "a")) fails tasks.StopReport { .. }
+  expect tasks.isolated(() => search_in(last, last + 1, longest)) fails tasks.StopReport { .. }
+  expect tasks.isolated(() => masked_search_in(0, 9, "ab", [0xff])) fails tasks.StopReport { .. }
 }

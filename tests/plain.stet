@@ -15,7 +15,7 @@ pub fn best_signature(signatures: [Signature], file: [u8]) -> Int? {
   best
 }
 
-fn passes(byte_test: ByteTest, file: [u8]) -> Bool {
+pub fn passes(byte_test: ByteTest, file: [u8]) -> Bool {
   byte_test.offset < file.size
     and file[byte_test.offset] & byte_test.mask == byte_test.value & byte_test.mask
 }

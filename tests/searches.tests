@@ -8,12 +8,12 @@ import ./catalogs { smallest_limit }
 
 // A test that calls this runs with the smallest graph, and with plenty of room. It also runs with a
 // second copy of each signature, which can never win, but gives every search a sieve to share.
-fn graph_of(signatures: [Signature]) -> Graph {
+pub fn graph_of(signatures: [Signature]) -> Graph {
   given = if each(false, true) { signatures + signatures } else { copy signatures }
   filetypes.build(given, each(smallest_limit(given), 1 << 24))
 }
 
-fn searcher(type_name: Str, priority: Int, take search: Search) -> Signature {
+pub fn searcher(type_name: Str, priority: Int, take search: Search) -> Signature {
   Signature { type_name, priority, searches: [search] }
 }
 

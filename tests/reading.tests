@@ -1,0 +1,139 @@
+// Which bytes a lookup may ask for, on behalf of searches.
+
+import filetypes { Graph, Signature, bytes_at, search_in }
+import random
+import ./catalogs { smallest_limit }
+import ./plain
+import ./samples
+import ./searches { graph_of, searcher }
+
+// Returns the type, and the offsets that were asked about.
+fn read(graph: Graph, file: [u8]) -> (Str?, List<Int>) {
+  from graph
+
+  var asked = Set<Int>(), end = Int.max_value()
+  found = graph.identify_with(offset => {
+    expect offset < end and not asked.has(offset)
+    asked.add(offset)
+    if offset >= file.size { end = offset }
+    file.get(offset)
+  })
+
+  (found?.type_name, asked.keys())
+}
+
+fn zeros_with(words: [(Int, Str)]) -> List<u8> {
+  var file = List.filled(50_000, u8(0))
+  for (offset, word) in words { file[offset..offset + word.size].copy_from(word) }
+  file
+}
+
+fn expect_reading(graph: Graph, words: [(Int, Str)], type_name: Str?, highest: Int) {
+  (found, asked) = read(graph, zeros_with(words))
+  expect found == type_name and asked.max() == highest
+}
+
+test "nothing is read for a search that can't change the answer" {
+  graph = graph_of([
+    Signature { type_name: "png", priority: 90, tests: bytes_at(0, "PNG") },
+    searcher("deep", 50, search_in(10_000, 20_000, "MARK")),
+    Signature {
+      ..searcher("box", 95, search_in(30_000, 40_000, "LID")),
+      tests: bytes_at(0, "BOX"),
+    },
+  ])
+
+  expect_reading(graph, [(0, "PNG")], "png", 2)
+  expect_reading(graph, [(10_000, "MARK")], "deep", 10_003)
+  expect_reading(graph, [(0, "BOX"), (30_005, "LID")], "box", 30_007)
+
+  (found, asked) = read(graph, zeros_with([]))
+  expect found is none and asked.all(offset => offset <= 20_003)
+}
+
+test "a shared pass stops at the winner, even after a better signature was half found" {
+  graph = graph_of([
+    Signature { type_name: "both", searches: [search_in(0, 40_000, "HEAD"), search_in(0, 4, "!")] },
+    searcher("mark", 0, search_in(0, 40_000, "MARK")),
+    searcher("tail", 0, search_in(0, 49_000, "TAIL")),
+  ])
+
+  expect_reading(graph, [(9, "TAIL"), (20, "HEAD"), (70, "MARK")], "mark", 73)
+}
+
+// A search may be read up to the end of its earliest match, but only if its signature passes its
+// fixed tests, and isn't outranked by the winner.
+fn allowed_offsets(signatures: [Signature], file: [u8]) -> List<Bool> {
+  winner = plain.best_signature(signatures, file)
+  var is_allowed = List.filled(500, false)
+  for index, given in signatures {
+    for wanted in given.tests { is_allowed[wanted.offset] = true }
+    if winner is some(best) and (signatures[best].priority, index) > (given.priority, best) {
+      continue
+    }
+
+    if not given.tests.all(wanted => plain.passes(wanted, file)) { continue }
+
+    for search in given.searches {
+      end = (plain.earliest(search, file) else search.last) + search.values.size
+      is_allowed[search.first..end].fill(true)
+    }
+  }
+
+  is_allowed
+}
+
+test "at any limit, a search is only read while it could win" (seed: u64, count: u8) {
+  var rng = random.new(seed)
+
+  // With many signatures, nearly every offset would be allowed for one of them.
+  signatures = samples.random_searchers(edit rng, each(count % 16, count))
+  for spare in [0, rng.below(3000), 100_000] {
+    graph = filetypes.build(signatures, smallest_limit(signatures) + spare)
+    for _ in 0..15 {
+      file = samples.random_text(edit rng, signatures)
+      is_allowed = allowed_offsets(signatures, file)
+      expect read(graph, file).1.all(offset => is_allowed[offset])
+    }
+  }
+}
+
+test "a file that shrinks as it's searched is only shown bytes that it gave" (seed: u64) {
+  var rng = random.new(seed)
+  signatures = samples.random_searchers(edit rng, 60)
+  graph = filetypes.build(signatures, 1 << 20)
+  for _ in 0..40 {
+    file = samples.random_text(edit rng, signatures)
+    var given = Map<Int, u8>(), end = Int.max_value()
+    answer = graph.identify_with(offset => {
+      expect offset < end and not given.has(offset)
+      byte = if rng.chance(0.02) { none } else { file.get(offset) }
+      if byte is some(value) { given[offset] = value } else { end = offset }
+      byte
+    })
+
+    found = answer else continue
+    expect found.evidence.all(shown => given.get(shown.offset) == shown.byte)
+  }
+}
+
+data Unreadable {}
+
+test "a failed read in a search isn't taken for the end of the file" {
+  graph = graph_of([searcher("pdf", 0, search_in(0, 1024, "%PDF-"))])
+  expect graph.identify_with(offset => if offset < 99 {
+    ' '
+  } else {
+    fail Unreadable {}
+  }) fails Unreadable {}
+}
+
+test "a search can end at the last offset, in a file that's too large for the proofs" {
+  (word, last) = (each("!", "end", "the last word"), (1 << 56) - 1)
+  start = last + 1 - word.size
+  graph = graph_of([searcher("far", 0, search_in(start - 99, start, word))])
+  found = graph.identify_with(offset => word.get(offset - start) else ' ')
+  expect found is some(winner)
+    and winner.evidence.map(shown => Int(shown.offset)) == List.filled_by(word.size, i => start + i)
+  expect graph.identify_with(_ => ' ') is none
+}
