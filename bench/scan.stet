@@ -2,10 +2,11 @@
 //
 //   scan GRAPH [CATALOG]
 //
-// It saves the graph at GRAPH. CATALOG is what from_libmagic.py prints, and without one, the
-// signatures are made up.
+// It saves the graph at GRAPH. CATALOG is what from_libmagic.py or from_freedesktop.py prints, and
+// without one, the signatures are made up.
 
-import filetypes { ByteTest, Graph, Match, Offset, Signature }
+import codec
+import filetypes { ByteTest, Graph, Match, Offset, Search, Signature }
 import io
 import random
 import ../tests/disk
@@ -111,8 +112,24 @@ fn check_answers(signatures: [Signature], files: [List<u8>]) {
 }
 
 fn parse_signature(line: Str) -> Signature {
-  [type_name, priority, tests] = line.split('\t').list() else fail BadCatalog {}
-  Signature { type_name, priority: parse_number(priority), tests: tests.words().map(parse_test) }
+  fields = line.split('\t').list()
+  [type_name, priority, tests, ..] = fields else fail BadCatalog {}
+  Signature {
+    type_name,
+    priority: parse_number(priority),
+    tests: tests.words().map(parse_test),
+    searches: (fields.get(3) else "").words().map(parse_search),
+  }
+}
+
+fn parse_search(text: Str) -> Search {
+  [first, last, values, masks] = text.split(':').list() else fail BadCatalog {}
+  filetypes.masked_search_in(
+    parse_number(first),
+    parse_number(last),
+    codec.from_hex(values) else fail BadCatalog {},
+    codec.from_hex(masks) else fail BadCatalog {},
+  )
 }
 
 fn parse_test(text: Str) -> ByteTest {
