@@ -1,7 +1,7 @@
 // A small `file` command. It prints the type of each file that it's given, and the bytes that prove
 // it, and reads only the bytes that the graph asks for.
 
-import filetypes { ByteTest, Graph, Match, Signature, bytes_at, masked_bytes_at }
+import filetypes { ByteTest, Graph, Match, Signature, bytes_at, masked_bytes_at, search_in }
 import io
 
 fn signature(type_name: Str, priority: Int, take tests: List<ByteTest>) -> Signature {
@@ -24,13 +24,22 @@ fn signatures() -> List<Signature> {
     signature("video/x-msvideo", 50, riff + bytes_at(8, "AVI ")),
     signature("audio/mpeg", 20, masked_bytes_at(0, [0xff, 0xe2], [0xff, 0xe6])),
     signature("text/html", 30, html),
-    signature("application/pdf", 50, bytes_at(0, "%PDF-")),
     signature("application/x-elf", 50, bytes_at(0, [0x7f, 'E', 'L', 'F'])),
     signature("application/gzip", 50, bytes_at(0, [0x1f, 0x8b])),
     signature("application/zip", 50, zip),
     signature("application/epub+zip", 70, zip + bytes_at(30, "mimetypeapplication/epub+zip")),
     signature("application/x-tar", 60, bytes_at(257, "ustar")),
     signature("application/x-iso9660-image", 40, bytes_at(32_769, "CD001")),
+
+    // A zip may have a PDF inside it, so this comes after its equals.
+    Signature {
+      type_name: "application/pdf",
+      priority: 50,
+      searches: [search_in(0, 1024, "%PDF-")],
+    },
+
+    // A web page may have an SVG inside it, so this has a lower priority.
+    Signature { type_name: "image/svg+xml", priority: 25, searches: [search_in(0, 256, "<svg")] },
   ]
 }
 

@@ -4,3 +4,18 @@ test "it describes a file by its type and its evidence" {
   expect describe(graph.identify("RIFF....WAV")) == "unknown"
   expect graph.type_of("RIFF....WAVE") == "audio/wav"
 }
+
+test "it finds PDF and SVG anywhere in their ranges, but not inside another format" {
+  graph = filetypes.build(signatures(), max_bytes: 4096)
+  expect describe(graph.identify("<?xml?><svg>")) == "image/svg+xml (7=3c 8=73 9=76 10=67)"
+  for (mark, last, type_name) in [
+    ("%PDF-", 1024, "application/pdf"),
+    ("<svg", 256, "image/svg+xml"),
+  ] {
+    expect graph.type_of(mark) == type_name and graph.type_of(" ".repeat(last) + mark) == type_name
+    expect graph.type_of(" ".repeat(last + 1) + mark) is none
+  }
+
+  expect graph.type_of("<html><svg>") == "text/html"
+  expect graph.type_of(concat(["PK", [3, 4], "%PDF-"])) == "application/zip"
+}
