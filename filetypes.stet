@@ -15,6 +15,7 @@ import ./src/signature { is_search }
 import ./src/source { WholeFile, answers_came_from }
 import ./src/validate
 import ./src/validate_sections
+import ./src/winner { Winner }
 
 pub type Offset = signature.Offset
 pub type ByteTest = signature.ByteTest
@@ -108,6 +109,7 @@ pub fn build(signatures: [Signature], max_bytes: Size, max_growth: Growth = 32) 
   limit = min(max_bytes, layout.max_graph_size)
   candidates = Catalog.of(signatures)
   needed = candidates.plain_size()
+  proof catalog.rooms_add_up(signatures)
   if needed > limit { fail TooLarge { needed, limit } }
 
   budget = if max_growth > limit / needed { limit } else { max_growth * needed }
@@ -116,10 +118,8 @@ pub fn build(signatures: [Signature], max_bytes: Size, max_growth: Growth = 32) 
 
 // This is enough even if no two signatures share a name, and no two tests share a word.
 spec fn ample_room(signatures: [Signature]) -> Int {
-  32
-    + 20 * signatures.size
-    + signatures.sum(given => given.type_name.size)
-    + 24 * signatures.sum(given => given.tests.size)
+  headers = if signatures.any(given => not given.searches.is_empty()) { 100 } else { 32 }
+  headers + signatures.sum(given => signature.ample_room(given))
 }
 
 // Turns a graph's saved bytes back into the graph.
@@ -150,17 +150,10 @@ pub fn Graph.identify(self, file: [u8]) -> Match? {
   // This much is true even of a forged graph.
   claim if result is some(shown) { evidence.is_in(shown.evidence, file) }
 
-  best = lookup.in_memory(sections.load_fixed(@bytes), file)
-  searcher = search.in_memory(@bytes, best, file)
-  found = answer.describe_winner(@bytes, best, searcher, WholeFile { bytes: file })
+  record = lookup.in_memory(sections.load_fixed(@bytes), file)
+  rank = search.in_memory(@bytes, record, file)
   prove source.agrees(WholeFile { bytes: file }, file)
-  prove every signatures: List<Signature> {
-    if @stands_for(signatures) { is_right(found, signatures, file) }
-  } by {
-    answer.best_record_is_right(@bytes, best, found, signatures, file)
-  }
-
-  found
+  Winner { record, rank }.describe(@bytes, WholeFile { bytes: file })
 }
 
 // Returns just the type that identify would, and allocates nothing.
@@ -172,16 +165,9 @@ pub fn Graph.type_of(self, file: [u8]) -> Str? {
     if @stands_for(signatures) { is_right_type(result, signatures, file) }
   }
 
-  best = lookup.in_memory(sections.load_fixed(@bytes), file)
-  searcher = search.in_memory(@bytes, best, file)
-  found = answer.name_winner(@bytes, best, searcher)
-  prove every signatures: List<Signature> {
-    if @stands_for(signatures) { is_right_type(found, signatures, file) }
-  } by {
-    answer.best_record_wins(@bytes, best, signatures, file)
-  }
-
-  found
+  record = lookup.in_memory(sections.load_fixed(@bytes), file)
+  rank = search.in_memory(@bytes, record, file)
+  Winner { record, rank }.type_name(@bytes, file)
 }
 
 // Like identify, for a file that isn't in memory. byte_at returns the byte at an offset, or none if
@@ -202,16 +188,7 @@ pub fn Graph.identify_with<E>(self, byte_at: fn(Offset) -> u8? fails E) -> Match
   }
 
   var seen = Reader.new()
-  best = lookup.on_demand(sections.load_fixed(@bytes), edit seen, byte_at)
-  searcher = search.on_demand(@bytes, best, edit seen, byte_at)
-  found = answer.describe_winner(@bytes, best, searcher, seen)
-  prove every file: List<u8> {
-    every signatures: List<Signature> {
-      if source.agrees(seen, file) and @stands_for(signatures) { is_right(found, signatures, file) }
-    }
-  } by {
-    answer.best_record_is_right(@bytes, best, found, signatures, file)
-  }
-
-  found
+  record = lookup.on_demand(sections.load_fixed(@bytes), edit seen, byte_at)
+  rank = search.on_demand(@bytes, record, edit seen, byte_at)
+  Winner { record, rank }.describe(@bytes, seen)
 }

@@ -5,9 +5,6 @@ import ./evidence { Evidence }
 import ./layout { Word }
 import ./paths
 import ./record as records
-import ./search
-import ./search_evidence
-import ./sections
 import ./shape
 import ./signature { Signature }
 import ./source { Source }
@@ -23,7 +20,7 @@ pub spec fn is_right(answer: Match?, signatures: [Signature], file: [u8]) -> Boo
   signature.wins(signatures, found.signature_index, file)
     and found.type_name == winner.type_name
     and evidence.is_in(found.evidence, file)
-    and evidence.covers(found.evidence, winner.tests)
+    and evidence.covers(found.evidence, winner, file)
 }
 
 pub spec fn is_right_type(answer: Str?, signatures: [Signature], file: [u8]) -> Bool {
@@ -43,6 +40,8 @@ pub fn describe<S: Source>(packed: [u8], record: u32, input: S) -> Match {
   from packed
   proved require shape.has_header(packed), records.is_confirmed(packed, record, input)
   claim result.describes(packed, record)
+  claim result.evidence.size <= 8 * shape.word_count(packed, record)
+  claim every shown in result.evidence { input.known(shown.offset) == shown.byte }
   claim every file: List<u8> {
     if source.agrees(input, file) { evidence.is_in(result.evidence, file) }
   }
@@ -54,37 +53,6 @@ pub fn describe<S: Source>(packed: [u8], record: u32, input: S) -> Match {
   }
 }
 
-// The winner is the searcher with this rank if there is one, or else the best fixed record.
-pub inline fn describe_winner<S: Source>(
-  packed: [u8],
-  best: u32?,
-  rank: Size?,
-  input: S,
-) -> Match? {
-  from packed
-
-  if rank is some(found) { return describe_searcher(packed, found, input) }
-  best.map(record => describe(sections.load_fixed(packed), record, input))
-}
-
-fn describe_searcher<S: Source>(packed: [u8], rank: Size, input: S) -> Match {
-  from packed
-  proved require sections.is_well_formed(packed), search.is_sound(packed, rank, input)
-
-  searcher = sections.load_searchers(packed).load(rank)
-  fixed = describe(searcher.list, searcher.record, input)
-  Match { ..fixed, evidence: search_evidence.join(fixed.evidence, searcher, input) }
-}
-
-pub inline fn name_winner(packed: [u8], best: u32?, rank: Size?) -> Str? {
-  if rank is some(found) {
-    searcher = sections.load_searchers(packed).load(found)
-    return records.type_name(searcher.list, searcher.record)
-  }
-
-  best.map(record => records.type_name(sections.load_fixed(packed), record))
-}
-
 // Whether this is the lowest record that the file matches, or none if there isn't any.
 pub spec fn is_best(packed: [u8], best: u32?, file: [u8]) -> Bool {
   record = best else return paths.is_unbeaten(packed, layout.no_record, file)
@@ -93,63 +61,21 @@ pub spec fn is_best(packed: [u8], best: u32?, file: [u8]) -> Bool {
     and paths.is_unbeaten(packed, record, file)
 }
 
-pub proof fn best_record_wins(packed: [u8], best: u32?, signatures: [Signature], file: List<u8>) {
-  require contents.stand_for(packed, signatures, false),
-    is_best(packed, best, file),
-    file.size <= 1 << 48
-  claim if best is none {
-    every given in signatures { not given.matches(file) }
-  }
-
-  claim if best is some(record) {
-    signature.wins(signatures, shape.signature_index(packed, record), file)
-  }
-
-  prove every record: Int {
-    if shape.is_record(packed, record) {
-      signatures.get(shape.signature_index(packed, record)) is some(given)
-        and given.matches(file) == shape.matches(packed, record, file)
-    }
-  } by {
-    copies_match_alike(packed, record, signatures, file)
-  }
-}
-
-pub proof fn best_record_is_right(
+pub proof fn copies_match_alike(
   packed: [u8],
-  best: u32?,
-  answer: Match?,
+  record: Int,
   signatures: [Signature],
-  file: List<u8>,
+  with_searches: Bool,
+  file: [u8],
 ) {
-  require contents.stand_for(packed, signatures, false),
-    is_best(packed, best, file),
-    file.size <= 1 << 48
-  require (best is none) == (answer is none)
-  require if best is some(record) and answer is some(found) {
-    found.describes(packed, record) and evidence.is_in(found.evidence, file)
-  }
-
-  claim is_right(answer, signatures, file)
-
-  best_record_wins(packed, best, signatures, file)
-  if best is some(record) and answer is some(found) {
-    evidence.covers_what_words_encode(
-      found.evidence,
-      shape.words(packed, record),
-      signatures[found.signature_index].tests,
-    )
-  }
-}
-
-proof fn copies_match_alike(packed: [u8], record: Int, signatures: [Signature], file: [u8]) {
   spec words = shape.words(packed, record)
   spec given = signatures[shape.signature_index(packed, record)]
 
-  require shape.is_record(packed, record), contents.is_copy(packed, record, signatures, false)
+  require shape.is_record(packed, record),
+    contents.is_copy(packed, record, signatures, with_searches)
 
-  claim given.matches(file) == every word in words { word.passes(file) }
-  claim given.matches(file) == shape.matches(packed, record, file)
+  claim given.passes_tests(file) == every word in words { word.passes(file) }
+  claim given.passes_tests(file) == shape.matches(packed, record, file)
 
   encoded_tests_pass_alike(words, given, file)
 }
@@ -157,9 +83,9 @@ proof fn copies_match_alike(packed: [u8], record: Int, signatures: [Signature], 
 proof fn encoded_tests_pass_alike(words: [Word], given: Signature, file: [u8]) {
   require layout.encode(words, given.tests)
   claim every word in words { word.is_tidy() }
-  claim given.matches(file) == every word in words { word.passes(file) }
+  claim given.passes_tests(file) == every word in words { word.passes(file) }
 
-  if given.matches(file) {
+  if given.passes_tests(file) {
     prove every word in words {
       every lane in 0..8 { word.allows(lane, file.get(word.offset + lane)) }
     } by {

@@ -67,12 +67,45 @@ pub spec fn word_total(ranked: [Candidate]) -> Int {
 
 pub spec fn Candidates.uses_all_words(self) -> Bool { word_total(@ranked) == @words.size }
 
+pub spec fn search_total(ranked: [Candidate], signatures: [Signature]) -> Int {
+  ranked.sum(candidate => search_room_at(signatures, candidate.signature_index))
+}
+
+spec fn search_room_at(signatures: [Signature], index: Int) -> Int {
+  given = signatures.get(index) else return 0
+  signature.search_room(given)
+}
+
+pub spec fn are_entries(size: Int, ranked: [Candidate], signatures: [Signature]) -> Bool {
+  layout.address_size * ranked.size + size == search_total(ranked, signatures)
+}
+
+spec fn room_taken(
+  ranked: [Candidate],
+  names: [u8],
+  words: [Word],
+  signatures: [Signature],
+) -> Int {
+  (layout.record_words + layout.address_size) * ranked.size
+    + names.size
+    + layout.word_size * words.size
+    + search_total(ranked, signatures)
+}
+
+pub spec fn ample_room(signatures: [Signature], with_searches: Bool) -> Int {
+  signatures.sum(given => if given.has_searches() == with_searches {
+    signature.ample_room(given)
+  } else {
+    0
+  })
+}
+
 pub fn Candidates.of(signatures: [Signature], with_searches: Bool = false) -> Candidates {
   claim result.stand_for(signatures, with_searches)
   claim result.uses_all_words()
-  claim result.ranked.size <= signatures.size
-  claim result.names.size <= signatures.sum(given => given.type_name.size)
-  claim result.words.size <= signatures.sum(given => given.tests.size)
+  claim if with_searches { are_entries(result.entry_bytes, result.ranked, signatures) }
+  claim room_taken(result.ranked, result.names, result.words, signatures)
+    <= ample_room(signatures, with_searches)
 
   var ranked = List<Candidate>(), names = "", words = List<Word>(), name_starts = Map<Str, Size>()
   var entry_bytes = 0
@@ -81,8 +114,9 @@ pub fn Candidates.of(signatures: [Signature], with_searches: Bool = false) -> Ca
   name_starts.reserve(count)
   for signature_index, given in signatures {
     invariant word_total(ranked) == words.size and ranked.size <= signature_index
-    invariant names.size <= signatures[..signature_index].sum(earlier => earlier.type_name.size)
-    invariant words.size <= signatures[..signature_index].sum(earlier => earlier.tests.size)
+    invariant if with_searches { are_entries(entry_bytes, ranked, signatures) }
+    invariant room_taken(ranked, names, words, signatures)
+      <= ample_room(signatures[..signature_index], with_searches)
     invariant every name, start in name_starts { appears_at(names, name, start) }
     invariant every candidate in ranked {
       candidate.is_copy(names, words, signatures, with_searches)

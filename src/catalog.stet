@@ -9,7 +9,7 @@ import ./compile { Compiled }
 import ./layout
 import ./pack
 import ./pattern
-import ./searchers { Searchers }
+import ./searchers { Searcher, Searchers }
 import ./sections
 import ./shape
 import ./signature { Signature }
@@ -22,6 +22,7 @@ pub spec fn Catalog.is_sound(self) -> Bool {
     and @fixed.uses_all_words()
     and @searching.stand_for(@signatures, true)
     and @searching.uses_all_words()
+    and candidates.are_entries(@searching.entry_bytes, @searching.ranked, @signatures)
 }
 
 pub fn Catalog.of(signatures: [Signature]) -> Catalog {
@@ -41,6 +42,11 @@ pub fn Catalog.plain_size(self) -> Int {
   entries = bundle.size(@searching.ranked.size, @searching.entry_bytes)
   content = pack.plain_size(@fixed) + pack.plain_size(@searching) + entries + bundle.size(0, 0)
   layout.header_sections + bundle.size(layout.section_count, content)
+}
+
+pub proof fn rooms_add_up(signatures: [Signature]) {
+  claim candidates.ample_room(signatures, false) + candidates.ample_room(signatures, true)
+    == signatures.sum(given => signature.ample_room(given))
 }
 
 pub spec fn is_graph_of(packed: [u8], signatures: [Signature]) -> Bool {
@@ -140,7 +146,7 @@ fn with_header(body: [u8]) -> List<u8> {
 fn Catalog.pack_entries(self, list: Compiled, fixed: Compiled) -> List<u8> {
   spec all = Searchers { list: list.bytes, entries: result }
 
-  proved require @searching.stand_for(@signatures, true)
+  proved require @is_sound()
   proved require list.is_of(@searching, @signatures, true), fixed.is_of(@fixed, @signatures, false)
   claim all.is_well_formed() and all.stand_for(@signatures)
   claim know_their_rivals(all, fixed.bytes, @signatures)
@@ -148,11 +154,77 @@ fn Catalog.pack_entries(self, list: Compiled, fixed: Compiled) -> List<u8> {
 
   var entries = List<List<u8>>()
   for rank, candidate in @searching.ranked {
+    invariant entries.size == rank
+    invariant candidates.are_entries(
+      entries.sum(bytes => bytes.size),
+      @searching.ranked[..rank],
+      @signatures,
+    )
+    invariant every i, entry in entries {
+      is_entry(
+        searchers.unpacked(list.bytes, entry),
+        @searching.ranked[i].signature_index,
+        fixed.bytes,
+        @signatures,
+      )
+    }
+
     rival = @rival_of(candidate.signature_index, fixed)
     entries.push(pack_entry(@signatures[candidate.signature_index], list.records[rank], rival))
   }
 
-  bundle.join(entries)
+  joined = bundle.join(entries)
+  proof entries_carry_over(
+    Searchers { list: list.bytes, entries: joined },
+    @searching,
+    fixed.bytes,
+    @signatures,
+  )
+  joined
+}
+
+proof fn entries_carry_over(
+  all: Searchers,
+  searching: Candidates,
+  fixed: [u8],
+  signatures: [Signature],
+) {
+  require searching.stand_for(signatures, true), shape.has_header(fixed)
+  require bundle.is_bundle(all.entries), all.count() == searching.ranked.size
+  require every rank, candidate in searching.ranked {
+    is_entry(all.at(rank), candidate.signature_index, fixed, signatures)
+  }
+
+  claim all.is_well_formed() and all.stand_for(signatures)
+  claim know_their_rivals(all, fixed, signatures)
+
+  prove every rank, candidate in searching.ranked {
+    all.at(rank).signature_index() == candidate.signature_index
+      and is_rival(all.at(rank).rival, candidate.signature_index, fixed, signatures)
+  }
+
+  prove every j in 0..all.count() {
+    every i in 0..j { all.at(i).rival <= all.at(j).rival }
+  } by {
+    rivals_rise(all.at(i), all.at(j), fixed, signatures)
+  }
+}
+
+// The better searcher outranks whatever the worse one does.
+proof fn rivals_rise(better: Searcher, worse: Searcher, fixed: [u8], signatures: [Signature]) {
+  require signature.outranks(signatures, better.signature_index(), worse.signature_index())
+  require is_rival(better.rival, better.signature_index(), fixed, signatures)
+  require is_rival(worse.rival, worse.signature_index(), fixed, signatures), shape.has_header(fixed)
+  claim better.rival <= worse.rival
+}
+
+spec fn is_entry(made: Searcher, index: Int, fixed: [u8], signatures: [Signature]) -> Bool {
+  opaque
+
+  made.is_well_formed()
+    and made.signature_index() == index
+    and made.is_copy(signatures)
+    and is_rival(made.rival, index, fixed, signatures)
 }
 
 // Returns the best of the fixed records that a signature with searches outranks.
@@ -171,7 +243,11 @@ fn Catalog.rival_of(self, index: Size, fixed: Compiled) -> u32 {
 fn pack_entry(given: Signature, record: u32, rival: u32) -> List<u8> {
   spec made = searchers.unpacked([], result)
 
-  claim made.record == record and made.rival == rival and result.size == layout.entry_size(given)
+  claim made.record == record and made.rival == rival
+  claim if given.has_searches() {
+    layout.address_size + result.size == signature.search_room(given)
+  }
+
   claim bundle.is_bundle(made.patterns) and made.pattern_count() == given.searches.size
   claim every i, search in given.searches {
     made.pattern(i) == search.pattern() and made.pattern(i).is_valid()

@@ -29,8 +29,13 @@ pub spec fn Compiled.is_of(
 ) -> Bool {
   is_graph_of(@bytes, signatures, with_searches)
     and not sections.has_searches(@bytes)
-    and contents.has_all(@bytes, candidates, @records)
     and candidates.stand_for(signatures, with_searches)
+    and contents.has_only(@bytes, @records)
+    and @records.size == candidates.ranked.size
+    and every rank, record in @records {
+      shape.is_record(@bytes, record)
+        and shape.signature_index(@bytes, record) == candidates.ranked[rank].signature_index
+    }
 }
 
 // Returns a decision graph that has passed its audit. Only a bug in the builder makes this none.

@@ -3,7 +3,7 @@
 import ./layout { Word, lane_of }
 import ./record as records { has_passed, is_confirmed }
 import ./shape
-import ./signature { ByteTest, Offset }
+import ./signature { ByteTest, Offset, Signature }
 import ./source { Source }
 
 // A byte of the file, and the bits of it that mattered.
@@ -13,28 +13,30 @@ pub spec fn is_in(found: [Evidence], file: [u8]) -> Bool {
   every shown in found { file.get(shown.offset) == shown.byte }
 }
 
-spec fn is_in_order(found: [Evidence]) -> Bool {
+pub spec fn is_in_order(found: [Evidence]) -> Bool {
   every j in 0..found.size {
     every i in 0..j { found[i].offset < found[j].offset }
   }
 }
 
+// Whether this byte has the bits that are shown for an offset. A missing one only does if nothing
+// is.
+pub spec fn admits(found: [Evidence], offset: Int, byte: u8?) -> Bool {
+  every shown in found {
+    if shown.offset == offset {
+      byte is some(other) and other & shown.mask == shown.byte & shown.mask
+    }
+  }
+}
+
 // Whether the evidence has each tested offset once, in order, and no other. Each mask has just the
 // bits that another byte would have to share with the one that's shown, to pass in its place.
-pub spec fn covers(found: [Evidence], tests: [ByteTest]) -> Bool {
-  is_in_order(found)
-    and (every wanted in tests {
-      any shown in found { shown.offset == wanted.offset }
-    })
-    and (every shown in found {
-      any wanted in tests { shown.offset == wanted.offset }
-    })
-    and every shown in found {
-      every other: u8 {
-        signature.allow(tests, shown.offset, other)
-          == (other & shown.mask == shown.byte & shown.mask)
-      }
+pub spec fn covers(found: [Evidence], winner: Signature, file: [u8]) -> Bool {
+  is_in_order(found) and every offset: Offset {
+    every byte: u8? {
+      admits(found, offset, byte) == winner.allows(file, offset, byte)
     }
+  }
 }
 
 // Whether this is a byte that passes one of the word's tests.
@@ -72,12 +74,13 @@ pub fn gather<S: Source>(packed: [u8], record: Size, input: S) -> List<Evidence>
   claim terminates
   claim every shown in result { input.known(shown.offset) == shown.byte }
   claim covers_words(result, shape.words(packed, record))
+  claim result.size <= 8 * shape.word_count(packed, record)
 
   words = records.words_of(packed, record)
   var found = List<Evidence>()
   found.reserve(8 * (words.size / layout.word_size))
   for i in 0..words.size / layout.word_size {
-    invariant covers_words(found, shape.words(packed, record)[..i])
+    invariant covers_words(found, shape.words(packed, record)[..i]) and found.size <= 8 * i
 
     word = Word.load(words, layout.word_size * i)
     prove word == shape.word(packed, record, i)
@@ -92,10 +95,12 @@ inline fn add_bytes<S: Source>(word: Word, input: S, edit found: List<Evidence>)
   claim never panics
   claim terminates
   claim are_added(old found, found, word, input) and has_all_of(found, word)
+  claim found.size <= old found.size + 8
 
   var lanes = word.tested
   while lanes != 0 {
     invariant lanes & ~word.tested == 0 and are_added(old found, found, word, input)
+    invariant found.size - old found.size <= lanes.trailing_zeros()
     invariant every lane in 0..8 {
       if layout.has_lane(lanes, lane) {
         every i in old found.size..found.size { found[i].offset < word.offset + lane }
@@ -123,10 +128,16 @@ spec fn are_added<S: Source>(before: [Evidence], after: [Evidence], word: Word, 
 
 pub proof fn covers_what_words_encode(found: [Evidence], words: [Word], tests: [ByteTest]) {
   require covers_words(found, words), layout.encode(words, tests)
-  claim covers(found, tests)
+  claim is_in_order(found)
+  claim every offset: Offset {
+    every byte: u8? {
+      admits(found, offset, byte) == signature.allow(tests, offset, byte)
+    }
+  }
 
-  // An offset is tested just if a missing byte there isn't allowed.
-  prove every wanted in tests { has_offset(found, wanted.offset) } by {
-    prove not signature.allow(tests, wanted.offset, none)
+  prove every offset: Offset {
+    every byte: u8? {
+      admits(found, offset, byte) == layout.words_allow(words, offset, byte)
+    }
   }
 }

@@ -119,6 +119,8 @@ pub const entry_rival = 4
 pub const entry_patterns = 8
 
 pub fn entry_size(given: Signature) -> Int {
+  claim if given.has_searches() { address_size + result == signature.search_room(given) }
+
   content = given.searches.sum(search => pattern_size(search.values.size))
   entry_patterns + bundle.size(given.searches.size, content)
 }

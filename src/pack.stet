@@ -6,6 +6,7 @@ import ./contents
 import ./layout
 import ./plan { Fork, Node, NodeId, Plan, Target }
 import ./screen
+import ./sections
 import ./shape
 
 // The size of everything but the nodes, which is the same whatever shape the graph has.
@@ -45,7 +46,7 @@ pub fn pack_plain(candidates: Candidates) -> (List<u8>, List<u32>) {
   proved require candidates.uses_all_words(), plain_size(candidates) <= layout.max_graph_size
   claim result.0.size == plain_size(candidates) and shape.has_header(result.0)
   claim contents.has_all(result.0, candidates, result.1)
-  claim has_plain_root(result.0, result.1)
+  claim has_plain_root(result.0, result.1) and not sections.has_searches(result.0)
 
   var packed = List<u8>()
   records = write_records(candidates, edit packed)
@@ -92,6 +93,7 @@ fn finish_header(records_start: u32, nodes_start: u32, root: u32, edit packed: L
   claim contents.is_kept(old packed, packed, packed.size) and packed.size == old packed.size
   claim shape.records_start(packed) == records_start and shape.nodes_start(packed) == nodes_start
   claim shape.root(packed) == root
+    and sections.has_searches(packed) == sections.has_searches(old packed)
 
   packed.store_le32(layout.header_records, records_start)
   packed.store_le32(layout.header_nodes, nodes_start)
@@ -103,7 +105,7 @@ fn finish_header(records_start: u32, nodes_start: u32, root: u32, edit packed: L
 fn write_records(candidates: Candidates, edit packed: List<u8>) -> List<u32> {
   proved require packed.is_empty()
   claim if candidates.uses_all_words() { packed.size == size_without_nodes(candidates) }
-  claim result.size == candidates.ranked.size
+  claim result.size == candidates.ranked.size and not sections.has_searches(packed)
   claim contents.has_records(packed, candidates, result, packed.size)
 
   packed.extend(layout.magic)

@@ -29,6 +29,15 @@ pub spec fn Pattern.is_earliest(self, file: [u8], start: Int) -> Bool {
     and every earlier in @first..start { not @matches_at(file, earlier) }
 }
 
+// Whether this byte, or none, would pass in place of the file's own, in the earliest match.
+pub spec fn Pattern.allows(self, file: [u8], offset: Int, byte: u8?) -> Bool {
+  every start in @first..=@last {
+    if @is_earliest(file, start) and start <= offset < start + @values.size {
+      @accepts(offset - start, byte)
+    }
+  }
+}
+
 pub spec fn Pattern.is_valid(self) -> Bool {
   1 <= @values.size <= signature.max_pattern_size
     and @masks.size == @values.size

@@ -19,6 +19,7 @@ pub data Sieve { head: Head, shift: layout.Shift, slots: [u8], keys: [u8] }
 pub data Key { bytes: u64, member: Size }
 
 // Each member has a byte for its mark, since a byte is quick to look for.
+pub type Marks = [u8; layout.batch_size]
 pub const marked: u8 = 1
 
 const multiplier: u64 = 0x9e37_79b9_7f4a_7c15
@@ -175,7 +176,7 @@ pub spec fn Sieve.catches(self, member: Int, file: [u8], offset: Int) -> Bool {
 }
 
 // Whether each member is marked whose key the file has at one of some offsets.
-pub spec fn Sieve.has_marked(self, marks: [u8], file: [u8], first: Int, end: Int) -> Bool {
+pub spec fn Sieve.has_marked(self, marks: Marks, file: [u8], first: Int, end: Int) -> Bool {
   every offset in first..end {
     every member in 0..marks.size {
       if @catches(member, file, offset) { marks[member] == marked }
@@ -183,8 +184,8 @@ pub spec fn Sieve.has_marked(self, marks: [u8], file: [u8], first: Int, end: Int
   }
 }
 
-pub spec fn are_kept(before: [u8], after: [u8]) -> Bool {
-  after.size == before.size and every member in 0..before.size {
+pub spec fn are_kept(before: Marks, after: Marks) -> Bool {
+  every member in 0..before.size {
     if before[member] == marked { after[member] == marked }
   }
 }
@@ -202,12 +203,12 @@ pub fn Sieve.sweep<S: Source, E>(
   first: Size,
   end: Size,
   wanted: Size,
-  edit marks: [u8],
+  edit marks: Marks,
   edit input: S,
   byte_at: fn(Offset) -> u8? fails E,
 ) -> Size fails E {
   proved require @is_well_formed(), first <= end, @is_in_range(end)
-  proved require wanted < marks.size, marks.size == layout.batch_size
+  proved require wanted < marks.size
   claim if succeeds { has_read_on(old input, input) and are_kept(old marks, marks) }
   claim if succeeds {
     first <= result <= end and (result == end or marks[wanted] == marked)
@@ -265,8 +266,8 @@ inline fn Sieve.key_at<S: Source, E>(
   bytes & @head.mask
 }
 
-inline fn Sieve.mark(self, key: u64, edit marks: [u8]) {
-  proved require @is_well_formed(), marks.size == layout.batch_size
+inline fn Sieve.mark(self, key: u64, edit marks: Marks) {
+  proved require @is_well_formed()
   claim never panics
   claim are_kept(old marks, marks)
   claim every member in 0..marks.size {

@@ -9,19 +9,19 @@ import ./batch as batches { Batch, Span }
 import ./batch_audit as audit
 import ./layout
 import ./record as records
-import ./sieve as sieves { Sieve, marked }
+import ./sieve as sieves { Marks, Sieve, marked }
 import ./signature { Offset }
 import ./source { Source, agrees, has_read_on }
 
 data Progress {
-  marks: [u8; layout.batch_size] = [0; layout.batch_size],
+  marks: Marks = [0; layout.batch_size],
   swept: [Span; layout.max_sieves + 1] = [Span {}; layout.max_sieves + 1],
 
   // Whether a sweep has stopped short at a mark, so that followers may have some left to do.
   is_behind: Bool = false,
 }
 
-spec fn has_marked(sieve: Sieve, span: Span, marks: [u8], file: [u8]) -> Bool {
+spec fn has_marked(sieve: Sieve, span: Span, marks: Marks, file: [u8]) -> Bool {
   sieve.has_marked(marks, file, sieve.head.start - span.lead, sieve.head.start + span.reach)
 }
 
@@ -184,11 +184,11 @@ inline fn widen<S: Source, E>(
   swept: Span,
   wanted: Span,
   member: Size,
-  edit marks: [u8],
+  edit marks: Marks,
   edit input: S,
   byte_at: fn(Offset) -> u8? fails E,
 ) -> Span fails E {
-  proved require sieve.is_well_formed(), member < marks.size, marks.size == layout.batch_size
+  proved require sieve.is_well_formed(), member < marks.size
   proved require wanted.lead <= sieve.head.start, sieve.is_in_range(sieve.head.start + wanted.reach)
   claim if succeeds {
     has_read_on(old input, input) and sieves.are_kept(old marks, marks)

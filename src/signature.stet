@@ -38,6 +38,20 @@ pub data Signature {
 
 internal inline fn Signature.has_searches(self) -> Bool { not @searches.is_empty() }
 
+// The most that a signature can add to a plain list.
+pub spec fn ample_room(given: Signature) -> Int {
+  20 + given.type_name.size + 24 * given.tests.size + search_room(given)
+}
+
+pub spec fn search_room(given: Signature) -> Int {
+  opaque
+
+  claim result >= 0
+
+  if not given.has_searches() { return 0 }
+  16 + given.searches.sum(search => 14 + 2 * search.values.size)
+}
+
 // The words that the main rule is stated in.
 pub spec fn Signature.matches(self, file: [u8]) -> Bool {
   @passes_tests(file) and every search in @searches { search.pattern().is_in(file) }
@@ -72,6 +86,12 @@ pub spec fn allow(tests: [ByteTest], offset: Int, byte: u8?) -> Bool {
   every wanted in tests {
     if wanted.offset == offset { byte is some(value) and wanted.accepts(value) }
   }
+}
+
+// Like allow, for a signature's fixed tests and its searches' earliest matches in a file.
+pub spec fn Signature.allows(self, file: [u8], offset: Int, byte: u8?) -> Bool {
+  allow(@tests, offset, byte)
+    and every search in @searches { search.pattern().allows(file, offset, byte) }
 }
 
 pub spec fn are_rising(tests: [ByteTest]) -> Bool {

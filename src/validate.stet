@@ -5,6 +5,7 @@ import ./byte_branch
 import ./cost { Costs }
 import ./layout { Selector, Word }
 import ./root as roots { Screen }
+import ./sections
 import ./shape
 import ./signature { Offset }
 
@@ -45,7 +46,9 @@ fn Checked.has_target(self, link: u32) -> Bool { @records.has(link) or @nodes.ha
 pub fn validate(packed: [u8]) fails Damaged {
   claim never panics
   claim terminates
-  claim if succeeds { shape.is_well_formed(packed) }
+  claim if succeeds {
+    shape.is_well_formed(packed) and not sections.has_searches(packed)
+  }
 
   if not layout.header_size <= packed.size <= layout.max_graph_size { fail :not_a_graph }
   if not (packed.starts_with(layout.magic) or packed.starts_with(layout.first_magic)) {
