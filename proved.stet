@@ -1,9 +1,12 @@
 // This file is only here for its proofs, and the package's users can't import it.
 
-import ./filetypes { Graph, Match, Offset, Signature }
+import ./filetypes { Evidence, Graph, Match, Offset, Search, Signature }
 import ./src/answer { is_right }
+import ./src/evidence
 import ./src/layout { Word }
+import ./src/pattern as patterns
 import ./src/record
+import ./src/signature
 import ./src/source { WholeFile }
 
 // From the signatures to the answer, by way of a saved graph.
@@ -17,7 +20,12 @@ pub fn answer_after_saving(
 
   graph = Graph.load(filetypes.build(signatures, max_bytes, max_growth).bytes)
   found = graph.identify(file)
-  proof_only(is_right(found, signatures, file) and does_no_harm(found, signatures, file))
+  proof right_answers_show_earliest(found, signatures, file)
+  proof_only(
+    is_right(found, signatures, file)
+      and does_no_harm(found, signatures, file)
+      and shows_earliest(found, signatures, file)
+  )
 }
 
 // A file that some signature matches is never unknown, and never gets a type of a lower priority,
@@ -29,6 +37,84 @@ spec fn does_no_harm(found: Match?, signatures: [Signature], file: [u8]) -> Bool
         and signatures.get(chosen.signature_index) is some(winner)
         and winner.priority >= given.priority
         and every wanted in winner.tests { wanted.offset < file.size }
+    }
+  }
+}
+
+// This spells a search out again, with none of the helpers that the main rule is stated in.
+spec fn lies_at(search: Search, file: [u8], start: Int) -> Bool {
+  0 <= start <= file.size - search.values.size and every i, value in search.values {
+    file[start + i] & search.masks[i] == value & search.masks[i]
+  }
+}
+
+// Each of the winner's patterns is wholly in the file, and I'm shown all of its first match in
+// range.
+spec fn shows_earliest(found: Match?, signatures: [Signature], file: [u8]) -> Bool {
+  chosen = found else return true
+  winner = signatures.get(chosen.signature_index) else return false
+  every search in winner.searches { is_shown_first(search, chosen.evidence, file) }
+}
+
+spec fn is_shown_first(search: Search, found: [Evidence], file: [u8]) -> Bool {
+  any start in search.first..=search.last {
+    lies_at(search, file, start)
+      and (every earlier in search.first..start { not lies_at(search, file, earlier) })
+      and shows_all(found, start, start + search.values.size)
+  }
+}
+
+spec fn shows_all(found: [Evidence], start: Int, end: Int) -> Bool {
+  every offset in start..end {
+    any shown in found { shown.offset == offset }
+  }
+}
+
+// A pattern that's in its range is never overlooked.
+pub proof fn patterns_in_range_match(given: Signature, file: List<u8>) {
+  claim given.matches(file)
+    == (given.passes_tests(file) and every search in given.searches {
+      any start in search.first..=search.last { lies_at(search, file, start) }
+    })
+
+  prove every search in given.searches {
+    every start in search.first..=search.last {
+      lies_at(search, file, start) == signature.pattern_of(search).matches_at(file, start)
+    }
+  } by {
+    spellings_agree(search, file)
+  }
+}
+
+proof fn spellings_agree(search: Search, file: [u8]) {
+  spec pattern = signature.pattern_of(search)
+
+  claim every start in search.first..=search.last {
+    lies_at(search, file, start) == pattern.matches_at(file, start)
+  } by {
+    spec last = search.values.size - 1
+    prove if pattern.matches_at(file, start) { pattern.accepts(last, file.get(start + last)) }
+  }
+}
+
+proof fn right_answers_show_earliest(found: Match?, signatures: [Signature], file: [u8]) {
+  require is_right(found, signatures, file)
+  claim shows_earliest(found, signatures, file)
+
+  if found is some(chosen) {
+    spec winner = signatures[chosen.signature_index]
+    prove every search in winner.searches { is_shown_first(search, chosen.evidence, file) } by {
+      spec pattern = signature.pattern_of(search)
+      spellings_agree(search, file)
+      patterns.some_match_is_earliest(pattern, file, search.last)
+      prove every start in search.first..=search.last {
+        every offset in start..start + search.values.size {
+          if pattern.is_earliest(file, start) { not evidence.admits(chosen.evidence, offset, none) }
+        }
+      } by {
+        prove not pattern.allows(file, offset, none)
+        prove not winner.allows(file, offset, none)
+      }
     }
   }
 }

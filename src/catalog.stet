@@ -250,7 +250,7 @@ fn pack_entry(given: Signature, record: u32, rival: u32) -> List<u8> {
 
   claim bundle.is_bundle(made.patterns) and made.pattern_count() == given.searches.size
   claim every i, search in given.searches {
-    made.pattern(i) == search.pattern() and made.pattern(i).is_valid()
+    made.pattern(i) == signature.pattern_of(search) and made.pattern(i).is_valid()
   }
 
   var entry = List<u8>()

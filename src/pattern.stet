@@ -29,6 +29,15 @@ pub spec fn Pattern.is_earliest(self, file: [u8], start: Int) -> Bool {
     and every earlier in @first..start { not @matches_at(file, earlier) }
 }
 
+pub proof fn some_match_is_earliest(pattern: Pattern, file: [u8], last: Int) {
+  require last <= pattern.last
+  decreases max(last - pattern.first, 0)
+  claim (every start in pattern.first..=last { not pattern.matches_at(file, start) })
+    or any start in pattern.first..=last { pattern.is_earliest(file, start) }
+
+  if last > pattern.first { some_match_is_earliest(pattern, file, last - 1) }
+}
+
 // Whether this byte, or none, would pass in place of the file's own, in the earliest match.
 pub spec fn Pattern.allows(self, file: [u8], offset: Int, byte: u8?) -> Bool {
   every start in @first..=@last {
@@ -61,7 +70,7 @@ pub spec fn unpacked(bytes: [u8]) -> Pattern {
 }
 
 pub fn pack(search: Search) -> List<u8> {
-  claim unpacked(result) == search.pattern() and search.pattern().is_valid()
+  claim unpacked(result) == signature.pattern_of(search) and signature.pattern_of(search).is_valid()
   claim result.size == layout.pattern_size(search.values.size)
 
   var bytes = List<u8>()

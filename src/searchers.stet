@@ -72,7 +72,7 @@ pub spec fn Searcher.is_copy(self, signatures: [Signature]) -> Bool {
   given = signatures.get(@signature_index()) else return false
   contents.is_copy(@list, @record, signatures, true)
     and @pattern_count() == given.searches.size
-    and every i, search in given.searches { @pattern(i) == search.pattern() }
+    and every i, search in given.searches { @pattern(i) == signature.pattern_of(search) }
 }
 
 // Whether they're copies of the signatures with searches, best first, and none is missing that a

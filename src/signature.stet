@@ -23,8 +23,8 @@ pub fn is_search(first: Offset, last: Offset, size: Size) -> Bool {
   1 <= size <= max_pattern_size and first <= last < first + max_starts and last + size <= 1 << 56
 }
 
-internal spec fn Search.pattern(self) -> Pattern {
-  Pattern { first: @first, last: @last, values: @values, masks: @masks }
+pub spec fn pattern_of(search: Search) -> Pattern {
+  Pattern { first: search.first, last: search.last, values: search.values, masks: search.masks }
 }
 
 // A file matches if it passes all the tests and all the searches. Of the signatures that match, the
@@ -54,7 +54,7 @@ pub spec fn search_room(given: Signature) -> Int {
 
 // The words that the main rule is stated in.
 pub spec fn Signature.matches(self, file: [u8]) -> Bool {
-  @passes_tests(file) and every search in @searches { search.pattern().is_in(file) }
+  @passes_tests(file) and every search in @searches { pattern_of(search).is_in(file) }
 }
 
 pub spec fn Signature.passes_tests(self, file: [u8]) -> Bool {
@@ -91,7 +91,7 @@ pub spec fn allow(tests: [ByteTest], offset: Int, byte: u8?) -> Bool {
 // Like allow, for a signature's fixed tests and its searches' earliest matches in a file.
 pub spec fn Signature.allows(self, file: [u8], offset: Int, byte: u8?) -> Bool {
   allow(@tests, offset, byte)
-    and every search in @searches { search.pattern().allows(file, offset, byte) }
+    and every search in @searches { pattern_of(search).allows(file, offset, byte) }
 }
 
 pub spec fn are_rising(tests: [ByteTest]) -> Bool {
