@@ -76,6 +76,20 @@ test "two searchers can't share a record" {
   ]))) fails :malformed(start)
 }
 
+test "a sieve can't be made to sweep further than the widest search would" {
+  packed = sample_graph()
+  first_batch = bundle.load_part(sections.load(packed, layout.section_batches), 0)
+  members =
+    packed.find_bytes(bundle.load_part(first_batch, 0)) else panic("a batch is in its graph")
+
+  // The first member's reach.
+  var forged = copy packed
+  forged.store_le32(members + 4, 65_536 + 255)
+  expect validate(with_right_checksum(forged)) succeeds
+  forged.store_le32(members + 4, each(u32(65_536 + 256), 0xffff_ffff))
+  expect validate(with_right_checksum(forged)) fails :malformed(_)
+}
+
 fn expect_only_real_bytes(graph: Graph, file: [u8]) {
   for answer in [graph.identify(file), graph.identify_with(offset => file.get(offset))] {
     found = answer else continue

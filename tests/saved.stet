@@ -1,6 +1,7 @@
-// The signatures of the graphs in saved/. Those can't be built again, so these must never change.
+// The signatures of the graphs in saved/ and saved_searches/. Those can't be built again, so these
+// must never change.
 
-import filetypes { ByteTest, Signature, bytes_at }
+import filetypes { ByteTest, Signature, bytes_at, masked_search_in }
 import random
 
 const starts = [0, 0, 0, 0, 4, 60, 5000]
@@ -28,4 +29,21 @@ pub fn signatures() -> List<Signature> {
   }
 
   catalog + [Signature { type_name: "data", priority: -1, tests: [] }]
+}
+
+// Most of the first few get searches, and many of those lose their fixed tests.
+pub fn signatures_with_searches() -> List<Signature> {
+  var rng = random.new(8), catalog = copy signatures()[..40]
+  for index, edit given in catalog {
+    for _ in 0..[0, 1, 1, 1, 2][index % 5] {
+      values = rng.bytes(3 + index % 8)
+      (first, last) = (20 + rng.below(9), 40 + rng.below(200))
+      given.searches.push(
+        masked_search_in(first, last, values, values.map(_ => masks[rng.below(masks.size)]))
+      )
+      if index % 3 > 0 { given.tests.clear() }
+    }
+  }
+
+  catalog
 }

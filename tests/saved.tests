@@ -35,3 +35,26 @@ const plain_list: [u8] = embed "saved/list.ftg2"
 test "a plain list is still written byte for byte as it was saved" {
   expect filetypes.build(signatures(), plain_list.size).bytes == plain_list
 }
+
+// The same three, from each version that wrote a format with searches.
+const graphs_with_searches = embed "saved_searches/"
+
+test "a saved graph with searches gives the plain way's answers, at any limit" {
+  expect graphs_with_searches.size == 3
+  graph = Graph.load(graphs_with_searches[each(0..3)].1)
+  catalog = signatures_with_searches()
+  var rng = random.new(1)
+  for wanted in catalog {
+    var file = rng.bytes((wanted.tests.last()?.offset else 0) + 300)
+    for search in wanted.searches { catalogs.stamp_pattern(search, search.last, edit file) }
+    catalogs.stamp(wanted, edit file)
+    expected = plain.best_signature(catalog, file).map(index => Match {
+      type_name: catalog[index].type_name,
+      signature_index: index,
+      evidence: plain.evidence(catalog[index], file),
+    })
+
+    expect graph.identify(file) == expected
+    expect graph.identify_with(offset => file.get(offset)) == expected
+  }
+}
