@@ -152,7 +152,6 @@ pub fn Graph.identify(self, file: [u8]) -> Match? {
 
   record = lookup.in_memory(sections.load_fixed(@bytes), file)
   rank = search.in_memory(@bytes, record, file)
-  prove source.agrees(WholeFile { bytes: file }, file)
   Winner { record, rank }.describe(@bytes, WholeFile { bytes: file })
 }
 

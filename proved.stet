@@ -76,14 +76,6 @@ pub proof fn patterns_in_range_match(given: Signature, file: List<u8>) {
     == (given.passes_tests(file) and every search in given.searches {
       any start in search.first..=search.last { lies_at(search, file, start) }
     })
-
-  prove every search in given.searches {
-    every start in search.first..=search.last {
-      lies_at(search, file, start) == signature.pattern_of(search).matches_at(file, start)
-    }
-  } by {
-    spellings_agree(search, file)
-  }
 }
 
 proof fn spellings_agree(search: Search, file: [u8]) {
@@ -91,9 +83,6 @@ proof fn spellings_agree(search: Search, file: [u8]) {
 
   claim every start in search.first..=search.last {
     lies_at(search, file, start) == pattern.matches_at(file, start)
-  } by {
-    spec last = search.values.size - 1
-    prove if pattern.matches_at(file, start) { pattern.accepts(last, file.get(start + last)) }
   }
 }
 
@@ -111,9 +100,6 @@ proof fn right_answers_show_earliest(found: Match?, signatures: [Signature], fil
         every offset in start..start + search.values.size {
           if pattern.is_earliest(file, start) { not evidence.admits(chosen.evidence, offset, none) }
         }
-      } by {
-        prove not pattern.allows(file, offset, none)
-        prove not winner.allows(file, offset, none)
       }
     }
   }

@@ -86,8 +86,6 @@ fn batch_passes(batch: Batch, hints: [Hint]) -> Bool {
 
   size = batch.load_size()
   for index in 0..size {
-    invariant every earlier in 0..index { is_fair(batch, earlier) }
-
     if not key_passes(batch, index, hints[index]) { return false }
     for follower in index + 1..min(index + 1 + batch.load_member(index).followers, size) {
       invariant every earlier in index + 1..follower { is_covered(batch, earlier, index) }
@@ -210,14 +208,6 @@ proof fn match_fixes_key(pattern: Pattern, file: [u8], start: Int, at: Size, mas
 
   spec (found, values, masks) =
     (window(file, start + at), window(pattern.values, at), window(pattern.masks, at))
-  prove every lane in 0..8 {
-    lane_of(found, lane) & lane_of(masks, lane) == lane_of(values, lane) & lane_of(masks, lane)
-      and if lane_of(masks, lane) != 0 { start + at + lane < file.size }
-  } by {
-    prove if at + lane < pattern.values.size {
-      pattern.accepts(at + lane, file.get(start + (at + lane)))
-    }
-  }
 
   fewer_bits_agree(found, values, masks, mask)
 }

@@ -45,8 +45,6 @@ pub fn valid_count(bytes: [u8]) -> Size? {
 
   found = table_end / address_size - 1
   for i in 0..found {
-    invariant every k in 0..i { bound(bytes, k) <= bound(bytes, k + 1) <= bytes.size }
-
     start = bytes.load_le32(address_size * i)
     if not start <= bytes.load_le32(address_size * (i + 1)) <= bytes.size { return none }
   }

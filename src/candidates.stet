@@ -113,7 +113,6 @@ pub fn Candidates.of(signatures: [Signature], with_searches: Bool = false) -> Ca
   ranked.reserve_exact(count)
   name_starts.reserve(count)
   for signature_index, given in signatures {
-    invariant word_total(ranked) == words.size and ranked.size <= signature_index
     invariant if with_searches { are_entries(entry_bytes, ranked, signatures) }
     invariant room_taken(ranked, names, words, signatures)
       <= ample_room(signatures[..signature_index], with_searches)

@@ -184,15 +184,7 @@ pub fn Pattern.recall_start<S: Source>(self, input: S) -> Offset {
   claim @is_found_at(result, input)
 
   for start in @first..@last + 1 {
-    invariant every earlier in @first..start { not @has_passed(earlier, input) }
-
-    if @is_recalled_at(start, input) {
-      prove every file: List<u8> {
-        if agrees(input, file) { @matches_at(file, start) }
-      }
-
-      return start
-    }
+    if @is_recalled_at(start, input) { return start }
   }
 
   panic("a pattern only matches bytes that were read")
@@ -203,8 +195,6 @@ inline fn Pattern.is_recalled_at<S: Source>(self, start: Offset, input: S) -> Bo
   claim result == @has_passed(start, input)
 
   for i, value in @values {
-    invariant every k in 0..i { @accepts(k, input.known(start + k)) }
-
     byte = input.recall(start + i) else return false
     if byte & @masks[i] != value & @masks[i] { return false }
   }

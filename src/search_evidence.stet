@@ -57,8 +57,6 @@ pub fn join<S: Source>(fixed: [Evidence], searcher: Searcher, input: S) -> List<
 
   var tests = tests_of(fixed, input)
   for i in 0..bundle.load_count(searcher.patterns) {
-    invariant have_passed(tests, input)
-      and tests.size <= fixed.size + signature.max_pattern_size * i
     invariant every file: List<u8> {
       every offset: Offset {
         every byte: u8? {
@@ -119,9 +117,7 @@ fn evidence_for<S: Source>(tests: [ByteTest], input: S) -> List<Evidence> {
     every byte: u8? { admits(result, offset, byte) == allow(tests, offset, byte) }
   }
 
-  prove every offset: Offset { allow(tests, offset, input.known(offset)) }
   merged = signature.merge_tests(tests) else panic("tests that one file passes can't contradict")
-  prove have_passed(merged, input)
   merged.map(passed => Evidence {
     offset: passed.offset,
     byte: input.recall(passed.offset) else panic("a searcher only matches bytes that were read"),

@@ -148,6 +148,7 @@ pub fn Searchers.count_ahead_of(self, record: u32) -> Size {
 
   var low: Size = 0, high = bundle.load_count(@entries)
   while low < high {
+    // The searcher before low outranks the record, and the one at high doesn't.
     invariant low <= high <= @count()
     invariant low == 0 or @at(low - 1).rival <= record
     invariant high == @count() or @at(high).rival > record

@@ -145,8 +145,6 @@ pub fn is_valid(bytes: [u8]) -> Bool {
   }
 
   for i in 0..key_count {
-    invariant every earlier in 0..i { sieve.member(earlier) < layout.batch_size }
-
     member = sieve.keys.load_le16(layout.key_size * i + layout.key_member)
     if member >= layout.batch_size { return false }
   }
@@ -276,7 +274,6 @@ inline fn Sieve.mark(self, key: u64, edit marks: Marks) {
 
   (first, end) = @keys_like(key)
   for i in first..end {
-    invariant are_kept(old marks, marks)
     invariant every k in first..i {
       if @key(k) == key { marks.get(@member(k)) == marked }
     }

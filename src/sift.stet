@@ -78,6 +78,8 @@ pub fn first_match<S: Source, E>(
   while index < count {
     invariant leader < index <= next_leader <= count and has_read_on(old input, input)
     invariant index == next_leader or is_led(batch, leader, next_leader)
+
+    // This is why a follower with no mark can be passed over: an earlier member has swept its span.
     invariant every file: List<u8> {
       if agrees(input, file) { progress.has_settled(batch, index, file) }
     }
