@@ -113,6 +113,8 @@ pub fn Candidates.of(signatures: [Signature], with_searches: Bool = false) -> Ca
   ranked.reserve_exact(count)
   name_starts.reserve(count)
   for signature_index, given in signatures {
+    // Each word belongs to one candidate, so the counts give the exact size of the records.
+    invariant word_total(ranked) == words.size
     invariant if with_searches { are_entries(entry_bytes, ranked, signatures) }
     invariant room_taken(ranked, names, words, signatures)
       <= ample_room(signatures[..signature_index], with_searches)

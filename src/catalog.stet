@@ -155,6 +155,13 @@ fn Catalog.pack_entries(self, list: Compiled, fixed: Compiled) -> List<u8> {
   var entries = List<List<u8>>()
   for rank, candidate in @searching.ranked {
     invariant entries.size == rank
+
+    // The entries take just the room that was counted for them. An importer's proof needs this.
+    invariant candidates.are_entries(
+      entries.sum(bytes => bytes.size),
+      @searching.ranked[..rank],
+      @signatures,
+    )
     invariant every i, entry in entries {
       is_entry(
         searchers.unpacked(list.bytes, entry),
@@ -192,6 +199,25 @@ proof fn entries_carry_over(
 
   claim all.is_well_formed() and all.stand_for(signatures)
   claim know_their_rivals(all, fixed, signatures)
+
+  prove every rank, candidate in searching.ranked {
+    all.at(rank).signature_index() == candidate.signature_index
+      and is_rival(all.at(rank).rival, candidate.signature_index, fixed, signatures)
+  }
+
+  prove every j in 0..all.count() {
+    every i in 0..j { all.at(i).rival <= all.at(j).rival }
+  } by {
+    rivals_rise(all.at(i), all.at(j), fixed, signatures)
+  }
+}
+
+// The better searcher outranks whatever the worse one does.
+proof fn rivals_rise(better: Searcher, worse: Searcher, fixed: [u8], signatures: [Signature]) {
+  require signature.outranks(signatures, better.signature_index(), worse.signature_index())
+  require is_rival(better.rival, better.signature_index(), fixed, signatures)
+  require is_rival(worse.rival, worse.signature_index(), fixed, signatures), shape.has_header(fixed)
+  claim better.rival <= worse.rival
 }
 
 spec fn is_entry(made: Searcher, index: Int, fixed: [u8], signatures: [Signature]) -> Bool {
