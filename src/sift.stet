@@ -5,7 +5,7 @@
 // nothing is read for a member until all the better ones have failed, and most have nothing left to
 // do.
 
-import ./batch as batches { Batch, Span }
+import ./batch as batches { Batch, Member, Span }
 import ./batch_audit as audit
 import ./layout
 import ./record as records
@@ -16,10 +16,12 @@ import ./source { Source, agrees, has_read_on }
 data Progress {
   marks: Marks = [0; layout.batch_size],
   swept: [Span; layout.max_sieves + 1] = [Span {}; layout.max_sieves + 1],
-
-  // Whether a sweep has stopped short at a mark, so that followers may have some left to do.
-  is_behind: Bool = false,
+  debt: Debt = :nothing,
 }
+
+// The members whose sweeps stopped short at a mark. Until others have finished those, any follower
+// may have some sweeping left to do.
+type Debt = nothing | one(Member) | several
 
 spec fn has_marked(sieve: Sieve, span: Span, marks: Marks, file: [u8]) -> Bool {
   sieve.has_marked(marks, file, sieve.head.start - span.lead, sieve.head.start + span.reach)
@@ -34,15 +36,19 @@ spec fn Progress.is_true(self, batch: Batch, file: [u8]) -> Bool {
 // Whether a member has swept all that its followers count on, as far as they still count on it.
 spec fn Progress.has_swept(self, batch: Batch, index: Int, file: [u8]) -> Bool {
   member = batch.member(index)
-  @is_behind
-    or member.sieve == layout.no_sieve
-    or not audit.is_due(batch, index, file)
-    or @swept[member.sieve].covers(member.span)
+  member.sieve == layout.no_sieve or not audit.is_due(batch, index, file) or @accounts_for(member)
+}
+
+inline fn Progress.covers(self, member: Member) -> Bool { @swept[member.sieve].covers(member.span) }
+
+spec fn Progress.accounts_for(self, member: Member) -> Bool {
+  @covers(member) or @debt == :one(member) or @debt is :several
 }
 
 spec fn Progress.is_after(self, before: Progress) -> Bool {
-  (@is_behind or not before.is_behind)
-    and every number in 0..=layout.max_sieves { @swept[number].covers(before.swept[number]) }
+  every member: Member {
+    if before.accounts_for(member) { @accounts_for(member) }
+  }
 }
 
 // Whether the first few members have all done their sweeping, and failed.
@@ -117,7 +123,7 @@ inline fn Progress.next_turn(
     if @has_settled(_batch, first, file) { @has_settled(_batch, result, file) }
   }
 
-  if @is_behind { first } else { first + @marks[first..end].find_or_end(marked) }
+  if @debt is :nothing { first + @marks[first..end].find_or_end(marked) } else { first }
 }
 
 // Returns whether the file matches the member.
@@ -165,7 +171,7 @@ inline fn Progress.may_match<S: Source, E>(
   member = batch.load_member(index)
   if member.sieve == layout.no_sieve { return true }
 
-  if not @swept[member.sieve].covers(member.span) {
+  if not @covers(member) {
     (searcher, sieve) = (batch.load_searcher(index), batch.load_sieve(member))
     if not (sieve.head.is_for_tests
         or records.matches(searcher.list, searcher.record, edit input, byte_at)) {
@@ -174,7 +180,10 @@ inline fn Progress.may_match<S: Source, E>(
 
     swept = widen(sieve, @swept[member.sieve], member.span, index, edit @marks, edit input, byte_at)
     @swept[member.sieve] = swept
-    if not swept.covers(member.span) { @is_behind = true }
+    if @debt is :one(debtor) and @covers(debtor) { @debt = :nothing }
+    if not @covers(member) {
+      @debt = if @debt is :nothing { :one(member) } else { :several }
+    }
   }
 
   @marks[index] == marked

@@ -13,6 +13,7 @@ fn main() {
     check_sharing(edit rng, shape)
   }
 
+  check_near_miss(edit rng)
   check_worst_file()
 }
 
@@ -57,6 +58,18 @@ fn check_sharing(edit rng: Rng, shape: Shape) {
   (short, long) = (best_time(few, files), best_time(many, files))
   if long > short * 10 {
     panic("5000 {shape.name} signatures take {long}, and 50 take {short}")
+  }
+}
+
+// The best signature's word is there in the wrong case, so its sweep stops short and then it fails.
+fn check_near_miss(edit rng: Rng) {
+  best = Signature { type_name: "best", priority: 99, searches: [search_in(0, 256, "NEARMISS")] }
+  files = List.filled_by(200, _ => "nearmiss".bytes + words.text(edit rng))
+  few = filetypes.build([best] + words.signatures(edit rng, :exact, 49), 1 << 30)
+  many = filetypes.build([best] + words.signatures(edit rng, :exact, 4999), 1 << 30)
+  (short, long) = (best_time(few, files), best_time(many, files))
+  if long > short * 10 {
+    panic("after a near miss, 5000 signatures take {long}, and 50 take {short}")
   }
 }
 
