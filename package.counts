@@ -1,7 +1,7 @@
 @./filetypes
-=Graph_identify#449dcd83 219aafad 8388608 abc380585b7e00017e000080
-=Graph_identify_with#64e5b38f 218be67d 1024 204580bab7800001018c4e803a2f801b748fa3418fdf558e00018bcb108dabc3800001010001800001805bae8d00018900018c10dd8d0001899dac8c1b748c00018c00018110dd8c1b748c92e48c585b0100018c00018110dd8ee7938d585b8300018dbb348fabc38000017e00017e10dd80585b7e00017e000080
-=Graph_identify_with#91e784c1 6b5ce08f 524288 204580bab7800001018c4e803a2f801b748fa3418fdf558e00018bcb108dabc3800001010001800001805bae8d00018900018c10dd8d000189cb108c1b748c00018c00018010dd8c1b748c92e48c585b0100018c00018010dd8ee7938d585b8300018dbb348fabc38000017e00017e10dd80585b7e00017e000080
+=Graph_identify#449dcd83 57d4d191 8388608 cb108070f68000018000010110dd80253e8000028083b901000180d15a8070f68000018000010110dd80253e80000280585b0100018010dd8035a80110dd80cb107e70f67e00017e00010110dd7e253e7e00027e36cd0100017e585b7e00017e000180000080
+=Graph_identify_with#64e5b38f 49c54ee3 1024 d15a8070f68000018000010110dd80253e8000028083b9010001805d4880bab7800001018c4e803a2f801b748fa3418fdf558e00018bcb108dabc3800001010001800001805bae8d00018900018c10dd8d0001899dac8c1b748c00018c00018110dd8c1b748c92e48c585b0100018c00018110dd8ee7938d585b8300018dbb348fabc38000017e00017ecb108070f68000018000010110dd80253e80000280585b0100018010dd803e400110dd80cb107e70f67e00017e00010110dd7e253e7e00027e36cd0100017e585b7e00017e000180000080
+=Graph_identify_with#91e784c1 2c70572b 524288 d15a8070f68000018000010110dd80253e8000028083b9010001805d4880bab7800001018c4e803a2f801b748fa3418fdf558e00018bcb108dabc3800001010001800001805bae8d00018900018c10dd8d000189cb108c1b748c00018c00018010dd8c1b748c92e48c585b0100018c00018010dd8ee7938d585b8300018dbb348fabc38000017e00017ecb108070f68000018000010110dd80253e80000280585b0100018010dd803e400110dd80cb107e70f67e00017e00010110dd7e253e7e00027e36cd0100017e585b7e00017e000180000080
 =bytes_at#af952545 7bfaba77 2048 0001801b74863f7e86000080
 @./src/answer
 =describe#08558633 bb2f3f66 262144 af0480
@@ -22,7 +22,7 @@
 =choose_selector#3d943a04 b690f7d2 16384 8fbe80cb107e0000781b74800000701b7480585b801b7485ee6b85ad10817f4b85bb3485000177000180000280b75377000080
 =target_size#c9bfe5e9 d289a101 131072 10dd800000802a327a
 @./src/candidates
-=Candidates_of#719eb25f 18ee7d42 32 43af801b74993e8099585b99abc301585b01abc3990001990001991b7499a3b899000199bb3401000101000199000101bb34992a3280
+=Candidates_of#719eb25f 058288e2 64 585b801b7499b24d99bb3497bb3499585b801b74998b0d993e8097585b97abc301585b01000297630e01abc3970001970001971b7497a3b897000197bb3401000101000197000101bb34992a3280
 =has_rising_offsets#dfdf794a cbd35755 262144 0001801b748670f686000001bb3486000080
 @./src/columns
 =Columns_gather#2d7b14e5 220f1337 16384 0001801b74894039891b748cae728aa3b88f5f7b8f7a988f0001875c4f8f93a28f96fe8f000001bb348abb34890001801b74875e77871b7480725d6e0001801b7489c93b891b748cae728aa3b88f5f7b8f6e138f93a28f96fe8f000001bb348abb34890001801b7487bb3487000080
@@ -140,5 +140,5 @@
 =refinements#fbfe0e23 6dbcf0ba 512 c79380585b7d10dd80a8d37fabc380c641801b748532ac841b748793a2860476863e8083d78285bb3486000001c64184000080
 =signatures#09382e7f e9338f43 1 0001801b7497121697585b91517a976a5897000197585b91cb1093121693bb3491000191000197000001cb1080000180585b01000080
 @./tests/plain
-=best_signature#7a806bfa 168fe6d4 1024 0001801b74993e809910dd80cb107f00017fbb3499000080
+=best_signature#7a806bfa 734d5f7c 1024 0001801b74993e80990001801b7480abc301000101bb340100018000028010dd80cb107f00017fbb3499000080
 =passes#996df70b 659c47fc 8388608 1b7480a70f80000074
