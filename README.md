@@ -2,7 +2,7 @@
 Compiles thousands of file signatures into one decision graph, which identifies a file by looking at only a few of its bytes. Add it to a Stet program with `stet add DIR local/filetypes`, where DIR is this folder.
 
 ```stet
-import local/filetypes { Signature, bytes_at, masked_bytes_at }
+import local/filetypes { Signature, bytes_at, masked_bytes_at, search_in }
 
 fn main() {
   riff = bytes_at(0, "RIFF")
@@ -10,6 +10,7 @@ fn main() {
     Signature { type_name: "riff", priority: 10, tests: riff },
     Signature { type_name: "wav", priority: 50, tests: riff + bytes_at(8, "WAVE") },
     Signature { type_name: "mp3", tests: masked_bytes_at(0, [0xff, 0xe2], [0xff, 0xe6]) },
+    Signature { type_name: "pdf", searches: [search_in(0, 1024, "%PDF-")] },
   ]
 
   graph = filetypes.build(signatures, max_bytes: 64_000)
@@ -20,7 +21,9 @@ fn main() {
 }
 ```
 
-A file matches a signature if it passes all its tests. The largest priority wins, and between equals, the signature that comes first.
+A file matches a signature if it passes all its tests and all its searches. The largest priority wins, and between equals, the signature that comes first.
+
+`search_in(first, last, bytes)` passes if the file has all those bytes, starting anywhere from `first` to `last`, both included. `masked_search_in` also takes a mask for each byte, where 0xdf ignores a letter's case. A search has 1 to 256 bytes and 1 to 65,536 starts, and can't test an offset of 2^56 or more. Anything else panics. The bytes of its earliest match join the evidence.
 
 | Call | What it does |
 |-|-|
@@ -28,7 +31,7 @@ A file matches a signature if it passes all its tests. The largest priority wins
 | `graph.identify(file)` | Returns the type, the signature's position and the bytes that proved it, or none. |
 | `graph.type_of(file)` | Returns just the type. |
 | `graph.identify_with(byte_at)` | Like `identify`, for a file that isn't in memory. It asks your function for each byte that it needs, once. |
-| `graph.bytes` and `Graph.load(bytes)` | Save a graph, and use it again without the signatures. Loading fails with `Damaged` if the checksum or the structure is wrong, or if one lookup could read more of the graph than its whole size. |
+| `graph.bytes` and `Graph.load(bytes)` | Save a graph, and use it again without the signatures. Loading fails with `Damaged` if the checksum or the structure is wrong, or if it would make a lookup do the same work over and over. |
 
 The demo is a small `file` command: `stet build demo/main.stet -o tmp/demo`, and then `tmp/demo /bin/sh README.md`.
 
@@ -39,10 +42,14 @@ The root is a screen (src/screen.stet), which tries each of its branches, and on
 
 Each new graph is then audited (src/audit.stet and src/screen_audit.stet). From each signature's own tests, the audit works out that every file which matches it will be led to it. A graph that failed, or was over its limit, would give way to a plain list (src/compile.stet), so a bug in the builder can cost speed but can't change an answer. The audit is about a seventh of a build's time, or nearly a third at 100,000 signatures.
 
+Signatures with searches are kept beside that graph, in the format FTG3, which earlier versions refuse. A lookup walks the graph first. Those that outrank its answer then take turns, best first, and nothing is read for a search until its signature's turn has come and its fixed tests have passed (src/sift.stet).
+
+Given room, they share their work through sieves (src/sieve.stet). The builder picks a rare few bytes of each signature as its key, ignoring letter case in a pattern (src/anchor.stet). One pass over the file hashes the bytes at each offset and marks the signatures with that key, and only those are tried. A sieve is for keys with one mask, whose ranges overlap and begin within 255 bytes of each other. Each 8,192 signatures can have 255 sieves, and a signature that's in none is searched by itself (src/batch_plan.stet). Sieves get the spare room before branches do, and are audited too (src/batch_audit.stet).
+
 With ordinary masks, the whole graph is usually under twice the size of a plain list. Very loose masks could fill any limit, so growth also stops at 32 times that size. Pass `max_growth:` to `build` to change that.
 
 ## Speed
-`stet build bench/scan.stet -o tmp/scan` and `tmp/scan tmp/graph` time the scan of a disk on one core. It has 6,000 signatures and the first 4 KiB of 100,000 files, and reads one file in ten on demand. bench/from_libmagic.py makes it a catalog from a magic.mgc.
+`stet build bench/scan.stet -o tmp/scan` and `tmp/scan tmp/graph` time the scan of a disk on one core. It has 6,000 signatures and the first 4 KiB of 100,000 files, and reads one file in ten on demand. bench/from_libmagic.py makes it a catalog from a magic.mgc, and bench/from_freedesktop.py from shared-mime-info's.
 
 Apart from the last, the builds in both tables were timed before the audit was added. It adds about 0.4 ms for 6,000 signatures.
 
@@ -69,26 +76,49 @@ A build can take time in proportion to the square of the signatures' length, if 
 
 package.counts has the branch counts that builds are optimized by. After a change to the busy code, take them again with `stet build bench/scan.stet -o tmp/scan --profile --for-package -- tmp/scan tmp/graph`.
 
+### Searches
+These are from `stet build bench/search.stet -o tmp/search`. Each signature searches at 0 to 256 for its own eight letters, in 4 KiB of text that has none of them.
+
+| Signatures | Build | Graph | `identify` | `identify_with` | `identify` in a plain list |
+|-|-:|-:|-:|-:|-:|
+| 50 | 0.04 ms | 6 KB | 0.46 µs | 3.7 µs | 14 µs |
+| 5,000 | 2 ms | 605 KB | 0.56 µs | 3.9 µs | 1,250 µs |
+| 50, ignoring case | 0.03 ms | 6 KB | 0.46 µs | 3.7 µs | 14 µs |
+| 5,000, ignoring case | 2 ms | 605 KB | 0.57 µs | 3.8 µs | 1,230 µs |
+| 5,000, with sizes, ranges and masks that differ a little | 3 ms | 598 KB | 2 µs | 7.5 µs | 1,250 µs |
+| 5,000, each with fixed tests of its own too | 2 ms | 725 KB | 0.14 µs | 0.17 µs | 23 µs |
+
+The freedesktop catalog's 909 signatures build in 0.7 ms, to 93 KB. The scan of a disk then takes 9.5 µs a file, and a lookup needs about 2,100 bytes, since a few of its ranges are wide.
+
+**The most work that a lookup can take** doesn't depend on the file's size:
+- For the signatures without searches, it reads no more of the graph than its size.
+- A search is tried at most once, which compares at most its starts times its bytes. The winner's are gone over again for the evidence, which is then sorted.
+- A sieve hashes fewer than 100,000 offsets, and compares each with at most all its keys.
+
+That's at most about 65,536 comparisons for each byte of the graph, even a forged one. It takes a file that nearly matches at every start to come close. The worst search, of 256 bytes at 65,536 starts, then makes 17 million comparisons, in 9 ms, or 80 ms on demand.
+
 ## What's proved, and what isn't
 Proved, for all signatures and limits, and for files of up to 256 TiB:
-- `identify`, `type_of` and `identify_with` give the answer that trying every signature in priority order would, on any graph that `build` returns, and on that graph once it's been saved and loaded. A byte beyond the end of the file never satisfies a test. `is_right` in src/answer.stet states the rule.
-- The evidence has each offset that the winner tests, once and in order, and no other. Each comes with the file's own byte, and a mask of just the bits that mattered.
+- `identify`, `type_of` and `identify_with` give the answer that trying every signature in priority order would, with each search at every start, on any graph that `build` returns, and on that graph once it's been saved and loaded. A byte beyond the end of the file never satisfies a test or a pattern. `is_right` in src/answer.stet states the rule.
+- The evidence has each offset that the winner tests, once and in order, and no other. For a search, those are its earliest match in the range. Each comes with the file's own byte, and a mask of just the bits that mattered.
 - A graph is never larger than `max_bytes`.
-- A build is refused just when a plain list won't fit in the limit, or in the format's 4 GiB, and it asks for exactly that list's size. That's at most 32 bytes, plus the names, 20 for each signature and 24 for each test.
+- A build is refused just when a plain list won't fit in the limit, or in the format's 4 GiB, and it asks for exactly that list's size. That's at most 32 bytes, plus the names, 20 for each signature and 24 for each test. Searches add at most 68 bytes, plus 16 for each signature that has any, 14 for each search and 2 for each byte of a pattern, however wide the ranges are.
 - `Graph.load` ends, and doesn't panic, on any bytes. So does every lookup, in any graph that was built or loaded. Even a forged graph only shows bytes that are in the file.
 
 Where those proofs stop:
-- Nothing is proved of how the builder chooses its branches, or counts their bytes. Its work is checked on every build, and what's proved is that check, and the plain list that would take its place. That the check passes, so that you get a fast graph, is only tested.
+- Nothing is proved of how the builder chooses its branches and sieves, or counts their bytes. Its work is checked on every build, and what's proved is that check, and the plain list that would take its place. That the check passes, so that you get a fast graph, is only tested.
 - They cover the builds that return. That a build ends, and doesn't panic, is only tested.
 - What's proved of the answer from `identify_with` supposes that your function's answers all fit one file. That it ends and doesn't panic is proved for a function that has no effects, and does the same itself. Files that change size as they're read, or are over 256 TiB, are only tested.
 - A graph that's forged with a right checksum may load, and then give any type.
 
 Only tested:
 - What's built can be loaded, and a graph that's been cut short or changed is refused. The exception is a change between the labels FTG1 and FTG2, which alters no answer.
-- In any graph that loads, even a forged one, a lookup's work is at most in proportion to the graph's size (src/cost.stet).
-- Graphs that earlier versions saved still load, and give the right answers. tests/ keeps four in FTG1 and four in FTG2.
+- In any graph that loads, even a forged one, the walk's work is at most in proportion to the graph's size (src/cost.stet). The bound on searching is only reasoned, with tests of the worst search and of the forgeries that would break it.
+- Graphs that earlier versions saved still load, and give the right answers. tests/ keeps four in FTG1, four in FTG2 and three in FTG3.
 - A plain list keeps each name once, leaves out signatures that can't match, and puts neighboring tests together. Its size is compared with a separate count (tests/plain.stet).
 - A lookup reads few bytes. `identify_with` asks about no offset twice, or above one that's missing, though each single read is proved to respect what's known by then.
+- A search is read only up to its earliest match, and only if its signature passes its fixed tests and isn't outranked by the winner.
+- Searches share their work, so that 5,000 take at most ten times as long as 50.
 - Growth stops at `max_growth`, and a build that runs out of room wastes little time.
 
 The answers are also compared with a plain version's (tests/plain.stet), on real formats, on random signatures, files and limits, and on up to 20,000 signatures.
