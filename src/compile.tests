@@ -26,6 +26,7 @@ test "a graph like libmagic's passes its audit at any limit" (seed: u64, count: 
 
 test "a graph with extreme offsets passes its audit" (signatures: List<Signature>) {
   expect_no_fallback(signatures, 1 << 20)
+  expect_no_fallback(samples.without_searches(signatures), 1 << 20)
 }
 
 test "a small graph passes its audit, wherever the room runs out" (seed: u64) {

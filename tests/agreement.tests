@@ -91,7 +91,9 @@ test "it agrees on extreme offsets, priorities and names" (
   signatures: List<Signature>,
   file: List<u8>,
 ) {
-  expect_plain_answer(filetypes.build(signatures, 1 << 20), signatures, file)
+  for given in [signatures, samples.without_searches(signatures)] {
+    expect_plain_answer(filetypes.build(given, 1 << 20), given, file)
+  }
 }
 
 // The proofs speak of a file as a List, which has at most 1 << 48 bytes.
@@ -143,6 +145,7 @@ test "a build is refused just below a plain list's size, counted another way" (
 
 test "that size is right for extreme offsets and names too" (signatures: List<Signature>) {
   expect_refusal_only_below_a_plain_list(signatures)
+  expect_refusal_only_below_a_plain_list(samples.without_searches(signatures))
 }
 
 test "loose masks don't fill a generous limit, unless the caller asks" {

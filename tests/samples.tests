@@ -90,3 +90,8 @@ pub fn random_text(edit rng: Rng, signatures: [Signature]) -> List<u8> {
   if rng.chance(0.3) { file.truncate(max(end - rng.below(2), 0)) }
   file
 }
+
+// Most generated signatures have searches, and so stay out of the decision graph.
+pub fn without_searches(signatures: [Signature]) -> List<Signature> {
+  signatures.map(given => Signature { ..given, searches: [] })
+}
