@@ -123,4 +123,4 @@ Only tested:
 
 The answers are also compared with a plain version's (tests/plain.stet), on real formats, on random signatures, files and limits, and on up to 20,000 signatures.
 
-A program that imports the package checks a few of its proofs again, which adds about 20 seconds to its first `stet prove`.
+A program that imports the package checks a few of its proofs again, which adds 20 to 40 seconds to its first `stet prove`.
