@@ -33,7 +33,7 @@ A file matches a signature if it passes all its tests and all its searches. The 
 | `graph.identify_with(byte_at)` | Like `identify`, for a file that isn't in memory. It asks your function for each byte that it needs, once. |
 | `graph.bytes` and `Graph.load(bytes)` | Save a graph, and use it again without the signatures. Loading fails with `Damaged` if the checksum or the structure is wrong, or if it would make a lookup do the same work over and over. |
 
-The demo is a small `file` command: `stet build demo/main.stet -o tmp/demo`, and then `tmp/demo /bin/sh README.md`.
+The demo is a small `file` command: `stet build demo/main.stet -o tmp/demo`, and then `tmp/demo /bin/sh SPEC.md`.
 
 ## How it works
 The builder starts with one list of all the signatures. For as long as there's room, it takes the longest list and replaces it with branches, on the offsets that rule out the most candidates (src/divide.stet). A branch takes in up to three neighboring bytes if most of its candidates test them (src/split.stet), and finds its arm by a hash (src/branch.stet). Candidates that don't test a branch's bytes wait in one node that all its arms lead on to, and nodes with the same job are shared (src/plan.stet).
