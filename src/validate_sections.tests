@@ -32,6 +32,7 @@ fn with_right_checksum(take packed: List<u8>) -> List<u8> {
 
 // Returns a copy of a graph that has other bytes for one of its sections.
 fn with_section(packed: [u8], index: Size, bytes: [u8]) -> List<u8> {
+  validate(packed)
   var parts = List.filled_by(layout.section_count, i => copy sections.load(packed, i))
   parts[index] = bytes
   with_right_checksum(packed[..layout.header_sections] + bundle.join(parts))
