@@ -1,17 +1,18 @@
 # Notes
 
 ## Open questions
-- The ticket for searches says that programs which use none compile as they are. `Signature` has a new field with a default, so one kind doesn't: a program that takes a `Signature` apart by a pattern of just its three old fields has to add `..`. The alternative is a second type of signature, and a second `build`.
-- That ticket doesn't say how alike searches have to be to share their work. They do if their ranges overlap and begin within 255 bytes of each other, and their masks are alike over a few bytes, apart from letter case. The others are right, but are searched one at a time.
+- Should a byte whose mask is 0 count toward the reach? The ticket for the reach counts the offsets where a signature "could compare a bit", and such a byte compares none. But it has to be in the file (rule 2), so reading less would change my answer (rule 1). So it counts: "AB" at 0 with masks ff and 00 has reach 2, and not 1. Like any other byte, it counts in an outranked signature too, and at a search's last start.
 
 ## Rules that must always hold
-1. I get the same answer as I would by trying every signature in priority order, and each search at every start, whatever size limit I chose and however I read the file.
+1. I get the same answer as I would by trying every signature in priority order, and each search at every start, whatever size limit I chose and however I read the file: whole, on demand, or only as far as the graph's reach.
 2. A byte beyond the end of my file never satisfies a test or a pattern, even one that would accept any byte.
 3. My graph is never larger than the limit that I gave, and has all that its searches need.
 4. My build is refused only if even a plain list won't fit, and I'm told how much room that needs.
 5. The bytes that I'm shown as proof are really in my file, and are all that the winning signature tests. Those for a search are its earliest match.
 6. No file, and no damaged or forged saved graph, can crash or hang my program, with searches or without.
 7. A graph that I saved with an earlier version still loads, and gives the same answers.
+8. My signatures have the same reach whatever size limit I chose.
+9. Saving and loading my graph doesn't change its reach.
 
 ## Other rules
 - An expected bit outside its mask is ignored, in a pattern as in a fixed test.
@@ -29,3 +30,9 @@
 - No byte is read for a search whose signature fails its fixed tests, or is outranked by a matching signature that has no search. Scanning stops once no unfinished search could change the answer.
 - The room that a plain list needs doesn't grow with a range's width.
 - A version from before searches refuses a graph that has any.
+- A program that takes a `Signature` apart by a pattern has to name `searches`, or add `..`.
+- Searches share their work if their ranges overlap and begin within 255 bytes of each other, and their masks are alike over a few bytes, apart from letter case. The others may be tried one at a time.
+- A graph's reach is one more than the highest offset that any signature could test, or 0 if there's none. A search counts as if its pattern stood at its last start. The reach isn't rounded up or capped, so it can be 2^56.
+- A signature whose fixed tests contradict each other adds nothing to the reach, and nor do its searches. One that's merely outranked counts, and so does one that can't match only because of its searches.
+- Any graph tells me its reach, even one that an earlier version saved. Asking may take time in proportion to the graph's size.
+- The demo reads each file only as far as its graph's reach.
