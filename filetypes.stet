@@ -8,6 +8,7 @@ import ./src/catalog { Catalog }
 import ./src/evidence
 import ./src/layout
 import ./src/lookup
+import ./src/reach
 import ./src/reader { Reader }
 import ./src/search
 import ./src/sections
@@ -131,6 +132,13 @@ pub fn Graph.load(take bytes: List<u8>) -> Graph fails Damaged {
   validate_sections.validate(bytes)
   Graph { bytes }
 }
+
+// Returns how many bytes from the start of a file are enough to identify it. That's one more than
+// the highest offset that any signature could test, with any mask, or 0 if there's none. A
+// signature whose fixed tests contradict each other doesn't count.
+//
+// It takes time in proportion to the graph's size, so ask once.
+pub fn Graph.reach(self) -> Size { reach.of_graph(@bytes) }
 
 // The type_name and signature_index of the signature that won. Its evidence has each byte that it
 // tests, once, in the order of their offsets. For a search, those are its earliest match.

@@ -232,6 +232,7 @@ test "a forged graph is refused, or else is safe to walk" {
     }
 
     _ = graph.identify_with(_ => '!')
+    _ = graph.reach()
   }
 
   expect accepted > 0

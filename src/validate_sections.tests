@@ -108,6 +108,7 @@ test "a graph with any one bit forged is refused, or else is safe to search" {
     accepted += 1
     for file in sample_files { expect_only_real_bytes(graph, file) }
     _ = graph.identify_with(_ => '!')
+    _ = graph.reach()
   }
 
   expect accepted > 0

@@ -51,6 +51,7 @@ fn check_catalog(name: Str, signatures: [Signature], files: [List<u8>]) {
 fn check_graph(signatures: [Signature], files: [List<u8>], max_bytes: Size) {
   graph = Graph.load(filetypes.build(signatures, max_bytes).bytes)
   if graph.bytes.size > max_bytes { panic("a graph is over its limit") }
+  if graph.reach() != plain.reach(signatures) { panic("a graph has the wrong reach") }
   if compile.audited_graph(Candidates.of(signatures), max_bytes, signatures)?.bytes != graph.bytes {
     panic("a graph failed its audit, and fell back to a plain list")
   }

@@ -24,6 +24,7 @@ fn check_answers(edit rng: Rng, shape: Shape) {
   graphs = [0, 450_000, 1 << 24].map(spare => {
     graph = Graph.load(filetypes.build(signatures, needed + spare).bytes)
     if graph.bytes.size > needed + spare { panic("a graph is over its limit") }
+    if graph.reach() != plain.reach(signatures) { panic("a graph has the wrong reach") }
     if spare > 0 and graph.bytes.size == needed { panic("a graph's sieves failed their audit") }
     graph
   })

@@ -52,6 +52,19 @@ pub fn evidence(signature: Signature, file: [u8]) -> List<Evidence> {
   found
 }
 
+// Returns one more than the highest offset that's tested, with each pattern at its last start.
+pub fn reach(signatures: [Signature]) -> Int {
+  var highest = -1
+  for signature in signatures.filter(can_match) {
+    for byte_test in signature.tests { highest = max(highest, byte_test.offset) }
+    for search in signature.searches {
+      for i in 0..search.values.size { highest = max(highest, search.last + i) }
+    }
+  }
+
+  highest + 1
+}
+
 // Returns the size of a plain list, worked out from the format's description.
 pub fn list_size(signatures: [Signature]) -> Int {
   possible = signatures.filter(can_match)

@@ -37,6 +37,7 @@ test "real files get their types, from a new graph and from one saved in each fo
     Graph.load(first_format),
     Graph.load(second_format),
   )
+  expect graph.reach() == 32_774
   for (type_name, whole) in files() {
     expect graph.type_of(whole) == type_name
     for size in max(whole.size - 24, 0)..=whole.size {

@@ -58,3 +58,13 @@ test "a saved graph with searches gives the plain way's answers, at any limit" {
     expect graph.identify_with(offset => file.get(offset)) == expected
   }
 }
+
+test "a graph that was saved before there was a reach has its signatures' reach" {
+  for (_, packed) in graphs {
+    expect Graph.load(packed).reach() == plain.reach(signatures())
+  }
+
+  for (_, packed) in graphs_with_searches {
+    expect Graph.load(packed).reach() == plain.reach(signatures_with_searches())
+  }
+}
