@@ -1,5 +1,5 @@
 // A small `file` command. It prints the type of each file that it's given, and the bytes that prove
-// it, and reads only the bytes that the graph asks for.
+// it, and reads a file only as far as the graph's reach.
 
 import filetypes { ByteTest, Graph, Match, Signature, bytes_at, masked_bytes_at, search_in }
 import io
@@ -48,13 +48,22 @@ fn main() -> u8 {
   if paths.is_empty() { return io.report(2, "usage: demo FILE...") }
 
   graph = filetypes.build(signatures(), max_bytes: 4096)
+  reach = graph.reach()
   for path in paths {
-    file = io.open("{path}")
-    found = graph.identify_with(offset => file.read_exact(offset, 1).map(bytes => bytes[0]))
-    Console.print("{path}: {describe(found)}")
+    start = read_start("{path}", reach)
+    Console.print("{path}: {describe(graph.identify(start))}")
   }
 
   0
+}
+
+// Returns a file's first bytes, or all of a shorter one. This catalog's reach is small enough to
+// allocate at once, and README.md shows how to read with any reach.
+fn read_start(path: Path, reach: Size) -> List<u8> {
+  var start = List.filled(reach, u8(0))
+  size = io.open(path).read_at(0, edit start)
+  start.truncate(size)
+  start
 }
 
 fn describe(answer: Match?) -> Text {
