@@ -138,7 +138,12 @@ pub fn Graph.load(take bytes: List<u8>) -> Graph fails Damaged {
 // signature whose fixed tests contradict each other doesn't count.
 //
 // It takes time in proportion to the graph's size, so ask once.
-pub fn Graph.reach(self) -> Size { reach.of_graph(@bytes) }
+pub fn Graph.reach(self) -> Size {
+  claim never panics
+  claim terminates
+
+  reach.of_graph(@bytes)
+}
 
 // The type_name and signature_index of the signature that won. Its evidence has each byte that it
 // tests, once, in the order of their offsets. For a search, those are its earliest match.

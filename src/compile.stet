@@ -75,7 +75,8 @@ pub fn plain_list(
 }
 
 proof fn one_list_misses_nothing(packed: [u8], records: [u32]) {
-  require shape.has_header(packed), pack.has_plain_root(packed, records)
+  require shape.has_header(packed), shape.has_whole_records(packed)
+  require pack.has_plain_root(packed, records)
   require every j in 0..records.size {
     every i in 0..j { records[i] < records[j] }
   }

@@ -208,6 +208,7 @@ pub proof fn candidates_carry_over(
   require has_all(packed, candidates, records), candidates.stand_for(signatures, with_searches)
   claim stand_for(packed, signatures, with_searches)
   claim every record in records { shape.is_record(packed, record) }
+  claim shape.has_whole_records(packed)
 
   no_other_records(packed, candidates, records)
   prove every rank, record in records {
@@ -216,5 +217,11 @@ pub proof fn candidates_carry_over(
       and shape.signature_index(packed, record) == candidates.ranked[rank].signature_index
   } by {
     record_is_copy(packed, candidates, records, signatures, with_searches, rank)
+  }
+
+  prove every at in 0..shape.nodes_start(packed) {
+    if shape.follows(packed, shape.records_start(packed), at) { shape.is_record(packed, at) }
+  } by {
+    follow_records(packed, candidates, records, 0, at)
   }
 }

@@ -16,8 +16,18 @@ pub fn of_graph(packed: [u8]) -> Size {
 }
 
 fn of_records(packed: [u8]) -> Size {
+  proved require shape.has_header(packed), shape.has_whole_records(packed)
+  claim never panics
+
   var reach: Size = 0, record: Size = packed.load_le32(layout.header_records)
   while record < packed.load_le32(layout.header_nodes) {
+    invariant every later: Int {
+      if later >= record {
+        shape.follows(packed, record, later)
+          == shape.follows(packed, shape.records_start(packed), later)
+      }
+    }
+
     reach = max(reach, of_record(packed, record))
     record += layout.record_size(packed.load_le32(record + layout.record_word_count))
   }
@@ -27,9 +37,13 @@ fn of_records(packed: [u8]) -> Size {
 
 // A byte counts even if its mask is 0, since a file that's cut off before it fails the test.
 fn of_record(packed: [u8], record: Size) -> Size {
+  proved require shape.has_header(packed), shape.is_record(packed, record)
+  claim never panics
+
   var reach: Size = 0
   for i in 0..Int(packed.load_le32(record + layout.record_word_count)) {
     word = Word.load(packed, record + layout.record_words + layout.word_size * i)
+    prove word == shape.word(packed, record, i)
     if word.tested != 0 { reach = max(reach, word.end()) }
   }
 

@@ -18,6 +18,7 @@ pub spec fn has_header(packed: [u8]) -> Bool {
 
 pub spec fn is_well_formed(packed: [u8]) -> Bool {
   has_header(packed)
+    and has_whole_records(packed)
     and (not has_screen(packed) or is_screen(packed))
     and (rest(packed) == layout.no_node or is_node(packed, rest(packed)))
 }
@@ -87,6 +88,15 @@ pub spec fn is_record(packed: [u8], record: Int) -> Bool {
   }
 
   follows(packed, records_start(packed), record) and has_record_shape(packed, record)
+}
+
+// Whether each step from one record leads to another, until the nodes start.
+pub spec fn has_whole_records(packed: [u8]) -> Bool {
+  opaque
+
+  every at in 0..nodes_start(packed) {
+    if follows(packed, records_start(packed), at) { is_record(packed, at) }
+  }
 }
 
 pub spec fn matches(packed: [u8], record: Int, file: [u8]) -> Bool {

@@ -95,13 +95,21 @@ pub fn valid_records(packed: [u8], start: Size, end: Size) -> BitSet fails Damag
   proved require shape.has_header(packed)
   proved require start == shape.records_start(packed), end == shape.nodes_start(packed)
   claim never panics
-  claim if succeeds { are_records(packed, result) }
+  claim if succeeds {
+    are_records(packed, result) and shape.has_whole_records(packed)
+  }
 
   names = packed[layout.header_size..start].utf8() else fail :malformed(layout.header_size)
   var records = BitSet.new(), at = start
   while at < end {
     invariant every later: Int {
       if shape.follows(packed, at, later) { shape.follows(packed, start, later) }
+    }
+
+    invariant every record: Int {
+      if shape.follows(packed, start, record) {
+        shape.is_record(packed, record) or shape.follows(packed, at, record)
+      }
     }
 
     size = valid_record_size(packed, at, names) else fail :malformed(at)
@@ -239,7 +247,8 @@ fn valid_links_end(packed: [u8], start: Size, count: Size, is_known: fn(u32) -> 
 fn is_valid_screen(packed: [u8], root: Size, checked: Checked) -> Bool {
   proved require checked.are_below(packed, root),
     root == shape.root(packed),
-    shape.has_screen(packed)
+    shape.has_screen(packed),
+    shape.has_whole_records(packed)
   claim never panics
   claim if result { shape.is_well_formed(packed) }
 
