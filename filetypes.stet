@@ -141,6 +141,9 @@ pub fn Graph.load(take bytes: List<u8>) -> Graph fails Damaged {
 pub fn Graph.reach(self) -> Size {
   claim never panics
   claim terminates
+  claim every signatures: List<Signature> {
+    if @stands_for(signatures) { signature.is_reach(result, signatures) }
+  }
 
   reach.of_graph(@bytes)
 }

@@ -37,6 +37,7 @@ pub spec fn Candidate.is_copy(
   given = signatures.get(@signature_index) else return false
   @priority == given.priority
     and given.has_searches() == with_searches
+    and not given.is_impossible()
     and @name_size == given.type_name.size
     and appears_at(names, given.type_name, @name_start)
     and @words_start <= @words_end <= words.size
@@ -137,11 +138,7 @@ pub fn Candidates.of(signatures: [Signature], with_searches: Bool = false) -> Ca
     if given.has_searches() != with_searches { continue }
 
     words_start = words.size
-    if has_rising_offsets(given.tests) {
-      layout.add_words(given.tests, edit words)
-    } else {
-      layout.add_words(signature.merge_tests(given.tests) else continue, edit words)
-    }
+    if not add_tests(given, edit words) { continue }
 
     if with_searches { entry_bytes += layout.entry_size(given) }
     name_start = name_starts.get_or_insert(given.type_name, names.size)
@@ -160,6 +157,28 @@ pub fn Candidates.of(signatures: [Signature], with_searches: Bool = false) -> Ca
   // The sort is stable, so the earlier of two equals stays ahead.
   ranked.sort_by_int(candidate => -1 - candidate.priority)
   Candidates { ranked, names, words, entry_bytes }
+}
+
+// Returns false, and adds nothing, if the signature's fixed tests contradict each other.
+fn add_tests(given: Signature, edit words: List<Word>) -> Bool {
+  claim result != given.is_impossible()
+  claim (old words).is_prefix_of(words) and words.size <= old words.size + given.tests.size
+  claim if result {
+    layout.encode(words[old words.size..], given.tests)
+  } else {
+    words == old words
+  }
+
+  if has_rising_offsets(given.tests) {
+    proof signature.rising_tests_agree(given.tests)
+    layout.add_words(given.tests, edit words)
+  } else {
+    merged = signature.merge_tests(given.tests) else return false
+    proof signature.rising_tests_agree(merged)
+    layout.add_words(merged, edit words)
+  }
+
+  true
 }
 
 fn has_rising_offsets(tests: [ByteTest]) -> Bool {

@@ -15,6 +15,7 @@ pub spec fn is_copy(
   given = signatures.get(shape.signature_index(packed, record)) else return false
   shape.name(packed, record) == given.type_name.bytes
     and given.has_searches() == with_searches
+    and not given.is_impossible()
     and layout.encode(shape.words(packed, record), given.tests)
 }
 

@@ -2,13 +2,26 @@
 // patterns, which every format has, and which are the same at any size limit.
 
 import ./bundle
+import ./catalog
+import ./contents
 import ./layout { Word }
 import ./searchers { Searcher, Searchers }
 import ./sections
 import ./shape
+import ./signature { Signature }
 
 pub fn of_graph(packed: [u8]) -> Size {
   proved require sections.is_well_formed(packed)
+  claim every size: Size { (result <= size) == graph_fits(packed, size) }
+  claim every signatures: List<Signature> {
+    every size: Size {
+      if catalog.is_graph_of(packed, signatures) {
+        (result <= size) == signature.all_fit_in(signatures, size)
+      }
+    }
+  } by {
+    graphs_fit_alike(packed, signatures, size)
+  }
 
   fixed = of_records(sections.load_fixed(packed))
   if not sections.is_labeled_with_searches(packed) { return fixed }
@@ -18,6 +31,9 @@ pub fn of_graph(packed: [u8]) -> Size {
 fn of_records(packed: [u8]) -> Size {
   proved require shape.has_header(packed), shape.has_whole_records(packed)
   claim never panics
+  claim every size: Size {
+    (result <= size) == records_fit(packed, shape.nodes_start(packed), size)
+  }
 
   var reach: Size = 0, record: Size = packed.load_le32(layout.header_records)
   while record < packed.load_le32(layout.header_nodes) {
@@ -27,6 +43,8 @@ fn of_records(packed: [u8]) -> Size {
           == shape.follows(packed, shape.records_start(packed), later)
       }
     }
+
+    invariant every size: Size { (reach <= size) == records_fit(packed, record, size) }
 
     reach = max(reach, of_record(packed, record))
     record += layout.record_size(packed.load_le32(record + layout.record_word_count))
@@ -39,9 +57,14 @@ fn of_records(packed: [u8]) -> Size {
 fn of_record(packed: [u8], record: Size) -> Size {
   proved require shape.has_header(packed), shape.is_record(packed, record)
   claim never panics
+  claim every size: Size { (result <= size) == record_fits(packed, record, size) }
 
   var reach: Size = 0
   for i in 0..Int(packed.load_le32(record + layout.record_word_count)) {
+    invariant every size: Size {
+      (reach <= size) == every k in 0..i { word_fits(shape.word(packed, record, k), size) }
+    }
+
     word = Word.load(packed, record + layout.record_words + layout.word_size * i)
     prove word == shape.word(packed, record, i)
     if word.tested != 0 { reach = max(reach, word.end()) }
@@ -52,21 +75,135 @@ fn of_record(packed: [u8], record: Size) -> Size {
 
 fn of_searchers(all: Searchers) -> Size {
   proved require all.is_well_formed()
+  claim every size: Size { (result <= size) == searchers_fit(all, all.count(), size) }
 
   var reach: Size = 0
-  for rank in 0..bundle.load_count(all.entries) { reach = max(reach, of_searcher(all.load(rank))) }
+  for rank in 0..bundle.load_count(all.entries) {
+    invariant every size: Size { (reach <= size) == searchers_fit(all, rank, size) }
+
+    reach = max(reach, of_searcher(all.load(rank)))
+  }
 
   reach
 }
 
 fn of_searcher(searcher: Searcher) -> Size {
   proved require searcher.is_well_formed()
+  claim every size: Size { (result <= size) == searcher_fits(searcher, size) }
 
   var reach = of_record(searcher.list, searcher.record)
   for i in 0..bundle.load_count(searcher.patterns) {
+    invariant every size: Size {
+      (reach <= size)
+        == (record_fits(searcher.list, searcher.record, size) and patterns_fit(searcher, i, size))
+    }
+
     pattern = searcher.load_pattern(i)
     reach = max(reach, pattern.last + pattern.values.size)
   }
 
   reach
+}
+
+// For proofs: a part of a graph fits a size if a file of that size has every byte that it tests.
+
+spec fn word_fits(word: Word, size: Int) -> Bool {
+  opaque
+
+  claim result == (word.tested == 0 or word.end() <= size)
+
+  every lane in 0..8 {
+    if word.tests(lane) { word.offset + lane < size }
+  }
+}
+
+spec fn record_fits(packed: [u8], record: Int, size: Int) -> Bool {
+  opaque
+
+  every i in 0..shape.word_count(packed, record) { word_fits(shape.word(packed, record, i), size) }
+}
+
+spec fn records_fit(packed: [u8], end: Int, size: Int) -> Bool {
+  every record in 0..end {
+    if shape.is_record(packed, record) { record_fits(packed, record, size) }
+  }
+}
+
+spec fn patterns_fit(searcher: Searcher, count: Int, size: Int) -> Bool {
+  every i in 0..count {
+    searcher.pattern(i).last + searcher.pattern(i).values.size <= size
+  }
+}
+
+spec fn searcher_fits(searcher: Searcher, size: Int) -> Bool {
+  opaque
+
+  record_fits(searcher.list, searcher.record, size)
+    and patterns_fit(searcher, searcher.pattern_count(), size)
+}
+
+spec fn searchers_fit(all: Searchers, count: Int, size: Int) -> Bool {
+  every rank in 0..count { searcher_fits(all.at(rank), size) }
+}
+
+spec fn graph_fits(packed: [u8], size: Int) -> Bool {
+  opaque
+
+  (fixed, all) = (sections.fixed(packed), sections.searchers(packed))
+  records_fit(fixed, shape.nodes_start(fixed), size)
+    and if sections.has_searches(packed) { searchers_fit(all, all.count(), size) }
+}
+
+proof fn records_fit_alike(
+  packed: [u8],
+  record: Int,
+  signatures: [Signature],
+  with_searches: Bool,
+  size: Int,
+) {
+  spec words = shape.words(packed, record)
+  spec given = signatures[shape.signature_index(packed, record)]
+
+  require contents.is_copy(packed, record, signatures, with_searches)
+
+  claim record_fits(packed, record, size) == every wanted in given.tests { wanted.offset < size }
+
+  // An offset is tested just if a missing byte isn't allowed there.
+  prove every wanted in given.tests { not layout.words_allow(words, wanted.offset, none) }
+  prove every word in words {
+    every lane in 0..8 {
+      if word.tests(lane) { not signature.allow(given.tests, word.offset + lane, none) }
+    }
+  }
+}
+
+proof fn searchers_fit_alike(searcher: Searcher, signatures: [Signature], size: Int) {
+  require searcher.is_copy(signatures)
+  claim searcher_fits(searcher, size) == signatures[searcher.signature_index()].fits_in(size)
+
+  records_fit_alike(searcher.list, searcher.record, signatures, true, size)
+}
+
+proof fn graphs_fit_alike(packed: [u8], signatures: [Signature], size: Int) {
+  require catalog.is_graph_of(packed, signatures)
+  claim graph_fits(packed, size) == signature.all_fit_in(signatures, size)
+
+  spec fixed = sections.fixed(packed)
+  prove every record: Int {
+    if shape.is_record(fixed, record) {
+      record_fits(fixed, record, size)
+        == signatures[shape.signature_index(fixed, record)].fits_in(size)
+    }
+  } by {
+    records_fit_alike(fixed, record, signatures, false, size)
+  }
+
+  if sections.has_searches(packed) {
+    spec all = sections.searchers(packed)
+    prove every rank in 0..all.count() {
+      searcher_fits(all.at(rank), size) == signatures[all.at(rank).signature_index()].fits_in(size)
+    } by {
+      searchers_fit_alike(all.at(rank), signatures, size)
+    }
+  }
 }

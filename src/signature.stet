@@ -63,8 +63,34 @@ pub spec fn Signature.passes_tests(self, file: [u8]) -> Bool {
   }
 }
 
+// Whether its fixed tests contradict each other.
 pub spec fn Signature.is_impossible(self) -> Bool {
-  every file: List<u8> { not @passes_tests(file) }
+  opaque
+
+  claim if result {
+    every file: List<u8> { not @passes_tests(file) }
+  }
+
+  any wanted in @tests {
+    every byte: u8 { not allow(@tests, wanted.offset, byte) }
+  }
+}
+
+// Whether a file of this size has every byte that it could test, whatever that byte's mask.
+pub spec fn Signature.fits_in(self, size: Int) -> Bool {
+  (every wanted in @tests { wanted.offset < size })
+    and every search in @searches { search.last + search.values.size <= size }
+}
+
+pub spec fn all_fit_in(signatures: [Signature], size: Int) -> Bool {
+  opaque
+
+  every given in signatures { given.is_impossible() or given.fits_in(size) }
+}
+
+// The reach is the smallest size that they all fit in.
+pub spec fn is_reach(reach: Int, signatures: [Signature]) -> Bool {
+  all_fit_in(signatures, reach) and every less in 0..reach { not all_fit_in(signatures, less) }
 }
 
 pub spec fn outranks(signatures: [Signature], a: Int, b: Int) -> Bool {
@@ -97,6 +123,19 @@ pub spec fn Signature.allows(self, file: [u8], offset: Int, byte: u8?) -> Bool {
 pub spec fn are_rising(tests: [ByteTest]) -> Bool {
   every j in 0..tests.size {
     every i in 0..j { tests[i].offset < tests[j].offset }
+  }
+}
+
+// Tests on different offsets can't contradict each other.
+pub proof fn rising_tests_agree(tests: [ByteTest]) {
+  require are_rising(tests)
+  claim every offset: Offset {
+    any byte: u8 { allow(tests, offset, byte) }
+  }
+
+  prove every wanted in tests { allow(tests, wanted.offset, wanted.value) }
+  prove every offset: Offset {
+    allow(tests, offset, 0) or any wanted in tests { wanted.offset == offset }
   }
 }
 
