@@ -124,3 +124,80 @@ pub fn reading_on_demand_is_safe<E>(graph: Graph, byte_at: fn(Offset) -> u8? fai
 
   _ = graph.identify_with(byte_at)
 }
+
+// Reading only as far as the reach gives the answer and the evidence that are right for the whole
+// file. This doesn't rely on what the reach is said to be.
+pub fn answer_from_the_start(
+  signatures: List<Signature>,
+  max_bytes: Size,
+  max_growth: filetypes.Growth,
+  file: [u8],
+) -> ProofOnly<Bool> {
+  claim if succeeds { result }
+
+  graph = filetypes.build(signatures, max_bytes, max_growth)
+  reach = graph.reach()
+  found = graph.identify(file.first_items(reach))
+  proof right_answers_carry_over(found, signatures, file, reach)
+  proof_only(is_right(found, signatures, file))
+}
+
+proof fn right_answers_carry_over(found: Match?, signatures: [Signature], file: [u8], size: Size) {
+  spec start = file.first_items(size)
+
+  require signature.all_fit_in(signatures, size), is_right(found, signatures, start)
+
+  claim is_right(found, signatures, file)
+
+  prove every given in signatures { given.matches(start) == given.matches(file) } by {
+    starts_match_alike(given, file, size)
+  }
+
+  if found is some(chosen) {
+    starts_match_alike(signatures[chosen.signature_index], file, size)
+  }
+}
+
+proof fn starts_match_alike(given: Signature, file: [u8], size: Size) {
+  spec start = file.first_items(size)
+
+  require given.is_impossible() or given.fits_in(size)
+
+  claim given.matches(start) == given.matches(file)
+  claim every offset: Int {
+    every byte: u8? {
+      if given.matches(start) {
+        given.allows(start, offset, byte) == given.allows(file, offset, byte)
+      }
+    }
+  }
+
+  if given.fits_in(size) {
+    prove every search in given.searches {
+      pattern = signature.pattern_of(search)
+      every at in search.first..=search.last {
+        pattern.matches_at(start, at) == pattern.matches_at(file, at)
+      }
+    }
+  }
+}
+
+// The reach doesn't depend on the limits.
+pub fn reach_at_two_limits(
+  signatures: List<Signature>,
+  max_bytes: [Size; 2],
+  max_growth: [filetypes.Growth; 2],
+) -> Bool {
+  claim if succeeds { result }
+
+  first = filetypes.build(signatures, max_bytes[0], max_growth[0])
+  second = filetypes.build(signatures, max_bytes[1], max_growth[1])
+  first.reach() == second.reach()
+}
+
+// Nor does saving and loading change it.
+pub fn reach_after_saving(graph: Graph) -> Bool {
+  claim if succeeds { result }
+
+  Graph.load(graph.bytes).reach() == graph.reach()
+}
