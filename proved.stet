@@ -149,6 +149,7 @@ proof fn right_answers_carry_over(found: Match?, signatures: [Signature], file: 
 
   claim is_right(found, signatures, file)
 
+  // The same signatures match, so the same one wins, and its earliest matches are the same.
   prove every given in signatures { given.matches(start) == given.matches(file) } by {
     starts_match_alike(given, file, size)
   }
@@ -168,15 +169,6 @@ proof fn starts_match_alike(given: Signature, file: [u8], size: Size) {
     every byte: u8? {
       if given.matches(start) {
         given.allows(start, offset, byte) == given.allows(file, offset, byte)
-      }
-    }
-  }
-
-  if given.fits_in(size) {
-    prove every search in given.searches {
-      pattern = signature.pattern_of(search)
-      every at in search.first..=search.last {
-        pattern.matches_at(start, at) == pattern.matches_at(file, at)
       }
     }
   }

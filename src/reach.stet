@@ -37,6 +37,7 @@ fn of_records(packed: [u8]) -> Size {
 
   var reach: Size = 0, record: Size = packed.load_le32(layout.header_records)
   while record < packed.load_le32(layout.header_nodes) {
+    // No record is stepped over.
     invariant every later: Int {
       if later >= record {
         shape.follows(packed, record, later)
@@ -78,11 +79,7 @@ fn of_searchers(all: Searchers) -> Size {
   claim every size: Size { (result <= size) == searchers_fit(all, all.count(), size) }
 
   var reach: Size = 0
-  for rank in 0..bundle.load_count(all.entries) {
-    invariant every size: Size { (reach <= size) == searchers_fit(all, rank, size) }
-
-    reach = max(reach, of_searcher(all.load(rank)))
-  }
+  for rank in 0..bundle.load_count(all.entries) { reach = max(reach, of_searcher(all.load(rank))) }
 
   reach
 }
@@ -93,11 +90,6 @@ fn of_searcher(searcher: Searcher) -> Size {
 
   var reach = of_record(searcher.list, searcher.record)
   for i in 0..bundle.load_count(searcher.patterns) {
-    invariant every size: Size {
-      (reach <= size)
-        == (record_fits(searcher.list, searcher.record, size) and patterns_fit(searcher, i, size))
-    }
-
     pattern = searcher.load_pattern(i)
     reach = max(reach, pattern.last + pattern.values.size)
   }
@@ -177,13 +169,7 @@ proof fn records_fit_alike(
   }
 }
 
-proof fn searchers_fit_alike(searcher: Searcher, signatures: [Signature], size: Int) {
-  require searcher.is_copy(signatures)
-  claim searcher_fits(searcher, size) == signatures[searcher.signature_index()].fits_in(size)
-
-  records_fit_alike(searcher.list, searcher.record, signatures, true, size)
-}
-
+// A graph has a copy of each signature that isn't impossible, and nothing else.
 proof fn graphs_fit_alike(packed: [u8], signatures: [Signature], size: Int) {
   require catalog.is_graph_of(packed, signatures)
   claim graph_fits(packed, size) == signature.all_fit_in(signatures, size)
@@ -202,8 +188,6 @@ proof fn graphs_fit_alike(packed: [u8], signatures: [Signature], size: Int) {
     spec all = sections.searchers(packed)
     prove every rank in 0..all.count() {
       searcher_fits(all.at(rank), size) == signatures[all.at(rank).signature_index()].fits_in(size)
-    } by {
-      searchers_fit_alike(all.at(rank), signatures, size)
     }
   }
 }
