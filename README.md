@@ -31,9 +31,36 @@ A file matches a signature if it passes all its tests and all its searches. The 
 | `graph.identify(file)` | Returns the type, the signature's position and the bytes that proved it, or none. |
 | `graph.type_of(file)` | Returns just the type. |
 | `graph.identify_with(byte_at)` | Like `identify`, for a file that isn't in memory. It asks your function for each byte that it needs, once. |
+| `graph.reach()` | Returns how many bytes from the start of a file are enough to identify it. |
 | `graph.bytes` and `Graph.load(bytes)` | Save a graph, and use it again without the signatures. Loading fails with `Damaged` if the checksum or the structure is wrong, or if it would make a lookup do the same work over and over. |
 
-The demo is a small `file` command: `stet build demo/main.stet -o tmp/demo`, and then `tmp/demo /bin/sh SPEC.md`.
+The demo is a small `file` command: `stet build demo/main.stet -o tmp/demo`, and then `tmp/demo /bin/sh SPEC.md`. It reads each file only as far as its graph's reach.
+
+## How much of a file to read
+Ask any graph for its reach, even one that an earlier version saved. Read that many bytes from the start of a file, or all of a shorter one, and you get the same answer and evidence as from the whole file.
+
+```stet
+import io
+import local/filetypes { Graph }
+
+fn main() {
+  graph = Graph.load(io.read("types.graph"))
+  reach = graph.reach()
+  for path in Env.args() {
+    var start = List<u8>()
+    io.open("{path}").read_with(max_bytes: reach, chunk => start.extend(chunk))
+    Console.print("{path}: {graph.type_of(start) else "unknown"}")
+  }
+}
+```
+
+The reach is one more than the highest offset that any signature could test, or 0 if there's none.
+- A search counts as if its pattern stood at its last start, so the first example's reach is 1,029.
+- A byte whose mask is 0 counts, since it still has to be in the file.
+- A signature whose fixed tests contradict each other doesn't count, and nor do its searches. One that's merely outranked does.
+- It isn't rounded up or capped, and can be 2^56. So don't allocate that many bytes for a graph that you don't know. If it's too much to read, use `identify_with`.
+
+Asking takes time in proportion to the graph's size, so do it once. It takes 0.03 ms for 6,000 signatures, and about half a second for a graph of 4 GB.
 
 ## How it works
 The builder starts with one list of all the signatures. For as long as there's room, it takes the longest list and replaces it with branches, on the offsets that rule out the most candidates (src/divide.stet). A branch takes in up to three neighboring bytes if most of its candidates test them (src/split.stet), and finds its arm by a hash (src/branch.stet). Candidates that don't test a branch's bytes wait in one node that all its arms lead on to, and nodes with the same job are shared (src/plan.stet).
@@ -103,18 +130,20 @@ Proved, for all signatures and limits, and for files of up to 256 TiB:
 - The evidence has each offset that the winner tests, once and in order, and no other. For a search, those are its earliest match in the range. Each comes with the file's own byte, and a mask of just the bits that mattered.
 - A graph is never larger than `max_bytes`.
 - A build is refused just when a plain list won't fit in the limit, or in the format's 4 GiB, and it asks for exactly that list's size. That's at most 32 bytes, plus the names, 20 for each signature and 24 for each test. Searches add at most 68 bytes, plus 16 for each signature that has any, 14 for each search and 2 for each byte of a pattern, however wide the ranges are.
-- `Graph.load` ends, and doesn't panic, on any bytes. So does every lookup, in any graph that was built or loaded. Even a forged graph only shows bytes that are in the file.
+- The reach of a graph that `build` returns is exactly as described above, and so is the same at any limit. Saving and loading a graph doesn't change its reach.
+- Given just a file's bytes up to that reach, `identify` gives the answer and the evidence that are right for the whole file.
+- `Graph.load` ends, and doesn't panic, on any bytes. So do `reach` and every lookup, in any graph that was built or loaded. Even a forged graph only shows bytes that are in the file.
 
 Where those proofs stop:
 - Nothing is proved of how the builder chooses its branches and sieves, or counts their bytes. Its work is checked on every build, and what's proved is that check, and the plain list that would take its place. That the check passes, so that you get a fast graph, is only tested.
 - They cover the builds that return. That a build ends, and doesn't panic, is only tested.
 - What's proved of the answer from `identify_with` supposes that your function's answers all fit one file. That it ends and doesn't panic is proved for a function that has no effects, and does the same itself. Files that change size as they're read, or are over 256 TiB, are only tested.
-- A graph that's forged with a right checksum may load, and then give any type.
+- A graph that's forged with a right checksum may load, and then give any type and any reach.
 
 Only tested:
 - What's built can be loaded, and a graph that's been cut short or changed is refused. The exception is a change between the labels FTG1 and FTG2, which alters no answer.
-- In any graph that loads, even a forged one, the walk's work is at most in proportion to the graph's size (src/cost.stet). The bound on searching is only reasoned, with tests of the worst search and of the forgeries that would break it.
-- Graphs that earlier versions saved still load, and give the right answers. tests/ keeps four in FTG1, four in FTG2 and three in FTG3.
+- In any graph that loads, even a forged one, the walk's work is at most in proportion to the graph's size (src/cost.stet). The bound on searching is only reasoned, with tests of the worst search and of the forgeries that would break it. That `reach` takes time in proportion to the graph's size is also only reasoned, and timed by hand.
+- Graphs that earlier versions saved still load, and give the right answers and reach. tests/ keeps four in FTG1, four in FTG2 and three in FTG3.
 - A plain list keeps each name once, leaves out signatures that can't match, and puts neighboring tests together. Its size is compared with a separate count (tests/plain.stet).
 - A lookup reads few bytes. `identify_with` asks about no offset twice, or above one that's missing, though each single read is proved to respect what's known by then.
 - A search is read only up to its earliest match, and only if its signature passes its fixed tests and isn't outranked by the winner.
