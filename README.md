@@ -122,32 +122,38 @@ The freedesktop catalog's 909 signatures build in 0.7 ms, to 93 KB. The scan of 
 - A search is tried at most once, which compares at most its starts times its bytes. The winner's are gone over again for the evidence, which is then sorted.
 - A sieve hashes fewer than 100,000 offsets, and compares each with at most all its keys.
 
-That's at most about 65,536 comparisons for each byte of the graph, even a forged one. It takes a file that nearly matches at every start to come close. The worst search, of 256 bytes at 65,536 starts, then makes 17 million comparisons, in 9 ms, or 80 ms on demand.
+That's at most about 65,536 comparisons for each byte of the graph, even a forged one. A search comes close if the file nearly matches at every start, and any long file does that if the pattern begins with many masks of 0. The worst search, of 256 bytes at 65,536 starts, then makes 17 million comparisons, in 9 ms, or 80 ms on demand. A graph of 1.1 MB can hold 2,000 of those.
 
 ## What's proved, and what isn't
 Proved, for all signatures and limits, and for files of up to 256 TiB:
-- `identify`, `type_of` and `identify_with` give the answer that trying every signature in priority order would, with each search at every start, on any graph that `build` returns, and on that graph once it's been saved and loaded. A byte beyond the end of the file never satisfies a test or a pattern. `is_right` in src/answer.stet states the rule.
+- `identify`, `type_of` and `identify_with` give the same answer as trying every signature in priority order, with each search at every start. That holds for any graph that `build` returns, and after it's been saved and loaded. `is_right` in src/answer.stet states the rule.
+- A byte beyond the end of the file never satisfies a test or a pattern.
 - The evidence has each offset that the winner tests, once and in order, and no other. For a search, those are its earliest match in the range. Each comes with the file's own byte, and a mask of just the bits that mattered.
 - A graph is never larger than `max_bytes`.
-- A build is refused just when a plain list won't fit in the limit, or in the format's 4 GiB, and it asks for exactly that list's size. That's at most 32 bytes, plus the names, 20 for each signature and 24 for each test. Searches add at most 68 bytes, plus 16 for each signature that has any, 14 for each search and 2 for each byte of a pattern, however wide the ranges are.
-- The reach of a graph that `build` returns is exactly as described above, and so is the same at any limit. Saving and loading a graph doesn't change its reach.
+- A build is refused just when a plain list won't fit in the limit, or in the format's 4 GiB, and it asks for exactly that list's size.
+- A plain list takes at most 32 bytes, plus the names, 20 for each signature and 24 for each test. Searches add at most 68 bytes, plus 16 for each signature that has any, 14 for each search and 2 for each byte of a pattern, however wide the ranges are.
+- The reach of a graph that `build` returns is exactly what "How much of a file to read" says, and so is the same at any limit. Saving and loading a graph doesn't change its reach.
 - Given just a file's bytes up to that reach, `identify` gives the answer and the evidence that are right for the whole file.
 - `Graph.load` ends, and doesn't panic, on any bytes. So do `reach` and every lookup, in any graph that was built or loaded. Even a forged graph only shows bytes that are in the file.
 
 Where those proofs stop:
-- Nothing is proved of how the builder chooses its branches and sieves, or counts their bytes. Its work is checked on every build, and what's proved is that check, and the plain list that would take its place. That the check passes, so that you get a fast graph, is only tested.
-- They cover the builds that return. That a build ends, and doesn't panic, is only tested.
-- What's proved of the answer from `identify_with` supposes that your function's answers all fit one file. That it ends and doesn't panic is proved for a function that has no effects, and does the same itself. Files that change size as they're read, or are over 256 TiB, are only tested.
+- The builder's branches and sieves, and their size, are checked on every build. If the check fails, you get a plain list instead. The check and the plain list are proved. That the check passes, so that you get a fast graph, is only tested.
+- The proofs cover the builds that return, and the graphs that load. It's only tested that a build ends without a panic, and that `Graph.load` accepts what was built.
+- A lookup is proved to end, but not to end soon. With a graph of 1 MB that was made to be slow, one lookup of an ordinary file can take minutes.
+- `identify_with` is proved right if the file doesn't change as it's read. One that changes may get a type that neither version has.
+- `identify_with` is proved to end without a panic if your function does so too, and has no effects. So that proof leaves out a function that reads a disk.
 - A graph that's forged with a right checksum may load, and then give any type and any reach.
 
 Only tested:
-- What's built can be loaded, and a graph that's been cut short or changed is refused. The exception is a change between the labels FTG1 and FTG2, which alters no answer.
+- A graph that's been cut short or changed by accident is refused. The exception is a change between the labels FTG1 and FTG2, which alters no answer.
 - In any graph that loads, even a forged one, the walk's work is at most in proportion to the graph's size (src/cost.stet). The bound on searching is only reasoned, with tests of the worst search and of the forgeries that would break it. That `reach` takes time in proportion to the graph's size is also only reasoned, and timed by hand.
 - Graphs that earlier versions saved still load, and give the right answers and reach. tests/ keeps four in FTG1, four in FTG2 and three in FTG3.
 - A plain list keeps each name once, leaves out signatures that can't match, and puts neighboring tests together. Its size is compared with a separate count (tests/plain.stet).
-- A lookup reads few bytes. `identify_with` asks about no offset twice, or above one that's missing, though each single read is proved to respect what's known by then.
+- `identify_with` is right for a file of over 256 TiB. If a file changes size as it's read, the evidence only has bytes that your function gave.
+- A lookup reads few bytes, unless the signatures test many different offsets or search wide ranges.
+- `identify_with` asks about no offset twice, or above one that's missing.
 - A search is read only up to its earliest match, and only if its signature passes its fixed tests and isn't outranked by the winner.
-- Searches share their work, so that 5,000 take at most ten times as long as 50.
+- Searches with like ranges and masks share their work, so that 5,000 take at most ten times as long as 50. That's tested on the catalogs in tests/words.stet. It doesn't hold today if the signatures have hundreds of different fixed tests, and one file passes them all (REVIEWS.md).
 - Growth stops at `max_growth`, and a build that runs out of room wastes little time.
 
 The answers are also compared with a plain version's (tests/plain.stet), on real formats, on random signatures, files and limits, and on up to 20,000 signatures.
