@@ -126,6 +126,7 @@ pub spec fn Pattern.is_confirmed<S: Source>(self, input: S) -> Bool {
 pub fn Pattern.passes<S: Source, E>(self, edit input: S, byte_at: fn(Offset) -> u8? fails E) -> Bool
     fails E {
   proved require @is_valid()
+  claim if succeeds { source.is_faithful(old input, input) }
   claim if succeeds { has_read_on(old input, input) }
 
   claim if succeeds and result { @is_confirmed(input) }

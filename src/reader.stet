@@ -33,6 +33,7 @@ pub Reader is Source {
     }
 
     claim source.ask.calls.size <= 1
+    claim if succeeds { source.is_faithful(old self, self) }
 
     if offset >= @end { return none }
     if @find(offset) is some(known) { return known }

@@ -23,6 +23,7 @@ pub inline fn matches<S: Source, E>(
   byte_at: fn(Offset) -> u8? fails E,
 ) -> Bool fails E {
   proved require shape.has_header(packed), shape.is_record(packed, record)
+  claim if succeeds { source.is_faithful(old input, input) }
   claim if succeeds { has_read_on(old input, input) }
   claim if succeeds and result { is_confirmed(packed, record, input) }
   claim every file: List<u8> {
@@ -58,6 +59,7 @@ pub inline fn word_passes<S: Source, E>(
   byte_at: fn(Offset) -> u8? fails E,
 ) -> Bool fails E {
   proved require word.is_in_range()
+  claim if succeeds { source.is_faithful(old input, input) }
   claim if succeeds { has_read_on(old input, input) }
   claim if succeeds and result { has_passed(word, input) }
   claim every file: List<u8> {

@@ -168,6 +168,7 @@ pub fn Searcher.passes<S: Source, E>(
   byte_at: fn(Offset) -> u8? fails E,
 ) -> Bool fails E {
   proved require @is_well_formed()
+  claim if succeeds { source.is_faithful(old input, input) }
   claim if succeeds { has_read_on(old input, input) }
   claim if succeeds and result { @is_confirmed(input) }
   claim every file: List<u8> {

@@ -207,6 +207,7 @@ pub fn Sieve.sweep<S: Source, E>(
 ) -> Size fails E {
   proved require @is_well_formed(), first <= end, @is_in_range(end)
   proved require wanted < marks.size
+  claim if succeeds { source.is_faithful(old input, input) }
   claim if succeeds { has_read_on(old input, input) and are_kept(old marks, marks) }
   claim if succeeds {
     first <= result <= end and (result == end or marks[wanted] == marked)

@@ -68,6 +68,7 @@ pub fn first_match<S: Source, E>(
   byte_at: fn(Offset) -> u8? fails E,
 ) -> Size? fails E {
   proved require batch.is_well_formed(), count <= batch.size()
+  claim if succeeds { source.is_faithful(old input, input) }
   claim if succeeds { has_read_on(old input, input) }
   claim if succeeds and result is some(rank) {
     rank < batch.first + count and batch.all.at(rank).is_confirmed(input)

@@ -13,7 +13,6 @@ pub trait Source {
   // Returns the byte at an offset, or none beyond the end. It may have to ask byte_at.
   get<E>(edit self, offset: Offset, byte_at: fn(Offset) -> u8? fails E) -> u8? fails E
     claim if succeeds { has_read_on(old self, self) }
-    claim if succeeds { is_faithful(old self, self) }
     claim if succeeds and result is some(byte) { @known(offset) == byte }
     claim if succeeds and result is none { @max_size() <= offset }
 
@@ -56,7 +55,9 @@ pub spec fn has_read_on<S: Source>(before: S, after: S) -> Bool {
   }
 }
 
-// Whether a source has only learned what the caller's function told it.
+// Whether a source has only learned what the caller's function told it. Keep this out of Source's
+// own claims: an importer has to prove all of those, and can't prove this one if its function edits
+// a variable (test/readers.sh).
 pub spec fn is_faithful<S: Source>(before: S, after: S) -> Bool {
   every file: List<u8> {
     if agrees(before, file) and answers_came_from(file) { agrees(after, file) }

@@ -189,6 +189,7 @@ pub inline fn selected_bytes<S: Source, E>(
   byte_at: fn(Offset) -> u8? fails E,
 ) -> u64? fails E {
   proved require selector.is_in_range()
+  claim if succeeds { source.is_faithful(old input, input) }
   claim if succeeds { has_read_on(old input, input) }
   claim every file: List<u8> {
     if succeeds and agrees(input, file) {
