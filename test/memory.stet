@@ -2,13 +2,30 @@
 // process only knows its peak, so the checks that allow the least come first.
 
 import filetypes { Graph, Match, Signature, bytes_at, search_in }
+import random
 import unix
 
 const mib = 1 << 20
 
 fn main() {
+  check_any_density()
   check_scattered_bytes()
   check_whole_file()
+}
+
+// README.md allows 192 bytes for each block of 64 that's read, however the reads are spread. The
+// runs get longer by small steps, so that some end just after a table has grown.
+fn check_any_density() {
+  var rng = random.new(4), starts = 1
+  while starts < 12_000 {
+    stride = starts + rng.below(1 << rng.below(30))
+    graph = graph_of(2000, i => searcher(stride * i, starts))
+    if identify_zeros(graph, 1 << 56) is not none { panic("zeros should be unknown") }
+
+    block_count = 2000 * (starts.ceil_div(64) + 1)
+    check_peak(16 * mib + 192 * block_count)
+    starts += 1 + rng.below(starts)
+  }
 }
 
 fn check_scattered_bytes() {
