@@ -62,6 +62,11 @@ The reach is one more than the highest offset that any signature could test, or 
 
 Asking takes time in proportion to the graph's size, so do it once. It takes 0.03 ms for 6,000 signatures, and about half a second for a graph of 4 GB.
 
+## Reading on demand
+Your function for `identify_with` may keep state, such as a count of its reads or the last page that it read.
+
+A lookup remembers every byte that it's given, until it returns. The file's first 4 KiB are on the stack. Beyond those, each block of 64 bytes that it reads from takes about 100 bytes of memory, and at most 192 while the table of them grows. So scanning a whole file takes about 1.6 times its size and at most three times, and 100,000 scattered bytes take about 10 MB. Nothing is read beyond the reach, but each search can add 100 KB, so a graph of 119 KB can take 200 MiB on a large file. These figures are for native programs.
+
 ## How it works
 The builder starts with one list of all the signatures. For as long as there's room, it takes the longest list and replaces it with branches, on the offsets that rule out the most candidates (src/divide.stet). A branch takes in up to three neighboring bytes if most of its candidates test them (src/split.stet), and finds its arm by a hash (src/branch.stet). Candidates that don't test a branch's bytes wait in one node that all its arms lead on to, and nodes with the same job are shared (src/plan.stet).
 

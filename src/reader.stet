@@ -11,11 +11,19 @@ pub type Reader {
 
   // This has a bit for each near byte that has been read.
   is_known: [u64; near_size / 64] = [0; near_size / 64],
-  far: Map<Offset, u8> = Map(),
+
+  // These are the other blocks that have been read from, by their positions in the file.
+  far: Map<Size, Block> = Map(),
 
   // The file is known to have no byte here, or anywhere after.
   pub readonly end: Size = 1 << 56,
 }
+
+// This is large enough that a scan shares the cost of a map's entry among many bytes, and small
+// enough that a lone byte wastes little.
+const block_size = 64
+
+data Block { bytes: [u8; block_size] = [0; block_size], is_known: u64 = 0 }
 
 pub inline fn Reader.new() -> Reader { Reader {} }
 
@@ -52,8 +60,14 @@ pub Reader is Source {
 }
 
 inline fn Reader.find(self, offset: Offset) -> u8? {
-  if offset >= near_size { return @far.get(offset) }
+  if offset >= near_size { return @find_far(offset) }
   if (@is_known[offset / 64] >> (offset % 64)) & 1 == 1 { @near[offset] } else { none }
+}
+
+inline fn Reader.find_far(self, offset: Offset) -> u8? {
+  block = try @far.get(offset / block_size)
+  at = offset % block_size
+  if (block.is_known >> at) & 1 == 1 { block.bytes[at] } else { none }
 }
 
 inline fn Reader.remember(edit self, offset: Offset, byte: u8) {
@@ -64,6 +78,8 @@ inline fn Reader.remember(edit self, offset: Offset, byte: u8) {
     @near[offset] = byte
     @is_known[offset / 64] |= u64(1) << (offset % 64)
   } else {
-    @far[offset] = byte
+    edit block = @far.get_or_insert(offset / block_size, Block {})
+    block.bytes[offset % block_size] = byte
+    block.is_known |= u64(1) << (offset % block_size)
   }
 }
