@@ -1,10 +1,10 @@
 // Builds thousands of searches, and the largest that's allowed, and checks their answers and times.
 
-import filetypes { Graph, Signature, search_in }
+import filetypes { Graph, Search, Signature, bytes_at, masked_bytes_at, search_in }
 import random { Rng }
 import ../tests/catalogs
 import ../tests/plain
-import ../tests/words { Shape }
+import ../tests/words { Shape, own_search }
 
 fn main() {
   var rng = random.new(3)
@@ -14,6 +14,9 @@ fn main() {
   }
 
   check_near_miss(edit rng)
+  check_many_fixed_tests(edit rng)
+  check_narrow_among_wide(edit rng)
+  check_either_order(edit rng)
   check_worst_file()
 }
 
@@ -72,6 +75,65 @@ fn check_near_miss(edit rng: Rng) {
   if long > short * 10 {
     panic("after a near miss, 5000 signatures take {long}, and 50 take {short}")
   }
+}
+
+// There are 300 different sets of fixed tests, and the file passes them all.
+fn check_many_fixed_tests(edit rng: Rng) {
+  signatures = List.filled_by(5000, i => Signature {
+    ..searcher([own_search(edit rng, 0, 256)]),
+    tests: bytes_at(0, "<?xml") + masked_bytes_at(8 + i % 300, [0], [0x80]),
+  })
+
+  files = ["<?xml".bytes + words.letters(edit rng, 4091)]
+  list = filetypes.build(signatures, catalogs.smallest_limit(signatures))
+  (short, long) = (best_time(roomy(signatures), files), best_time(list, files))
+  if short * 20 > long {
+    panic("with many fixed tests, a graph takes {short}, and a list {long}")
+  }
+}
+
+fn check_narrow_among_wide(edit rng: Rng) {
+  wide = List.filled_by(5000, i => searcher([own_search(edit rng, i % 256, 4000)]))
+  narrow = List.filled_by(128, j => searcher([own_search(edit rng, 2 * j, 2 * j + 1)]))
+  files = [words.letters(edit rng, 4096)]
+  (short, long) = (best_time(roomy(wide), files), best_time(roomy(wide + narrow), files))
+  if long > short * 10 {
+    panic("wide searches take {short}, and {long} beside narrow ones")
+  }
+}
+
+fn check_either_order(edit rng: Rng) {
+  signatures = List.filled_by(5000, i => {
+    apart = own_search(edit rng, 300 * i, 300 * i + 64)
+    searcher([apart, own_search(edit rng, 0, 256)])
+  })
+
+  graph = roomy(signatures)
+  reversed = roomy(signatures.map(given => searcher(given.searches.reversed())))
+  files = List.filled_by(10, _ => words.letters(edit rng, 1_600_000))
+  asked = offsets_read(graph, files[0])
+  if asked.size >= 1000 {
+    panic("searches that could share a pass read {asked.size} bytes")
+  }
+
+  (short, long) = (best_time(reversed, files), best_time(graph, files))
+  if long > short * 10 {
+    panic("two searches take {long}, and {short} the other way round")
+  }
+}
+
+fn searcher(take searches: List<Search>) -> Signature { Signature { type_name: "", searches } }
+fn roomy(signatures: [Signature]) -> Graph { filetypes.build(signatures, 1 << 30) }
+
+fn offsets_read(graph: Graph, file: [u8]) -> List<Int> {
+  var asked = List<Int>()
+  found = graph.identify_with(offset => {
+    asked.push(offset)
+    file.get(offset)
+  })
+
+  if found is not none { panic("a file of letters should be unknown") }
+  asked
 }
 
 // The best of many short rounds isn't upset by a busy machine.

@@ -42,7 +42,12 @@ fn ragged_search(edit rng: Rng) -> Search {
   masked_search_in(first, last, letters(edit rng, size), masks)
 }
 
-fn letters(edit rng: Rng, count: Size) -> List<u8> {
+// Returns a search for eight random letters, which no other signature and no file will have.
+pub fn own_search(edit rng: Rng, first: Size, last: Size) -> Search {
+  search_in(first, last, letters(edit rng, 8))
+}
+
+pub fn letters(edit rng: Rng, count: Size) -> List<u8> {
   List.filled_by(count, _ => u8('a' + rng.below(26)))
 }
 
