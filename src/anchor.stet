@@ -8,6 +8,8 @@ import ./signature { Offset, Search, Signature }
 // Any file that the searcher matches has the key under the mask, at some offset in first..end.
 pub data Anchor { origin: Origin, key: u64, mask: u64, first: Offset, end: Size }
 
+pub fn Anchor.width(self) -> Int { @end - @first }
+
 // A key is from the fixed tests, or from some search, and starts some way into its pattern.
 pub type Origin = tests | search(Size, Size)
 

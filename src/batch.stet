@@ -14,6 +14,9 @@ pub data Batch { all: Searchers, first: Size, bytes: [u8] }
 // The offsets from lead before a sieve's start, up to but not including reach after it.
 pub data Span { lead: u8 = 0, reach: u32 = 0 }
 
+// A lead has this many values, which limits how far apart a sieve's ranges can begin.
+pub const lead_count = 256
+
 pub inline fn Span.covers(self, other: Span) -> Bool {
   @lead >= other.lead and @reach >= other.reach
 }

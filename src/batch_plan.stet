@@ -2,7 +2,7 @@
 // heuristics, and its work is audited.
 
 import ./anchor { Anchor, Origin }
-import ./batch { Member, Span }
+import ./batch { Member, Span, lead_count }
 import ./bundle
 import ./candidates { Candidates, Rank }
 import ./layout { Word }
@@ -25,7 +25,7 @@ pub fn plan(searching: Candidates, signatures: [Signature], room: Int) -> Planne
     if left < 0 { break }
 
     anchors = anchor.choose(searching, signatures, first, end)
-    groups = affordable(groups_of(anchors), edit left)
+    groups = affordable(groups_of(anchors), anchors, edit left)
     var members = members_of(groups, anchors)
     covers = covers_of(members, List.filled_by(members.size, index => {
       if anchors[index].origin is :tests { [] } else { searching.words_of(Rank(first + index)) }
@@ -43,41 +43,66 @@ pub fn plan(searching: Candidates, signatures: [Signature], room: Int) -> Planne
 // The members of one sieve. All their ranges have the offsets from its start up to common_end.
 data Group { head: Head, members: List<Int>, lowest_first: Offset, common_end: Size }
 
+// Wide ranges are grouped first, since a narrow one would shut out those that begin after it.
 fn groups_of(anchors: [Anchor]) -> List<Group> {
-  heads = anchors.map(chosen => Head {
-    start: chosen.first,
-    mask: chosen.mask,
-    is_for_tests: chosen.origin is :tests,
-  })
+  var order = List.filled_by(anchors.size, member => member), groups = List<Group>()
+  order.sort_by(member => (-u64(anchors[member].width()).bit_width(), anchors[member].first))
 
-  var order = List.filled_by(heads.size, member => member), groups = List<Group>()
-  order.sort_by(member => (heads[member].is_for_tests, heads[member].mask, heads[member].start))
+  // A group is listed under its mask, and the stretch of the file where its first member begins.
+  var listed = Map<(u64, Int), List<Int>>()
   for member in order {
-    (head, end) = (heads[member], anchors[member].end)
-    if edit groups.last() is some(group) and group.admits(head) {
-      group.head = head
-      group.members.push(member)
-      group.common_end = min(group.common_end, end)
-    } else {
-      groups.push(Group { head, members: [member], lowest_first: head.start, common_end: end })
+    chosen = anchors[member]
+    if find_group(chosen, groups, listed) is some(position) {
+      groups[position].add(member, chosen)
+      continue
     }
+
+    listed.get_or_insert((chosen.mask, chosen.first / lead_count), []).push(groups.size)
+    groups.push(Group {
+      head: Head { start: chosen.first, mask: chosen.mask, is_for_tests: chosen.origin is :tests },
+      members: [member],
+      lowest_first: chosen.first,
+      common_end: chosen.end,
+    })
   }
 
   groups
 }
 
+fn find_group(chosen: Anchor, groups: [Group], listed: Map<(u64, Int), List<Int>>) -> Int? {
+  for step in [0, -1, 1] {
+    near = listed.get((chosen.mask, chosen.first / lead_count + step)) else continue
+    if near.last_where(position => groups[position].admits(chosen)) is some(found) { return found }
+  }
+
+  none
+}
+
 // Sweeps spread out from the start. It's in every member's range, so a sweep for one member never
 // reads a byte that only another needs.
-fn Group.admits(self, later: Head) -> Bool {
-  later.is_for_tests == @head.is_for_tests
-    and later.mask == @head.mask
-    and later.start < @common_end
-    and later.start - @lowest_first <= u8.max_value()
+fn Group.admits(self, chosen: Anchor) -> Bool {
+  start = max(@head.start, chosen.first)
+  (chosen.origin is :tests) == @head.is_for_tests
+    and start < min(@common_end, chosen.end)
+    and start - min(@lowest_first, chosen.first) < lead_count
+}
+
+fn Group.add(edit self, member: Int, chosen: Anchor) {
+  @members.push(member)
+  @head.start = max(@head.start, chosen.first)
+  @lowest_first = min(@lowest_first, chosen.first)
+  @common_end = min(@common_end, chosen.end)
+}
+
+// One pass takes about as long as its widest member would by itself.
+fn Group.work_saved(self, anchors: [Anchor]) -> Int {
+  widths = @members.map(member => anchors[member].width())
+  widths.sum() - (widths.max() else panic("a group has a member"))
 }
 
 // Takes the groups that save the most work first, and passes over any that there's no room for.
-fn affordable(take groups: List<Group>, edit room: Int) -> List<Group> {
-  groups.sort_by_int(group => (1 - group.members.size) * (group.common_end - group.head.start))
+fn affordable(take groups: List<Group>, anchors: [Anchor], edit room: Int) -> List<Group> {
+  groups.sort_by_int(group => -group.work_saved(anchors))
   var chosen = List<Group>()
   for group in take groups {
     if group.members.size == 1 or chosen.size == layout.max_sieves { break }

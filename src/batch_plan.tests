@@ -40,3 +40,15 @@ test "a member follows one that's swept as far, whenever it would be" {
   expect planned(signatures, 1 << 20).hints.map(hint => hint.cover)
     == [none, 0, none, 2, none, none]
 }
+
+test "a narrow range doesn't keep wide ones apart" {
+  signatures = [
+    searcher("", 0, 900, "wide"),
+    searcher("", 1, 2, "thin"),
+    searcher("", 9, 900, "long"),
+    searcher("", 30, 31, "slim"),
+  ]
+
+  anchors = anchor.choose(Candidates.of(signatures, with_searches: true), signatures, 0, 4)
+  expect groups_of(anchors).map(group => group.members) == [[0, 2, 3], [1]]
+}
