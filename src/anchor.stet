@@ -10,6 +10,10 @@ pub data Anchor { origin: Origin, key: u64, mask: u64, first: Offset, end: Size 
 
 pub fn Anchor.width(self) -> Int { @end - @first }
 
+type Bits = (u64, u64)
+
+fn Anchor.bits(self) -> Bits { (@mask, @key) }
+
 // A key is from the fixed tests, or from some search, and starts some way into its pattern.
 pub type Origin = tests | search(Size, Size)
 
@@ -30,10 +34,12 @@ pub fn choose(
   var family_sizes = Map<List<Word>, Int>()
   for rank in first..end { family_sizes.increment(searching.words_of(Rank(rank))) }
 
+  crowds = crowd_sizes(family_sizes)
   choices = List.filled_by(end - first, member => {
     words = searching.words_of(Rank(first + member))
-    by_tests = words.flat_map(anchors_in_word)
-    if not by_tests.is_empty() and is_small(family_sizes[words], end - first) { return by_tests }
+    var by_tests = words.flat_map(anchors_in_word)
+    by_tests.retain(anchor => is_small(crowds[anchor.bits()], family_sizes[words], end - first))
+    if not by_tests.is_empty() { return by_tests }
 
     var by_searches = List<Anchor>()
     for index, search in signatures[searching.ranked[first + member].signature_index].searches {
@@ -43,22 +49,40 @@ pub fn choose(
     by_searches
   })
 
-  var users = Map<(u64, u64), Int>()
+  var users = Map<Bits, Int>()
   for anchors in choices {
-    for anchor in anchors { users.increment((anchor.mask, anchor.key)) }
+    for anchor in anchors { users.increment(anchor.bits()) }
   }
 
   choices.map(anchors => {
-    anchors.min_by(anchor => anchor.cost(users[(anchor.mask, anchor.key)]))
+    anchors.min_by(anchor => anchor.cost(users[anchor.bits()]))
       else panic("every pattern has an anchor")
   })
 }
 
-// A family is the searchers with the same fixed tests. If it's found by those, a file that passes
-// them is searched for each of its members in turn. Otherwise they share a pass, but every file has
-// to try the family's tests, which is some 16 times cheaper than a search.
-fn is_small(family_size: Int, searcher_count: Int) -> Bool {
-  family_size == 1 or 16 * family_size <= searcher_count / family_size
+// A family is the searchers with the same fixed tests, and a key's crowd is the most searchers with
+// that key whose fixed tests one file might pass. Families that test just the same bits expect
+// different values there, so only the largest of those counts.
+fn crowd_sizes(family_sizes: Map<List<Word>, Int>) -> Map<Bits, Int> {
+  var shapes = Map<List<Word>, Int>(), largest = Map<(Bits, Int), Int>()
+  for words, size in family_sizes {
+    shape = shapes.position_or_insert(words.map(word => Word { ..word, value: 0 }), 0)
+    for anchor in words.flat_map(anchors_in_word) {
+      edit most = largest.get_or_insert((anchor.bits(), shape), 0)
+      most = max(most, size)
+    }
+  }
+
+  var crowds = Map<Bits, Int>()
+  for (bits, _), size in largest { crowds.get_or_insert(bits, 0) += size }
+  crowds
+}
+
+// If a family is found by its fixed tests, a file that passes them may be searched for each of the
+// crowd in turn. Otherwise they share a pass, but every file has to try the family's tests, which
+// is some 16 times cheaper than a search.
+fn is_small(crowd_size: Int, family_size: Int, searcher_count: Int) -> Bool {
+  crowd_size == 1 or 16 * crowd_size <= searcher_count / family_size
 }
 
 // A key is marked in vain more often if many searchers have it, or if it's short. One with gaps in

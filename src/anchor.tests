@@ -38,3 +38,15 @@ test "a searcher is found by its fixed tests, unless many others have the same o
 
   expect keys_of(signatures) == ["box", "SVG", "RSS"]
 }
+
+test "nor is it found by them if one file could pass many others' too" {
+  for (offset, keys) in [(20, "xml xml"), (21, "SVG RSS")] {
+    signatures = [(20, u8(0), "svg"), (offset, u8(1), "rss")].map(((at, flag, word)) => Signature {
+      type_name: "",
+      tests: bytes_at(0, "xml") + filetypes.masked_bytes_at(at, [flag], [1]),
+      searches: [search_in(0, 9, word)],
+    })
+
+    expect keys_of(signatures).join(" ") == keys
+  }
+}
