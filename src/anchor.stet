@@ -2,6 +2,7 @@
 // and among the other searchers, and have a mask that many others have too.
 
 import ./candidates { Candidates, Rank }
+import ./census { Census, Offer }
 import ./layout { Word }
 import ./signature { Offset, Search, Signature }
 
@@ -17,6 +18,10 @@ fn Anchor.bits(self) -> Bits { (@mask, @key) }
 // A key is from the fixed tests, or from some search, and starts some way into its pattern.
 pub type Origin = tests | search(Size, Size)
 
+fn Anchor.search_index(self) -> Size? {
+  if @origin is :search(index, _) { index } else { none }
+}
+
 // Every key from a pattern ignores letter case, so that searches which do can share a sieve with
 // those which don't.
 const caseless: u8 = 0xdf
@@ -31,45 +36,90 @@ pub fn choose(
   first: Size,
   end: Size,
 ) -> List<Anchor> {
-  var family_sizes = Map<List<Word>, Int>()
-  for rank in first..end { family_sizes.increment(searching.words_of(Rank(rank))) }
-
-  crowds = crowd_sizes(family_sizes)
-  choices = List.filled_by(end - first, member => {
-    words = searching.words_of(Rank(first + member))
-    var by_tests = words.flat_map(anchors_in_word)
-    by_tests.retain(anchor => is_small(crowds[anchor.bits()], family_sizes[words], end - first))
-    if not by_tests.is_empty() { return by_tests }
-
-    var by_searches = List<Anchor>()
-    for index, search in signatures[searching.ranked[first + member].signature_index].searches {
-      by_searches.append(anchors_in_search(search, index))
-    }
-
-    by_searches
-  })
-
+  members = needs_of(searching, signatures, first, end)
+  choices = choices_of(members)
   var users = Map<Bits, Int>()
   for anchors in choices {
     for anchor in anchors { users.increment(anchor.bits()) }
   }
 
-  choices.map(anchors => {
-    anchors.min_by(anchor => anchor.cost(users[anchor.bits()]))
-      else panic("every pattern has an anchor")
+  // These have the best anchor in each search, unless the member is found by its fixed tests.
+  finalists = choices.map(anchors => best_by_search(anchors, users))
+  offers = List.filled_by(members.size, member => {
+    offers_of(members[member].searches, finalists[member], users)
+  })
+
+  counts = Census.of(offers)
+  List.filled_by(members.size, member => {
+    index = counts.cheapest(offers[member]) else return best_of(choices[member], users)
+    (needs, chosen) = (members[member], finalists[member][index])
+
+    // A small family only gains by leaving a crowd if it has a pass to share.
+    is_alone = counts.neighbor_count(offers[member][index]) == 1
+    if is_alone and is_small(needs.family_size, needs.family_size, members.size) {
+      return needs.words.flat_map(anchors_in_word).first() else chosen
+    }
+
+    chosen
   })
 }
 
-// A family is the searchers with the same fixed tests, and a key's crowd is the most searchers with
-// that key whose fixed tests one file might pass. Families that test just the same bits expect
-// different values there, so only the largest of those counts.
-fn crowd_sizes(family_sizes: Map<List<Word>, Int>) -> Map<Bits, Int> {
+// A searcher's fixed tests and its searches. Its family is the members with the same fixed tests.
+data Needs { words: [Word], searches: [Search], family_size: Int }
+
+fn needs_of(searching: Candidates, signatures: [Signature], first: Size, end: Size) -> List<Needs> {
+  var family_sizes = Map<List<Word>, Int>()
+  for rank in first..end { family_sizes.increment(searching.words_of(Rank(rank))) }
+
+  List.filled_by(end - first, member => {
+    words = searching.words_of(Rank(first + member))
+    given = signatures[searching.ranked[first + member].signature_index]
+    Needs { words, searches: given.searches, family_size: family_sizes[words] }
+  })
+}
+
+// Returns the anchors that each member could have, which are all from its tests or its searches.
+fn choices_of(members: [Needs]) -> List<List<Anchor>> {
+  crowds = crowd_sizes(members)
+  members.map(needs => {
+    var anchors = needs.words.flat_map(anchors_in_word)
+    anchors.retain(anchor => is_small(crowds[anchor.bits()], needs.family_size, members.size))
+    if anchors.is_empty() {
+      for index, search in needs.searches { anchors.append(anchors_in_search(search, index)) }
+    }
+
+    anchors
+  })
+}
+
+fn best_of(anchors: [Anchor], users: Map<Bits, Int>) -> Anchor {
+  anchors.min_by(anchor => anchor.cost(users[anchor.bits()]))
+    else panic("every pattern has an anchor")
+}
+
+fn best_by_search(anchors: [Anchor], users: Map<Bits, Int>) -> List<Anchor> {
+  if anchors[0].origin is :tests { return [] }
+  anchors.chunks_by(anchor => anchor.search_index()).map(run => best_of(run, users))
+}
+
+fn offers_of(searches: [Search], finalists: [Anchor], users: Map<Bits, Int>) -> List<Offer> {
+  from searches
+
+  List.filled_by(finalists.size, index => {
+    anchor = finalists[index]
+    Offer { search: searches[index], mask: anchor.mask, marks: anchor.cost(users[anchor.bits()]).0 }
+  })
+}
+
+// A key's crowd is the most members with that key whose fixed tests one file might pass. Families
+// that test just the same bits expect different values there, so only the largest of those counts.
+fn crowd_sizes(members: [Needs]) -> Map<Bits, Int> {
   var shapes = Map<List<Word>, Int>(), largest = Map<(Bits, Int), Int>()
-  for words, size in family_sizes {
-    shape = shapes.position_or_insert(words.map(word => Word { ..word, value: 0 }), 0)
-    for anchor in words.flat_map(anchors_in_word) {
+  for needs in members {
+    shape = shapes.position_or_insert(needs.words.map(word => Word { ..word, value: 0 }), 0)
+    for anchor in needs.words.flat_map(anchors_in_word) {
       edit most = largest.get_or_insert((anchor.bits(), shape), 0)
-      most = max(most, size)
+      most = max(most, needs.family_size)
     }
   }
 
