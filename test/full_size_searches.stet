@@ -17,6 +17,7 @@ fn main() {
   check_many_fixed_tests(edit rng)
   check_narrow_among_wide(edit rng)
   check_either_order(edit rng)
+  check_common_first_search(edit rng)
   check_worst_file()
 }
 
@@ -119,6 +120,26 @@ fn check_either_order(edit rng: Rng) {
   (short, long) = (best_time(reversed, files), best_time(graph, files))
   if long > short * 10 {
     panic("two searches take {long}, and {short} the other way round")
+  }
+}
+
+fn check_common_first_search(edit rng: Rng) {
+  signatures = List.filled_by(5000, _ => {
+    searcher([search_in(0, 16, "<?xml"), own_search(edit rng, 0, 4000)])
+  })
+
+  (few, many) = (roomy(signatures[..50]), roomy(signatures))
+  highest = offsets_read(many, words.letters(edit rng, 4096)).max() else panic("nothing was read")
+  if highest > 100 {
+    panic("every signature had lost, but offset {highest} was read")
+  }
+
+  for start in ["", "<?xml"] {
+    files = List.filled_by(200, _ => start.bytes + words.letters(edit rng, 4096 - start.size))
+    (short, long) = (best_time(few, files), best_time(many, files))
+    if long > short * 10 {
+      panic("5000 with one first search take {long}, and 50 take {short}")
+    }
   }
 }
 

@@ -61,6 +61,48 @@ test "a shared pass stops at the winner, even after a better signature was half 
   expect_reading(graph, [(9, "TAIL"), (20, "HEAD"), (70, "MARK")], "mark", 73)
 }
 
+fn xml_formats(xml_priority: Int?) -> List<Signature> {
+  xml = search_in(0, 16, "<?xml")
+  var formats: List<Signature> = [
+    Signature {
+      type_name: "svg",
+      priority: 50,
+      searches: [xml, search_in(0, 65_535, "<svg xmlns")],
+    },
+    Signature {
+      type_name: "rss",
+      priority: 50,
+      searches: [xml, search_in(0, 65_535, "<rss version")],
+    },
+  ]
+
+  if xml_priority is some(priority) { formats.insert(0, searcher("xml", priority, xml)) }
+  formats
+}
+
+fn tight_or_roomy(signatures: [Signature]) -> Graph {
+  filetypes.build(signatures, each(smallest_limit(signatures), 1 << 24))
+}
+
+test "no wide range is scanned once every signature's first search has failed" {
+  graph = tight_or_roomy(xml_formats(each(90, 10, none)))
+  (found, asked) = read(graph, "x".repeat(70_000))
+  expect found is none and asked.all(offset => offset <= 100)
+}
+
+test "it's still scanned if the first search passes" {
+  for (priority, type_name, size) in [(90, "xml", 0), (10, "svg", 10)] {
+    graph = tight_or_roomy(xml_formats(priority))
+    file = "<?xml".pad_end(60_000, 'x') + "<svg xmlns".pad_end(10_000, 'x')
+    found = graph.identify_with(offset => file.get(offset))
+    expect found == graph.identify(file)
+      and found is some(winner)
+      and winner.type_name == type_name
+      and winner.evidence.map(shown => Int(shown.offset))
+        == List.filled_by(5, i => i) + List.filled_by(size, i => 60_000 + i)
+  }
+}
+
 // A search may be read up to the end of its earliest match, but only if its signature passes its
 // fixed tests, and isn't outranked by the winner.
 fn allowed_offsets(signatures: [Signature], file: [u8]) -> List<Bool> {
