@@ -56,6 +56,15 @@ test "with searches too, it fits and agrees with trying every start" (seed: u64,
   }
 }
 
+test "it agrees where narrow searches come before wide ones" (seed: u64, count: u8) {
+  var rng = random.new(seed)
+  signatures = samples.staged_searchers(edit rng, count % 40)
+  graph = Graph.load(filetypes.build(signatures, 1 << 20).bytes)
+  for _ in 0..20 {
+    expect_plain_answer(graph, signatures, samples.staged_text(edit rng, signatures))
+  }
+}
+
 test "it agrees on a catalog like libmagic's, with files that end inside a signature" (
   seed: u64,
   count: u8,

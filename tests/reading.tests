@@ -140,6 +140,41 @@ test "at any limit, a search is only read while it could win" (seed: u64, count:
   }
 }
 
+// Returns the end of what's needed, if each signature stops at the first of its searches to fail.
+fn needed_end(signatures: [Signature], file: [u8]) -> Int {
+  var end = 0
+  for given in signatures.sorted_by(given => -given.priority) {
+    var is_alive = given.tests.all(wanted => plain.passes(wanted, file))
+    for search in given.searches {
+      if not is_alive { break }
+
+      start = plain.earliest(search, file)
+      end = max(end, (start else search.last) + search.values.size)
+      is_alive = start is not none
+    }
+
+    if is_alive { break }
+  }
+
+  end
+}
+
+test "at any limit, a wide range is only scanned if the narrow searches before it pass" (
+  seed: u64,
+  count: u8,
+) {
+  var rng = random.new(seed)
+  signatures = samples.staged_searchers(edit rng, count % 40)
+  for spare in [0, rng.below(3000), 100_000] {
+    graph = filetypes.build(signatures, smallest_limit(signatures) + spare)
+    for _ in 0..8 {
+      file = samples.staged_text(edit rng, signatures)
+      end = max(needed_end(signatures, file), samples.narrow_end)
+      expect (read(graph, file).1.max() else 0) < end
+    }
+  }
+}
+
 test "a file that shrinks as it's searched is only shown bytes that it gave" (seed: u64) {
   var rng = random.new(seed)
   signatures = samples.random_searchers(edit rng, 60)

@@ -91,6 +91,44 @@ pub fn random_text(edit rng: Rng, signatures: [Signature]) -> List<u8> {
   file
 }
 
+// A staged signature's fixed tests and narrow searches all end before this offset.
+pub const narrow_end = 100
+
+// Each has some narrow searches, which few or many of the others have too, and then some wide ones.
+pub fn staged_searchers(edit rng: Rng, count: Size) -> List<Signature> {
+  narrow = List.filled_by(1 << rng.below(6), _ => random_search(edit rng, 40, rng.below(40)))
+  first_count = [1, 100, 900][rng.below(3)]
+  List.filled_by(count, index => {
+    var searches = List.filled_by(1 + rng.below(3), _ => narrow[rng.below(narrow.size)])
+    for _ in 0..[1, 1, 2, 1, 0][index % 5] {
+      searches.push(random_search(edit rng, first_count, 512 + rng.below(500)))
+    }
+
+    tests = filetypes.bytes_at(0, ["", "", "a", "b"][rng.below(4)])
+    Signature { type_name: "type {index}", priority: rng.below(3), tests, searches }
+  })
+}
+
+fn random_search(edit rng: Rng, first_count: Size, spread: Size) -> Search {
+  first = rng.below(first_count)
+  filetypes.search_in(first, first + spread, random_word(edit rng, letters, 4))
+}
+
+// Writes the first few patterns of a few signatures over text, sometimes with a wrong letter case.
+pub fn staged_text(edit rng: Rng, signatures: [Signature]) -> List<u8> {
+  var file = List.filled(2000, letters[rng.below(3)])
+  for _ in 0..min(rng.below(3), signatures.size) {
+    searches = signatures[rng.below(signatures.size)].searches
+    for search in searches[..1 + rng.below(searches.size)] {
+      start = search.first + rng.below(search.last - search.first + 1)
+      catalogs.stamp_pattern(search, start, edit file)
+      if rng.chance(0.1) { file[start] ^= 0x20 }
+    }
+  }
+
+  file
+}
+
 // Most generated signatures have searches, and so stay out of the decision graph.
 pub fn without_searches(signatures: [Signature]) -> List<Signature> {
   signatures.map(given => Signature { ..given, searches: [] })
