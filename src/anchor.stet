@@ -6,8 +6,9 @@ import ./census { Census, Offer }
 import ./layout { Word }
 import ./signature { Offset, Search, Signature }
 
-// Any file that the searcher matches has the key under the mask, at some offset in first..end.
-pub data Anchor { origin: Origin, key: u64, mask: u64, first: Offset, end: Size }
+// Any file that the searcher matches has the key under the mask, at some offset in first..end. It's
+// only worth looking for once the searcher's first few searches, its prechecks, have passed.
+pub data Anchor { origin: Origin, key: u64, mask: u64, first: Offset, end: Size, prechecks: u8 = 0 }
 
 pub fn Anchor.width(self) -> Int { @end - @first }
 
@@ -28,6 +29,9 @@ const caseless: u8 = 0xdf
 
 // A key with this many bits is seldom in a file by chance.
 const ample_bits = 21
+
+// A key is from one of the first so many searches, so that all those before it can be prechecks.
+const max_keyed_searches = 256
 
 // Returns an anchor for each searcher, in the order of their ranks.
 pub fn choose(
@@ -60,7 +64,7 @@ pub fn choose(
       return needs.words.flat_map(anchors_in_word).first() else chosen
     }
 
-    chosen
+    Anchor { ..chosen, prechecks: u8(counts.precheck_count(offers[member], index)) }
   })
 }
 
@@ -85,7 +89,9 @@ fn choices_of(members: [Needs]) -> List<List<Anchor>> {
     var anchors = needs.words.flat_map(anchors_in_word)
     anchors.retain(anchor => is_small(crowds[anchor.bits()], needs.family_size, members.size))
     if anchors.is_empty() {
-      for index, search in needs.searches { anchors.append(anchors_in_search(search, index)) }
+      for index, search in needs.searches.first_items(max_keyed_searches) {
+        anchors.append(anchors_in_search(search, index))
+      }
     }
 
     anchors

@@ -21,19 +21,30 @@ pub inline fn Span.covers(self, other: Span) -> Bool {
   @lead >= other.lead and @reach >= other.reach
 }
 
-// Its key is somewhere in its span. Its followers are the members right after it that need no more
-// of the file to be swept than it and the earlier members do.
-pub data Member { sieve: u8 = layout.no_sieve, span: Span = Span {}, followers: u16 = 0 }
+// Its key is somewhere in its span. That's only swept once the file has passed its fixed tests and
+// its prechecks, which are its first few searches. Its followers are the members right after it
+// that need no more of the file to be swept than it and the earlier members do.
+pub data Member {
+  sieve: u8 = layout.no_sieve,
+  span: Span = Span {},
+  followers: u16 = 0,
+  prechecks: u8 = 0,
+}
 
 pub fn Member.to_bits(self) -> u64 {
-  u64(@sieve) | (u64(@span.lead) << 8) | (u64(@followers) << 16) | (u64(@span.reach) << 32)
+  u64(@sieve)
+    | (u64(@span.lead) << 8)
+    | (u64(@followers) << 16)
+    | (u64(@span.reach) << 32)
+    | (u64(@prechecks) << 56)
 }
 
 inline fn Member.from_bits(bits: u64) -> Member {
   Member {
     sieve: u8.wrap(bits),
-    span: Span { lead: u8.wrap(bits >> 8), reach: u32(bits >> 32) },
+    span: Span { lead: u8.wrap(bits >> 8), reach: u32(bits >> 32) & 0xff_ffff },
     followers: u16.wrap(bits >> 16),
+    prechecks: u8(bits >> 56),
   }
 }
 

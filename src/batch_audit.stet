@@ -29,8 +29,10 @@ pub spec fn has_key(batch: Batch, index: Int) -> Bool {
 
 // Whether a member's span is swept when its turn comes.
 pub spec fn is_due(batch: Batch, index: Int, file: [u8]) -> Bool {
-  batch.sieve(batch.member(index).sieve).head.is_for_tests
-    or shape.matches(batch.all.list, batch.searcher(index).record, file)
+  (member, searcher) = (batch.member(index), batch.searcher(index))
+  batch.sieve(member.sieve).head.is_for_tests
+    or (shape.matches(batch.all.list, searcher.record, file)
+      and searcher.has_first(member.prechecks, file))
 }
 
 pub spec fn covers(batch: Batch, cover: Int, index: Int) -> Bool {
@@ -106,12 +108,30 @@ fn cover_passes(batch: Batch, cover: Size, index: Size) -> Bool {
   if narrow.sieve == layout.no_sieve or wide.sieve != narrow.sieve { return false }
   if not wide.span.covers(narrow.span) { return false }
 
+  (earlier, later) = (batch.load_searcher(cover), batch.load_searcher(index))
   batch.load_sieve(wide).head.is_for_tests
-    or asks_no_more(
-      batch.all.list,
-      batch.load_searcher(cover).record,
-      batch.load_searcher(index).record,
-    )
+    or (asks_no_more(batch.all.list, earlier.record, later.record)
+      and wide.prechecks <= narrow.prechecks
+      and begin_alike(earlier, later, wide.prechecks))
+}
+
+// Whether two searchers have the same first few patterns.
+fn begin_alike(searcher: Searcher, other: Searcher, count: Size) -> Bool {
+  proved require searcher.is_well_formed(), other.is_well_formed()
+  claim if result {
+    count <= other.pattern_count()
+      and every i in 0..count { searcher.pattern(i) == other.pattern(i) }
+  }
+
+  if count > min(bundle.load_count(searcher.patterns), bundle.load_count(other.patterns)) {
+    return false
+  }
+
+  for i in 0..count {
+    if searcher.load_pattern(i) != other.load_pattern(i) { return false }
+  }
+
+  true
 }
 
 // Whether a record's words, if it has any, are the first of another's.

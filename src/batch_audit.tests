@@ -24,6 +24,11 @@ test "sieves of overlapping searches pass their audit at any limit" (seed: u64, 
   }
 }
 
+test "sieves with prechecks pass their audit" (seed: u64, count: u8) {
+  var rng = random.new(seed)
+  expect_no_fallback(samples.staged_searchers(edit rng, count), 1 << 20)
+}
+
 test "sieves with extreme offsets and masks pass their audit" (signatures: List<Signature>) {
   expect_no_fallback(signatures + signatures, 1 << 20)
 }

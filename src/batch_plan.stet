@@ -7,7 +7,7 @@ import ./bundle
 import ./candidates { Candidates, Rank }
 import ./layout { Word }
 import ./sieve { Head, Key }
-import ./signature { Offset, Signature }
+import ./signature { Offset, Search, Signature }
 
 // What an audit needs to be told of a searcher: where its key is from, and if it's a follower, an
 // earlier member whose sweep covers its own.
@@ -28,7 +28,13 @@ pub fn plan(searching: Candidates, signatures: [Signature], room: Int) -> Planne
     groups = affordable(groups_of(anchors), anchors, edit left)
     var members = members_of(groups, anchors)
     covers = covers_of(members, List.filled_by(members.size, index => {
-      if anchors[index].origin is :tests { [] } else { searching.words_of(Rank(first + index)) }
+      if anchors[index].origin is :tests { return Conditions {} }
+
+      given = signatures[searching.ranked[first + index].signature_index]
+      Conditions {
+        words: searching.words_of(Rank(first + index)),
+        prechecks: given.searches[..anchors[index].prechecks],
+      }
     }))
 
     count_followers(covers, edit members)
@@ -122,29 +128,37 @@ fn members_of(groups: [Group], anchors: [Anchor]) -> List<Member> {
     start = group.head.start
     for index in group.members {
       span = Span { lead: u8(start - anchors[index].first), reach: u32(anchors[index].end - start) }
-      members[index] = Member { sieve: u8(layout.first_sieve + position), span }
+      members[index] = Member {
+        sieve: u8(layout.first_sieve + position),
+        span,
+        prechecks: anchors[index].prechecks,
+      }
     }
   }
 
   members
 }
 
+// A member is only swept if the file passes these.
+data Conditions { words: List<Word> = [], prechecks: List<Search> = [] }
+
 // Returns an earlier member for each, if it can find one, that's swept whenever it would be, and at
-// least as far. A member is only swept if the file passes its conditions.
-fn covers_of(members: [Member], conditions: [[Word]]) -> List<Size?> {
-  var leaders = Map<(u8, List<Word>), List<Size>>()
+// least as far.
+fn covers_of(members: [Member], conditions: [Conditions]) -> List<Size?> {
+  var leaders = Map<(u8, Conditions), List<Size>>()
   List.filled_by(members.size, index => {
     member = members[index]
     if member.sieve == layout.no_sieve { return none }
 
-    for words in [conditions[index][..0], conditions[index]] {
-      earlier = leaders.get((member.sieve, copy words)) else continue
+    own = conditions[index]
+    for implied in [Conditions {}, Conditions { words: own.words }, own] {
+      earlier = leaders.get((member.sieve, implied)) else continue
       if earlier.last_where(other => members[other].span.covers(member.span)) is some(cover) {
         return cover
       }
     }
 
-    leaders.get_or_insert((member.sieve, copy conditions[index]), []).push(index)
+    leaders.get_or_insert((member.sieve, own), []).push(index)
     none
   })
 }

@@ -52,3 +52,12 @@ test "a narrow range doesn't keep wide ones apart" {
   anchors = anchor.choose(Candidates.of(signatures, with_searches: true), signatures, 0, 4)
   expect groups_of(anchors).map(group => group.members) == [[0, 2, 3], [1]]
 }
+
+test "a member only follows one with prechecks if it has the same ones" {
+  signatures = List.filled_by(6, i => Signature {
+    type_name: "",
+    searches: [search_in(0, 9, ["xml", "rtf"][i % 2]), search_in(0, 9000, "tag{i}")],
+  })
+
+  expect planned(signatures, 1 << 20).hints.map(hint => hint.cover) == [none, none, 0, 1, 0, 1]
+}

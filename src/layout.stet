@@ -137,7 +137,8 @@ pub inline fn pattern_size(value_count: Size) -> Int { pattern_values + 2 * valu
 pub const batch_size = 8192
 
 // A batch is a bundle of its members, which are a u64 each, and then its sieves. A member names its
-// sieve by that position.
+// sieve by that position. Its top byte counts its prechecks. Versions from before those wrote 0
+// there, and refuse a graph that has anything else.
 pub const batch_members = 0
 pub const member_size = 8
 pub const no_sieve: u8 = 0

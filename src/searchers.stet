@@ -60,6 +60,11 @@ pub spec fn Searcher.matches(self, file: [u8]) -> Bool {
   shape.matches(@list, @record, file) and every i in 0..@pattern_count() { @pattern(i).is_in(file) }
 }
 
+// Whether the file has its first few patterns, or all of them if it has fewer.
+pub spec fn Searcher.has_first(self, count: Int, file: [u8]) -> Bool {
+  every i in 0..min(count, @pattern_count()) { @pattern(i).is_in(file) }
+}
+
 pub spec fn Searcher.is_confirmed<S: Source>(self, input: S) -> Bool {
   records.is_confirmed(@list, @record, input)
     and every i in 0..@pattern_count() { @pattern(i).is_confirmed(input) }
@@ -175,9 +180,30 @@ pub fn Searcher.passes<S: Source, E>(
     if succeeds and agrees(input, file) and @matches(file) { result }
   }
 
-  if not records.matches(@list, @record, edit input, byte_at) { return false }
-  for i in 0..bundle.load_count(@patterns) {
-    invariant has_read_on(old input, input) and records.is_confirmed(@list, @record, input)
+  records.matches(@list, @record, edit input, byte_at)
+    and @passes_first(bundle.load_count(@patterns), edit input, byte_at)
+}
+
+// Tries its first few searches, in order.
+pub inline fn Searcher.passes_first<S: Source, E>(
+  self,
+  count: Size,
+  edit input: S,
+  byte_at: fn(Offset) -> u8? fails E,
+) -> Bool fails E {
+  proved require @is_well_formed()
+  claim if succeeds { source.is_faithful(old input, input) }
+  claim if succeeds { has_read_on(old input, input) }
+  claim if succeeds and result {
+    every i in 0..min(count, @pattern_count()) { @pattern(i).is_confirmed(input) }
+  }
+
+  claim every file: List<u8> {
+    if succeeds and agrees(input, file) and @has_first(count, file) { result }
+  }
+
+  for i in 0..min(count, bundle.load_count(@patterns)) {
+    invariant has_read_on(old input, input)
     invariant every k in 0..i { @pattern(k).is_confirmed(input) }
 
     if not @load_pattern(i).passes(edit input, byte_at) { return false }

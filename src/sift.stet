@@ -151,7 +151,7 @@ inline fn Progress.take_turn<S: Source, E>(
     and batch.load_searcher(index).passes(edit input, byte_at)
 }
 
-// Returns false if the member's sieve or its fixed tests rule it out.
+// Returns false if the member's sieve, its fixed tests or its prechecks rule it out.
 inline fn Progress.may_match<S: Source, E>(
   edit self,
   batch: Batch,
@@ -174,9 +174,9 @@ inline fn Progress.may_match<S: Source, E>(
 
   if not @covers(member) {
     (searcher, sieve) = (batch.load_searcher(index), batch.load_sieve(member))
-    if not (sieve.head.is_for_tests
-        or records.matches(searcher.list, searcher.record, edit input, byte_at)) {
-      return false
+    if not sieve.head.is_for_tests {
+      if not records.matches(searcher.list, searcher.record, edit input, byte_at) { return false }
+      if not searcher.passes_first(member.prechecks, edit input, byte_at) { return false }
     }
 
     swept = widen(sieve, @swept[member.sieve], member.span, index, edit @marks, edit input, byte_at)

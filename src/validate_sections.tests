@@ -5,7 +5,8 @@ import ../tests/samples
 
 const sample_files: List<Text> = ["", "<?xml", "<?xml <rss <svg", "<sv", "BOX LID TOP", "BAG ZIP"]
 
-// It has searches that are alike, fixed tests beside some, and one that ends at the last offset.
+// It has searches that are alike, fixed tests or a precheck beside some, and one that ends at the
+// last offset.
 fn sample_graph() -> List<u8> {
   last = (1 << 56) - 4
   signatures = [
@@ -18,6 +19,7 @@ fn sample_graph() -> List<u8> {
       searches: [search_in(3, 9, "LID"), search_in(3, 9, "TOP")],
     },
     Signature { type_name: "bag", tests: bytes_at(0, "BAG"), searches: [search_in(3, 9, "ZIP")] },
+    Signature { type_name: "gpx", searches: [search_in(0, 1, "<?"), search_in(0, 90, "<gpx")] },
     Signature { type_name: "far", searches: [search_in(last - 9, last, "away")] },
     Signature { type_name: "end", searches: [search_in(last - 5, last, "!!!!")] },
   ]

@@ -140,20 +140,18 @@ test "at any limit, a search is only read while it could win" (seed: u64, count:
   }
 }
 
-// Returns the end of what's needed, if each signature stops at the first of its searches to fail.
+// Returns the end of what may be read, if each signature stops at a narrow search that fails.
 fn needed_end(signatures: [Signature], file: [u8]) -> Int {
   var end = 0
   for given in signatures.sorted_by(given => -given.priority) {
-    var is_alive = given.tests.all(wanted => plain.passes(wanted, file))
+    if not given.tests.all(wanted => plain.passes(wanted, file)) { continue }
     for search in given.searches {
-      if not is_alive { break }
-
       start = plain.earliest(search, file)
       end = max(end, (start else search.last) + search.values.size)
-      is_alive = start is not none
+      if start is none and search.last < samples.narrow_end { break }
     }
 
-    if is_alive { break }
+    if plain.best_signature([given], file) is not none { break }
   }
 
   end
