@@ -1,7 +1,7 @@
 @./filetypes
 =Graph_identify#449dcd83 57d4d191 8388608 cb108070f68000018000010110dd80253e8000028083b901000180d15a8070f68000018000010110dd80253e80000280585b0100018010dd8035a80110dd80cb107e70f67e00017e00010110dd7e253e7e00027e36cd0100017e585b7e00017e000180000080
-=Graph_identify_with#64e5b38f 49c54ee3 1024 d15a8070f68000018000010110dd80253e8000028083b9010001805d4880bab7800001018c4e803a2f801b748fa3418fdf558e00018bcb108dabc3800001010001800001805bae8d00018900018c10dd8d0001899dac8c1b748c00018c00018110dd8c1b748c92e48c585b0100018c00018110dd8ee7938d585b8300018dbb348fabc38000017e00017ecb108070f68000018000010110dd80253e80000280585b0100018010dd803e400110dd80cb107e70f67e00017e00010110dd7e253e7e00027e36cd0100017e585b7e00017e000180000080
-=Graph_identify_with#91e784c1 2c70572b 524288 d15a8070f68000018000010110dd80253e8000028083b9010001805d4880bab7800001018c4e803a2f801b748fa3418fdf558e00018bcb108dabc3800001010001800001805bae8d00018900018c10dd8d000189cb108c1b748c00018c00018010dd8c1b748c92e48c585b0100018c00018010dd8ee7938d585b8300018dbb348fabc38000017e00017ecb108070f68000018000010110dd80253e80000280585b0100018010dd803e400110dd80cb107e70f67e00017e00010110dd7e253e7e00027e36cd0100017e585b7e00017e000180000080
+=Graph_identify_with#64e5b38f f3162c3e 1024 d15a8070f68000018000010110dd80253e8000028083b9010001805d4880bab7800001018c4e803a2f801b748fa3418fdf558e00018bcb108d420c8000018000010110dd80585b8000010110dd80b9c4010001010001010001800001805bae8d00018900018c10dd8d0001899dac8c1b748c00018c00018110dd8c1b748c92e48c3c3f0100018c00018110dd8ee7938d585b8300018dbb348fabc38000017e00017ecb108070f68000018000010110dd80253e80000280585b0100018010dd803e400110dd80cb107e70f67e00017e00010110dd7e253e7e00027e36cd0100017e585b7e00017e000180000080
+=Graph_identify_with#91e784c1 c3f051c1 524288 d15a8070f68000018000010110dd80253e8000028083b9010001805d4880bab7800001018c4e803a2f801b748fa3418fdf558e00018bcb108d420c8000018000010110dd80585b8000010110dd80b9c4010001010001010001800001805bae8d00018900018c10dd8d000189cb108c1b748c00018c00018010dd8c1b748c92e48c3c3f0100018c00018010dd8ee7938d585b8300018dbb348fabc38000017e00017ecb108070f68000018000010110dd80253e80000280585b0100018010dd803e400110dd80cb107e70f67e00017e00010110dd7e253e7e00027e36cd0100017e585b7e00017e000180000080
 =bytes_at#af952545 7bfaba77 2048 0001801b74863f7e86000080
 @./src/answer
 =describe#08558633 bb2f3f66 262144 af0480
@@ -22,7 +22,8 @@
 =choose_selector#3d943a04 b690f7d2 16384 8fbe80cb107e0000781b74800000701b7480585b801b7485ee6b85ad10817f4b85bb3485000177000180000280b75377000080
 =target_size#c9bfe5e9 d289a101 131072 10dd800000802a327a
 @./src/candidates
-=Candidates_of#719eb25f 058288e2 64 585b801b7499b24d99bb3497bb3499585b801b74998b0d993e8097585b97abc301585b01000297630e01abc3970001970001971b7497a3b897000197bb3401000101000197000101bb34992a3280
+=Candidates_of#719eb25f 42d72610 64 585b801b7499b24d99bb3497bb3499585b801b74998b0d993e8097000297630e01abc3970001970001971b7497a3b897000197bb3401000101000197bb34992a3280
+=add_tests#bfb87150 1814564b 262144 3e8080585b80abc301585b01000080000001
 =has_rising_offsets#dfdf794a cbd35755 262144 0001801b748670f686000001bb3486000080
 @./src/columns
 =Columns_gather#2d7b14e5 220f1337 16384 0001801b74894039891b748cae728aa3b88f5f7b8f7a988f0001875c4f8f93a28f96fe8f000001bb348abb34890001801b74875e77871b7480725d6e0001801b7489c93b891b748cae728aa3b88f5f7b8f6e138f93a28f96fe8f000001bb348abb34890001801b7487bb3487000080
@@ -55,9 +56,9 @@
 =record_size#6d318491 b397f1f6 8388608 393080
 =to_place#8f534ad7 d63ee1eb 524288 11c080
 @./src/lookup
-=follow#4330b1a4 3a35bbed 4194304 258680a3b883af2082af207f419f7fcb1081bfd280346d80000173a3b8773d34766c7176fc477600016f00017000000100017100028000017f00017c00017e00027fc93b7ec93b7f09838010dd7f13437e00017e000176a3b877d5b077001177d9487400017500000100017310dd7ee3f27e00017b2abb7c00017e00017510dd7ec93b7cc93b7c00017e10dd7d113b01a0020100010123250100010110dd01c93b01c93b01000101c93b7d1b747f358e7f88597ecb1080bfd280346d80000177a3b87a3d347a6c717afc477900017100017500000100017300028000017e00017d00017b00027ebb347ec93b7d00017d00017f000181000080
-=follow_on_demand#00094284 3a35bbed 8192 258680a3b882af2080af207b419f7bcb107dbfd27c346d0100017ca3b8803d347f6c717ffc477f00017a00016b00000100017a00027c00017a00017a00017900027bc93b79c93b7b09837f10dd7f13437f00010100017fa3b883d5b082001182d9488200017100000100017f10dd7fe3f27f00017e2abb7b00017f00017110dd7fc93b7bc93b7e00017f10dd78113b01a0020100010123250100010110dd01c93b01c93b01000101c93b781b747b358e7a885979cb107cbfd27b346d0100017ba3b87f3d347f6c717ffc477f00017800017000000100017a00027b00017a000178000176000279bb3479c93b7800017800017f000180000080
-=follow_on_demand#2c147e23 3a35bbed 2097152 258680a3b882af2080af207c419f7ccb107dbfd27c346d0100017ca3b8803d347f6c717ffc477f00017a00016900000100017a00027c00017a00017a00017900027cc93b79c93b7c09838010dd7f13437f00010100017fa3b883d5b082001182d9488200017100000100017f10dd7fe3f27f00017e2abb7b00017f00017110dd7fc93b7bc93b7e00017f10dd78113b01a0020100010123250100010110dd01c93b01c93b01000101c93b781b747b358e7b88597acb107cbfd27b346d0100017ba3b87f3d347f6c717ffc477f00017900016f00000100017a00027b00017a00017900017600027abb347ac93b7800017800017f000180000080
+=follow#4330b1a4 cdcaf765 4194304 258680a3b883af2082af207f419f7fcb1081bfd280346d80000173a3b8773d34766c7176fc477600016f00017000000100017100028000017f00017c00017e00027fc93b7ec93b7f09838010dd7f13437e00017e1b747a55bb7993a277001177d94874bb347900017500000100017310dd7ee3f27e00017b2abb7c00017e00017510dd7ec93b7cc93b7c00017e10dd7d113b01a0020100010123250100010110dd01c93b01c93b01000101c93b7d1b747f358e7f88597ecb1080bfd280346d80000177a3b87a3d347a6c717afc477900017100017500000100017300028000017e00017d00017b00027ebb347ec93b7d00017d00017f000181000080
+=follow_on_demand#00094284 cdcaf765 8192 258680a3b882af2080af207b419f7bcb107dbfd27c346d0100017ca3b8803d347f6c717ffc477f00017a00016b00000100017a00027c00017a00017a00017900027bc93b79c93b7b09837f10dd7f13437f0001011b748555bb8593a282001182d94882bb348500017100000100017f10dd7fe3f27f00017e2abb7b00017f00017110dd7fc93b7bc93b7e00017f10dd78113b01a0020100010123250100010110dd01c93b01c93b01000101c93b781b747b358e7a885979cb107cbfd27b346d0100017ba3b87f3d347f6c717ffc477f00017800017000000100017a00027b00017a000178000176000279bb3479c93b7800017800017f000180000080
+=follow_on_demand#2c147e23 cdcaf765 2097152 258680a3b882af2080af207c419f7ccb107dbfd27c346d0100017ca3b8803d347f6c717ffc477f00017a00016900000100017a00027c00017a00017a00017900027cc93b79c93b7c09838010dd7f13437f0001011b748555bb8593a282001182d94882bb348500017100000100017f10dd7fe3f27f00017e2abb7b00017f00017110dd7fc93b7bc93b7e00017f10dd78113b01a0020100010123250100010110dd01c93b01c93b01000101c93b781b747b358e7b88597acb107cbfd27b346d0100017ba3b87f3d347f6c717ffc477f00017900016f00000100017a00027b00017a00017900017600027abb347ac93b7800017800017f000180000080
 =in_memory#d028b4e9 62fbb1aa 8388608 5d4880bab7800001018c4e803a2f801b7489feb5893a2f801b74889285880001881b747c585b7b00017910dd88947a880001882abb7f10dd88585b7fbb3488000180585b82cb10871b748d10878d035a8d95b882bb348d0001870001011b7482d2a8820001731b7482585b8000018010dd82035a80585b73000180a3b880585b0110dd8000007e00007e
 @./src/pack
 =Addresses_of_link#95794b7e b5a030d4 65536 10dd8054dc7f00007c
@@ -105,11 +106,11 @@
 @./src/source
 =Source_eight_at#076d27a0 d0cc5153 16777216 93a280000180000176000080
 =Source_eight_at#15f74781 00000000 4194304 000080
-=Source_get#152b9abd 741e52ce 16384 cb108000016ccb1080abc3010001010001010001015bae8000017e00017e10dd8000017e9dac7e1b747e00017e00016e10dd7e1b747e92e47e585b0100017e00016e000080
+=Source_get#152b9abd 498f9eee 16384 cb108000016ccb1080420c0100010100010110dd01585b0100010110dd01b9c4010001010001010001010001015bae8000017e00017e10dd8000017e9dac7e1b747e00017e00016e10dd7e1b747e92e47e3c3f0100017e00016e000080
 =Source_get#511ef15c cc97e221 1048576 cb10801b748000017f00017c000080
-=Source_get#87994406 79d8799e 8388608 cb108000016ccb1080abc3010001010001010001015bae8000017e00017d10dd8000017ecb107d1b747d00017d00016d10dd7d1b747d92e47d585b0100017d00016d000080
+=Source_get#87994406 2079197c 8388608 cb108000016ccb1080420c0100010100010110dd01585b0100010110dd01b9c4010001010001010001010001015bae8000017e00017d10dd8000017ecb107d1b747d00017d00016d10dd7d1b747d92e47d3c3f0100017d00016d000080
 =Source_recall#1f8beb7a cc97e221 16777216 cb10801b7480000180000101000080
-=Source_recall#7ee1d53a f5b11a73 2097152 cb1080abc3010001010001010001015bae80000180000101000080
+=Source_recall#7ee1d53a 8c2049cb 2097152 cb1080420c0100010100010110dd01585b0100010110dd01b9c4010001010001010001010001015bae80000180000101000080
 @./src/split
 =Split_of#b673d76a 5bc80ea0 16384 45f0801b7489131c891b748b70f68acb10896d9d891b7486f29b82000186bb34891b748de4108cca8589cd4980585b7e0001801b7489e04088d885801b74894e85881b74885b3775629f8893a280de72807d97801b7489bb34882a3280000001000001
 =affordable_width#f239984b e0e59139 16384 d71080000080000001

@@ -185,7 +185,7 @@ pub fn Searcher.passes<S: Source, E>(
 }
 
 // Tries its first few searches, in order.
-pub inline fn Searcher.passes_first<S: Source, E>(
+pub fn Searcher.passes_first<S: Source, E>(
   self,
   count: Size,
   edit input: S,

@@ -206,38 +206,22 @@ pub inline fn selected_bytes<S: Source, E>(
 
   if input.eight_at(selector.offset) is some(all) { return all }
 
-  var bytes = u64(0), unread = selector.mask
-  while unread != 0 {
+  var bytes = u64(0)
+  for lane in 0..8 {
     invariant has_read_on(old input, input)
     invariant every k in 0..8 {
-      if lane_of(unread, k) != 0 {
-        lane_of(selector.mask, k) != 0 and lane_of(bytes, k) == 0
+      if k >= lane {
+        lane_of(bytes, k) == 0
       } else {
         lane_of(selector.mask, k) == 0 or input.known(selector.offset + k) == lane_of(bytes, k)
       }
     }
 
-    decreases unread
-
-    lane = clear_first_lane(edit unread)
+    if u8.wrap(selector.mask >> (8 * lane)) == 0 { continue }
     bytes = with_lane(bytes, lane, try input.get(selector.offset + lane, byte_at))
   }
 
   bytes
-}
-
-// Clears the lowest lane that has any bits, and returns it.
-inline fn clear_first_lane(edit mask: u64) -> Lane {
-  proved require mask != 0
-  claim never panics
-  claim lane_of(old mask, result) != 0 and mask < old mask
-  claim every k in 0..8 {
-    lane_of(mask, k) == if k == result { 0 } else { lane_of(old mask, k) }
-  }
-
-  lane = mask.trailing_zeros() / 8
-  mask &= ~(u64(0xff) << (8 * lane))
-  lane
 }
 
 inline fn with_lane(bytes: u64, lane: Lane, byte: u8) -> u64 {
