@@ -1,6 +1,5 @@
 import system { FakeDisk }
-
-with Fs, Disk, FileInfo, FileControl = FakeDisk.new()
+import server/scenarios { CommandResult, run_command }
 
 test "it describes a file by its type and its evidence" {
   graph = filetypes.build(signatures(), max_bytes: 4096)
@@ -24,7 +23,8 @@ test "it finds PDF and SVG anywhere in their ranges, but not inside another form
   expect graph.type_of(concat(["PK", [3, 4], "%PDF-"])) == "application/zip"
 }
 
-test "it reads just the start of a large file, which is enough for the furthest format" {
+test "it reads just the start of a large file, which is enough for the furthest format"
+    with Fs, Disk, FileInfo, FileControl = FakeDisk.new() {
   graph = filetypes.build(signatures(), max_bytes: 4096)
   Fs.write_file("disc.iso", " ".repeat(32_769) + "CD001" + " ".repeat(100_000))
   start = read_start("disc.iso", graph.reach())
@@ -32,8 +32,28 @@ test "it reads just the start of a large file, which is enough for the furthest 
   expect graph.type_of(start) == "application/x-iso9660-image"
 }
 
-test "it reads all of a short file, and adds nothing to it" {
+test "it reads all of a short file, and adds nothing to it"
+    with Fs, Disk, FileInfo, FileControl = FakeDisk.new() {
   contents = each("", "GIF8")
   Fs.write_file("short", contents)
   expect read_start("short", 32_774) == contents.bytes
+}
+
+const pdf_line = "a.pdf: application/pdf (0=25 1=50 2=44 3=46 4=2d)\n"
+const gif_line = "b.gif: image/gif (0=47 1=49 2=46 3=38)\n"
+
+fn with_samples(scene: fn()) {
+  files: List<(Str, [u8])> = [("a.pdf", "%PDF-1.7"), ("b.gif", "GIF89a"), ("folder/inner", "")]
+  scenarios.run(main, autostart: false, files: files, scene)
+}
+
+test "it reports a path that it can't read, and goes on with the rest" with scenarios {
+  with_samples(() => {
+    expect run_command("a.pdf b.gif") == CommandResult { stdout: pdf_line + gif_line }
+    expect run_command("a.pdf folder missing b.gif") == CommandResult {
+      exit_code: 1,
+      stdout: pdf_line + gif_line,
+      stderr: "error: \"folder\": it's a folder\nerror: \"missing\": no such file or folder\n",
+    }
+  })
 }
