@@ -57,3 +57,27 @@ test "it reports a path that it can't read, and goes on with the rest" with scen
     }
   })
 }
+
+table Given     | path: Str {
+  pdf           | "a.pdf"
+  gif           | "b.gif"
+  empty         | "folder/inner"
+  folder        | "folder"
+  missing       | "missing"
+  inside_a_file | "a.pdf/x"
+}
+
+test "any paths give what each would by itself, in order" (givens: List<Given>) with scenarios {
+  with_samples(() => {
+    paths = givens.first_items(6).map(given => given.path) + ["b.gif"]
+    var expected = CommandResult {}
+    for path in paths {
+      alone = run_command(path)
+      expected.exit_code = max(expected.exit_code, alone.exit_code)
+      expected.stdout += alone.stdout
+      expected.stderr += alone.stderr
+    }
+
+    expect run_command(paths.join(" ")) == expected
+  })
+}
