@@ -34,7 +34,7 @@ A file matches a signature if it passes all its tests and all its searches. The 
 | `graph.reach()` | Returns how many bytes from the start of a file are enough to identify it. |
 | `graph.bytes` and `Graph.load(bytes)` | Save a graph, and use it again without the signatures. Loading fails with `Damaged` if the checksum or the structure is wrong, or if it would make a lookup do the same work over and over. |
 
-The demo is a small `file` command: `stet build demo/main.stet -o tmp/demo`, and then `tmp/demo /bin/sh SPEC.md`. It reads each file only as far as its graph's reach.
+The demo is a small `file` command: `stet build demo/main.stet -o tmp/demo`, and then `tmp/demo /bin/sh SPEC.md`. It reads each file only as far as its graph's reach. It reports a path that it can't read on standard error, goes on with the rest, and then exits with 1.
 
 ## How much of a file to read
 Ask any graph for its reach, even one that an earlier version saved. Read that many bytes from the start of a file, or all of a shorter one, and you get the same answer and evidence as from the whole file.

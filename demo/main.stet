@@ -49,12 +49,17 @@ fn main() -> u8 {
 
   graph = filetypes.build(signatures(), max_bytes: 4096)
   reach = graph.reach()
+  var exit_code: u8 = 0
   for path in paths {
-    start = read_start("{path}", reach)
+    start = read_start("{path}", reach) catch e {
+      exit_code = io.report(1, "error: {e}")
+      continue
+    }
+
     Console.print("{path}: {describe(graph.identify(start))}")
   }
 
-  0
+  exit_code
 }
 
 // Returns a file's first bytes, or all of a shorter one. This catalog's reach is small enough to
