@@ -25,10 +25,26 @@ const block_size = 64
 
 data Block { bytes: [u8; block_size] = [0; block_size], is_known: u64 = 0 }
 
+type InBlock = Int where 0 <= it < block_size
+
+inline fn Block.find(self, at: InBlock) -> u8? {
+  if (@is_known >> at) & 1 == 1 { @bytes[at] } else { none }
+}
+
+inline fn Block.remember(edit self, at: InBlock, byte: u8) {
+  claim @find(at) == byte
+  claim every other: InBlock { other == at or @find(other) == (old self).find(other) }
+
+  @bytes[at] = byte
+  @is_known |= u64(1) << at
+}
+
 pub inline fn Reader.new() -> Reader { Reader {} }
 
 pub Reader is Source {
   spec fn known(self, offset: Int) -> u8? {
+    opaque
+
     if 0 <= offset < 1 << 56 { @find(offset) } else { none }
   }
 
@@ -60,14 +76,8 @@ pub Reader is Source {
 }
 
 inline fn Reader.find(self, offset: Offset) -> u8? {
-  if offset >= near_size { return @find_far(offset) }
+  if offset >= near_size { return @far.get(offset / block_size)?.find(offset % block_size) }
   if (@is_known[offset / 64] >> (offset % 64)) & 1 == 1 { @near[offset] } else { none }
-}
-
-inline fn Reader.find_far(self, offset: Offset) -> u8? {
-  block = try @far.get(offset / block_size)
-  at = offset % block_size
-  if (block.is_known >> at) & 1 == 1 { block.bytes[at] } else { none }
 }
 
 inline fn Reader.remember(edit self, offset: Offset, byte: u8) {
@@ -78,8 +88,6 @@ inline fn Reader.remember(edit self, offset: Offset, byte: u8) {
     @near[offset] = byte
     @is_known[offset / 64] |= u64(1) << (offset % 64)
   } else {
-    edit block = @far.get_or_insert(offset / block_size, Block {})
-    block.bytes[offset % block_size] = byte
-    block.is_known |= u64(1) << (offset % block_size)
+    @far.get_or_insert(offset / block_size, Block {}).remember(offset % block_size, byte)
   }
 }
