@@ -1,7 +1,7 @@
 // The signatures of the graphs in saved/ and saved_searches/. Those can't be built again, so these
 // must never change.
 
-import filetypes { ByteTest, Signature, bytes_at, masked_search_in }
+import filetypes { ByteTest, Signature, bytes_at, masked_search_in, search_in }
 import random
 
 const starts = [0, 0, 0, 0, 4, 60, 5000]
@@ -42,6 +42,18 @@ pub fn signatures_with_searches() -> List<Signature> {
         masked_search_in(first, last, values, values.map(_ => masks[rng.below(masks.size)]))
       )
       if index % 3 > 0 { given.tests.clear() }
+    }
+  }
+
+  catalog
+}
+
+// Most of those get one of three narrow searches ahead of their own, which makes it a precheck.
+pub fn signatures_with_prechecks() -> List<Signature> {
+  var catalog = signatures_with_searches()
+  for index, edit given in catalog {
+    if index % 4 > 0 {
+      given.searches.insert(0, search_in(10, 12, "pre{index % 4}"))
     }
   }
 

@@ -41,8 +41,16 @@ const graphs_with_searches = embed "saved_searches/"
 
 test "a saved graph with searches gives the plain way's answers, at any limit" {
   expect graphs_with_searches.size == 3
-  graph = Graph.load(graphs_with_searches[each(0..3)].1)
-  catalog = signatures_with_searches()
+  expect_plain_answers(Graph.load(graphs_with_searches[each(0..3)].1), signatures_with_searches())
+}
+
+const graph_with_prechecks: [u8] = embed "prechecks.ftg3"
+
+test "so does one with prechecks" {
+  expect_plain_answers(Graph.load(graph_with_prechecks), signatures_with_prechecks())
+}
+
+fn expect_plain_answers(graph: Graph, catalog: [Signature]) {
   var rng = random.new(1)
   for wanted in catalog {
     var file = rng.bytes((wanted.tests.last()?.offset else 0) + 300)
