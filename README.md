@@ -1,5 +1,5 @@
 # filetypes
-Compiles thousands of file signatures into one decision graph, which identifies a file by looking at only a few of its bytes. Add it to a Stet program with `stet add DIR local/filetypes`, where DIR is this folder.
+Compiles thousands of file signatures into one decision graph, which identifies a file by looking at only a few of its bytes. Add it to a Stet program with `stet add DIR local/filetypes`, where DIR is this folder. A program that forbids all panics, by `must not panic`, can't call it.
 
 ```stet
 import local/filetypes { Signature, bytes_at, masked_bytes_at, search_in }
@@ -23,7 +23,7 @@ fn main() {
 
 A file matches a signature if it passes all its tests and all its searches. The largest priority wins, and between equals, the signature that comes first.
 
-`search_in(first, last, bytes)` passes if the file has all those bytes, starting anywhere from `first` to `last`, both included. `masked_search_in` also takes a mask for each byte, where 0xdf ignores a letter's case. A search has 1 to 256 bytes and 1 to 65,536 starts, and can't test an offset of 2^56 or more. Anything else panics. The bytes of its earliest match join the evidence.
+`search_in(first, last, bytes)` passes if the file has all those bytes, starting anywhere from `first` to `last`, both included. `masked_search_in` also takes a mask for each byte, where 0xdf ignores a letter's case. A search has 1 to 256 bytes and 1 to 65,536 starts, and can't test an offset of 2^56 or more. Anything else panics. The bytes of its earliest match join the evidence. A signature stops at the first of its searches that fails, so list a narrow one ahead of a wide one.
 
 | Call | What it does |
 |-|-|
@@ -78,6 +78,8 @@ Signatures with searches are kept beside that graph, in the format FTG3, which e
 
 Given room, they share their work through sieves (src/sieve.stet). The builder picks a rare few bytes of each signature as its key, ignoring letter case in a pattern (src/anchor.stet). One pass over the file hashes the bytes at each offset and marks the signatures with that key, and only those are tried. A sieve is for keys with one mask, whose ranges overlap and begin within 255 bytes of each other. Each 8,192 signatures can have 255 sieves, and a signature that's in none is searched by itself (src/batch_plan.stet). Sieves get the spare room before branches do, and are audited too (src/batch_audit.stet).
 
+If a signature has several searches, its key is from the one that should cost the least, given the others that could share its pass (src/census.stet). The searches before that one are its prechecks, and have to pass before anything is swept for it. They're left until after the sweep only where they'd read about as much as it does: if they have nearly its range, or each signature's are in a different part of the file. Earlier versions refuse a graph with prechecks, and one that they saved has to be built again to get them.
+
 With ordinary masks, the whole graph is usually under twice the size of a plain list. Very loose masks could fill any limit, so growth also stops at 32 times that size. Pass `max_growth:` to `build` to change that.
 
 ## Speed
@@ -122,9 +124,14 @@ These are from `stet build bench/search.stet -o tmp/search`. Each signature sear
 
 The freedesktop catalog's 909 signatures build in 0.7 ms, to 93 KB. The scan of a disk then takes 9.5 µs a file, and a lookup needs about 2,100 bytes, since a few of its ranges are wide.
 
+**Where alike searches don't share.** Only the looking for one key of each signature is shared. That's up to eight bytes from one of its searches, ignoring case, or four of its fixed bytes if few others have them. So:
+- A signature whose key is in the file is tried by itself. Patterns from a small alphabet, such as digits, share less well, since a file of digits has many of their keys.
+- Fixed tests and prechecks are tried once for each different set of them. If the signatures' ranges differ, or a key has been found in vain, that can be once for each signature.
+- Beyond 255 sieves for 8,192 signatures, or the room that you give, each is searched by itself.
+
 **The most work that a lookup can take** doesn't depend on the file's size:
 - For the signatures without searches, it reads no more of the graph than its size.
-- A search is tried at most once, which compares at most its starts times its bytes. The winner's are gone over again for the evidence, which is then sorted.
+- A search is tried at most once, or twice if it's a precheck, and each try compares at most its starts times its bytes. The winner's are gone over again for the evidence, which is then sorted.
 - A sieve hashes fewer than 100,000 offsets, and compares each with at most all its keys.
 
 That's at most about 65,536 comparisons for each byte of the graph, even a forged one. A search comes close if the file nearly matches at every start, and any long file does that if the pattern begins with many masks of 0. The worst search, of 256 bytes at 65,536 starts, then makes 17 million comparisons, in 9 ms, or 80 ms on demand. A graph of 1.1 MB can hold 2,000 of those.
@@ -147,18 +154,21 @@ Where those proofs stop:
 - A lookup is proved to end, but not to end soon. With a graph of 1 MB that was made to be slow, one lookup of an ordinary file can take minutes.
 - `identify_with` is proved right if the file doesn't change as it's read. One that changes may get a type that neither version has.
 - `identify_with` is proved to end without a panic if your function does so too, and has no effects. So that proof leaves out a function that reads a disk.
+- Your program's own proof doesn't repeat the step that ties an answer to the bytes that your function gave, since Stet can't make it there if the function changes a variable. So with a function that keeps state, count the answers of `identify_with` as only tested.
 - A graph that's forged with a right checksum may load, and then give any type and any reach.
 
 Only tested:
 - A graph that's been cut short or changed by accident is refused. The exception is a change between the labels FTG1 and FTG2, which alters no answer.
 - In any graph that loads, even a forged one, the walk's work is at most in proportion to the graph's size (src/cost.stet). The bound on searching is only reasoned, with tests of the worst search and of the forgeries that would break it. That `reach` takes time in proportion to the graph's size is also only reasoned, and timed by hand.
-- Graphs that earlier versions saved still load, and give the right answers and reach. tests/ keeps four in FTG1, four in FTG2 and three in FTG3.
+- Graphs that earlier versions saved still load, and give the right answers and reach. tests/ keeps four in FTG1, four in FTG2 and four in FTG3.
 - A plain list keeps each name once, leaves out signatures that can't match, and puts neighboring tests together. Its size is compared with a separate count (tests/plain.stet).
 - `identify_with` is right for a file of over 256 TiB. If a file changes size as it's read, the evidence only has bytes that your function gave.
 - A lookup reads few bytes, unless the signatures test many different offsets or search wide ranges.
 - `identify_with` asks about no offset twice, or above one that's missing.
-- A search is read only up to its earliest match, and only if its signature passes its fixed tests and isn't outranked by the winner.
-- Searches with like ranges and masks share their work, so that 5,000 take at most ten times as long as 50. That's tested on the catalogs in tests/words.stet. It doesn't hold today if the signatures have hundreds of different fixed tests, and one file passes them all (REVIEWS.md).
+- A search is read only up to its earliest match, and only if its signature passes its fixed tests and isn't outranked by the winner. A wide range isn't scanned if a narrow search near the start, listed before it, has failed.
+- A lookup on demand stays within the memory given above (test/memory.stet).
+- A separate program proves with any kind of reader (test/readers.sh), and is released (slow/importers.sh, which is run by hand).
+- Searches with like ranges and masks share their work, so that 5,000 take at most ten times as long as 50. That's tested on the catalogs in tests/words.stet. Mixed catalogs are timed in test/full_size_searches.stet, and their work is counted in src/search.tests.
 - Growth stops at `max_growth`, and a build that runs out of room wastes little time.
 
 The answers are also compared with a plain version's (tests/plain.stet), on real formats, on random signatures, files and limits, and on up to 20,000 signatures.
