@@ -1,7 +1,7 @@
 @./filetypes
 =Graph_identify#449dcd83 57d4d191 8388608 cb108070f68000018000010110dd80253e8000028083b901000180d15a8070f68000018000010110dd80253e80000280585b0100018010dd8035a80110dd80cb107e70f67e00017e00010110dd7e253e7e00027e36cd0100017e585b7e00017e000180000080
-=Graph_identify_with#64e5b38f f3162c3e 1024 d15a8070f68000018000010110dd80253e8000028083b9010001805d4880bab7800001018c4e803a2f801b748fa3418fdf558e00018bcb108d420c8000018000010110dd80585b8000010110dd80b9c4010001010001010001800001805bae8d00018900018c10dd8d0001899dac8c1b748c00018c00018110dd8c1b748c92e48c3c3f0100018c00018110dd8ee7938d585b8300018dbb348fabc38000017e00017ecb108070f68000018000010110dd80253e80000280585b0100018010dd803e400110dd80cb107e70f67e00017e00010110dd7e253e7e00027e36cd0100017e585b7e00017e000180000080
-=Graph_identify_with#91e784c1 c3f051c1 524288 d15a8070f68000018000010110dd80253e8000028083b9010001805d4880bab7800001018c4e803a2f801b748fa3418fdf558e00018bcb108d420c8000018000010110dd80585b8000010110dd80b9c4010001010001010001800001805bae8d00018900018c10dd8d000189cb108c1b748c00018c00018010dd8c1b748c92e48c3c3f0100018c00018010dd8ee7938d585b8300018dbb348fabc38000017e00017ecb108070f68000018000010110dd80253e80000280585b0100018010dd803e400110dd80cb107e70f67e00017e00010110dd7e253e7e00027e36cd0100017e585b7e00017e000180000080
+=Graph_identify_with#64e5b38f d59f0242 1024 d15a8070f68000018000010110dd80253e8000028083b9010001805d4880bab7800001018c4e803a2f801b748fa3418fdf558e00018bcb108d420c8000018000010110dd80585b8000010110dd80b9c40100010100010110dd010001010001805bae8d00018900018c10dd8d0001899dac8c1b748c00018c00018110dd8c1b748c92e48c3c3f0100018c00018110dd8ee7938d585b8300018dbb348fabc38000017e00017ecb108070f68000018000010110dd80253e80000280585b0100018010dd803e400110dd80cb107e70f67e00017e00010110dd7e253e7e00027e36cd0100017e585b7e00017e000180000080
+=Graph_identify_with#91e784c1 0c0696e6 524288 d15a8070f68000018000010110dd80253e8000028083b9010001805d4880bab7800001018c4e803a2f801b748fa3418fdf558e00018bcb108d420c8000018000010110dd80585b8000010110dd80b9c40100010100010110dd010001010001805bae8d00018900018c10dd8d000189cb108c1b748c00018c00018010dd8c1b748c92e48c3c3f0100018c00018010dd8ee7938d585b8300018dbb348fabc38000017e00017ecb108070f68000018000010110dd80253e80000280585b0100018010dd803e400110dd80cb107e70f67e00017e00010110dd7e253e7e00027e36cd0100017e585b7e00017e000180000080
 =bytes_at#af952545 7bfaba77 2048 0001801b74863f7e86000080
 @./src/answer
 =describe#08558633 bb2f3f66 262144 af0480
@@ -106,11 +106,11 @@
 @./src/source
 =Source_eight_at#076d27a0 d0cc5153 16777216 93a280000180000176000080
 =Source_eight_at#15f74781 00000000 4194304 000080
-=Source_get#152b9abd 498f9eee 16384 cb108000016ccb1080420c0100010100010110dd01585b0100010110dd01b9c4010001010001010001010001015bae8000017e00017e10dd8000017e9dac7e1b747e00017e00016e10dd7e1b747e92e47e3c3f0100017e00016e000080
+=Source_get#152b9abd 10ada94f 16384 cb108000016ccb1080420c0100010100010110dd01585b0100010110dd01b9c40100010100010110dd010001010001015bae8000017e00017e10dd8000017e9dac7e1b747e00017e00016e10dd7e1b747e92e47e3c3f0100017e00016e000080
 =Source_get#511ef15c cc97e221 1048576 cb10801b748000017f00017c000080
-=Source_get#87994406 2079197c 8388608 cb108000016ccb1080420c0100010100010110dd01585b0100010110dd01b9c4010001010001010001010001015bae8000017e00017d10dd8000017ecb107d1b747d00017d00016d10dd7d1b747d92e47d3c3f0100017d00016d000080
+=Source_get#87994406 64f07f6c 8388608 cb108000016ccb1080420c0100010100010110dd01585b0100010110dd01b9c40100010100010110dd010001010001015bae8000017e00017d10dd8000017ecb107d1b747d00017d00016d10dd7d1b747d92e47d3c3f0100017d00016d000080
 =Source_recall#1f8beb7a cc97e221 16777216 cb10801b7480000180000101000080
-=Source_recall#7ee1d53a 8c2049cb 2097152 cb1080420c0100010100010110dd01585b0100010110dd01b9c4010001010001010001010001015bae80000180000101000080
+=Source_recall#7ee1d53a 6a33d6c6 2097152 cb1080420c0100010100010110dd01585b0100010110dd01b9c40100010100010110dd010001010001015bae80000180000101000080
 @./src/split
 =Split_of#b673d76a 5bc80ea0 16384 45f0801b7489131c891b748b70f68acb10896d9d891b7486f29b82000186bb34891b748de4108cca8589cd4980585b7e0001801b7489e04088d885801b74894e85881b74885b3775629f8893a280de72807d97801b7489bb34882a3280000001000001
 =affordable_width#f239984b e0e59139 16384 d71080000080000001

@@ -59,6 +59,11 @@ pub Reader is Source {
     claim source.ask.calls.size <= 1
     claim if succeeds { source.is_faithful(old self, self) }
 
+    // Code that isn't generic can't see Source's claims on an inline member.
+    claim if succeeds { source.has_read_on(old self, self) }
+    claim if succeeds and result is some(byte) { @known(offset) == byte }
+    claim if succeeds and result is none { @max_size() <= offset }
+
     if offset >= @end { return none }
     if @find(offset) is some(known) { return known }
 
@@ -76,7 +81,10 @@ pub Reader is Source {
 }
 
 inline fn Reader.find(self, offset: Offset) -> u8? {
-  if offset >= near_size { return @far.get(offset / block_size)?.find(offset % block_size) }
+  if offset >= near_size {
+    return @far.get(offset / block_size)?.find(offset % block_size)
+  }
+
   if (@is_known[offset / 64] >> (offset % 64)) & 1 == 1 { @near[offset] } else { none }
 }
 
