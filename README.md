@@ -160,7 +160,7 @@ Where those proofs stop:
 Only tested:
 - A graph that's been cut short or changed by accident is refused. The exception is a change between the labels FTG1 and FTG2, which alters no answer.
 - In any graph that loads, even a forged one, the walk's work is at most in proportion to the graph's size (src/cost.stet). The bound on searching is only reasoned, with tests of the worst search and of the forgeries that would break it. That `reach` takes time in proportion to the graph's size is also only reasoned, and timed by hand.
-- Graphs that earlier versions saved still load, and give the right answers and reach. tests/ keeps four in FTG1, four in FTG2 and four in FTG3.
+- Graphs that earlier versions saved still load, and give the right answers and reach. tests/saved/ keeps four in FTG1, four in FTG2 and four in FTG3.
 - A plain list keeps each name once, leaves out signatures that can't match, and puts neighboring tests together. Its size is compared with a separate count (tests/plain.stet).
 - `identify_with` is right for a file of over 256 TiB. If a file changes size as it's read, the evidence only has bytes that your function gave.
 - A lookup reads few bytes, unless the signatures test many different offsets or search wide ranges.

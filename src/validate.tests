@@ -39,7 +39,7 @@ test "a loaded graph answers without the signatures" {
 }
 
 test "a graph that's cut short or changed anywhere is refused" {
-  packed = each(sample_graph(), copy real.first_format)
+  packed = each(sample_graph(), saved.graph("real.ftg1"))
   for at in 0..packed.size {
     expect validate(packed[..at]) fails :not_a_graph | :wrong_checksum
     var changed = copy packed
@@ -87,8 +87,11 @@ fn run_of_links(start: Int, count: Int) -> (List<Int>, Int) {
 }
 
 fn sound_graphs() -> List<List<u8>> {
-  var graphs: List<List<u8>> = [sample_graph(), copy real.first_format, copy real.second_format]
-  for (_, packed) in saved.graphs { graphs.push(packed) }
+  var graphs: List<List<u8>> = [sample_graph()]
+  for (name, packed) in saved.graphs {
+    if not name.ends_with(".ftg3") { graphs.push(packed) }
+  }
+
   graphs
 }
 
@@ -219,7 +222,7 @@ test "however its links are forged, no lookup reads more than the graph's size" 
 }
 
 test "a forged graph is refused, or else is safe to walk" {
-  packed = each(sample_graph(), copy real.first_format)
+  packed = each(sample_graph(), saved.graph("real.ftg1"))
   var accepted = 0
   for bit in 8 * layout.header_records..8 * packed.size {
     var forged = copy packed

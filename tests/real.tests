@@ -1,12 +1,7 @@
 import codec
 import filetypes { Graph }
 import ./plain
-
-// The package's first version saved this graph of the same signatures, in the format FTG1.
-pub const first_format: [u8] = embed "real.ftg1"
-
-// The tuned version saved this one, in the format FTG2.
-pub const second_format: [u8] = embed "real.ftg2"
+import ./saved
 
 fn from_hex(digits: Str) -> List<u8> { codec.from_hex(digits) else panic("that isn't hex") }
 fn after_zeros(count: Size, bytes: [u8]) -> List<u8> { List.filled(count, u8(0)) + bytes }
@@ -34,8 +29,8 @@ fn files() -> List<(Str, List<u8>)> {
 test "real files get their types, from a new graph and from one saved in each format" {
   graph = each(
     filetypes.build(signatures(), 1 << 20),
-    Graph.load(first_format),
-    Graph.load(second_format),
+    Graph.load(saved.graph("real.ftg1")),
+    Graph.load(saved.graph("real.ftg2")),
   )
   expect graph.reach() == 32_774
   for (type_name, whole) in files() {
@@ -49,5 +44,6 @@ test "real files get their types, from a new graph and from one saved in each fo
 }
 
 test "a graph in the first format is loaded as it is" {
+  first_format = saved.graph("real.ftg1")
   expect Graph.load(first_format).bytes == first_format
 }

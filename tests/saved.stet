@@ -1,8 +1,27 @@
-// The signatures of the graphs in saved/ and saved_searches/. Those can't be built again, so these
-// must never change.
+// The graphs that earlier versions saved, and their signatures. The graphs can't be built again, so
+// the signatures must never change.
 
 import filetypes { ByteTest, Signature, bytes_at, masked_search_in, search_in }
 import random
+import ./real
+
+// A file's extension is its format. Each version that wrote a new format saved a plain list, a
+// tight graph with 900 bytes more than that, and a roomy one. Add to them when the format changes,
+// and replace none.
+pub const graphs = embed "saved/"
+
+pub fn graph(file_name: Str) -> List<u8> {
+  (_, bytes) = graphs.first_where(((name, _)) => name == file_name) else panic("it wasn't saved")
+  bytes
+}
+
+pub fn signatures_of(file_name: Str) -> List<Signature> {
+  match file_name {
+    "real.ftg1" | "real.ftg2" => real.signatures()
+    "prechecks.ftg3" => signatures_with_prechecks()
+    else => if file_name.ends_with(".ftg3") { signatures_with_searches() } else { signatures() }
+  }
+}
 
 const starts = [0, 0, 0, 0, 4, 60, 5000]
 const masks: [u8] = [0xff, 0xff, 0xff, 0xff, 0xdf, 0xf0, 0]
@@ -32,7 +51,7 @@ pub fn signatures() -> List<Signature> {
 }
 
 // Most of the first few get searches, and many of those lose their fixed tests.
-pub fn signatures_with_searches() -> List<Signature> {
+fn signatures_with_searches() -> List<Signature> {
   var rng = random.new(8), catalog = copy signatures()[..40]
   for index, edit given in catalog {
     for _ in 0..[0, 1, 1, 1, 2][index % 5] {
@@ -49,7 +68,7 @@ pub fn signatures_with_searches() -> List<Signature> {
 }
 
 // Most of those get one of three narrow searches ahead of their own, which makes it a precheck.
-pub fn signatures_with_prechecks() -> List<Signature> {
+fn signatures_with_prechecks() -> List<Signature> {
   var catalog = signatures_with_searches()
   for index, edit given in catalog {
     if index % 4 > 0 {
