@@ -1,5 +1,6 @@
 import sim
 import tasks
+import ./tests/lookups
 
 test "a run of bytes becomes a test for each" {
   expect bytes_at(4, "ab")
@@ -74,16 +75,6 @@ test "a branch can have an arm for every byte" {
   expect graph.type_of([0]) is none
 }
 
-fn offsets_read(graph: Graph, file: [u8]) -> List<Int> {
-  var offsets = List<Int>()
-  _ = graph.identify_with(offset => {
-    offsets.push(offset)
-    file.get(offset)
-  })
-
-  offsets
-}
-
 test "of 3000 signatures, only the winner's bytes are read" {
   // Each starts with an offset of its own, so trying them in turn would read thousands of bytes.
   signatures = List.filled_by(3000, i => {
@@ -94,8 +85,8 @@ test "of 3000 signatures, only the winner's bytes are read" {
   var file = List.filled(5000, u8(0)) + u16(2999).be_bytes()
   file[2999] = '!'
   expect graph.type_of(file) == "2999"
-  expect offsets_read(graph, file) == [5001, 5000, 2999]
-  expect offsets_read(graph, "short") == [5001]
+  expect lookups.read(graph, file).offsets == [5001, 5000, 2999]
+  expect lookups.read(graph, "short").offsets == [5001]
 }
 
 test "it stops reading once nothing better can match" {
@@ -108,7 +99,7 @@ test "it stops reading once nothing better can match" {
   })
 
   graph = build(signatures, plenty)
-  expect offsets_read(graph, [2]) == [0] and offsets_read(graph, [99]) == [0, 9]
+  expect lookups.read(graph, [2]).offsets == [0] and lookups.read(graph, [99]).offsets == [0, 9]
 }
 
 data Unreadable {}

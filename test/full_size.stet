@@ -6,6 +6,7 @@ import ../src/candidates { Candidates }
 import ../src/compile
 import ../tests/catalogs { Shape }
 import ../tests/disk
+import ../tests/lookups
 import ../tests/plain
 
 fn main() {
@@ -41,14 +42,16 @@ fn check_generous_limit(edit rng: Rng) {
 }
 
 fn check_catalog(name: Str, signatures: [Signature], files: [List<u8>]) {
-  for spare in [0, 20_000, 1 << 20] {
-    check_graph(signatures, files, catalogs.smallest_limit(signatures) + spare)
+  needed = catalogs.smallest_limit(signatures)
+  graphs = [0, 20_000, 1 << 20].map(spare => checked_graph(signatures, needed + spare))
+  if not files.all(file => lookups.agree_with_plain(graphs, signatures, file)) {
+    panic("a graph disagrees with trying every signature")
   }
 
   Console.print("{signatures.size} {name} signatures agree")
 }
 
-fn check_graph(signatures: [Signature], files: [List<u8>], max_bytes: Size) {
+fn checked_graph(signatures: [Signature], max_bytes: Size) -> Graph {
   graph = Graph.load(filetypes.build(signatures, max_bytes).bytes)
   if graph.bytes.size > max_bytes { panic("a graph is over its limit") }
   if graph.reach() != plain.reach(signatures) { panic("a graph has the wrong reach") }
@@ -56,14 +59,5 @@ fn check_graph(signatures: [Signature], files: [List<u8>], max_bytes: Size) {
     panic("a graph failed its audit, and fell back to a plain list")
   }
 
-  for file in files {
-    found = graph.identify(file)
-    if found?.signature_index != plain.best_signature(signatures, file) {
-      panic("a graph disagrees with trying every signature")
-    }
-
-    if graph.identify_with(offset => file.get(offset)) != found {
-      panic("a file has another type when it's read on demand")
-    }
-  }
+  graph
 }

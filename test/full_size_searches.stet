@@ -3,6 +3,7 @@
 import filetypes { Graph, Search, Signature, bytes_at, masked_bytes_at, search_in }
 import random { Rng }
 import ../tests/catalogs
+import ../tests/lookups
 import ../tests/plain
 import ../tests/words { Shape, own_search }
 
@@ -44,14 +45,8 @@ fn check_answers(edit rng: Rng, shape: Shape) {
 }
 
 fn check_file(graphs: [Graph], signatures: [Signature], file: [u8]) {
-  best = plain.best_signature(signatures, file)
-  evidence = best.map(index => plain.evidence(signatures[index], file))
-  for graph in graphs {
-    for found in [graph.identify(file), graph.identify_with(offset => file.get(offset))] {
-      if found?.signature_index != best or found?.evidence != evidence {
-        panic("a graph disagrees with trying every start")
-      }
-    }
+  if not lookups.agree_with_plain(graphs, signatures, file) {
+    panic("a graph disagrees with trying every start")
   }
 }
 
@@ -112,7 +107,7 @@ fn check_either_order(edit rng: Rng) {
   graph = roomy(signatures)
   reversed = roomy(signatures.map(given => searcher(given.searches.reversed())))
   files = List.filled_by(10, _ => words.letters(edit rng, 1_600_000))
-  asked = offsets_read(graph, files[0])
+  asked = offsets_to_rule_out(graph, files[0])
   if asked.size >= 1000 {
     panic("searches that could share a pass read {asked.size} bytes")
   }
@@ -129,7 +124,8 @@ fn check_common_first_search(edit rng: Rng) {
   })
 
   (few, many) = (roomy(signatures[..50]), roomy(signatures))
-  highest = offsets_read(many, words.letters(edit rng, 4096)).max() else panic("nothing was read")
+  highest =
+    offsets_to_rule_out(many, words.letters(edit rng, 4096)).max() else panic("nothing was read")
   if highest > 100 {
     panic("every signature had lost, but offset {highest} was read")
   }
@@ -146,15 +142,10 @@ fn check_common_first_search(edit rng: Rng) {
 fn searcher(take searches: List<Search>) -> Signature { Signature { type_name: "", searches } }
 fn roomy(signatures: [Signature]) -> Graph { filetypes.build(signatures, 1 << 30) }
 
-fn offsets_read(graph: Graph, file: [u8]) -> List<Int> {
-  var asked = List<Int>()
-  found = graph.identify_with(offset => {
-    asked.push(offset)
-    file.get(offset)
-  })
-
-  if found is not none { panic("a file of letters should be unknown") }
-  asked
+fn offsets_to_rule_out(graph: Graph, file: [u8]) -> List<Int> {
+  reading = lookups.read(graph, file)
+  if reading.found is not none { panic("a file of letters should be unknown") }
+  reading.offsets
 }
 
 // The best of many short rounds isn't upset by a busy machine.

@@ -2,33 +2,9 @@ import filetypes { ByteTest, Evidence, Graph, Match, Signature, TooLarge }
 import random
 import ./catalogs { smallest_limit }
 import ./disk
+import ./lookups { agree_with_plain }
 import ./plain
 import ./samples { random_file, random_searchers, random_signatures, random_text }
-
-fn expect_plain_answer(graph: Graph, signatures: [Signature], file: [u8]) {
-  var asked = List<Int>()
-  by_reading = graph.identify_with(offset => {
-    asked.push(offset)
-    file.get(offset)
-  })
-
-  expect by_reading == graph.identify(file) and Set.of(asked).size == asked.size
-
-  index = plain.best_signature(signatures, file) else {
-    expect graph.type_of(file) is none and graph.identify(file) is none
-    return
-  }
-
-  winner = signatures[index]
-  expected = Match {
-    type_name: winner.type_name,
-    signature_index: index,
-    evidence: plain.evidence(winner, file),
-  }
-
-  expect graph.type_of(file) == winner.type_name
-  expect graph.identify(file) == expected
-}
 
 test "at any limit, the graph fits and agrees with trying every signature" (seed: u64, count: u8) {
   var rng = random.new(seed)
@@ -38,7 +14,7 @@ test "at any limit, the graph fits and agrees with trying every signature" (seed
     graph = filetypes.build(signatures, needed + spare)
     expect graph.bytes.size <= needed + spare
     for _ in 0..60 {
-      expect_plain_answer(graph, signatures, random_file(edit rng, signatures))
+      expect agree_with_plain([graph], signatures, random_file(edit rng, signatures))
     }
   }
 }
@@ -51,7 +27,7 @@ test "with searches too, it fits and agrees with trying every start" (seed: u64,
     graph = filetypes.build(signatures, needed + spare)
     expect graph.bytes.size <= needed + spare
     for _ in 0..30 {
-      expect_plain_answer(graph, signatures, random_text(edit rng, signatures))
+      expect agree_with_plain([graph], signatures, random_text(edit rng, signatures))
     }
   }
 }
@@ -61,7 +37,7 @@ test "it agrees where narrow searches come before wide ones" (seed: u64, count: 
   signatures = samples.staged_searchers(edit rng, count % 40)
   graph = Graph.load(filetypes.build(signatures, 1 << 20).bytes)
   for _ in 0..20 {
-    expect_plain_answer(graph, signatures, samples.staged_text(edit rng, signatures))
+    expect agree_with_plain([graph], signatures, samples.staged_text(edit rng, signatures))
   }
 }
 
@@ -78,7 +54,7 @@ test "it agrees on a catalog like libmagic's, with files that end inside a signa
       end = 1 + wanted.tests[wanted.tests.size - 1].offset
       var file = List.filled(end + 10, u8(rng.below(2)))
       catalogs.stamp(wanted, edit file)
-      expect_plain_answer(graph, signatures, file[..end - 2 + rng.below(12)])
+      expect agree_with_plain([graph], signatures, file[..end - 2 + rng.below(12)])
     }
   }
 }
@@ -92,7 +68,7 @@ test "a candidate in both arms of a split is found, wherever the room runs out" 
 
   for spare in 0..400 by 4 {
     graph = filetypes.build(signatures, smallest_limit(signatures) + spare)
-    for file in ["a", "A", "b"] { expect_plain_answer(graph, signatures, file) }
+    for file in ["a", "A", "b"] { expect agree_with_plain([graph], signatures, file) }
   }
 }
 
@@ -101,7 +77,7 @@ test "it agrees on extreme offsets, priorities and names" (
   file: List<u8>,
 ) {
   for given in [signatures, samples.without_searches(signatures)] {
-    expect_plain_answer(filetypes.build(given, 1 << 20), given, file)
+    expect agree_with_plain([filetypes.build(given, 1 << 20)], given, file)
   }
 }
 
@@ -172,15 +148,7 @@ test "a file that changes size as it's read is only shown bytes that it gave" (s
   graph = filetypes.build(signatures, 1 << 20)
   for _ in 0..40 {
     file = random_file(edit rng, signatures)
-    var given = Map<Int, u8>(), end = Int.max_value()
-    answer = graph.identify_with(offset => {
-      expect offset < end and not given.has(offset)
-      byte = if rng.chance(0.15) { none } else { file.get(offset) }
-      if byte is some(value) { given[offset] = value } else { end = offset }
-      byte
-    })
-
-    found = answer else continue
-    expect found.evidence.all(shown => given.get(shown.offset) == shown.byte)
+    found = lookups.read_shrinking(graph, file, edit rng, 0.15).found else continue
+    expect found.evidence.all(shown => file.get(shown.offset) == shown.byte)
   }
 }

@@ -3,24 +3,10 @@
 import filetypes { Graph, Signature, bytes_at, search_in }
 import random
 import ./catalogs { smallest_limit }
+import ./lookups { Reading, read }
 import ./plain
 import ./samples
 import ./searches { graph_of, searcher }
-
-// Returns the type, and the offsets that were asked about.
-fn read(graph: Graph, file: [u8]) -> (Str?, List<Int>) {
-  from graph
-
-  var asked = Set<Int>(), end = Int.max_value()
-  found = graph.identify_with(offset => {
-    expect offset < end and not asked.has(offset)
-    asked.add(offset)
-    if offset >= file.size { end = offset }
-    file.get(offset)
-  })
-
-  (found?.type_name, asked.keys())
-}
 
 fn zeros_with(words: [(Int, Str)]) -> List<u8> {
   var file = List.filled(50_000, u8(0))
@@ -29,8 +15,8 @@ fn zeros_with(words: [(Int, Str)]) -> List<u8> {
 }
 
 fn expect_reading(graph: Graph, words: [(Int, Str)], type_name: Str?, highest: Int) {
-  (found, asked) = read(graph, zeros_with(words))
-  expect found == type_name and asked.max() == highest
+  Reading { found, offsets } = read(graph, zeros_with(words))
+  expect found?.type_name == type_name and offsets.max() == highest
 }
 
 test "nothing is read for a search that can't change the answer" {
@@ -47,8 +33,8 @@ test "nothing is read for a search that can't change the answer" {
   expect_reading(graph, [(10_000, "MARK")], "deep", 10_003)
   expect_reading(graph, [(0, "BOX"), (30_005, "LID")], "box", 30_007)
 
-  (found, asked) = read(graph, zeros_with([]))
-  expect found is none and asked.all(offset => offset <= 20_003)
+  Reading { found, offsets } = read(graph, zeros_with([]))
+  expect found is none and offsets.all(offset => offset <= 20_003)
 }
 
 test "a shared pass stops at the winner, even after a better signature was half found" {
@@ -86,17 +72,15 @@ fn tight_or_roomy(signatures: [Signature]) -> Graph {
 
 test "no wide range is scanned once every signature's first search has failed" {
   graph = tight_or_roomy(xml_formats(each(90, 10, none)))
-  (found, asked) = read(graph, "x".repeat(70_000))
-  expect found is none and asked.all(offset => offset <= 100)
+  Reading { found, offsets } = read(graph, "x".repeat(70_000))
+  expect found is none and offsets.all(offset => offset <= 100)
 }
 
 test "it's still scanned if the first search passes" {
   for (priority, type_name, size) in [(90, "xml", 0), (10, "svg", 10)] {
     graph = tight_or_roomy(xml_formats(priority))
     file = "<?xml".pad_end(60_000, 'x') + "<svg xmlns".pad_end(10_000, 'x')
-    found = graph.identify_with(offset => file.get(offset))
-    expect found == graph.identify(file)
-      and found is some(winner)
+    expect read(graph, file).found is some(winner)
       and winner.type_name == type_name
       and winner.evidence.map(shown => Int(shown.offset))
         == List.filled_by(5, i => i) + List.filled_by(size, i => 60_000 + i)
@@ -135,7 +119,7 @@ test "at any limit, a search is only read while it could win" (seed: u64, count:
     for _ in 0..15 {
       file = samples.random_text(edit rng, signatures)
       is_allowed = allowed_offsets(signatures, file)
-      expect read(graph, file).1.all(offset => is_allowed[offset])
+      expect read(graph, file).offsets.all(offset => is_allowed[offset])
     }
   }
 }
@@ -168,7 +152,7 @@ test "at any limit, a wide range is only scanned if the narrow searches before i
     for _ in 0..8 {
       file = samples.staged_text(edit rng, signatures)
       end = max(needed_end(signatures, file), samples.narrow_end)
-      expect (read(graph, file).1.max() else 0) < end
+      expect (read(graph, file).offsets.max() else 0) < end
     }
   }
 }
@@ -179,16 +163,8 @@ test "a file that shrinks as it's searched is only shown bytes that it gave" (se
   graph = filetypes.build(signatures, 1 << 20)
   for _ in 0..40 {
     file = samples.random_text(edit rng, signatures)
-    var given = Map<Int, u8>(), end = Int.max_value()
-    answer = graph.identify_with(offset => {
-      expect offset < end and not given.has(offset)
-      byte = if rng.chance(0.02) { none } else { file.get(offset) }
-      if byte is some(value) { given[offset] = value } else { end = offset }
-      byte
-    })
-
-    found = answer else continue
-    expect found.evidence.all(shown => given.get(shown.offset) == shown.byte)
+    found = lookups.read_shrinking(graph, file, edit rng, 0.02).found else continue
+    expect found.evidence.all(shown => file.get(shown.offset) == shown.byte)
   }
 }
 

@@ -1,6 +1,6 @@
 import codec
 import filetypes { Graph }
-import ./plain
+import ./lookups
 import ./saved
 
 fn from_hex(digits: Str) -> List<u8> { codec.from_hex(digits) else panic("that isn't hex") }
@@ -36,9 +36,7 @@ test "real files get their types, from a new graph and from one saved in each fo
   for (type_name, whole) in files() {
     expect graph.type_of(whole) == type_name
     for size in max(whole.size - 24, 0)..=whole.size {
-      file = whole[..size]
-      expect graph.identify(file)?.signature_index == plain.best_signature(signatures(), file)
-      expect graph.identify_with(offset => file.get(offset)) == graph.identify(file)
+      expect lookups.agree_with_plain([graph], signatures(), whole[..size])
     }
   }
 }

@@ -1,6 +1,7 @@
 import filetypes { Graph, Match }
 import random { Rng }
 import ./catalogs
+import ./lookups
 import ./plain
 
 // Returns files that have the signature, with each pattern at its last start. Some end just after
@@ -21,14 +22,7 @@ test "a saved graph gives the plain way's answers, in every format and at any li
   var rng = random.new(1)
   for wanted in catalog {
     for file in files_for(edit rng, wanted) {
-      expected = plain.best_signature(catalog, file).map(index => Match {
-        type_name: catalog[index].type_name,
-        signature_index: index,
-        evidence: plain.evidence(catalog[index], file),
-      })
-
-      expect loaded.identify(file) == expected
-      expect loaded.identify_with(offset => file.get(offset)) == expected
+      expect lookups.agree_with_plain([loaded], catalog, file)
     }
   }
 }

@@ -5,6 +5,7 @@ import filetypes {
   search_in,
 }
 import ./catalogs { smallest_limit }
+import ./lookups
 
 // A test that calls this runs with the smallest graph, and with plenty of room. It also runs with a
 // second copy of each signature, which can never win, but gives every search a sieve to share.
@@ -21,11 +22,7 @@ fn spaces(count: Size) -> Text { " ".repeat(count) }
 
 // Returns the type and the offsets that proved it, which every way of reading has to agree on.
 fn answer(graph: Graph, file: [u8]) -> Text {
-  found = graph.identify(file)
-  expect graph.identify_with(offset => file.get(offset)) == found
-  expect graph.type_of(file) == found?.type_name
-
-  winner = found else return "unknown"
+  winner = lookups.read(graph, file).found else return "unknown"
   "{winner.type_name} {winner.evidence.map(shown => shown.offset)}"
 }
 
