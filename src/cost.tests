@@ -1,5 +1,6 @@
 import random { Rng }
 import ../filetypes { Graph }
+import ../tests/forgeries { with_right_checksum }
 
 // A record or a node of a made-up graph. Its links are to earlier parts.
 type Part = record(Int) | list(List<Int>, Int?) | branch(List<Int>, Int?)
@@ -127,7 +128,7 @@ test "a graph of any shape loads just if no lookup can read more than its size" 
 
     var packed = take draft.packed
     for i, field in [20, u32(nodes_start), root] { packed.store_le32(8 + 4 * i, field) }
-    packed.store_le32(layout.header_checksum, layout.checksum(packed))
+    packed = with_right_checksum(packed)
     if most <= packed.size {
       expect Graph.load(packed) succeeds
     } else {

@@ -1,5 +1,6 @@
 import ../filetypes { Graph }
 import ../tests/catalogs
+import ../tests/forgeries { with_right_checksum }
 import ../tests/plain
 import ../tests/real
 import ./candidates { Candidates }
@@ -23,8 +24,7 @@ test "a wrong bit anywhere in the nodes fails the audit, or else changes no answ
   for bit in 8 * Int(packed.bytes.load_le32(layout.header_nodes))..8 * packed.bytes.size {
     var bytes = copy packed.bytes
     bytes[bit / 8] ^= u8(1) << (bit % 8)
-    bytes.store_le32(layout.header_checksum, layout.checksum(bytes))
-    graph = Graph.load(bytes) catch _ { continue }
+    graph = Graph.load(with_right_checksum(bytes)) catch _ { continue }
     if not is_complete(graph.bytes, packed.records, packed.promises) {
       refused += 1
       continue

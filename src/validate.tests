@@ -1,6 +1,7 @@
 import random { Rng }
 import ../filetypes { Graph, Signature, bytes_at }
 import ../tests/catalogs
+import ../tests/forgeries { shows_only_real_bytes, with_right_checksum }
 import ../tests/real
 import ../tests/samples
 import ../tests/saved
@@ -19,11 +20,6 @@ fn sample_graph() -> List<u8> {
   signatures.push(Signature { type_name: "é", priority: 1, tests: bytes_at(3, "!") })
   signatures.push(Signature { type_name: "far", tests: bytes_at((1 << 56) - 1, "!") })
   filetypes.build(signatures, 10_000).bytes
-}
-
-fn with_right_checksum(take packed: List<u8>) -> List<u8> {
-  packed.store_le32(layout.header_checksum, layout.checksum(packed))
-  packed
 }
 
 test "whatever is built can be loaded" (seed: u64, count: u8, spare: u16) {
@@ -170,12 +166,7 @@ test "a graph with several forged parts is refused, or shows only real bytes" (s
       for _ in 0..=rng.below(4) { forge(edit rng, edit forged, links) }
       graph = Graph.load(with_right_checksum(forged)) catch _ { continue }
       accepted += 1
-      for file in files {
-        for answer in [graph.identify(file), graph.identify_with(offset => file.get(offset))] {
-          found = answer else continue
-          expect found.evidence.all(shown => file.get(shown.offset) == shown.byte)
-        }
-      }
+      for file in files { expect shows_only_real_bytes(graph, file) }
     }
   }
 

@@ -1,6 +1,7 @@
 import random
 import ../filetypes { Graph, Signature, bytes_at, search_in }
 import ../tests/catalogs
+import ../tests/forgeries { shows_only_real_bytes, with_right_checksum }
 import ../tests/samples
 
 const sample_files: List<Text> = ["", "<?xml", "<?xml <rss <svg", "<sv", "BOX LID TOP", "BAG ZIP"]
@@ -25,11 +26,6 @@ fn sample_graph() -> List<u8> {
   ]
 
   filetypes.build(signatures, 10_000).bytes
-}
-
-fn with_right_checksum(take packed: List<u8>) -> List<u8> {
-  packed.store_le32(layout.header_checksum, layout.checksum(packed))
-  packed
 }
 
 // Returns a copy of a graph that has other bytes for one of its sections.
@@ -93,13 +89,6 @@ test "a sieve can't be made to sweep further than the widest search would" {
   expect validate(with_right_checksum(forged)) fails :malformed(_)
 }
 
-fn expect_only_real_bytes(graph: Graph, file: [u8]) {
-  for answer in [graph.identify(file), graph.identify_with(offset => file.get(offset))] {
-    found = answer else continue
-    expect found.evidence.all(shown => file.get(shown.offset) == shown.byte)
-  }
-}
-
 test "a graph with any one bit forged is refused, or else is safe to search" {
   packed = sample_graph()
   var accepted = 0
@@ -108,7 +97,7 @@ test "a graph with any one bit forged is refused, or else is safe to search" {
     forged[bit / 8] ^= u8(1) << (bit % 8)
     graph = Graph.load(with_right_checksum(forged)) catch _ { continue }
     accepted += 1
-    for file in sample_files { expect_only_real_bytes(graph, file) }
+    for file in sample_files { expect shows_only_real_bytes(graph, file) }
     _ = graph.identify_with(_ => '!')
     _ = graph.reach()
   }
@@ -130,7 +119,7 @@ test "so is one with several runs of bytes forged" (seed: u64) {
     forged[at..end].fill([0, 1, 0xff, u8(rng.below(256))][rng.below(4)])
     graph = Graph.load(with_right_checksum(forged)) catch _ { continue }
     accepted += 1
-    for file in files { expect_only_real_bytes(graph, file) }
+    for file in files { expect shows_only_real_bytes(graph, file) }
     packed = graph.bytes
   }
 
