@@ -6,7 +6,7 @@ import ./candidates { Candidates }
 import ./sections
 
 // A build does without sieves if they fail the audit, and still gives right answers. So these
-// tests, and test/full_size.stet, are the ones that show a bug in planning them.
+// tests, and test/full_size_searches.stet, are the ones that show a bug in planning them.
 fn expect_no_fallback(signatures: [Signature], room: Int) {
   packed = filetypes.build(signatures, catalogs.smallest_limit(signatures)).bytes
   planned = batch_plan.plan(Candidates.of(signatures, with_searches: true), signatures, room)

@@ -1,13 +1,10 @@
 import random
 import ../filetypes { bytes_at, search_in }
+import ../tests/catalogs { searcher }
 import ../tests/samples
 
 fn planned(signatures: [Signature], room: Int) -> Planned {
   plan(Candidates.of(signatures, with_searches: true), signatures, room)
-}
-
-fn searcher(magic: Str, first: Int, last: Int, word: Str) -> Signature {
-  Signature { type_name: "", tests: bytes_at(0, magic), searches: [search_in(first, last, word)] }
 }
 
 test "a plan stays within its room" (seed: u64, count: u8) {
@@ -20,21 +17,21 @@ test "a plan stays within its room" (seed: u64, count: u8) {
 
 test "searches with nothing to share take no more room" {
   apart = [
-    searcher("", 0, 9, "near"),
-    searcher("", 10, 900, "next"),
-    searcher("", 266, 900, "late"),
+    searcher([search_in(0, 9, "near")]),
+    searcher([search_in(10, 900, "next")]),
+    searcher([search_in(266, 900, "late")]),
   ]
   expect planned(apart, 1 << 20).bytes == bundle.join([])
 }
 
 test "a member follows one that's swept as far, whenever it would be" {
   signatures = [
-    searcher("xml", 0, 99, "<svg"),
-    searcher("xml", 5, 50, "<rss"),
-    searcher("", 0, 50, "<nzb"),
-    searcher("zip", 0, 50, "word"),
-    searcher("zip", 0, 51, "epub"),
-    searcher("", 0, 9, "!"),
+    searcher([search_in(0, 99, "<svg")], magic: "xml"),
+    searcher([search_in(5, 50, "<rss")], magic: "xml"),
+    searcher([search_in(0, 50, "<nzb")]),
+    searcher([search_in(0, 50, "word")], magic: "zip"),
+    searcher([search_in(0, 51, "epub")], magic: "zip"),
+    searcher([search_in(0, 9, "!")]),
   ]
 
   expect planned(signatures, 1 << 20).hints.map(hint => hint.cover)
@@ -43,10 +40,10 @@ test "a member follows one that's swept as far, whenever it would be" {
 
 test "a narrow range doesn't keep wide ones apart" {
   signatures = [
-    searcher("", 0, 900, "wide"),
-    searcher("", 1, 2, "thin"),
-    searcher("", 9, 900, "long"),
-    searcher("", 30, 31, "slim"),
+    searcher([search_in(0, 900, "wide")]),
+    searcher([search_in(1, 2, "thin")]),
+    searcher([search_in(9, 900, "long")]),
+    searcher([search_in(30, 31, "slim")]),
   ]
 
   anchors = anchor.choose(Candidates.of(signatures, with_searches: true), signatures, 0, 4)

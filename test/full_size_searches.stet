@@ -2,7 +2,7 @@
 
 import filetypes { Graph, Search, Signature, bytes_at, masked_bytes_at, search_in }
 import random { Rng }
-import ../tests/catalogs
+import ../tests/catalogs { searcher }
 import ../tests/lookups
 import ../tests/plain
 import ../tests/words { Shape, own_search }
@@ -139,7 +139,6 @@ fn check_common_first_search(edit rng: Rng) {
   }
 }
 
-fn searcher(take searches: List<Search>) -> Signature { Signature { type_name: "", searches } }
 fn roomy(signatures: [Signature]) -> Graph { filetypes.build(signatures, 1 << 30) }
 
 fn offsets_to_rule_out(graph: Graph, file: [u8]) -> List<Int> {

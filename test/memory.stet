@@ -1,9 +1,10 @@
 // Checks how much memory a lookup takes, in large files of zeros that are made up on demand. A
 // process only knows its peak, so the checks that allow the least come first.
 
-import filetypes { Graph, Match, Signature, bytes_at, search_in }
+import filetypes { Graph, Match, Search, Signature, bytes_at, search_in }
 import random
 import unix
+import ../tests/catalogs { searcher }
 
 const mib = 1 << 20
 
@@ -19,7 +20,7 @@ fn check_any_density() {
   var rng = random.new(4), starts = 1
   while starts < 12_000 {
     stride = starts + rng.below(1 << rng.below(30))
-    graph = graph_of(2000, i => searcher(stride * i, starts))
+    graph = graph_of(2000, i => searcher([mark_search(stride * i, starts)]))
     if identify_zeros(graph, 1 << 56) is not none { panic("zeros should be unknown") }
 
     block_count = 2000 * (starts.ceil_div(64) + 1)
@@ -35,7 +36,7 @@ fn check_scattered_bytes() {
 }
 
 fn check_whole_file() {
-  graph = graph_of(2048, i => searcher(65_536 * i, 65_536))
+  graph = graph_of(2048, i => searcher([mark_search(65_536 * i, 65_536)]))
   size = 128 * mib
   if identify_zeros(graph, size) is not none { panic("zeros should be unknown") }
 
@@ -48,9 +49,7 @@ fn check_whole_file() {
   check_peak(3 * size)
 }
 
-fn searcher(first: Size, starts: Size) -> Signature {
-  Signature { type_name: "", searches: [search_in(first, first + starts - 1, "MARK")] }
-}
+fn mark_search(first: Size, starts: Size) -> Search { search_in(first, first + starts - 1, "MARK") }
 
 fn graph_of(count: Size, signature_at: fn(Size) -> Signature) -> Graph {
   filetypes.build(List.filled_by(count, i => signature_at(i)), 1 << 30)

@@ -1,6 +1,7 @@
-// Made-up sets of signatures at full size, for the benchmark and test/full_size.stet.
+// Helpers that make signatures, files that match them and their graphs, and made-up sets of
+// signatures at full size, for bench/main.stet and test/full_size.stet.
 
-import filetypes { ByteTest, Search, Signature, bytes_at, masked_bytes_at }
+import filetypes { ByteTest, Graph, Search, Signature, bytes_at, masked_bytes_at }
 import random { Rng }
 
 // Only typical resembles a real catalog. The others are hard cases:
@@ -77,4 +78,25 @@ pub fn stamp_pattern(search: Search, start: Size, edit bytes: [u8]) {
 pub fn smallest_limit(signatures: [Signature]) -> Size {
   _ = filetypes.build(signatures, 0) catch refusal { return refusal.needed }
   panic("no graph fits in 0 bytes")
+}
+
+// Returns the smallest graph, and one with plenty of room.
+pub fn tight_and_roomy(given: [Signature]) -> List<Graph> {
+  [smallest_limit(given), 1 << 24].map(limit => filetypes.build(given, limit))
+}
+
+// Returns those two, and the same again with a second copy of each signature. A copy can never win,
+// but gives every search a sieve to share.
+pub fn graphs_of(given: [Signature]) -> List<Graph> {
+  tight_and_roomy(given) + tight_and_roomy(given + given)
+}
+
+// Returns a signature with these searches. Its fixed tests are for the magic, at the file's start.
+pub fn searcher(
+  take searches: List<Search>,
+  type_name: Str = "",
+  priority: Int = 0,
+  magic: [u8] = "",
+) -> Signature {
+  Signature { type_name, priority, tests: bytes_at(0, magic), searches }
 }

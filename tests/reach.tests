@@ -1,13 +1,12 @@
-// The cases in the ticket for the reach, and the edges of its rules.
+// A graph's reach, and that a file's bytes up to it are enough to identify the file.
 
 import filetypes {
   ByteTest, Graph, Signature, bytes_at, masked_bytes_at, masked_search_in, search_in,
 }
 import random
-import ./catalogs { smallest_limit }
+import ./catalogs { graphs_of, searcher, smallest_limit }
 import ./plain
 import ./samples
-import ./searches { graph_of, searcher }
 
 fn fixed(type_name: Str, offset: Int, bytes: [u8]) -> Signature {
   Signature { type_name, priority: 10, tests: bytes_at(offset, bytes) }
@@ -15,7 +14,7 @@ fn fixed(type_name: Str, offset: Int, bytes: [u8]) -> Signature {
 
 const png = fixed("png", 0, "PNG")
 const tar = fixed("tar", 257, "ustar")
-const pdf = searcher("pdf", 10, search_in(0, 1024, "%PDF-"))
+const pdf = searcher([search_in(0, 1024, "%PDF-")], "pdf", priority: 10)
 
 // Returns the reach, which has to be the same at several limits, and after saving and loading.
 fn reach_of(signatures: [Signature]) -> Size {
@@ -37,7 +36,7 @@ test "the reach ends with the last fixed test" {
 test "a search reaches as far as its pattern would from its last start" {
   expect reach_of([pdf]) == 1029
 
-  graph = graph_of([pdf])
+  graph = each(graphs_of([pdf]))
   file = " ".repeat(1024) + "%PDF-1.7" + " ".repeat(5000)
   found = graph.identify(file[..1029]) else panic("the file's start has the whole pattern")
   expect found.type_name == "pdf"
@@ -82,20 +81,20 @@ test "the reach is the same at any limit, and after saving and loading" {
 test "the reach isn't capped, even at the highest offset" {
   last = (1 << 56) - 1
   expect reach_of([fixed("far", last, "Z")]) == 1 << 56
-  expect reach_of([searcher("far", 0, search_in(last - 65_535, last, "Z"))]) == 1 << 56
+  expect reach_of([searcher([search_in(last - 65_535, last, "Z")], "far")]) == 1 << 56
 }
 
 test "a byte whose mask is 0 is within the reach, since the answer changes without it" {
   (given, reach) = each(
     (Signature { type_name: "padded", tests: masked_bytes_at(0, "AB", [0xff, 0]) }, 2),
     (Signature { type_name: "long", tests: [ByteTest { offset: 99, value: 0, mask: 0 }] }, 100),
-    (searcher("padded", 0, masked_search_in(0, 5, "F??", [0xff, 0, 0])), 8),
-    (searcher("long", 0, masked_search_in(50, 50, "??", [0, 0])), 52),
+    (searcher([masked_search_in(0, 5, "F??", [0xff, 0, 0])], "padded"), 8),
+    (searcher([masked_search_in(50, 50, "??", [0, 0])], "long"), 52),
   )
 
   expect reach_of([given]) == reach
 
-  graph = graph_of([given])
+  graph = each(graphs_of([given]))
   file = "ABCDEF".repeat(50)
   expect graph.type_of(file[..reach]) == given.type_name
   expect graph.type_of(file[..reach - 1]) is none

@@ -2,11 +2,10 @@
 
 import filetypes { Graph, Signature, bytes_at, search_in }
 import random
-import ./catalogs { smallest_limit }
+import ./catalogs { graphs_of, searcher, smallest_limit }
 import ./lookups { Reading, read }
 import ./plain
 import ./samples
-import ./searches { graph_of, searcher }
 
 fn zeros_with(words: [(Int, Str)]) -> List<u8> {
   var file = List.filled(50_000, u8(0))
@@ -20,14 +19,11 @@ fn expect_reading(graph: Graph, words: [(Int, Str)], type_name: Str?, highest: I
 }
 
 test "nothing is read for a search that can't change the answer" {
-  graph = graph_of([
+  graph = each(graphs_of([
     Signature { type_name: "png", priority: 90, tests: bytes_at(0, "PNG") },
-    searcher("deep", 50, search_in(10_000, 20_000, "MARK")),
-    Signature {
-      ..searcher("box", 95, search_in(30_000, 40_000, "LID")),
-      tests: bytes_at(0, "BOX"),
-    },
-  ])
+    searcher([search_in(10_000, 20_000, "MARK")], "deep", priority: 50),
+    searcher([search_in(30_000, 40_000, "LID")], "box", priority: 95, magic: "BOX"),
+  ]))
 
   expect_reading(graph, [(0, "PNG")], "png", 2)
   expect_reading(graph, [(10_000, "MARK")], "deep", 10_003)
@@ -38,11 +34,11 @@ test "nothing is read for a search that can't change the answer" {
 }
 
 test "a shared pass stops at the winner, even after a better signature was half found" {
-  graph = graph_of([
+  graph = each(graphs_of([
     Signature { type_name: "both", searches: [search_in(0, 40_000, "HEAD"), search_in(0, 4, "!")] },
-    searcher("mark", 0, search_in(0, 40_000, "MARK")),
-    searcher("tail", 0, search_in(0, 49_000, "TAIL")),
-  ])
+    searcher([search_in(0, 40_000, "MARK")], "mark"),
+    searcher([search_in(0, 49_000, "TAIL")], "tail"),
+  ]))
 
   expect_reading(graph, [(9, "TAIL"), (20, "HEAD"), (70, "MARK")], "mark", 73)
 }
@@ -62,23 +58,22 @@ fn xml_formats(xml_priority: Int?) -> List<Signature> {
     },
   ]
 
-  if xml_priority is some(priority) { formats.insert(0, searcher("xml", priority, xml)) }
+  if xml_priority is some(priority) {
+    formats.insert(0, searcher([xml], "xml", priority: priority))
+  }
+
   formats
 }
 
-fn tight_or_roomy(signatures: [Signature]) -> Graph {
-  filetypes.build(signatures, each(smallest_limit(signatures), 1 << 24))
-}
-
 test "no wide range is scanned once every signature's first search has failed" {
-  graph = tight_or_roomy(xml_formats(each(90, 10, none)))
+  graph = each(catalogs.tight_and_roomy(xml_formats(each(90, 10, none))))
   Reading { found, offsets } = read(graph, "x".repeat(70_000))
   expect found is none and offsets.all(offset => offset <= 100)
 }
 
 test "it's still scanned if the first search passes" {
   for (priority, type_name, size) in [(90, "xml", 0), (10, "svg", 10)] {
-    graph = tight_or_roomy(xml_formats(priority))
+    graph = each(catalogs.tight_and_roomy(xml_formats(priority)))
     file = "<?xml".pad_end(60_000, 'x') + "<svg xmlns".pad_end(10_000, 'x')
     expect read(graph, file).found is some(winner)
       and winner.type_name == type_name
@@ -171,7 +166,7 @@ test "a file that shrinks as it's searched is only shown bytes that it gave" (se
 data Unreadable {}
 
 test "a failed read in a search isn't taken for the end of the file" {
-  graph = graph_of([searcher("pdf", 0, search_in(0, 1024, "%PDF-"))])
+  graph = each(graphs_of([searcher([search_in(0, 1024, "%PDF-")], "pdf")]))
   expect graph.identify_with(offset => if offset < 99 {
     ' '
   } else {
@@ -182,7 +177,7 @@ test "a failed read in a search isn't taken for the end of the file" {
 test "a search can end at the last offset, in a file that's too large for the proofs" {
   (word, last) = (each("!", "end", "the last word"), (1 << 56) - 1)
   start = last + 1 - word.size
-  graph = graph_of([searcher("far", 0, search_in(start - 99, start, word))])
+  graph = each(graphs_of([searcher([search_in(start - 99, start, word)], "far")]))
   found = graph.identify_with(offset => word.get(offset - start) else ' ')
   expect found is some(winner)
     and winner.evidence.map(shown => Int(shown.offset)) == List.filled_by(word.size, i => start + i)

@@ -1,4 +1,4 @@
-// Made-up sets of signatures with searches, for the benchmark and test/full_size.stet.
+// Made-up sets of signatures with searches, for bench/search.stet and test/full_size_searches.stet.
 
 import filetypes { Search, Signature, bytes_at, masked_search_in, search_in }
 import random { Rng }
