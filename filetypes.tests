@@ -102,6 +102,49 @@ test "it stops reading once nothing better can match" {
   expect lookups.read(graph, [2]).offsets == [0] and lookups.read(graph, [99]).offsets == [0, 9]
 }
 
+fn three_formats() -> Graph {
+  signatures = ["PNG", "GIF", "ZIP"].map(magic => Signature {
+    type_name: magic.lower_ascii(),
+    tests: bytes_at(0, magic),
+  })
+
+  build(signatures, plenty) catch _ { panic("three signatures should fit") }
+}
+
+test "a graph still loads and answers under the first format's label" {
+  saved = three_formats().bytes
+  expect saved.starts_with("FTG2")
+
+  graph = Graph.load("FTG1".bytes + saved[4..])
+  expect ["PNG", "GIF", "GI"].map(file => lookups.answer(graph, file))
+    == ["png [0, 1, 2]", "gif [0, 1, 2]", "unknown"]
+  expect graph.reach() == 3
+}
+
+fn load_failure(take bytes: List<u8>) -> Text? {
+  _ = Graph.load(bytes) catch damage { return "{damage}" }
+  none
+}
+
+test "a failure to load says what's wrong" {
+  expect load_failure([]) == "this isn't a packed graph in a known format"
+
+  saved = three_formats().bytes
+  expect load_failure(each(copy saved[..saved.size - 1], saved + [0]))
+    == "the graph was changed or cut short after it was built"
+}
+
+test "a reader may look up another file in the same graph" {
+  graph = three_formats()
+  var inner = List<Text>()
+  outer = graph.identify_with(offset => {
+    inner.push(graph.identify_with(at => "GIF".get(at))?.type_name else "unknown")
+    "PNG".get(offset)
+  })
+
+  expect outer?.type_name == "png" and inner == ["gif", "gif", "gif"]
+}
+
 data Unreadable {}
 
 test "a failed read isn't taken for the end of the file" {

@@ -58,6 +58,14 @@ test "it reports a path that it can't read, and goes on with the rest" with scen
   })
 }
 
+test "without paths it prints its usage, and an empty file is unknown" with scenarios {
+  files: List<(Str, [u8])> = [("empty", "")]
+  scenarios.run(main, autostart: false, files: files, () => {
+    expect run_command("") == CommandResult { exit_code: 2, stderr: "usage: demo FILE...\n" }
+    expect run_command("empty") == CommandResult { stdout: "empty: unknown\n" }
+  })
+}
+
 table Given     | path: Str {
   pdf           | "a.pdf"
   gif           | "b.gif"

@@ -41,6 +41,12 @@ pub fn read(graph: Graph, file: [u8]) -> Reading {
   reading
 }
 
+// Returns the type and the offsets that proved it, as in "pdf [0, 1, 2, 3, 4]".
+pub fn answer(graph: Graph, file: [u8]) -> Text {
+  winner = read(graph, file).found else return "unknown"
+  "{winner.type_name} {winner.evidence.map(shown => shown.offset)}"
+}
+
 // Looks up a file that may turn out to end at any offset that's asked about.
 pub fn read_shrinking(graph: Graph, file: [u8], edit rng: Rng, end_chance: F64) -> Reading {
   from graph

@@ -5,15 +5,9 @@ import filetypes {
   search_in,
 }
 import ./catalogs { graphs_of, searcher, smallest_limit }
-import ./lookups
+import ./lookups { answer }
 
 fn spaces(count: Size) -> Text { " ".repeat(count) }
-
-// Returns the type and the offsets that proved it, which every way of reading has to agree on.
-fn answer(graph: Graph, file: [u8]) -> Text {
-  winner = lookups.read(graph, file).found else return "unknown"
-  "{winner.type_name} {winner.evidence.map(shown => shown.offset)}"
-}
 
 fn pdf(last: Int) -> List<Signature> { [searcher([search_in(0, last, "%PDF-")], "pdf")] }
 
