@@ -3,11 +3,11 @@
 import ./filetypes { Evidence, Graph, Match, Offset, Search, Signature }
 import ./src/answer { is_right }
 import ./src/evidence
-import ./src/layout { Word }
 import ./src/pattern as patterns
 import ./src/record
 import ./src/signature
 import ./src/source { WholeFile }
+import ./src/word { Word }
 
 // From the signatures to the answer, by way of a saved graph.
 pub fn answer_after_saving(

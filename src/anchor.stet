@@ -3,8 +3,8 @@
 
 import ./candidates { Candidates, Rank }
 import ./census { Census, Offer }
-import ./layout { Word }
 import ./signature { Offset, Search, Signature }
+import ./word { Word }
 
 // Any file that the searcher matches has the key under the mask, at some offset in first..end. It's
 // only worth looking for once the searcher's first few searches, its prechecks, have passed.

@@ -2,12 +2,13 @@
 
 import ./contents
 import ./evidence { Evidence }
-import ./layout { Word }
+import ./layout
 import ./paths
 import ./record as records
 import ./shape
 import ./signature { Signature }
 import ./source { Source }
+import ./word { Word, encode }
 
 // The signature that won, with its position in the list that the graph was built from. The evidence
 // has each byte that it tests, once, in the order of their offsets.
@@ -81,7 +82,7 @@ pub proof fn copies_match_alike(
 }
 
 proof fn encoded_tests_pass_alike(words: [Word], given: Signature, file: [u8]) {
-  require layout.encode(words, given.tests)
+  require encode(words, given.tests)
   claim every word in words { word.is_tidy() }
   claim given.passes_tests(file) == every word in words { word.passes(file) }
 

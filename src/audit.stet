@@ -6,8 +6,9 @@
 
 import ./candidates { Rank }
 import ./implied { Implied }
-import ./layout { Selector }
+import ./layout
 import ./paths { reaches }
+import ./selector { Selector }
 import ./shape
 import ./validate
 import ./walk

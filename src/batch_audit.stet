@@ -5,13 +5,15 @@ import ./batch as batches { Batch }
 import ./batch_plan { Hint }
 import ./bundle
 import ./implied { Implied }
-import ./layout { Word, lane_of }
+import ./lane { lane_of }
+import ./layout
 import ./paths { window }
 import ./pattern as patterns { Pattern }
 import ./record as records
 import ./searchers { Searcher, Searchers }
 import ./shape
 import ./sieve { Sieve }
+import ./word { Word }
 
 // Whether every file that matches the member has its key in its span.
 pub spec fn has_key(batch: Batch, index: Int) -> Bool {

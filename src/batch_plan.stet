@@ -5,9 +5,10 @@ import ./anchor { Anchor, Origin }
 import ./batch { Member, Span, lead_count }
 import ./bundle
 import ./candidates { Candidates, Rank }
-import ./layout { Word }
+import ./layout
 import ./sieve { Head, Key }
 import ./signature { Offset, Search, Signature }
+import ./word { Word }
 
 // What an audit needs to be told of a searcher: where its key is from, and if it's a follower, an
 // earlier member whose sweep covers its own.

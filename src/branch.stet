@@ -2,7 +2,8 @@
 
 import bitset { BitSet }
 import ./candidates { Rank }
-import ./layout { Selector }
+import ./layout
+import ./selector { Selector }
 import ./split { Arm, Split }
 
 // With this many slots for each key, few keys collide, and few other files land in an arm.

@@ -1,7 +1,8 @@
 // The signatures that some file can match, in the tidy form that the compiler works on.
 
-import ./layout { Word }
+import ./layout
 import ./signature { ByteTest, Signature }
+import ./word { Word, add_words, encode }
 
 // A position in Candidates.ranked. The lowest rank that matches is the answer.
 pub type Rank = u32
@@ -41,7 +42,7 @@ pub spec fn Candidate.is_copy(
     and @name_size == given.type_name.size
     and appears_at(names, given.type_name, @name_start)
     and @words_start <= @words_end <= words.size
-    and layout.encode(words[@words_start..@words_end], given.tests)
+    and encode(words[@words_start..@words_end], given.tests)
 }
 
 // Whether these are copies of the signatures with searches, or of those without, best first, and
@@ -163,19 +164,15 @@ pub fn Candidates.of(signatures: [Signature], with_searches: Bool = false) -> Ca
 fn add_tests(given: Signature, edit words: List<Word>) -> Bool {
   claim result != given.is_impossible()
   claim (old words).is_prefix_of(words) and words.size <= old words.size + given.tests.size
-  claim if result {
-    layout.encode(words[old words.size..], given.tests)
-  } else {
-    words == old words
-  }
+  claim if result { encode(words[old words.size..], given.tests) } else { words == old words }
 
   if has_rising_offsets(given.tests) {
     proof signature.rising_tests_agree(given.tests)
-    layout.add_words(given.tests, edit words)
+    add_words(given.tests, edit words)
   } else {
     merged = signature.merge_tests(given.tests) else return false
     proof signature.rising_tests_agree(merged)
-    layout.add_words(merged, edit words)
+    add_words(merged, edit words)
   }
 
   true

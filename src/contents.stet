@@ -1,9 +1,10 @@
 // For proofs: when a packed graph's records are those of a list of signatures.
 
 import ./candidates { Candidates }
-import ./layout { Word }
+import ./layout
 import ./shape
 import ./signature { Signature }
+import ./word { encode }
 
 // Whether the record has the name and the tests of the signature that it points to.
 pub spec fn is_copy(
@@ -16,7 +17,7 @@ pub spec fn is_copy(
   shape.name(packed, record) == given.type_name.bytes
     and given.has_searches() == with_searches
     and not given.is_impossible()
-    and layout.encode(shape.words(packed, record), given.tests)
+    and encode(shape.words(packed, record), given.tests)
 }
 
 // Whether the records are copies of the signatures with searches, or of those without, best first,

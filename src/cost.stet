@@ -4,8 +4,9 @@
 // graph's size. A forged one could lead to the same few again and again, for hours.
 
 import ./byte_branch
-import ./layout { Selector }
+import ./layout
 import ./root { Screen }
+import ./selector { Selector }
 
 // A cost is the bytes of the records that a walk may try, and of the heads of the nodes on its way.
 pub type Costs { packed: [u8], nodes_start: Size, of_nodes: List<u32> }

@@ -1,6 +1,7 @@
 import random { Rng }
 import ../filetypes { Graph }
 import ../tests/forgeries { with_right_checksum }
+import ./word { Word }
 
 // A record or a node of a made-up graph. Its links are to earlier parts.
 type Part = record(Int) | list(List<Int>, Int?) | branch(List<Int>, Int?)
@@ -56,7 +57,7 @@ fn Draft.any_node(self, edit rng: Rng) -> Int? {
 fn Draft.add_record(edit self, word_count: Size) {
   @begin(:record(word_count))
   for field in [u32(word_count), 0, 20, 0] { @packed.put_le32(field) }
-  for _ in 0..word_count { layout.Word { offset: 0, tested: 1 }.write(edit @packed) }
+  for _ in 0..word_count { Word { offset: 0, tested: 1 }.write(edit @packed) }
 }
 
 fn Draft.add_node(edit self, edit rng: Rng) {

@@ -1,10 +1,12 @@
 // The bytes that proved a match.
 
-import ./layout { Word, lane_of }
+import ./lane { has_lane, lane_of, pop_lane }
+import ./layout
 import ./record as records { has_passed, is_confirmed }
 import ./shape
 import ./signature { ByteTest, Offset, Signature }
 import ./source { Source }
+import ./word { Word, are_in_order, encode, words_allow }
 
 // A byte of the file, and the bits of it that mattered.
 pub data Evidence { offset: Offset, byte: u8, mask: u8 }
@@ -60,7 +62,7 @@ spec fn has_all_of(found: [Evidence], word: Word) -> Bool {
 
 // Like covers, for tests that have been packed into words.
 pub spec fn covers_words(found: [Evidence], words: [Word]) -> Bool {
-  (is_in_order(found) or not layout.are_in_order(words))
+  (is_in_order(found) or not are_in_order(words))
     and (every word in words { has_all_of(found, word) })
     and every shown in found {
       any word in words { shown.is_for(word) }
@@ -102,7 +104,7 @@ inline fn add_bytes<S: Source>(word: Word, input: S, edit found: List<Evidence>)
     invariant lanes & ~word.tested == 0 and are_added(old found, found, word, input)
     invariant found.size - old found.size <= lanes.trailing_zeros()
     invariant every lane in 0..8 {
-      if layout.has_lane(lanes, lane) {
+      if has_lane(lanes, lane) {
         every i in old found.size..found.size { found[i].offset < word.offset + lane }
       } else if word.tests(lane) {
         has_offset(found, word.offset + lane)
@@ -111,7 +113,7 @@ inline fn add_bytes<S: Source>(word: Word, input: S, edit found: List<Evidence>)
 
     decreases lanes
 
-    passed = word.test_at(layout.pop_lane(edit lanes))
+    passed = word.test_at(pop_lane(edit lanes))
     byte = input.recall(passed.offset) else panic("a record only matches bytes that were read")
     found.push(Evidence { offset: passed.offset, byte, mask: passed.mask })
   }
@@ -127,7 +129,7 @@ spec fn are_added<S: Source>(before: [Evidence], after: [Evidence], word: Word, 
 }
 
 pub proof fn covers_what_words_encode(found: [Evidence], words: [Word], tests: [ByteTest]) {
-  require covers_words(found, words), layout.encode(words, tests)
+  require covers_words(found, words), encode(words, tests)
   claim is_in_order(found)
   claim every offset: Offset {
     every byte: u8? {
@@ -137,7 +139,7 @@ pub proof fn covers_what_words_encode(found: [Evidence], words: [Word], tests: [
 
   prove every offset: Offset {
     every byte: u8? {
-      admits(found, offset, byte) == layout.words_allow(words, offset, byte)
+      admits(found, offset, byte) == words_allow(words, offset, byte)
     }
   }
 }

@@ -1,8 +1,10 @@
 // What can be told of a file from the fact that it matches a record.
 
-import ./layout { Word }
+import ./lane { lane_of }
+import ./layout
 import ./paths { window }
 import ./shape
+import ./word { Word }
 
 // The file has at least this size, and eight of its bytes equal the value under the mask.
 pub data Implied { size: Int = 0, mask: u64 = 0, value: u64 = 0 }
@@ -116,8 +118,8 @@ proof fn windows_overlap(file: [u8], word: Word, offset: Int) {
 proof fn moving_keeps_lanes(bytes: u64, distance: Int) {
   require -8 < distance < 8
   claim every lane in 0..8 {
-    layout.lane_of(moved(bytes, distance), lane)
-      == if 0 <= lane - distance < 8 { layout.lane_of(bytes, lane - distance) } else { 0 }
+    lane_of(moved(bytes, distance), lane)
+      == if 0 <= lane - distance < 8 { lane_of(bytes, lane - distance) } else { 0 }
   }
 }
 

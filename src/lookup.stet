@@ -2,15 +2,17 @@
 //
 // Most of a lookup's time goes here, so there's a version for each way of reading a file.
 
-import ./layout { Selector, Word }
+import ./layout
 import ./paths { is_missed }
 import ./reader { Reader }
 import ./record { is_confirmed }
 import ./root { Screen, are_branches, are_gates_from, gates_done }
+import ./selector { Selector }
 import ./shape
 import ./signature { Offset }
-import ./source { WholeFile, agrees, has_read_on }
+import ./source { WholeFile, agrees }
 import ./walk { is_sound }
+import ./word { Word }
 
 // Returns the address of the best record that a file matches. It has no vector loop, and is simd
 // for the newer instructions that shift and count bits.

@@ -1,8 +1,11 @@
 // For proofs: which records a well-formed graph leads a file to. A lookup is proved to miss none of
 // those, and audit.stet checks that they include all that the file matches.
 
-import ./layout { Selector, Word, lane_of }
+import ./lane { lane_of }
+import ./layout
+import ./selector { Selector }
 import ./shape
+import ./word { Word }
 
 // The eight bytes at an offset, with a 0 for any that's missing.
 pub spec fn window(file: [u8], offset: Int) -> u64 {

@@ -8,8 +8,9 @@ import bitset { BitSet }
 import ./branch { Branch }
 import ./candidates { Candidates, Rank }
 import ./divide { Divider }
-import ./layout { Selector }
+import ./layout
 import ./screen { Way }
+import ./selector { Selector }
 import ./split { Split }
 
 // A position in a plan's nodes.

@@ -4,11 +4,12 @@
 import ./bundle
 import ./catalog
 import ./contents
-import ./layout { Word }
+import ./layout
 import ./searchers { Searcher, Searchers }
 import ./sections
 import ./shape
 import ./signature { Signature }
+import ./word { Word, words_allow }
 
 pub fn of_graph(packed: [u8]) -> Size {
   proved require sections.is_well_formed(packed)
@@ -161,7 +162,7 @@ proof fn records_fit_alike(
   claim record_fits(packed, record, size) == every wanted in given.tests { wanted.offset < size }
 
   // An offset is tested just if a missing byte isn't allowed there.
-  prove every wanted in given.tests { not layout.words_allow(words, wanted.offset, none) }
+  prove every wanted in given.tests { not words_allow(words, wanted.offset, none) }
   prove every word in words {
     every lane in 0..8 {
       if word.tests(lane) { not signature.allow(given.tests, word.offset + lane, none) }

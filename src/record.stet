@@ -1,9 +1,11 @@
 // Tries one of a packed graph's records on a file, and reads what it has for an answer.
 
-import ./layout { Word }
+import ./lane { has_lane, pop_lane }
+import ./layout
 import ./shape
 import ./signature { Offset }
 import ./source { Source, agrees, has_read_on }
+import ./word { Word }
 
 // Whether the source has every byte that the word tests, and they all pass.
 pub spec fn has_passed<S: Source>(word: Word, input: S) -> Bool {
@@ -72,12 +74,12 @@ pub inline fn word_passes<S: Source, E>(
   while lanes != 0 {
     invariant lanes & ~word.tested == 0 and has_read_on(old input, input)
     invariant every lane in 0..8 {
-      layout.has_lane(lanes, lane) or word.allows(lane, input.known(word.offset + lane))
+      has_lane(lanes, lane) or word.allows(lane, input.known(word.offset + lane))
     }
 
     decreases lanes
 
-    wanted = word.test_at(layout.pop_lane(edit lanes))
+    wanted = word.test_at(pop_lane(edit lanes))
     byte = input.get(wanted.offset, byte_at) else return false
     if byte & wanted.mask != wanted.value { return false }
   }

@@ -4,9 +4,11 @@
 import bitset { BitSet }
 import ./branch { Branch }
 import ./candidates { Candidates, Rank }
-import ./layout { Lane, Word }
+import ./lane { Lane }
+import ./layout
 import ./signature { Offset }
 import ./split { Split }
+import ./word { Word }
 
 // A file that's in memory takes a way if it passes its filter, and one that's read on demand, if it
 // gives one of the answers to its question.

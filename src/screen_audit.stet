@@ -3,10 +3,13 @@
 import ./audit { Audit, Promise }
 import ./contents
 import ./implied { Implied }
-import ./layout { Selector, Word }
+import ./lane { lane_of }
+import ./layout
 import ./paths
 import ./root { Question, Screen }
+import ./selector { Selector }
 import ./shape
+import ./word { Word }
 
 // Whether every file is led to every record that it matches.
 pub fn is_complete(packed: [u8], records: [u32], promises: [Promise]) -> Bool {
@@ -83,7 +86,7 @@ proof fn screen_takes_arm(packed: [u8], index: Int) {
 
   require shape.has_header(packed), shape.is_branch(packed, branch)
   require shape.next(packed, branch) == layout.no_node
-  require layout.lane_of(shape.selector(packed, branch).mask, 0) != 0
+  require lane_of(shape.selector(packed, branch).mask, 0) != 0
 
   claim every file: List<u8> {
     every record: Int {

@@ -2,7 +2,9 @@
 // proved to accept only such bytes, and a lookup in them is proved to end, and not to panic.
 
 import ./byte_branch
-import ./layout { Selector, Word }
+import ./layout
+import ./selector { Selector }
+import ./word { Word }
 
 pub spec fn u32_at(packed: [u8], at: Int) -> u32 { packed.le32(at) else 0 }
 pub spec fn u64_at(packed: [u8], at: Int) -> u64 { packed.le64(at) else 0 }

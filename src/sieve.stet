@@ -3,8 +3,10 @@
 // and marks the searchers with that key. Only those have to be tried.
 
 import ./bundle
-import ./layout { Selector, lane_of }
+import ./lane { lane_of }
+import ./layout
 import ./paths
+import ./selector { Selector, Shift }
 import ./shape
 import ./signature { Offset }
 import ./source { Source, agrees, has_read_on }
@@ -13,7 +15,7 @@ import ./walk
 // Its keys are from fixed tests, or else from patterns. Each member's range includes the start.
 pub data Head { start: Offset, mask: u64, is_for_tests: Bool }
 
-pub data Sieve { head: Head, shift: layout.Shift, slots: [u8], keys: [u8] }
+pub data Sieve { head: Head, shift: Shift, slots: [u8], keys: [u8] }
 
 // A member is a searcher's position in its batch.
 pub data Key { bytes: u64, member: Size }
@@ -24,13 +26,13 @@ pub const marked: u8 = 1
 
 const multiplier: u64 = 0x9e37_79b9_7f4a_7c15
 
-inline fn slot_of(key: u64, shift: layout.Shift) -> u64 {
+inline fn slot_of(key: u64, shift: Shift) -> u64 {
   claim result <= last_slot(shift)
 
   (key *% multiplier) >> shift
 }
 
-inline fn last_slot(shift: layout.Shift) -> u64 { u64.max_value() >> shift }
+inline fn last_slot(shift: Shift) -> u64 { u64.max_value() >> shift }
 
 // Most slots are empty, so that the processor can predict that an offset has no key.
 fn slot_bits(key_count: Size) -> Int { max(u64(8 * key_count).bit_width(), 7) }

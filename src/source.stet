@@ -1,6 +1,6 @@
 // Where a lookup gets a file's bytes from.
 
-import ./layout
+import ./lane { lane_of }
 import ./signature { Offset }
 
 // This is a trait, and not a closure that hides its own state, so that claims can say what has been
@@ -23,7 +23,7 @@ pub trait Source {
   // Returns eight bytes, if one load can fetch them.
   eight_at(self, offset: Offset) -> u64?
     claim if result is some(bytes) {
-      every lane in 0..8 { @known(offset + lane) == layout.lane_of(bytes, lane) }
+      every lane in 0..8 { @known(offset + lane) == lane_of(bytes, lane) }
     }
 }
 

@@ -5,8 +5,9 @@
 
 import ./candidates { Candidates, Rank }
 import ./columns { Probe }
-import ./layout { Lane, Word }
+import ./lane { Lane }
 import ./signature { Offset }
+import ./word { Word }
 
 // The candidates that a few bytes sort out. If the eight bytes at the offset equal an arm's key
 // under the mask, only that arm's candidates can still match, and if there's no such arm, none can.

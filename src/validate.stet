@@ -3,11 +3,13 @@
 import bitset { BitSet }
 import ./byte_branch
 import ./cost { Costs }
-import ./layout { Selector, Word }
+import ./layout
 import ./root as roots { Screen }
 import ./sections
+import ./selector { Selector }
 import ./shape
 import ./signature { Offset }
+import ./word { Word }
 
 // malformed has the address of the header, record or node that's at fault. In a graph with
 // searches, it has that of the section.

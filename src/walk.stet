@@ -1,9 +1,11 @@
 // Follows a packed graph to the best record that a file matches.
 
 import ./byte_branch
-import ./layout { Lane, Selector, lane_of }
+import ./lane { lane_of, with_lane }
+import ./layout
 import ./paths { is_missed, reaches }
 import ./record as records { is_confirmed }
+import ./selector { Selector }
 import ./shape
 import ./signature { Offset }
 import ./source { Source, agrees, has_read_on }
@@ -222,13 +224,4 @@ pub inline fn selected_bytes<S: Source, E>(
   }
 
   bytes
-}
-
-inline fn with_lane(bytes: u64, lane: Lane, byte: u8) -> u64 {
-  proved require lane_of(bytes, lane) == 0
-  claim every k in 0..8 {
-    lane_of(result, k) == if k == lane { byte } else { lane_of(bytes, k) }
-  }
-
-  bytes | (u64(byte) << (8 * lane))
 }
