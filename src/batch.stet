@@ -11,14 +11,14 @@ import ./signature
 // Its first member has this rank.
 pub data Batch { all: Searchers, first: Size, bytes: [u8] }
 
-// The offsets from lead before a sieve's start, up to but not including reach after it.
-pub data Span { lead: u8 = 0, reach: u32 = 0 }
+// A range of offsets around a sieve's start, which is start - before..start + after.
+pub data Span { before: u8 = 0, after: u32 = 0 }
 
-// A lead has this many values, which limits how far apart a sieve's ranges can begin.
-pub const lead_count = 256
+// A span's before is less than this, which limits how far apart a sieve's ranges can begin.
+pub const before_limit = 256
 
 pub inline fn Span.covers(self, other: Span) -> Bool {
-  @lead >= other.lead and @reach >= other.reach
+  @before >= other.before and @after >= other.after
 }
 
 // Its key is somewhere in its span. That's only swept once the file has passed its fixed tests and
@@ -33,16 +33,16 @@ pub data Member {
 
 pub fn Member.to_bits(self) -> u64 {
   u64(@sieve)
-    | (u64(@span.lead) << 8)
+    | (u64(@span.before) << 8)
     | (u64(@followers) << 16)
-    | (u64(@span.reach) << 32)
+    | (u64(@span.after) << 32)
     | (u64(@prechecks) << 56)
 }
 
 inline fn Member.from_bits(bits: u64) -> Member {
   Member {
     sieve: u8.wrap(bits),
-    span: Span { lead: u8.wrap(bits >> 8), reach: u32(bits >> 32) & 0xff_ffff },
+    span: Span { before: u8.wrap(bits >> 8), after: u32(bits >> 32) & 0xff_ffff },
     followers: u16.wrap(bits >> 16),
     prechecks: u8(bits >> 56),
   }
@@ -70,8 +70,8 @@ pub spec fn Batch.can_sweep(self, member: Member) -> Bool {
   member.sieve == layout.no_sieve
     or (member.sieve < bundle.count(@bytes)
       and sieves.is_sieve(bundle.part(@bytes, member.sieve))
-      and member.span.lead <= sieve.head.start
-      and sieve.is_in_range(sieve.head.start + member.span.reach))
+      and member.span.before <= sieve.head.start
+      and sieve.is_in_range(sieve.head.start + member.span.after))
 }
 
 pub spec fn Batch.is_well_formed(self) -> Bool {
@@ -114,8 +114,8 @@ pub inline fn Batch.load_size(self) -> Int {
   min(bundle.load_count(@all.entries) - @first, layout.batch_size)
 }
 
-// No key is further than this from the first start of its search. A forged reach could be billions.
-const max_reach = signature.max_starts + signature.max_pattern_size - 1
+// No key is further than this from the first start of its search. A forged span could be millions.
+const max_after = signature.max_starts + signature.max_pattern_size - 1
 
 pub fn Batch.is_valid(self) -> Bool {
   proved require @all.is_well_formed()
@@ -141,11 +141,11 @@ pub fn Batch.is_valid(self) -> Bool {
 
     member = @load_member(i)
     if member.sieve == layout.no_sieve { continue }
-    if member.sieve >= part_count or member.span.reach > max_reach { return false }
+    if member.sieve >= part_count or member.span.after > max_after { return false }
 
     sieve = Sieve.load(bundle.load_part(@bytes, member.sieve))
-    if member.span.lead > sieve.head.start { return false }
-    if not sieve.is_in_range(sieve.head.start + member.span.reach) { return false }
+    if member.span.before > sieve.head.start { return false }
+    if not sieve.is_in_range(sieve.head.start + member.span.after) { return false }
   }
 
   true

@@ -22,7 +22,7 @@ pub spec fn has_key(batch: Batch, index: Int) -> Bool {
   start = sieve.head.start
   member.sieve == layout.no_sieve or every file: List<u8> {
     if batch.searcher(index).matches(file) {
-      any offset in start - member.span.lead..start + member.span.reach {
+      any offset in start - member.span.before..start + member.span.after {
         sieve.catches(index, file, offset)
       }
     }
@@ -164,13 +164,13 @@ fn key_passes(batch: Batch, index: Size, hint: Hint) -> Bool {
 
   (searcher, sieve) = (batch.load_searcher(index), batch.load_sieve(member))
   match hint.origin {
-    :tests => member.span.reach > 0 and catches_tests(sieve, index, searcher)
+    :tests => member.span.after > 0 and catches_tests(sieve, index, searcher)
     :search(position, at) => {
       if position >= bundle.load_count(searcher.patterns) { return false }
 
       pattern = searcher.load_pattern(position)
-      sieve.head.start - member.span.lead <= pattern.first + at
-        and pattern.last + at < sieve.head.start + member.span.reach
+      sieve.head.start - member.span.before <= pattern.first + at
+        and pattern.last + at < sieve.head.start + member.span.after
         and catches_pattern(sieve, index, pattern, at)
     }
   }

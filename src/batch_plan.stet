@@ -2,7 +2,7 @@
 // heuristics, and its work is audited.
 
 import ./anchor { Anchor, Origin }
-import ./batch { Member, Span, lead_count }
+import ./batch { Member, Span, before_limit }
 import ./bundle
 import ./candidates { Candidates, Rank }
 import ./layout
@@ -64,7 +64,7 @@ fn groups_of(anchors: [Anchor]) -> List<Group> {
       continue
     }
 
-    listed.get_or_insert((chosen.mask, chosen.first / lead_count), []).push(groups.size)
+    listed.get_or_insert((chosen.mask, chosen.first / before_limit), []).push(groups.size)
     groups.push(Group {
       head: Head { start: chosen.first, mask: chosen.mask, is_for_tests: chosen.origin is :tests },
       members: [member],
@@ -78,7 +78,7 @@ fn groups_of(anchors: [Anchor]) -> List<Group> {
 
 fn find_group(chosen: Anchor, groups: [Group], listed: Map<(u64, Int), List<Int>>) -> Int? {
   for step in [0, -1, 1] {
-    near = listed.get((chosen.mask, chosen.first / lead_count + step)) else continue
+    near = listed.get((chosen.mask, chosen.first / before_limit + step)) else continue
     if near.last_where(position => groups[position].admits(chosen)) is some(found) { return found }
   }
 
@@ -91,7 +91,7 @@ fn Group.admits(self, chosen: Anchor) -> Bool {
   start = max(@head.start, chosen.first)
   (chosen.origin is :tests) == @head.is_for_tests
     and start < min(@common_end, chosen.end)
-    and start - min(@lowest_first, chosen.first) < lead_count
+    and start - min(@lowest_first, chosen.first) < before_limit
 }
 
 fn Group.add(edit self, member: Int, chosen: Anchor) {
@@ -128,7 +128,11 @@ fn members_of(groups: [Group], anchors: [Anchor]) -> List<Member> {
   for position, group in groups {
     start = group.head.start
     for index in group.members {
-      span = Span { lead: u8(start - anchors[index].first), reach: u32(anchors[index].end - start) }
+      span = Span {
+        before: u8(start - anchors[index].first),
+        after: u32(anchors[index].end - start),
+      }
+
       members[index] = Member {
         sieve: u8(layout.first_sieve + position),
         span,

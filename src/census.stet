@@ -1,7 +1,7 @@
 // Counts how a batch's searches resemble each other, to judge which of a searcher's would make the
 // cheapest key, and which should be tried before that one is swept.
 
-import ./batch { lead_count }
+import ./batch { before_limit }
 import ./layout
 import ./signature { Search }
 
@@ -19,7 +19,7 @@ fn start_count(search: Search) -> Size { search.last - search.first + 1 }
 
 fn zone_of(search: Search) -> Zone {
   scale = u64(start_count(search)).bit_width() - 1
-  Zone { scale, position: search.first / min(1 << scale, lead_count) }
+  Zone { scale, position: search.first / min(1 << scale, before_limit) }
 }
 
 // Beginning a search or a sweep takes about as long as trying this many starts.
@@ -78,7 +78,7 @@ pub fn Census.precheck_count(self, offers: [Offer], index: Size) -> Size {
 // Whether a search that fails has read nearly all that a sweep for a later one would.
 fn nearly_covers(earlier: Search, later: Search) -> Bool {
   overlap = min(earlier.last, later.last) + 1 - max(earlier.first, later.first)
-  start_count(later) - overlap <= min(overlap, lead_count)
+  start_count(later) - overlap <= min(overlap, before_limit)
 }
 
 // A sweep is only spared if all its members' earlier searches fail, and those may be all over the

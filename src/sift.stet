@@ -24,7 +24,7 @@ data Progress {
 type Debt = nothing | one(Member) | several
 
 spec fn has_marked(sieve: Sieve, span: Span, marks: Marks, file: [u8]) -> Bool {
-  sieve.has_marked(marks, file, sieve.head.start - span.lead, sieve.head.start + span.reach)
+  sieve.has_marked(marks, file, sieve.head.start - span.before, sieve.head.start + span.after)
 }
 
 spec fn Progress.is_true(self, batch: Batch, file: [u8]) -> Bool {
@@ -201,7 +201,8 @@ inline fn widen<S: Source, E>(
   byte_at: fn(Offset) -> u8? fails E,
 ) -> Span fails E {
   proved require sieve.is_well_formed(), member < marks.size
-  proved require wanted.lead <= sieve.head.start, sieve.is_in_range(sieve.head.start + wanted.reach)
+  proved require wanted.before <= sieve.head.start,
+    sieve.is_in_range(sieve.head.start + wanted.after)
   claim if succeeds {
     has_read_on(old input, input) and sieves.are_kept(old marks, marks)
   }
@@ -218,21 +219,21 @@ inline fn widen<S: Source, E>(
 
   start = sieve.head.start
   var wider = swept
-  if swept.lead < wanted.lead {
+  if swept.before < wanted.before {
     // Stopping short leaves a gap, so those offsets will be swept again. That can only happen once
     // for each of them, since it takes a new mark.
-    end = start - swept.lead
-    if sieve.sweep(start - wanted.lead, end, member, edit marks, edit input, byte_at) < end {
+    end = start - swept.before
+    if sieve.sweep(start - wanted.before, end, member, edit marks, edit input, byte_at) < end {
       return swept
     }
 
-    wider.lead = wanted.lead
+    wider.before = wanted.before
   }
 
-  if swept.reach < wanted.reach {
-    end = start + wanted.reach
-    reached = sieve.sweep(start + swept.reach, end, member, edit marks, edit input, byte_at)
-    wider.reach = u32(reached - start)
+  if swept.after < wanted.after {
+    end = start + wanted.after
+    swept_end = sieve.sweep(start + swept.after, end, member, edit marks, edit input, byte_at)
+    wider.after = u32(swept_end - start)
   }
 
   wider

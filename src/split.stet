@@ -26,9 +26,9 @@ pub fn affordable_width(group_size: Size, room: Int) -> Int {
   if group_size * most_bytes_per_key <= room { max_width } else { 1 }
 }
 
-// A candidate's tests on the eight bytes around the lead. Each byte of exact is 1 if the candidate
-// tests all the bits of that byte, and otherwise 0.
-data Member { rank: Rank, lead_mask: u8, value: u64, exact: u64 }
+// A row is one candidate's tests in the eight columns around the lead. Each byte of exact is 1 if
+// the candidate tests all the bits of that byte, and otherwise 0.
+data Row { rank: Rank, lead_mask: u8, value: u64, exact: u64 }
 
 // At the root it also takes in bytes that all the candidates agree on, to turn other files away.
 pub fn Split.of(
@@ -40,22 +40,22 @@ pub fn Split.of(
 ) -> Split {
   lead = min(lead_offset, 3)
   start = lead_offset - lead
-  var members = column.map(probe => Member.of(probe, candidates.words_of(probe.rank), start))
-  neighbors = widen(edit members, lead, is_root, width_limit)
-  if neighbors != 0 { drop_loose_leads(edit members) }
+  var rows = column.map(probe => Row.of(probe, candidates.words_of(probe.rank), start))
+  neighbors = widen(edit rows, lead, is_root, width_limit)
+  if neighbors != 0 { drop_loose_leads(edit rows) }
 
   var lead_mask = u8(0)
-  for member in members { lead_mask |= member.lead_mask }
+  for row in rows { lead_mask |= row.lead_mask }
   mask = neighbors | (u64(lead_mask) << (8 * lead))
   unused = mask.trailing_zeros() / 8
 
   // A candidate that ignores some bits of the lead goes in an arm for each setting of them.
   var keyed = List<(u64, Rank)>()
-  keyed.reserve(members.size)
-  for member in members {
-    each_subset(lead_mask & ~member.lead_mask, bits => {
-      key = (member.value & mask) | (u64(bits) << (8 * lead))
-      keyed.push((key >> (8 * unused), member.rank))
+  keyed.reserve(rows.size)
+  for row in rows {
+    each_subset(lead_mask & ~row.lead_mask, bits => {
+      key = (row.value & mask) | (u64(bits) << (8 * lead))
+      keyed.push((key >> (8 * unused), row.rank))
     })
   }
 
@@ -63,7 +63,7 @@ pub fn Split.of(
     offset: start + unused,
     mask: mask >> (8 * unused),
     lead: lead - unused,
-    ranks: members.map(member => member.rank),
+    ranks: rows.map(row => row.rank),
     arms: to_arms(keyed),
   }
 }
@@ -77,7 +77,7 @@ fn to_arms(take keyed: List<(u64, Rank)>) -> List<Arm> {
 
 const low_bits: u64 = 0x0101_0101_0101_0101
 
-inline fn Member.of(probe: Probe, words: [Word], start: Offset) -> Member {
+inline fn Row.of(probe: Probe, words: [Word], start: Offset) -> Row {
   var value = u64(0), mask = u64(0)
   for word in words {
     distance = word.offset - start
@@ -92,18 +92,18 @@ inline fn Member.of(probe: Probe, words: [Word], start: Offset) -> Member {
   }
 
   for shift in [4, 2, 1] { mask &= mask >> shift }
-  Member { rank: probe.rank, lead_mask: probe.mask, value, exact: mask & low_bits }
+  Row { rank: probe.rank, lead_mask: probe.mask, value, exact: mask & low_bits }
 }
 
-// Returns the mask of the neighbors to take in, and drops the members that don't test them all.
-fn widen(edit members: List<Member>, lead: Lane, is_root: Bool, width_limit: Int) -> u64 {
+// Returns the mask of the neighbors to take in, and drops the rows that don't test them all.
+fn widen(edit rows: List<Row>, lead: Lane, is_root: Bool, width_limit: Int) -> u64 {
   var neighbors = u64(0)
   for width in 1..width_limit {
-    (lane, count) = best_neighbor(members, neighbors | (u64(0xff) << (8 * lead)), is_root)
-    if members.size - count > most_dropped(members.size, width, is_root) { break }
+    (lane, count) = best_neighbor(rows, neighbors | (u64(0xff) << (8 * lead)), is_root)
+    if rows.size - count > most_dropped(rows.size, width, is_root) { break }
 
     lane_mask = u64(0xff) << (8 * lane)
-    if count < members.size { members.retain(member => member.exact & lane_mask != 0) }
+    if count < rows.size { rows.retain(row => row.exact & lane_mask != 0) }
     neighbors |= lane_mask
   }
 
@@ -112,29 +112,29 @@ fn widen(edit members: List<Member>, lead: Lane, is_root: Bool, width_limit: Int
 
 // Those that are dropped cost about one more branch, which is little beside a level of a large
 // group. And at the root, a branch on a single byte would let in many other files.
-fn most_dropped(member_count: Size, width: Int, is_root: Bool) -> Int {
-  if is_root and width == 1 { return member_count / 2 }
-  if member_count > 200 { member_count / 3 } else { member_count / 8 }
+fn most_dropped(row_count: Size, width: Int, is_root: Bool) -> Int {
+  if is_root and width == 1 { return row_count / 2 }
+  if row_count > 200 { row_count / 3 } else { row_count / 8 }
 }
 
-// A member that ignores much of the lead byte would multiply the keys. If most don't, it's better
+// A row that ignores much of the lead byte would multiply the keys. If most don't, it's better
 // left to choose one of the neighbors.
-fn drop_loose_leads(edit members: List<Member>) {
-  if 2 * members.count(has_tight_lead) > members.size { members.retain(has_tight_lead) }
+fn drop_loose_leads(edit rows: List<Row>) {
+  if 2 * rows.count(has_tight_lead) > rows.size { rows.retain(has_tight_lead) }
 }
 
-fn has_tight_lead(member: Member) -> Bool { member.lead_mask.count_ones() >= 6 }
+fn has_tight_lead(row: Row) -> Bool { row.lead_mask.count_ones() >= 6 }
 
-// Returns the lane outside the mask that the most members test exactly, and how many do.
-fn best_neighbor(members: [Member], mask: u64, is_root: Bool) -> (Lane, Int) {
+// Returns the lane outside the mask that the most rows test exactly, and how many do.
+fn best_neighbor(rows: [Row], mask: u64, is_root: Bool) -> (Lane, Int) {
   var counts = [0; 8], ones = u64(0), zeros = u64(0)
-  for chunk in members.chunks(255) {
+  for chunk in rows.chunks(255) {
     // Each of its bytes counts one lane.
     var sums = u64(0)
-    for member in chunk {
-      sums += member.exact
-      ones |= (member.exact * 0xff) & member.value
-      zeros |= (member.exact * 0xff) & ~member.value
+    for row in chunk {
+      sums += row.exact
+      ones |= (row.exact * 0xff) & row.value
+      zeros |= (row.exact * 0xff) & ~row.value
     }
 
     for lane, sum in sums.le_bytes() { counts[lane] += sum }

@@ -81,7 +81,7 @@ test "a sieve can't be made to sweep further than the widest search would" {
   members =
     packed.find_bytes(bundle.load_part(first_batch, 0)) else panic("a batch is in its graph")
 
-  // The first member's reach.
+  // These four bytes have how far the first member's span goes after the sieve's start.
   var forged = copy packed
   forged.store_le32(members + 4, 65_536 + 255)
   expect validate(with_right_checksum(forged)) succeeds
