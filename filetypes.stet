@@ -6,11 +6,11 @@ pub module
 import ./src/answer { is_right, is_right_type }
 import ./src/catalog { Catalog }
 import ./src/evidence
+import ./src/fixed_lookup
 import ./src/layout
-import ./src/lookup
 import ./src/reach
 import ./src/reader { Reader }
-import ./src/search
+import ./src/search_lookup
 import ./src/sections
 import ./src/signature { is_search }
 import ./src/source { WholeFile, answers_came_from }
@@ -166,8 +166,8 @@ pub fn Graph.identify(self, file: [u8]) -> Match? {
   // This much is true even of a forged graph.
   claim if result is some(shown) { evidence.is_in(shown.evidence, file) }
 
-  record = lookup.in_memory(sections.load_fixed(@bytes), file)
-  rank = search.in_memory(@bytes, record, file)
+  record = fixed_lookup.in_memory(sections.load_fixed(@bytes), file)
+  rank = search_lookup.in_memory(@bytes, record, file)
   Winner { record, rank }.describe(@bytes, WholeFile { bytes: file })
 }
 
@@ -180,8 +180,8 @@ pub fn Graph.type_of(self, file: [u8]) -> Str? {
     if @stands_for(signatures) { is_right_type(result, signatures, file) }
   }
 
-  record = lookup.in_memory(sections.load_fixed(@bytes), file)
-  rank = search.in_memory(@bytes, record, file)
+  record = fixed_lookup.in_memory(sections.load_fixed(@bytes), file)
+  rank = search_lookup.in_memory(@bytes, record, file)
   Winner { record, rank }.type_name(@bytes, file)
 }
 
@@ -203,7 +203,7 @@ pub fn Graph.identify_with<E>(self, byte_at: fn(Offset) -> u8? fails E) -> Match
   }
 
   var seen = Reader.new()
-  record = lookup.on_demand(sections.load_fixed(@bytes), edit seen, byte_at)
-  rank = search.on_demand(@bytes, record, edit seen, byte_at)
+  record = fixed_lookup.on_demand(sections.load_fixed(@bytes), edit seen, byte_at)
+  rank = search_lookup.on_demand(@bytes, record, edit seen, byte_at)
   Winner { record, rank }.describe(@bytes, seen)
 }

@@ -3,7 +3,7 @@
 
 import ./bundle
 import ./layout
-import ./searchers { Searcher, Searchers }
+import ./searcher_entries { Searcher, Searchers }
 import ./shape
 import ./sieve as sieves { Sieve }
 import ./signature

@@ -10,7 +10,7 @@ import ./layout
 import ./paths { window }
 import ./pattern as patterns { Pattern }
 import ./record as records
-import ./searchers { Searcher, Searchers }
+import ./searcher_entries { Searcher, Searchers }
 import ./shape
 import ./sieve { Sieve }
 import ./word { Word }

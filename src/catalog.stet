@@ -9,7 +9,7 @@ import ./compile { Compiled }
 import ./layout
 import ./pack
 import ./pattern
-import ./searchers { Searcher, Searchers }
+import ./searcher_entries { Searcher, Searchers }
 import ./sections
 import ./shape
 import ./signature { Signature }
@@ -164,7 +164,7 @@ fn Catalog.pack_entries(self, list: Compiled, fixed: Compiled) -> List<u8> {
     )
     invariant every i, entry in entries {
       is_entry(
-        searchers.unpacked(list.bytes, entry),
+        searcher_entries.unpacked(list.bytes, entry),
         @searching.ranked[i].signature_index,
         fixed.bytes,
         @signatures,
@@ -243,7 +243,7 @@ fn Catalog.rival_of(self, index: Size, fixed: Compiled) -> u32 {
 }
 
 fn pack_entry(given: Signature, record: u32, rival: u32) -> List<u8> {
-  spec made = searchers.unpacked([], result)
+  spec made = searcher_entries.unpacked([], result)
 
   claim made.record == record and made.rival == rival
   claim if given.has_searches() {

@@ -107,8 +107,8 @@ fn Census.work(self, offers: [Offer], index: Size) -> Int {
 
   // A small group may get no sieve, and then each member begins with its first search.
   is_sure_of_sieve = @neighbor_count(offer) > max(@member_count / layout.max_sieves, 1)
-  unsifted = if is_sure_of_sieve { 0 } else { @member_count * work_alone(offers[0].search) }
-  @sweep_work(offer) + prechecking + when_marked + unsifted
+  without_sieve = if is_sure_of_sieve { 0 } else { @member_count * work_alone(offers[0].search) }
+  @sweep_work(offer) + prechecking + when_marked + without_sieve
 }
 
 fn Census.sweep_work(self, offer: Offer) -> Int {

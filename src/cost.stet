@@ -5,7 +5,7 @@
 
 import ./byte_branch
 import ./layout
-import ./root { Screen }
+import ./screen { Screen }
 import ./selector { Selector }
 
 // A cost is the bytes of the records that a walk may try, and of the heads of the nodes on its way.

@@ -133,7 +133,7 @@ pub const pattern_values = 10
 
 pub inline fn pattern_size(value_count: Size) -> Int { pattern_values + 2 * value_count }
 
-// Searchers are sifted this many at a time, so that a lookup's marks fit on the stack.
+// Searchers are looked up this many at a time, so that a lookup's marks fit on the stack.
 pub const batch_size = 8192
 
 // A batch is a bundle of its members, which are a u64 each, and then its sieves. A member names its

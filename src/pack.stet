@@ -5,7 +5,7 @@ import ./candidates { Candidates, Rank, word_total }
 import ./contents
 import ./layout
 import ./plan { Fork, Node, NodeId, Plan, Target }
-import ./screen
+import ./screen_plan
 import ./sections
 import ./shape
 
@@ -213,7 +213,7 @@ fn write_screen(graph: Plan, addresses: Addresses, edit packed: List<u8>) {
   targets = graph.way_targets.map(target => addresses.of_target(graph, target))
   by_offset = ways.sorted_indexes((a, b) => a.filter.offset() < b.filter.offset())
   branches = by_offset.filter(index => ways[index].filter is :branch(_))
-  prefetches = screen.prefetch_offsets(ways.map(way => Int(way.filter.offset())))
+  prefetches = screen_plan.prefetch_offsets(ways.map(way => Int(way.filter.offset())))
 
   packed.put_le32(addresses.records[0])
   packed.put_le32(addresses.of_link(graph, graph.rest))
@@ -231,7 +231,7 @@ fn write_screen(graph: Plan, addresses: Addresses, edit packed: List<u8>) {
     packed.put_le32(targets[index])
   }
 
-  for index in screen.asking_order(ways) {
+  for index in screen_plan.asking_order(ways) {
     packed.put_le32(addresses.records[ways[index].ranks[0]])
     packed.put_le32(targets[index])
     packed.put_le64(layout.to_place(ways[index].question.offset, 0))

@@ -9,7 +9,7 @@ import ./branch { Branch }
 import ./candidates { Candidates, Rank }
 import ./divide { Divider }
 import ./layout
-import ./screen { Way }
+import ./screen_plan { Way }
 import ./selector { Selector }
 import ./split { Split }
 
@@ -81,7 +81,7 @@ pub fn grow(candidates: Candidates, room: Int) -> Plan {
     width_limit = split.affordable_width(list.size, room - plan.size)
     splits = divider.divide(candidates, plan.nodes[list.id].ranks, list.id == root, width_limit)
     if list.id == root {
-      plan.replace_root(screen.choose_ways(candidates, splits, room - plan.size))
+      plan.replace_root(screen_plan.choose_ways(candidates, splits, room - plan.size))
     } else {
       plan.replace_list(list.id, splits, room)
     }

@@ -5,7 +5,7 @@ import ./bundle
 import ./catalog
 import ./contents
 import ./layout
-import ./searchers { Searcher, Searchers }
+import ./searcher_entries { Searcher, Searchers }
 import ./sections
 import ./shape
 import ./signature { Signature }

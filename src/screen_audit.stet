@@ -6,7 +6,7 @@ import ./implied { Implied }
 import ./lane { lane_of }
 import ./layout
 import ./paths
-import ./root { Question, Screen }
+import ./screen { Question, Screen, are_branches, are_gates_from, are_questions }
 import ./selector { Selector }
 import ./shape
 import ./word { Word }
@@ -55,7 +55,7 @@ spec fn are_found_on_demand(nodes: Audit, marks: [Bool]) -> Bool {
 // one needs something of the screen that it doesn't do.
 fn mark_branches(nodes: Audit, branches: [u8], edit marks: List<Bool>) -> Bool {
   proved require nodes.is_true(), shape.is_well_formed(nodes.packed)
-  proved require root.are_branches(branches, nodes.packed), are_found_in_memory(nodes, marks)
+  proved require are_branches(branches, nodes.packed), are_found_in_memory(nodes, marks)
   claim are_found_in_memory(nodes, marks)
   claim if result {
     paths.are_branches_in_order(nodes.packed, shape.branch_count(nodes.packed))
@@ -99,7 +99,7 @@ proof fn screen_takes_arm(packed: [u8], index: Int) {
 
 // Marks the candidates that the gates let through. Returns false if those are out of order.
 fn mark_gates(nodes: Audit, gates: [u8], edit marks: List<Bool>) -> Bool {
-  proved require nodes.is_true(), root.are_gates_from(gates, nodes.packed, 0)
+  proved require nodes.is_true(), are_gates_from(gates, nodes.packed, 0)
   proved require are_found_in_memory(nodes, marks)
   claim are_found_in_memory(nodes, marks)
   claim if result {
@@ -139,7 +139,7 @@ fn always_opens(gate: Word, packed: [u8], record: u32) -> Bool {
 
 // Marks the candidates that the questions let through.
 fn mark_questions(nodes: Audit, screen: Screen, edit marks: List<Bool>) {
-  proved require nodes.is_true(), root.are_questions(screen.questions, nodes.packed)
+  proved require nodes.is_true(), are_questions(screen.questions, nodes.packed)
   proved require are_found_on_demand(nodes, marks)
   claim are_found_on_demand(nodes, marks)
 

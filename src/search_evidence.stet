@@ -4,7 +4,7 @@ import ./bundle
 import ./evidence { Evidence, admits }
 import ./layout
 import ./pattern as patterns { Pattern }
-import ./searchers { Searcher }
+import ./searcher_entries { Searcher }
 import ./signature { ByteTest, Offset, allow }
 import ./source { Source, agrees }
 

@@ -3,7 +3,7 @@
 import ./batch
 import ./bundle
 import ./layout
-import ./searchers { Searchers }
+import ./searcher_entries { Searchers }
 import ./shape
 
 pub spec fn has_searches(packed: [u8]) -> Bool { shape.u32_at(packed, 0) == layout.search_magic }

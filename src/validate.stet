@@ -4,7 +4,7 @@ import bitset { BitSet }
 import ./byte_branch
 import ./cost { Costs }
 import ./layout
-import ./root as roots { Screen }
+import ./screen { Screen }
 import ./sections
 import ./selector { Selector }
 import ./shape

@@ -4,7 +4,7 @@ import ./batch
 import ./bundle
 import ./layout
 import ./pattern
-import ./searchers { Searchers }
+import ./searcher_entries { Searchers }
 import ./sections
 import ./shape
 import ./validate as graphs { Damaged }

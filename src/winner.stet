@@ -8,9 +8,9 @@ import ./evidence
 import ./layout
 import ./paths
 import ./record as records
-import ./search
 import ./search_evidence
-import ./searchers { Searcher }
+import ./search_lookup
+import ./searcher_entries { Searcher }
 import ./sections
 import ./shape
 import ./signature { Signature }
@@ -20,13 +20,13 @@ import ./source { Source, WholeFile, agrees }
 pub data Winner { record: u32?, rank: Size? }
 
 pub spec fn Winner.is_sound<S: Source>(self, packed: [u8], input: S) -> Bool {
-  search.is_sound(packed, @rank, input)
+  search_lookup.is_sound(packed, @rank, input)
     and if @record is some(best) { records.is_confirmed(sections.fixed(packed), best, input) }
 }
 
 pub spec fn Winner.is_unbeaten(self, packed: [u8], file: [u8]) -> Bool {
   fixed = sections.fixed(packed)
-  search.is_unbeaten(packed, @record, @rank, file)
+  search_lookup.is_unbeaten(packed, @record, @rank, file)
     and if paths.is_complete(fixed) {
       paths.is_unbeaten(fixed, @record else layout.no_record, file)
     }

@@ -1,6 +1,6 @@
 // Builds thousands of searches, and the largest that's allowed, and checks their answers and times.
 
-import filetypes { Graph, Search, Signature, bytes_at, masked_bytes_at, search_in }
+import filetypes { Graph, Signature, bytes_at, masked_bytes_at, search_in }
 import random { Rng }
 import ../tests/catalogs { searcher }
 import ../tests/lookups
@@ -22,7 +22,8 @@ fn main() {
   check_worst_file()
 }
 
-// These fill two batches and part of a third, and the middle limit only has room to sift the first.
+// These fill two batches and part of a third, and the middle limit only has room for the first's
+// sieves.
 fn check_answers(edit rng: Rng, shape: Shape) {
   signatures = words.signatures(edit rng, shape, 20_000)
   needed = catalogs.smallest_limit(signatures)

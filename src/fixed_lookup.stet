@@ -1,4 +1,5 @@
-// Passes a file through a graph's screen, and walks on from each branch and gate that lets it in.
+// The first half of a lookup, which finds the best of the signatures that have no searches. It
+// passes the file through the screen, and walks on from each branch and gate that lets it in.
 //
 // Most of a lookup's time goes here, so there's a version for each way of reading a file.
 
@@ -6,7 +7,7 @@ import ./layout
 import ./paths { is_missed }
 import ./reader { Reader }
 import ./record { is_confirmed }
-import ./root { Screen, are_branches, are_gates_from, gates_done }
+import ./screen { Screen, are_branches, are_gates_from, gates_done }
 import ./selector { Selector }
 import ./shape
 import ./signature { Offset }

@@ -2,12 +2,12 @@
 
 import ./batch
 import ./batch_audit
+import ./batch_lookup
 import ./bundle
 import ./layout
 import ./reader { Reader }
-import ./searchers { Searchers }
+import ./searcher_entries { Searchers }
 import ./sections
-import ./sift
 import ./signature { Offset }
 import ./source { Source, WholeFile, agrees, has_read_on }
 
@@ -116,7 +116,7 @@ inline fn first_match<S: Source, E>(
 
     size = min(count - done, layout.batch_size)
     next = batch.load(all, batches, u32(number))
-    if sift.first_match(next, size, edit input, byte_at) is some(rank) { return rank }
+    if batch_lookup.first_match(next, size, edit input, byte_at) is some(rank) { return rank }
     done += size
   }
 

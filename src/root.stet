@@ -1,92 +1,0 @@
-// Reads the root of a packed graph.
-
-import ./layout
-import ./paths
-import ./shape
-import ./signature { Offset }
-
-// The parts of a graph's root. If that isn't a screen, it has only a next node.
-pub data Screen {
-  prefetches: [u8] = [],
-  branches: [u8] = [],
-  gates: [u8] = [],
-  questions: [u8] = [],
-  next: u32,
-}
-
-spec fn is_part(part: [u8], packed: [u8], start: Int, end: Int) -> Bool {
-  part.size == end - start
-    and (start == end or (0 <= start and end <= packed.size and part == packed[start..end]))
-}
-
-pub spec fn are_branches(branches: [u8], packed: [u8]) -> Bool {
-  is_part(branches, packed, shape.branch_start(packed, 0), shape.gate_start(packed, 0))
-}
-
-pub spec fn are_questions(questions: [u8], packed: [u8]) -> Bool {
-  end = shape.question_start(packed, shape.question_count(packed))
-  is_part(questions, packed, shape.question_start(packed, 0), end)
-}
-
-pub spec fn are_gates_from(gates: [u8], packed: [u8], first: Int) -> Bool {
-  0 <= first
-    and is_part(gates, packed, shape.gate_start(packed, first), shape.question_start(packed, 0))
-}
-
-// The number of gates that come before these.
-pub spec fn gates_done(gates: [u8], packed: [u8]) -> Int {
-  shape.gate_count(packed) - gates.size / layout.gate_size
-}
-
-pub inline fn Screen.of(packed: [u8]) -> Screen {
-  proved require shape.is_well_formed(packed)
-  claim never panics
-  claim result.next == shape.rest(packed)
-  claim are_branches(result.branches, packed)
-  claim are_gates_from(result.gates, packed, 0)
-  claim are_questions(result.questions, packed)
-
-  root = packed.load_le32(layout.header_root)
-  bytes = packed[root..]
-  if root == layout.no_node or bytes.load_le32(layout.node_kind) != layout.kind_screen {
-    return Screen { next: root }
-  }
-
-  prefetch_count = Int(bytes[layout.screen_prefetch_count])
-  gates_start =
-    layout.screen_branches + layout.address_size * Int(bytes.load_le32(layout.screen_branch_count))
-  gates_end = gates_start + layout.gate_size * Int(bytes.load_le32(layout.screen_gate_count))
-  Screen {
-    prefetches: bytes[layout.screen_prefetches..layout.screen_branches][..2 * prefetch_count],
-    branches: bytes[layout.screen_branches..gates_start],
-    gates: bytes[gates_start..gates_end],
-    questions: bytes[gates_end..],
-    next: bytes.load_le32(layout.node_next),
-  }
-}
-
-pub data Question { bytes: [u8] } where bytes.size == layout.question_size
-
-pub inline fn Screen.question(self, index: Size, packed: ProofOnly<List<u8>>) -> Question {
-  proved require are_questions(@questions, packed), index < shape.question_count(packed)
-  claim result.best() == paths.question_best(packed, index)
-  claim result.target() == shape.question_target(packed, index)
-  claim result.offset() == paths.question_offset(packed, index)
-  claim every byte: u8 {
-    result.has_answer(byte) == paths.is_answer(packed, index, byte)
-  }
-
-  bytes = @questions.chunk(index, layout.question_size)
-  Question { bytes }
-}
-
-pub inline fn Question.best(self) -> u32 { @bytes.load_le32(layout.question_best) }
-pub inline fn Question.target(self) -> u32 { @bytes.load_le32(layout.question_target) }
-
-pub inline fn Question.offset(self) -> Offset {
-  layout.from_place(@bytes.load_le64(layout.question_place)).0
-}
-
-pub inline fn Question.has_answer(self, byte: u8) -> Bool {
-  (@bytes.load_le64(layout.question_answers + 8 * (Int(byte) / 64)) >> (Int(byte) % 64)) & 1 == 1
-}
