@@ -12,7 +12,7 @@ import ./src/reach
 import ./src/reader { Reader }
 import ./src/search_lookup
 import ./src/sections
-import ./src/signature { is_search }
+import ./src/signature { is_search, offset_limit }
 import ./src/source { WholeFile, answers_came_from }
 import ./src/validate
 import ./src/validate_sections
@@ -24,9 +24,10 @@ pub type Search = signature.Search
 pub type Signature = signature.Signature
 pub type Damaged = validate.Damaged
 
-// Returns the tests for exactly these bytes, starting at an offset.
+// Returns the tests for exactly these bytes, starting at an offset. Each has to be at an Offset,
+// which is below 2^56.
 pub fn bytes_at(offset: Offset, values: [u8]) -> List<ByteTest> {
-  require offset + values.size <= 1 << 56
+  require offset + values.size <= offset_limit
   claim result.size == values.size
   claim every i, made in result {
     (made.offset, made.value, made.mask) == (offset + i, values[i], 0xff)
@@ -37,7 +38,7 @@ pub fn bytes_at(offset: Offset, values: [u8]) -> List<ByteTest> {
 
 // Like bytes_at, but each byte is compared only in the bits of its mask.
 pub fn masked_bytes_at(offset: Offset, values: [u8], masks: [u8]) -> List<ByteTest> {
-  require offset + values.size <= 1 << 56, masks.size == values.size
+  require offset + values.size <= offset_limit, masks.size == values.size
   claim result.size == values.size
   claim every i, made in result {
     (made.offset, made.value, made.mask) == (offset + i, values[i], masks[i])

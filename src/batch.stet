@@ -32,19 +32,22 @@ pub data Member {
 }
 
 pub fn Member.to_bits(self) -> u64 {
-  u64(@sieve)
-    | (u64(@span.before) << 8)
-    | (u64(@followers) << 16)
-    | (u64(@span.after) << 32)
-    | (u64(@prechecks) << 56)
+  (u64(@sieve) << layout.member_sieve_bit)
+    | (u64(@span.before) << layout.member_before_bit)
+    | (u64(@followers) << layout.member_followers_bit)
+    | (u64(@span.after) << layout.member_after_bit)
+    | (u64(@prechecks) << layout.member_prechecks_bit)
 }
 
 inline fn Member.from_bits(bits: u64) -> Member {
   Member {
-    sieve: u8.wrap(bits),
-    span: Span { before: u8.wrap(bits >> 8), after: u32(bits >> 32) & 0xff_ffff },
-    followers: u16.wrap(bits >> 16),
-    prechecks: u8(bits >> 56),
+    sieve: u8.wrap(bits >> layout.member_sieve_bit),
+    span: Span {
+      before: u8.wrap(bits >> layout.member_before_bit),
+      after: u32(bits >> layout.member_after_bit) & layout.member_after_mask,
+    },
+    followers: u16.wrap(bits >> layout.member_followers_bit),
+    prechecks: u8(bits >> layout.member_prechecks_bit),
   }
 }
 

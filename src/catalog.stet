@@ -136,7 +136,7 @@ fn with_header(body: [u8]) -> List<u8> {
   claim result.size == layout.header_sections + body.size
 
   var packed = List<u8>()
-  packed.put_le32(layout.search_magic)
+  packed.put_le32(layout.search_magic_bits)
   packed.put_le32(0)
   packed.extend(body)
   packed.store_le32(layout.header_checksum, layout.checksum(packed))

@@ -29,19 +29,23 @@ pub const no_record: u32 = 0xffff_ffff
 pub const address_size = 4
 pub const max_graph_size = 0xffff_ffff
 
-// The header.
+// The first four bytes label the format. A graph in the first format is read as one in the second
+// is, and just has fewer kinds of node. The third is for a graph with searches.
+pub const first_magic: [u8] = "FTG1"
 pub const magic: [u8] = "FTG2"
+pub const search_magic: [u8] = "FTG3"
+
+// Every lookup asks whether its graph has searches, and this way that takes one comparison.
+pub const search_magic_bits = search_magic.load_le32(0)
+
+// The rest of the header.
 pub const header_checksum = 4
 pub const header_records = 8
 pub const header_nodes = 12
 pub const header_root = 16
 pub const header_size = 20
 
-// A graph in the first format is read in the same way. It just has fewer kinds of node.
-pub const first_magic: [u8] = "FTG1"
-
-// A graph with searches. Its magic is "FTG3".
-pub const search_magic: u32 = 0x3347_5446
+// The rest of a graph with searches.
 pub const header_sections = 8
 pub const section_fixed = 0
 pub const section_list = 1
@@ -137,13 +141,21 @@ pub inline fn pattern_size(value_count: Size) -> Int { pattern_values + 2 * valu
 pub const batch_size = 8192
 
 // A batch is a bundle of its members, which are a u64 each, and then its sieves. A member names its
-// sieve by that position. Its top byte counts its prechecks. Versions from before those wrote 0
-// there, and refuse a graph that has anything else.
+// sieve by that position.
 pub const batch_members = 0
 pub const member_size = 8
 pub const no_sieve: u8 = 0
 pub const first_sieve = 1
 pub const max_sieves = 255
+
+// A member's fields begin at these bits, and each goes on until the next. Versions from before
+// prechecks wrote 0 in the top byte, and refuse a graph that has anything else.
+pub const member_sieve_bit = 0
+pub const member_before_bit = 8
+pub const member_followers_bit = 16
+pub const member_after_bit = 32
+pub const member_prechecks_bit = 56
+pub const member_after_mask = (u32(1) << (member_prechecks_bit - member_after_bit)) - 1
 
 // A sieve is a bundle of its head, its slots and its keys. The head has the place of its start,
 // whose low byte is the hash's shift, and then a u64 mask and a flag. Each slot is a u16 for the

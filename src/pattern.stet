@@ -51,7 +51,7 @@ pub spec fn Pattern.is_valid(self) -> Bool {
   1 <= @values.size <= signature.max_pattern_size
     and @masks.size == @values.size
     and @first <= @last < @first + signature.max_starts
-    and @last + @values.size <= 1 << 56
+    and signature.is_below_limit(@last + @values.size - 1)
 }
 
 // What a packed pattern's bytes say.
@@ -88,7 +88,7 @@ pub fn is_valid(bytes: [u8]) -> Bool {
   spread = bytes.le16(layout.pattern_spread) else return false
   (first, low_byte) = layout.from_place(bytes.load_le64(layout.pattern_place))
   size = Int(low_byte) + 1
-  bytes.size == layout.pattern_size(size) and first + spread + size <= 1 << 56
+  bytes.size == layout.pattern_size(size) and first + spread + size <= signature.offset_limit
 }
 
 pub inline fn Pattern.load(bytes: [u8]) -> Pattern {

@@ -16,7 +16,7 @@ pub type Reader {
   far: Map<Size, Block> = Map(),
 
   // The file is known to have no byte here, or anywhere after.
-  pub readonly end: Size = 1 << 56,
+  pub readonly end: Size = signature.offset_limit,
 }
 
 // This is large enough that a scan shares the cost of a map's entry among many bytes, and small
@@ -45,7 +45,7 @@ pub Reader is Source {
   spec fn known(self, offset: Int) -> u8? {
     opaque
 
-    if 0 <= offset < 1 << 56 { @find(offset) } else { none }
+    if 0 <= offset and signature.is_below_limit(offset) { @find(offset) } else { none }
   }
 
   spec fn max_size(self) -> Int { @end }

@@ -6,7 +6,9 @@ import ./layout
 import ./searcher_entries { Searchers }
 import ./shape
 
-pub spec fn has_searches(packed: [u8]) -> Bool { shape.u32_at(packed, 0) == layout.search_magic }
+pub spec fn has_searches(packed: [u8]) -> Bool {
+  shape.u32_at(packed, 0) == layout.search_magic_bits
+}
 
 pub spec fn body(packed: [u8]) -> [u8] { packed[min(layout.header_sections, packed.size)..] }
 
@@ -43,7 +45,7 @@ pub spec fn is_well_formed(packed: [u8]) -> Bool {
 pub inline fn is_labeled_with_searches(packed: [u8]) -> Bool {
   claim result == has_searches(packed)
 
-  packed.le32(0) == layout.search_magic
+  packed.le32(0) == layout.search_magic_bits
 }
 
 pub inline fn load_fixed(packed: [u8]) -> [u8] {

@@ -34,7 +34,7 @@ pub spec fn Selector.slot_count(self) -> Int { layout.slots_per_cell * @cell_cou
 // Whether each byte that it looks at has an offset that a file could have.
 pub spec fn Selector.is_in_range(self) -> Bool {
   every lane in 0..8 {
-    if lane_of(@mask, lane) != 0 { @offset + lane < 1 << 56 }
+    if lane_of(@mask, lane) != 0 { signature.is_below_limit(@offset + lane) }
   }
 }
 

@@ -8,7 +8,7 @@ import ./layout
 import ./paths
 import ./selector { Selector, Shift }
 import ./shape
-import ./signature { Offset }
+import ./signature { Offset, offset_limit }
 import ./source { Source, agrees, has_read_on }
 import ./walk
 
@@ -193,7 +193,7 @@ pub spec fn are_kept(before: Marks, after: Marks) -> Bool {
 // Whether each byte that it would read, at the offsets before this one, is one that a file could
 // have.
 pub fn Sieve.is_in_range(self, end: Int) -> Bool {
-  end <= 1 << 56 and end <= (1 << 56) - (@head.mask.bit_width() - 1) / 8
+  end <= offset_limit and end <= offset_limit - (@head.mask.bit_width() - 1) / 8
 }
 
 // Marks members from the first offset on, and returns how far it got. That's the end, unless the

@@ -2,8 +2,12 @@
 
 import ./pattern { Pattern }
 
-// The limit is the packed format's, which keeps an offset in seven bytes.
-pub type Offset = Int where 0 <= it < 1 << 56
+// The packed format keeps an offset in seven bytes.
+pub const offset_limit = 1 << 56
+pub type Offset = Int where 0 <= it < offset_limit
+
+// Claims state the limit for themselves, so that one slip can't change both them and the code.
+pub spec fn is_below_limit(offset: Int) -> Bool { offset < 1 << 56 }
 
 // Expects the file to have a byte at this offset, which equals value in the bits that mask has set.
 pub data ByteTest { offset: Offset, value: u8, mask: u8 = 0xff }
@@ -20,7 +24,9 @@ pub data Search { first: Offset, last: Offset, values: List<u8>, masks: List<u8>
 
 // Whether a search may have this range, and a pattern of this size.
 pub fn is_search(first: Offset, last: Offset, size: Size) -> Bool {
-  1 <= size <= max_pattern_size and first <= last < first + max_starts and last + size <= 1 << 56
+  1 <= size <= max_pattern_size
+    and first <= last < first + max_starts
+    and last + size <= offset_limit
 }
 
 pub spec fn pattern_of(search: Search) -> Pattern {

@@ -23,7 +23,7 @@ pub spec fn Word.passes(self, file: [u8]) -> Bool {
 
 pub spec fn Word.is_in_range(self) -> Bool {
   every lane in 0..8 {
-    if @tests(lane) { @offset + lane < 1 << 56 }
+    if @tests(lane) { signature.is_below_limit(@offset + lane) }
   }
 }
 
