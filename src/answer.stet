@@ -1,6 +1,5 @@
 // A lookup's answer, and what it means for one to be right.
 
-import ./contents
 import ./evidence { Evidence }
 import ./layout
 import ./paths
@@ -62,18 +61,11 @@ pub spec fn is_best(packed: [u8], best: u32?, file: [u8]) -> Bool {
     and paths.is_unbeaten(packed, record, file)
 }
 
-pub proof fn copies_match_alike(
-  packed: [u8],
-  record: Int,
-  signatures: [Signature],
-  with_searches: Bool,
-  file: [u8],
-) {
+// A record that has a signature's fixed tests is matched by just the files that pass those.
+pub proof fn copies_match_alike(packed: [u8], record: Int, given: Signature, file: [u8]) {
   spec words = shape.words(packed, record)
-  spec given = signatures[shape.signature_index(packed, record)]
 
-  require shape.is_record(packed, record),
-    contents.is_copy(packed, record, signatures, with_searches)
+  require shape.is_record(packed, record), encode(words, given.tests)
 
   claim given.passes_tests(file) == every word in words { word.passes(file) }
   claim given.passes_tests(file) == shape.matches(packed, record, file)

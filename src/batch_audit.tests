@@ -9,7 +9,7 @@ import ./sections
 // tests, and test/full_size_searches.stet, are the ones that show a bug in planning them.
 fn expect_no_fallback(signatures: [Signature], room: Int) {
   packed = filetypes.build(signatures, catalogs.smallest_limit(signatures)).bytes
-  planned = batch_plan.plan(Candidates.of(signatures, with_searches: true), signatures, room)
+  planned = batch_plan.plan(Candidates.of(signatures, :searching), signatures, room)
   if not sections.is_labeled_with_searches(packed) { return }
 
   all = sections.load_searchers(packed)

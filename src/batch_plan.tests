@@ -1,10 +1,10 @@
 import random
-import ../filetypes { bytes_at, search_in }
+import ../filetypes { search_in }
 import ../tests/catalogs { searcher }
 import ../tests/samples
 
 fn planned(signatures: [Signature], room: Int) -> Planned {
-  plan(Candidates.of(signatures, with_searches: true), signatures, room)
+  plan(Candidates.of(signatures, :searching), signatures, room)
 }
 
 test "a plan stays within its room" (seed: u64, count: u8) {
@@ -46,7 +46,7 @@ test "a narrow range doesn't keep wide ones apart" {
     searcher([search_in(30, 31, "slim")]),
   ]
 
-  anchors = anchor.choose(Candidates.of(signatures, with_searches: true), signatures, 0, 4)
+  anchors = anchor.choose(Candidates.of(signatures, :searching), signatures, 0, 4)
   expect groups_of(anchors).map(group => group.members) == [[0, 2, 3], [1]]
 }
 

@@ -1,7 +1,7 @@
-// The signatures that some file can match, in the tidy form that the compiler works on.
+// The signatures of one kind that some file can match, in the tidy form that the compiler works on.
 
 import ./layout
-import ./signature { ByteTest, Signature }
+import ./signature { ByteTest, Kind, Signature }
 import ./word { Word, add_words, encode }
 
 // A position in Candidates.ranked. The lowest rank that matches is the answer.
@@ -19,13 +19,7 @@ pub data Candidate {
 }
 
 // Each different name is here once. A candidate's words have rising offsets, and don't overlap.
-// If they have searches, entry_bytes is the size of all their entries.
-pub data Candidates {
-  ranked: List<Candidate>,
-  names: Text,
-  words: List<Word>,
-  entry_bytes: Int = 0,
-}
+pub data Candidates { ranked: List<Candidate>, names: Text, words: List<Word> }
 
 // Whether the candidate has the name and the tests of the signature that it points to.
 pub spec fn Candidate.is_copy(
@@ -33,11 +27,11 @@ pub spec fn Candidate.is_copy(
   names: [u8],
   words: [Word],
   signatures: [Signature],
-  with_searches: Bool,
+  kind: Kind,
 ) -> Bool {
   given = signatures.get(@signature_index) else return false
   @priority == given.priority
-    and given.has_searches() == with_searches
+    and given.kind() == kind
     and not given.is_impossible()
     and @name_size == given.type_name.size
     and appears_at(names, given.type_name, @name_start)
@@ -45,10 +39,10 @@ pub spec fn Candidate.is_copy(
     and encode(words[@words_start..@words_end], given.tests)
 }
 
-// Whether these are copies of the signatures with searches, or of those without, best first, and
-// none is missing that a file can match.
-pub spec fn Candidates.stand_for(self, signatures: [Signature], with_searches: Bool) -> Bool {
-  (every candidate in @ranked { candidate.is_copy(@names, @words, signatures, with_searches) })
+// Whether these are copies of the signatures of one kind, best first, and none is missing that a
+// file can match.
+pub spec fn Candidates.stand_for(self, signatures: [Signature], kind: Kind) -> Bool {
+  (every candidate in @ranked { candidate.is_copy(@names, @words, signatures, kind) })
     and (every j in 0..@ranked.size {
       every i in 0..j {
         signature.outranks(signatures, @ranked[i].signature_index, @ranked[j].signature_index)
@@ -56,7 +50,7 @@ pub spec fn Candidates.stand_for(self, signatures: [Signature], with_searches: B
     })
     and every index, given in signatures {
       given.is_impossible()
-        or given.has_searches() != with_searches
+        or given.kind() != kind
         or any candidate in @ranked { candidate.signature_index == index }
     }
 }
@@ -78,10 +72,6 @@ spec fn search_room_at(signatures: [Signature], index: Int) -> Int {
   signature.search_room(given)
 }
 
-pub spec fn are_entries(size: Int, ranked: [Candidate], signatures: [Signature]) -> Bool {
-  layout.address_size * ranked.size + size == search_total(ranked, signatures)
-}
-
 spec fn room_taken(
   ranked: [Candidate],
   names: [u8],
@@ -94,36 +84,27 @@ spec fn room_taken(
     + search_total(ranked, signatures)
 }
 
-pub spec fn ample_room(signatures: [Signature], with_searches: Bool) -> Int {
-  signatures.sum(given => if given.has_searches() == with_searches {
-    signature.ample_room(given)
-  } else {
-    0
-  })
+pub spec fn ample_room(signatures: [Signature], kind: Kind) -> Int {
+  signatures.sum(given => if given.kind() == kind { signature.ample_room(given) } else { 0 })
 }
 
-pub fn Candidates.of(signatures: [Signature], with_searches: Bool = false) -> Candidates {
-  claim result.stand_for(signatures, with_searches)
+pub fn Candidates.of(signatures: [Signature], kind: Kind) -> Candidates {
+  claim result.stand_for(signatures, kind)
   claim result.uses_all_words()
-  claim if with_searches { are_entries(result.entry_bytes, result.ranked, signatures) }
   claim room_taken(result.ranked, result.names, result.words, signatures)
-    <= ample_room(signatures, with_searches)
+    <= ample_room(signatures, kind)
 
   var ranked = List<Candidate>(), names = "", words = List<Word>(), name_starts = Map<Str, Size>()
-  var entry_bytes = 0
-  count = signatures.count(given => given.has_searches() == with_searches)
+  count = signatures.count(given => given.kind() == kind)
   ranked.reserve_exact(count)
   name_starts.reserve(count)
   for signature_index, given in signatures {
     // Each word belongs to one candidate, so the counts give the exact size of the records.
     invariant word_total(ranked) == words.size
-    invariant if with_searches { are_entries(entry_bytes, ranked, signatures) }
     invariant room_taken(ranked, names, words, signatures)
-      <= ample_room(signatures[..signature_index], with_searches)
+      <= ample_room(signatures[..signature_index], kind)
     invariant every name, start in name_starts { appears_at(names, name, start) }
-    invariant every candidate in ranked {
-      candidate.is_copy(names, words, signatures, with_searches)
-    }
+    invariant every candidate in ranked { candidate.is_copy(names, words, signatures, kind) }
 
     invariant every j in 0..ranked.size {
       ranked[j].signature_index < signature_index
@@ -132,16 +113,15 @@ pub fn Candidates.of(signatures: [Signature], with_searches: Bool = false) -> Ca
 
     invariant every index in 0..signature_index {
       signatures[index].is_impossible()
-        or signatures[index].has_searches() != with_searches
+        or signatures[index].kind() != kind
         or any candidate in ranked { candidate.signature_index == index }
     }
 
-    if given.has_searches() != with_searches { continue }
+    if given.kind() != kind { continue }
 
     words_start = words.size
     if not add_tests(given, edit words) { continue }
 
-    if with_searches { entry_bytes += layout.entry_size(given) }
     name_start = name_starts.get_or_insert(given.type_name, names.size)
     if name_start == names.size { names.add(given.type_name) }
     ranked.push(Candidate {
@@ -157,7 +137,7 @@ pub fn Candidates.of(signatures: [Signature], with_searches: Bool = false) -> Ca
 
   // The sort is stable, so the earlier of two equals stays ahead.
   ranked.sort_by_int(candidate => -1 - candidate.priority)
-  Candidates { ranked, names, words, entry_bytes }
+  Candidates { ranked, names, words }
 }
 
 // Returns false, and adds nothing, if the signature's fixed tests contradict each other.

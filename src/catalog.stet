@@ -4,7 +4,7 @@ import ./batch
 import ./batch_audit
 import ./batch_plan { Planned }
 import ./bundle
-import ./candidates { Candidates }
+import ./candidates { Candidate, Candidates }
 import ./compile { Compiled }
 import ./layout
 import ./pack
@@ -15,43 +15,65 @@ import ./shape
 import ./signature { Signature }
 
 // The signatures that some file can match: those with only fixed tests, and those with searches.
-pub data Catalog { signatures: [Signature], fixed: Candidates, searching: Candidates }
+// Each of the latter also needs an entry, and entry_bytes is the size of all those.
+pub data Catalog {
+  signatures: [Signature],
+  fixed: Candidates,
+  searching: Candidates,
+  entry_bytes: Int,
+}
 
 pub spec fn Catalog.is_sound(self) -> Bool {
-  @fixed.stand_for(@signatures, false)
+  @fixed.stand_for(@signatures, :fixed)
     and @fixed.uses_all_words()
-    and @searching.stand_for(@signatures, true)
+    and @searching.stand_for(@signatures, :searching)
     and @searching.uses_all_words()
-    and candidates.are_entries(@searching.entry_bytes, @searching.ranked, @signatures)
+    and are_entries(@entry_bytes, @searching.ranked, @signatures)
 }
 
 pub fn Catalog.of(signatures: [Signature]) -> Catalog {
   claim result.signatures == signatures and result.is_sound()
 
-  Catalog {
-    signatures,
-    fixed: Candidates.of(signatures),
-    searching: Candidates.of(signatures, with_searches: true),
+  searching = Candidates.of(signatures, :searching)
+  entry_bytes = entry_bytes_of(searching, signatures)
+  Catalog { signatures, fixed: Candidates.of(signatures, :fixed), searching, entry_bytes }
+}
+
+spec fn are_entries(size: Int, ranked: [Candidate], signatures: [Signature]) -> Bool {
+  layout.address_size * ranked.size + size == candidates.search_total(ranked, signatures)
+}
+
+fn entry_bytes_of(searching: Candidates, signatures: [Signature]) -> Int {
+  proved require searching.stand_for(signatures, :searching)
+  claim are_entries(result, searching.ranked, signatures)
+
+  var size = 0
+  for rank, candidate in searching.ranked {
+    invariant are_entries(size, searching.ranked[..rank], signatures)
+
+    size += layout.entry_size(signatures[candidate.signature_index])
   }
+
+  size
 }
 
 // The size of the smallest graph, which tries each signature in turn.
 pub fn Catalog.plain_size(self) -> Int {
   if @searching.ranked.is_empty() { return pack.plain_size(@fixed) }
 
-  entries = bundle.size(@searching.ranked.size, @searching.entry_bytes)
+  entries = bundle.size(@searching.ranked.size, @entry_bytes)
   content = pack.plain_size(@fixed) + pack.plain_size(@searching) + entries + bundle.size(0, 0)
   layout.header_sections + bundle.size(layout.section_count, content)
 }
 
 pub proof fn rooms_add_up(signatures: [Signature]) {
-  claim candidates.ample_room(signatures, false) + candidates.ample_room(signatures, true)
+  claim candidates.ample_room(signatures, :fixed) + candidates.ample_room(signatures, :searching)
     == signatures.sum(given => signature.ample_room(given))
 }
 
 pub spec fn is_graph_of(packed: [u8], signatures: [Signature]) -> Bool {
   sections.is_well_formed(packed)
-    and compile.is_graph_of(sections.fixed(packed), signatures, false)
+    and compile.is_graph_of(sections.fixed(packed), signatures, :fixed)
     and if sections.has_searches(packed) {
       sections.searchers(packed).stand_for(signatures)
         and know_their_rivals(sections.searchers(packed), sections.fixed(packed), signatures)
@@ -89,7 +111,7 @@ pub fn Catalog.compile(self, budget: Int) -> List<u8> {
   does_fit = 0 <= left <= spare
 
   fixed = @fixed_graph(pack.plain_size(@fixed) + (if does_fit { left } else { 0 }))
-  list = compile.plain_list(@searching, @signatures, true)
+  list = compile.plain_list(@searching, @signatures, :searching)
   entries = @pack_entries(list, fixed)
 
   // Only a bug in the builder makes it do without the sieves.
@@ -100,9 +122,10 @@ pub fn Catalog.compile(self, budget: Int) -> List<u8> {
 
 fn Catalog.fixed_graph(self, budget: Int) -> Compiled {
   proved require @is_sound(), pack.plain_size(@fixed) <= budget <= layout.max_graph_size
-  claim result.bytes.size <= budget and result.is_of(@fixed, @signatures, false)
+  claim result.bytes.size <= budget and result.is_of(@fixed, @signatures, :fixed)
 
-  compile.audited_graph(@fixed, budget, @signatures) else compile.plain_list(@fixed, @signatures)
+  compile.audited_graph(@fixed, budget, @signatures)
+    else compile.plain_list(@fixed, @signatures, :fixed)
 }
 
 fn passes_audit(all: Searchers, planned: Planned) -> Bool {
@@ -147,21 +170,18 @@ fn Catalog.pack_entries(self, list: Compiled, fixed: Compiled) -> List<u8> {
   spec all = Searchers { list: list.bytes, entries: result }
 
   proved require @is_sound()
-  proved require list.is_of(@searching, @signatures, true), fixed.is_of(@fixed, @signatures, false)
+  proved require list.is_of(@searching, @signatures, :searching),
+    fixed.is_of(@fixed, @signatures, :fixed)
   claim all.is_well_formed() and all.stand_for(@signatures)
   claim know_their_rivals(all, fixed.bytes, @signatures)
-  claim result.size == bundle.table_size(@searching.ranked.size) + @searching.entry_bytes
+  claim result.size == bundle.table_size(@searching.ranked.size) + @entry_bytes
 
   var entries = List<List<u8>>()
   for rank, candidate in @searching.ranked {
     invariant entries.size == rank
 
     // The entries take just the room that was counted for them. An importer's proof needs this.
-    invariant candidates.are_entries(
-      entries.sum(bytes => bytes.size),
-      @searching.ranked[..rank],
-      @signatures,
-    )
+    invariant are_entries(entries.sum(bytes => bytes.size), @searching.ranked[..rank], @signatures)
     invariant every i, entry in entries {
       is_entry(
         searcher_entries.unpacked(list.bytes, entry),
@@ -191,7 +211,7 @@ proof fn entries_carry_over(
   fixed: [u8],
   signatures: [Signature],
 ) {
-  require searching.stand_for(signatures, true), shape.has_header(fixed)
+  require searching.stand_for(signatures, :searching), shape.has_header(fixed)
   require bundle.is_bundle(all.entries), all.count() == searching.ranked.size
   require every rank, candidate in searching.ranked {
     is_entry(all.at(rank), candidate.signature_index, fixed, signatures)
@@ -231,7 +251,7 @@ spec fn is_entry(made: Searcher, index: Int, fixed: [u8], signatures: [Signature
 
 // Returns the best of the fixed records that a signature with searches outranks.
 fn Catalog.rival_of(self, index: Size, fixed: Compiled) -> u32 {
-  proved require fixed.is_of(@fixed, @signatures, false)
+  proved require fixed.is_of(@fixed, @signatures, :fixed)
   claim is_rival(result, index, fixed.bytes, @signatures)
 
   priority = @signatures[index].priority

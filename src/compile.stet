@@ -9,12 +9,12 @@ import ./plan
 import ./screen_audit
 import ./sections
 import ./shape
-import ./signature { Signature }
+import ./signature { Kind, Signature }
 import ./validate
 
-pub spec fn is_graph_of(packed: [u8], signatures: [Signature], with_searches: Bool) -> Bool {
+pub spec fn is_graph_of(packed: [u8], signatures: [Signature], kind: Kind) -> Bool {
   shape.is_well_formed(packed)
-    and contents.stand_for(packed, signatures, with_searches)
+    and contents.stand_for(packed, signatures, kind)
     and paths.is_complete(packed)
 }
 
@@ -25,11 +25,11 @@ pub spec fn Compiled.is_of(
   self,
   candidates: Candidates,
   signatures: [Signature],
-  with_searches: Bool,
+  kind: Kind,
 ) -> Bool {
-  is_graph_of(@bytes, signatures, with_searches)
+  is_graph_of(@bytes, signatures, kind)
     and not sections.has_searches(@bytes)
-    and candidates.stand_for(signatures, with_searches)
+    and candidates.stand_for(signatures, kind)
     and contents.has_only(@bytes, @records)
     and @records.size == candidates.ranked.size
     and every rank, record in @records {
@@ -40,14 +40,14 @@ pub spec fn Compiled.is_of(
 
 // Returns a decision graph that has passed its audit. Only a bug in the builder makes this none.
 pub fn audited_graph(candidates: Candidates, budget: Int, _signatures: [Signature]) -> Compiled? {
-  proved require candidates.stand_for(_signatures, false)
+  proved require candidates.stand_for(_signatures, :fixed)
   claim if result is some(made) {
-    made.bytes.size <= budget and made.is_of(candidates, _signatures, false)
+    made.bytes.size <= budget and made.is_of(candidates, _signatures, :fixed)
   }
 
   grown = plan.grow(candidates, budget - pack.size_without_nodes(candidates))
   Packed { bytes, records, promises } = pack.pack(candidates, grown)
-  proof contents.candidates_carry_over(bytes, candidates, records, _signatures, false)
+  proof contents.candidates_carry_over(bytes, candidates, records, _signatures, :fixed)
   proof contents.no_other_records(bytes, candidates, records)
 
   if bytes.size > budget { return none }
@@ -57,18 +57,14 @@ pub fn audited_graph(candidates: Candidates, budget: Int, _signatures: [Signatur
 }
 
 // Returns the smallest graph, which tries each candidate in turn. It needs no audit.
-pub fn plain_list(
-  candidates: Candidates,
-  _signatures: [Signature],
-  _with_searches: Bool = false,
-) -> Compiled {
-  proved require candidates.stand_for(_signatures, _with_searches), candidates.uses_all_words()
+pub fn plain_list(candidates: Candidates, _signatures: [Signature], _kind: Kind) -> Compiled {
+  proved require candidates.stand_for(_signatures, _kind), candidates.uses_all_words()
   proved require pack.plain_size(candidates) <= layout.max_graph_size
   claim result.bytes.size == pack.plain_size(candidates)
-  claim result.is_of(candidates, _signatures, _with_searches)
+  claim result.is_of(candidates, _signatures, _kind)
 
   (bytes, records) = pack.pack_plain(candidates)
-  proof contents.candidates_carry_over(bytes, candidates, records, _signatures, _with_searches)
+  proof contents.candidates_carry_over(bytes, candidates, records, _signatures, _kind)
   proof contents.no_other_records(bytes, candidates, records)
   proof one_list_misses_nothing(bytes, records)
   Compiled { bytes, records }

@@ -6,7 +6,7 @@ import ../tests/samples
 // A build falls back to a plain list if its graph fails the audit, and still gives right answers.
 // So these tests, and test/full_size.stet, are the ones that show a bug in the builder.
 fn expect_no_fallback(signatures: [Signature], spare: Int) {
-  candidates = Candidates.of(signatures)
+  candidates = Candidates.of(signatures, :fixed)
   expect audited_graph(candidates, pack.plain_size(candidates) + spare, signatures) is not none
 }
 
@@ -49,7 +49,7 @@ test "a candidate in both arms of a split passes the audit, wherever the room ru
 test "the fallback is the graph that's built when there's no room to spare" (seed: u64, count: u8) {
   var rng = random.new(seed)
   signatures = samples.random_signatures(edit rng, count)
-  candidates = Candidates.of(signatures)
+  candidates = Candidates.of(signatures, :fixed)
   expect audited_graph(candidates, pack.plain_size(candidates), signatures)
-    == plain_list(candidates, signatures)
+    == plain_list(candidates, signatures, :fixed)
 }

@@ -3,28 +3,24 @@
 import ./candidates { Candidates }
 import ./layout
 import ./shape
-import ./signature { Signature }
+import ./signature { Kind, Signature }
 import ./word { encode }
 
-// Whether the record has the name and the tests of the signature that it points to.
-pub spec fn is_copy(
-  packed: [u8],
-  record: Int,
-  signatures: [Signature],
-  with_searches: Bool,
-) -> Bool {
+// Whether the record has the name and the tests of the signature that it points to, and that
+// signature is of this kind.
+pub spec fn is_copy(packed: [u8], record: Int, signatures: [Signature], kind: Kind) -> Bool {
   given = signatures.get(shape.signature_index(packed, record)) else return false
   shape.name(packed, record) == given.type_name.bytes
-    and given.has_searches() == with_searches
+    and given.kind() == kind
     and not given.is_impossible()
     and encode(shape.words(packed, record), given.tests)
 }
 
-// Whether the records are copies of the signatures with searches, or of those without, best first,
-// and none is missing that a file can match.
-pub spec fn stand_for(packed: [u8], signatures: [Signature], with_searches: Bool) -> Bool {
+// Whether the records are copies of the signatures of one kind, best first, and none is missing
+// that a file can match.
+pub spec fn stand_for(packed: [u8], signatures: [Signature], kind: Kind) -> Bool {
   (every record: Int {
-    if shape.is_record(packed, record) { is_copy(packed, record, signatures, with_searches) }
+    if shape.is_record(packed, record) { is_copy(packed, record, signatures, kind) }
   })
     and (every first: Int {
       every second: Int {
@@ -38,9 +34,7 @@ pub spec fn stand_for(packed: [u8], signatures: [Signature], with_searches: Bool
       }
     })
     and every index, given in signatures {
-      given.is_impossible()
-        or given.has_searches() != with_searches
-        or has_record_for(packed, index)
+      given.is_impossible() or given.kind() != kind or has_record_for(packed, index)
     }
 }
 
@@ -186,15 +180,13 @@ proof fn record_is_copy(
   candidates: Candidates,
   records: [u32],
   signatures: [Signature],
-  with_searches: Bool,
+  kind: Kind,
   rank: Int,
 ) {
   require has_all(packed, candidates, records), 0 <= rank < records.size
-  require candidates.ranked[rank].is_copy(
-    candidates.names, candidates.words, signatures, with_searches,
-  )
+  require candidates.ranked[rank].is_copy(candidates.names, candidates.words, signatures, kind)
   claim shape.signature_index(packed, records[rank]) == candidates.ranked[rank].signature_index
-  claim is_copy(packed, records[rank], signatures, with_searches)
+  claim is_copy(packed, records[rank], signatures, kind)
   claim shape.is_record(packed, records[rank])
 
   records_follow(packed, candidates, records, 0, rank)
@@ -205,20 +197,20 @@ pub proof fn candidates_carry_over(
   candidates: Candidates,
   records: [u32],
   signatures: [Signature],
-  with_searches: Bool,
+  kind: Kind,
 ) {
-  require has_all(packed, candidates, records), candidates.stand_for(signatures, with_searches)
-  claim stand_for(packed, signatures, with_searches)
+  require has_all(packed, candidates, records), candidates.stand_for(signatures, kind)
+  claim stand_for(packed, signatures, kind)
   claim every record in records { shape.is_record(packed, record) }
   claim shape.has_whole_records(packed)
 
   no_other_records(packed, candidates, records)
   prove every rank, record in records {
     shape.is_record(packed, record)
-      and is_copy(packed, record, signatures, with_searches)
+      and is_copy(packed, record, signatures, kind)
       and shape.signature_index(packed, record) == candidates.ranked[rank].signature_index
   } by {
-    record_is_copy(packed, candidates, records, signatures, with_searches, rank)
+    record_is_copy(packed, candidates, records, signatures, kind, rank)
   }
 
   prove every at in 0..shape.nodes_start(packed) {

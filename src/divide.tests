@@ -2,7 +2,7 @@ import ../filetypes { bytes_at, masked_bytes_at }
 import ./signature { ByteTest, Offset, Signature }
 
 fn splits_of(patterns: [List<ByteTest>], is_root: Bool = false) -> List<Split> {
-  candidates = Candidates.of(patterns.map(tests => Signature { type_name: "", tests }))
+  candidates = Candidates.of(patterns.map(tests => Signature { type_name: "", tests }), :fixed)
   var divider = Divider.new(candidates)
   divider.divide(candidates, List.filled_by(patterns.size, rank => Rank(rank)), is_root)
 }

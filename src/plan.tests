@@ -5,7 +5,7 @@ import ../tests/samples
 import ./signature { ByteTest, Signature }
 
 fn plan_of(patterns: [List<ByteTest>], spare: Int = 1 << 20) -> Plan {
-  candidates = Candidates.of(patterns.map(tests => Signature { type_name: "", tests }))
+  candidates = Candidates.of(patterns.map(tests => Signature { type_name: "", tests }), :fixed)
   grow(candidates, smallest_size(candidates.ranked.size) + spare)
 }
 
@@ -67,7 +67,7 @@ test "arms that leave the same candidates lead to one branch" {
 
 fn expect_sound_plan(seed: u64, count: u8, spare: u16) {
   var rng = random.new(seed)
-  candidates = Candidates.of(samples.random_signatures(edit rng, count))
+  candidates = Candidates.of(samples.random_signatures(edit rng, count), :fixed)
   room = smallest_size(candidates.ranked.size) + spare
   plan = grow(candidates, room)
 
@@ -129,7 +129,7 @@ test "however often masks copy the candidates, running out of room wastes little
     samples.random_signatures(edit rng, count),
     catalogs.signatures(edit rng, shape, count),
   ] {
-    candidates = Candidates.of(signatures)
+    candidates = Candidates.of(signatures, :fixed)
     plan =
       grow(candidates, smallest_size(candidates.ranked.size) + rng.below(1 << (8 + rng.below(11))))
     expect plan.wasted_effort(candidates) <= 2 * signatures.size

@@ -3,13 +3,12 @@
 
 import ./bundle
 import ./catalog
-import ./contents
 import ./layout
 import ./searcher_entries { Searcher, Searchers }
 import ./sections
 import ./shape
 import ./signature { Signature }
-import ./word { Word, words_allow }
+import ./word { Word, encode, words_allow }
 
 pub fn of_graph(packed: [u8]) -> Size {
   proved require sections.is_well_formed(packed)
@@ -147,17 +146,10 @@ spec fn graph_fits(packed: [u8], size: Int) -> Bool {
     and if sections.has_searches(packed) { searchers_fit(all, all.count(), size) }
 }
 
-proof fn records_fit_alike(
-  packed: [u8],
-  record: Int,
-  signatures: [Signature],
-  with_searches: Bool,
-  size: Int,
-) {
+proof fn records_fit_alike(packed: [u8], record: Int, given: Signature, size: Int) {
   spec words = shape.words(packed, record)
-  spec given = signatures[shape.signature_index(packed, record)]
 
-  require contents.is_copy(packed, record, signatures, with_searches)
+  require encode(words, given.tests)
 
   claim record_fits(packed, record, size) == every wanted in given.tests { wanted.offset < size }
 
@@ -182,7 +174,7 @@ proof fn graphs_fit_alike(packed: [u8], signatures: [Signature], size: Int) {
         == signatures[shape.signature_index(fixed, record)].fits_in(size)
     }
   } by {
-    records_fit_alike(fixed, record, signatures, false, size)
+    records_fit_alike(fixed, record, signatures[shape.signature_index(fixed, record)], size)
   }
 
   if sections.has_searches(packed) {

@@ -9,7 +9,7 @@ import ./plan
 
 test "a wrong bit anywhere in the nodes fails the audit, or else changes no answer" {
   signatures = real.signatures()
-  candidates = Candidates.of(signatures)
+  candidates = Candidates.of(signatures, :fixed)
   grown = plan.grow(candidates, each(600, 1 << 20))
   packed = pack.pack(candidates, grown)
   expect is_complete(packed.bytes, packed.records, packed.promises)

@@ -75,7 +75,7 @@ pub spec fn Searcher.signature_index(self) -> Int { shape.signature_index(@list,
 // Whether it has the name, the tests and the searches of the signature that it points to.
 pub spec fn Searcher.is_copy(self, signatures: [Signature]) -> Bool {
   given = signatures.get(@signature_index()) else return false
-  contents.is_copy(@list, @record, signatures, true)
+  contents.is_copy(@list, @record, signatures, :searching)
     and @pattern_count() == given.searches.size
     and every i, search in given.searches { @pattern(i) == signature.pattern_of(search) }
 }

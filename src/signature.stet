@@ -44,6 +44,13 @@ pub data Signature {
 
 internal inline fn Signature.has_searches(self) -> Bool { not @searches.is_empty() }
 
+// A graph keeps the signatures that have only fixed tests apart from those that have searches.
+pub type Kind = fixed | searching
+
+internal inline fn Signature.kind(self) -> Kind {
+  if @has_searches() { :searching } else { :fixed }
+}
+
 // The most that a signature can add to a plain list.
 pub spec fn ample_room(given: Signature) -> Int {
   20 + given.type_name.size + 24 * given.tests.size + search_room(given)

@@ -137,7 +137,7 @@ proof fn fixed_match_is_shown(
   signatures: [Signature],
   file: [u8],
 ) {
-  require found.describes(fixed, record), contents.is_copy(fixed, record, signatures, false)
+  require found.describes(fixed, record), contents.is_copy(fixed, record, signatures, :fixed)
   claim is_shown(found, signatures, file)
 
   evidence.covers_what_words_encode(
@@ -157,7 +157,7 @@ spec fn Winner.wins(self, packed: [u8], signatures: [Signature], file: [u8]) -> 
 
   best = @record else return every given in signatures { not given.matches(file) }
   fixed = sections.fixed(packed)
-  contents.is_copy(fixed, best, signatures, false)
+  contents.is_copy(fixed, best, signatures, :fixed)
     and signature.wins(signatures, shape.signature_index(fixed, best), file)
 }
 
@@ -180,11 +180,11 @@ proof fn wins_in_every_file<S: Source>(
         and given.matches(file) == shape.matches(fixed, record, file)
     }
   } by {
-    answer.copies_match_alike(fixed, record, signatures, false, file)
+    answer.copies_match_alike(fixed, record, signatures[shape.signature_index(fixed, record)], file)
   }
 
   if winner.record is some(best) {
-    answer.copies_match_alike(fixed, best, signatures, false, file)
+    answer.copies_match_alike(fixed, best, signatures[shape.signature_index(fixed, best)], file)
     prove shape.matches(fixed, best, file)
   }
 
@@ -206,10 +206,13 @@ proof fn searchers_match_alike<S: Source>(
   signatures: [Signature],
   file: List<u8>,
 ) {
+  spec given = signatures[searcher.signature_index()]
+
   require searcher.is_well_formed(), searcher.is_copy(signatures)
   require agrees(input, file), file.size <= 1 << 48
-  claim signatures[searcher.signature_index()].matches(file) == searcher.matches(file)
+
+  claim given.matches(file) == searcher.matches(file)
   claim if searcher.is_confirmed(input) { searcher.matches(file) }
 
-  answer.copies_match_alike(searcher.list, searcher.record, signatures, true, file)
+  answer.copies_match_alike(searcher.list, searcher.record, given, file)
 }
