@@ -5,8 +5,10 @@ pub module
 
 import ./src/answer { is_right, is_right_type }
 import ./src/catalog { Catalog }
+import ./src/diagram_validation
 import ./src/evidence
 import ./src/fixed_lookup
+import ./src/graph_validation { validate_graph }
 import ./src/layout
 import ./src/reach
 import ./src/reader { Reader }
@@ -14,15 +16,13 @@ import ./src/search_lookup
 import ./src/sections
 import ./src/signature { is_search, offset_limit }
 import ./src/source { WholeFile, answers_came_from }
-import ./src/validate
-import ./src/validate_sections
 import ./src/winner { Winner }
 
 pub type Offset = signature.Offset
 pub type ByteTest = signature.ByteTest
 pub type Search = signature.Search
 pub type Signature = signature.Signature
-pub type Damaged = validate.Damaged
+pub type Damaged = diagram_validation.Damaged
 
 // Returns the tests for exactly these bytes, starting at an offset. Each has to be at an Offset,
 // which is below 2^56.
@@ -81,7 +81,7 @@ TooLarge is Shown {
 
 // A compiled set of signatures. Its packed bytes are all that it holds, names included.
 pub type Graph { pub readonly bytes: List<u8> }
-  claim sections.is_well_formed(@bytes)
+  claim sections.is_graph(@bytes)
 
 // What build guarantees of its graph, and what the lookups' claims rest on. It depends only on the
 // bytes, so it's still true after they've been saved and loaded.
@@ -130,7 +130,7 @@ pub fn Graph.load(take bytes: List<u8>) -> Graph fails Damaged {
   claim terminates
   claim if succeeds { result.bytes == bytes }
 
-  validate_sections.validate(bytes)
+  validate_graph(bytes)
   Graph { bytes }
 }
 

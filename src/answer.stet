@@ -30,45 +30,45 @@ pub spec fn is_right_type(answer: Str?, signatures: [Signature], file: [u8]) -> 
   }
 }
 
-pub spec fn Match.describes(self, packed: [u8], record: Int) -> Bool {
-  shape.name(packed, record) == @type_name.bytes
-    and @signature_index == shape.signature_index(packed, record)
-    and evidence.covers_words(@evidence, shape.words(packed, record))
+pub spec fn Match.describes(self, diagram: [u8], record: Int) -> Bool {
+  shape.name(diagram, record) == @type_name.bytes
+    and @signature_index == shape.signature_index(diagram, record)
+    and evidence.covers_words(@evidence, shape.words(diagram, record))
 }
 
-pub fn describe<S: Source>(packed: [u8], record: u32, input: S) -> Match {
-  from packed
-  proved require shape.has_header(packed), records.is_confirmed(packed, record, input)
-  claim result.describes(packed, record)
-  claim result.evidence.size <= 8 * shape.word_count(packed, record)
+pub fn describe<S: Source>(diagram: [u8], record: u32, input: S) -> Match {
+  from diagram
+  proved require shape.has_header(diagram), records.is_confirmed(diagram, record, input)
+  claim result.describes(diagram, record)
+  claim result.evidence.size <= 8 * shape.word_count(diagram, record)
   claim every shown in result.evidence { input.known(shown.offset) == shown.byte }
   claim every file: List<u8> {
     if source.agrees(input, file) { evidence.is_in(result.evidence, file) }
   }
 
   Match {
-    type_name: records.type_name(packed, record),
-    signature_index: records.signature_index(packed, record),
-    evidence: evidence.gather(packed, record, input),
+    type_name: records.type_name(diagram, record),
+    signature_index: records.signature_index(diagram, record),
+    evidence: evidence.gather(diagram, record, input),
   }
 }
 
 // Whether this is the lowest record that the file matches, or none if there isn't any.
-pub spec fn is_best(packed: [u8], best: u32?, file: [u8]) -> Bool {
-  record = best else return paths.is_unbeaten(packed, layout.no_record, file)
-  shape.is_record(packed, record)
-    and (every word in shape.words(packed, record) { word.passes(file) })
-    and paths.is_unbeaten(packed, record, file)
+pub spec fn is_best(diagram: [u8], best: u32?, file: [u8]) -> Bool {
+  record = best else return paths.is_unbeaten(diagram, layout.no_record, file)
+  shape.is_record(diagram, record)
+    and (every word in shape.words(diagram, record) { word.passes(file) })
+    and paths.is_unbeaten(diagram, record, file)
 }
 
 // A record that has a signature's fixed tests is matched by just the files that pass those.
-pub proof fn copies_match_alike(packed: [u8], record: Int, given: Signature, file: [u8]) {
-  spec words = shape.words(packed, record)
+pub proof fn copies_match_alike(diagram: [u8], record: Int, given: Signature, file: [u8]) {
+  spec words = shape.words(diagram, record)
 
-  require shape.is_record(packed, record), encode(words, given.tests)
+  require shape.is_record(diagram, record), encode(words, given.tests)
 
   claim given.passes_tests(file) == every word in words { word.passes(file) }
-  claim given.passes_tests(file) == shape.matches(packed, record, file)
+  claim given.passes_tests(file) == shape.matches(diagram, record, file)
 
   encoded_tests_pass_alike(words, given, file)
 }

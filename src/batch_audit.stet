@@ -62,22 +62,22 @@ pub spec fn is_complete(batch: Batch) -> Bool {
   every index in 0..batch.size() { is_fair(batch, index) }
 }
 
-pub spec fn are_complete(all: Searchers, packed: [u8]) -> Bool {
+pub spec fn are_complete(all: Searchers, section: [u8]) -> Bool {
   every number: u32 {
-    if number < bundle.count(packed) { is_complete(batches.at(all, packed, number)) }
+    if number < bundle.count(section) { is_complete(batches.at(all, section, number)) }
   }
 }
 
-pub fn passes(all: Searchers, packed: [u8], hints: [Hint]) -> Bool {
-  proved require batches.are_well_formed(all, packed)
-  claim if result { are_complete(all, packed) }
+pub fn passes(all: Searchers, section: [u8], hints: [Hint]) -> Bool {
+  proved require batches.are_well_formed(all, section)
+  claim if result { are_complete(all, section) }
 
-  for number in 0..bundle.load_count(packed) {
+  for number in 0..bundle.load_count(section) {
     invariant every earlier: u32 {
-      if earlier < number { is_complete(batches.at(all, packed, earlier)) }
+      if earlier < number { is_complete(batches.at(all, section, earlier)) }
     }
 
-    batch = batches.load(all, packed, u32(number))
+    batch = batches.load(all, section, u32(number))
     if not batch_passes(batch, hints[batch.first..]) { return false }
   }
 

@@ -8,11 +8,11 @@ import ./sections
 // A build does without sieves if they fail the audit, and still gives right answers. So these
 // tests, and test/full_size_searches.stet, are the ones that show a bug in planning them.
 fn expect_no_fallback(signatures: [Signature], room: Int) {
-  packed = filetypes.build(signatures, catalogs.smallest_limit(signatures)).bytes
+  graph = filetypes.build(signatures, catalogs.smallest_limit(signatures)).bytes
   planned = batch_plan.plan(Candidates.of(signatures, :searching), signatures, room)
-  if not sections.is_labeled_with_searches(packed) { return }
+  if not sections.is_labeled_with_searches(graph) { return }
 
-  all = sections.load_searchers(packed)
+  all = sections.load_searchers(graph)
   expect batches.are_valid(all, planned.bytes) and passes(all, planned.bytes, planned.hints)
 }
 

@@ -39,7 +39,7 @@ pub fn Branch.of(take split: Split) -> Branch {
   Branch { ranks: take split.ranks, selector, arms: merged }
 }
 
-// What a branch adds to the graph, if it shares nothing with the nodes that are already there.
+// What a branch adds to the diagram, if it shares nothing with the nodes that are already there.
 pub fn Branch.most_growth(self) -> Int {
   layout.branch_size(@selector, @arms.size)
     + @arms.sum(arm => target_size(arm.ranks))

@@ -16,56 +16,56 @@ const bitmap = 24
 pub const targets = 56
 
 // Where the branch keeps its arm for a key, if it has one.
-pub spec fn key_link(packed: [u8], node: Int, key: u8) -> Int? {
+pub spec fn key_link(diagram: [u8], node: Int, key: u8) -> Int? {
   opaque
-  bits = shape.u64_at(packed, node + bitmap + 8 * (Int(key) / 64)) <<% (63 - Int(key) % 64)
+  bits = shape.u64_at(diagram, node + bitmap + 8 * (Int(key) / 64)) <<% (63 - Int(key) % 64)
   if bits >> 63 == 0 { return none }
-  earlier = packed.get(node + counts + Int(key) / 64) else 0
+  earlier = diagram.get(node + counts + Int(key) / 64) else 0
   node + targets + layout.address_size * (Int(earlier) + bits.count_ones() - 1)
 }
 
 // Returns the arm that the file's byte selects, or none if it fails all the branch's candidates.
 pub inline fn target<S: Source, E>(
-  packed: [u8],
+  diagram: [u8],
   node: Size,
   edit input: S,
   byte_at: fn(Offset) -> u8? fails E,
 ) -> u32? fails E {
-  proved require shape.is_node(packed, node), shape.kind(packed, node) == layout.kind_byte_branch
+  proved require shape.is_node(diagram, node), shape.kind(diagram, node) == layout.kind_byte_branch
   claim if succeeds { has_read_on(old input, input) }
-  claim if succeeds and result is some(link) { shape.is_arm(packed, node, link) }
+  claim if succeeds and result is some(link) { shape.is_arm(diagram, node, link) }
 
-  branch = packed[node..node + targets]
+  branch = diagram[node..node + targets]
   (offset, mask) = layout.from_place(branch.load_le64(place))
   key = Int((try input.get(offset, byte_at)) & mask)
-  proof unfold key_link(packed, node, u8(key))
+  proof unfold key_link(diagram, node, u8(key))
 
   // This moves the key's bit to the top, and drops the bits of higher keys.
   bits = branch.load_le64(bitmap + 8 * (key / 64)) <<% (63 - key % 64)
   if bits >> 63 == 0 { return none }
   arm = Int(branch[counts + key / 64]) + bits.count_ones() - 1
-  packed.load_le32(node + targets + layout.address_size * arm)
+  diagram.load_le32(node + targets + layout.address_size * arm)
 }
 
 // Returns the number of arms that a branch has, or none if its counts are wrong.
-pub fn valid_arm_count(packed: [u8], node: Size) -> Size? {
-  claim if result is some(count) { node + targets <= packed.size and count <= 256 }
+pub fn valid_arm_count(diagram: [u8], node: Size) -> Size? {
+  claim if result is some(count) { node + targets <= diagram.size and count <= 256 }
   claim if result is some(count) {
     every key: u8 {
-      if key_link(packed, node, key) is some(at) { shape.is_among(at, node + targets, count) }
+      if key_link(diagram, node, key) is some(at) { shape.is_among(at, node + targets, count) }
     }
   }
 
-  if node + targets > packed.size { return none }
+  if node + targets > diagram.size { return none }
 
   var key_count: Size = 0
   for i in 0..4 {
     invariant key_count <= 64 * i
 
-    if packed[node + counts + i] != key_count { return none }
-    bits = packed.load_le64(node + bitmap + 8 * i)
+    if diagram[node + counts + i] != key_count { return none }
+    bits = diagram.load_le64(node + bitmap + 8 * i)
     prove every key: u8 {
-      if Int(key) / 64 == i and key_link(packed, node, key) is some(at) {
+      if Int(key) / 64 == i and key_link(diagram, node, key) is some(at) {
         shape.is_among(at, node + targets, key_count + bits.count_ones())
       }
     } by {

@@ -71,13 +71,13 @@ pub proof fn rooms_add_up(signatures: [Signature]) {
     == signatures.sum(given => signature.ample_room(given))
 }
 
-pub spec fn is_graph_of(packed: [u8], signatures: [Signature]) -> Bool {
-  sections.is_well_formed(packed)
-    and compile.is_graph_of(sections.fixed(packed), signatures, :fixed)
-    and if sections.has_searches(packed) {
-      sections.searchers(packed).stand_for(signatures)
-        and know_their_rivals(sections.searchers(packed), sections.fixed(packed), signatures)
-        and batch_audit.are_complete(sections.searchers(packed), sections.batches(packed))
+pub spec fn is_graph_of(graph: [u8], signatures: [Signature]) -> Bool {
+  sections.is_graph(graph)
+    and compile.is_diagram_of(sections.fixed(graph), signatures, :fixed)
+    and if sections.has_searches(graph) {
+      sections.searchers(graph).stand_for(signatures)
+        and know_their_rivals(sections.searchers(graph), sections.fixed(graph), signatures)
+        and batch_audit.are_complete(sections.searchers(graph), sections.batches(graph))
     } else {
       every given in signatures { given.is_impossible() or not given.has_searches() }
     }
@@ -102,7 +102,7 @@ pub fn Catalog.compile(self, budget: Int) -> List<u8> {
   proved require @is_sound(), @plain_size() <= budget <= layout.max_graph_size
   claim result.size <= budget and is_graph_of(result, @signatures)
 
-  if @searching.ranked.is_empty() { return @fixed_graph(budget).bytes }
+  if @searching.ranked.is_empty() { return @fixed_diagram(budget).bytes }
 
   // Sieves have the first call on the room, since a search costs far more than a fixed test.
   spare = budget - @plain_size()
@@ -110,7 +110,7 @@ pub fn Catalog.compile(self, budget: Int) -> List<u8> {
   left = spare - (planned.bytes.size - bundle.size(0, 0))
   does_fit = 0 <= left <= spare
 
-  fixed = @fixed_graph(pack.plain_size(@fixed) + (if does_fit { left } else { 0 }))
+  fixed = @fixed_diagram(pack.plain_size(@fixed) + (if does_fit { left } else { 0 }))
   list = compile.plain_list(@searching, @signatures, :searching)
   entries = @pack_entries(list, fixed)
 
@@ -120,11 +120,11 @@ pub fn Catalog.compile(self, budget: Int) -> List<u8> {
   join_sections(take fixed.bytes, take list.bytes, entries, batches)
 }
 
-fn Catalog.fixed_graph(self, budget: Int) -> Compiled {
+fn Catalog.fixed_diagram(self, budget: Int) -> Compiled {
   proved require @is_sound(), pack.plain_size(@fixed) <= budget <= layout.max_graph_size
   claim result.bytes.size <= budget and result.is_of(@fixed, @signatures, :fixed)
 
-  compile.audited_graph(@fixed, budget, @signatures)
+  compile.audited_diagram(@fixed, budget, @signatures)
     else compile.plain_list(@fixed, @signatures, :fixed)
 }
 
@@ -158,12 +158,12 @@ fn with_header(body: [u8]) -> List<u8> {
   claim sections.has_searches(result) and sections.body(result) == body
   claim result.size == layout.header_sections + body.size
 
-  var packed = List<u8>()
-  packed.put_le32(layout.search_magic_bits)
-  packed.put_le32(0)
-  packed.extend(body)
-  packed.store_le32(layout.header_checksum, layout.checksum(packed))
-  packed
+  var graph = List<u8>()
+  graph.put_le32(layout.search_magic_bits)
+  graph.put_le32(0)
+  graph.extend(body)
+  graph.store_le32(layout.header_checksum, layout.checksum(graph))
+  graph
 }
 
 fn Catalog.pack_entries(self, list: Compiled, fixed: Compiled) -> List<u8> {

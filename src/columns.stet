@@ -1,6 +1,6 @@
 // Sorts a group of candidates' tests by offset. A column is all the tests at one offset.
 //
-// Every list in the graph comes through here, so each offset gets a small number once, and from
+// Every list in the diagram comes through here, so each offset gets a small number once, and from
 // then on a counting sort does the work, in lists that are used again.
 
 import ./candidates { Candidates, Rank }

@@ -1,7 +1,8 @@
-// Turns candidates into a graph that's known to be right, and to fit.
+// Turns candidates into a diagram that's known to be right, and to fit.
 
 import ./candidates { Candidates }
 import ./contents
+import ./diagram_validation { validate_diagram }
 import ./layout
 import ./pack { Packed }
 import ./paths
@@ -10,15 +11,14 @@ import ./screen_audit
 import ./sections
 import ./shape
 import ./signature { Kind, Signature }
-import ./validate
 
-pub spec fn is_graph_of(packed: [u8], signatures: [Signature], kind: Kind) -> Bool {
-  shape.is_well_formed(packed)
-    and contents.stand_for(packed, signatures, kind)
-    and paths.is_complete(packed)
+pub spec fn is_diagram_of(diagram: [u8], signatures: [Signature], kind: Kind) -> Bool {
+  shape.is_diagram(diagram)
+    and contents.stand_for(diagram, signatures, kind)
+    and paths.is_complete(diagram)
 }
 
-// A graph's bytes, with the address of each candidate's record.
+// A diagram's bytes, with the address of each candidate's record.
 pub data Compiled { bytes: List<u8>, records: List<u32> }
 
 pub spec fn Compiled.is_of(
@@ -27,7 +27,7 @@ pub spec fn Compiled.is_of(
   signatures: [Signature],
   kind: Kind,
 ) -> Bool {
-  is_graph_of(@bytes, signatures, kind)
+  is_diagram_of(@bytes, signatures, kind)
     and not sections.has_searches(@bytes)
     and candidates.stand_for(signatures, kind)
     and contents.has_only(@bytes, @records)
@@ -38,8 +38,8 @@ pub spec fn Compiled.is_of(
     }
 }
 
-// Returns a decision graph that has passed its audit. Only a bug in the builder makes this none.
-pub fn audited_graph(candidates: Candidates, budget: Int, _signatures: [Signature]) -> Compiled? {
+// Returns a diagram that has passed its audit. Only a bug in the builder makes this none.
+pub fn audited_diagram(candidates: Candidates, budget: Int, _signatures: [Signature]) -> Compiled? {
   proved require candidates.stand_for(_signatures, :fixed)
   claim if result is some(made) {
     made.bytes.size <= budget and made.is_of(candidates, _signatures, :fixed)
@@ -51,12 +51,12 @@ pub fn audited_graph(candidates: Candidates, budget: Int, _signatures: [Signatur
   proof contents.no_other_records(bytes, candidates, records)
 
   if bytes.size > budget { return none }
-  validate.validate(bytes) catch _ { return none }
+  validate_diagram(bytes) catch _ { return none }
   if not screen_audit.is_complete(bytes, records, promises) { return none }
   Compiled { bytes, records }
 }
 
-// Returns the smallest graph, which tries each candidate in turn. It needs no audit.
+// Returns the smallest diagram, which tries each candidate in turn. It needs no audit.
 pub fn plain_list(candidates: Candidates, _signatures: [Signature], _kind: Kind) -> Compiled {
   proved require candidates.stand_for(_signatures, _kind), candidates.uses_all_words()
   proved require pack.plain_size(candidates) <= layout.max_graph_size
@@ -70,15 +70,15 @@ pub fn plain_list(candidates: Candidates, _signatures: [Signature], _kind: Kind)
   Compiled { bytes, records }
 }
 
-proof fn one_list_misses_nothing(packed: [u8], records: [u32]) {
-  require shape.has_header(packed), shape.has_whole_records(packed)
-  require pack.has_plain_root(packed, records)
+proof fn one_list_misses_nothing(diagram: [u8], records: [u32]) {
+  require shape.has_header(diagram), shape.has_whole_records(diagram)
+  require pack.has_plain_root(diagram, records)
   require every j in 0..records.size {
     every i in 0..j { records[i] < records[j] }
   }
 
-  require every record in records { shape.is_record(packed, record) }
-  require contents.has_only(packed, records)
-  claim shape.is_well_formed(packed)
-  claim paths.is_complete(packed)
+  require every record in records { shape.is_record(diagram, record) }
+  require contents.has_only(diagram, records)
+  claim shape.is_diagram(diagram)
+  claim paths.is_complete(diagram)
 }

@@ -7,7 +7,7 @@ import ../tests/samples
 // So these tests, and test/full_size.stet, are the ones that show a bug in the builder.
 fn expect_no_fallback(signatures: [Signature], spare: Int) {
   candidates = Candidates.of(signatures, :fixed)
-  expect audited_graph(candidates, pack.plain_size(candidates) + spare, signatures) is not none
+  expect audited_diagram(candidates, pack.plain_size(candidates) + spare, signatures) is not none
 }
 
 test "a graph of overlapping signatures passes its audit at any limit" (seed: u64, count: u8) {
@@ -50,6 +50,6 @@ test "the fallback is the graph that's built when there's no room to spare" (see
   var rng = random.new(seed)
   signatures = samples.random_signatures(edit rng, count)
   candidates = Candidates.of(signatures, :fixed)
-  expect audited_graph(candidates, pack.plain_size(candidates), signatures)
+  expect audited_diagram(candidates, pack.plain_size(candidates), signatures)
     == plain_list(candidates, signatures, :fixed)
 }

@@ -1,7 +1,7 @@
-// Works out the most that a lookup could read of a graph, whatever the file.
+// Works out the most that a lookup could read of a diagram, whatever the file.
 //
-// In a graph that was built, a lookup meets no node or record twice, so that's less than the
-// graph's size. A forged one could lead to the same few again and again, for hours.
+// In a diagram that was built, a lookup meets no node or record twice, so that's less than the
+// diagram's size. A forged one could lead to the same few again and again, for hours.
 
 import ./byte_branch
 import ./layout
@@ -9,20 +9,20 @@ import ./screen { Screen }
 import ./selector { Selector }
 
 // A cost is the bytes of the records that a walk may try, and of the heads of the nodes on its way.
-pub type Costs { packed: [u8], nodes_start: Size, of_nodes: List<u32> }
+pub type Costs { diagram: [u8], nodes_start: Size, of_nodes: List<u32> }
 
-pub fn Costs.new(packed: [u8], nodes_start: Size) -> Costs {
-  proved require nodes_start <= packed.size
+pub fn Costs.new(diagram: [u8], nodes_start: Size) -> Costs {
+  proved require nodes_start <= diagram.size
 
-  most_nodes = (packed.size - nodes_start) / layout.node_head_size
-  Costs { packed, nodes_start, of_nodes: List.filled(most_nodes, u32(0)) }
+  most_nodes = (diagram.size - nodes_start) / layout.node_head_size
+  Costs { diagram, nodes_start, of_nodes: List.filled(most_nodes, u32(0)) }
 }
 
 // No node is smaller than its head, so each has a position of its own.
 fn Costs.position(self, node: Size) -> Int { (node - @nodes_start) / layout.node_head_size }
 
 // Adds a node whose links are all to records, or to nodes that have been added. Returns false if
-// it costs more than any graph's size.
+// it costs more than any diagram's size.
 pub fn Costs.add(edit self, node: Size, end: Size) -> Bool {
   claim never panics
 
@@ -32,7 +32,8 @@ pub fn Costs.add(edit self, node: Size, end: Size) -> Bool {
   true
 }
 
-// Whether all the ways through the screen, and then its next node, cost at most this graph's size.
+// Whether all the ways through the screen, and then its next node, cost at most this diagram's
+// size.
 pub fn Costs.allow(self, screen: Screen) -> Bool {
   claim never panics
 
@@ -41,11 +42,11 @@ pub fn Costs.allow(self, screen: Screen) -> Bool {
   gates = @total(screen.gates, layout.gate_size, layout.gate_target) else return false
   questions =
     @total(screen.questions, layout.question_size, layout.question_target) else return false
-  max(Int(branches) + gates, questions) + rest <= @packed.size
+  max(Int(branches) + gates, questions) + rest <= @diagram.size
 }
 
 fn Costs.of_new_node(self, node: Size, end: Size) -> Int? {
-  bytes = try @packed.slice(node, end)
+  bytes = try @diagram.slice(node, end)
   kind = try bytes.le32(layout.node_kind)
   rest = try @of_link(bytes.load_le32(layout.node_next))
   onward = if kind == layout.kind_branch {
@@ -90,5 +91,5 @@ fn Costs.total(self, items: [u8], item_size: Size, link_at: Size) -> u32? {
 inline fn Costs.of_link(self, link: u32) -> u32? {
   if link == layout.no_node { return 0 }
   if link >= @nodes_start { return @of_nodes.get(@position(link)) }
-  u32.of(layout.record_size(try @packed.le32(Int(link) + layout.record_word_count)))
+  u32.of(layout.record_size(try @diagram.le32(Int(link) + layout.record_word_count)))
 }

@@ -28,7 +28,7 @@ const record_count = 3
 
 // It spells out both formats, and has the address of each part.
 data Draft {
-  packed: List<u8>,
+  diagram: List<u8>,
   parts: List<Part> = [],
   addresses: List<u32> = [],
   hashed: List<Int> = [],
@@ -36,17 +36,17 @@ data Draft {
 
 fn Draft.begin(edit self, take part: Part) {
   @parts.push(part)
-  @addresses.push(u32(@packed.size))
+  @addresses.push(u32(@diagram.size))
 }
 
 fn Draft.put_head(edit self, next: Int?, kind: u32) {
-  @packed.put_le32(0)
-  @packed.put_le32(if next is some(part) { @addresses[part] } else { 0 })
-  @packed.put_le32(kind)
+  @diagram.put_le32(0)
+  @diagram.put_le32(if next is some(part) { @addresses[part] } else { 0 })
+  @diagram.put_le32(kind)
 }
 
 fn Draft.put_links(edit self, links: [Int]) {
-  for link in links { @packed.put_le32(@addresses[link]) }
+  for link in links { @diagram.put_le32(@addresses[link]) }
 }
 
 fn Draft.any_node(self, edit rng: Rng) -> Int? {
@@ -56,8 +56,8 @@ fn Draft.any_node(self, edit rng: Rng) -> Int? {
 
 fn Draft.add_record(edit self, word_count: Size) {
   @begin(:record(word_count))
-  for field in [u32(word_count), 0, 20, 0] { @packed.put_le32(field) }
-  for _ in 0..word_count { Word { offset: 0, tested: 1 }.write(edit @packed) }
+  for field in [u32(word_count), 0, 20, 0] { @diagram.put_le32(field) }
+  for _ in 0..word_count { Word { offset: 0, tested: 1 }.write(edit @diagram) }
 }
 
 fn Draft.add_node(edit self, edit rng: Rng) {
@@ -74,15 +74,15 @@ fn Draft.add_node(edit self, edit rng: Rng) {
       @hashed.push(@parts.size)
       @begin(:branch(arms, next))
       @put_head(next, layout.kind_branch)
-      for field in [u64(63), 1, 1 << 63, (44 << 32) | 3] { @packed.put_le64(field) }
+      for field in [u64(63), 1, 1 << 63, (44 << 32) | 3] { @diagram.put_le64(field) }
       @put_links(arms)
     }
     else => {
       arms = [@any_node(edit rng), @any_node(edit rng)].filter_map(arm => arm)
       @begin(:branch(arms, next))
       @put_head(next, layout.kind_byte_branch)
-      @packed.extend([0, u8(arms.size), u8(arms.size), u8(arms.size)])
-      for field in [u64(1), (u64(1) << arms.size) - 1, 0, 0, 0] { @packed.put_le64(field) }
+      @diagram.extend([0, u8(arms.size), u8(arms.size), u8(arms.size)])
+      for field in [u64(1), (u64(1) << arms.size) - 1, 0, 0, 0] { @diagram.put_le64(field) }
       @put_links(arms)
     }
   }
@@ -96,15 +96,15 @@ fn Draft.add_screen(edit self, edit rng: Rng) -> Int {
   questions = List.filled_by(branches.size + gates.size, _ => rng.below(@parts.size))
 
   @put_head(next, layout.kind_screen)
-  @packed.put_le32(u32(branches.size))
-  @packed.put_le32(u32(gates.size))
-  @packed.grow_by(49, 0)
+  @diagram.put_le32(u32(branches.size))
+  @diagram.put_le32(u32(gates.size))
+  @diagram.grow_by(49, 0)
   @put_links(branches)
   for (targets, before, after) in [(gates, 24, 0), (questions, 4, 40)] {
     for target in targets {
-      @packed.grow_by(before, 0)
+      @diagram.grow_by(before, 0)
       @put_links([target])
-      @packed.grow_by(after, 0)
+      @diagram.grow_by(after, 0)
     }
   }
 
@@ -115,25 +115,25 @@ fn Draft.add_screen(edit self, edit rng: Rng) -> Int {
 test "a graph of any shape loads just if no lookup can read more than its size" (seed: u64) {
   var rng = random.new(seed)
   for _ in 0..50 {
-    var draft = Draft { packed: "FTG2".bytes + List.filled(16, u8(0)) }
+    var draft = Draft { diagram: "FTG2".bytes + List.filled(16, u8(0)) }
     for _ in 0..record_count { draft.add_record(rng.below(1 << rng.below(8))) }
-    nodes_start = draft.packed.size
+    nodes_start = draft.diagram.size
     for _ in 0..=rng.below(8) { draft.add_node(edit rng) }
 
     last = draft.parts.size - 1
     (root, most) = if rng.chance(0.5) {
-      (u32(draft.packed.size), draft.add_screen(edit rng))
+      (u32(draft.diagram.size), draft.add_screen(edit rng))
     } else {
       (draft.addresses[last], dearest_walk(draft.parts, last))
     }
 
-    var packed = take draft.packed
-    for i, field in [20, u32(nodes_start), root] { packed.store_le32(8 + 4 * i, field) }
-    packed = with_right_checksum(packed)
-    if most <= packed.size {
-      expect Graph.load(packed) succeeds
+    var diagram = take draft.diagram
+    for i, field in [20, u32(nodes_start), root] { diagram.store_le32(8 + 4 * i, field) }
+    diagram = with_right_checksum(diagram)
+    if most <= diagram.size {
+      expect Graph.load(diagram) succeeds
     } else {
-      expect Graph.load(packed) fails :malformed(root)
+      expect Graph.load(diagram) fails :malformed(root)
     }
   }
 }

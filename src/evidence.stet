@@ -70,22 +70,22 @@ pub spec fn covers_words(found: [Evidence], words: [Word]) -> Bool {
 }
 
 // Returns the bytes that passed a record's tests, in the order of their offsets.
-pub fn gather<S: Source>(packed: [u8], record: Size, input: S) -> List<Evidence> {
-  proved require shape.has_header(packed), is_confirmed(packed, record, input)
+pub fn gather<S: Source>(diagram: [u8], record: Size, input: S) -> List<Evidence> {
+  proved require shape.has_header(diagram), is_confirmed(diagram, record, input)
   claim never panics
   claim terminates
   claim every shown in result { input.known(shown.offset) == shown.byte }
-  claim covers_words(result, shape.words(packed, record))
-  claim result.size <= 8 * shape.word_count(packed, record)
+  claim covers_words(result, shape.words(diagram, record))
+  claim result.size <= 8 * shape.word_count(diagram, record)
 
-  words = records.words_of(packed, record)
+  words = records.words_of(diagram, record)
   var found = List<Evidence>()
   found.reserve(8 * (words.size / layout.word_size))
   for i in 0..words.size / layout.word_size {
-    invariant covers_words(found, shape.words(packed, record)[..i]) and found.size <= 8 * i
+    invariant covers_words(found, shape.words(diagram, record)[..i]) and found.size <= 8 * i
 
     word = Word.load(words, layout.word_size * i)
-    prove word == shape.word(packed, record, i)
+    prove word == shape.word(diagram, record, i)
     add_bytes(word, input, edit found)
   }
 

@@ -17,42 +17,42 @@ import ./word { Word }
 
 // Returns the address of the best record that a file matches. It has no vector loop, and is simd
 // for the newer instructions that shift and count bits.
-pub simd fn in_memory(packed: [u8], file: [u8]) -> u32? {
-  proved require shape.is_well_formed(packed)
+pub simd fn in_memory(diagram: [u8], file: [u8]) -> u32? {
+  proved require shape.is_diagram(diagram)
   claim never panics
   claim terminates
-  claim if result is some(found) { is_confirmed(packed, found, WholeFile { bytes: file }) }
-  claim if paths.is_complete(packed) {
-    paths.is_unbeaten(packed, result else layout.no_record, file)
+  claim if result is some(found) { is_confirmed(diagram, found, WholeFile { bytes: file }) }
+  claim if paths.is_complete(diagram) {
+    paths.is_unbeaten(diagram, result else layout.no_record, file)
   }
 
-  screen = Screen.of(packed)
+  screen = Screen.of(diagram)
   for i in 0..screen.prefetches.size / 2 { file.prefetch(screen.prefetches.load_le16(2 * i)) }
 
-  var best = best_by_branches(packed, screen.branches, file)
-  best = best_by_gates(packed, screen.gates, best, file)
-  if screen.next != layout.no_node { best = follow(packed, screen.next, best, file) }
+  var best = best_by_branches(diagram, screen.branches, file)
+  best = best_by_gates(diagram, screen.gates, best, file)
+  if screen.next != layout.no_node { best = follow(diagram, screen.next, best, file) }
   if best == layout.no_record { none } else { best }
 }
 
-inline fn best_by_branches(packed: [u8], branches: [u8], file: [u8]) -> u32 {
-  proved require shape.is_well_formed(packed)
-  proved require are_branches(branches, packed)
+inline fn best_by_branches(diagram: [u8], branches: [u8], file: [u8]) -> u32 {
+  proved require shape.is_diagram(diagram)
+  proved require are_branches(branches, diagram)
   claim never panics
-  claim is_sound(packed, result, WholeFile { bytes: file })
-  claim branches_miss_nothing(packed, shape.branch_count(packed), file, result)
+  claim is_sound(diagram, result, WholeFile { bytes: file })
+  claim branches_miss_nothing(diagram, shape.branch_count(diagram), file, result)
 
   var best = layout.no_record
   for i in 0..branches.size / layout.address_size {
-    invariant branches_miss_nothing(packed, i, file, best)
+    invariant branches_miss_nothing(diagram, i, file, best)
 
     branch = branches.load_le32(layout.address_size * i)
-    prove branch == shape.branch(packed, i)
-    selector = Selector.load(packed, branch)
-    prove selector.offset == paths.branch_offset(packed, i)
+    prove branch == shape.branch(diagram, i)
+    selector = Selector.load(diagram, branch)
+    prove selector.offset == paths.branch_offset(diagram, i)
     bytes = padded_bytes(file, selector.offset) else break
-    if walk.arm_for(packed, branch, selector, bytes) is some(target) {
-      best = follow(packed, target, best, file)
+    if walk.arm_for(diagram, branch, selector, bytes) is some(target) {
+      best = follow(diagram, target, best, file)
     }
   }
 
@@ -60,35 +60,37 @@ inline fn best_by_branches(packed: [u8], branches: [u8], file: [u8]) -> u32 {
 }
 
 // Whether none of the first few branches leads the file to a better match than this.
-spec fn branches_miss_nothing(packed: [u8], count: Int, file: [u8], best: Int) -> Bool {
-  not paths.are_branches_in_order(packed, shape.branch_count(packed)) or every i in 0..count {
+spec fn branches_miss_nothing(diagram: [u8], count: Int, file: [u8], best: Int) -> Bool {
+  not paths.are_branches_in_order(diagram, shape.branch_count(diagram)) or every i in 0..count {
     every wanted: Int {
-      if is_missed(packed, wanted, file, best) { not paths.branch_reaches(packed, i, wanted, file) }
+      if is_missed(diagram, wanted, file, best) {
+        not paths.branch_reaches(diagram, i, wanted, file)
+      }
     }
   }
 }
 
-inline fn best_by_gates(packed: [u8], all_gates: [u8], best_so_far: u32, file: [u8]) -> u32 {
-  proved require shape.is_well_formed(packed), are_gates_from(all_gates, packed, 0)
-  proved require is_sound(packed, best_so_far, WholeFile { bytes: file })
+inline fn best_by_gates(diagram: [u8], all_gates: [u8], best_so_far: u32, file: [u8]) -> u32 {
+  proved require shape.is_diagram(diagram), are_gates_from(all_gates, diagram, 0)
+  proved require is_sound(diagram, best_so_far, WholeFile { bytes: file })
   claim never panics
   claim terminates
-  claim result <= best_so_far and is_sound(packed, result, WholeFile { bytes: file })
-  claim gates_miss_nothing(packed, shape.gate_count(packed), file, result)
+  claim result <= best_so_far and is_sound(diagram, result, WholeFile { bytes: file })
+  claim gates_miss_nothing(diagram, shape.gate_count(diagram), file, result)
 
   var best = best_so_far, gates = all_gates
   loop {
-    invariant gates_miss_nothing(packed, gates_done(gates, packed), file, best)
+    invariant gates_miss_nothing(diagram, gates_done(gates, diagram), file, best)
     decreases gates.size
 
-    gates = skip_closed_gates(gates, file, proof_only(packed))
+    gates = skip_closed_gates(gates, file, proof_only(diagram))
     if gates.size < layout.gate_size { break }
     word = Word.load(gates, 0)
-    prove word == paths.gate(packed, gates_done(gates, packed))
+    prove word == paths.gate(diagram, gates_done(gates, diagram))
     if (padded_bytes(file, word.offset) else break) & word.mask == word.value {
       target = gates.load_le32(layout.gate_target)
-      prove target == shape.gate_target(packed, gates_done(gates, packed))
-      best = follow(packed, target, best, file)
+      prove target == shape.gate_target(diagram, gates_done(gates, diagram))
+      best = follow(diagram, target, best, file)
     }
 
     gates = gates[layout.gate_size..]
@@ -97,28 +99,28 @@ inline fn best_by_gates(packed: [u8], all_gates: [u8], best_so_far: u32, file: [
   best
 }
 
-spec fn gates_miss_nothing(packed: [u8], count: Int, file: [u8], best: Int) -> Bool {
-  not paths.are_gates_in_order(packed, shape.gate_count(packed)) or every i in 0..count {
+spec fn gates_miss_nothing(diagram: [u8], count: Int, file: [u8], best: Int) -> Bool {
+  not paths.are_gates_in_order(diagram, shape.gate_count(diagram)) or every i in 0..count {
     every wanted: Int {
-      if is_missed(packed, wanted, file, best) { not paths.gate_reaches(packed, i, wanted, file) }
+      if is_missed(diagram, wanted, file, best) { not paths.gate_reaches(diagram, i, wanted, file) }
     }
   }
 }
 
 // Passes over gates, eight at a time, until one is open or is too near the end of the file.
-inline fn skip_closed_gates(gates: [u8], file: [u8], packed: ProofOnly<List<u8>>) -> [u8] {
-  spec first = gates_done(gates, packed)
+inline fn skip_closed_gates(gates: [u8], file: [u8], diagram: ProofOnly<List<u8>>) -> [u8] {
+  spec first = gates_done(gates, diagram)
 
-  proved require are_gates_from(gates, packed, first)
-  claim result.size <= gates.size and are_gates_from(result, packed, gates_done(result, packed))
-  claim are_closed(packed, first, gates_done(result, packed), file)
+  proved require are_gates_from(gates, diagram, first)
+  claim result.size <= gates.size and are_gates_from(result, diagram, gates_done(result, diagram))
+  claim are_closed(diagram, first, gates_done(result, diagram), file)
 
   var rest = gates
   while rest.size >= 8 * layout.gate_size {
-    invariant rest.size <= gates.size and are_gates_from(rest, packed, gates_done(rest, packed))
+    invariant rest.size <= gates.size and are_gates_from(rest, diagram, gates_done(rest, diagram))
 
     for i in 0..8 {
-      invariant are_closed(packed, first, gates_done(rest, packed) + i, file)
+      invariant are_closed(diagram, first, gates_done(rest, diagram) + i, file)
 
       word = Word.load(rest, i * layout.gate_size)
       if word.offset > file.size - 8 or eight_bytes(file, word.offset) & word.mask == word.value {
@@ -132,8 +134,8 @@ inline fn skip_closed_gates(gates: [u8], file: [u8], packed: ProofOnly<List<u8>>
   rest
 }
 
-spec fn are_closed(packed: [u8], first: Int, end: Int, file: [u8]) -> Bool {
-  every i in first..end { not paths.opens(file, paths.gate(packed, i)) }
+spec fn are_closed(diagram: [u8], first: Int, end: Int, file: [u8]) -> Bool {
+  every i in first..end { not paths.opens(file, paths.gate(diagram, i)) }
 }
 
 // Returns eight bytes of the file, or none if the first is missing. Any other that's missing is 0,
@@ -153,76 +155,76 @@ inline fn eight_bytes(file: [u8], offset: Offset) -> u64 {
 }
 
 // This is kept apart, so that the screen's loops have the registers to themselves.
-simd fn follow(packed: [u8], start: u32, best: u32, file: [u8]) -> u32 {
-  proved require shape.has_header(packed), shape.is_target(packed, start)
-  proved require is_sound(packed, best, WholeFile { bytes: file })
+simd fn follow(diagram: [u8], start: u32, best: u32, file: [u8]) -> u32 {
+  proved require shape.has_header(diagram), shape.is_target(diagram, start)
+  proved require is_sound(diagram, best, WholeFile { bytes: file })
   claim never panics
   claim terminates
-  claim result <= best and is_sound(packed, result, WholeFile { bytes: file })
+  claim result <= best and is_sound(diagram, result, WholeFile { bytes: file })
   claim every wanted: Int {
-    if is_missed(packed, wanted, file, result) { not paths.reaches(packed, start, wanted, file) }
+    if is_missed(diagram, wanted, file, result) { not paths.reaches(diagram, start, wanted, file) }
   }
 
   var whole = WholeFile { bytes: file }
-  walk.follow(packed, start, best, edit whole, _ => none)
+  walk.follow(diagram, start, best, edit whole, _ => none)
 }
 
 // Like in_memory. byte_at returns any of the file's bytes, or none beyond its end, and seen keeps
 // what it has returned.
 pub inline fn on_demand<E>(
-  packed: [u8],
+  diagram: [u8],
   edit seen: Reader,
   byte_at: fn(Offset) -> u8? fails E,
 ) -> u32? fails E {
-  proved require shape.is_well_formed(packed)
+  proved require shape.is_diagram(diagram)
   claim if succeeds { source.is_faithful(old seen, seen) }
-  claim if succeeds and result is some(found) { is_confirmed(packed, found, seen) }
+  claim if succeeds and result is some(found) { is_confirmed(diagram, found, seen) }
   claim every file: List<u8> {
-    if succeeds and agrees(seen, file) and paths.is_complete(packed) {
-      paths.is_unbeaten(packed, result else layout.no_record, file)
+    if succeeds and agrees(seen, file) and paths.is_complete(diagram) {
+      paths.is_unbeaten(diagram, result else layout.no_record, file)
     }
   }
 
-  screen = Screen.of(packed)
+  screen = Screen.of(diagram)
   var best = layout.no_record
   for i in 0..screen.questions.size / layout.question_size {
     invariant source.is_faithful(old seen, seen)
-    invariant is_sound(packed, best, seen)
+    invariant is_sound(diagram, best, seen)
     invariant every file: List<u8> {
-      if agrees(seen, file) { questions_miss_nothing(packed, i, file, best) }
+      if agrees(seen, file) { questions_miss_nothing(diagram, i, file, best) }
     }
 
-    question = screen.question(i, proof_only(packed))
+    question = screen.question(i, proof_only(diagram))
     if best <= question.best() { continue }
     if question.has_answer(seen.get(question.offset(), byte_at) else continue) {
-      best = follow_on_demand(packed, question.target(), best, edit seen, byte_at)
+      best = follow_on_demand(diagram, question.target(), best, edit seen, byte_at)
     }
   }
 
-  best = follow_on_demand(packed, screen.next, best, edit seen, byte_at)
+  best = follow_on_demand(diagram, screen.next, best, edit seen, byte_at)
   if best == layout.no_record { none } else { best }
 }
 
-spec fn questions_miss_nothing(packed: [u8], count: Int, file: [u8], best: Int) -> Bool {
+spec fn questions_miss_nothing(diagram: [u8], count: Int, file: [u8], best: Int) -> Bool {
   every i in 0..count {
     every wanted: Int {
-      if is_missed(packed, wanted, file, best) {
-        not paths.question_reaches(packed, i, wanted, file)
+      if is_missed(diagram, wanted, file, best) {
+        not paths.question_reaches(diagram, i, wanted, file)
       }
     }
   }
 }
 
 fn follow_on_demand<E>(
-  packed: [u8],
+  diagram: [u8],
   start: u32,
   best: u32,
   edit seen: Reader,
   byte_at: fn(Offset) -> u8? fails E,
 ) -> u32 fails E {
-  proved require shape.has_header(packed), is_sound(packed, best, seen)
-  proved require start == layout.no_node or shape.is_target(packed, start)
+  proved require shape.has_header(diagram), is_sound(diagram, best, seen)
+  proved require start == layout.no_node or shape.is_target(diagram, start)
   claim if succeeds { source.is_faithful(old seen, seen) }
 
-  walk.follow(packed, start, best, edit seen, byte_at)
+  walk.follow(diagram, start, best, edit seen, byte_at)
 }

@@ -14,15 +14,15 @@ pub spec fn Implied.holds(self, file: [u8], offset: Int) -> Bool {
 }
 
 // Returns what the record says of the eight bytes at an offset.
-pub inline fn Implied.by_record(packed: [u8], record: Size, offset: Size) -> Implied {
+pub inline fn Implied.by_record(diagram: [u8], record: Size, offset: Size) -> Implied {
   claim every file: List<u8> {
-    if shape.matches(packed, record, file) { result.holds(file, offset) }
+    if shape.matches(diagram, record, file) { result.holds(file, offset) }
   }
 
   var implied = Implied {}
-  for i in 0..Int(packed.load_le32(record + layout.record_word_count)) {
-    word = Word.load(packed, record + layout.record_words + layout.word_size * i)
-    prove word == shape.word(packed, record, i)
+  for i in 0..Int(diagram.load_le32(record + layout.record_word_count)) {
+    word = Word.load(diagram, record + layout.record_words + layout.word_size * i)
+    prove word == shape.word(diagram, record, i)
 
     if word.offset >= offset + 8 { break }
     if word.offset > offset - 8 { implied = implied.joined(Implied.by_word(word, offset)) }

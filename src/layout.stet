@@ -1,18 +1,19 @@
-// The packed graph's format. Numbers are little-endian, and an address is a u32 that counts bytes
-// from the start of the graph.
+// The format of a graph, which is what a caller saves and loads. Its main part is a decision
+// diagram, which finds the best of some signatures by their fixed tests. Numbers are little-endian,
+// and an address is a u32 that counts bytes from the start of its diagram.
 //
 //   header    the magic, a checksum, and the addresses of the records, the nodes and the root
 //   names     each different type name, in UTF-8
 //   records   one for each candidate, best first, so the lower of two addresses outranks the other
 //   nodes     lists and branches, which only link to lower addresses, so that every walk ends
-//   screen    the root, unless the graph is just a plain list
+//   screen    the root, unless the diagram is just a plain list
 //
-// That's all of a graph that has no searches. One that has any is a magic of its own, a checksum
-// and a bundle (bundle.stet) of these sections. An address counts from the start of its section.
+// A graph that has no searches is just one diagram. One that has any is a magic of its own, a
+// checksum and a bundle (bundle.stet) of these sections.
 //
-//   fixed     a graph, as above, of the signatures that have no searches
-//   list      a plain list of the others, which are called searchers, with just their fixed tests
-//   entries   a bundle with the rest of each searcher, best first
+//   fixed     a diagram of the signatures that have no searches
+//   list      a diagram that's a plain list of the others, which are called searchers
+//   entries   a bundle with each searcher's patterns, best first
 //   batches   a bundle of the sieves by which searchers share their work, if there was room
 
 import crc
@@ -53,11 +54,11 @@ pub const section_entries = 2
 pub const section_batches = 3
 pub const section_count = 4
 
-// The checksum is the CRC-32 of everything after it.
-pub fn checksum(packed: [u8]) -> u32 {
-  require packed.size >= header_size
+// A diagram's checksum, or a graph's, is the CRC-32 of everything after it.
+pub fn checksum(bytes: [u8]) -> u32 {
+  require bytes.size >= header_size
 
-  crc.crc32(0, packed[header_records..])
+  crc.crc32(0, bytes[header_records..])
 }
 
 // A record has four u32s, and then its words.

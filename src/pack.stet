@@ -1,4 +1,4 @@
-// Writes a graph in the format that layout.stet describes.
+// Writes a diagram in the format that layout.stet describes.
 
 import ./audit { Promise }
 import ./candidates { Candidates, Rank, word_total }
@@ -9,7 +9,7 @@ import ./screen_plan
 import ./sections
 import ./shape
 
-// The size of everything but the nodes, which is the same whatever shape the graph has.
+// The size of everything but the nodes, which is the same whatever shape the diagram has.
 pub fn size_without_nodes(candidates: Candidates) -> Int {
   layout.header_size
     + candidates.names.size
@@ -17,137 +17,137 @@ pub fn size_without_nodes(candidates: Candidates) -> Int {
     + candidates.words.size * layout.word_size
 }
 
-// The size of the smallest graph, which is one plain list.
+// The size of the smallest diagram, which is one plain list.
 pub fn plain_size(candidates: Candidates) -> Int {
   size_without_nodes(candidates) + plan.smallest_size(candidates.ranked.size)
 }
 
-// A graph's bytes, with the address of each candidate's record, and each node's promise.
+// A diagram's bytes, with the address of each candidate's record, and each node's promise.
 pub data Packed { bytes: List<u8>, records: List<u32>, promises: List<Promise> }
 
-pub fn pack(candidates: Candidates, graph: Plan) -> Packed {
-  from graph
+pub fn pack(candidates: Candidates, grown: Plan) -> Packed {
+  from grown
   claim contents.has_all(result.bytes, candidates, result.records)
 
-  var packed = List<u8>()
-  packed.reserve_exact(size_without_nodes(candidates) + graph.size)
-  records = write_records(candidates, edit packed)
+  var diagram = List<u8>()
+  diagram.reserve_exact(size_without_nodes(candidates) + grown.size)
+  records = write_records(candidates, edit diagram)
 
-  nodes_start = u32(packed.size)
-  spec without_nodes = packed
-  (root, promises) = write_nodes(graph, records, edit packed)
-  finish_header(u32(layout.header_size + candidates.names.size), nodes_start, root, edit packed)
-  proof contents.records_are_kept(without_nodes, packed, candidates, records, nodes_start)
-  Packed { bytes: packed, records, promises }
+  nodes_start = u32(diagram.size)
+  spec without_nodes = diagram
+  (root, promises) = write_nodes(grown, records, edit diagram)
+  finish_header(u32(layout.header_size + candidates.names.size), nodes_start, root, edit diagram)
+  proof contents.records_are_kept(without_nodes, diagram, candidates, records, nodes_start)
+  Packed { bytes: diagram, records, promises }
 }
 
-// Returns a graph that's one list of all the candidates, and the addresses of its records.
+// Returns a diagram that's one list of all the candidates, and the addresses of its records.
 pub fn pack_plain(candidates: Candidates) -> (List<u8>, List<u32>) {
   proved require candidates.uses_all_words(), plain_size(candidates) <= layout.max_graph_size
   claim result.0.size == plain_size(candidates) and shape.has_header(result.0)
   claim contents.has_all(result.0, candidates, result.1)
   claim has_plain_root(result.0, result.1) and not sections.has_searches(result.0)
 
-  var packed = List<u8>()
-  records = write_records(candidates, edit packed)
+  var diagram = List<u8>()
+  records = write_records(candidates, edit diagram)
 
-  nodes_start = u32(packed.size)
-  spec without_nodes = packed
-  if not records.is_empty() { write_plain_list(records, edit packed) }
+  nodes_start = u32(diagram.size)
+  spec without_nodes = diagram
+  if not records.is_empty() { write_plain_list(records, edit diagram) }
 
   root = if records.is_empty() { layout.no_node } else { nodes_start }
-  spec without_header = packed
-  finish_header(u32(layout.header_size + candidates.names.size), nodes_start, root, edit packed)
-  proof contents.records_are_kept(without_nodes, packed, candidates, records, nodes_start)
-  prove every at in layout.header_size..packed.size - 3 {
-    shape.u32_at(packed, at) == shape.u32_at(without_header, at)
+  spec without_header = diagram
+  finish_header(u32(layout.header_size + candidates.names.size), nodes_start, root, edit diagram)
+  proof contents.records_are_kept(without_nodes, diagram, candidates, records, nodes_start)
+  prove every at in layout.header_size..diagram.size - 3 {
+    shape.u32_at(diagram, at) == shape.u32_at(without_header, at)
   }
 
-  (packed, records)
+  (diagram, records)
 }
 
-pub spec fn has_plain_root(packed: [u8], records: [u32]) -> Bool {
-  if records.is_empty() { return shape.root(packed) == layout.no_node }
-  shape.root(packed) == shape.nodes_start(packed)
-    and ends_in_list(packed, shape.root(packed), records)
+pub spec fn has_plain_root(diagram: [u8], records: [u32]) -> Bool {
+  if records.is_empty() { return shape.root(diagram) == layout.no_node }
+  shape.root(diagram) == shape.nodes_start(diagram)
+    and ends_in_list(diagram, shape.root(diagram), records)
 }
 
-spec fn ends_in_list(packed: [u8], list: Int, records: [u32]) -> Bool {
-  packed.size == list + layout.list_entries + layout.address_size * records.size
-    and records.first() == shape.u32_at(packed, list + layout.node_best)
-    and shape.next(packed, list) == layout.no_node
-    and shape.kind(packed, list) == records.size
-    and every i, record in records { shape.entry(packed, list, i) == record }
+spec fn ends_in_list(diagram: [u8], list: Int, records: [u32]) -> Bool {
+  diagram.size == list + layout.list_entries + layout.address_size * records.size
+    and records.first() == shape.u32_at(diagram, list + layout.node_best)
+    and shape.next(diagram, list) == layout.no_node
+    and shape.kind(diagram, list) == records.size
+    and every i, record in records { shape.entry(diagram, list, i) == record }
 }
 
-fn write_plain_list(records: [u32], edit packed: List<u8>) {
-  claim (old packed).is_prefix_of(packed) and ends_in_list(packed, old packed.size, records)
+fn write_plain_list(records: [u32], edit diagram: List<u8>) {
+  claim (old diagram).is_prefix_of(diagram) and ends_in_list(diagram, old diagram.size, records)
 
-  packed.put_le32(records[0])
-  packed.put_le32(layout.no_node)
-  packed.put_le32(u32(records.size))
-  packed.put_le32s(records, record => record)
+  diagram.put_le32(records[0])
+  diagram.put_le32(layout.no_node)
+  diagram.put_le32(u32(records.size))
+  diagram.put_le32s(records, record => record)
 }
 
-fn finish_header(records_start: u32, nodes_start: u32, root: u32, edit packed: List<u8>) {
-  claim contents.is_kept(old packed, packed, packed.size) and packed.size == old packed.size
-  claim shape.records_start(packed) == records_start and shape.nodes_start(packed) == nodes_start
-  claim shape.root(packed) == root
-    and sections.has_searches(packed) == sections.has_searches(old packed)
+fn finish_header(records_start: u32, nodes_start: u32, root: u32, edit diagram: List<u8>) {
+  claim contents.is_kept(old diagram, diagram, diagram.size) and diagram.size == old diagram.size
+  claim shape.records_start(diagram) == records_start and shape.nodes_start(diagram) == nodes_start
+  claim shape.root(diagram) == root
+    and sections.has_searches(diagram) == sections.has_searches(old diagram)
 
-  packed.store_le32(layout.header_records, records_start)
-  packed.store_le32(layout.header_nodes, nodes_start)
-  packed.store_le32(layout.header_root, root)
-  packed.store_le32(layout.header_checksum, layout.checksum(packed))
+  diagram.store_le32(layout.header_records, records_start)
+  diagram.store_le32(layout.header_nodes, nodes_start)
+  diagram.store_le32(layout.header_root, root)
+  diagram.store_le32(layout.header_checksum, layout.checksum(diagram))
 }
 
 // Writes a blank header, the names and the records, and returns the records' addresses.
-fn write_records(candidates: Candidates, edit packed: List<u8>) -> List<u32> {
-  proved require packed.is_empty()
-  claim if candidates.uses_all_words() { packed.size == size_without_nodes(candidates) }
-  claim result.size == candidates.ranked.size and not sections.has_searches(packed)
-  claim contents.has_records(packed, candidates, result, packed.size)
+fn write_records(candidates: Candidates, edit diagram: List<u8>) -> List<u32> {
+  proved require diagram.is_empty()
+  claim if candidates.uses_all_words() { diagram.size == size_without_nodes(candidates) }
+  claim result.size == candidates.ranked.size and not sections.has_searches(diagram)
+  claim contents.has_records(diagram, candidates, result, diagram.size)
 
-  packed.extend(layout.magic)
-  packed.grow_to(layout.header_size, 0)
-  packed.extend(candidates.names)
+  diagram.extend(layout.magic)
+  diagram.grow_to(layout.header_size, 0)
+  diagram.extend(candidates.names)
   var records = List<u32>()
   records.reserve_exact(candidates.ranked.size)
   for rank in 0..candidates.ranked.size {
-    invariant packed.size
+    invariant diagram.size
       == layout.header_size
         + candidates.names.size
         + layout.record_words * rank
         + layout.word_size * word_total(candidates.ranked[..rank])
 
-    spec before = packed
-    address = write_record(candidates, Rank(rank), edit packed)
-    proof contents.records_are_kept(before, packed, candidates, records, address)
+    spec before = diagram
+    address = write_record(candidates, Rank(rank), edit diagram)
+    proof contents.records_are_kept(before, diagram, candidates, records, address)
     records.push(address)
   }
 
   records
 }
 
-fn write_record(candidates: Candidates, rank: Rank, edit packed: List<u8>) -> u32 {
-  claim (old packed).is_prefix_of(packed) and result == old packed.size
-  claim shape.record_end(packed, result) == packed.size
-  claim packed.size == shape.word_start(result, candidates.ranked[rank].word_count())
-  claim contents.has_record(packed, result, candidates, rank)
+fn write_record(candidates: Candidates, rank: Rank, edit diagram: List<u8>) -> u32 {
+  claim (old diagram).is_prefix_of(diagram) and result == old diagram.size
+  claim shape.record_end(diagram, result) == diagram.size
+  claim diagram.size == shape.word_start(result, candidates.ranked[rank].word_count())
+  claim contents.has_record(diagram, result, candidates, rank)
 
-  address = u32(packed.size)
+  address = u32(diagram.size)
   candidate = candidates.ranked[rank]
   words = candidates.words_of(rank)
-  packed.put_le32(u32(words.size))
-  packed.put_le32(u32(candidate.signature_index))
-  packed.put_le32(u32(layout.header_size + candidate.name_start))
-  packed.put_le32(u32(candidate.name_size))
-  spec head = packed
+  diagram.put_le32(u32(words.size))
+  diagram.put_le32(u32(candidate.signature_index))
+  diagram.put_le32(u32(layout.header_size + candidate.name_start))
+  diagram.put_le32(u32(candidate.name_size))
+  spec head = diagram
   for done, word in words {
-    invariant head.is_prefix_of(packed) and packed.size == shape.word_start(address, done)
-    invariant every i in 0..done { shape.word(packed, address, i) == words[i] }
+    invariant head.is_prefix_of(diagram) and diagram.size == shape.word_start(address, done)
+    invariant every i in 0..done { shape.word(diagram, address, i) == words[i] }
 
-    word.write(edit packed)
+    word.write(edit diagram)
   }
 
   address
@@ -156,97 +156,100 @@ fn write_record(candidates: Candidates, rank: Rank, edit packed: List<u8>) -> u3
 // Where each record and each node has been written.
 data Addresses { records: [u32], nodes: List<u32> }
 
-fn Addresses.of_link(self, graph: Plan, link: NodeId?) -> u32 {
-  if link is some(id) { @nodes[graph.resolve(id)] } else { layout.no_node }
+fn Addresses.of_link(self, grown: Plan, link: NodeId?) -> u32 {
+  if link is some(id) { @nodes[grown.resolve(id)] } else { layout.no_node }
 }
 
-fn Addresses.of_target(self, graph: Plan, target: Target) -> u32 {
+fn Addresses.of_target(self, grown: Plan, target: Target) -> u32 {
   match target {
     :record(rank) => @records[rank]
-    :node(id) => @of_link(graph, id)
+    :node(id) => @of_link(grown, id)
   }
 }
 
 // Returns the address of the root, which is the last node to be written, and the promises.
-fn write_nodes(graph: Plan, records: [u32], edit packed: List<u8>) -> (u32, List<Promise>) {
-  from graph
-  claim (old packed).is_prefix_of(packed)
+fn write_nodes(grown: Plan, records: [u32], edit diagram: List<u8>) -> (u32, List<Promise>) {
+  from grown
+  claim (old diagram).is_prefix_of(diagram)
 
-  var addresses = Addresses { records, nodes: List.filled(graph.nodes.size, layout.no_node) }
+  var addresses = Addresses { records, nodes: List.filled(grown.nodes.size, layout.no_node) }
   var promises = List<Promise>()
-  for id in graph.leaves_first() {
-    addresses.nodes[id] = u32(packed.size)
-    promises.push(Promise { node: addresses.nodes[id], ranks: graph.nodes[id].ranks })
-    write_node(graph, graph.nodes[id], addresses, edit packed)
+  for id in grown.leaves_first() {
+    addresses.nodes[id] = u32(diagram.size)
+    promises.push(Promise { node: addresses.nodes[id], ranks: grown.nodes[id].ranks })
+    write_node(grown, grown.nodes[id], addresses, edit diagram)
   }
 
-  if graph.ways.is_empty() { return (addresses.of_link(graph, graph.rest), promises) }
-  root = u32(packed.size)
-  write_screen(graph, addresses, edit packed)
+  if grown.ways.is_empty() { return (addresses.of_link(grown, grown.rest), promises) }
+  root = u32(diagram.size)
+  write_screen(grown, addresses, edit diagram)
   (root, promises)
 }
 
-fn write_node(graph: Plan, node: Node, addresses: Addresses, edit packed: List<u8>) {
-  claim (old packed).is_prefix_of(packed)
+fn write_node(grown: Plan, node: Node, addresses: Addresses, edit diagram: List<u8>) {
+  claim (old diagram).is_prefix_of(diagram)
 
-  next = addresses.of_link(graph, node.next)
+  next = addresses.of_link(grown, node.next)
   var best = addresses.records[node.ranks[0]]
-  if next != layout.no_node { best = min(best, packed.load_le32(next + layout.node_best)) }
+  if next != layout.no_node { best = min(best, diagram.load_le32(next + layout.node_best)) }
 
-  packed.put_le32(best)
-  packed.put_le32(next)
+  diagram.put_le32(best)
+  diagram.put_le32(next)
   if node.fork is some(fork) {
-    packed.put_le32(layout.kind_branch)
-    fork.selector.write(edit packed)
-    write_cells(fork, edit packed)
-    packed.put_le32s(fork.targets, target => addresses.of_target(graph, target))
+    diagram.put_le32(layout.kind_branch)
+    fork.selector.write(edit diagram)
+    write_cells(fork, edit diagram)
+    diagram.put_le32s(fork.targets, target => addresses.of_target(grown, target))
   } else {
-    packed.put_le32(u32(node.ranks.size))
-    packed.put_le32s(node.ranks, rank => addresses.records[rank])
+    diagram.put_le32(u32(node.ranks.size))
+    diagram.put_le32s(node.ranks, rank => addresses.records[rank])
   }
 }
 
-fn write_screen(graph: Plan, addresses: Addresses, edit packed: List<u8>) {
-  claim (old packed).is_prefix_of(packed)
+fn write_screen(grown: Plan, addresses: Addresses, edit diagram: List<u8>) {
+  claim (old diagram).is_prefix_of(diagram)
 
-  ways = graph.ways
-  targets = graph.way_targets.map(target => addresses.of_target(graph, target))
+  ways = grown.ways
+  targets = grown.way_targets.map(target => addresses.of_target(grown, target))
   by_offset = ways.sorted_indexes((a, b) => a.filter.offset() < b.filter.offset())
   branches = by_offset.filter(index => ways[index].filter is :branch(_))
   prefetches = screen_plan.prefetch_offsets(ways.map(way => Int(way.filter.offset())))
 
-  packed.put_le32(addresses.records[0])
-  packed.put_le32(addresses.of_link(graph, graph.rest))
-  packed.put_le32(layout.kind_screen)
-  packed.put_le32(u32(branches.size))
-  packed.put_le32(u32(ways.size - branches.size))
-  packed.push(u8(prefetches.size))
-  packed.put_le16s(prefetches, offset => offset)
-  packed.grow_by(2 * (layout.max_prefetches - prefetches.size), 0)
+  diagram.put_le32(addresses.records[0])
+  diagram.put_le32(addresses.of_link(grown, grown.rest))
+  diagram.put_le32(layout.kind_screen)
+  diagram.put_le32(u32(branches.size))
+  diagram.put_le32(u32(ways.size - branches.size))
+  diagram.push(u8(prefetches.size))
+  diagram.put_le16s(prefetches, offset => offset)
+  diagram.grow_by(2 * (layout.max_prefetches - prefetches.size), 0)
 
-  packed.put_le32s(branches, index => targets[index])
+  diagram.put_le32s(branches, index => targets[index])
   for index in by_offset {
     :gate(word) = ways[index].filter else continue
-    word.write(edit packed)
-    packed.put_le32(targets[index])
+    word.write(edit diagram)
+    diagram.put_le32(targets[index])
   }
 
   for index in screen_plan.asking_order(ways) {
-    packed.put_le32(addresses.records[ways[index].ranks[0]])
-    packed.put_le32(targets[index])
-    packed.put_le64(layout.to_place(ways[index].question.offset, 0))
-    for bits in ways[index].question.answers { packed.put_le64(bits) }
+    diagram.put_le32(addresses.records[ways[index].ranks[0]])
+    diagram.put_le32(targets[index])
+    diagram.put_le64(layout.to_place(ways[index].question.offset, 0))
+    for bits in ways[index].question.answers { diagram.put_le64(bits) }
   }
 }
 
-fn write_cells(fork: Fork, edit packed: List<u8>) {
-  claim (old packed).is_prefix_of(packed)
+fn write_cells(fork: Fork, edit diagram: List<u8>) {
+  claim (old diagram).is_prefix_of(diagram)
 
-  start = packed.size
-  packed.grow_by(fork.selector.cell_count() * layout.cell_size, 0)
+  start = diagram.size
+  diagram.grow_by(fork.selector.cell_count() * layout.cell_size, 0)
   for index, slot in reverse fork.slots {
     cell = start + layout.cell_size * Int(slot / layout.slots_per_cell)
-    packed.store_le32(cell, packed.load_le32(cell) | (u32(1) << Int(slot % layout.slots_per_cell)))
-    packed.store_le32(cell + 4, u32(layout.branch_size(fork.selector, index)))
+    diagram.store_le32(
+      cell,
+      diagram.load_le32(cell) | (u32(1) << Int(slot % layout.slots_per_cell)),
+    )
+    diagram.store_le32(cell + 4, u32(layout.branch_size(fork.selector, index)))
   }
 }

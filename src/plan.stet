@@ -1,4 +1,4 @@
-// Grows the graph from one plain list, by dividing its longest list for as long as there's room.
+// Grows the diagram from one plain list, by dividing its longest list for as long as there's room.
 //
 // Every node means "try these candidates, and then go on to the next node", and a walk remembers
 // the best match so far. So the candidates that don't test a branch's offset aren't copied into
@@ -19,7 +19,7 @@ pub type NodeId = Size
 // A node without a fork is a list. Its ranks rise, and there's at least one.
 pub data Node { ranks: List<Rank>, next: NodeId?, fork: Fork? = none }
 
-// What a branch becomes in the graph. It has a target for each of its slots.
+// What a branch becomes in the diagram. It has a target for each of its slots.
 pub data Fork { selector: Selector, slots: List<u64>, targets: List<Target> }
 
 // An arm with one candidate needs no node.

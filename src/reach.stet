@@ -10,64 +10,64 @@ import ./shape
 import ./signature { Signature }
 import ./word { Word, encode, words_allow }
 
-pub fn of_graph(packed: [u8]) -> Size {
-  proved require sections.is_well_formed(packed)
-  claim every size: Size { (result <= size) == graph_fits(packed, size) }
+pub fn of_graph(graph: [u8]) -> Size {
+  proved require sections.is_graph(graph)
+  claim every size: Size { (result <= size) == graph_fits(graph, size) }
   claim every signatures: List<Signature> {
     every size: Size {
-      if catalog.is_graph_of(packed, signatures) {
+      if catalog.is_graph_of(graph, signatures) {
         (result <= size) == signature.all_fit_in(signatures, size)
       }
     }
   } by {
-    graphs_fit_alike(packed, signatures, size)
+    graphs_fit_alike(graph, signatures, size)
   }
 
-  fixed = of_records(sections.load_fixed(packed))
-  if not sections.is_labeled_with_searches(packed) { return fixed }
-  max(fixed, of_searchers(sections.load_searchers(packed)))
+  fixed = of_records(sections.load_fixed(graph))
+  if not sections.is_labeled_with_searches(graph) { return fixed }
+  max(fixed, of_searchers(sections.load_searchers(graph)))
 }
 
-fn of_records(packed: [u8]) -> Size {
-  proved require shape.has_header(packed), shape.has_whole_records(packed)
+fn of_records(diagram: [u8]) -> Size {
+  proved require shape.has_header(diagram), shape.has_whole_records(diagram)
   claim never panics
   claim every size: Size {
-    (result <= size) == records_fit(packed, shape.nodes_start(packed), size)
+    (result <= size) == records_fit(diagram, shape.nodes_start(diagram), size)
   }
 
-  var reach: Size = 0, record: Size = packed.load_le32(layout.header_records)
-  while record < packed.load_le32(layout.header_nodes) {
+  var reach: Size = 0, record: Size = diagram.load_le32(layout.header_records)
+  while record < diagram.load_le32(layout.header_nodes) {
     // No record is stepped over.
     invariant every later: Int {
       if later >= record {
-        shape.follows(packed, record, later)
-          == shape.follows(packed, shape.records_start(packed), later)
+        shape.follows(diagram, record, later)
+          == shape.follows(diagram, shape.records_start(diagram), later)
       }
     }
 
-    invariant every size: Size { (reach <= size) == records_fit(packed, record, size) }
+    invariant every size: Size { (reach <= size) == records_fit(diagram, record, size) }
 
-    reach = max(reach, of_record(packed, record))
-    record += layout.record_size(packed.load_le32(record + layout.record_word_count))
+    reach = max(reach, of_record(diagram, record))
+    record += layout.record_size(diagram.load_le32(record + layout.record_word_count))
   }
 
   reach
 }
 
 // A byte counts even if its mask is 0, since a file that's cut off before it fails the test.
-fn of_record(packed: [u8], record: Size) -> Size {
-  proved require shape.has_header(packed), shape.is_record(packed, record)
+fn of_record(diagram: [u8], record: Size) -> Size {
+  proved require shape.has_header(diagram), shape.is_record(diagram, record)
   claim never panics
-  claim every size: Size { (result <= size) == record_fits(packed, record, size) }
+  claim every size: Size { (result <= size) == record_fits(diagram, record, size) }
 
   var reach: Size = 0
-  for i in 0..Int(packed.load_le32(record + layout.record_word_count)) {
+  for i in 0..Int(diagram.load_le32(record + layout.record_word_count)) {
     invariant every size: Size {
-      (reach <= size) == every k in 0..i { word_fits(shape.word(packed, record, k), size) }
+      (reach <= size) == every k in 0..i { word_fits(shape.word(diagram, record, k), size) }
     }
 
-    word = Word.load(packed, record + layout.record_words + layout.word_size * i)
-    prove word == shape.word(packed, record, i)
+    word = Word.load(diagram, record + layout.record_words + layout.word_size * i)
+    prove word == shape.word(diagram, record, i)
     if word.tested != 0 { reach = max(reach, word.end()) }
   }
 
@@ -109,15 +109,17 @@ spec fn word_fits(word: Word, size: Int) -> Bool {
   }
 }
 
-spec fn record_fits(packed: [u8], record: Int, size: Int) -> Bool {
+spec fn record_fits(diagram: [u8], record: Int, size: Int) -> Bool {
   opaque
 
-  every i in 0..shape.word_count(packed, record) { word_fits(shape.word(packed, record, i), size) }
+  every i in 0..shape.word_count(diagram, record) {
+    word_fits(shape.word(diagram, record, i), size)
+  }
 }
 
-spec fn records_fit(packed: [u8], end: Int, size: Int) -> Bool {
+spec fn records_fit(diagram: [u8], end: Int, size: Int) -> Bool {
   every record in 0..end {
-    if shape.is_record(packed, record) { record_fits(packed, record, size) }
+    if shape.is_record(diagram, record) { record_fits(diagram, record, size) }
   }
 }
 
@@ -138,20 +140,20 @@ spec fn searchers_fit(all: Searchers, count: Int, size: Int) -> Bool {
   every rank in 0..count { searcher_fits(all.at(rank), size) }
 }
 
-spec fn graph_fits(packed: [u8], size: Int) -> Bool {
+spec fn graph_fits(graph: [u8], size: Int) -> Bool {
   opaque
 
-  (fixed, all) = (sections.fixed(packed), sections.searchers(packed))
+  (fixed, all) = (sections.fixed(graph), sections.searchers(graph))
   records_fit(fixed, shape.nodes_start(fixed), size)
-    and if sections.has_searches(packed) { searchers_fit(all, all.count(), size) }
+    and if sections.has_searches(graph) { searchers_fit(all, all.count(), size) }
 }
 
-proof fn records_fit_alike(packed: [u8], record: Int, given: Signature, size: Int) {
-  spec words = shape.words(packed, record)
+proof fn records_fit_alike(diagram: [u8], record: Int, given: Signature, size: Int) {
+  spec words = shape.words(diagram, record)
 
   require encode(words, given.tests)
 
-  claim record_fits(packed, record, size) == every wanted in given.tests { wanted.offset < size }
+  claim record_fits(diagram, record, size) == every wanted in given.tests { wanted.offset < size }
 
   // An offset is tested just if a missing byte isn't allowed there.
   prove every wanted in given.tests { not words_allow(words, wanted.offset, none) }
@@ -163,11 +165,11 @@ proof fn records_fit_alike(packed: [u8], record: Int, given: Signature, size: In
 }
 
 // A graph has a copy of each signature that isn't impossible, and nothing else.
-proof fn graphs_fit_alike(packed: [u8], signatures: [Signature], size: Int) {
-  require catalog.is_graph_of(packed, signatures)
-  claim graph_fits(packed, size) == signature.all_fit_in(signatures, size)
+proof fn graphs_fit_alike(graph: [u8], signatures: [Signature], size: Int) {
+  require catalog.is_graph_of(graph, signatures)
+  claim graph_fits(graph, size) == signature.all_fit_in(signatures, size)
 
-  spec fixed = sections.fixed(packed)
+  spec fixed = sections.fixed(graph)
   prove every record: Int {
     if shape.is_record(fixed, record) {
       record_fits(fixed, record, size)
@@ -177,8 +179,8 @@ proof fn graphs_fit_alike(packed: [u8], signatures: [Signature], size: Int) {
     records_fit_alike(fixed, record, signatures[shape.signature_index(fixed, record)], size)
   }
 
-  if sections.has_searches(packed) {
-    spec all = sections.searchers(packed)
+  if sections.has_searches(graph) {
+    spec all = sections.searchers(graph)
     prove every rank in 0..all.count() {
       searcher_fits(all.at(rank), size) == signatures[all.at(rank).signature_index()].fits_in(size)
     }

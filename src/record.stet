@@ -1,4 +1,4 @@
-// Tries one of a packed graph's records on a file, and reads what it has for an answer.
+// Tries one of a diagram's records on a file, and reads what it has for an answer.
 
 import ./lane { has_lane, pop_lane }
 import ./layout
@@ -12,38 +12,38 @@ pub spec fn has_passed<S: Source>(word: Word, input: S) -> Bool {
   every lane in 0..8 { word.allows(lane, input.known(word.offset + lane)) }
 }
 
-pub spec fn is_confirmed<S: Source>(packed: [u8], record: Int, input: S) -> Bool {
-  shape.is_record(packed, record) and every i in 0..shape.word_count(packed, record) {
-    has_passed(shape.word(packed, record, i), input)
+pub spec fn is_confirmed<S: Source>(diagram: [u8], record: Int, input: S) -> Bool {
+  shape.is_record(diagram, record) and every i in 0..shape.word_count(diagram, record) {
+    has_passed(shape.word(diagram, record, i), input)
   }
 }
 
 pub inline fn matches<S: Source, E>(
-  packed: [u8],
+  diagram: [u8],
   record: Size,
   edit input: S,
   byte_at: fn(Offset) -> u8? fails E,
 ) -> Bool fails E {
-  proved require shape.has_header(packed), shape.is_record(packed, record)
+  proved require shape.has_header(diagram), shape.is_record(diagram, record)
   claim if succeeds { source.is_faithful(old input, input) }
   claim if succeeds { has_read_on(old input, input) }
-  claim if succeeds and result { is_confirmed(packed, record, input) }
+  claim if succeeds and result { is_confirmed(diagram, record, input) }
   claim every file: List<u8> {
-    if succeeds and agrees(input, file) and shape.matches(packed, record, file) { result }
+    if succeeds and agrees(input, file) and shape.matches(diagram, record, file) { result }
   }
 
-  var words = words_of(packed, record)
+  var words = words_of(diagram, record)
   spec var done = 0
   while words.size >= layout.word_size {
-    invariant 0 <= done <= shape.word_count(packed, record)
-    invariant words == packed[shape.word_start(record, done)..shape.record_end(packed, record)]
+    invariant 0 <= done <= shape.word_count(diagram, record)
+    invariant words == diagram[shape.word_start(record, done)..shape.record_end(diagram, record)]
     invariant has_read_on(old input, input)
-    invariant every i in 0..done { has_passed(shape.word(packed, record, i), input) }
+    invariant every i in 0..done { has_passed(shape.word(diagram, record, i), input) }
 
     word = Word.load(words, 0)
-    prove word == shape.word(packed, record, done)
+    prove word == shape.word(diagram, record, done)
     prove every file: List<u8> {
-      if shape.matches(packed, record, file) { word.is_tidy() and word.passes(file) }
+      if shape.matches(diagram, record, file) { word.is_tidy() and word.passes(file) }
     }
 
     if not word_passes(word, edit input, byte_at) { return false }
@@ -87,25 +87,25 @@ pub inline fn word_passes<S: Source, E>(
   true
 }
 
-pub inline fn words_of(packed: [u8], record: Size) -> [u8] {
-  proved require shape.has_header(packed), shape.is_record(packed, record)
+pub inline fn words_of(diagram: [u8], record: Size) -> [u8] {
+  proved require shape.has_header(diagram), shape.is_record(diagram, record)
   claim never panics
-  claim result == packed[shape.word_start(record, 0)..shape.record_end(packed, record)]
+  claim result == diagram[shape.word_start(record, 0)..shape.record_end(diagram, record)]
 
-  size = layout.record_size(packed.load_le32(record + layout.record_word_count))
-  packed[record + layout.record_words..record + size]
+  size = layout.record_size(diagram.load_le32(record + layout.record_word_count))
+  diagram[record + layout.record_words..record + size]
 }
 
-pub fn type_name(packed: [u8], record: Size) -> Str {
-  proved require shape.has_header(packed), shape.is_record(packed, record)
+pub fn type_name(diagram: [u8], record: Size) -> Str {
+  proved require shape.has_header(diagram), shape.is_record(diagram, record)
   claim never panics
-  claim shape.name(packed, record) == result.bytes
+  claim shape.name(diagram, record) == result.bytes
 
-  start = Int(packed.load_le32(record + layout.record_name))
-  size = Int(packed.load_le32(record + layout.record_name_size))
-  packed[start..start + size].utf8() else panic("a graph's names are UTF-8")
+  start = Int(diagram.load_le32(record + layout.record_name))
+  size = Int(diagram.load_le32(record + layout.record_name_size))
+  diagram[start..start + size].utf8() else panic("a graph's names are UTF-8")
 }
 
-pub fn signature_index(packed: [u8], record: Size) -> Size {
-  packed.load_le32(record + layout.record_signature_index)
+pub fn signature_index(diagram: [u8], record: Size) -> Size {
+  diagram.load_le32(record + layout.record_signature_index)
 }

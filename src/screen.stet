@@ -1,11 +1,11 @@
-// Reads a packed graph's root, which is a screen unless the graph is just a plain list.
+// Reads a diagram's root, which is a screen unless the diagram is just a plain list.
 
 import ./layout
 import ./paths
 import ./shape
 import ./signature { Offset }
 
-// The parts of a graph's root. If that isn't a screen, it has only a next node.
+// The parts of a diagram's root. If that isn't a screen, it has only a next node.
 pub data Screen {
   prefetches: [u8] = [],
   branches: [u8] = [],
@@ -14,40 +14,40 @@ pub data Screen {
   next: u32,
 }
 
-spec fn is_part(part: [u8], packed: [u8], start: Int, end: Int) -> Bool {
+spec fn is_part(part: [u8], diagram: [u8], start: Int, end: Int) -> Bool {
   part.size == end - start
-    and (start == end or (0 <= start and end <= packed.size and part == packed[start..end]))
+    and (start == end or (0 <= start and end <= diagram.size and part == diagram[start..end]))
 }
 
-pub spec fn are_branches(branches: [u8], packed: [u8]) -> Bool {
-  is_part(branches, packed, shape.branch_start(packed, 0), shape.gate_start(packed, 0))
+pub spec fn are_branches(branches: [u8], diagram: [u8]) -> Bool {
+  is_part(branches, diagram, shape.branch_start(diagram, 0), shape.gate_start(diagram, 0))
 }
 
-pub spec fn are_questions(questions: [u8], packed: [u8]) -> Bool {
-  end = shape.question_start(packed, shape.question_count(packed))
-  is_part(questions, packed, shape.question_start(packed, 0), end)
+pub spec fn are_questions(questions: [u8], diagram: [u8]) -> Bool {
+  end = shape.question_start(diagram, shape.question_count(diagram))
+  is_part(questions, diagram, shape.question_start(diagram, 0), end)
 }
 
-pub spec fn are_gates_from(gates: [u8], packed: [u8], first: Int) -> Bool {
+pub spec fn are_gates_from(gates: [u8], diagram: [u8], first: Int) -> Bool {
   0 <= first
-    and is_part(gates, packed, shape.gate_start(packed, first), shape.question_start(packed, 0))
+    and is_part(gates, diagram, shape.gate_start(diagram, first), shape.question_start(diagram, 0))
 }
 
 // The number of gates that come before these.
-pub spec fn gates_done(gates: [u8], packed: [u8]) -> Int {
-  shape.gate_count(packed) - gates.size / layout.gate_size
+pub spec fn gates_done(gates: [u8], diagram: [u8]) -> Int {
+  shape.gate_count(diagram) - gates.size / layout.gate_size
 }
 
-pub inline fn Screen.of(packed: [u8]) -> Screen {
-  proved require shape.is_well_formed(packed)
+pub inline fn Screen.of(diagram: [u8]) -> Screen {
+  proved require shape.is_diagram(diagram)
   claim never panics
-  claim result.next == shape.rest(packed)
-  claim are_branches(result.branches, packed)
-  claim are_gates_from(result.gates, packed, 0)
-  claim are_questions(result.questions, packed)
+  claim result.next == shape.rest(diagram)
+  claim are_branches(result.branches, diagram)
+  claim are_gates_from(result.gates, diagram, 0)
+  claim are_questions(result.questions, diagram)
 
-  root = packed.load_le32(layout.header_root)
-  bytes = packed[root..]
+  root = diagram.load_le32(layout.header_root)
+  bytes = diagram[root..]
   if root == layout.no_node or bytes.load_le32(layout.node_kind) != layout.kind_screen {
     return Screen { next: root }
   }
@@ -67,13 +67,13 @@ pub inline fn Screen.of(packed: [u8]) -> Screen {
 
 pub data Question { bytes: [u8] } where bytes.size == layout.question_size
 
-pub inline fn Screen.question(self, index: Size, packed: ProofOnly<List<u8>>) -> Question {
-  proved require are_questions(@questions, packed), index < shape.question_count(packed)
-  claim result.best() == paths.question_best(packed, index)
-  claim result.target() == shape.question_target(packed, index)
-  claim result.offset() == paths.question_offset(packed, index)
+pub inline fn Screen.question(self, index: Size, diagram: ProofOnly<List<u8>>) -> Question {
+  proved require are_questions(@questions, diagram), index < shape.question_count(diagram)
+  claim result.best() == paths.question_best(diagram, index)
+  claim result.target() == shape.question_target(diagram, index)
+  claim result.offset() == paths.question_offset(diagram, index)
   claim every byte: u8 {
-    result.has_answer(byte) == paths.is_answer(packed, index, byte)
+    result.has_answer(byte) == paths.is_answer(diagram, index, byte)
   }
 
   bytes = @questions.chunk(index, layout.question_size)

@@ -12,13 +12,13 @@ import ./shape
 import ./word { Word }
 
 // Whether every file is led to every record that it matches.
-pub fn is_complete(packed: [u8], records: [u32], promises: [Promise]) -> Bool {
-  proved require shape.is_well_formed(packed), contents.has_only(packed, records)
-  claim if result { paths.is_complete(packed) }
+pub fn is_complete(diagram: [u8], records: [u32], promises: [Promise]) -> Bool {
+  proved require shape.is_diagram(diagram), contents.has_only(diagram, records)
+  claim if result { paths.is_complete(diagram) }
 
-  if not audit.keeps_promises(packed, records, promises) { return false }
-  nodes = Audit { packed, records, kept: promises }
-  screen = Screen.of(packed)
+  if not audit.keeps_promises(diagram, records, promises) { return false }
+  nodes = Audit { diagram, records, kept: promises }
+  screen = Screen.of(diagram)
 
   var in_memory = List.filled(records.size, false)
   for rank in nodes.ranks_from(screen.next) { in_memory[rank] = true }
@@ -34,8 +34,8 @@ pub fn is_complete(packed: [u8], records: [u32], promises: [Promise]) -> Bool {
 spec fn are_found_in_memory(nodes: Audit, marks: [Bool]) -> Bool {
   marks.size == nodes.records.size and every rank, record in nodes.records {
     every file: List<u8> {
-      if marks[rank] and shape.matches(nodes.packed, record, file) {
-        paths.is_found_in_memory(nodes.packed, record, file)
+      if marks[rank] and shape.matches(nodes.diagram, record, file) {
+        paths.is_found_in_memory(nodes.diagram, record, file)
       }
     }
   }
@@ -44,8 +44,8 @@ spec fn are_found_in_memory(nodes: Audit, marks: [Bool]) -> Bool {
 spec fn are_found_on_demand(nodes: Audit, marks: [Bool]) -> Bool {
   marks.size == nodes.records.size and every rank, record in nodes.records {
     every file: List<u8> {
-      if marks[rank] and shape.matches(nodes.packed, record, file) {
-        paths.is_found_on_demand(nodes.packed, record, file)
+      if marks[rank] and shape.matches(nodes.diagram, record, file) {
+        paths.is_found_on_demand(nodes.diagram, record, file)
       }
     }
   }
@@ -54,44 +54,44 @@ spec fn are_found_on_demand(nodes: Audit, marks: [Bool]) -> Bool {
 // Marks the candidates that the branches let through. Returns false if those are out of order, or
 // one needs something of the screen that it doesn't do.
 fn mark_branches(nodes: Audit, branches: [u8], edit marks: List<Bool>) -> Bool {
-  proved require nodes.is_true(), shape.is_well_formed(nodes.packed)
-  proved require are_branches(branches, nodes.packed), are_found_in_memory(nodes, marks)
+  proved require nodes.is_true(), shape.is_diagram(nodes.diagram)
+  proved require are_branches(branches, nodes.diagram), are_found_in_memory(nodes, marks)
   claim are_found_in_memory(nodes, marks)
   claim if result {
-    paths.are_branches_in_order(nodes.packed, shape.branch_count(nodes.packed))
+    paths.are_branches_in_order(nodes.diagram, shape.branch_count(nodes.diagram))
   }
 
   var last_offset = 0
   for i in 0..branches.size / layout.address_size {
-    invariant every k in 0..i { paths.branch_offset(nodes.packed, k) <= last_offset }
+    invariant every k in 0..i { paths.branch_offset(nodes.diagram, k) <= last_offset }
 
     branch = branches.load_le32(layout.address_size * i)
-    prove branch == shape.branch(nodes.packed, i)
-    selector = Selector.load(nodes.packed, branch)
+    prove branch == shape.branch(nodes.diagram, i)
+    selector = Selector.load(nodes.diagram, branch)
     if selector.offset < replace(edit last_offset, selector.offset) { return false }
 
     // The screen skips a branch if its first byte is missing, and never goes on to its next node.
     if u8.wrap(selector.mask) == 0 { return false }
-    if nodes.packed.load_le32(Int(branch) + layout.node_next) != layout.no_node { return false }
+    if nodes.diagram.load_le32(Int(branch) + layout.node_next) != layout.no_node { return false }
 
-    proof screen_takes_arm(nodes.packed, i)
+    proof screen_takes_arm(nodes.diagram, i)
     for rank in nodes.ranks_from(branch) { marks[rank] = true }
   }
 
   true
 }
 
-proof fn screen_takes_arm(packed: [u8], index: Int) {
-  spec branch = shape.branch(packed, index)
+proof fn screen_takes_arm(diagram: [u8], index: Int) {
+  spec branch = shape.branch(diagram, index)
 
-  require shape.has_header(packed), shape.is_branch(packed, branch)
-  require shape.next(packed, branch) == layout.no_node
-  require lane_of(shape.selector(packed, branch).mask, 0) != 0
+  require shape.has_header(diagram), shape.is_branch(diagram, branch)
+  require shape.next(diagram, branch) == layout.no_node
+  require lane_of(shape.selector(diagram, branch).mask, 0) != 0
 
   claim every file: List<u8> {
     every record: Int {
-      if shape.is_record(packed, record) and paths.reaches(packed, branch, record, file) {
-        paths.branch_reaches(packed, index, record, file)
+      if shape.is_record(diagram, record) and paths.reaches(diagram, branch, record, file) {
+        paths.branch_reaches(diagram, index, record, file)
       }
     }
   }
@@ -99,25 +99,25 @@ proof fn screen_takes_arm(packed: [u8], index: Int) {
 
 // Marks the candidates that the gates let through. Returns false if those are out of order.
 fn mark_gates(nodes: Audit, gates: [u8], edit marks: List<Bool>) -> Bool {
-  proved require nodes.is_true(), are_gates_from(gates, nodes.packed, 0)
+  proved require nodes.is_true(), are_gates_from(gates, nodes.diagram, 0)
   proved require are_found_in_memory(nodes, marks)
   claim are_found_in_memory(nodes, marks)
   claim if result {
-    paths.are_gates_in_order(nodes.packed, shape.gate_count(nodes.packed))
+    paths.are_gates_in_order(nodes.diagram, shape.gate_count(nodes.diagram))
   }
 
   var last_offset = 0
   for i in 0..gates.size / layout.gate_size {
-    invariant every k in 0..i { paths.gate(nodes.packed, k).offset <= last_offset }
+    invariant every k in 0..i { paths.gate(nodes.diagram, k).offset <= last_offset }
 
     gate = Word.load(gates, layout.gate_size * i)
     target = gates.load_le32(layout.gate_size * i + layout.gate_target)
-    prove gate == paths.gate(nodes.packed, i) and target == shape.gate_target(nodes.packed, i)
+    prove gate == paths.gate(nodes.diagram, i) and target == shape.gate_target(nodes.diagram, i)
     if gate.offset < replace(edit last_offset, gate.offset) { return false }
 
     for rank in nodes.ranks_from(target) {
       record = nodes.records[rank]
-      if not always_opens(gate, nodes.packed, record) { continue }
+      if not always_opens(gate, nodes.diagram, record) { continue }
 
       marks[rank] = true
     }
@@ -126,12 +126,12 @@ fn mark_gates(nodes: Audit, gates: [u8], edit marks: List<Bool>) -> Bool {
   true
 }
 
-fn always_opens(gate: Word, packed: [u8], record: u32) -> Bool {
+fn always_opens(gate: Word, diagram: [u8], record: u32) -> Bool {
   claim every file: List<u8> {
-    if result and shape.matches(packed, record, file) { paths.opens(file, gate) }
+    if result and shape.matches(diagram, record, file) { paths.opens(file, gate) }
   }
 
-  implied = Implied.by_record(packed, record, gate.offset)
+  implied = Implied.by_record(diagram, record, gate.offset)
   gate.offset < implied.size
     and gate.mask & ~implied.mask == 0
     and implied.value & gate.mask == gate.value
@@ -139,30 +139,32 @@ fn always_opens(gate: Word, packed: [u8], record: u32) -> Bool {
 
 // Marks the candidates that the questions let through.
 fn mark_questions(nodes: Audit, screen: Screen, edit marks: List<Bool>) {
-  proved require nodes.is_true(), are_questions(screen.questions, nodes.packed)
+  proved require nodes.is_true(), are_questions(screen.questions, nodes.diagram)
   proved require are_found_on_demand(nodes, marks)
   claim are_found_on_demand(nodes, marks)
 
   for i in 0..screen.questions.size / layout.question_size {
-    question = screen.question(i, proof_only(nodes.packed))
+    question = screen.question(i, proof_only(nodes.diagram))
     for rank in nodes.ranks_from(question.target()) {
       record = nodes.records[rank]
-      if record < question.best() or not always_answers(question, nodes.packed, record) { continue }
+      if record < question.best() or not always_answers(question, nodes.diagram, record) {
+        continue
+      }
 
       marks[rank] = true
     }
   }
 }
 
-inline fn always_answers(question: Question, packed: [u8], record: u32) -> Bool {
+inline fn always_answers(question: Question, diagram: [u8], record: u32) -> Bool {
   claim every file: List<u8> {
-    if result and shape.matches(packed, record, file) {
+    if result and shape.matches(diagram, record, file) {
       file.get(question.offset()) is some(byte) and question.has_answer(byte)
     }
   }
 
   offset = question.offset()
-  implied = Implied.by_record(packed, record, offset)
+  implied = Implied.by_record(diagram, record, offset)
   if implied.size <= offset { return false }
 
   var key = implied.last_key(0xff)
@@ -176,7 +178,7 @@ inline fn always_answers(question: Question, packed: [u8], record: u32) -> Bool 
   }
 
   prove every file: List<u8> {
-    if shape.matches(packed, record, file) {
+    if shape.matches(diagram, record, file) {
       first = paths.window(file, offset) & 0xff
       implied.allows(0xff, first) and file.get(offset) == u8.wrap(first)
     }

@@ -1,4 +1,4 @@
-// Plans a graph's root, which every file goes through. It offers many ways on, each to its own
+// Plans a diagram's root, which every file goes through. It offers many ways on, each to its own
 // candidates, and is made to turn a file away from them as cheaply as it can.
 
 import bitset { BitSet }
@@ -84,7 +84,7 @@ fn PlannedQuestion.about(word: Word, lane: Lane, keys: [u64]) -> PlannedQuestion
   PlannedQuestion { offset: word.offset + lane, answers }
 }
 
-// What a way adds to the graph, if it shares nothing with the nodes that are already there.
+// What a way adds to the diagram, if it shares nothing with the nodes that are already there.
 fn Way.most_growth(self) -> Int {
   match @filter {
     :branch(chosen) => layout.question_size + layout.address_size + chosen.most_growth()

@@ -12,19 +12,19 @@ import ./signature { Offset }
 import ./source { Source, WholeFile, agrees, has_read_on }
 
 // Whether this is no searcher at all, or one that the file has been seen to match.
-pub spec fn is_sound<S: Source>(packed: [u8], found: Size?, input: S) -> Bool {
+pub spec fn is_sound<S: Source>(graph: [u8], found: Size?, input: S) -> Bool {
   rank = found else return true
-  all = sections.searchers(packed)
-  sections.has_searches(packed) and rank < all.count() and all.at(rank).is_confirmed(input)
+  all = sections.searchers(graph)
+  sections.has_searches(graph) and rank < all.count() and all.at(rank).is_confirmed(input)
 }
 
 // Whether what was found outranks the best fixed match, and no searcher that matches beats both.
-pub spec fn is_unbeaten(packed: [u8], best: u32?, found: Size?, file: [u8]) -> Bool {
+pub spec fn is_unbeaten(graph: [u8], best: u32?, found: Size?, file: [u8]) -> Bool {
   opaque
 
-  all = sections.searchers(packed)
-  if not (sections.has_searches(packed) and all.have_rising_rivals()) { return true }
-  if not batch_audit.are_complete(all, sections.batches(packed)) { return true }
+  all = sections.searchers(graph)
+  if not (sections.has_searches(graph) and all.have_rising_rivals()) { return true }
+  if not batch_audit.are_complete(all, sections.batches(graph)) { return true }
 
   record = best else layout.no_record
   (if found is some(rank) { all.at(rank).rival <= record })
@@ -34,58 +34,58 @@ pub spec fn is_unbeaten(packed: [u8], best: u32?, found: Size?, file: [u8]) -> B
 }
 
 // Returns the rank of the best searcher that a file matches, if that outranks the best record.
-pub inline fn in_memory(packed: [u8], best: u32?, file: [u8]) -> Size? {
-  proved require sections.is_well_formed(packed)
+pub inline fn in_memory(graph: [u8], best: u32?, file: [u8]) -> Size? {
+  proved require sections.is_graph(graph)
   claim never panics
   claim terminates
-  claim is_sound(packed, result, WholeFile { bytes: file })
-  claim is_unbeaten(packed, best, result, file)
+  claim is_sound(graph, result, WholeFile { bytes: file })
+  claim is_unbeaten(graph, best, result, file)
 
-  if not sections.is_labeled_with_searches(packed) { return none }
+  if not sections.is_labeled_with_searches(graph) { return none }
 
   var whole = WholeFile { bytes: file }
-  best_searcher(packed, best, edit whole, _ => none)
+  best_searcher(graph, best, edit whole, _ => none)
 }
 
 // Like in_memory, for a file that's read on demand.
 pub inline fn on_demand<E>(
-  packed: [u8],
+  graph: [u8],
   best: u32?,
   edit seen: Reader,
   byte_at: fn(Offset) -> u8? fails E,
 ) -> Size? fails E {
-  proved require sections.is_well_formed(packed)
+  proved require sections.is_graph(graph)
   claim if succeeds { source.is_faithful(old seen, seen) }
   claim if succeeds {
-    has_read_on(old seen, seen) and is_sound(packed, result, seen)
+    has_read_on(old seen, seen) and is_sound(graph, result, seen)
   }
 
   claim every file: List<u8> {
-    if succeeds and agrees(seen, file) { is_unbeaten(packed, best, result, file) }
+    if succeeds and agrees(seen, file) { is_unbeaten(graph, best, result, file) }
   }
 
-  if not sections.is_labeled_with_searches(packed) { return none }
-  best_searcher(packed, best, edit seen, byte_at)
+  if not sections.is_labeled_with_searches(graph) { return none }
+  best_searcher(graph, best, edit seen, byte_at)
 }
 
 fn best_searcher<S: Source, E>(
-  packed: [u8],
+  graph: [u8],
   best: u32?,
   edit input: S,
   byte_at: fn(Offset) -> u8? fails E,
 ) -> Size? fails E {
-  proved require sections.is_well_formed(packed), sections.has_searches(packed)
+  proved require sections.is_graph(graph), sections.has_searches(graph)
   claim if succeeds {
-    has_read_on(old input, input) and is_sound(packed, result, input)
+    has_read_on(old input, input) and is_sound(graph, result, input)
   }
 
   claim every file: List<u8> {
-    if succeeds and agrees(input, file) { is_unbeaten(packed, best, result, file) }
+    if succeeds and agrees(input, file) { is_unbeaten(graph, best, result, file) }
   }
 
-  all = sections.load_searchers(packed)
+  all = sections.load_searchers(graph)
   count = all.count_ahead_of(best else layout.no_record)
-  first_match(all, sections.load(packed, layout.section_batches), count, edit input, byte_at)
+  first_match(all, sections.load(graph, layout.section_batches), count, edit input, byte_at)
 }
 
 // Returns the best of the first few searchers that the file matches.

@@ -39,17 +39,17 @@ pub spec fn Selector.is_in_range(self) -> Bool {
 }
 
 // Writes what comes between a branch's head and its cells.
-pub fn Selector.write(self, edit packed: List<u8>) {
-  packed.put_le64(layout.to_place(@offset, u8(@shift)))
-  packed.put_le64(@mask)
-  packed.put_le64(@multiplier)
+pub fn Selector.write(self, edit diagram: List<u8>) {
+  diagram.put_le64(layout.to_place(@offset, u8(@shift)))
+  diagram.put_le64(@mask)
+  diagram.put_le64(@multiplier)
 }
 
 // The shift is the low six bits of its place.
-pub inline fn Selector.load(packed: [u8], node: Size) -> Selector {
-  claim result == shape.selector(packed, node)
+pub inline fn Selector.load(diagram: [u8], node: Size) -> Selector {
+  claim result == shape.selector(diagram, node)
 
-  bytes = packed[node..node + layout.branch_cells]
+  bytes = diagram[node..node + layout.branch_cells]
   (offset, low_byte) = layout.from_place(bytes.load_le64(layout.branch_place))
   Selector {
     offset,

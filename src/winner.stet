@@ -19,63 +19,63 @@ import ./source { Source, WholeFile, agrees }
 // The address of the best fixed record, and the rank of the best searcher that outranks it.
 pub data Winner { record: u32?, rank: Size? }
 
-pub spec fn Winner.is_sound<S: Source>(self, packed: [u8], input: S) -> Bool {
-  search_lookup.is_sound(packed, @rank, input)
-    and if @record is some(best) { records.is_confirmed(sections.fixed(packed), best, input) }
+pub spec fn Winner.is_sound<S: Source>(self, graph: [u8], input: S) -> Bool {
+  search_lookup.is_sound(graph, @rank, input)
+    and if @record is some(best) { records.is_confirmed(sections.fixed(graph), best, input) }
 }
 
-pub spec fn Winner.is_unbeaten(self, packed: [u8], file: [u8]) -> Bool {
-  fixed = sections.fixed(packed)
-  search_lookup.is_unbeaten(packed, @record, @rank, file)
+pub spec fn Winner.is_unbeaten(self, graph: [u8], file: [u8]) -> Bool {
+  fixed = sections.fixed(graph)
+  search_lookup.is_unbeaten(graph, @record, @rank, file)
     and if paths.is_complete(fixed) {
       paths.is_unbeaten(fixed, @record else layout.no_record, file)
     }
 }
 
-pub inline fn Winner.describe<S: Source>(self, packed: [u8], input: S) -> Match? {
-  from packed
-  proved require sections.is_well_formed(packed), @is_sound(packed, input)
+pub inline fn Winner.describe<S: Source>(self, graph: [u8], input: S) -> Match? {
+  from graph
+  proved require sections.is_graph(graph), @is_sound(graph, input)
   claim every file: List<u8> {
     if agrees(input, file) and result is some(shown) { evidence.is_in(shown.evidence, file) }
   }
 
   claim every file: List<u8> {
     every signatures: List<Signature> {
-      if agrees(input, file) and is_graph_of(packed, signatures) and @is_unbeaten(packed, file) {
+      if agrees(input, file) and is_graph_of(graph, signatures) and @is_unbeaten(graph, file) {
         is_right(result, signatures, file)
       }
     }
   } by {
-    wins_in_every_file(self, packed, input, signatures, file)
+    wins_in_every_file(self, graph, input, signatures, file)
     if result is some(found) and @rank is none and @record is some(best) {
-      fixed_match_is_shown(found, sections.fixed(packed), best, signatures, file)
+      fixed_match_is_shown(found, sections.fixed(graph), best, signatures, file)
     }
   }
 
   if @rank is some(rank) {
-    return describe_searcher(sections.load_searchers(packed).load(rank), input)
+    return describe_searcher(sections.load_searchers(graph).load(rank), input)
   }
 
-  @record.map(best => answer.describe(sections.load_fixed(packed), best, input))
+  @record.map(best => answer.describe(sections.load_fixed(graph), best, input))
 }
 
-pub inline fn Winner.type_name(self, packed: [u8], _file: [u8]) -> Str? {
-  from packed
-  proved require sections.is_well_formed(packed), @is_sound(packed, WholeFile { bytes: _file })
+pub inline fn Winner.type_name(self, graph: [u8], _file: [u8]) -> Str? {
+  from graph
+  proved require sections.is_graph(graph), @is_sound(graph, WholeFile { bytes: _file })
   claim every signatures: List<Signature> {
-    if is_graph_of(packed, signatures) and @is_unbeaten(packed, _file) {
+    if is_graph_of(graph, signatures) and @is_unbeaten(graph, _file) {
       is_right_type(result, signatures, _file)
     }
   } by {
-    wins_in_every_file(self, packed, WholeFile { bytes: _file }, signatures, _file)
+    wins_in_every_file(self, graph, WholeFile { bytes: _file }, signatures, _file)
   }
 
   if @rank is some(rank) {
-    searcher = sections.load_searchers(packed).load(rank)
+    searcher = sections.load_searchers(graph).load(rank)
     return records.type_name(searcher.list, searcher.record)
   }
 
-  @record.map(best => records.type_name(sections.load_fixed(packed), best))
+  @record.map(best => records.type_name(sections.load_fixed(graph), best))
 }
 
 // Whether a match has the name and the evidence of the signature that it points to.
@@ -148,31 +148,31 @@ proof fn fixed_match_is_shown(
 }
 
 // Whether it's a copy of the signature at which trying them all in priority order would stop.
-spec fn Winner.wins(self, packed: [u8], signatures: [Signature], file: [u8]) -> Bool {
+spec fn Winner.wins(self, graph: [u8], signatures: [Signature], file: [u8]) -> Bool {
   if @rank is some(rank) {
-    searcher = sections.searchers(packed).at(rank)
+    searcher = sections.searchers(graph).at(rank)
     return searcher.is_copy(signatures)
       and signature.wins(signatures, searcher.signature_index(), file)
   }
 
   best = @record else return every given in signatures { not given.matches(file) }
-  fixed = sections.fixed(packed)
+  fixed = sections.fixed(graph)
   contents.is_copy(fixed, best, signatures, :fixed)
     and signature.wins(signatures, shape.signature_index(fixed, best), file)
 }
 
 proof fn wins_in_every_file<S: Source>(
   winner: Winner,
-  packed: [u8],
+  graph: [u8],
   input: S,
   signatures: [Signature],
   file: List<u8>,
 ) {
-  require is_graph_of(packed, signatures), agrees(input, file), file.size <= 1 << 48
-  require winner.is_sound(packed, input), winner.is_unbeaten(packed, file)
-  claim winner.wins(packed, signatures, file)
+  require is_graph_of(graph, signatures), agrees(input, file), file.size <= 1 << 48
+  require winner.is_sound(graph, input), winner.is_unbeaten(graph, file)
+  claim winner.wins(graph, signatures, file)
 
-  spec (fixed, all) = (sections.fixed(packed), sections.searchers(packed))
+  spec (fixed, all) = (sections.fixed(graph), sections.searchers(graph))
   prove answer.is_best(fixed, winner.record, file)
   prove every record: Int {
     if shape.is_record(fixed, record) {
@@ -188,7 +188,7 @@ proof fn wins_in_every_file<S: Source>(
     prove shape.matches(fixed, best, file)
   }
 
-  if sections.has_searches(packed) {
+  if sections.has_searches(graph) {
     prove every rank in 0..all.count() {
       signatures.get(all.at(rank).signature_index()) is some(given)
         and given.matches(file) == all.at(rank).matches(file)

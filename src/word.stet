@@ -117,17 +117,17 @@ inline fn Word.add(edit self, lane: Lane, wanted: ByteTest) {
 // The offset after the last byte that it tests.
 pub inline fn Word.end(self) -> Int { @offset + u64(@tested).bit_width() }
 
-pub fn Word.write(self, edit packed: List<u8>) {
-  claim (old packed).is_prefix_of(packed) and packed.size == old packed.size + layout.word_size
-  claim shape.word_at(packed, old packed.size) == self
+pub fn Word.write(self, edit diagram: List<u8>) {
+  claim (old diagram).is_prefix_of(diagram) and diagram.size == old diagram.size + layout.word_size
+  claim shape.word_at(diagram, old diagram.size) == self
 
-  packed.put_le64(layout.to_place(@offset, @tested))
-  packed.put_le64(@mask)
-  packed.put_le64(@value)
+  diagram.put_le64(layout.to_place(@offset, @tested))
+  diagram.put_le64(@mask)
+  diagram.put_le64(@value)
 }
 
-pub inline fn Word.load(packed: [u8], at: Int) -> Word {
-  bytes = packed[at..at + layout.word_size]
+pub inline fn Word.load(diagram: [u8], at: Int) -> Word {
+  bytes = diagram[at..at + layout.word_size]
   (offset, tested) = layout.from_place(bytes.load_le64(0))
   Word { offset, tested, mask: bytes.load_le64(8), value: bytes.load_le64(16) }
 }

@@ -55,7 +55,7 @@ fn checked_graph(signatures: [Signature], max_bytes: Size) -> Graph {
   graph = Graph.load(filetypes.build(signatures, max_bytes).bytes)
   if graph.bytes.size > max_bytes { panic("a graph is over its limit") }
   if graph.reach() != plain.reach(signatures) { panic("a graph has the wrong reach") }
-  if compile.audited_graph(Candidates.of(signatures, :fixed), max_bytes, signatures)?.bytes
+  if compile.audited_diagram(Candidates.of(signatures, :fixed), max_bytes, signatures)?.bytes
       != graph.bytes {
     panic("a graph failed its audit, and fell back to a plain list")
   }

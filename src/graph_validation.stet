@@ -2,53 +2,49 @@
 
 import ./batch
 import ./bundle
+import ./diagram_validation { Damaged, valid_records, validate_diagram }
 import ./layout
 import ./pattern
 import ./searcher_entries { Searchers }
 import ./sections
 import ./shape
-import ./validate as graphs { Damaged }
 
-pub fn validate(packed: [u8]) fails Damaged {
+pub fn validate_graph(graph: [u8]) fails Damaged {
   claim never panics
   claim terminates
-  claim if succeeds { sections.is_well_formed(packed) }
+  claim if succeeds { sections.is_graph(graph) }
 
-  if not sections.is_labeled_with_searches(packed) { return graphs.validate(packed) }
+  if not sections.is_labeled_with_searches(graph) { return validate_diagram(graph) }
 
-  if not layout.header_size <= packed.size <= layout.max_graph_size { fail :not_a_graph }
-  if packed.load_le32(layout.header_checksum) != layout.checksum(packed) { fail :wrong_checksum }
-  if bundle.valid_count(packed[layout.header_sections..]) != layout.section_count {
+  if not layout.header_size <= graph.size <= layout.max_graph_size { fail :not_a_graph }
+  if graph.load_le32(layout.header_checksum) != layout.checksum(graph) { fail :wrong_checksum }
+  if bundle.valid_count(graph[layout.header_sections..]) != layout.section_count {
     fail :malformed(0)
   }
 
-  index = faulty_section(packed) else return
+  index = faulty_section(graph) else return
   fail :malformed(
-    layout.header_sections + bundle.load_start(packed[layout.header_sections..], index)
+    layout.header_sections + bundle.load_start(graph[layout.header_sections..], index)
   )
 }
 
-fn faulty_section(packed: [u8]) -> Size? {
-  proved require sections.has_searches(packed), bundle.is_bundle(sections.body(packed))
-  proved require bundle.count(sections.body(packed)) == layout.section_count
+fn faulty_section(graph: [u8]) -> Size? {
+  proved require sections.has_searches(graph), bundle.is_bundle(sections.body(graph))
+  proved require bundle.count(sections.body(graph)) == layout.section_count
   claim never panics
-  claim if result is some(index) {
-    index < layout.section_count
-  } else {
-    sections.is_well_formed(packed)
-  }
+  claim if result is some(index) { index < layout.section_count } else { sections.is_graph(graph) }
 
-  graphs.validate(sections.load(packed, layout.section_fixed)) catch _ {
+  validate_diagram(sections.load(graph, layout.section_fixed)) catch _ {
     return layout.section_fixed
   }
 
-  list = sections.load(packed, layout.section_list)
-  graphs.validate(list) catch _ { return layout.section_list }
+  list = sections.load(graph, layout.section_list)
+  validate_diagram(list) catch _ { return layout.section_list }
 
-  all = Searchers { list, entries: sections.load(packed, layout.section_entries) }
+  all = Searchers { list, entries: sections.load(graph, layout.section_entries) }
   if not are_valid(all) { return layout.section_entries }
 
-  batches = sections.load(packed, layout.section_batches)
+  batches = sections.load(graph, layout.section_batches)
   if batch.are_valid(all, batches) { none } else { layout.section_batches }
 }
 
@@ -60,7 +56,7 @@ fn are_valid(all: Searchers) -> Bool {
 
   start = all.list.load_le32(layout.header_records)
   end = all.list.load_le32(layout.header_nodes)
-  records = graphs.valid_records(all.list, start, end) catch _ { return false }
+  records = valid_records(all.list, start, end) catch _ { return false }
   count = bundle.valid_count(all.entries) else return false
 
   var last_record = u32(0)

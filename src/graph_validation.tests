@@ -29,11 +29,11 @@ fn sample_graph() -> List<u8> {
 }
 
 // Returns a copy of a graph that has other bytes for one of its sections.
-fn with_section(packed: [u8], index: Size, bytes: [u8]) -> List<u8> {
-  validate(packed)
-  var parts = List.filled_by(layout.section_count, i => copy sections.load(packed, i))
+fn with_section(whole: [u8], index: Size, bytes: [u8]) -> List<u8> {
+  validate_graph(whole)
+  var parts = List.filled_by(layout.section_count, i => copy sections.load(whole, i))
   parts[index] = bytes
-  with_right_checksum(packed[..layout.header_sections] + bundle.join(parts))
+  with_right_checksum(whole[..layout.header_sections] + bundle.join(parts))
 }
 
 test "whatever is built with searches can be loaded" (seed: u64, count: u8, spare: u16) {
@@ -44,56 +44,55 @@ test "whatever is built with searches can be loaded" (seed: u64, count: u8, spar
 }
 
 test "the check that earlier versions made refuses it, even under one of their labels" {
-  packed = sample_graph()
-  expect packed.starts_with("FTG3")
-  expect graphs.validate(packed) fails :not_a_graph
-  expect graphs.validate(each("FTG1", "FTG2").bytes + packed[4..]) fails :malformed(_)
+  whole = sample_graph()
+  expect whole.starts_with("FTG3")
+  expect validate_diagram(whole) fails :not_a_graph
+  expect validate_diagram(each("FTG1", "FTG2").bytes + whole[4..]) fails :malformed(_)
 }
 
 test "a graph with searches that's cut short or changed anywhere is refused" {
-  packed = sample_graph()
-  for at in 0..packed.size {
-    expect validate(packed[..at]) fails :not_a_graph | :wrong_checksum
-    var changed = copy packed
+  whole = sample_graph()
+  for at in 0..whole.size {
+    expect validate_graph(whole[..at]) fails :not_a_graph | :wrong_checksum
+    var changed = copy whole
     changed[at] ^= 0x80
-    expect validate(changed) fails :not_a_graph | :wrong_checksum
+    expect validate_graph(changed) fails :not_a_graph | :wrong_checksum
   }
 
-  for size in layout.header_size..packed.size {
-    expect validate(with_right_checksum(packed[..size])) fails :malformed(0)
+  for size in layout.header_size..whole.size {
+    expect validate_graph(with_right_checksum(whole[..size])) fails :malformed(0)
   }
 }
 
 test "two searchers can't share a record" {
-  packed = sample_graph()
-  entries = sections.load(packed, layout.section_entries)
+  whole = sample_graph()
+  entries = sections.load(whole, layout.section_entries)
   entry = copy bundle.load_part(entries, 0)
-  start = packed.find_bytes(entries) else panic("a section is in its graph")
-  expect validate(with_section(packed, layout.section_entries, bundle.join([
+  start = whole.find_bytes(entries) else panic("a section is in its graph")
+  expect validate_graph(with_section(whole, layout.section_entries, bundle.join([
     entry,
     entry,
   ]))) fails :malformed(start)
 }
 
 test "a sieve can't be made to sweep further than the widest search would" {
-  packed = sample_graph()
-  first_batch = bundle.load_part(sections.load(packed, layout.section_batches), 0)
-  members =
-    packed.find_bytes(bundle.load_part(first_batch, 0)) else panic("a batch is in its graph")
+  whole = sample_graph()
+  first_batch = bundle.load_part(sections.load(whole, layout.section_batches), 0)
+  members = whole.find_bytes(bundle.load_part(first_batch, 0)) else panic("a batch is in its graph")
 
   // These four bytes have how far the first member's span goes after the sieve's start.
-  var forged = copy packed
+  var forged = copy whole
   forged.store_le32(members + 4, 65_536 + 255)
-  expect validate(with_right_checksum(forged)) succeeds
+  expect validate_graph(with_right_checksum(forged)) succeeds
   forged.store_le32(members + 4, each(u32(65_536 + 256), 0xffff_ffff))
-  expect validate(with_right_checksum(forged)) fails :malformed(_)
+  expect validate_graph(with_right_checksum(forged)) fails :malformed(_)
 }
 
 test "a graph with any one bit forged is refused, or else is safe to search" {
-  packed = sample_graph()
+  whole = sample_graph()
   var accepted = 0
-  for bit in 8 * layout.header_sections..8 * packed.size {
-    var forged = copy packed
+  for bit in 8 * layout.header_sections..8 * whole.size {
+    var forged = copy whole
     forged[bit / 8] ^= u8(1) << (bit % 8)
     graph = Graph.load(with_right_checksum(forged)) catch _ { continue }
     accepted += 1
@@ -111,16 +110,16 @@ test "so is one with several runs of bytes forged" (seed: u64) {
   files = List.filled_by(4, _ => samples.random_text(edit rng, signatures))
 
   // Each forgery that loads is kept, so that they pile up.
-  var packed = filetypes.build(signatures, 1 << 20).bytes
+  var whole = filetypes.build(signatures, 1 << 20).bytes
   for _ in 0..60 {
-    var forged = copy packed
-    at = layout.header_sections + rng.below(packed.size - layout.header_sections)
-    end = min(at + 1 + rng.below(4), packed.size)
+    var forged = copy whole
+    at = layout.header_sections + rng.below(whole.size - layout.header_sections)
+    end = min(at + 1 + rng.below(4), whole.size)
     forged[at..end].fill([0, 1, 0xff, u8(rng.below(256))][rng.below(4)])
     graph = Graph.load(with_right_checksum(forged)) catch _ { continue }
     accepted += 1
     for file in files { expect shows_only_real_bytes(graph, file) }
-    packed = graph.bytes
+    whole = graph.bytes
   }
 
   expect accepted > 0

@@ -35,12 +35,12 @@ test "a loaded graph answers without the signatures" {
 }
 
 test "a graph that's cut short or changed anywhere is refused" {
-  packed = each(sample_graph(), saved.graph("real.ftg1"))
-  for at in 0..packed.size {
-    expect validate(packed[..at]) fails :not_a_graph | :wrong_checksum
-    var changed = copy packed
+  diagram = each(sample_graph(), saved.graph("real.ftg1"))
+  for at in 0..diagram.size {
+    expect validate_diagram(diagram[..at]) fails :not_a_graph | :wrong_checksum
+    var changed = copy diagram
     changed[at] ^= 1
-    expect validate(changed) fails :not_a_graph | :wrong_checksum
+    expect validate_diagram(changed) fails :not_a_graph | :wrong_checksum
   }
 }
 
@@ -48,10 +48,10 @@ test "a graph that's cut short or changed anywhere is refused" {
 data Link { node: Int, at: Int }
 
 // Finds every link in a sound graph. It spells out both formats, and shares nothing with the code.
-fn links_of(packed: [u8]) -> List<Link> {
-  var links = List<Link>(), node = Int(packed.load_le32(12))
-  while node < packed.size {
-    (places, size) = links_after_head(packed[node..])
+fn links_of(diagram: [u8]) -> List<Link> {
+  var links = List<Link>(), node = Int(diagram.load_le32(12))
+  while node < diagram.size {
+    (places, size) = links_after_head(diagram[node..])
     for place in places + [4] { links.push(Link { node, at: node + place }) }
     node += size
   }
@@ -84,24 +84,24 @@ fn run_of_links(start: Int, count: Int) -> (List<Int>, Int) {
 
 fn sound_graphs() -> List<List<u8>> {
   var graphs: List<List<u8>> = [sample_graph()]
-  for (name, packed) in saved.graphs {
-    if not name.ends_with(".ftg3") { graphs.push(packed) }
+  for (name, diagram) in saved.graphs {
+    if not name.ends_with(".ftg3") { graphs.push(diagram) }
   }
 
   graphs
 }
 
 test "any link to its own node, to the root, into a record or out of the graph is refused" {
-  for packed in sound_graphs() {
-    links = links_of(packed)
+  for diagram in sound_graphs() {
+    links = links_of(diagram)
     expect links.size > 10
-    root = Int(packed.load_le32(layout.header_root))
-    inside_a_record = Int(packed.load_le32(layout.header_records)) + 4
+    root = Int(diagram.load_le32(layout.header_root))
+    inside_a_record = Int(diagram.load_le32(layout.header_records)) + 4
     for link in links {
-      for address in [link.node, root, inside_a_record, packed.size] {
-        var forged = copy packed
+      for address in [link.node, root, inside_a_record, diagram.size] {
+        var forged = copy diagram
         forged.store_le32(link.at, u32(address))
-        expect validate(with_right_checksum(forged)) fails :malformed(link.node)
+        expect validate_diagram(with_right_checksum(forged)) fails :malformed(link.node)
       }
     }
   }
@@ -124,22 +124,22 @@ test "a list or a screen that leads to one long record again and again is refuse
     }
   }
 
-  expect validate(with_right_checksum(forged)) fails :malformed(root)
+  expect validate_diagram(with_right_checksum(forged)) fails :malformed(root)
 }
 
 // Makes one change, of a kind that's likely to get past the checks.
-fn forge(edit rng: Rng, edit packed: List<u8>, links: [Link]) {
+fn forge(edit rng: Rng, edit diagram: List<u8>, links: [Link]) {
   link = links[rng.below(links.size)]
   other = links[rng.below(links.size)]
-  anywhere = layout.header_records + rng.below(packed.size - layout.header_records)
-  at = if rng.chance(0.5) { anywhere } else { min(link.node + rng.below(72), packed.size - 1) }
-  end = min(at + 1 + rng.below(8), packed.size)
+  anywhere = layout.header_records + rng.below(diagram.size - layout.header_records)
+  at = if rng.chance(0.5) { anywhere } else { min(link.node + rng.below(72), diagram.size - 1) }
+  end = min(at + 1 + rng.below(8), diagram.size)
   match rng.below(5) {
-    0 => packed.store_le32(link.at, packed.load_le32(other.at))
-    1 => packed.store_le32(link.at, u32(other.node))
-    2 => packed[at..end].fill(0)
-    3 => packed[at..end].fill(0xff)
-    else => packed[at] = u8(rng.below(256))
+    0 => diagram.store_le32(link.at, diagram.load_le32(other.at))
+    1 => diagram.store_le32(link.at, u32(other.node))
+    2 => diagram[at..end].fill(0)
+    3 => diagram[at..end].fill(0xff)
+    else => diagram[at] = u8(rng.below(256))
   }
 }
 
@@ -159,10 +159,10 @@ fn files_for_forgeries(edit rng: Rng) -> List<List<u8>> {
 test "a graph with several forged parts is refused, or shows only real bytes" (seed: u64) {
   var rng = random.new(seed), accepted = 0
   files = files_for_forgeries(edit rng)
-  for packed in sound_graphs() {
-    links = links_of(packed)
+  for diagram in sound_graphs() {
+    links = links_of(diagram)
     for _ in 0..12 {
-      var forged = copy packed
+      var forged = copy diagram
       for _ in 0..=rng.below(4) { forge(edit rng, edit forged, links) }
       graph = Graph.load(with_right_checksum(forged)) catch _ { continue }
       accepted += 1
@@ -175,48 +175,48 @@ test "a graph with several forged parts is refused, or shows only real bytes" (s
 
 // Returns the bytes of the graph that a lookup reads from here on, if it matches nothing, takes any
 // arm or none, and only fails each record's last test. It counts just the head of a node.
-fn bytes_read(edit rng: Rng, packed: [u8], start: Int) -> Int {
+fn bytes_read(edit rng: Rng, diagram: [u8], start: Int) -> Int {
   if start == 0 { return 0 }
-  if start < packed.load_le32(12) { return 16 + 24 * Int(packed.load_le32(start)) }
+  if start < diagram.load_le32(12) { return 16 + 24 * Int(diagram.load_le32(start)) }
 
-  next = Int(packed.load_le32(start + 4))
-  links = links_after_head(packed[start..]).0.map(place => Int(packed.load_le32(start + place)))
-  taken = match packed.load_le32(start + 8) {
+  next = Int(diagram.load_le32(start + 4))
+  links = links_after_head(diagram[start..]).0.map(place => Int(diagram.load_le32(start + place)))
+  taken = match diagram.load_le32(start + 8) {
     0 | 0xffff_ffff => {
       arm = links.get(rng.below(links.size + 1)) else 0
-      if arm >= packed.load_le32(12) { return 12 + bytes_read(edit rng, packed, arm) }
+      if arm >= diagram.load_le32(12) { return 12 + bytes_read(edit rng, diagram, arm) }
       [arm]
     }
     0xffff_fffe => if rng.chance(0.5) { links[..links.size / 2] } else { links[links.size / 2..] }
     else => links
   }
 
-  12 + (taken + [next]).sum(link => bytes_read(edit rng, packed, link))
+  12 + (taken + [next]).sum(link => bytes_read(edit rng, diagram, link))
 }
 
 test "however its links are forged, no lookup reads more than the graph's size" (seed: u64) {
   var rng = random.new(seed)
   for sound in sound_graphs() + [graph_with_a_long_record(rng.below(4000))] {
     // Each forgery that loads is kept, so that the work piles up on a few records and nodes.
-    var packed = copy sound
+    var diagram = copy sound
     links = links_of(sound)
     busy = List.filled_by(4, _ => sound.load_le32(links[rng.below(links.size)].at))
     for _ in 0..100 {
-      var forged = copy packed
+      var forged = copy diagram
       forged.store_le32(links[rng.below(links.size)].at, busy[rng.below(busy.size)])
-      packed = Graph.load(with_right_checksum(forged)).bytes catch _ { continue }
+      diagram = Graph.load(with_right_checksum(forged)).bytes catch _ { continue }
     }
 
-    root = Int(packed.load_le32(layout.header_root))
-    for _ in 0..10 { expect bytes_read(edit rng, packed, root) <= packed.size }
+    root = Int(diagram.load_le32(layout.header_root))
+    for _ in 0..10 { expect bytes_read(edit rng, diagram, root) <= diagram.size }
   }
 }
 
 test "a forged graph is refused, or else is safe to walk" {
-  packed = each(sample_graph(), saved.graph("real.ftg1"))
+  diagram = each(sample_graph(), saved.graph("real.ftg1"))
   var accepted = 0
-  for bit in 8 * layout.header_records..8 * packed.size {
-    var forged = copy packed
+  for bit in 8 * layout.header_records..8 * diagram.size {
+    var forged = copy diagram
     forged[bit / 8] ^= u8(1) << (bit % 8)
     graph = Graph.load(with_right_checksum(forged)) catch _ { continue }
     accepted += 1
@@ -230,7 +230,7 @@ test "a forged graph is refused, or else is safe to walk" {
   }
 
   expect accepted > 0
-  for size in layout.header_size..packed.size {
-    expect validate(with_right_checksum(packed[..size])) fails :malformed(_)
+  for size in layout.header_size..diagram.size {
+    expect validate_diagram(with_right_checksum(diagram[..size])) fails :malformed(_)
   }
 }
