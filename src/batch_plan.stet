@@ -2,6 +2,7 @@
 // heuristics, and its work is audited.
 
 import ./anchor { Anchor, Origin }
+import ./anchor_choice
 import ./batch { Member, Span, before_limit }
 import ./bundle
 import ./candidates { Candidates, Rank }
@@ -25,7 +26,7 @@ pub fn plan(searching: Candidates, signatures: [Signature], room: Int) -> Planne
     left -= layout.address_size + bundle.size(1, layout.member_size * (end - first))
     if left < 0 { break }
 
-    anchors = anchor.choose(searching, signatures, first, end)
+    anchors = anchor_choice.choose(anchor_choice.needs_of(searching, signatures, first, end))
     groups = affordable(groups_of(anchors), anchors, edit left)
     var members = members_of(groups, anchors)
     covers = covers_of(members, List.filled_by(members.size, index => {

@@ -46,7 +46,8 @@ test "a narrow range doesn't keep wide ones apart" {
     searcher([search_in(30, 31, "slim")]),
   ]
 
-  anchors = anchor.choose(Candidates.of(signatures, :searching), signatures, 0, 4)
+  searching = Candidates.of(signatures, :searching)
+  anchors = anchor_choice.choose(anchor_choice.needs_of(searching, signatures, 0, 4))
   expect groups_of(anchors).map(group => group.members) == [[0, 2, 3], [1]]
 }
 

@@ -1,13 +1,14 @@
 // Counts how a batch's searches resemble each other, to judge which of a searcher's would make the
 // cheapest key, and which should be tried before that one is swept.
 
+import ./anchor { Anchor }
 import ./batch { before_limit }
 import ./layout
 import ./signature { Search }
 
-// A search, and the mask of its best key. Of as many files as there are members, about this many
-// would mark it.
-pub data Offer { search: read Search, mask: u64, marks: Int }
+// A search, and its best anchor. Of as many files as there are members, about this many would mark
+// that.
+pub data Offer { search: read Search, anchor: Anchor, marks: Int }
 
 // The ranges in a zone have 1 << scale starts or up to twice that, and can all share one sieve.
 data Zone { scale: Size, position: Size }
@@ -40,13 +41,13 @@ pub type Census {
   starts_behind: Map<Zone, Int> = Map(),
 }
 
-// Takes each member's offers, in the order of its searches.
-pub fn Census.of(members: [List<Offer>]) -> Census {
+// Takes each member's offers, in the order of its searches. Every member counts, even with none.
+pub fn Census.of(members: [[Offer]]) -> Census {
   var census = Census { member_count: members.size }, pairs = Set<(Zone, Zone)>()
   for offers in members {
     for index, offer in offers {
       zone = zone_of(offer.search)
-      census.neighbors.increment((offer.mask, zone))
+      census.neighbors.increment((offer.anchor.mask, zone))
       if index + 1 < offers.size { census.twins.increment(offer.search) }
       for earlier in offers[..index] { pairs.add((zone_of(earlier.search), zone)) }
     }
@@ -90,12 +91,13 @@ fn Census.saves_reading(self, earlier: Search, later: Search) -> Bool {
 
 // Returns how many searches could share a sieve with this one, itself included.
 pub fn Census.neighbor_count(self, offer: Offer) -> Int {
-  @neighbors[(offer.mask, zone_of(offer.search))]
+  @neighbors[(offer.anchor.mask, zone_of(offer.search))]
 }
 
-// Returns the position of the offer that would make a member's cheapest key, if it has any.
-pub fn Census.cheapest(self, offers: [Offer]) -> Size? {
+// Returns the position of the offer that would make a member's cheapest key.
+pub fn Census.cheapest(self, offers: [Offer]) -> Size {
   List.filled_by(offers.size, index => @work(offers, index)).find_min_by(work => work)
+    else panic("a searcher has a search")
 }
 
 // Estimates what a member would cost with one of its offers as its key. That's the starts that

@@ -2,8 +2,9 @@ import ../filetypes { search_in }
 
 // Returns how many prechecks each member would have, if its last search were its key.
 fn precheck_counts(members: [List<Search>]) -> List<Int> {
-  offers = members.map(searches => searches.map(search => Offer { search, mask: 0xdf, marks: 1 }))
-  census = Census.of(offers)
+  anchor = Anchor { origin: :search(0, 0), key: 0, mask: 0xdf, first: 0, end: 1 }
+  offers = members.map(searches => searches.map(search => Offer { search, anchor, marks: 1 }))
+  census = Census.of(offers.map(own => own[..]))
   offers.map(own => Int(census.precheck_count(own, own.size - 1)))
 }
 

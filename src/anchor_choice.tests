@@ -3,7 +3,7 @@ import ../filetypes { bytes_at, masked_search_in, search_in }
 // Returns each signature's key as text, with a dot for a byte that its mask leaves out.
 fn keys_of(signatures: [Signature]) -> List<Text> {
   searching = Candidates.of(signatures, :searching)
-  choose(searching, signatures, 0, signatures.size).map(anchor => {
+  choose(needs_of(searching, signatures, 0, signatures.size)).map(anchor => {
     width = anchor.mask.bit_width().ceil_div(8)
     anchor.key.le_bytes()[..width].replace([0], ".").utf8_lossy()
   })
