@@ -2,10 +2,10 @@
 // heuristics, and its work is audited.
 
 import ./anchor { Anchor, Origin }
-import ./anchor_choice
+import ./anchor_choice { Needs, choose, needs_of }
 import ./batch { Member, Span, before_limit }
 import ./bundle
-import ./candidates { Candidates, Rank }
+import ./candidates { Candidates }
 import ./layout
 import ./sieve { Head, Key }
 import ./signature { Offset, Search, Signature }
@@ -20,32 +20,45 @@ pub data Planned { bytes: List<u8>, hints: List<Hint> }
 
 // Its bytes are at most this much more than an empty bundle's.
 pub fn plan(searching: Candidates, signatures: [Signature], room: Int) -> Planned {
-  var batches = List<List<u8>>(), hints = List<Hint>(), left = room, useful = 0
+  var drafts = List<Draft>(), left = room
   for first in 0..searching.ranked.size by layout.batch_size {
     end = min(first + layout.batch_size, searching.ranked.size)
-    left -= layout.address_size + bundle.size(1, layout.member_size * (end - first))
+    left -= room_for_members(end - first)
     if left < 0 { break }
 
-    anchors = anchor_choice.choose(anchor_choice.needs_of(searching, signatures, first, end))
-    groups = affordable(groups_of(anchors), anchors, edit left)
-    var members = members_of(groups, anchors)
-    covers = covers_of(members, List.filled_by(members.size, index => {
-      if anchors[index].origin is :tests { return Conditions {} }
-
-      given = signatures[searching.ranked[first + index].signature_index]
-      Conditions {
-        words: searching.words_of(Rank(first + index)),
-        prechecks: given.searches[..anchors[index].prechecks],
-      }
-    }))
-
-    count_followers(covers, edit members)
-    for index, cover in covers { hints.push(Hint { origin: anchors[index].origin, cover }) }
-    batches.push(pack(members, groups, anchors))
-    if not groups.is_empty() { useful = batches.size }
+    drafts.push(Draft.of(needs_of(searching, signatures, first, end), edit left))
   }
 
-  Planned { bytes: bundle.join(batches[..useful]), hints }
+  // A batch without sieves is only there to keep the later ones in their places.
+  while drafts.last() is some(last) and last.groups.is_empty() { _ = drafts.pop() }
+  Planned { bytes: bundle.join(drafts.map(pack)), hints: drafts.flat_map(hints_of) }
+}
+
+// A batch takes this much room before it has any sieves.
+fn room_for_members(count: Size) -> Int {
+  layout.address_size + bundle.size(1, layout.member_size * count)
+}
+
+fn room_for_sieve(group: Group) -> Int {
+  layout.address_size + sieve.packed_size(group.members.size)
+}
+
+// A batch that hasn't been packed.
+data Draft {
+  anchors: List<Anchor>,
+  groups: List<Group>,
+  members: List<Member>,
+  covers: List<Size?>,
+}
+
+// Takes the room for its sieves out of what's left.
+fn Draft.of(needs: [Needs], edit room: Int) -> Draft {
+  anchors = choose(needs)
+  groups = affordable(groups_of(anchors), anchors, edit room)
+  var members = members_of(groups, anchors)
+  covers = covers_of(members, List.filled_by(needs.size, i => Conditions.of(needs[i], anchors[i])))
+  count_followers(covers, edit members)
+  Draft { anchors, groups, members, covers }
 }
 
 // The members of one sieve. All their ranges have the offsets from its start up to common_end.
@@ -115,7 +128,7 @@ fn affordable(take groups: List<Group>, anchors: [Anchor], edit room: Int) -> Li
   for group in take groups {
     if group.members.size == 1 or chosen.size == layout.max_sieves { break }
 
-    cost = layout.address_size + sieve.packed_size(group.members.size)
+    cost = room_for_sieve(group)
     if cost > room { continue }
     room -= cost
     chosen.push(group)
@@ -148,6 +161,11 @@ fn members_of(groups: [Group], anchors: [Anchor]) -> List<Member> {
 // A member is only swept if the file passes these.
 data Conditions { words: List<Word> = [], prechecks: List<Search> = [] }
 
+fn Conditions.of(needs: Needs, chosen: Anchor) -> Conditions {
+  if chosen.origin is :tests { return Conditions {} }
+  Conditions { words: needs.words, prechecks: needs.searches[..chosen.prechecks] }
+}
+
 // Returns an earlier member for each, if it can find one, that's swept whenever it would be, and at
 // least as far.
 fn covers_of(members: [Member], conditions: [Conditions]) -> List<Size?> {
@@ -176,13 +194,20 @@ fn count_followers(covers: [Size?], edit members: [Member]) {
   }
 }
 
-fn pack(members: [Member], groups: [Group], anchors: [Anchor]) -> List<u8> {
+fn hints_of(draft: Draft) -> List<Hint> {
+  List.filled_by(draft.members.size, index => Hint {
+    origin: draft.anchors[index].origin,
+    cover: draft.covers[index],
+  })
+}
+
+fn pack(draft: Draft) -> List<u8> {
   var member_bytes = List<u8>()
-  member_bytes.put_le64s(members, member => member.to_bits())
+  member_bytes.put_le64s(draft.members, member => member.to_bits())
 
   var parts: List<List<u8>> = [member_bytes]
-  for group in groups {
-    keys = group.members.map(member => Key { bytes: anchors[member].key, member })
+  for group in draft.groups {
+    keys = group.members.map(member => Key { bytes: draft.anchors[member].key, member })
     parts.push(sieve.pack(group.head, keys))
   }
 

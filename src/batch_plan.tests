@@ -47,7 +47,7 @@ test "a narrow range doesn't keep wide ones apart" {
   ]
 
   searching = Candidates.of(signatures, :searching)
-  anchors = anchor_choice.choose(anchor_choice.needs_of(searching, signatures, 0, 4))
+  anchors = choose(needs_of(searching, signatures, 0, 4))
   expect groups_of(anchors).map(group => group.members) == [[0, 2, 3], [1]]
 }
 
