@@ -68,17 +68,17 @@ Your function for `identify_with` may keep state, such as a count of its reads o
 A lookup remembers every byte that it's given, until it returns. The file's first 4 KiB are on the stack. Beyond those, each block of 64 bytes that it reads from takes about 100 bytes of memory, and at most 192 while the table of them grows. So scanning a whole file takes about 1.6 times its size and at most three times, and 100,000 scattered bytes take about 10 MB. Nothing is read beyond the reach, but each search can add 100 KB, so a graph of 119 KB can take 200 MiB on a large file. These figures are for native programs.
 
 ## How it works
-The builder starts with one list of all the signatures. For as long as there's room, it takes the longest list and replaces it with branches, on the offsets that rule out the most candidates (src/divide.stet). A branch takes in up to three neighboring bytes if most of its candidates test them (src/split.stet), and finds its arm by a hash (src/branch.stet). Candidates that don't test a branch's bytes wait in one node that all its arms lead on to, and nodes with the same job are shared (src/plan.stet).
+The builder starts with one list of all the signatures. For as long as there's room, it takes the longest list and replaces it with branches, on the offsets that rule out the most candidates (src/build/divide.stet). A branch takes in up to three neighboring bytes if most of its candidates test them (src/build/split.stet), and finds its arm by a hash (src/build/branch.stet). Candidates that don't test a branch's bytes wait in one node that all its arms lead on to, and nodes with the same job are shared (src/build/plan.stet).
 
-The root is a screen (src/screen.stet), which tries each of its branches, and one comparison for each format at a rare offset. It first prefetches the parts of the file that those will read. For a file that's read on demand, it asks about one byte for each (src/lookup.stet). A lookup remembers its best match, and doesn't walk where nothing can beat it (src/walk.stet). src/layout.stet has the packed format, FTG2, which holds up to 4 GiB. A graph that was saved in FTG1 still loads, but has to be built again to get a screen.
+The root is a screen (src/build/screen_plan.stet), which tries each of its branches, and one comparison for each format at a rare offset. It first prefetches the parts of the file that those will read. For a file that's read on demand, it asks about one byte for each (src/lookup/fixed_lookup.stet). A lookup remembers its best match, and doesn't walk where nothing can beat it (src/lookup/walk.stet). src/format/layout.stet has the packed format, FTG2, which holds up to 4 GiB. A graph that was saved in FTG1 still loads, but has to be built again to get a screen.
 
-Each new graph is then audited (src/audit.stet and src/screen_audit.stet). From each signature's own tests, the audit works out that every file which matches it will be led to it. A graph that failed, or was over its limit, would give way to a plain list (src/compile.stet), so a bug in the builder can cost speed but can't change an answer. The audit is about a seventh of a build's time, or nearly a third at 100,000 signatures.
+Each new graph is then audited (src/audit/audit.stet and src/audit/screen_audit.stet). From each signature's own tests, the audit works out that every file which matches it will be led to it. A graph that failed, or was over its limit, would give way to a plain list (src/build/compile.stet), so a bug in the builder can cost speed but can't change an answer. The audit is about a seventh of a build's time, or nearly a third at 100,000 signatures.
 
-Signatures with searches are kept beside that graph, in the format FTG3, which earlier versions refuse. A lookup walks the graph first. Those that outrank its answer then take turns, best first, and nothing is read for a search until its signature's turn has come and its fixed tests have passed (src/sift.stet).
+Signatures with searches are kept beside that graph, in the format FTG3, which earlier versions refuse. A lookup walks the graph first. Those that outrank its answer then take turns, best first, and nothing is read for a search until its signature's turn has come and its fixed tests have passed (src/lookup/batch_lookup.stet).
 
-Given room, they share their work through sieves (src/sieve.stet). The builder picks a rare few bytes of each signature as its key, ignoring letter case in a pattern (src/anchor.stet). One pass over the file hashes the bytes at each offset and marks the signatures with that key, and only those are tried. A sieve is for keys with one mask, whose ranges overlap and begin within 255 bytes of each other. Each 8,192 signatures can have 255 sieves, and a signature that's in none is searched by itself (src/batch_plan.stet). Sieves get the spare room before branches do, and are audited too (src/batch_audit.stet).
+Given room, they share their work through sieves (src/format/sieve.stet). The builder picks a rare few bytes of each signature as its key, ignoring letter case in a pattern (src/build/anchor.stet). One pass over the file hashes the bytes at each offset and marks the signatures with that key, and only those are tried. A sieve is for keys with one mask, whose ranges overlap and begin within 255 bytes of each other. Each 8,192 signatures can have 255 sieves, and a signature that's in none is searched by itself (src/build/batch_plan.stet). Sieves get the spare room before branches do, and are audited too (src/audit/batch_audit.stet).
 
-If a signature has several searches, its key is from the one that should cost the least, given the others that could share its pass (src/census.stet). The searches before that one are its prechecks, and have to pass before anything is swept for it. They're left until after the sweep only where they'd read about as much as it does: if they have nearly its range, or each signature's are in a different part of the file. Earlier versions refuse a graph with prechecks, and one that they saved has to be built again to get them.
+If a signature has several searches, its key is from the one that should cost the least, given the others that could share its pass (src/build/census.stet). The searches before that one are its prechecks, and have to pass before anything is swept for it. They're left until after the sweep only where they'd read about as much as it does: if they have nearly its range, or each signature's are in a different part of the file. Earlier versions refuse a graph with prechecks, and one that they saved has to be built again to get them.
 
 With ordinary masks, the whole graph is usually under twice the size of a plain list. Very loose masks could fill any limit, so growth also stops at 32 times that size. Pass `max_growth:` to `build` to change that.
 
@@ -138,7 +138,7 @@ That's at most about 65,536 comparisons for each byte of the graph, even a forge
 
 ## What's proved, and what isn't
 Proved, for all signatures and limits, and for files of up to 256 TiB:
-- `identify`, `type_of` and `identify_with` give the same answer as trying every signature in priority order, with each search at every start. That holds for any graph that `build` returns, and after it's been saved and loaded. `is_right` in src/answer.stet states the rule.
+- `identify`, `type_of` and `identify_with` give the same answer as trying every signature in priority order, with each search at every start. That holds for any graph that `build` returns, and after it's been saved and loaded. `is_right` in src/lookup/answer.stet states the rule.
 - A byte beyond the end of the file never satisfies a test or a pattern.
 - The evidence has each offset that the winner tests, once and in order, and no other. For a search, those are its earliest match in the range. Each comes with the file's own byte, and a mask of just the bits that mattered.
 - A graph is never larger than `max_bytes`.
@@ -159,7 +159,7 @@ Where those proofs stop:
 
 Only tested:
 - A graph that's been cut short or changed by accident is refused. The exception is a change between the labels FTG1 and FTG2, which alters no answer.
-- In any graph that loads, even a forged one, the walk's work is at most in proportion to the graph's size (src/cost.stet). The bound on searching is only reasoned, with tests of the worst search and of the forgeries that would break it. That `reach` takes time in proportion to the graph's size is also only reasoned, and timed by hand.
+- In any graph that loads, even a forged one, the walk's work is at most in proportion to the graph's size (src/load/cost.stet). The bound on searching is only reasoned, with tests of the worst search and of the forgeries that would break it. That `reach` takes time in proportion to the graph's size is also only reasoned, and timed by hand.
 - Graphs that earlier versions saved still load, and give the right answers and reach. tests/saved/ keeps four in FTG1, four in FTG2 and four in FTG3.
 - A plain list keeps each name once, leaves out signatures that can't match, and puts neighboring tests together. Its size is compared with a separate count (tests/plain.stet).
 - `identify_with` is right for a file of over 256 TiB. If a file changes size as it's read, the evidence only has bytes that your function gave.
@@ -168,7 +168,7 @@ Only tested:
 - A search is read only up to its earliest match, and only if its signature passes its fixed tests and isn't outranked by the winner. A wide range isn't scanned if a narrow search near the start, listed before it, has failed.
 - A lookup on demand stays within the memory given above (test/memory.stet).
 - A separate program proves with any kind of reader (test/readers.sh), and is released (slow/importers.sh, which is run by hand).
-- Searches with like ranges and masks share their work, so that 5,000 take at most ten times as long as 50. That's tested on the catalogs in tests/words.stet. Mixed catalogs are timed in test/full_size_searches.stet, and their work is counted in src/search.tests.
+- Searches with like ranges and masks share their work, so that 5,000 take at most ten times as long as 50. That's tested on the catalogs in tests/words.stet. Mixed catalogs are timed in test/full_size_searches.stet, and their work is counted in src/lookup/search_lookup.tests.
 - Growth stops at `max_growth`, and a build that runs out of room wastes little time.
 
 The answers are also compared with a plain version's (tests/plain.stet), on real formats, on random signatures, files and limits, and on up to 20,000 signatures.

@@ -3,20 +3,20 @@
 
 pub module
 
-import ./src/answer { is_right, is_right_type }
-import ./src/catalog { Catalog }
-import ./src/diagram_validation
-import ./src/evidence
-import ./src/fixed_lookup
-import ./src/graph_validation { validate_graph }
-import ./src/layout
+import ./src/build/catalog { Catalog }
+import ./src/format/layout
+import ./src/format/sections
+import ./src/load/diagram_validation
+import ./src/load/graph_validation { validate_graph }
+import ./src/lookup/answer { is_right, is_right_type }
+import ./src/lookup/evidence
+import ./src/lookup/fixed_lookup
+import ./src/lookup/reader { Reader }
+import ./src/lookup/search_lookup
+import ./src/lookup/source { WholeFile, answers_came_from }
+import ./src/lookup/winner { Winner }
 import ./src/reach
-import ./src/reader { Reader }
-import ./src/search_lookup
-import ./src/sections
 import ./src/signature { is_search, offset_limit }
-import ./src/source { WholeFile, answers_came_from }
-import ./src/winner { Winner }
 
 pub type Offset = signature.Offset
 pub type ByteTest = signature.ByteTest

@@ -1,13 +1,13 @@
 // This file is only here for its proofs, and the package's users can't import it.
 
 import ./filetypes { Evidence, Graph, Match, Offset, Search, Signature }
-import ./src/answer { is_right }
-import ./src/evidence
-import ./src/pattern as patterns
-import ./src/record
+import ./src/format/pattern as patterns
+import ./src/format/word { Word }
+import ./src/lookup/answer { is_right }
+import ./src/lookup/evidence
+import ./src/lookup/record
+import ./src/lookup/source { WholeFile }
 import ./src/signature
-import ./src/source { WholeFile }
-import ./src/word { Word }
 
 // From the signatures to the answer, by way of a saved graph.
 pub fn answer_after_saving(

@@ -1,7 +1,7 @@
 // A small `file` command. It prints the type of each file that it's given, and the bytes that prove
 // it, and reads a file only as far as the graph's reach.
 
-import filetypes { ByteTest, Graph, Match, Signature, bytes_at, masked_bytes_at, search_in }
+import filetypes { ByteTest, Match, Signature, bytes_at, masked_bytes_at, search_in }
 import io
 
 fn signature(type_name: Str, priority: Int, take tests: List<ByteTest>) -> Signature {

@@ -1,14 +1,14 @@
 // Works out how much of a file a graph's signatures can test. It reads only the records and the
 // patterns, which every format has, and which are the same at any size limit.
 
-import ./bundle
-import ./catalog
-import ./layout
-import ./searcher_entries { Searcher, Searchers }
-import ./sections
-import ./shape
+import ./build/catalog
+import ./format/bundle
+import ./format/layout
+import ./format/searcher_entries { Searcher, Searchers }
+import ./format/sections
+import ./format/word { Word, encode, words_allow }
 import ./signature { Signature }
-import ./word { Word, encode, words_allow }
+import ./spec/shape
 
 pub fn of_graph(graph: [u8]) -> Size {
   proved require sections.is_graph(graph)

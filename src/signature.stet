@@ -1,6 +1,6 @@
 // Signatures as callers write them.
 
-import ./pattern { Pattern }
+import ./format/pattern { Pattern }
 
 // The packed format keeps an offset in seven bytes.
 pub const offset_limit = 1 << 56

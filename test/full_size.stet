@@ -2,8 +2,8 @@
 
 import filetypes { Graph, Signature }
 import random { Rng }
-import ../src/candidates { Candidates }
-import ../src/compile
+import ../src/build/candidates { Candidates }
+import ../src/build/compile
 import ../tests/catalogs { Shape }
 import ../tests/disk
 import ../tests/lookups

@@ -1,4 +1,4 @@
-import filetypes { ByteTest, Evidence, Graph, Match, Signature, TooLarge }
+import filetypes { ByteTest, Evidence, Graph, Signature, TooLarge }
 import random
 import ./catalogs { smallest_limit }
 import ./disk

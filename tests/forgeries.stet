@@ -1,7 +1,7 @@
 // For the tests that change a graph's bytes, and then try to get it loaded.
 
 import filetypes { Graph }
-import ../src/layout
+import ../src/format/layout
 
 pub fn with_right_checksum(take forged: List<u8>) -> List<u8> {
   forged.store_le32(layout.header_checksum, layout.checksum(forged))

@@ -1,4 +1,4 @@
-import filetypes { Graph, Match }
+import filetypes { Graph }
 import random { Rng }
 import ./catalogs
 import ./lookups

@@ -1,8 +1,7 @@
 // What a search matches, who wins, and which bytes are shown as evidence.
 
 import filetypes {
-  Evidence, Graph, Search, Signature, TooLarge, bytes_at, masked_bytes_at, masked_search_in,
-  search_in,
+  Evidence, Graph, Signature, TooLarge, bytes_at, masked_bytes_at, masked_search_in, search_in,
 }
 import ./catalogs { graphs_of, searcher, smallest_limit }
 import ./lookups { answer }
