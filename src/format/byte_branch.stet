@@ -32,6 +32,7 @@ pub inline fn target<S: Source, E>(
   byte_at: fn(Offset) -> u8? fails E,
 ) -> u32? fails E {
   proved require shape.is_node(diagram, node), shape.kind(diagram, node) == layout.kind_byte_branch
+  claim if succeeds { source.is_faithful(old input, input) }
   claim if succeeds { has_read_on(old input, input) }
   claim if succeeds and result is some(link) { shape.is_arm(diagram, node, link) }
 

@@ -159,6 +159,7 @@ inline fn Pattern.passes_at<S: Source, E>(
   byte_at: fn(Offset) -> u8? fails E,
 ) -> Bool? fails E {
   proved require @is_valid(), start <= @last
+  claim if succeeds { source.is_faithful(old input, input) }
   claim if succeeds { has_read_on(old input, input) }
 
   claim if succeeds and result is none { input.max_size() < start + @values.size }

@@ -221,6 +221,7 @@ pub fn Searchers.first_in_turn<S: Source, E>(
   byte_at: fn(Offset) -> u8? fails E,
 ) -> Size? fails E {
   proved require @is_well_formed(), first <= end <= @count()
+  claim if succeeds { source.is_faithful(old input, input) }
   claim if succeeds {
     has_read_on(old input, input) and @is_first(result, first, end, input)
   }

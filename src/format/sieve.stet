@@ -244,6 +244,7 @@ inline fn Sieve.key_at<S: Source, E>(
   byte_at: fn(Offset) -> u8? fails E,
 ) -> u64? fails E {
   proved require @is_in_range(offset + 1)
+  claim if succeeds { source.is_faithful(old input, input) }
   claim if succeeds { has_read_on(old input, input) }
   claim every file: List<u8> {
     if succeeds and agrees(input, file) {

@@ -136,6 +136,7 @@ inline fn Progress.take_turn<S: Source, E>(
   byte_at: fn(Offset) -> u8? fails E,
 ) -> Bool fails E {
   proved require batch.is_well_formed(), index < batch.size()
+  claim if succeeds { source.is_faithful(old input, input) }
   claim if succeeds { has_read_on(old input, input) }
   claim if succeeds and result { batch.searcher(index).is_confirmed(input) }
   claim every file: List<u8> {
@@ -160,6 +161,7 @@ inline fn Progress.may_match<S: Source, E>(
   byte_at: fn(Offset) -> u8? fails E,
 ) -> Bool fails E {
   proved require batch.is_well_formed(), index < batch.size()
+  claim if succeeds { source.is_faithful(old input, input) }
   claim if succeeds { has_read_on(old input, input) and @is_after(old self) }
   claim every file: List<u8> {
     if succeeds and agrees(input, file) and (old self).is_true(batch, file) {
@@ -203,6 +205,7 @@ inline fn widen<S: Source, E>(
   proved require sieve.is_well_formed(), member < marks.size
   proved require wanted.before <= sieve.head.start,
     sieve.is_in_range(sieve.head.start + wanted.after)
+  claim if succeeds { source.is_faithful(old input, input) }
   claim if succeeds {
     has_read_on(old input, input) and sieves.are_kept(old marks, marks)
   }

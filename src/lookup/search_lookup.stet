@@ -75,6 +75,7 @@ fn best_searcher<S: Source, E>(
   byte_at: fn(Offset) -> u8? fails E,
 ) -> Size? fails E {
   proved require sections.is_graph(graph), sections.has_searches(graph)
+  claim if succeeds { source.is_faithful(old input, input) }
   claim if succeeds {
     has_read_on(old input, input) and is_sound(graph, result, input)
   }
@@ -97,6 +98,7 @@ inline fn first_match<S: Source, E>(
   byte_at: fn(Offset) -> u8? fails E,
 ) -> Size? fails E {
   proved require all.is_well_formed(), batch.are_well_formed(all, batches), count <= all.count()
+  claim if succeeds { source.is_faithful(old input, input) }
   claim if succeeds { has_read_on(old input, input) }
   claim if succeeds and result is some(rank) { rank < count and all.at(rank).is_confirmed(input) }
   claim every file: List<u8> {

@@ -55,9 +55,13 @@ pub spec fn has_read_on<S: Source>(before: S, after: S) -> Bool {
   }
 }
 
-// Whether a source has only learned what the caller's function told it. Keep this out of Source's
-// own claims: an importer has to prove all of those, and can't prove this one if its function edits
-// a variable (test/readers.sh).
+// Whether a source has only learned what the caller's function told it. This is the step from
+// "right for a file that agrees with the source" to "right for the file that was read".
+//
+// Every function that's given a source to edit and a byte_at claims this, on a line of its own. The
+// one exception is the trait's get, since an importer has to prove all of Source's claims, and
+// can't prove this one if its function edits a variable (test/readers.sh). Reader.get claims it
+// instead.
 pub spec fn is_faithful<S: Source>(before: S, after: S) -> Bool {
   every file: List<u8> {
     if agrees(before, file) and answers_came_from(file) { agrees(after, file) }

@@ -26,6 +26,7 @@ pub inline fn follow<S: Source, E>(
 ) -> u32 fails E {
   proved require shape.has_header(diagram), is_sound(diagram, best_so_far, input)
   proved require start == layout.no_node or shape.is_target(diagram, start)
+  claim if succeeds { source.is_faithful(old input, input) }
   claim if succeeds {
     has_read_on(old input, input) and is_sound(diagram, result, input)
   }
@@ -96,6 +97,7 @@ inline fn best_in_list<S: Source, E>(
 ) -> u32 fails E {
   proved require shape.has_header(diagram), is_sound(diagram, best_so_far, input)
   proved require shape.has_entries(diagram, node), size == shape.kind(diagram, node)
+  claim if succeeds { source.is_faithful(old input, input) }
   claim if succeeds {
     has_read_on(old input, input) and is_sound(diagram, result, input)
   }
@@ -138,6 +140,7 @@ inline fn branch_target<S: Source, E>(
   byte_at: fn(Offset) -> u8? fails E,
 ) -> u32? fails E {
   proved require shape.is_branch(diagram, node)
+  claim if succeeds { source.is_faithful(old input, input) }
   claim if succeeds { has_read_on(old input, input) }
   claim if succeeds and result is some(arm) { shape.is_arm(diagram, node, arm) }
   claim every file: List<u8> {
