@@ -65,7 +65,8 @@ fn Choice.of(needs: Needs, crowds: Map<Bits, Int>, member_count: Size) -> Choice
   from needs
 
   limit = max_crowd(needs.family_size, member_count)
-  uncrowded = needs.test_anchors().into_filtered(anchor => crowds[anchor.bits()] <= limit)
+  var uncrowded = needs.test_anchors()
+  uncrowded.retain(anchor => crowds[anchor.bits()] <= limit)
   if not uncrowded.is_empty() { return Choice { needs, route: :tests, anchors: uncrowded } }
 
   // A small family only gains by leaving a crowd if it has a pass to share.

@@ -31,7 +31,8 @@ pub fn plan(searching: Candidates, signatures: [Signature], room: Int) -> Planne
 
   // A batch without sieves is only there to keep the later ones in their places.
   while drafts.last() is some(last) and last.groups.is_empty() { _ = drafts.pop() }
-  Planned { bytes: bundle.join(drafts.map(pack)), hints: drafts.flat_map(hints_of) }
+  batches = drafts.map(draft => pack(draft.members, draft.groups, draft.anchors))
+  Planned { bytes: bundle.join(batches), hints: hints_of(drafts) }
 }
 
 // A batch takes this much room before it has any sieves.
@@ -194,20 +195,25 @@ fn count_followers(covers: [Size?], edit members: [Member]) {
   }
 }
 
-fn hints_of(draft: Draft) -> List<Hint> {
-  List.filled_by(draft.members.size, index => Hint {
-    origin: draft.anchors[index].origin,
-    cover: draft.covers[index],
-  })
+fn hints_of(drafts: [Draft]) -> List<Hint> {
+  var hints = List<Hint>()
+  hints.reserve_exact(drafts.sum(draft => draft.covers.size))
+  for draft in drafts {
+    for index, cover in draft.covers {
+      hints.push(Hint { origin: draft.anchors[index].origin, cover })
+    }
+  }
+
+  hints
 }
 
-fn pack(draft: Draft) -> List<u8> {
+fn pack(members: [Member], groups: [Group], anchors: [Anchor]) -> List<u8> {
   var member_bytes = List<u8>()
-  member_bytes.put_le64s(draft.members, member => member.to_bits())
+  member_bytes.put_le64s(members, member => member.to_bits())
 
   var parts: List<List<u8>> = [member_bytes]
-  for group in draft.groups {
-    keys = group.members.map(member => Key { bytes: draft.anchors[member].key, member })
+  for group in groups {
+    keys = group.members.map(member => Key { bytes: anchors[member].key, member })
     parts.push(sieve.pack(group.head, keys))
   }
 
