@@ -49,6 +49,7 @@ fn entry_bytes_of(searching: Candidates, signatures: [Signature]) -> Int {
 
   var size = 0
   for rank, candidate in searching.ranked {
+    // The entries so far take just the room that their searches are said to need.
     invariant are_entries(size, searching.ranked[..rank], signatures)
 
     size += layout.entry_size(signatures[candidate.signature_index])
