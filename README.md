@@ -102,7 +102,7 @@ The reach is one more than the highest offset that any signature could test, or 
 
 **Other versions.** A graph that an earlier version saved still loads, but you have to build it again to get later gains in speed. A version from before searches refuses a graph that has any. Some versions with searches also refuse, as damaged, a newer graph in which a signature has several.
 
-**Proofs in your program.** A program that says `must not panic` can't call this package. Importing it adds 20 to 40 seconds to your first `stet prove`, which checks a few of its proofs again.
+**Proofs in your program.** A program that says `must not panic` can't call this package. Importing it can add up to a minute to your first `stet prove`, which checks a few of its proofs again.
 
 ## What's proved, and what's only tested
 These are proved for all signatures and limits, and for files of up to 256 TiB:
